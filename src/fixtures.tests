@@ -1,0 +1,82 @@
+// Harbors and weather for the tests.
+import random
+import ./catenary { Load }
+import ./harbor { Line, Meters, Mooring }
+import ./weather { Tides, Weather, Winds }
+
+pub const header =
+  "mooring,x,y,depth,chain,chain_weight,rope,rope_weight,boat,length,beam,height,draft\n"
+
+pub fn harbor_of(rows: [Str]) -> List<Mooring> {
+  harbor.parse(header + rows.join("\n")) catch e { panic("{e}") }
+}
+
+pub fn weather_of(winds: Str, tides: Str) -> Weather {
+  Weather {
+    winds: Winds.read(winds) else panic("bad winds"),
+    tides: Tides.read(tides) else panic("bad tides"),
+  }
+}
+
+fn between(edit rng: random.Rng, low: F64, high: F64) -> F64 { low + (high - low) * rng.float() }
+
+fn meters_between(edit rng: random.Rng, low: F64, high: F64) -> Meters {
+  Meters.from_float(between(edit rng, low, high), :half_even) else panic("out of range")
+}
+
+// A line with a curve, such as a real harbor has.
+pub fn usual_load(edit rng: random.Rng) -> Load {
+  line = Line {
+    chain: meters_between(edit rng, 5.0, 40.0),
+    chain_weight: between(edit rng, 1.0, 20.0),
+    rope: if rng.below(4) == 0 { 0 } else { meters_between(edit rng, 1.0, 20.0) },
+    rope_weight: if rng.below(4) == 0 { 0.0 } else { between(edit rng, 0.01, 2.0) },
+  }
+
+  water = meters_between(edit rng, 0.5, 0.9 * F64(line.length()))
+  Load { line, water, pull: between(edit rng, 2.0, 100.0).powi(2) }
+}
+
+// Returns either end of the range, or something between them that's of any order of magnitude.
+fn of_any_scale(edit rng: random.Rng, low: F64, high: F64) -> F64 {
+  match rng.below(8) {
+    0 => low
+    1 => high
+    else => between(edit rng, low.ln(), high.ln()).exp().clamp(low, high)
+  }
+}
+
+fn wild_length(edit rng: random.Rng) -> Meters {
+  if rng.below(8) == 0 { return 0 }
+  Meters.from_float(of_any_scale(edit rng, 0.01, 1000.0), :half_even) else panic("out of range")
+}
+
+fn wild_weight(edit rng: random.Rng) -> F64 {
+  match rng.below(16) {
+    0 | 1 => 0.0
+    2 => of_any_scale(edit rng, 5e-324, 1e-4)
+    else => of_any_scale(edit rng, 1e-4, 1000.0)
+  }
+}
+
+// Anything that the input's ranges allow, and often a line that has almost no slack.
+pub fn wild_load(edit rng: random.Rng) -> Load {
+  line = Line {
+    chain: wild_length(edit rng),
+    chain_weight: wild_weight(edit rng),
+    rope: wild_length(edit rng),
+    rope_weight: wild_weight(edit rng),
+  }
+
+  water = match rng.below(5) {
+    0 => line.length() - wild_length(edit rng)
+    1 => line.rope
+    else => wild_length(edit rng)
+  }
+
+  Load {
+    line,
+    water,
+    pull: if rng.below(16) == 0 { 0.0 } else { of_any_scale(edit rng, 1e-7, 3e9) },
+  }
+}

@@ -1,0 +1,64 @@
+// The winds and tides that a harbor is tested in.
+import ./harbor { Level }
+
+pub type Knots = F64 where it == 0.0 or 0.1 <= it <= 200.0
+
+// `tide` is the height of the water above chart datum.
+pub data Condition { wind: Knots, tide: Level }
+
+// Both lists are in rising order, and have no repeats.
+pub type Winds { pub readonly speeds: List<Knots> } where speeds.size > 0
+pub type Tides { pub readonly heights: List<Level> } where heights.size > 0
+
+fn read_list<T: Plain + Equal>(text: Str, read_item: fn(Str) -> T?) -> List<T>? {
+  var items = List<T>()
+  for word in text.split(',') { items.push_unique(try read_item(word.trim())) }
+  items
+}
+
+pub Winds is Shown {
+  fn text(self) -> Text { @speeds.map(speed => "{speed}").join(",") }
+}
+
+pub Winds is FromText {
+  misfit = "must be speeds in knots, each 0 or from 0.1 to 200, as in 10,25,40"
+
+  fn read(text: Str) -> Winds? {
+    speeds = try read_list(text, word => Knots.of(try word.to_float()))
+    Winds { speeds: speeds.sorted_by(speed => speed) }
+  }
+}
+
+pub Tides is Shown {
+  fn text(self) -> Text { @heights.map(height => "{height}").join(",") }
+}
+
+pub Tides is FromText {
+  misfit = "must be heights in meters from -1000 to 1000, as in -0.2,1.5,3.25"
+
+  fn read(text: Str) -> Tides? {
+    heights = try read_list(text, word => Level.of(try harbor.Meters.read(word)))
+    Tides { heights: heights.sorted() }
+  }
+}
+
+pub fn Tides.low(self) -> Level {
+  claim @heights.has(result)
+  claim every height in @heights { result <= height }
+
+  @heights.min() else panic("there's always a tide")
+}
+
+pub fn Tides.high(self) -> Level {
+  claim @heights.has(result)
+  claim every height in @heights { height <= result }
+
+  @heights.max() else panic("there's always a tide")
+}
+
+pub data Weather { winds: Winds, tides: Tides }
+
+// Pairs every wind with every tide, from the lightest wind to the strongest.
+pub fn Weather.conditions(self) -> List<Condition> {
+  @winds.speeds.flat_map(wind => @tides.heights.map(tide => Condition { wind, tide }))
+}
