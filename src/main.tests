@@ -41,6 +41,15 @@ test "a line that's too short at the highest tide is reported, even in a calm" w
   })
 }
 
+test "an anchor that only a gale lifts is reported" with scenarios {
+  with_tool(() => {
+    result = run_command("cove.csv -w 10,70,80 -t 0,3")
+    expect result.exit_code == 1
+    expect result.stdout.contains("Anchors lifted: 1\n")
+    expect result.stdout.contains("A1       Tern      70 kn")
+  })
+}
+
 test "bad input exits with 2" with scenarios {
   with_tool(() => {
     expect run_command("x -w 10 -t 0") == refusal("\"x\": no such file or folder")

@@ -1,5 +1,6 @@
 // Writes a survey as text.
 import unicode
+import ./catenary { Anchor }
 import ./survey { Survey }
 
 type Column { title: Str, align: unicode.Align }
@@ -15,9 +16,19 @@ fn section(title: Str, columns: [Column], take rows: List<List<Text>>) -> Text {
 }
 
 fn summary(survey: Survey) -> Text {
-  moorings = survey.moorings.size.with_noun("mooring", "moorings")
+  moorings = survey.swings.size.with_noun("mooring", "moorings")
   conditions = survey.weather.conditions().size.with_noun("condition", "conditions")
   "{moorings} in {conditions}: winds {survey.weather.winds} kn, tides {survey.weather.tides} m\n"
+}
+
+fn circles(survey: Survey) -> Text {
+  section(
+    "Swing circles",
+    [words("Mooring"), words("Boat"), numbers("Least radius"), numbers("Greatest radius")],
+    survey.swings.map(swing => {
+      [swing.mooring.name, swing.mooring.boat.name, "{swing.narrowest()} m", "{swing.widest} m"]
+    }),
+  )
 }
 
 fn too_short(survey: Survey) -> Text {
@@ -26,11 +37,34 @@ fn too_short(survey: Survey) -> Text {
     "Lines too short at high tide",
     [words("Mooring"), words("Boat"), numbers("Line"), numbers("Water")],
     survey.too_short.map(at => {
-      mooring = survey.moorings[at]
+      mooring = survey.swings[at].mooring
       water = mooring.depth + high_tide
       [mooring.name, mooring.boat.name, "{mooring.line.length()} m", "{water} m"]
     }),
   )
 }
 
-pub fn text(survey: Survey) -> Text { [summary(survey), too_short(survey)].join("\n") }
+table upward_pull(anchor: Anchor) -> Text {
+  :resting         => "none"
+  :lifted(newtons) => "{newtons} N"
+  :taut            => "line too short"
+}
+
+fn lifted(survey: Survey) -> Text {
+  var rows = List<List<Text>>()
+  for swing in survey.swings {
+    lift = swing.lift else continue
+    mooring = swing.mooring
+    rows.push([mooring.name, mooring.boat.name, "{lift.lightest_wind} kn", upward_pull(lift.worst)])
+  }
+
+  section(
+    "Anchors lifted",
+    [words("Mooring"), words("Boat"), numbers("From wind"), numbers("Greatest upward pull")],
+    rows,
+  )
+}
+
+pub fn text(survey: Survey) -> Text {
+  [summary(survey), circles(survey), too_short(survey), lifted(survey)].join("\n")
+}

@@ -1,13 +1,17 @@
 // Everything that's worked out about a harbor.
 import ./harbor { Mooring }
 import ./short_lines
+import ./swing { Swing }
 import ./weather { Weather }
 
-pub data Survey { moorings: List<Mooring>, weather: Weather, too_short: List<Size> }
+// Moorings are named by their positions in `swings`, which are those of the input.
+pub data Survey { weather: Weather, swings: List<Swing>, too_short: List<Size> }
 
-pub fn Survey.new(take moorings: List<Mooring>, weather: Weather) -> Survey {
-  too_short = short_lines.find(moorings, weather.tides)
-  Survey { moorings, weather, too_short }
+pub fn Survey.new(moorings: [Mooring], weather: Weather) -> Survey {
+  swings = swing.solve(moorings, weather.conditions())
+  Survey { weather, swings, too_short: short_lines.find(moorings, weather.tides) }
 }
 
-pub fn Survey.has_problems(self) -> Bool { not @too_short.is_empty() }
+pub fn Survey.has_problems(self) -> Bool {
+  not @too_short.is_empty() or @swings.any(it => it.lift is not none)
+}
