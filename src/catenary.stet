@@ -10,9 +10,11 @@ import ./harbor { Line, Meters }
 
 pub const gravity = 9.80665
 
-// `water` is the depth at the anchor, and isn't positive if the seabed has dried. `pull` is the
-// wind's, in newtons.
-pub data Load { line: Line, water: Meters, pull: F64 }
+// The wind's pull in newtons. The range covers every boat and wind that can be entered.
+pub type Pull = F64 where it == 0.0 or 1e-7 <= it <= 3e9
+
+// `water` is the depth at the anchor, and isn't positive if the seabed has dried.
+pub data Load { line: Line, water: Meters, pull: Pull }
 
 pub type Anchor =
   | resting               // The line lies flat where it meets the anchor.

@@ -1,6 +1,8 @@
 // How a moored boat lies in each condition.
+import parallel
 import ./catenary { Anchor, Hang, Load }
 import ./harbor { Boat, Meters, Mooring }
+import ./lanes
 import ./weather { Condition, Knots }
 
 const air_density = 1.225
@@ -67,10 +69,29 @@ fn Swing.new(take mooring: Mooring, conditions: [Condition], hangs: [Hang]) -> S
 
 pub fn Swing.narrowest(self) -> Meters { @radii.min() else panic("there's always a condition") }
 
-// Solves every mooring in every condition.
-pub fn solve(moorings: [Mooring], conditions: [Condition]) -> List<Swing> {
-  moorings.map(mooring => {
-    hangs = conditions.map(condition => catenary.solve(load(mooring, mooring.boat, condition)))
-    Swing(mooring, conditions, hangs)
+// Enough loads to fill the lanes many times over, and few enough to stay in the cache.
+const loads_per_batch = 512
+
+fn solve_batch(moorings: [Mooring], conditions: [Condition]) -> List<Swing> {
+  var loads = List<Load>()
+  loads.reserve(moorings.size * conditions.size)
+  for mooring in moorings {
+    for condition in conditions { loads.push(load(mooring, mooring.boat, condition)) }
+  }
+
+  hangs = lanes.solve(loads)
+  List.filled_by(moorings.size, at => {
+    Swing(moorings[at], conditions, hangs[at * conditions.size..(at + 1) * conditions.size])
   })
+}
+
+// Solves every mooring in every condition, on all cores.
+pub fn solve(moorings: [Mooring], conditions: [Condition]) -> List<Swing> {
+  batches = moorings.chunks(loads_per_batch.ceil_div(conditions.size)).list()
+  var swings = List<Swing>()
+  for solved in parallel.map(batches, batch => solve_batch(batch, conditions)) {
+    swings.append(solved)
+  }
+
+  swings
 }

@@ -25,3 +25,26 @@ test "a line that's too short lifts its anchor even in a calm" {
   swing = swing_of("A,0,0,4,6,8,0,0,Tern,9,3,1.5,1.4", "0,40", "0,3")
   expect swing.lift == Lift { lightest_wind: 0.0, worst: :taut }
 }
+
+test "each mooring gets its own answers, across batches" {
+  rows = List.filled_by(100, at => "M{at},0,0,4,{20 + at},8,6,0.03,Tern,9,3,1.5,1.4")
+  moorings = harbor_of(rows.map(row => row[..]))
+  conditions = weather_of("0,10,20,30,40", "0,1,3").conditions()
+  swings = solve(moorings, conditions)
+  expect swings.map(swing => swing.mooring) == moorings
+  for swing in swings {
+    loads = conditions.map(condition => load(swing.mooring, swing.mooring.boat, condition))
+    expect swing.radii == loads.map(it => catenary.solve(it).reach + 9)
+  }
+}
+
+test "the smallest and largest boats, lines and winds can be solved" {
+  size = each("0.01", "500")
+  line = each("0,0,0.02,0", "1000,1000,1000,1000", "1000,0,1000,1000", "1000,1000,1000,0")
+  swing = swing_of(
+    "A,0,0,{each("0", "1000")},{line},Tern,{size},{size},{size},0",
+    "0,0.1,200",
+    "-1000,0.01,999.99,1000",
+  )
+  expect swing.widest == swing.mooring.line.length() + swing.mooring.boat.length
+}

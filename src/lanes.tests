@@ -1,0 +1,76 @@
+import random
+import ./fixtures { usual_load, wild_load }
+import ./harbor { Line }
+
+fn answers_for(load: Load) -> Answers {
+  var group = Group {}
+  for k in 0..width { group.put(k, load) }
+  group.settle()
+}
+
+// This looks at the lane itself, since `solve` would hide a bad one by asking the plain solver.
+fn expect_close_to_plain(load: Load, answers: Answers) {
+  plain = catenary.balance(load)
+  expect answers.reach[0].is_near(plain.reach, answers.reach_doubt[0] / 10.0)
+  expect answers.lift[0].is_near(plain.lift, answers.lift_doubt[0] / 10.0)
+}
+
+test "a usual line always settles in its lane, close to the plain answer" (seed: u32) {
+  var rng = random.new(seed)
+  for _ in 0..20 {
+    load = usual_load(edit rng)
+    answers = answers_for(load)
+    expect answers.reach_doubt[0] < 1e-6
+    expect_close_to_plain(load, answers)
+  }
+}
+
+test "any line that settles is close to the plain answer" (seed: u32) {
+  var rng = random.new(seed)
+  for _ in 0..20 {
+    load = wild_load(edit rng)
+    if catenary.without_curve(load) is not none { continue }
+    answers = answers_for(load)
+    if answers.reach_doubt[0].is_finite() { expect_close_to_plain(load, answers) }
+  }
+}
+
+test "a weightless rope that stands almost upright gets the plain answer" {
+  line = Line { chain: 25, chain_weight: 1000.0, rope: 1000, rope_weight: 0.0 }
+  load = Load { line, water: 1000, pull: 1e-7 }
+  expect_close_to_plain(load, answers_for(load))
+  expect solve([load]) == [catenary.solve(load)]
+}
+
+test "few usual lines are handed to the plain solver" {
+  var rng = random.new(1), handed_over = 0
+  for _ in 0..2000 {
+    if answers_for(usual_load(edit rng)).sure_hang(0) is none { handed_over += 1 }
+  }
+
+  expect handed_over <= 4
+}
+
+test "any number of mixed loads get the plain solver's answers, in order" (seed: u32) {
+  var rng = random.new(seed), loads = List<Load>()
+  for _ in 0..rng.below(50) {
+    loads.push(if rng.below(2) == 0 { usual_load(edit rng) } else { wild_load(edit rng) })
+  }
+
+  expect solve(loads) == loads.map(load => catenary.solve(load))
+}
+
+test "a reach that falls exactly on a centimeter is left to the plain solver" {
+  line = Line { chain: 0, chain_weight: 0.0, rope: 5, rope_weight: 0.0 }
+  load = Load { line, water: 3, pull: 1001.0 }
+  expect answers_for(load).sure_hang(0) is none
+  expect solve([load]) == [catenary.solve(load)]
+}
+
+test "the vector logarithm matches the library's" {
+  expect log_ratio(0.0) == 1.0
+  for step in -400..400 {
+    x = 1.1.powi(step)
+    expect (log_ratio(x) / (x.log1p() / x)).is_near(1.0, 1e-15)
+  }
+}
