@@ -1,7 +1,7 @@
 // Harbors and weather for the tests.
 import random
 import ./catenary { Load }
-import ./harbor { Line, Meters, Mooring }
+import ./harbor { Boat, Line, Meters, Mooring, Point }
 import ./weather { Tides, Weather, Winds }
 
 pub const header =
@@ -79,4 +79,41 @@ pub fn wild_load(edit rng: random.Rng) -> Load {
     water,
     pull: if rng.below(16) == 0 { 0.0 } else { of_any_scale(edit rng, 1e-7, 3e9) },
   }
+}
+
+// Up to 16 moorings on a loose grid, so that some boats touch and others have room to spare. A few
+// moorings dry out, and a few lines are too short. No two boats have the same name.
+pub fn crowded_harbor(edit rng: random.Rng) -> List<Mooring> {
+  spacing = between(edit rng, 55.0, 85.0)
+  var moorings = List<Mooring>()
+  for at in 0..1 + rng.below(16) {
+    (x, y) = (F64(at % 4) * spacing, F64(at / 4) * spacing)
+    moorings.push(Mooring {
+      name: "M{at}",
+      anchor: Point {
+        x: meters_between(edit rng, x, x + 15.0),
+        y: meters_between(edit rng, y, y + 15.0),
+      },
+      depth: meters_between(edit rng, -0.5, 6.0),
+      line: Line {
+        chain: meters_between(edit rng, 5.0, 25.0),
+        chain_weight: between(edit rng, 8.0, 40.0),
+        rope: if rng.below(4) == 0 { 0 } else { meters_between(edit rng, 1.0, 10.0) },
+        rope_weight: between(edit rng, 0.0, 0.2),
+      },
+      boat: Boat {
+        name: "Boat {at}",
+        length: meters_between(edit rng, 4.0, 22.0),
+        beam: meters_between(edit rng, 2.0, 4.5),
+        height: meters_between(edit rng, 0.5, 2.0),
+        draft: meters_between(edit rng, 0.3, 2.5),
+      },
+    })
+  }
+
+  moorings
+}
+
+pub fn some_weather(edit rng: random.Rng) -> Weather {
+  weather_of("{rng.below(10)},{rng.below(36)}", "-0.2,{rng.below(3)},{rng.below(4)}")
 }

@@ -30,8 +30,11 @@ pub fn Line.length(self) -> Meters { @chain + @rope }
 // `height` is the average height of the hull and cabin above the water.
 pub data Boat { name: Name, length: BoatSize, beam: BoatSize, height: BoatSize, draft: Length }
 
+// `x` is to the east, and `y` to the north.
+pub data Point { x: Coordinate, y: Coordinate }
+
 // `depth` is below chart datum, so it's negative where the seabed dries.
-pub data Mooring { name: Name, x: Coordinate, y: Coordinate, depth: Level, line: Line, boat: Boat }
+pub data Mooring { name: Name, anchor: Point, depth: Level, line: Line, boat: Boat }
 
 data Row {
   mooring: Name,
@@ -54,8 +57,7 @@ Row is csv.Csv
 fn Row.to_mooring(self) -> Mooring {
   Mooring {
     name: @mooring,
-    x: @x,
-    y: @y,
+    anchor: Point { x: @x, y: @y },
     depth: @depth,
     line: Line {
       chain: @chain,

@@ -10,7 +10,8 @@ fn complaint(text: Str) -> Text {
 test "each column goes to its own field" {
   line = Line { chain: 15, chain_weight: 4.5, rope: 6, rope_weight: 0.03 }
   boat = Boat { name: "Tern", length: 9, beam: 3, height: 1.5, draft: 1.4 }
-  expect parse(header + row) == [Mooring { name: "A1", x: 10, y: -20.5, depth: 4, line, boat }]
+  expect parse(header + row)
+    == [Mooring { name: "A1", anchor: Point { x: 10, y: -20.5 }, depth: 4, line, boat }]
 }
 
 test "a spreadsheet's mark, capitals, spaces, line endings and extra columns are accepted" {

@@ -50,6 +50,16 @@ test "an anchor that only a gale lifts is reported" with scenarios {
   })
 }
 
+test "a pair that touches in several conditions is listed once" with scenarios {
+  with_tool(() => {
+    neighbor = "B1,80,0,4,30,8,6,0.03,Skua,9,3,1.5,1.4"
+    result = run_command("- -w 0,10 -t -4,0,3", input: quiet_cove + neighbor)
+    expect result.exit_code == 1
+    expect result.stdout.contains("Conflicts: 1\n")
+    expect result.stdout.count("A1 / B1   Tern / Skua  80.00 m  10.00 m       0 kn") == 1
+  })
+}
+
 test "bad input exits with 2" with scenarios {
   with_tool(() => {
     expect run_command("x -w 10 -t 0") == refusal("\"x\": no such file or folder")

@@ -1,6 +1,7 @@
 // Writes a survey as text.
 import unicode
 import ./catenary { Anchor }
+import ./conflicts
 import ./survey { Survey }
 
 type Column { title: Str, align: unicode.Align }
@@ -65,6 +66,31 @@ fn lifted(survey: Survey) -> Text {
   )
 }
 
+fn conflicting_pairs(survey: Survey) -> Text {
+  conditions = survey.weather.conditions()
+  section(
+    "Conflicts",
+    [words("Moorings"), words("Boats"), numbers("Apart"), numbers("Overlap"), numbers("From wind")],
+    survey.conflicts.map(pair => {
+      (a, b) = (survey.swings[pair.first], survey.swings[pair.second])
+      lightest = conflicts.first_touch(a, b) else panic("boats in conflict touch")
+      [
+        "{a.mooring.name} / {b.mooring.name}",
+        "{a.mooring.boat.name} / {b.mooring.boat.name}",
+        "{conflicts.distance(a, b)} m",
+        "{conflicts.overlap(a, b)} m",
+        "{conditions[lightest].wind} kn",
+      ]
+    }),
+  )
+}
+
 pub fn text(survey: Survey) -> Text {
-  [summary(survey), circles(survey), too_short(survey), lifted(survey)].join("\n")
+  [
+    summary(survey),
+    circles(survey),
+    too_short(survey),
+    lifted(survey),
+    conflicting_pairs(survey),
+  ].join("\n")
 }

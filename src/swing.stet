@@ -1,6 +1,7 @@
 // How a moored boat lies in each condition.
 import parallel
 import ./catenary { Anchor, Hang, Load }
+import ./discs { Disc }
 import ./harbor { Boat, Meters, Mooring }
 import ./lanes
 import ./weather { Condition, Knots }
@@ -66,6 +67,8 @@ fn Swing.new(take mooring: Mooring, conditions: [Condition], hangs: [Hang]) -> S
   widest = radii.max() else panic("there's always a condition")
   Swing { mooring, radii, widest, lift: lift_over(conditions, hangs) }
 }
+
+pub fn Swing.widest_disc(self) -> Disc { Disc { center: @mooring.anchor, radius: @widest } }
 
 pub fn Swing.narrowest(self) -> Meters { @radii.min() else panic("there's always a condition") }
 
