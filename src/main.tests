@@ -60,6 +60,22 @@ test "a pair that touches in several conditions is listed once" with scenarios {
   })
 }
 
+test "a shorter line is suggested, and named beside the conflict that it clears" with scenarios {
+  with_tool(() => {
+    neighbor = "B1,70,0,4,25,8,6,0.03,Skua,9,3,1.5,1.4"
+    expect run_command("- -w 0 -t 0,3", input: quiet_cove + neighbor).stdout.ends_with("""
+      Conflicts: 1
+      Moorings  Boats          Apart  Overlap  From wind  Cleared by
+      A1 / B1   Tern / Skua  70.00 m   7.00 m       0 kn  #1
+
+      Suggestions: 1
+      #1  On A1 (Tern), shorten the rope from 6.00 m to 0.00 m and the chain from 30.00 m to 28.90 m.
+      These clear 1 of 1 conflict. Each is safe to make with or without the others.
+
+      """)
+  })
+}
+
 test "bad input exits with 2" with scenarios {
   with_tool(() => {
     expect run_command("x -w 10 -t 0") == refusal("\"x\": no such file or folder")

@@ -3,6 +3,8 @@ import unicode
 import ./catenary { Anchor }
 import ./conflicts
 import ./survey { Survey }
+import ./harbor { Mooring }
+import ./plan { Change, Plan, Remedy }
 
 type Column { title: Str, align: unicode.Align }
 
@@ -17,7 +19,7 @@ fn section(title: Str, columns: [Column], take rows: List<List<Text>>) -> Text {
 }
 
 fn summary(survey: Survey) -> Text {
-  moorings = survey.swings.size.with_noun("mooring", "moorings")
+  moorings = survey.swings().size.with_noun("mooring", "moorings")
   conditions = survey.weather.conditions().size.with_noun("condition", "conditions")
   "{moorings} in {conditions}: winds {survey.weather.winds} kn, tides {survey.weather.tides} m\n"
 }
@@ -26,7 +28,7 @@ fn circles(survey: Survey) -> Text {
   section(
     "Swing circles",
     [words("Mooring"), words("Boat"), numbers("Least radius"), numbers("Greatest radius")],
-    survey.swings.map(swing => {
+    survey.swings().map(swing => {
       [swing.mooring.name, swing.mooring.boat.name, "{swing.narrowest()} m", "{swing.widest} m"]
     }),
   )
@@ -38,7 +40,7 @@ fn too_short(survey: Survey) -> Text {
     "Lines too short at high tide",
     [words("Mooring"), words("Boat"), numbers("Line"), numbers("Water")],
     survey.too_short.map(at => {
-      mooring = survey.swings[at].mooring
+      mooring = survey.swings()[at].mooring
       water = mooring.depth + high_tide
       [mooring.name, mooring.boat.name, "{mooring.line.length()} m", "{water} m"]
     }),
@@ -53,7 +55,7 @@ table upward_pull(anchor: Anchor) -> Text {
 
 fn lifted(survey: Survey) -> Text {
   var rows = List<List<Text>>()
-  for swing in survey.swings {
+  for swing in survey.swings() {
     lift = swing.lift else continue
     mooring = swing.mooring
     rows.push([mooring.name, mooring.boat.name, "{lift.lightest_wind} kn", upward_pull(lift.worst)])
@@ -66,13 +68,36 @@ fn lifted(survey: Survey) -> Text {
   )
 }
 
-fn conflicting_pairs(survey: Survey) -> Text {
+// What each suggestion is called, in the order that they're listed.
+type Labels = Map<Change, Text>
+
+fn label(labels: Labels, change: Change) -> Text {
+  labels.get(change) else panic("every change is listed")
+}
+
+fn cleared_by(remedy: Remedy?, labels: Labels) -> Text {
+  match remedy {
+    none => "nothing found"
+    some(:one(change)) => label(labels, change)
+    some(:either(a, b)) => "{label(labels, a)} or {label(labels, b)}"
+    some(:both(a, b)) => "{label(labels, a)} and {label(labels, b)}"
+  }
+}
+
+fn conflicting_pairs(survey: Survey, labels: Labels) -> Text {
   conditions = survey.weather.conditions()
   section(
     "Conflicts",
-    [words("Moorings"), words("Boats"), numbers("Apart"), numbers("Overlap"), numbers("From wind")],
+    [
+      words("Moorings"),
+      words("Boats"),
+      numbers("Apart"),
+      numbers("Overlap"),
+      numbers("From wind"),
+      words("Cleared by"),
+    ],
     survey.conflicts.map(pair => {
-      (a, b) = (survey.swings[pair.first], survey.swings[pair.second])
+      (a, b) = (survey.swings()[pair.first], survey.swings()[pair.second])
       lightest = conflicts.first_touch(a, b) else panic("boats in conflict touch")
       [
         "{a.mooring.name} / {b.mooring.name}",
@@ -80,17 +105,50 @@ fn conflicting_pairs(survey: Survey) -> Text {
         "{conflicts.distance(a, b)} m",
         "{conflicts.overlap(a, b)} m",
         "{conditions[lightest].wind} kn",
+        cleared_by(survey.plan.remedy(pair), labels),
       ]
     }),
   )
 }
 
+fn shortening(before: Mooring, after: Mooring) -> Text {
+  var parts = List<Text>()
+  if after.line.rope != before.line.rope {
+    parts.push("the rope from {before.line.rope} m to {after.line.rope} m")
+  }
+
+  if after.line.chain != before.line.chain {
+    parts.push("the chain from {before.line.chain} m to {after.line.chain} m")
+  }
+
+  "On {before.name} ({before.boat.name}), shorten {parts.join(" and ")}."
+}
+
+fn instruction(plan: Plan, change: Change) -> Text {
+  match change {
+    :shorten(at) => shortening(plan.before[at].mooring, plan.after[at].mooring)
+  }
+}
+
+fn suggestions(survey: Survey, labels: Labels) -> Text {
+  if labels.is_empty() { return "Suggestions: none\n" }
+  var out = "Suggestions: {labels.size}\n"
+  for change, name in labels { out.add("{name}  {instruction(survey.plan, change)}\n") }
+  cleared = survey.conflicts.count(pair => survey.plan.remedy(pair) is not none)
+  out.add("These clear {cleared} of {survey.conflicts.size.with_noun("conflict", "conflicts")}. ")
+  out.add("Each is safe to make with or without the others.\n")
+  out
+}
+
 pub fn text(survey: Survey) -> Text {
+  var labels = Labels()
+  for at, change in survey.plan.changes() { labels[change] = "#{at + 1}" }
   [
     summary(survey),
     circles(survey),
     too_short(survey),
     lifted(survey),
-    conflicting_pairs(survey),
+    conflicting_pairs(survey, labels),
+    suggestions(survey, labels),
   ].join("\n")
 }

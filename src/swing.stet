@@ -88,6 +88,11 @@ fn solve_batch(moorings: [Mooring], conditions: [Condition]) -> List<Swing> {
   })
 }
 
+pub fn solve_one(take mooring: Mooring, conditions: [Condition]) -> Swing {
+  hangs = lanes.solve(conditions.map(condition => load(mooring, mooring.boat, condition)))
+  Swing(mooring, conditions, hangs)
+}
+
 // Solves every mooring in every condition, on all cores.
 pub fn solve(moorings: [Mooring], conditions: [Condition]) -> List<Swing> {
   batches = moorings.chunks(loads_per_batch.ceil_div(conditions.size)).list()

@@ -62,3 +62,15 @@ pub data Weather { winds: Winds, tides: Tides }
 pub fn Weather.conditions(self) -> List<Condition> {
   @winds.speeds.flat_map(wind => @tides.heights.map(tide => Condition { wind, tide }))
 }
+
+fn Winds.strongest(self) -> Knots { @speeds[@speeds.size - 1] }
+
+// Every boat swings farthest in the strongest wind at low tide.
+pub fn Weather.widest(self) -> Condition {
+  Condition { wind: @winds.strongest(), tide: @tides.low() }
+}
+
+// Every anchor is nearest to lifting in the strongest wind at high tide.
+pub fn Weather.most_lifting(self) -> Condition {
+  Condition { wind: @winds.strongest(), tide: @tides.high() }
+}

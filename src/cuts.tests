@@ -1,0 +1,32 @@
+import ./fixtures { harbor_of, weather_of }
+
+fn lines_after(rows: [Str], winds: Str) -> List<(Meters, Meters)> {
+  weather = weather_of(winds, "0,3")
+  var plan = Plan(harbor_of(rows), weather.conditions())
+  pairs = conflicts.find(plan.before)
+  Cuts(plan.before, pairs, weather).propose(edit plan, pairs)
+  plan.after.map(it => (Meters(it.mooring.line.chain), Meters(it.mooring.line.rope)))
+}
+
+test "the line with more to spare is cut, rope first, by no more than is needed" {
+  // In a calm, the radii are 35 m and 31 m.
+  rows: List<Str> = [
+    "A,0,0,4,28,8,2,0.03,Auk,9,3,1.5,1.4", "B,63,0,4,20,8,6,0.03,Brant,9,3,1.5,1.4",
+  ]
+  expect lines_after(rows, "0") == [(26.9, 0), (20, 6)]
+}
+
+test "both lines are cut if neither is enough" {
+  rows: List<Str> = ["A,0,0,4,30,8,0,0,Auk,9,3,1.5,1.4", "B,30,0,4,20,8,0,0,Brant,9,3,1.5,1.4"]
+  expect lines_after(rows, "0") == [(7.1, 0), (12.8, 0)]
+}
+
+test "no line is cut if that can't clear the conflict" {
+  rows: List<Str> = ["A,0,0,4,30,8,0,0,Auk,9,3,1.5,1.4", "B,30,0,4,30,8,0,0,Brant,9,3,1.5,1.4"]
+  expect lines_after(rows, "0,30") == [(30, 0), (30, 0)]
+}
+
+test "a mooring that's always dry keeps some line" {
+  rows: List<Str> = ["A,0,0,-4,1,8,0,0,Auk,9,3,1.5,1.4", "B,18.21,0,-4,1,8,0,0,Brant,9,3,1.5,1.4"]
+  expect lines_after(rows, "30") == [(0.1, 0), (0.1, 0)]
+}

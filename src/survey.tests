@@ -1,0 +1,98 @@
+// These follow a survey's suggestions, and have the plain planner judge the harbor that results.
+import random
+import ./fixtures { crowded_harbor, some_weather }
+import ./model
+import ./plan { Change }
+
+fn some_survey(edit rng: random.Rng) -> Survey {
+  moorings = crowded_harbor(edit rng)
+  Survey(moorings, some_weather(edit rng))
+}
+
+fn Survey.harbor_after(self, changes: [Change]) -> List<Mooring> {
+  var moorings = @swings().map(it => it.mooring)
+  for change in changes {
+    match change {
+      :shorten(at) => moorings[at].line = @plan.after[at].mooring.line
+    }
+  }
+
+  moorings
+}
+
+fn Survey.still_touches(self, pair: Pair, changes: [Change]) -> Bool {
+  moorings = @harbor_after(changes)
+  two = [moorings[pair.first], moorings[pair.second]]
+  not model.touches(two, @weather.conditions()).is_empty()
+}
+
+test "no choice of suggestions makes a new conflict, or pulls up on a changed anchor" (seed: u32) {
+  var rng = random.new(seed)
+  survey = some_survey(edit rng)
+  conditions = survey.weather.conditions()
+  before = survey.harbor_after([])
+  known = model.touches(before, conditions)
+  all = survey.plan.changes()
+  var some_of_them = List<Change>()
+  for change in all {
+    if rng.below(2) == 0 { some_of_them.push(change) }
+  }
+
+  for changes in [all, some_of_them] {
+    after = survey.harbor_after(changes)
+    for touch in model.touches(after, conditions) { expect known.has(touch) }
+    for at, mooring in after {
+      if mooring == before[at] { continue }
+      expect mooring.line.length() <= before[at].line.length()
+      for condition in conditions { expect model.hang(mooring, condition).anchor == :resting }
+    }
+  }
+}
+
+test "each conflict is cleared by just what's named, and every suggestion clears one" (seed: u32) {
+  var rng = random.new(seed), named = Set<Change>()
+  survey = some_survey(edit rng)
+  for pair in survey.conflicts {
+    remedy = survey.plan.remedy(pair)
+    expect survey.still_touches(pair, survey.plan.changes()) == (remedy is none)
+    match remedy {
+      none => {}
+      some(:one(change)) => {
+        expect not survey.still_touches(pair, [change])
+        named.add(change)
+      }
+      some(:either(a, b)) => {
+        expect not survey.still_touches(pair, [a]) and not survey.still_touches(pair, [b])
+        named.extend([a, b])
+      }
+      some(:both(a, b)) => {
+        expect survey.still_touches(pair, [a]) and survey.still_touches(pair, [b])
+        named.extend([a, b])
+      }
+    }
+  }
+
+  expect named == Set.of(survey.plan.changes())
+}
+
+test "the lifted anchors and short lines are the plain planner's" (seed: u32) {
+  var rng = random.new(seed)
+  survey = some_survey(edit rng)
+  for at, swing in survey.swings() {
+    anchors = survey.weather.conditions().map(it => model.hang(swing.mooring, it).anchor)
+    expect (swing.lift is none) == anchors.all(anchor => anchor is :resting)
+    expect survey.too_short.has(at) == anchors.has(:taut)
+  }
+}
+
+test "the generated harbors give those tests plenty to check" {
+  var rng = random.new(7), shortened = 0, remaining = 0, too_short = 0
+  for _ in 0..200 {
+    survey = some_survey(edit rng)
+    shortened += survey.plan.changes().count(change => change is :shorten(_))
+    remaining += survey.conflicts.count(pair => survey.plan.remedy(pair) is none)
+    too_short += survey.too_short.size
+  }
+
+  expect shortened >= 100 and remaining >= 20 and too_short >= 1
+}
