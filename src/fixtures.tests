@@ -81,32 +81,40 @@ pub fn wild_load(edit rng: random.Rng) -> Load {
   }
 }
 
-// Up to 16 moorings on a loose grid, so that some boats touch and others have room to spare. A few
+// Up to 16 moorings in a tight row and a loose one, so that some boats touch and others have room
+// to spare. The boats vary by more than the lines can be cut, so swaps are needed too. A few
 // moorings dry out, and a few lines are too short. No two boats have the same name.
 pub fn crowded_harbor(edit rng: random.Rng) -> List<Mooring> {
-  spacing = between(edit rng, 55.0, 85.0)
+  spacing = between(edit rng, 40.0, 55.0)
   var moorings = List<Mooring>()
   for at in 0..1 + rng.below(16) {
-    (x, y) = (F64(at % 4) * spacing, F64(at / 4) * spacing)
+    x = F64(at / 2) * spacing
+    y = if at % 2 == 0 { 0.0 } else { 200.0 + x }
+    length = if rng.below(3) == 0 {
+      meters_between(edit rng, 16.0, 28.0)
+    } else {
+      meters_between(edit rng, 3.0, 9.0)
+    }
+
     moorings.push(Mooring {
       name: "M{at}",
       anchor: Point {
-        x: meters_between(edit rng, x, x + 15.0),
-        y: meters_between(edit rng, y, y + 15.0),
+        x: meters_between(edit rng, x, x + 25.0),
+        y: meters_between(edit rng, y, y + 25.0),
       },
-      depth: meters_between(edit rng, -0.5, 6.0),
+      depth: meters_between(edit rng, -0.5, 5.0),
       line: Line {
-        chain: meters_between(edit rng, 5.0, 25.0),
-        chain_weight: between(edit rng, 8.0, 40.0),
-        rope: if rng.below(4) == 0 { 0 } else { meters_between(edit rng, 1.0, 10.0) },
+        chain: meters_between(edit rng, 6.0, 14.0),
+        chain_weight: between(edit rng, 15.0, 60.0),
+        rope: if rng.below(4) == 0 { 0 } else { meters_between(edit rng, 1.0, 5.0) },
         rope_weight: between(edit rng, 0.0, 0.2),
       },
       boat: Boat {
         name: "Boat {at}",
-        length: meters_between(edit rng, 4.0, 22.0),
+        length,
         beam: meters_between(edit rng, 2.0, 4.5),
         height: meters_between(edit rng, 0.5, 2.0),
-        draft: meters_between(edit rng, 0.3, 2.5),
+        draft: meters_between(edit rng, 0.3, 2.0),
       },
     })
   }

@@ -76,6 +76,18 @@ test "a shorter line is suggested, and named beside the conflict that it clears"
   })
 }
 
+test "a swap is suggested where no shorter line would hold" with scenarios {
+  rows = """
+    A,0,0,4,25,12,0,0,Albatross,20,4,1.5,2
+    B,60,0,4,25,6,0,0,Brant,9,3,1.5,1.4
+    C,0,500,4,25,20,0,0,Coot,3,2,0.5,0.3
+    """
+  with_tool(() => {
+    report = run_command("- -w 0,32 -t 0,3", input: header + rows).stdout
+    expect report.contains("#1  Swap Albatross on A with Coot on C.\nThese clear 1 of 1 conflict.")
+  })
+}
+
 test "bad input exits with 2" with scenarios {
   with_tool(() => {
     expect run_command("x -w 10 -t 0") == refusal("\"x\": no such file or folder")

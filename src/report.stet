@@ -127,6 +127,10 @@ fn shortening(before: Mooring, after: Mooring) -> Text {
 fn instruction(plan: Plan, change: Change) -> Text {
   match change {
     :shorten(at) => shortening(plan.before[at].mooring, plan.after[at].mooring)
+    :swap(first, second) => {
+      (a, b) = (plan.before[first].mooring, plan.before[second].mooring)
+      "Swap {a.boat.name} on {a.name} with {b.boat.name} on {b.name}."
+    }
   }
 }
 

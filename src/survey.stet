@@ -5,6 +5,7 @@ import ./discs { Pair }
 import ./harbor { Mooring }
 import ./plan { Plan }
 import ./short_lines
+import ./swaps
 import ./swing { Swing }
 import ./weather { Weather }
 
@@ -15,7 +16,11 @@ pub fn Survey.new(moorings: [Mooring], weather: Weather) -> Survey {
   var plan = Plan(moorings, weather.conditions())
   pairs = conflicts.find(plan.before)
   cuts = Cuts(plan.before, pairs, weather)
-  cuts.propose(edit plan, pairs)
+
+  // Moving a boat upsets more people than shortening a line, so it's only tried where that can't
+  // work. But it's settled first, since it clears all of both boats' conflicts.
+  swaps.propose(edit plan, pairs.filter(pair => not cuts.can_clear(plan.before, pair)), weather)
+  cuts.propose(edit plan, pairs.filter(pair => plan.remedy(pair) is none))
   Survey { weather, too_short: short_lines.find(moorings, weather.tides), conflicts: pairs, plan }
 }
 

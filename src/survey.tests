@@ -14,6 +14,7 @@ fn Survey.harbor_after(self, changes: [Change]) -> List<Mooring> {
   for change in changes {
     match change {
       :shorten(at) => moorings[at].line = @plan.after[at].mooring.line
+      :swap(a, b) => (moorings[a].boat, moorings[b].boat) = (moorings[b].boat, moorings[a].boat)
     }
   }
 
@@ -86,13 +87,14 @@ test "the lifted anchors and short lines are the plain planner's" (seed: u32) {
 }
 
 test "the generated harbors give those tests plenty to check" {
-  var rng = random.new(7), shortened = 0, remaining = 0, too_short = 0
+  var rng = random.new(7), shortened = 0, swapped = 0, remaining = 0, too_short = 0
   for _ in 0..200 {
     survey = some_survey(edit rng)
     shortened += survey.plan.changes().count(change => change is :shorten(_))
+    swapped += survey.plan.changes().count(change => change is :swap(_, _))
     remaining += survey.conflicts.count(pair => survey.plan.remedy(pair) is none)
     too_short += survey.too_short.size
   }
 
-  expect shortened >= 100 and remaining >= 20 and too_short >= 1
+  expect shortened >= 100 and swapped >= 20 and remaining >= 20 and too_short >= 1
 }

@@ -13,11 +13,15 @@ const meters_per_second_per_knot = 1852.0 / 3600.0
 const beam_shown = 0.75.sqrt()
 const length_shown = 0.5
 
+// Returns the area that a boat shows to the wind, in square meters.
+pub fn windage(boat: Boat) -> F64 {
+  F64(boat.height) * (F64(boat.beam) * beam_shown + F64(boat.length) * length_shown)
+}
+
 // Returns the wind's pull in newtons, for a drag coefficient of 1.
 fn wind_pull(boat: Boat, wind: Knots) -> F64 {
-  area = F64(boat.height) * (F64(boat.beam) * beam_shown + F64(boat.length) * length_shown)
   speed = wind * meters_per_second_per_knot
-  0.5 * air_density * area * speed * speed
+  0.5 * air_density * windage(boat) * speed * speed
 }
 
 // The load on a mooring's line if this boat, which needn't be its own, lies to it.

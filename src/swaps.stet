@@ -1,0 +1,123 @@
+// Proposes that two boats trade moorings, for the conflicts that shorter lines can't clear.
+import ./conflicts
+import ./discs { Disc, Pair }
+import ./harbor { Boat, Meters, Mooring }
+import ./lanes
+import ./plan { Plan }
+import ./swing { Swing }
+import ./weather { Weather }
+
+// What a mooring can offer another boat. A boat has to be shorter than `space` to fit. That's the
+// gap to the nearest circle, which is `tightest`'s, less the least that the line can reach.
+// `next_space` goes by the next nearest, for when it's `tightest`'s own boat that is moving.
+type Berth { least_reach: Meters, space: Meters, tightest: Size?, next_space: Meters }
+
+fn Berth.add_neighbor(edit self, neighbor: Size, gap: Meters) {
+  space = gap - @least_reach
+  if space < @space {
+    (@space, @tightest, @next_space) = (space, neighbor, @space)
+  } else {
+    @next_space = min(@next_space, space)
+  }
+}
+
+fn Berth.space_for(self, partner: Size) -> Meters {
+  if @tightest == partner { @next_space } else { @space }
+}
+
+fn measure_berths(swings: [Swing], weather: Weather) -> List<Berth> {
+  boats = swings.map(it => it.mooring.boat)
+  sleekest = boats.min_by(boat => swing.windage(boat)) else return []
+  longest = boats.map(boat => boat.length).max() else return []
+
+  // No boat could swing beyond these on any mooring, so only the ones that meet are neighbors.
+  limits =
+    swings.map(it => Disc { center: it.mooring.anchor, radius: it.mooring.line.length() + longest })
+  hangs = lanes.solve(swings.map(it => swing.load(it.mooring, sleekest, weather.widest())))
+  var berths = List.filled_by(swings.size, at => {
+    ample = limits[at].radius + 1
+    Berth { least_reach: hangs[at].reach, space: ample, tightest: none, next_space: ample }
+  })
+
+  for pair in discs.meeting_pairs(limits) {
+    (a, b) = (pair.first, pair.second)
+    apart = conflicts.distance(swings[a], swings[b])
+    berths[a].add_neighbor(b, apart - swings[b].widest)
+    berths[b].add_neighbor(a, apart - swings[a].widest)
+  }
+
+  berths
+}
+
+// One half of a swap: the boat from one mooring goes to another.
+type Move { from: Size, to: Size }
+
+type Search { weather: Weather, berths: List<Berth>, boat_lengths: List<Meters> }
+
+fn Search.may_fit(self, move: Move) -> Bool {
+  @boat_lengths[move.from] < @berths[move.to].space_for(move.from)
+}
+
+// Keeps the partners for which a move fits its berth and leaves the anchor at rest. Only the worst
+// condition for each is solved, with a partner in each lane.
+fn Search.screen(
+  self,
+  swings: [Swing],
+  take partners: List<Size>,
+  move_for: fn(Size) -> Move,
+) -> List<Size> {
+  for condition in [@weather.most_lifting(), @weather.widest()] {
+    moves = partners.map(partner => move_for(partner))
+    hangs = lanes.solve(
+      moves.map(
+        move => swing.load(swings[move.to].mooring, swings[move.from].mooring.boat, condition)
+      )
+    )
+    var kept = List<Size>()
+    for at, move in moves {
+      berth = @berths[move.to]
+      needed = hangs[at].reach - berth.least_reach + @boat_lengths[move.from]
+      if hangs[at].anchor is :resting and needed < berth.space_for(move.from) {
+        kept.push(partners[at])
+      }
+    }
+
+    partners = kept
+  }
+
+  partners
+}
+
+// Swaps a boat with the nearest one that will do, if there is one.
+fn Search.rehome(self, edit plan: Plan, at: Size) {
+  var partners = List<Size>()
+  for other in 0..@berths.size {
+    if @may_fit(Move { from: at, to: other })
+        and @may_fit(Move { from: other, to: at })
+        and plan.may_swap(at, other) {
+      partners.push(other)
+    }
+  }
+
+  partners = @screen(plan.before, partners, other => Move { from: other, to: at })
+  partners = @screen(plan.before, partners, other => Move { from: at, to: other })
+  partners.sort_by_int(other => conflicts.distance(plan.before[at], plan.before[other]).units)
+  for other in partners {
+    if plan.swap(at, other) { return }
+  }
+}
+
+// Tries to clear each of these conflicts by moving one of its boats.
+pub fn propose(edit plan: Plan, pairs: [Pair], weather: Weather) {
+  if pairs.is_empty() { return }
+  boat_lengths = plan.before.map(it => Meters(it.mooring.boat.length))
+  search = Search { weather, berths: measure_berths(plan.before, weather), boat_lengths }
+  var tried = Set<Size>()
+  for pair in pairs {
+    for at in [pair.first, pair.second] {
+      if tried.has(at) or plan.remedy(pair) is not none { continue }
+      tried.add(at)
+      search.rehome(edit plan, at)
+    }
+  }
+}

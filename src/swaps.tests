@@ -1,0 +1,40 @@
+import random
+import ./fixtures { crowded_harbor, harbor_of, some_weather, weather_of }
+import ./plan { Change }
+
+fn swaps_for(rows: [Str]) -> List<Change> {
+  weather = weather_of("0,25", "0,3")
+  var plan = Plan(harbor_of(rows), weather.conditions())
+  propose(edit plan, conflicts.find(plan.before), weather)
+  plan.changes()
+}
+
+const big = "A,0,0,4,25,20,0,0,Albatross,20,4,1.5,2"
+const neighbor = "B,62,0,4,25,20,0,0,Brant,9,3,1.5,1.4"
+const far_dinghy = "C,0,500,4,25,20,0,0,Coot,5,2,0.5,0.3"
+
+test "a big boat trades with the nearest small one that has room" {
+  expect swaps_for([big, neighbor, far_dinghy]) == [:swap(0, 2)]
+  expect swaps_for([big, neighbor, far_dinghy, "D,0,200,4,25,20,0,0,Dunlin,5,2,0.5,0.3"])
+    == [:swap(0, 3)]
+}
+
+test "a boat isn't sent where it would ground, or lift the anchor" {
+  unfit = each("D,0,200,2,25,20,0,0,Dunlin,5,2,0.5,0.3", "D,0,200,4,25,2,0,0,Dunlin,5,2,0.5,0.3")
+  expect swaps_for([big, neighbor, far_dinghy, unfit]) == [:swap(0, 2)]
+}
+
+test "the shortcuts miss no swap that the plan would accept" (seed: u32) {
+  var rng = random.new(seed)
+  weather = some_weather(edit rng)
+  fresh = Plan(crowded_harbor(edit rng), weather.conditions())
+  pairs = conflicts.find(fresh.before)
+  var plan = copy fresh
+  propose(edit plan, pairs, weather)
+  for pair in pairs {
+    if plan.remedy(pair) is not none { continue }
+    for other in 0..plan.before.size {
+      expect not plan.swap(pair.first, other) and not plan.swap(pair.second, other)
+    }
+  }
+}
