@@ -11,6 +11,10 @@ type Column { title: Str, align: unicode.Align }
 fn words(title: Str) -> Column { Column { title, align: :left } }
 fn numbers(title: Str) -> Column { Column { title, align: :right } }
 
+fn counted(count: Int, noun: Str) -> Text {
+  if count == 1 { "1 {noun}" } else { "{count} {noun}s" }
+}
+
 fn section(title: Str, columns: [Column], take rows: List<List<Text>>) -> Text {
   if rows.is_empty() { return "{title}: none\n" }
   heading = "{title}: {rows.size}\n"
@@ -19,8 +23,8 @@ fn section(title: Str, columns: [Column], take rows: List<List<Text>>) -> Text {
 }
 
 fn summary(survey: Survey) -> Text {
-  moorings = survey.swings().size.with_noun("mooring", "moorings")
-  conditions = survey.weather.conditions().size.with_noun("condition", "conditions")
+  moorings = counted(survey.swings().size, "mooring")
+  conditions = counted(survey.weather.conditions().size, "condition")
   "{moorings} in {conditions}: winds {survey.weather.winds} kn, tides {survey.weather.tides} m\n"
 }
 
@@ -139,7 +143,7 @@ fn suggestions(survey: Survey, labels: Labels) -> Text {
   var out = "Suggestions: {labels.size}\n"
   for change, name in labels { out.add("{name}  {instruction(survey.plan, change)}\n") }
   cleared = survey.conflicts.count(pair => survey.plan.remedy(pair) is not none)
-  out.add("These clear {cleared} of {survey.conflicts.size.with_noun("conflict", "conflicts")}. ")
+  out.add("These clear {cleared} of {counted(survey.conflicts.size, "conflict")}. ")
   out.add("Each is safe to make with or without the others.\n")
   out
 }
