@@ -2,6 +2,7 @@
 import cli
 import io
 import system
+import ./drawing
 import ./harbor
 import ./report
 import ./survey { Survey }
@@ -13,12 +14,13 @@ import ./weather { Tides, Weather, Winds }
 // meters, and weights in kg per meter in water. Exits with 1 if it finds a problem.
 data Options {
   harbor: cli.FileOrDash,
-  winds: Winds,  // wind speeds in knots, as in 10,25,40
-  tides: Tides,  // heights above chart datum in meters, as in 0,1.5,3
+  winds: Winds,    // wind speeds in knots, as in 10,25,40
+  tides: Tides,    // heights above chart datum in meters, as in 0,1.5,3
+  svg: cli.File?,  // draw the swing circles in this file
 }
 
 Options is cli.Cli {
-  harbor as "HARBOR", winds as "-w --winds KNOTS", tides as "-t --tides METERS"
+  harbor as "HARBOR", winds as "-w --winds KNOTS", tides as "-t --tides METERS", svg as "--svg FILE"
 }
 
 table Outcome | exit_code: u8 {
@@ -32,8 +34,19 @@ fn complain(outcome: Outcome, message: Str) -> u8 {
   io.report(outcome.exit_code, "swing: {system.unquoted_line(message)}")
 }
 
+fn would_overwrite_input(options: Options) -> Bool {
+  options.svg is some(svg)
+    and options.harbor.path() is some(input)
+    and io.is_same_file(svg.path(), input)
+}
+
 fn main() -> u8 {
   options = cli.read<Options>("swing") catch e { return cli.report(e) }
+  is_unsafe = would_overwrite_input(options) catch e { return complain(:bad_input, "{e}") }
+  if is_unsafe {
+    return complain(:bad_input, "--svg names the harbor's own file")
+  }
+
   input = io.reader_or_stdin(options.harbor.path()).read_all() catch e {
     return complain(:bad_input, "{e}")
   }
@@ -41,6 +54,13 @@ fn main() -> u8 {
   text = input.utf8() else return complain(:bad_input, "the harbor isn't UTF-8 text")
   moorings = harbor.parse(text) catch e { return complain(:bad_input, "{e}") }
   survey = Survey(moorings, Weather { winds: options.winds, tides: options.tides })
+
+  // This comes first, so that the drawing is saved even if the report's reader goes away.
+  if options.svg is some(svg) {
+    io.save_or_print(svg.path(), add => add(drawing.svg(survey))) catch e {
+      return complain(:output_lost, "the drawing wasn't saved: {e}")
+    }
+  }
 
   io.with_stdout(add => add(report.text(survey))) catch e {
     return complain(:output_lost, "the report is incomplete: {e}")

@@ -1,5 +1,5 @@
 // These tests run the real main on a simulated machine.
-import server/scenarios { CommandResult, run_command, start_command }
+import server/scenarios { CommandResult, read_file, run_command, start_command }
 import ./fixtures { header }
 
 const quiet_cove = header + "A1,0,0,4,30,8,6,0.03,Tern,9,3,1.5,1.4\n"
@@ -85,6 +85,17 @@ test "a swap is suggested where no shorter line would hold" with scenarios {
   with_tool(() => {
     report = run_command("- -w 0,32 -t 0,3", input: header + rows).stdout
     expect report.contains("#1  Swap Albatross on A with Coot on C.\nThese clear 1 of 1 conflict.")
+  })
+}
+
+test "the drawing is saved, but never over the harbor" with scenarios {
+  with_tool(() => {
+    expect run_command("cove.csv -w 10 -t 0 --svg cove.svg").exit_code == 0
+    expect read_file("cove.svg") is some(svg) and svg.contains(">Tern</text>")
+    expect run_command("cove.csv -w 10 -t 0 --svg ./cove.csv")
+      == refusal("--svg names the harbor's own file")
+    expect read_file("cove.csv") == quiet_cove
+    expect run_command("cove.csv -w 10 -t 0 --svg missing/cove.svg").exit_code == 3
   })
 }
 

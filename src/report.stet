@@ -25,7 +25,7 @@ fn section(title: Str, columns: [Column], take rows: List<List<Text>>) -> Text {
 fn summary(survey: Survey) -> Text {
   moorings = counted(survey.swings().size, "mooring")
   conditions = counted(survey.weather.conditions().size, "condition")
-  "{moorings} in {conditions}: winds {survey.weather.winds} kn, tides {survey.weather.tides} m\n"
+  "{moorings} in {conditions}: {survey.weather}\n"
 }
 
 fn circles(survey: Survey) -> Text {

@@ -30,3 +30,9 @@ pub fn Survey.swings(self) -> [Swing] { @plan.before }
 pub fn Survey.has_problems(self) -> Bool {
   not @too_short.is_empty() or not @conflicts.is_empty() or @swings().any(it => it.lift is not none)
 }
+
+pub fn Survey.moorings_in_conflict(self) -> Set<Size> {
+  var found = Set<Size>()
+  for pair in @conflicts { found.extend([pair.first, pair.second]) }
+  found
+}

@@ -58,12 +58,16 @@ pub fn Tides.high(self) -> Level {
 
 pub data Weather { winds: Winds, tides: Tides }
 
+pub Weather is Shown {
+  fn text(self) -> Text { "winds {@winds} kn, tides {@tides} m" }
+}
+
 // Pairs every wind with every tide, from the lightest wind to the strongest.
 pub fn Weather.conditions(self) -> List<Condition> {
   @winds.speeds.flat_map(wind => @tides.heights.map(tide => Condition { wind, tide }))
 }
 
-fn Winds.strongest(self) -> Knots { @speeds[@speeds.size - 1] }
+pub fn Winds.strongest(self) -> Knots { @speeds[@speeds.size - 1] }
 
 // Every boat swings farthest in the strongest wind at low tide.
 pub fn Weather.widest(self) -> Condition {

@@ -1,0 +1,17 @@
+import ./fixtures { harbor_of, weather_of }
+
+test "circles are drawn to scale, with north at the top" {
+  // In a calm, the radii are 25 m and 22 m, in a harbor that's 94 m wide.
+  moorings = harbor_of(["A,0,0,4,20,8,0,0,Auk,9,3,1.5,1.4", "B,47,20,4,20,8,0,0,Brant,6,3,1.5,1.4"])
+  chart = svg(Survey(moorings, weather_of("0", "0")))
+  expect chart.contains(`<circle cx="250" cy="420" r="250" fill="` + blue)
+  expect chart.contains(`<circle cx="720" cy="220" r="220" fill="` + blue)
+  expect chart.contains(">10 m</text>")
+}
+
+test "circles in conflict are red, and a name can't inject markup" {
+  moorings = harbor_of(["A,0,0,4,20,8,0,0,<b>&,9,3,1.5,1.4", "B,0,0,4,20,8,0,0,Brant,9,3,1.5,1.4"])
+  chart = svg(Survey(moorings, weather_of("0", "0")))
+  expect chart.count("r=\"470\" fill=\"{red}\"") == 2
+  expect chart.contains(">&lt;b&gt;&amp;</text>")
+}
