@@ -2,6 +2,7 @@
 import cli
 import io
 import system
+import ./chart
 import ./drawing
 import ./harbor
 import ./report
@@ -16,11 +17,16 @@ data Options {
   harbor: cli.FileOrDash,
   winds: Winds,    // wind speeds in knots, as in 10,25,40
   tides: Tides,    // heights above chart datum in meters, as in 0,1.5,3
+  chart: Bool,     // draw the swing circles in the terminal
   svg: cli.File?,  // draw the swing circles in this file
 }
 
 Options is cli.Cli {
-  harbor as "HARBOR", winds as "-w --winds KNOTS", tides as "-t --tides METERS", svg as "--svg FILE"
+  harbor as "HARBOR",
+  winds as "-w --winds KNOTS",
+  tides as "-t --tides METERS",
+  chart as "-c --chart",
+  svg as "--svg FILE"
 }
 
 table Outcome | exit_code: u8 {
@@ -62,7 +68,10 @@ fn main() -> u8 {
     }
   }
 
-  io.with_stdout(add => add(report.text(survey))) catch e {
+  io.with_stdout(add => {
+    if options.chart { add("{chart.text(survey)}\n") }
+    add(report.text(survey))
+  }) catch e {
     return complain(:output_lost, "the report is incomplete: {e}")
   }
 

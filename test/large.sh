@@ -24,10 +24,11 @@ awk -v count="${MOORINGS:-10000}" '
 
 code=0
 timeout 60 "$PROGRAM" harbor.csv --winds 0,4,8,12,16,20,24,28,32,36,40 \
-  --tides 0,0.4,0.8,1.2,1.6,2,2.4,2.8,3.2 > report || code=$?
+  --tides 0,0.4,0.8,1.2,1.6,2,2.4,2.8,3.2 --chart --svg harbor.svg > report || code=$?
 test "$code" = 1
 
 grep -q '^Swing circles: 10000$' report
+grep -q '>Boat 9999</text>' harbor.svg
 grep -q 'shorten the' report
 grep -q 'Swap Boat' report
 

@@ -26,6 +26,10 @@ END
 expect_exit 0 "$PROGRAM" harbor.csv --winds 10,30 --tides 0,3
 expect_text out 'Lines too short at high tide: none'
 
+expect_exit 0 "$PROGRAM" harbor.csv --winds 10 --tides 0 --chart --svg harbor.svg
+expect_text out 'North is up'
+expect_text harbor.svg '>Tern</text>'
+
 expect_exit 1 "$PROGRAM" - --winds 10 --tides 0,33 < harbor.csv
 expect_text out 'Lines too short at high tide: 1'
 
