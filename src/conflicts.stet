@@ -15,6 +15,8 @@ pub spec fn never_touch(a: Swing, b: Swing) -> Bool {
   every condition in 0..a.radii.size { not touch_in(a, b, condition) }
 }
 
+pub proof fn touching_is_mutual(a: Swing, b: Swing) { claim never_touch(a, b) == never_touch(b, a) }
+
 // Returns the first condition in which two boats could touch.
 pub fn first_touch(a: Swing, b: Swing) -> Size? {
   require a.radii.size == b.radii.size

@@ -242,6 +242,7 @@ fn Answers.sure_hang(self, k: Lane) -> Hang? {
 }
 
 pub fn solve(loads: [Load]) -> List<Hang> {
+  claim result.size == loads.size
   tested claim result == loads.map(load => catenary.solve(load))
 
   // Only the lines that have a curve take up a lane. Their entries are filled in below.

@@ -1,7 +1,7 @@
 // The changes that are suggested for a harbor. The searches only propose them, by shortcuts that
 // needn't be trusted. A Plan solves each proposal in every condition, and refuses one that could do
 // harm.
-import ./conflicts
+import ./conflicts { never_touch, touch_in }
 import ./discs { Pair }
 import ./harbor { Line, Mooring }
 import ./swing { Swing }
@@ -14,6 +14,43 @@ pub type Plan {
   pub readonly before: List<Swing>,
   pub readonly after: List<Swing>,
   pub readonly partners: List<Size>,
+}
+  claim every swing in @before { swing.radii.size == @conditions.size }
+  claim @after.size == @before.size and @partners.size == @before.size
+  claim every at, partner in @partners { partner < @partners.size and @partners[partner] == at }
+  // A mooring that's changed holds its anchor down in every condition.
+  claim every at, swing in @after { identical(swing, @before[at]) or swing.lift is none }
+  // A boat that stays swings no farther than it did.
+  claim every at, partner in @partners { partner != at or is_within(@after[at], @before[at]) }
+  // A boat that moves is clear of every other, whether or not that one's change is made.
+  claim every at, partner in @partners {
+    partner == at or every other in 0..@partners.size {
+      other == at
+        or (never_touch(@after[at], @after[other])
+          and (other == partner or never_touch(@after[at], @before[other])))
+    }
+  }
+
+spec fn is_within(inner: Swing, outer: Swing) -> Bool {
+  inner.mooring.anchor == outer.mooring.anchor
+    and inner.mooring.boat == outer.mooring.boat
+    and inner.radii.size == outer.radii.size
+    and every condition, radius in inner.radii { radius <= outer.radii[condition] }
+}
+
+// Whichever changes are made, two boats can touch in a condition only if those same boats, on the
+// same moorings, could touch in it before. `is_made` says whether each mooring's change was made.
+pub proof fn makes_no_new_conflict(plan: Plan, is_made: [Bool], a: Size, b: Size, condition: Int) {
+  require is_made.size == plan.before.size, a < is_made.size, b < is_made.size, a != b
+  require every at, partner in plan.partners { is_made[at] == is_made[partner] }
+
+  spec first = if is_made[a] { plan.after[a] } else { plan.before[a] }
+  spec second = if is_made[b] { plan.after[b] } else { plan.before[b] }
+  claim if touch_in(first, second, condition) {
+    touch_in(plan.before[a], plan.before[b], condition)
+      and first.mooring.boat == plan.before[a].mooring.boat
+      and second.mooring.boat == plan.before[b].mooring.boat
+  }
 }
 
 // Returns a plan that changes nothing.
@@ -31,12 +68,14 @@ pub fn Plan.new(moorings: [Mooring], take conditions: List<Condition>) -> Plan {
 pub fn Plan.shorten(edit self, at: Size, line: Line) -> Bool {
   require at < @before.size
 
+  claim identical(@before, old @before)
+
   if @partners[at] != at { return false }
   present = @before[at]
   proposed = swing.solve_one(Mooring { ..present.mooring, line }, @conditions)
   if proposed.lift is not none { return false }
-  for condition, radius in proposed.radii {
-    if radius > present.radii[condition] { return false }
+  for condition, limit in present.radii {
+    if proposed.radii[condition] > limit { return false }
   }
 
   @after[at] = proposed
@@ -60,6 +99,12 @@ pub fn Plan.may_swap(self, a: Size, b: Size) -> Bool {
 
 // Whether a swing is clear of every mooring but a and b, whether or not that one's change is made.
 fn Plan.is_clear_of_others(self, proposed: Swing, a: Size, b: Size) -> Bool {
+  claim result == every other in 0..@before.size {
+    other == a
+      or other == b
+      or (never_touch(proposed, @before[other]) and never_touch(proposed, @after[other]))
+  }
+
   for other in 0..@before.size {
     if other == a or other == b { continue }
     if conflicts.could_touch(proposed, @before[other]) { return false }
@@ -72,6 +117,8 @@ fn Plan.is_clear_of_others(self, proposed: Swing, a: Size, b: Size) -> Bool {
 // Has two boats trade moorings, if both then float, touch nobody, and leave their anchors at rest.
 pub fn Plan.swap(edit self, a: Size, b: Size) -> Bool {
   require a < @before.size, b < @before.size
+
+  claim identical(@before, old @before)
 
   if not @may_swap(a, b) { return false }
   (first, second) = (@before[a].mooring, @before[b].mooring)

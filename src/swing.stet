@@ -43,6 +43,8 @@ table is_worse(a: Anchor, b: Anchor) -> Bool {
 }
 
 fn lift_over(conditions: [Condition], hangs: [Hang]) -> Lift? {
+  claim (result is none) == hangs.all(hang => hang.anchor is :resting)
+
   var found: Lift? = none
   for at, hang in hangs {
     if hang.anchor is :resting { continue }
@@ -80,6 +82,8 @@ pub fn Swing.narrowest(self) -> Meters { @radii.min() else panic("there's always
 const loads_per_batch = 512
 
 fn solve_batch(moorings: [Mooring], conditions: [Condition]) -> List<Swing> {
+  claim every swing in result { swing.radii.size == conditions.size }
+
   var loads = List<Load>()
   loads.reserve(moorings.size * conditions.size)
   for mooring in moorings {
@@ -93,12 +97,16 @@ fn solve_batch(moorings: [Mooring], conditions: [Condition]) -> List<Swing> {
 }
 
 pub fn solve_one(take mooring: Mooring, conditions: [Condition]) -> Swing {
+  claim identical(result.mooring, old mooring) and result.radii.size == conditions.size
+
   hangs = lanes.solve(conditions.map(condition => load(mooring, mooring.boat, condition)))
   Swing(mooring, conditions, hangs)
 }
 
 // Solves every mooring in every condition, on all cores.
 pub fn solve(moorings: [Mooring], conditions: [Condition]) -> List<Swing> {
+  claim every swing in result { swing.radii.size == conditions.size }
+
   batches = moorings.chunks(loads_per_batch.ceil_div(conditions.size)).list()
   var swings = List<Swing>()
   for solved in parallel.map(batches, batch => solve_batch(batch, conditions)) {
