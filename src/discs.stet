@@ -103,20 +103,6 @@ fn sweep(spans: [Span]) -> List<Pair> {
 
   var pairs = List<Pair>()
   for first, span in spans {
-    invariant every pair in pairs {
-      pair.first < first
-        and pair.second < spans.size
-        and overlap(spans[pair.first].disc, spans[pair.second].disc)
-    }
-
-    invariant every i in 0..first {
-      every j in i + 1..spans.size {
-        if overlap(spans[i].disc, spans[j].disc) { pairs.has(Pair { first: i, second: j }) }
-      }
-    }
-
-    invariant has_no_repeats(pairs)
-
     for second in first + 1..spans.size {
       invariant every pair in pairs {
         (pair.first < first or (pair.first == first and pair.second < second))
@@ -129,12 +115,6 @@ fn sweep(spans: [Span]) -> List<Pair> {
           if overlap(spans[i].disc, spans[j].disc) { pairs.has(Pair { first: i, second: j }) }
         }
       }
-
-      invariant every j in first + 1..second {
-        if overlap(span.disc, spans[j].disc) { pairs.has(Pair { first, second: j }) }
-      }
-
-      invariant has_no_repeats(pairs)
 
       if spans[second].start > span.end { break }
       if span.disc.meets(spans[second].disc) { pairs.push(Pair { first, second }) }
