@@ -18,3 +18,25 @@
 4. A line that's too short to reach the surface at high tide is always reported.
 5. An anchor that would be lifted in any tested condition is reported.
 6. A conflict that's said to be cleared really is gone once I've made those changes.
+
+## Other rules that a user would notice
+- Radii and distances are rounded up to a centimeter, and upward pulls to a newton. Circles that just
+  meet are a conflict.
+- Where a line is too short, its boat is taken to lie over its anchor, and the anchor is also listed
+  as lifted. Where a mooring has dried, its boat is taken to lie at the line's full length.
+- "From wind" is the lightest tested wind that causes the problem, at any tested tide.
+- Lines are cut in steps of 10 cm, rope first, by no more than is needed, and only to clear a conflict.
+  A line that already lifts its anchor isn't cut. No longer or heavier line is ever suggested.
+- A swap is only tried for a conflict that shorter lines can't clear. Lines stay with their moorings,
+  and the nearest partner that works is chosen.
+- After a swap, both boats have to be clear of everybody, without help from any other suggestion. So
+  swaps are rare in a crowded harbor, and a conflict may be left as "nothing found".
+- A boat is only moved to a mooring where it floats at every tested tide, or that's at least as deep as
+  its own. A mooring's rated load isn't entered, so it isn't checked.
+- A mooring is in at most one suggestion. Every mooring has a boat, and a file with none is refused.
+- Columns may be in any order and either case, and others are ignored.
+- Numbers far beyond any harbor's are refused: lines, depths, tides and drafts over 1,000 m, weights
+  over 1,000 kg/m, boats over 500 m, positions over 10,000 km, and winds over 200 kn or between 0 and
+  0.1 kn.
+- `--svg` replaces its file, unless that's the harbor file. The terminal chart is at most 80 columns by
+  60 rows, and leaves out a label that doesn't fit its circle.
