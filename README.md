@@ -64,4 +64,4 @@ These are only tested:
 - That the conflicts and lifted anchors match a plain planner's, on generated harbors.
 - That suggestions are found, clear the conflicts that they're listed beside, and don't ground a boat.
   The search is greedy, so it may miss a better plan.
-- Reading the file, and the report's text and drawings.
+- Reading the file, passing it to the proved parts, and turning their answers into text and drawings.
