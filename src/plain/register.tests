@@ -1,0 +1,54 @@
+// The plain way to read a harbor: every row goes through the CSV library, into a record that owns
+// its names.
+import csv
+import /src/harbor { BoatSize, Coordinate, Invalid, Length, Level, Line, Name, Point, Weight }
+
+pub data Boat { name: Name, length: BoatSize, beam: BoatSize, height: BoatSize, draft: Length }
+pub data Mooring { name: Name, anchor: Point, depth: Level, line: Line, boat: Boat }
+
+data Row {
+  mooring: Name,
+  x: Coordinate,
+  y: Coordinate,
+  depth: Level,
+  chain: Length,
+  chain_weight: Weight,
+  rope: Length,
+  rope_weight: Weight,
+  boat: Name,
+  length: BoatSize,
+  beam: BoatSize,
+  height: BoatSize,
+  draft: Length,
+}
+
+Row is csv.Csv
+
+fn Row.to_mooring(self) -> Mooring {
+  Mooring {
+    name: @mooring,
+    anchor: Point { x: @x, y: @y },
+    depth: @depth,
+    line: Line {
+      chain: @chain,
+      chain_weight: @chain_weight,
+      rope: @rope,
+      rope_weight: @rope_weight,
+    },
+    boat: Boat { name: @boat, length: @length, beam: @beam, height: @height, draft: @draft },
+  }
+}
+
+pub fn parse(text: Str) -> List<Mooring> {
+  var reader = csv.named_reader(text, ','), moorings = List<Mooring>(), names = Set<Text>()
+  reader.rename_columns(name => name.trim().lower_ascii())
+  while reader.next() {
+    row = reader.decode<Row>(csv.RecordOptions { trim_cells: true })
+    if names.has(row.mooring) { fail Invalid.repeated_name(row.mooring, reader.line) }
+    names.add(row.mooring)
+    moorings.push(row.to_mooring())
+  }
+
+  if moorings.is_empty() { fail Invalid.no_moorings }
+  moorings
+}

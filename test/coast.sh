@@ -1,0 +1,40 @@
+#!/bin/sh
+# Plans a coast's whole register, 30,000 moorings in 1,886 conditions. The sums are those of what
+# the program wrote when it still solved every mooring in every condition.
+set -e
+set -u
+
+awk '
+  function between(low, high) {
+    seed = (seed * 16807) % 2147483647
+    return low + (high - low) * seed / 2147483647
+  }
+
+  BEGIN {
+    seed = 42
+    print "mooring,x,y,depth,chain,chain_weight,rope,rope_weight,boat,length,beam,height,draft"
+    for (at = 0; at < 30000; at++) {
+      size = between(0, 7) < 1 ? between(12, 18) : between(5, 11)
+      x = at % 174 * 70 + between(0, 20)
+      y = int(at / 174) * 70 + between(0, 20)
+      depth = between(2, 7)
+      chain = between(16, 26)
+      weight = between(8, 35)
+      printf "M%d,%.2f,%.2f,%.2f,%.2f,%.1f,%.2f,0.05,", at, x, y, depth, chain, weight, between(2, 8)
+      printf "Boat %d,%.2f,%.2f,%.2f,%.2f\n", at, size, size / 3.2, size / 7, size / 7
+    }
+  }' > coast.csv
+
+winds=$(awk 'BEGIN { for (at = 0; at <= 45; at++) printf "%s%d", at ? "," : "", at }')
+tides=$(awk 'BEGIN { for (at = 0; at <= 40; at++) printf "%s%.1f", at ? "," : "", at / 10 }')
+code=0
+"$PROGRAM" coast.csv --winds "$winds" --tides "$tides" --chart --svg coast.svg > report || code=$?
+test "$code" = 1
+
+expect_sum() {
+  test "$(cksum < "$1")" = "$2" || { echo "$1 has changed: $(cksum < "$1")"; exit 1; }
+}
+
+expect_sum coast.csv '1772706829 2388582'
+expect_sum report '2325581213 4874801'
+expect_sum coast.svg '2612638100 18903339'
