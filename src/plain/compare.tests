@@ -1,8 +1,10 @@
 // The program has to write just what the plain version does, byte for byte.
 import random
-import server/scenarios { run_command }
+import server/scenarios { read_file, run_command }
 import /src/fixtures { header, weather_of }
 import /src/main
+import ./chart
+import ./drawing
 import ./planner
 import ./register
 import ./report
@@ -11,7 +13,9 @@ fn expect_plain_output(rows: [Text], winds: Str, tides: Str) {
   input = header + rows.join("\n")
   survey = planner.survey(register.parse(input), weather_of(winds, tides))
   scenarios.run(main.main, autostart: false, () => {
-    expect run_command("- -w {winds} -t {tides}", input).stdout == report.text(survey)
+    result = run_command("- -w {winds} -t {tides} --chart --svg out.svg", input)
+    expect result.stdout == "{chart.text(survey)}\n{report.text(survey)}"
+    expect read_file("out.svg") == drawing.svg(survey)
   })
 }
 

@@ -1,0 +1,74 @@
+// The plain terminal chart, which works out every dot afresh.
+import math { tau }
+import ./frame { Frame }
+import ./planner { Survey }
+
+const max_columns = 80
+const max_rows = 60
+
+// Each dot's bit in its character, by row and then column.
+const dot_bits: [[u8; 2]; 4] = [[0x01, 0x08], [0x02, 0x10], [0x04, 0x20], [0x40, 0x80]]
+
+type Cell = dots(u8) | letter(Char)
+
+type Canvas { rows: List<List<Cell>> }
+
+fn whole(x: F64) -> Int {
+  x.round().to_int() else panic("a place in the frame is finite")
+}
+
+fn Canvas.dot(edit self, x: F64, y: F64) {
+  (across, down) = (whole(x), whole(y))
+  edit cell = @rows[down / 4][across / 2]
+  if cell is :dots(bits) { cell = :dots(bits | dot_bits[down % 4][across % 2]) }
+}
+
+fn Canvas.circle(edit self, center: (F64, F64), radius: F64) {
+  steps = whole(radius * tau * 2.0) + 1
+  for step in 0..steps {
+    angle = tau * F64(step) / F64(steps)
+    @dot(center.0 + radius * angle.cos(), center.1 + radius * angle.sin())
+  }
+}
+
+// Centers a label on a place, and leaves it out if it wouldn't fit in the circle that's around it.
+fn Canvas.label(edit self, center: (F64, F64), radius: F64, letters: [Char]) {
+  if F64(letters.size) + 1.0 > radius { return }
+  first = whole((center.0 - F64(letters.size)) / 2.0)
+  for at, letter in letters { @rows[whole(center.1) / 4][first + at] = :letter(letter) }
+}
+
+fn Canvas.text(self) -> Text {
+  var out = ""
+  for row in @rows {
+    var line = ""
+    for cell in row {
+      line.push_char(match cell {
+        :dots(0) => ' '
+        :dots(bits) => Char.of(0x2800 + u32(bits)) else panic("that's a Braille pattern")
+        :letter(letter) => letter
+      })
+    }
+
+    out.add("{line.trim_end()}\n")
+  }
+
+  out
+}
+
+pub fn text(survey: Survey) -> Text {
+  frame = Frame.around(survey.before, F64(2 * max_columns - 1), F64(4 * max_rows - 1))
+  blank_row = List.filled(max_columns, Cell.dots(0))
+  var canvas = Canvas { rows: List.filled(whole(frame.height + 0.01) / 4 + 1, blank_row) }
+  crowded = survey.moorings_in_conflict()
+  for at, swing in survey.before {
+    (center, radius) = (frame.place(swing.mooring.anchor), frame.span(swing.widest()))
+    conflict_mark = if crowded.has(at) { "!" } else { "" }
+    lift_mark = if swing.lift() is none { "" } else { "^" }
+    canvas.circle(center, radius)
+    canvas.label(center, radius, "{swing.mooring.name}{conflict_mark}{lift_mark}".char_list())
+  }
+
+  meters_per_column = (2.0 / frame.scale).to_fixed(1)
+  "{canvas.text()}! could touch a neighbor, ^ anchor lifted. North is up, and a column is {meters_per_column} m.\n"
+}
