@@ -66,7 +66,7 @@ pub fn text(survey: Survey) -> Text {
     conflict_mark = if crowded.has(at) { "!" } else { "" }
     lift_mark = if swing.lift is none { "" } else { "^" }
     canvas.circle(center, radius)
-    canvas.label(center, radius, "{swing.mooring.name}{conflict_mark}{lift_mark}".char_list())
+    canvas.label(center, radius, "{survey.harbor.name(at)}{conflict_mark}{lift_mark}".char_list())
   }
 
   meters_per_column = (2.0 / frame.scale).to_fixed(1)

@@ -2,7 +2,7 @@ import ./fixtures { harbor_of, weather_of }
 
 fn lines_after(rows: [Str], winds: Str) -> List<(Meters, Meters)> {
   weather = weather_of(winds, "0,3")
-  var plan = Plan(harbor_of(rows), weather.conditions())
+  var plan = Plan(harbor_of(rows).moorings(), weather.conditions())
   pairs = conflicts.find(plan.before)
   Cuts(plan.before, pairs, weather).propose(edit plan, pairs)
   plan.after.map(it => (Meters(it.mooring.line.chain), Meters(it.mooring.line.rope)))

@@ -106,8 +106,8 @@ fn harbor_shapes(survey: Survey, frame: Frame) -> List<Html> {
     }
 
     shapes.push(pen.mark((x, y), mark))
-    shapes.push(pen.text((x, y - 14.0 * pen.unit), swing.mooring.name, "middle"))
-    shapes.push(pen.text((x, y + 22.0 * pen.unit), swing.mooring.boat.name, "middle"))
+    shapes.push(pen.text((x, y - 14.0 * pen.unit), "{survey.harbor.name(at)}", "middle"))
+    shapes.push(pen.text((x, y + 22.0 * pen.unit), "{survey.harbor.boat_name(at)}", "middle"))
   }
 
   shapes

@@ -1,14 +1,15 @@
 // Harbors and weather for the tests.
 import random
 import ./catenary { Load }
-import ./harbor { Boat, Line, Meters, Mooring, Point }
+import ./harbor { Boat, Harbor, Line, Meters, Mooring, Point }
+import ./reading
 import ./weather { Tides, Weather, Winds }
 
 pub const header =
   "mooring,x,y,depth,chain,chain_weight,rope,rope_weight,boat,length,beam,height,draft\n"
 
-pub fn harbor_of(rows: [Str]) -> List<Mooring> {
-  harbor.parse(header + rows.join("\n")) catch e { panic("{e}") }
+pub fn harbor_of(rows: [Str]) -> Harbor {
+  reading.parse(header + rows.join("\n")) catch e { panic("{e}") }
 }
 
 pub fn weather_of(winds: Str, tides: Str) -> Weather {
@@ -83,10 +84,10 @@ pub fn wild_load(edit rng: random.Rng) -> Load {
 
 // Up to 16 moorings in a tight row and a loose one, so that some boats touch and others have room
 // to spare. The boats vary by more than the lines can be cut, so swaps are needed too. A few
-// moorings dry out, and a few lines are too short. No two boats have the same name.
-pub fn crowded_harbor(edit rng: random.Rng) -> List<Mooring> {
+// moorings dry out, and a few lines are too short. No two boats are alike.
+pub fn crowded_harbor(edit rng: random.Rng) -> Harbor {
   spacing = between(edit rng, 40.0, 55.0)
-  var moorings = List<Mooring>()
+  var moorings = Harbor()
   for at in 0..1 + rng.below(16) {
     x = F64(at / 2) * spacing
     y = if at % 2 == 0 { 0.0 } else { 200.0 + x }
@@ -96,8 +97,7 @@ pub fn crowded_harbor(edit rng: random.Rng) -> List<Mooring> {
       meters_between(edit rng, 3.0, 9.0)
     }
 
-    moorings.push(Mooring {
-      name: "M{at}",
+    mooring = Mooring {
       anchor: Point {
         x: meters_between(edit rng, x, x + 25.0),
         y: meters_between(edit rng, y, y + 25.0),
@@ -110,13 +110,14 @@ pub fn crowded_harbor(edit rng: random.Rng) -> List<Mooring> {
         rope_weight: between(edit rng, 0.0, 0.2),
       },
       boat: Boat {
-        name: "Boat {at}",
         length,
         beam: meters_between(edit rng, 2.0, 4.5),
         height: meters_between(edit rng, 0.5, 2.0),
         draft: meters_between(edit rng, 0.3, 2.0),
       },
-    })
+    }
+
+    moorings.push(mooring, "M{at}", "Boat {at}")
   }
 
   moorings

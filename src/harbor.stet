@@ -1,5 +1,5 @@
-// What the harbormaster enters: moorings, their lines and their boats, read from CSV.
-import csv
+// What the harbormaster enters: moorings, their lines and their boats.
+import ./names { Label, Names }
 
 // Lengths are whole centimeters, so that comparing them is exact.
 pub type Meters = Decimal(2)
@@ -18,7 +18,7 @@ pub type Weight = F64 where 0.0 <= it <= 1000.0, "must be from 0 to 1000"
 
 pub type Name = Text where is_name(it), "can't be blank or hold control characters"
 
-fn is_name(text: Str) -> Bool {
+pub fn is_name(text: Str) -> Bool {
   not text.is_blank() and not text.char_list().any(c => c.is_unsafe_to_print() or c < ' ')
 }
 
@@ -28,68 +28,106 @@ pub data Line { chain: Length, chain_weight: Weight, rope: Length, rope_weight: 
 pub fn Line.length(self) -> Meters { @chain + @rope }
 
 // `height` is the average height of the hull and cabin above the water.
-pub data Boat { name: Name, length: BoatSize, beam: BoatSize, height: BoatSize, draft: Length }
+pub data Boat { length: BoatSize, beam: BoatSize, height: BoatSize, draft: Length }
 
 // `x` is to the east, and `y` to the north.
 pub data Point { x: Coordinate, y: Coordinate }
 
 // `depth` is below chart datum, so it's negative where the seabed dries.
-pub data Mooring { name: Name, anchor: Point, depth: Level, line: Line, boat: Boat }
+pub data Mooring { anchor: Point, depth: Level, line: Line, boat: Boat }
 
-data Row {
-  mooring: Name,
-  x: Coordinate,
-  y: Coordinate,
-  depth: Level,
-  chain: Length,
+// A mooring as it's kept, in 48 bytes. Lengths are in centimeters.
+pub data Packed {
   chain_weight: Weight,
-  rope: Length,
   rope_weight: Weight,
-  boat: Name,
-  length: BoatSize,
-  beam: BoatSize,
-  height: BoatSize,
-  draft: Length,
+  x: PackedCoordinate,
+  y: PackedCoordinate,
+  depth: PackedLevel,
+  chain: PackedLength,
+  rope: PackedLength,
+  draft: PackedLength,
+  length: PackedSize,
+  beam: PackedSize,
+  height: PackedSize,
 }
 
-Row is csv.Csv
+pub type PackedCoordinate = i32 where -1_000_000_000 <= it <= 1_000_000_000
+pub type PackedLevel = i32 where -100_000 <= it <= 100_000
+pub type PackedLength = i32 where 0 <= it <= 100_000
+pub type PackedSize = u16 where 0 < it <= 50_000
 
-fn Row.to_mooring(self) -> Mooring {
+pub fn Mooring.packed(self) -> Packed {
+  claim identical(result.unpacked(), self)
+
+  Packed {
+    chain_weight: @line.chain_weight,
+    rope_weight: @line.rope_weight,
+    x: i32(@anchor.x.units),
+    y: i32(@anchor.y.units),
+    depth: i32(@depth.units),
+    chain: i32(@line.chain.units),
+    rope: i32(@line.rope.units),
+    draft: i32(@boat.draft.units),
+    length: u16(@boat.length.units),
+    beam: u16(@boat.beam.units),
+    height: u16(@boat.height.units),
+  }
+}
+
+inline fn Packed.unpacked(self) -> Mooring {
   Mooring {
-    name: @mooring,
-    anchor: Point { x: @x, y: @y },
-    depth: @depth,
+    anchor: Point { x: Meters.units(@x), y: Meters.units(@y) },
+    depth: Meters.units(@depth),
     line: Line {
-      chain: @chain,
+      chain: Meters.units(@chain),
       chain_weight: @chain_weight,
-      rope: @rope,
+      rope: Meters.units(@rope),
       rope_weight: @rope_weight,
     },
-    boat: Boat { name: @boat, length: @length, beam: @beam, height: @height, draft: @draft },
+    boat: Boat {
+      length: Meters.units(@length),
+      beam: Meters.units(@beam),
+      height: Meters.units(@height),
+      draft: Meters.units(@draft),
+    },
   }
 }
 
-pub type Invalid = no_moorings | repeated_name(name: Text, line: Int)
+// Moorings are kept in blocks, so that each can be filled by its own core and none is ever moved.
+pub const block_size = 256
 
-Invalid is Shown {
-  fn text(self) -> LogLine {
-    match self {
-      :no_moorings => "there are no moorings"
-      :repeated_name(name, line) => "line {line}: there's already a mooring called {name}"
-    }
-  }
+pub data Block { moorings: List<Packed> = [], names: Names = Names() }
+
+// Moorings are numbered in the order of the input. Every block but the last is full.
+pub type Harbor { blocks: List<Block> = [], pub readonly size: Size = 0 }
+
+pub fn Harbor.new() -> Harbor { Harbor {} }
+
+pub fn Harbor.add_block(edit self, take block: Block) {
+  require @size % block_size == 0, 0 < block.moorings.size <= block_size
+
+  @size += block.moorings.size
+  @blocks.push(block)
 }
 
-pub fn parse(text: Str) -> List<Mooring> {
-  var reader = csv.named_reader(text, ','), moorings = List<Mooring>(), names = Set<Text>()
-  reader.rename_columns(name => name.trim().lower_ascii())
-  while reader.next() {
-    row = reader.decode<Row>(csv.RecordOptions { trim_cells: true })
-    if names.has(row.mooring) { fail Invalid.repeated_name(row.mooring, reader.line) }
-    names.add(row.mooring)
-    moorings.push(row.to_mooring())
-  }
+pub fn Harbor.push(edit self, mooring: Mooring, name: Name, boat_name: Name) {
+  if @size % block_size == 0 { @blocks.push(Block {}) }
+  edit block = @blocks[@size / block_size]
+  block.moorings.push(mooring.packed())
+  block.names.push(name, boat_name)
+  @size += 1
+}
 
-  if moorings.is_empty() { fail Invalid.no_moorings }
-  moorings
+pub inline fn Harbor.mooring(self, at: Size) -> Mooring {
+  @blocks[at / block_size].moorings[at % block_size].unpacked()
+}
+
+pub fn Harbor.moorings(self) -> List<Mooring> { List.filled_by(@size, at => @mooring(at)) }
+
+pub inline fn Harbor.name(self, at: Size) -> Label {
+  @blocks[at / block_size].names.mooring(at % block_size)
+}
+
+pub inline fn Harbor.boat_name(self, at: Size) -> Label {
+  @blocks[at / block_size].names.boat(at % block_size)
 }

@@ -4,7 +4,7 @@ import io
 import system
 import ./chart
 import ./drawing
-import ./harbor
+import ./reading
 import ./report
 import ./survey { Survey }
 import ./weather { Tides, Weather, Winds }
@@ -58,8 +58,8 @@ fn main() -> u8 {
   }
 
   text = input.utf8() else return complain(:bad_input, "the harbor isn't UTF-8 text")
-  moorings = harbor.parse(text) catch e { return complain(:bad_input, "{e}") }
-  survey = Survey(moorings, Weather { winds: options.winds, tides: options.tides })
+  harbor = reading.parse(text) catch e { return complain(:bad_input, "{e}") }
+  survey = Survey(harbor, Weather { winds: options.winds, tides: options.tides })
 
   // This comes first, so that the drawing is saved even if the report's reader goes away.
   if options.svg is some(svg) {

@@ -1,7 +1,7 @@
 // A plain planner, for the tests to compare with. It solves one line at a time by bisection, and
 // tries every pair in every condition.
 import ./catenary { Hang, Load }
-import ./harbor { Mooring }
+import ./harbor { Boat, Mooring }
 import ./weather { Condition }
 
 pub fn hang(mooring: Mooring, condition: Condition) -> Hang {
@@ -13,7 +13,7 @@ pub fn hang(mooring: Mooring, condition: Condition) -> Hang {
 }
 
 // Two moorings' positions, the boats on them, and the position of a condition in which they touch.
-pub data Touch { moorings: (Int, Int), boats: (Text, Text), condition: Int }
+pub data Touch { moorings: (Int, Int), boats: (Boat, Boat), condition: Int }
 
 pub fn touches(moorings: [Mooring], conditions: [Condition]) -> List<Touch> {
   radii =
@@ -25,7 +25,7 @@ pub fn touches(moorings: [Mooring], conditions: [Condition]) -> List<Touch> {
       squared = (a.anchor.x - b.anchor.x).units.pow(2) + (a.anchor.y - b.anchor.y).units.pow(2)
       for condition in 0..conditions.size {
         if squared <= (radii[i][condition] + radii[j][condition]).units.pow(2) {
-          found.push(Touch { moorings: (i, j), boats: (a.boat.name, b.boat.name), condition })
+          found.push(Touch { moorings: (i, j), boats: (a.boat, b.boat), condition })
         }
       }
     }

@@ -4,7 +4,7 @@ import ./fixtures { harbor_of, weather_of }
 fn plan_for(second_x: Int) -> Plan {
   moorings =
     harbor_of(["A,0,0,4,30,8,0,0,Auk,9,3,1.5,1.4", "B,{second_x},0,4,30,8,0,0,Brant,9,3,1.5,1.4"])
-  Plan(moorings, weather_of("0", "0,3").conditions())
+  Plan(moorings.moorings(), weather_of("0", "0,3").conditions())
 }
 
 fn chain_of(length: Int) -> Line {
@@ -19,7 +19,7 @@ test "a line that's longer, or too short, is refused" {
 
 test "a line that a wind would lift is refused" {
   moorings = harbor_of(["A,0,0,4,30,8,0,0,Auk,9,3,1.5,1.4"])
-  var plan = Plan(moorings, weather_of("0,30", "0,3").conditions())
+  var plan = Plan(moorings.moorings(), weather_of("0,30", "0,3").conditions())
   expect not plan.shorten(0, chain_of(15))
   expect plan.shorten(0, chain_of(25))
   expect plan.changes() == [:shorten(0)]
@@ -48,7 +48,7 @@ fn plan_with_yachts_far_off() -> Plan {
     "D,0,600,4,20,8,0,0,Dunlin,8,3,1.5,1.4",
     "E,0,700,4,20,8,0,0,Eider,12,3,1.5,1.4",
   ])
-  Plan(moorings, weather_of("0", "0,3").conditions())
+  Plan(moorings.moorings(), weather_of("0", "0,3").conditions())
 }
 
 test "two swaps that are safe alone, but not together, aren't both accepted" {

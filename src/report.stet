@@ -4,7 +4,7 @@ import ./catenary { Anchor }
 import ./conflicts
 import ./survey { Survey }
 import ./harbor { Mooring }
-import ./plan { Change, Plan, Remedy }
+import ./plan { Change, Remedy }
 
 type Column { title: Str, align: unicode.Align }
 
@@ -28,12 +28,17 @@ fn summary(survey: Survey) -> Text {
   "{moorings} in {conditions}: {survey.weather}\n"
 }
 
+fn names_of(survey: Survey, at: Size) -> List<Text> {
+  ["{survey.harbor.name(at)}", "{survey.harbor.boat_name(at)}"]
+}
+
 fn circles(survey: Survey) -> Text {
   section(
     "Swing circles",
     [words("Mooring"), words("Boat"), numbers("Least radius"), numbers("Greatest radius")],
-    survey.swings().map(swing => {
-      [swing.mooring.name, swing.mooring.boat.name, "{swing.narrowest()} m", "{swing.widest} m"]
+    List.filled_by(survey.harbor.size, at => {
+      swing = survey.swings()[at]
+      names_of(survey, at) + ["{swing.narrowest()} m", "{swing.widest} m"]
     }),
   )
 }
@@ -46,7 +51,7 @@ fn too_short(survey: Survey) -> Text {
     survey.too_short.map(at => {
       mooring = survey.swings()[at].mooring
       water = mooring.depth + high_tide
-      [mooring.name, mooring.boat.name, "{mooring.line.length()} m", "{water} m"]
+      names_of(survey, at) + ["{mooring.line.length()} m", "{water} m"]
     }),
   )
 }
@@ -59,10 +64,9 @@ table upward_pull(anchor: Anchor) -> Text {
 
 fn lifted(survey: Survey) -> Text {
   var rows = List<List<Text>>()
-  for swing in survey.swings() {
+  for at, swing in survey.swings() {
     lift = swing.lift else continue
-    mooring = swing.mooring
-    rows.push([mooring.name, mooring.boat.name, "{lift.lightest_wind} kn", upward_pull(lift.worst)])
+    rows.push(names_of(survey, at) + ["{lift.lightest_wind} kn", upward_pull(lift.worst)])
   }
 
   section(
@@ -104,8 +108,8 @@ fn conflicting_pairs(survey: Survey, labels: Labels) -> Text {
       (a, b) = (survey.swings()[pair.first], survey.swings()[pair.second])
       lightest = conflicts.first_touch(a, b) else panic("boats in conflict touch")
       [
-        "{a.mooring.name} / {b.mooring.name}",
-        "{a.mooring.boat.name} / {b.mooring.boat.name}",
+        "{survey.harbor.name(pair.first)} / {survey.harbor.name(pair.second)}",
+        "{survey.harbor.boat_name(pair.first)} / {survey.harbor.boat_name(pair.second)}",
         "{conflicts.distance(a, b)} m",
         "{conflicts.overlap(a, b)} m",
         "{conditions[lightest].wind} kn",
@@ -125,15 +129,18 @@ fn shortening(before: Mooring, after: Mooring) -> Text {
     parts.push("the chain from {before.line.chain} m to {after.line.chain} m")
   }
 
-  "On {before.name} ({before.boat.name}), shorten {parts.join(" and ")}."
+  parts.join(" and ")
 }
 
-fn instruction(plan: Plan, change: Change) -> Text {
+fn instruction(survey: Survey, change: Change) -> Text {
+  (harbor, plan) = (survey.harbor, survey.plan)
   match change {
-    :shorten(at) => shortening(plan.before[at].mooring, plan.after[at].mooring)
+    :shorten(at) => {
+      parts = shortening(plan.before[at].mooring, plan.after[at].mooring)
+      "On {harbor.name(at)} ({harbor.boat_name(at)}), shorten {parts}."
+    }
     :swap(first, second) => {
-      (a, b) = (plan.before[first].mooring, plan.before[second].mooring)
-      "Swap {a.boat.name} on {a.name} with {b.boat.name} on {b.name}."
+      "Swap {harbor.boat_name(first)} on {harbor.name(first)} with {harbor.boat_name(second)} on {harbor.name(second)}."
     }
   }
 }
@@ -141,7 +148,7 @@ fn instruction(plan: Plan, change: Change) -> Text {
 fn suggestions(survey: Survey, labels: Labels) -> Text {
   if labels.is_empty() { return "Suggestions: none\n" }
   var out = "Suggestions: {labels.size}\n"
-  for change, name in labels { out.add("{name}  {instruction(survey.plan, change)}\n") }
+  for change, name in labels { out.add("{name}  {instruction(survey, change)}\n") }
   cleared = survey.conflicts.count(pair => survey.plan.remedy(pair) is not none)
   out.add("These clear {cleared} of {counted(survey.conflicts.size, "conflict")}. ")
   out.add("Each is safe to make with or without the others.\n")

@@ -2,7 +2,7 @@
 import ./conflicts
 import ./cuts { Cuts }
 import ./discs { Pair }
-import ./harbor { Mooring }
+import ./harbor { Harbor }
 import ./plan { Plan }
 import ./short_lines
 import ./swaps
@@ -10,9 +10,16 @@ import ./swing { Swing }
 import ./weather { Weather }
 
 // Moorings are named by their positions in the input.
-pub data Survey { weather: Weather, too_short: List<Size>, conflicts: List<Pair>, plan: Plan }
+pub data Survey {
+  harbor: Harbor,
+  weather: Weather,
+  too_short: List<Size>,
+  conflicts: List<Pair>,
+  plan: Plan,
+}
 
-pub fn Survey.new(moorings: [Mooring], weather: Weather) -> Survey {
+pub fn Survey.new(take harbor: Harbor, weather: Weather) -> Survey {
+  moorings = harbor.moorings()
   var plan = Plan(moorings, weather.conditions())
   pairs = conflicts.find(plan.before)
   cuts = Cuts(plan.before, pairs, weather)
@@ -21,7 +28,13 @@ pub fn Survey.new(moorings: [Mooring], weather: Weather) -> Survey {
   // work. But it's settled first, since it clears all of both boats' conflicts.
   swaps.propose(edit plan, pairs.filter(pair => not cuts.can_clear(plan.before, pair)), weather)
   cuts.propose(edit plan, pairs.filter(pair => plan.remedy(pair) is none))
-  Survey { weather, too_short: short_lines.find(moorings, weather.tides), conflicts: pairs, plan }
+  Survey {
+    harbor,
+    weather,
+    too_short: short_lines.find(moorings, weather.tides),
+    conflicts: pairs,
+    plan,
+  }
 }
 
 // The harbor as it stands.

@@ -9,7 +9,7 @@ fn some_survey(edit rng: random.Rng) -> Survey {
   Survey(moorings, some_weather(edit rng))
 }
 
-fn Survey.harbor_after(self, changes: [Change]) -> List<Mooring> {
+fn Survey.harbor_after(self, changes: [Change]) -> List<harbor.Mooring> {
   var moorings = @swings().map(it => it.mooring)
   for change in changes {
     match change {

@@ -4,7 +4,7 @@ import ./plan { Change }
 
 fn swaps_for(rows: [Str]) -> List<Change> {
   weather = weather_of("0,25", "0,3")
-  var plan = Plan(harbor_of(rows), weather.conditions())
+  var plan = Plan(harbor_of(rows).moorings(), weather.conditions())
   propose(edit plan, conflicts.find(plan.before), weather)
   plan.changes()
 }
@@ -27,7 +27,7 @@ test "a boat isn't sent where it would ground, or lift the anchor" {
 test "the shortcuts miss no swap that the plan would accept" (seed: u32) {
   var rng = random.new(seed)
   weather = some_weather(edit rng)
-  fresh = Plan(crowded_harbor(edit rng), weather.conditions())
+  fresh = Plan(crowded_harbor(edit rng).moorings(), weather.conditions())
   pairs = conflicts.find(fresh.before)
   var plan = copy fresh
   propose(edit plan, pairs, weather)

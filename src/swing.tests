@@ -1,11 +1,11 @@
 import ./fixtures { harbor_of, weather_of }
 
 fn swing_of(row: Str, winds: Str, tides: Str) -> Swing {
-  solve(harbor_of([row]), weather_of(winds, tides).conditions())[0]
+  solve(harbor_of([row]).moorings(), weather_of(winds, tides).conditions())[0]
 }
 
 test "a 10 m yacht pulls about 4 kN in 40 knots" {
-  yacht = Boat { name: "Tern", length: 10, beam: 3.3, height: 2, draft: 1.5 }
+  yacht = Boat { length: 10, beam: 3.3, height: 2, draft: 1.5 }
   expect wind_pull(yacht, 40.0).is_near(4076.0, 1.0)
 }
 
@@ -28,7 +28,7 @@ test "a line that's too short lifts its anchor even in a calm" {
 
 test "each mooring gets its own answers, across batches" {
   rows = List.filled_by(100, at => "M{at},0,0,4,{20 + at},8,6,0.03,Tern,9,3,1.5,1.4")
-  moorings = harbor_of(rows.map(row => row[..]))
+  moorings = harbor_of(rows.map(row => row[..])).moorings()
   conditions = weather_of("0,10,20,30,40", "0,1,3").conditions()
   swings = solve(moorings, conditions)
   expect swings.map(swing => swing.mooring) == moorings

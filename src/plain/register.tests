@@ -1,7 +1,8 @@
 // The plain way to read a harbor: every row goes through the CSV library, into a record that owns
 // its names.
 import csv
-import /src/harbor { BoatSize, Coordinate, Invalid, Length, Level, Line, Name, Point, Weight }
+import /src/harbor { BoatSize, Coordinate, Length, Level, Line, Name, Point, Weight }
+import /src/reading { Invalid }
 
 pub data Boat { name: Name, length: BoatSize, beam: BoatSize, height: BoatSize, draft: Length }
 pub data Mooring { name: Name, anchor: Point, depth: Level, line: Line, boat: Boat }

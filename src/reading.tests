@@ -2,6 +2,10 @@ import ./fixtures { header }
 
 const row = "A1,10,-20.5,4,15,4.5,6,0.03,Tern,9,3,1.5,1.4"
 
+fn rows_of(found: Harbor) -> List<(Text, Text, Mooring)> {
+  List.filled_by(found.size, at => ("{found.name(at)}", "{found.boat_name(at)}", found.mooring(at)))
+}
+
 fn complaint(text: Str) -> Text {
   _ = parse(text) catch e { return "{e}" }
   "accepted"
@@ -9,15 +13,15 @@ fn complaint(text: Str) -> Text {
 
 test "each column goes to its own field" {
   line = Line { chain: 15, chain_weight: 4.5, rope: 6, rope_weight: 0.03 }
-  boat = Boat { name: "Tern", length: 9, beam: 3, height: 1.5, draft: 1.4 }
-  expect parse(header + row)
-    == [Mooring { name: "A1", anchor: Point { x: 10, y: -20.5 }, depth: 4, line, boat }]
+  boat = Boat { length: 9, beam: 3, height: 1.5, draft: 1.4 }
+  mooring = Mooring { anchor: Point { x: 10, y: -20.5 }, depth: 4, line, boat }
+  expect rows_of(parse(header + row)) == [("A1", "Tern", mooring)]
 }
 
 test "a spreadsheet's mark, capitals, spaces, line endings and extra columns are accepted" {
   titles = header.trim().upper_ascii().replace(",", ", ")
-  expect parse("\u{feff}{titles},Owner\r\n{row.replace(",", " , ")},Ann\r\n\r\n")
-    == parse(header + row)
+  expect rows_of(parse("\u{feff}{titles},Owner\r\n{row.replace(",", " , ")},Ann\r\n\r\n"))
+    == rows_of(parse(header + row))
 }
 
 test "a mistake is named with its line" {
