@@ -10,6 +10,11 @@ import ./harbor { Line, Meters }
 
 pub const gravity = 9.80665
 
+// The faster ways to an answer are trusted only as far as if the line had missed the surface by
+// this fraction of its length, which leaves plenty of room for their rounding errors and this
+// solver's. The tests hold the real differences to a tenth of it.
+pub const assumed_miss = 1e-12
+
 // The wind's pull in newtons. The range covers every boat and wind that can be entered.
 pub type Pull = F64 where it == 0.0 or 1e-7 <= it <= 3e9
 

@@ -57,16 +57,16 @@ fn Canvas.text(self) -> Text {
 }
 
 pub fn text(survey: Survey) -> Text {
-  frame = Frame.around(survey.swings(), F64(2 * max_columns - 1), F64(4 * max_rows - 1))
+  frame = Frame.around(survey.plan, [:before], F64(2 * max_columns - 1), F64(4 * max_rows - 1))
   blank_row = List.filled(max_columns, Cell.dots(0))
   var canvas = Canvas { rows: List.filled(whole(frame.height + 0.01) / 4 + 1, blank_row) }
-  crowded = survey.moorings_in_conflict()
-  for at, swing in survey.swings() {
-    (center, radius) = (frame.place(swing.mooring.anchor), frame.span(swing.widest))
-    conflict_mark = if crowded.has(at) { "!" } else { "" }
-    lift_mark = if swing.lift is none { "" } else { "^" }
+  harbor = survey.plan.harbor
+  for at, swing in survey.plan.before {
+    (center, radius) = (frame.place(harbor.mooring(at).anchor), frame.span(swing.widest()))
+    conflict_mark = if survey.is_in_conflict[at] { "!" } else { "" }
+    lift_mark = if swing.is_lifted { "^" } else { "" }
     canvas.circle(center, radius)
-    canvas.label(center, radius, "{survey.harbor.name(at)}{conflict_mark}{lift_mark}".char_list())
+    canvas.label(center, radius, "{harbor.name(at)}{conflict_mark}{lift_mark}".char_list())
   }
 
   meters_per_column = (2.0 / frame.scale).to_fixed(1)

@@ -1,69 +1,133 @@
-// Finds the boats that could touch: those whose swing circles meet in some condition.
-import ./discs { Pair }
-import ./harbor { Meters }
+// Finds the boats that could touch: those whose swing circles meet in some condition. Boats that
+// touch at any tide do at the lowest, so that's the only one that's solved here.
+import ./discs { Disc }
+import ./harbor { Harbor, Meters, Mooring }
+import ./lanes
 import ./swing { Swing }
+import ./weather { Condition, Weather }
+import ./catenary
 
-pub fn distance(a: Swing, b: Swing) -> Meters { discs.distance(a.mooring.anchor, b.mooring.anchor) }
+// Two moorings' numbers, and the distance between their anchors.
+pub type Conflict { pub readonly first: u32, pub readonly second: u32, centimeters: i32 }
 
-pub spec fn touch_in(a: Swing, b: Swing, condition: Int) -> Bool {
-  0 <= condition < min(a.radii.size, b.radii.size)
-    and discs.distance(a.mooring.anchor, b.mooring.anchor)
-      <= a.radii[condition] + b.radii[condition]
+pub fn Conflict.new(first: Size, second: Size, apart: Meters) -> Conflict {
+  Conflict { first: u32(first), second: u32(second), centimeters: i32(apart.units) }
 }
 
-pub spec fn never_touch(a: Swing, b: Swing) -> Bool {
-  every condition in 0..a.radii.size { not touch_in(a, b, condition) }
+pub fn Conflict.apart(self) -> Meters { Meters.units(@centimeters) }
+
+// Returns none in the rare case that it turns on how a lighter wind's circles are rounded.
+pub inline fn surely_touch(a: Swing, b: Swing, apart: Meters) -> Bool? {
+  if apart <= a.radius() + b.radius() { return true }
+  if apart > a.widest() + b.widest() { false } else { none }
 }
 
-pub proof fn touching_is_mutual(a: Swing, b: Swing) { claim never_touch(a, b) == never_touch(b, a) }
-
-// Returns the first condition in which two boats could touch.
-pub fn first_touch(a: Swing, b: Swing) -> Size? {
-  require a.radii.size == b.radii.size
-
-  claim (result is none) == never_touch(a, b)
-  claim if result is some(first) {
-    touch_in(a, b, first) and every earlier in 0..first { not touch_in(a, b, earlier) }
-  }
-
-  if not a.widest_disc().meets(b.widest_disc()) { return none }
-  apart = distance(a, b)
-  for condition, radius in a.radii {
-    if apart <= radius + b.radii[condition] { return condition }
-  }
-
-  none
+// Returns how far two boats' circles reach into each other in each wind.
+fn overlaps(a: Mooring, b: Mooring, weather: Weather) -> List<Meters> {
+  (apart, tide) = (discs.distance(a.anchor, b.anchor), weather.tides.low())
+  (first, second) = (swing.radii(a, weather.winds, tide), swing.radii(b, weather.winds, tide))
+  List.filled_by(first.size, wind => first[wind] + second[wind] - apart)
 }
 
-pub fn could_touch(a: Swing, b: Swing) -> Bool {
-  claim result == not never_touch(a, b)
-
-  first_touch(a, b) is not none
-}
-
-// Returns how far two circles reach into each other in the worst condition.
-pub fn overlap(a: Swing, b: Swing) -> Meters {
-  var together: Meters = 0
-  for condition, radius in a.radii { together = max(together, radius + b.radii[condition]) }
-  together - distance(a, b)
+pub fn touch_in_some_wind(a: Mooring, b: Mooring, weather: Weather) -> Bool {
+  overlaps(a, b, weather).any(it => it >= 0)
 }
 
 // Returns each pair of boats that could touch, in the order of the input.
-pub fn find(swings: [Swing]) -> List<Pair> {
-  claim every pair in result {
-    pair.second < swings.size and not never_touch(swings[pair.first], swings[pair.second])
+pub fn find(harbor: Harbor, swings: [Swing], weather: Weather) -> List<Conflict> {
+  require swings.size == harbor.size
+
+  tested claim every it in result {
+    it.first < it.second < harbor.size
+      and touch_in_some_wind(harbor.mooring(it.first), harbor.mooring(it.second), weather)
   }
 
-  claim every j in 0..swings.size {
+  tested claim every j in 0..harbor.size {
     every i in 0..j {
-      never_touch(swings[i], swings[j]) or result.has(Pair { first: i, second: j })
+      result.any(it => it.first == i and it.second == j)
+        or not touch_in_some_wind(harbor.mooring(i), harbor.mooring(j), weather)
     }
   }
 
-  claim every j in 0..result.size {
-    every i in 0..j { result[i] != result[j] }
+  tested claim every j in 0..result.size {
+    every i in 0..j {
+      (result[i].first, result[i].second) != (result[j].first, result[j].second)
+    }
   }
 
-  near = discs.meeting_pairs(swings.map(swing => swing.widest_disc()))
-  near.filter(pair => could_touch(swings[pair.first], swings[pair.second]))
+  circles = List.filled_by(swings.size, at => {
+    Disc { center: harbor.mooring(at).anchor, radius: swings[at].widest() }
+  })
+
+  var found = List<Conflict>()
+  for pair in discs.meeting_pairs(circles) {
+    (a, b) = (harbor.mooring(pair.first), harbor.mooring(pair.second))
+    apart = discs.distance(a.anchor, b.anchor)
+    is_conflict = surely_touch(swings[pair.first], swings[pair.second], apart)
+      else touch_in_some_wind(a, b, weather)
+    if is_conflict { found.push(Conflict(pair.first, pair.second, apart)) }
+  }
+
+  found
+}
+
+// Returns how far two circles reach into each other in the worst condition.
+pub fn Conflict.overlap(self, harbor: Harbor, swings: [Swing], weather: Weather) -> Meters {
+  (a, b) = (swings[@first], swings[@second])
+  if a.widest() == a.radius() and b.widest() == b.radius() {
+    return a.radius() + b.radius() - @apart()
+  }
+
+  overlaps(harbor.mooring(@first), harbor.mooring(@second), weather).max()
+    else panic("there's always a wind")
+}
+
+// The lightest wind in which a conflict's boats touch is from `low` to `high`.
+type Search { conflict: Size, low: Size, high: Size }
+
+// A calm is tried first, since it often settles the search, and takes no lane.
+fn Search.next_wind(self) -> Size {
+  if @low == 0 { 0 } else { (@low + @high) / 2 }
+}
+
+// Returns the position of the lightest wind in which each conflict's boats could touch. The
+// conflicts are bisected side by side, so that they fill the lanes.
+pub fn first_touches(harbor: Harbor, conflicts: [Conflict], weather: Weather) -> List<Size> {
+  (winds, tide) = (weather.winds.speeds, weather.tides.low())
+  var found = List.filled(conflicts.size, Size(0)), loads = List<catenary.Load>()
+  var searches = List.filled_by(conflicts.size, conflict => {
+    Search { conflict, low: 0, high: winds.size - 1 }
+  })
+
+  while not searches.is_empty() {
+    loads.clear()
+    for search in searches {
+      conflict = conflicts[search.conflict]
+      condition = Condition { wind: winds[search.next_wind()], tide }
+      loads.push(swing.load(harbor.mooring(conflict.first), condition))
+      loads.push(swing.load(harbor.mooring(conflict.second), condition))
+    }
+
+    reaches = lanes.reaches(loads)
+    for at, edit search in searches {
+      conflict = conflicts[search.conflict]
+      (a, b) = (harbor.mooring(conflict.first), harbor.mooring(conflict.second))
+      (first, second) = (reaches[2 * at], reaches[2 * at + 1])
+      if first.length + a.boat.length + second.length + b.boat.length >= conflict.apart() {
+        search.high = search.next_wind()
+      } else if first.is_sure and second.is_sure {
+        search.low = search.next_wind() + 1
+      } else {
+        search.low =
+          overlaps(a, b, weather).find_where(it => it >= 0) else panic("boats in conflict touch")
+        search.high = search.low
+      }
+
+      found[search.conflict] = search.high
+    }
+
+    searches.retain(search => search.low < search.high)
+  }
+
+  found
 }

@@ -1,15 +1,18 @@
 import random
 import ./fixtures { crowded_harbor, harbor_of, some_weather, weather_of }
 import ./model
-import ./weather
+
+fn conflicts_in(harbor: Harbor, weather: Weather) -> List<Conflict> {
+  find(harbor, swing.solve(harbor.moorings(), weather), weather)
+}
 
 test "the conflicts are a plain solver's, each named once" (seed: u32) {
   var rng = random.new(seed)
-  moorings = crowded_harbor(edit rng).moorings()
-  conditions = some_weather(edit rng).conditions()
-  found = find(swing.solve(moorings, conditions))
+  moorings = crowded_harbor(edit rng)
+  weather = some_weather(edit rng)
+  found = conflicts_in(moorings, weather)
   expect found.map(pair => (Int(pair.first), Int(pair.second)))
-    == model.conflicting_pairs(moorings, conditions)
+    == model.conflicting_pairs(moorings.moorings(), weather.conditions())
 }
 
 test "circles that just meet are a conflict, and a centimeter more is not" {
@@ -19,15 +22,15 @@ test "circles that just meet are a conflict, and a centimeter more is not" {
     "B,30,40,4,20,8,0,0,Brant,9,3,1.5,1.4",
     "C,-50.01,0,4,20,8,0,0,Coot,9,3,1.5,1.4",
   ])
-  swings = swing.solve(moorings.moorings(), weather_of("0", "0,2").conditions())
-  expect find(swings) == [Pair { first: 0, second: 1 }]
-  expect overlap(swings[0], swings[1]) == 0
+  weather = weather_of("0", "0,2")
+  expect conflicts_in(moorings, weather) == [Conflict(0, 1, 50)]
+  expect Conflict(0, 1, 50).overlap(moorings, swing.solve(moorings.moorings(), weather), weather)
+    == 0
 }
 
 test "boats that are clear in a breeze can touch in a gale at low tide" {
   moorings = harbor_of(["A,0,0,4,20,8,0,0,Auk,9,3,1.5,1.4", "B,56,0,4,20,8,0,0,Brant,9,3,1.5,1.4"])
-  conditions = weather_of("5,35", "0,4").conditions()
-  swings = swing.solve(moorings.moorings(), conditions)
-  expect first_touch(swings[0], swings[1]).map(at => conditions[at])
-    == weather.Condition { wind: 35.0, tide: 0 }
+  weather = weather_of("5,35", "0,4")
+  expect first_touches(moorings, conflicts_in(moorings, weather), weather) == [1]
+  expect conflicts_in(moorings, weather_of("5,35", "4")).is_empty()
 }

@@ -1,11 +1,11 @@
 import ./fixtures { harbor_of, weather_of }
 
 fn lines_after(rows: [Str], winds: Str) -> List<(Meters, Meters)> {
-  weather = weather_of(winds, "0,3")
-  var plan = Plan(harbor_of(rows).moorings(), weather.conditions())
-  pairs = conflicts.find(plan.before)
-  Cuts(plan.before, pairs, weather).propose(edit plan, pairs)
-  plan.after.map(it => (Meters(it.mooring.line.chain), Meters(it.mooring.line.rope)))
+  var plan = Plan(harbor_of(rows), weather_of(winds, "0,3"))
+  pairs = conflicts.find(plan.harbor, plan.before, plan.weather)
+  Cuts(plan, List.filled(rows.size, true)).propose(edit plan, pairs)
+  lines = List.filled_by(rows.size, at => plan.mooring(at, :after).line)
+  lines.map(line => (Meters(line.chain), Meters(line.rope)))
 }
 
 test "the line with more to spare is cut, rope first, by no more than is needed" {

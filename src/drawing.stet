@@ -2,6 +2,7 @@
 import markup
 import ./frame { Frame }
 import ./survey { Survey }
+import ./plan
 
 const page_width = 1000.0
 const margin = 30.0
@@ -67,29 +68,28 @@ fn Pen.mark(self, at: (F64, F64), mark: Mark) -> Html {
 }
 
 fn harbor_shapes(survey: Survey, frame: Frame) -> List<Html> {
-  swings = survey.swings()
+  (harbor, swings) = (survey.plan.harbor, survey.plan.before)
   pen = Pen {
-    unit: min(1.0, swings.sum(swing => frame.span(swing.widest)) / F64(swings.size) / 70.0),
+    unit: min(1.0, swings.sum(swing => frame.span(swing.widest())) / F64(swings.size) / 70.0),
   }
 
-  centers = swings.map(swing => frame.place(swing.mooring.anchor))
-  crowded = survey.moorings_in_conflict()
+  centers = harbor.moorings().map(mooring => frame.place(mooring.anchor))
   too_short = Set.of(survey.too_short)
 
   var shapes = List<Html>()
   for at, swing in swings {
-    color = if crowded.has(at) { red } else { blue }
-    shapes.push(pen.disc(centers[at], frame.span(swing.widest), color))
-    shapes.push(pen.ring(centers[at], frame.span(swing.narrowest()), color, 0.4))
+    color = if survey.is_in_conflict[at] { red } else { blue }
+    shapes.push(pen.disc(centers[at], frame.span(swing.widest()), color))
+    shapes.push(pen.ring(centers[at], frame.span(survey.narrowest(at)), color, 0.4))
   }
 
   for pair in survey.conflicts {
     shapes.push(pen.line(centers[pair.first], centers[pair.second], red))
   }
 
-  for at, swing in survey.plan.after {
+  for at, outcome in survey.plan.after {
     change = survey.plan.change_at(at) else continue
-    shapes.push(pen.ring(centers[at], frame.span(swing.widest), green, 2.0))
+    shapes.push(pen.ring(centers[at], frame.span(outcome.swing.widest()), green, 2.0))
     if change is :swap(first, second) and first == at {
       shapes.push(pen.line(centers[first], centers[second], green))
     }
@@ -99,15 +99,15 @@ fn harbor_shapes(survey: Survey, frame: Frame) -> List<Html> {
     (x, y) = centers[at]
     mark: Mark = if too_short.has(at) {
       :too_short
-    } else if swing.lift is none {
-      :holding
-    } else {
+    } else if swing.is_lifted {
       :lifted
+    } else {
+      :holding
     }
 
     shapes.push(pen.mark((x, y), mark))
-    shapes.push(pen.text((x, y - 14.0 * pen.unit), "{survey.harbor.name(at)}", "middle"))
-    shapes.push(pen.text((x, y + 22.0 * pen.unit), "{survey.harbor.boat_name(at)}", "middle"))
+    shapes.push(pen.text((x, y - 14.0 * pen.unit), "{harbor.name(at)}", "middle"))
+    shapes.push(pen.text((x, y + 22.0 * pen.unit), "{harbor.boat_name(at)}", "middle"))
   }
 
   shapes
@@ -123,7 +123,7 @@ fn scale_bar_length(frame: Frame) -> F64 {
 fn legend(survey: Survey, frame: Frame) -> List<Html> {
   pen = Pen { unit: 1.0 }
   bar = scale_bar_length(frame)
-  (wind, tides) = (survey.weather.winds.strongest(), survey.weather.tides)
+  (wind, tides) = (survey.plan.weather.winds.strongest(), survey.plan.weather.tides)
   [
     pen.disc((10.0, 0.0), 9.0, blue),
     pen.ring((10.0, 0.0), 5.0, blue, 0.4),
@@ -152,7 +152,7 @@ fn legend(survey: Survey, frame: Frame) -> List<Html> {
 
 pub fn svg(survey: Survey) -> Text {
   inner_width = page_width - 2.0 * margin
-  frame = Frame.around(survey.swings() + survey.plan.after, inner_width, 1.5 * inner_width)
+  frame = Frame.around(survey.plan, plan.Stage.all, inner_width, 1.5 * inner_width)
   legend_top = frame.height + 2.0 * margin + 10.0
   height = number((legend_top + legend_height).ceil())
   page: Html = """

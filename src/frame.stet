@@ -1,6 +1,6 @@
 // Fits a harbor's swing circles into a picture, with north at the top.
 import ./harbor { Meters, Point }
-import ./swing { Swing }
+import ./plan { Plan, Stage }
 
 // `scale` is the picture's units to a meter, and `width` and `height` are in those units.
 pub type Frame {
@@ -11,17 +11,22 @@ pub type Frame {
   pub readonly height: F64,
 }
 
-// Returns the largest frame around these circles that's within the given size.
-pub fn Frame.around(swings: [Swing], max_width: F64, max_height: F64) -> Frame {
-  require swings.size > 0
+// Returns the largest frame around the circles of these stages that's within the given size.
+pub fn Frame.around(plan: Plan, stages: [Stage], max_width: F64, max_height: F64) -> Frame {
+  require plan.before.size > 0, stages.size > 0
 
-  var west = F64.infinity(), east = -F64.infinity(), south = F64.infinity(), north = -F64.infinity()
-  for swing in swings {
-    Point { x, y } = swing.mooring.anchor
-    (west, east) = (min(west, F64(x - swing.widest)), max(east, F64(x + swing.widest)))
-    (south, north) = (min(south, F64(y - swing.widest)), max(north, F64(y + swing.widest)))
+  far = Meters.units(Int.max_value())
+  var left = far, right = -far, bottom = far, top = -far
+  for stage in stages {
+    for at in 0..plan.before.size {
+      Point { x, y } = plan.harbor.mooring(at).anchor
+      radius = plan.swing(at, stage).widest()
+      (left, right) = (min(left, x - radius), max(right, x + radius))
+      (bottom, top) = (min(bottom, y - radius), max(top, y + radius))
+    }
   }
 
+  (west, east, south, north) = (F64(left), F64(right), F64(bottom), F64(top))
   scale = min(max_width / (east - west), max_height / (north - south))
   Frame { west, north, scale, width: (east - west) * scale, height: (north - south) * scale }
 }

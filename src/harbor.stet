@@ -27,6 +27,14 @@ pub data Line { chain: Length, chain_weight: Weight, rope: Length, rope_weight: 
 
 pub fn Line.length(self) -> Meters { @chain + @rope }
 
+// Rope comes off first, since it's the chain's weight that keeps the pull on the anchor flat.
+pub fn Line.shortened(self, cut: Meters) -> Line {
+  require 0 <= cut <= @length()
+
+  from_rope = min(cut, @rope)
+  Line { ..self, rope: @rope - from_rope, chain: @chain - (cut - from_rope) }
+}
+
 // `height` is the average height of the hull and cabin above the water.
 pub data Boat { length: BoatSize, beam: BoatSize, height: BoatSize, draft: Length }
 

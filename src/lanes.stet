@@ -3,7 +3,8 @@
 //
 // The answers have to be exactly the plain solver's once they're rounded. So a lane that doesn't
 // settle, or that lands too near a rounding step to be sure of its side, is handed to that solver.
-import ./catenary { Hang, Load, gravity }
+import ./catenary { Anchor, Hang, Load, assumed_miss, gravity }
+import ./harbor { Meters }
 
 // This is several vectors, so that one's square roots overlap with another's other work.
 const width = 16
@@ -11,10 +12,6 @@ const max_iterations = 40
 
 // A lane has settled when its line ends this near the surface, as a fraction of the line's length.
 const tolerance = 1e-14
-
-// Answers are trusted only as far as if the line had missed by this much, which leaves plenty of
-// room for both solvers' rounding errors. The tests hold the real differences to a tenth of it.
-const assumed_miss = 100.0 * tolerance
 
 type Row = [F64; width]
 
@@ -241,19 +238,22 @@ fn Answers.sure_hang(self, k: Lane) -> Hang? {
   if least == most { least } else { none }
 }
 
-pub fn solve(loads: [Load]) -> List<Hang> {
-  claim result.size == loads.size
-  tested claim result == loads.map(load => catenary.solve(load))
+// An answer is sure if it's far enough from a rounding step that the plain solver can't give more
+// in any lighter wind, or less in any stronger one.
+type Answer { hang: Hang, is_sure: Bool }
 
+fn solve(loads: [Load]) -> List<Answer> {
   // Only the lines that have a curve take up a lane. Their entries are filled in below.
-  var hangs = List<Hang>(), curved = List<Size>()
+  var hangs = List<Answer>(), curved = List<Size>()
   hangs.reserve(loads.size)
   curved.reserve(loads.size)
   for at, load in loads {
-    hangs.push(catenary.without_curve(load) else {
+    hang = catenary.without_curve(load) else {
       curved.push(at)
       Hang { reach: 0, anchor: :taut }
-    })
+    }
+
+    hangs.push(Answer { hang, is_sure: true })
   }
 
   var group = Group {}
@@ -262,9 +262,25 @@ pub fn solve(loads: [Load]) -> List<Hang> {
     for k in 0..width { group.put(k, loads[positions[min(k, positions.size - 1)]]) }
     answers = group.settle()
     for k, at in positions {
-      hangs[at] = answers.sure_hang(k) else catenary.solve(loads[at])
+      sure = answers.sure_hang(k)
+      hangs[at] = Answer { hang: sure else catenary.solve(loads[at]), is_sure: sure is not none }
     }
   }
 
   hangs
+}
+
+pub data Reach { length: Meters, is_sure: Bool }
+pub data Hold { anchor: Anchor, is_sure: Bool }
+
+pub fn reaches(loads: [Load]) -> List<Reach> {
+  tested claim result.map(it => it.length) == loads.map(load => catenary.solve(load).reach)
+
+  solve(loads).map(it => Reach { length: it.hang.reach, is_sure: it.is_sure })
+}
+
+pub fn holds(loads: [Load]) -> List<Hold> {
+  tested claim result.map(it => it.anchor) == loads.map(load => catenary.solve(load).anchor)
+
+  solve(loads).map(it => Hold { anchor: it.hang.anchor, is_sure: it.is_sure })
 }

@@ -8,6 +8,11 @@ fn answers_for(load: Load) -> Answers {
   group.settle()
 }
 
+fn hangs_of(loads: [Load]) -> List<Hang> {
+  (lengths, anchors) = (reaches(loads), holds(loads))
+  List.filled_by(loads.size, at => Hang { reach: lengths[at].length, anchor: anchors[at].anchor })
+}
+
 // This looks at the lane itself, since `solve` would hide a bad one by asking the plain solver.
 fn expect_close_to_plain(load: Load, answers: Answers) {
   plain = catenary.balance(load)
@@ -39,7 +44,7 @@ test "a weightless rope that stands almost upright gets the plain answer" {
   line = Line { chain: 25, chain_weight: 1000.0, rope: 1000, rope_weight: 0.0 }
   load = Load { line, water: 1000, pull: 1e-7 }
   expect_close_to_plain(load, answers_for(load))
-  expect solve([load]) == [catenary.solve(load)]
+  expect hangs_of([load]) == [catenary.solve(load)]
 }
 
 test "few usual lines are handed to the plain solver" {
@@ -57,14 +62,14 @@ test "any number of mixed loads get the plain solver's answers, in order" (seed:
     loads.push(if rng.below(2) == 0 { usual_load(edit rng) } else { wild_load(edit rng) })
   }
 
-  expect solve(loads) == loads.map(load => catenary.solve(load))
+  expect hangs_of(loads) == loads.map(load => catenary.solve(load))
 }
 
 test "a reach that falls exactly on a centimeter is left to the plain solver" {
   line = Line { chain: 0, chain_weight: 0.0, rope: 5, rope_weight: 0.0 }
   load = Load { line, water: 3, pull: 1001.0 }
   expect answers_for(load).sure_hang(0) is none
-  expect solve([load]) == [catenary.solve(load)]
+  expect hangs_of([load]) == [catenary.solve(load)]
 }
 
 test "the vector logarithm matches the library's" {

@@ -1,114 +1,104 @@
 // The changes that are suggested for a harbor. The searches only propose them, by shortcuts that
-// needn't be trusted. A Plan solves each proposal in every condition, and refuses one that could do
-// harm.
-import ./conflicts { never_touch, touch_in }
-import ./discs { Pair }
-import ./harbor { Line, Mooring }
+// needn't be trusted. A Plan solves each proposal for itself, and refuses one that could do harm.
+import ./conflicts { Conflict, surely_touch, touch_in_some_wind }
+import ./harbor { Harbor, Meters, Mooring, PackedLength, block_size }
 import ./swing { Swing }
-import ./weather { Condition }
+import ./weather { Weather }
+import ./discs
+
+// A mooring with its change made. `partner` is the one that it swaps boats with, which is itself
+// if it keeps its boat, and `cut` is the centimeters that come off its line.
+pub data Outcome { swing: Swing, partner: u32, cut: PackedLength = 0 }
 
 // `before` is the harbor as it stands, and `after` is the harbor with every change made.
-// `partners` says which mooring each one swaps boats with, which is itself if it keeps its boat.
 pub type Plan {
-  conditions: List<Condition>,
+  pub readonly harbor: Harbor,
+  pub readonly weather: Weather,
   pub readonly before: List<Swing>,
-  pub readonly after: List<Swing>,
-  pub readonly partners: List<Size>,
+  pub readonly after: List<Outcome>,
 }
-  claim every swing in @before { swing.radii.size == @conditions.size }
-  claim @after.size == @before.size and @partners.size == @before.size
-  claim every at, partner in @partners { partner < @partners.size and @partners[partner] == at }
+  tested claim @before.size == @harbor.size and @after.size == @before.size
+  tested claim every at, it in @after {
+    it.partner < @after.size and @after[it.partner].partner == at
+  }
   // A mooring that's changed holds its anchor down in every condition.
-  claim every at, swing in @after { identical(swing, @before[at]) or swing.lift is none }
+  tested claim every at, it in @after {
+    (it.partner == at and it.cut == 0) or not it.swing.is_lifted
+  }
   // A boat that stays swings no farther than it did.
-  claim every at, partner in @partners { partner != at or is_within(@after[at], @before[at]) }
-  // A boat that moves is clear of every other, whether or not that one's change is made.
-  claim every at, partner in @partners {
-    partner == at or every other in 0..@partners.size {
-      other == at
-        or (never_touch(@after[at], @after[other])
-          and (other == partner or never_touch(@after[at], @before[other])))
-    }
+  tested claim every at, it in @after {
+    it.partner != at or it.swing.widest() <= @before[at].widest()
   }
-
-spec fn is_within(inner: Swing, outer: Swing) -> Bool {
-  inner.mooring.anchor == outer.mooring.anchor
-    and inner.mooring.boat == outer.mooring.boat
-    and inner.radii.size == outer.radii.size
-    and every condition, radius in inner.radii { radius <= outer.radii[condition] }
-}
-
-// Whichever changes are made, two boats can touch in a condition only if those same boats, on the
-// same moorings, could touch in it before. `is_made` says whether each mooring's change was made.
-pub proof fn makes_no_new_conflict(plan: Plan, is_made: [Bool], a: Size, b: Size, condition: Int) {
-  require is_made.size == plan.before.size, a < is_made.size, b < is_made.size, a != b
-  require every at, partner in plan.partners { is_made[at] == is_made[partner] }
-
-  spec first = if is_made[a] { plan.after[a] } else { plan.before[a] }
-  spec second = if is_made[b] { plan.after[b] } else { plan.before[b] }
-  claim if touch_in(first, second, condition) {
-    touch_in(plan.before[a], plan.before[b], condition)
-      and first.mooring.boat == plan.before[a].mooring.boat
-      and second.mooring.boat == plan.before[b].mooring.boat
-  }
-}
 
 // Returns a plan that changes nothing.
-pub fn Plan.new(moorings: [Mooring], take conditions: List<Condition>) -> Plan {
-  swings = swing.solve(moorings, conditions)
-  Plan {
-    conditions,
-    before: swings,
-    after: swings,
-    partners: List.filled_by(swings.size, at => at),
+pub fn Plan.new(take harbor: Harbor, take weather: Weather) -> Plan {
+  var before = List.filled(harbor.size, Swing.unsolved())
+  before.parallel_chunks(block_size, (start, edit part) => {
+    part.copy_from(
+      swing.solve(List.filled_by(part.size, at => harbor.mooring(start + at)), weather)
+    )
+  })
+
+  after = List.filled_by(before.size, at => Outcome { swing: before[at], partner: u32(at) })
+  Plan { harbor, weather, before, after }
+}
+
+pub type Stage = before | after
+
+pub inline fn Plan.swing(self, at: Size, stage: Stage) -> Swing {
+  if stage is :before { @before[at] } else { @after[at].swing }
+}
+
+pub fn Plan.mooring(self, at: Size, stage: Stage) -> Mooring {
+  present = @harbor.mooring(at)
+  if stage is :before { return present }
+  Mooring {
+    ..present,
+    line: present.line.shortened(Meters.units(@after[at].cut)),
+    boat: @harbor.mooring(@after[at].partner).boat,
   }
 }
 
-// Gives a mooring another line, unless that would lift its anchor or widen any of its circles.
-pub fn Plan.shorten(edit self, at: Size, line: Line) -> Bool {
-  require at < @before.size
+// Takes these centimeters off each mooring's line, apart from any that has another change, or whose
+// anchor would then lift. A shorter line reaches less far in every condition, as swing.stet says.
+pub fn Plan.shorten(edit self, cuts: [PackedLength]) {
+  require cuts.size == @after.size
 
-  claim identical(@before, old @before)
+  (harbor, weather) = (@harbor, @weather)
+  @after.parallel_chunks(block_size, (start, edit part) => {
+    var places = List<Size>(), proposals = List<Mooring>()
+    for at, outcome in part {
+      if cuts[start + at] == 0 or outcome.cut != 0 or outcome.partner != start + at { continue }
+      (present, cut) = (harbor.mooring(start + at), Meters.units(cuts[start + at]))
+      if cut > present.line.length() { continue }
+      places.push(at)
+      proposals.push(Mooring { ..present, line: present.line.shortened(cut) })
+    }
 
-  if @partners[at] != at { return false }
-  present = @before[at]
-  proposed = swing.solve_one(Mooring { ..present.mooring, line }, @conditions)
-  if proposed.lift is not none { return false }
-  for condition, limit in present.radii {
-    if proposed.radii[condition] > limit { return false }
-  }
-
-  @after[at] = proposed
-  true
+    for rank, proposed in swing.solve(proposals, weather) {
+      edit outcome = part[places[rank]]
+      if proposed.is_lifted or proposed.widest() > outcome.swing.widest() { continue }
+      (outcome.swing, outcome.cut) = (proposed, cuts[start + places[rank]])
+    }
+  })
 }
 
 // A boat may move to a mooring where it always floats, or to one that's no shallower than its own.
-fn Plan.is_deep_enough(self, from: Mooring, to: Mooring) -> Bool {
-  to.depth >= from.depth or @conditions.all(it => to.depth + it.tide > from.boat.draft)
+pub inline fn is_deep_enough(from: Mooring, to: Mooring, low_tide: Meters) -> Bool {
+  to.depth >= from.depth or to.depth + low_tide > from.boat.draft
 }
 
-// Makes the tests on a swap that need nothing solved.
-pub fn Plan.may_swap(self, a: Size, b: Size) -> Bool {
-  (first, second) = (@before[a].mooring, @before[b].mooring)
-  a != b
-    and @change_at(a) is none
-    and @change_at(b) is none
-    and @is_deep_enough(first, second)
-    and @is_deep_enough(second, first)
-}
-
-// Whether a swing is clear of every mooring but a and b, whether or not that one's change is made.
-fn Plan.is_clear_of_others(self, proposed: Swing, a: Size, b: Size) -> Bool {
-  claim result == every other in 0..@before.size {
-    other == a
-      or other == b
-      or (never_touch(proposed, @before[other]) and never_touch(proposed, @after[other]))
-  }
-
+// Whether a mooring with this swing is clear of every other but a and b, whether or not that one's
+// change is made.
+fn Plan.is_clear_of_others(self, proposed: Mooring, swing: Swing, a: Size, b: Size) -> Bool {
   for other in 0..@before.size {
     if other == a or other == b { continue }
-    if conflicts.could_touch(proposed, @before[other]) { return false }
-    if conflicts.could_touch(proposed, @after[other]) { return false }
+    apart = discs.distance(proposed.anchor, @harbor.mooring(other).anchor)
+    for stage in Stage.all {
+      could_touch = surely_touch(swing, @swing(other, stage), apart)
+        else touch_in_some_wind(proposed, @mooring(other, stage), @weather)
+      if could_touch { return false }
+    }
   }
 
   true
@@ -120,52 +110,80 @@ pub fn Plan.swap(edit self, a: Size, b: Size) -> Bool {
 
   claim identical(@before, old @before)
 
-  if not @may_swap(a, b) { return false }
-  (first, second) = (@before[a].mooring, @before[b].mooring)
-  at_a = swing.solve_one(Mooring { ..first, boat: second.boat }, @conditions)
-  at_b = swing.solve_one(Mooring { ..second, boat: first.boat }, @conditions)
-  if at_a.lift is not none or at_b.lift is not none { return false }
-  if conflicts.could_touch(at_a, at_b) { return false }
-  if not @is_clear_of_others(at_a, a, b) or not @is_clear_of_others(at_b, a, b) { return false }
+  // A boat that moves is clear of every other, whether or not that one's change is made.
+  tested claim not result or [a, b].all(moved => {
+    every other in 0..@before.size {
+      other == moved or Stage.all.all(stage => {
+        (stage is :before and (other == a or other == b))
+          or not touch_in_some_wind(@mooring(moved, :after), @mooring(other, stage), @weather)
+      })
+    }
+  })
 
-  (@after[a], @after[b]) = (at_a, at_b)
-  (@partners[a], @partners[b]) = (b, a)
+  if a == b or @change_at(a) is not none or @change_at(b) is not none { return false }
+  (first, second, low_tide) = (@harbor.mooring(a), @harbor.mooring(b), @weather.tides.low())
+  if not is_deep_enough(first, second, low_tide) or not is_deep_enough(second, first, low_tide) {
+    return false
+  }
+
+  (at_a, at_b) = (Mooring { ..first, boat: second.boat }, Mooring { ..second, boat: first.boat })
+  [swing_a, swing_b] = swing.solve([at_a, at_b], @weather) else panic("there are two")
+  if swing_a.is_lifted or swing_b.is_lifted { return false }
+  could_touch = surely_touch(swing_a, swing_b, discs.distance(first.anchor, second.anchor))
+    else touch_in_some_wind(at_a, at_b, @weather)
+  if could_touch
+      or not @is_clear_of_others(at_a, swing_a, a, b)
+      or not @is_clear_of_others(at_b, swing_b, a, b) {
+    return false
+  }
+
+  @after[a] = Outcome { swing: swing_a, partner: u32(b) }
+  @after[b] = Outcome { swing: swing_b, partner: u32(a) }
   true
 }
 
 pub type Change = shorten(at: Size) | swap(first: Size, second: Size)
 
 // Returns the change that affects a mooring.
-pub fn Plan.change_at(self, at: Size) -> Change? {
-  partner = @partners[at]
+pub inline fn Plan.change_at(self, at: Size) -> Change? {
+  partner: Size = @after[at].partner
   if partner != at { return :swap(min(at, partner), max(at, partner)) }
-  if @after[at].mooring.line == @before[at].mooring.line { none } else { :shorten(at) }
+  if @after[at].cut == 0 { none } else { :shorten(at) }
 }
 
 // Returns each change once, in the order of the moorings.
 pub fn Plan.changes(self) -> List<Change> {
   var changes = List<Change>()
-  for at, partner in @partners {
-    if at <= partner and @change_at(at) is some(change) { changes.push(change) }
+  for at, outcome in @after {
+    if at <= outcome.partner and @change_at(at) is some(change) { changes.push(change) }
   }
 
   changes
+}
+
+inline fn Plan.could_touch(self, conflict: Conflict, first: Stage, second: Stage) -> Bool {
+  (a, b) = (conflict.first, conflict.second)
+  surely_touch(@swing(a, first), @swing(b, second), conflict.apart())
+    else touch_in_some_wind(@mooring(a, first), @mooring(b, second), @weather)
+}
+
+pub inline fn Plan.clears(self, conflict: Conflict) -> Bool {
+  not @could_touch(conflict, :after, :after)
 }
 
 // The changes that it takes to clear a conflict.
 pub type Remedy = one(Change) | either(Change, Change) | both(Change, Change)
 
 // Returns none if the conflict remains.
-pub fn Plan.remedy(self, pair: Pair) -> Remedy? {
-  (a, b) = (pair.first, pair.second)
-  if conflicts.could_touch(@after[a], @after[b]) { return none }
-  match (@change_at(a), @change_at(b)) {
+pub fn Plan.remedy(self, conflict: Conflict) -> Remedy? {
+  if not @clears(conflict) { return none }
+  match (@change_at(conflict.first), @change_at(conflict.second)) {
     (none, none) => panic("a conflict doesn't clear by itself")
     (some(only), none) | (none, some(only)) => :one(only)
     (some(first), some(second)) if first == second => :one(first)
     (some(first), some(second)) => {
-      is_first_enough = not conflicts.could_touch(@after[a], @before[b])
-      is_second_enough = not conflicts.could_touch(@before[a], @after[b])
+      is_first_enough = not @could_touch(conflict, :after, :before)
+      is_second_enough = not @could_touch(conflict, :before, :after)
       match (is_first_enough, is_second_enough) {
         (true, true) => :either(first, second)
         (true, false) => :one(first)

@@ -4,31 +4,35 @@ import ./fixtures { harbor_of, weather_of }
 fn plan_for(second_x: Int) -> Plan {
   moorings =
     harbor_of(["A,0,0,4,30,8,0,0,Auk,9,3,1.5,1.4", "B,{second_x},0,4,30,8,0,0,Brant,9,3,1.5,1.4"])
-  Plan(moorings.moorings(), weather_of("0", "0,3").conditions())
+  Plan(moorings, weather_of("0", "0,3"))
 }
 
-fn chain_of(length: Int) -> Line {
-  Line { chain: harbor.Meters(length), chain_weight: 8.0, rope: 0, rope_weight: 0.0 }
+// Asks for one line to be cut to this length, and returns whether it was.
+fn Plan.cut_to(edit self, at: Size, length: Int) -> Bool {
+  var cuts = List.filled(@before.size, PackedLength(0))
+  cuts[at] = i32(@harbor.mooring(at).line.length().units - 100 * length)
+  @shorten(cuts)
+  @mooring(at, :after).line.length() == Meters(length)
 }
 
-test "a line that's longer, or too short, is refused" {
+test "a line that's too short, or a cut that's longer than the line, is refused" {
   var plan = plan_for(60)
-  expect not plan.shorten(0, chain_of(each(31, 7)))
-  expect plan.after == plan.before
+  expect not plan.cut_to(0, each(-1, 7))
+  expect plan.after == plan_for(60).after
 }
 
 test "a line that a wind would lift is refused" {
   moorings = harbor_of(["A,0,0,4,30,8,0,0,Auk,9,3,1.5,1.4"])
-  var plan = Plan(moorings.moorings(), weather_of("0,30", "0,3").conditions())
-  expect not plan.shorten(0, chain_of(15))
-  expect plan.shorten(0, chain_of(25))
+  var plan = Plan(moorings, weather_of("0,30", "0,3"))
+  expect not plan.cut_to(0, 15)
+  expect plan.cut_to(0, 25)
   expect plan.changes() == [:shorten(0)]
 }
 
 fn remedy_with(first_length: Int, second_length: Int) -> Remedy? {
   var plan = plan_for(60)
-  expect plan.shorten(0, chain_of(first_length)) and plan.shorten(1, chain_of(second_length))
-  plan.remedy(Pair { first: 0, second: 1 })
+  expect plan.cut_to(0, first_length) and plan.cut_to(1, second_length)
+  plan.remedy(Conflict(0, 1, 60))
 }
 
 test "a remedy names just the changes that are needed" {
@@ -48,7 +52,7 @@ fn plan_with_yachts_far_off() -> Plan {
     "D,0,600,4,20,8,0,0,Dunlin,8,3,1.5,1.4",
     "E,0,700,4,20,8,0,0,Eider,12,3,1.5,1.4",
   ])
-  Plan(moorings.moorings(), weather_of("0", "0,3").conditions())
+  Plan(moorings, weather_of("0", "0,3"))
 }
 
 test "two swaps that are safe alone, but not together, aren't both accepted" {
@@ -60,14 +64,14 @@ test "two swaps that are safe alone, but not together, aren't both accepted" {
 
 test "a swap that's only safe after another change is refused" {
   var plan = plan_with_yachts_far_off()
-  expect plan.shorten(1, chain_of(8))
+  expect plan.cut_to(1, 8)
   expect not plan.swap(0, 4)
 }
 
 test "a mooring is in one change at most" {
   var plan = plan_with_yachts_far_off()
-  expect plan.swap(2, 3) and plan.shorten(4, chain_of(19))
+  expect plan.swap(2, 3) and plan.cut_to(4, 19)
   expect not plan.swap(0, 0) and not plan.swap(0, 2) and not plan.swap(3, 0)
-  expect not plan.shorten(2, chain_of(19))
+  expect not plan.cut_to(2, 19)
   expect plan.changes() == [:swap(2, 3), :shorten(4)]
 }

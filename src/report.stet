@@ -3,6 +3,7 @@ import unicode
 import ./catenary { Anchor }
 import ./conflicts
 import ./survey { Survey }
+import ./swing
 import ./harbor { Mooring }
 import ./plan { Change, Remedy }
 
@@ -23,33 +24,32 @@ fn section(title: Str, columns: [Column], take rows: List<List<Text>>) -> Text {
 }
 
 fn summary(survey: Survey) -> Text {
-  moorings = counted(survey.swings().size, "mooring")
-  conditions = counted(survey.weather.conditions().size, "condition")
-  "{moorings} in {conditions}: {survey.weather}\n"
+  moorings = counted(survey.plan.harbor.size, "mooring")
+  conditions = counted(survey.plan.weather.conditions().size, "condition")
+  "{moorings} in {conditions}: {survey.plan.weather}\n"
 }
 
 fn names_of(survey: Survey, at: Size) -> List<Text> {
-  ["{survey.harbor.name(at)}", "{survey.harbor.boat_name(at)}"]
+  ["{survey.plan.harbor.name(at)}", "{survey.plan.harbor.boat_name(at)}"]
 }
 
 fn circles(survey: Survey) -> Text {
   section(
     "Swing circles",
     [words("Mooring"), words("Boat"), numbers("Least radius"), numbers("Greatest radius")],
-    List.filled_by(survey.harbor.size, at => {
-      swing = survey.swings()[at]
-      names_of(survey, at) + ["{swing.narrowest()} m", "{swing.widest} m"]
+    List.filled_by(survey.plan.harbor.size, at => {
+      names_of(survey, at) + ["{survey.narrowest(at)} m", "{survey.plan.before[at].widest()} m"]
     }),
   )
 }
 
 fn too_short(survey: Survey) -> Text {
-  high_tide = survey.weather.tides.high()
+  high_tide = survey.plan.weather.tides.high()
   section(
     "Lines too short at high tide",
     [words("Mooring"), words("Boat"), numbers("Line"), numbers("Water")],
     survey.too_short.map(at => {
-      mooring = survey.swings()[at].mooring
+      mooring = survey.plan.harbor.mooring(at)
       water = mooring.depth + high_tide
       names_of(survey, at) + ["{mooring.line.length()} m", "{water} m"]
     }),
@@ -63,11 +63,16 @@ table upward_pull(anchor: Anchor) -> Text {
 }
 
 fn lifted(survey: Survey) -> Text {
-  var rows = List<List<Text>>()
-  for at, swing in survey.swings() {
-    lift = swing.lift else continue
-    rows.push(names_of(survey, at) + ["{lift.lightest_wind} kn", upward_pull(lift.worst)])
+  var places = List<Size>()
+  for at, swing in survey.plan.before {
+    if swing.is_lifted { places.push(at) }
   }
+
+  lifts = swing.lifts(places.map(at => survey.plan.harbor.mooring(at)), survey.plan.weather)
+  rows = List.filled_by(places.size, at => {
+    wind = survey.plan.weather.winds.speeds[lifts[at].lightest_wind]
+    names_of(survey, places[at]) + ["{wind} kn", upward_pull(lifts[at].worst)]
+  })
 
   section(
     "Anchors lifted",
@@ -93,7 +98,8 @@ fn cleared_by(remedy: Remedy?, labels: Labels) -> Text {
 }
 
 fn conflicting_pairs(survey: Survey, labels: Labels) -> Text {
-  conditions = survey.weather.conditions()
+  (harbor, weather) = (survey.plan.harbor, survey.plan.weather)
+  winds = conflicts.first_touches(harbor, survey.conflicts, weather)
   section(
     "Conflicts",
     [
@@ -104,15 +110,14 @@ fn conflicting_pairs(survey: Survey, labels: Labels) -> Text {
       numbers("From wind"),
       words("Cleared by"),
     ],
-    survey.conflicts.map(pair => {
-      (a, b) = (survey.swings()[pair.first], survey.swings()[pair.second])
-      lightest = conflicts.first_touch(a, b) else panic("boats in conflict touch")
+    List.filled_by(winds.size, at => {
+      pair = survey.conflicts[at]
       [
-        "{survey.harbor.name(pair.first)} / {survey.harbor.name(pair.second)}",
-        "{survey.harbor.boat_name(pair.first)} / {survey.harbor.boat_name(pair.second)}",
-        "{conflicts.distance(a, b)} m",
-        "{conflicts.overlap(a, b)} m",
-        "{conditions[lightest].wind} kn",
+        "{harbor.name(pair.first)} / {harbor.name(pair.second)}",
+        "{harbor.boat_name(pair.first)} / {harbor.boat_name(pair.second)}",
+        "{pair.apart()} m",
+        "{pair.overlap(harbor, survey.plan.before, weather)} m",
+        "{weather.winds.speeds[winds[at]]} kn",
         cleared_by(survey.plan.remedy(pair), labels),
       ]
     }),
@@ -133,10 +138,10 @@ fn shortening(before: Mooring, after: Mooring) -> Text {
 }
 
 fn instruction(survey: Survey, change: Change) -> Text {
-  (harbor, plan) = (survey.harbor, survey.plan)
+  (harbor, plan) = (survey.plan.harbor, survey.plan)
   match change {
     :shorten(at) => {
-      parts = shortening(plan.before[at].mooring, plan.after[at].mooring)
+      parts = shortening(plan.mooring(at, :before), plan.mooring(at, :after))
       "On {harbor.name(at)} ({harbor.boat_name(at)}), shorten {parts}."
     }
     :swap(first, second) => {

@@ -1,51 +1,56 @@
 // Everything that's worked out about a harbor.
-import ./conflicts
+import ./conflicts { Conflict }
 import ./cuts { Cuts }
-import ./discs { Pair }
-import ./harbor { Harbor }
+import ./harbor { Harbor, Meters, block_size }
 import ./plan { Plan }
 import ./short_lines
 import ./swaps
-import ./swing { Swing }
+import ./swing
 import ./weather { Weather }
 
-// Moorings are named by their positions in the input.
-pub data Survey {
-  harbor: Harbor,
-  weather: Weather,
-  too_short: List<Size>,
-  conflicts: List<Pair>,
-  plan: Plan,
+// Moorings are named by their positions in the input. `least_radii` are in centimeters.
+pub type Survey {
+  pub readonly too_short: List<Size>,
+  pub readonly conflicts: List<Conflict>,
+  pub readonly is_in_conflict: List<Bool>,
+  pub readonly plan: Plan,
+  least_radii: List<i32>,
+}
+
+fn least_radii(harbor: Harbor, weather: Weather) -> List<i32> {
+  var radii = List.filled(harbor.size, i32(0))
+  radii.parallel_chunks(block_size, (start, edit part) => {
+    moorings = List.filled_by(part.size, at => harbor.mooring(start + at))
+    for at, radius in swing.least_radii(moorings, weather) { part[at] = i32(radius.units) }
+  })
+
+  radii
 }
 
 pub fn Survey.new(take harbor: Harbor, weather: Weather) -> Survey {
-  moorings = harbor.moorings()
-  var plan = Plan(moorings, weather.conditions())
-  pairs = conflicts.find(plan.before)
-  cuts = Cuts(plan.before, pairs, weather)
+  var plan = Plan(harbor, weather), is_in_conflict = List.filled(plan.before.size, false)
+  pairs = conflicts.find(plan.harbor, plan.before, weather)
+  for pair in pairs {
+    (is_in_conflict[pair.first], is_in_conflict[pair.second]) = (true, true)
+  }
+
+  cuts = Cuts(plan, is_in_conflict)
 
   // Moving a boat upsets more people than shortening a line, so it's only tried where that can't
   // work. But it's settled first, since it clears all of both boats' conflicts.
-  swaps.propose(edit plan, pairs.filter(pair => not cuts.can_clear(plan.before, pair)), weather)
-  cuts.propose(edit plan, pairs.filter(pair => plan.remedy(pair) is none))
+  swaps.propose(edit plan, pairs.filter(pair => not cuts.can_clear(pair)))
+  cuts.propose(edit plan, pairs)
   Survey {
-    harbor,
-    weather,
-    too_short: short_lines.find(moorings, weather.tides),
+    too_short: short_lines.find(plan.harbor, weather.tides),
+    least_radii: least_radii(plan.harbor, weather),
     conflicts: pairs,
+    is_in_conflict,
     plan,
   }
 }
 
-// The harbor as it stands.
-pub fn Survey.swings(self) -> [Swing] { @plan.before }
+pub fn Survey.narrowest(self, at: Size) -> Meters { Meters.units(@least_radii[at]) }
 
 pub fn Survey.has_problems(self) -> Bool {
-  not @too_short.is_empty() or not @conflicts.is_empty() or @swings().any(it => it.lift is not none)
-}
-
-pub fn Survey.moorings_in_conflict(self) -> Set<Size> {
-  var found = Set<Size>()
-  for pair in @conflicts { found.extend([pair.first, pair.second]) }
-  found
+  not @too_short.is_empty() or not @conflicts.is_empty() or @plan.before.any(it => it.is_lifted)
 }

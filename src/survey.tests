@@ -10,10 +10,10 @@ fn some_survey(edit rng: random.Rng) -> Survey {
 }
 
 fn Survey.harbor_after(self, changes: [Change]) -> List<harbor.Mooring> {
-  var moorings = @swings().map(it => it.mooring)
+  var moorings = @plan.harbor.moorings()
   for change in changes {
     match change {
-      :shorten(at) => moorings[at].line = @plan.after[at].mooring.line
+      :shorten(at) => moorings[at].line = @plan.mooring(at, :after).line
       :swap(a, b) => (moorings[a].boat, moorings[b].boat) = (moorings[b].boat, moorings[a].boat)
     }
   }
@@ -21,16 +21,16 @@ fn Survey.harbor_after(self, changes: [Change]) -> List<harbor.Mooring> {
   moorings
 }
 
-fn Survey.still_touches(self, pair: Pair, changes: [Change]) -> Bool {
+fn Survey.still_touches(self, pair: Conflict, changes: [Change]) -> Bool {
   moorings = @harbor_after(changes)
   two = [moorings[pair.first], moorings[pair.second]]
-  not model.touches(two, @weather.conditions()).is_empty()
+  not model.touches(two, @plan.weather.conditions()).is_empty()
 }
 
 test "no choice of suggestions makes a new conflict, or pulls up on a changed anchor" (seed: u32) {
   var rng = random.new(seed)
   survey = some_survey(edit rng)
-  conditions = survey.weather.conditions()
+  conditions = survey.plan.weather.conditions()
   before = survey.harbor_after([])
   known = model.touches(before, conditions)
   all = survey.plan.changes()
@@ -79,9 +79,10 @@ test "each conflict is cleared by just what's named, and every suggestion clears
 test "the lifted anchors and short lines are the plain planner's" (seed: u32) {
   var rng = random.new(seed)
   survey = some_survey(edit rng)
-  for at, swing in survey.swings() {
-    anchors = survey.weather.conditions().map(it => model.hang(swing.mooring, it).anchor)
-    expect (swing.lift is none) == anchors.all(anchor => anchor is :resting)
+  for at, swing in survey.plan.before {
+    mooring = survey.plan.harbor.mooring(at)
+    anchors = survey.plan.weather.conditions().map(it => model.hang(mooring, it).anchor)
+    expect (not swing.is_lifted) == anchors.all(anchor => anchor is :resting)
     expect survey.too_short.has(at) == anchors.has(:taut)
   }
 }

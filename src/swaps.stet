@@ -1,10 +1,11 @@
 // Proposes that two boats trade moorings, for the conflicts that shorter lines can't clear.
-import ./conflicts
-import ./discs { Disc, Pair }
-import ./harbor { Boat, Meters, Mooring }
+import ./conflicts { Conflict }
+import ./lifting
+import ./discs { Disc }
+import ./harbor { Meters, Mooring }
 import ./lanes
 import ./plan { Plan }
-import ./swing { Swing }
+import ./swing
 import ./weather { Weather }
 
 // What a mooring can offer another boat. A boat has to be shorter than `space` to fit. That's the
@@ -25,25 +26,25 @@ fn Berth.space_for(self, partner: Size) -> Meters {
   if @tightest == partner { @next_space } else { @space }
 }
 
-fn measure_berths(swings: [Swing], weather: Weather) -> List<Berth> {
-  boats = swings.map(it => it.mooring.boat)
+fn measure_berths(plan: Plan) -> List<Berth> {
+  (moorings, swings, widest) = (plan.harbor.moorings(), plan.before, plan.weather.widest())
+  boats = moorings.map(it => it.boat)
   sleekest = boats.min_by(boat => swing.windage(boat)) else return []
   longest = boats.map(boat => boat.length).max() else return []
 
   // No boat could swing beyond these on any mooring, so only the ones that meet are neighbors.
-  limits =
-    swings.map(it => Disc { center: it.mooring.anchor, radius: it.mooring.line.length() + longest })
-  hangs = lanes.solve(swings.map(it => swing.load(it.mooring, sleekest, weather.widest())))
+  limits = moorings.map(it => Disc { center: it.anchor, radius: it.line.length() + longest })
+  reaches = lanes.reaches(moorings.map(it => swing.load(Mooring { ..it, boat: sleekest }, widest)))
   var berths = List.filled_by(swings.size, at => {
     ample = limits[at].radius + 1
-    Berth { least_reach: hangs[at].reach, space: ample, tightest: none, next_space: ample }
+    Berth { least_reach: reaches[at].length, space: ample, tightest: none, next_space: ample }
   })
 
   for pair in discs.meeting_pairs(limits) {
     (a, b) = (pair.first, pair.second)
-    apart = conflicts.distance(swings[a], swings[b])
-    berths[a].add_neighbor(b, apart - swings[b].widest)
-    berths[b].add_neighbor(a, apart - swings[a].widest)
+    apart = discs.distance(moorings[a].anchor, moorings[b].anchor)
+    berths[a].add_neighbor(b, apart - swings[b].widest())
+    berths[b].add_neighbor(a, apart - swings[a].widest())
   }
 
   berths
@@ -62,22 +63,23 @@ fn Search.may_fit(self, move: Move) -> Bool {
 // condition for each is solved, with a partner in each lane.
 fn Search.screen(
   self,
-  swings: [Swing],
+  plan: Plan,
   take partners: List<Size>,
   move_for: fn(Size) -> Move,
 ) -> List<Size> {
   for condition in [@weather.most_lifting(), @weather.widest()] {
     moves = partners.map(partner => move_for(partner))
-    hangs = lanes.solve(
-      moves.map(
-        move => swing.load(swings[move.to].mooring, swings[move.from].mooring.boat, condition)
-      )
-    )
+    loads = moves.map(move => {
+      boat = plan.harbor.mooring(move.from).boat
+      swing.load(Mooring { ..plan.harbor.mooring(move.to), boat }, condition)
+    })
+
+    reaches = lanes.reaches(loads)
     var kept = List<Size>()
     for at, move in moves {
       berth = @berths[move.to]
-      needed = hangs[at].reach - berth.least_reach + @boat_lengths[move.from]
-      if hangs[at].anchor is :resting and needed < berth.space_for(move.from) {
+      needed = reaches[at].length - berth.least_reach + @boat_lengths[move.from]
+      if not lifting.lifts(loads[at]) and needed < berth.space_for(move.from) {
         kept.push(partners[at])
       }
     }
@@ -94,28 +96,29 @@ fn Search.rehome(self, edit plan: Plan, at: Size) {
   for other in 0..@berths.size {
     if @may_fit(Move { from: at, to: other })
         and @may_fit(Move { from: other, to: at })
-        and plan.may_swap(at, other) {
+        and plan.change_at(other) is none {
       partners.push(other)
     }
   }
 
-  partners = @screen(plan.before, partners, other => Move { from: other, to: at })
-  partners = @screen(plan.before, partners, other => Move { from: at, to: other })
-  partners.sort_by_int(other => conflicts.distance(plan.before[at], plan.before[other]).units)
+  partners = @screen(plan, partners, other => Move { from: other, to: at })
+  partners = @screen(plan, partners, other => Move { from: at, to: other })
+  anchor = plan.harbor.mooring(at).anchor
+  partners.sort_by_int(other => discs.distance(anchor, plan.harbor.mooring(other).anchor).units)
   for other in partners {
     if plan.swap(at, other) { return }
   }
 }
 
 // Tries to clear each of these conflicts by moving one of its boats.
-pub fn propose(edit plan: Plan, pairs: [Pair], weather: Weather) {
+pub fn propose(edit plan: Plan, pairs: [Conflict]) {
   if pairs.is_empty() { return }
-  boat_lengths = plan.before.map(it => Meters(it.mooring.boat.length))
-  search = Search { weather, berths: measure_berths(plan.before, weather), boat_lengths }
+  boat_lengths = plan.harbor.moorings().map(it => Meters(it.boat.length))
+  search = Search { weather: plan.weather, berths: measure_berths(plan), boat_lengths }
   var tried = Set<Size>()
   for pair in pairs {
     for at in [pair.first, pair.second] {
-      if tried.has(at) or plan.remedy(pair) is not none { continue }
+      if tried.has(at) or plan.clears(pair) { continue }
       tried.add(at)
       search.rehome(edit plan, at)
     }

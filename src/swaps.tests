@@ -4,8 +4,8 @@ import ./plan { Change }
 
 fn swaps_for(rows: [Str]) -> List<Change> {
   weather = weather_of("0,25", "0,3")
-  var plan = Plan(harbor_of(rows).moorings(), weather.conditions())
-  propose(edit plan, conflicts.find(plan.before), weather)
+  var plan = Plan(harbor_of(rows), weather)
+  propose(edit plan, conflicts.find(plan.harbor, plan.before, weather))
   plan.changes()
 }
 
@@ -27,10 +27,10 @@ test "a boat isn't sent where it would ground, or lift the anchor" {
 test "the shortcuts miss no swap that the plan would accept" (seed: u32) {
   var rng = random.new(seed)
   weather = some_weather(edit rng)
-  fresh = Plan(crowded_harbor(edit rng).moorings(), weather.conditions())
-  pairs = conflicts.find(fresh.before)
+  fresh = Plan(crowded_harbor(edit rng), weather)
+  pairs = conflicts.find(fresh.harbor, fresh.before, weather)
   var plan = copy fresh
-  propose(edit plan, pairs, weather)
+  propose(edit plan, pairs)
   for pair in pairs {
     if plan.remedy(pair) is not none { continue }
     for other in 0..plan.before.size {

@@ -1,10 +1,17 @@
-// How a moored boat lies in each condition.
-import parallel
-import ./catenary { Anchor, Hang, Load }
-import ./discs { Disc }
-import ./harbor { Boat, Meters, Mooring }
+// How a moored boat lies, over all of the conditions.
+//
+// Few of them have to be solved. A line reaches farther in more wind, in less water, and if it's
+// longer, and it pulls up harder in more wind and in more water. So each extreme is at one corner
+// of the conditions, if the plain solver's rounding errors don't upset that order.
+// - They can't for tides or lengths. Those differ by a centimeter at least, which moves the reach
+//   of even the longest line by 2.5e-8 m, and the errors are some 1e-12 m.
+// - They can for winds, since a straight line has the same reach in all of them. So where a
+//   corner's answer is too near a rounding step to be sure of, every wind is solved at its tide.
+import ./catenary { Anchor, Load }
+import ./harbor { Boat, Level, Meters, Mooring }
 import ./lanes
-import ./weather { Condition, Knots }
+import ./lifting
+import ./weather { Condition, Knots, Weather, Winds }
 
 const air_density = 1.225
 const meters_per_second_per_knot = 1852.0 / 3600.0
@@ -24,94 +31,95 @@ fn wind_pull(boat: Boat, wind: Knots) -> F64 {
   0.5 * air_density * windage(boat) * speed * speed
 }
 
-// The load on a mooring's line if this boat, which needn't be its own, lies to it.
-pub fn load(mooring: Mooring, boat: Boat, condition: Condition) -> Load {
+pub inline fn load(mooring: Mooring, condition: Condition) -> Load {
   water = mooring.depth + condition.tide
-  Load { line: mooring.line, water, pull: wind_pull(boat, condition.wind) }
+  Load { line: mooring.line, water, pull: wind_pull(mooring.boat, condition.wind) }
 }
 
-// The boat lies downwind of the end of its line, so the circle is the one that its stern draws.
-pub fn radius(boat: Boat, hang: Hang) -> Meters { hang.reach + boat.length }
-
-// Sums up the conditions that lift an anchor.
-pub data Lift { lightest_wind: Knots, worst: Anchor }
-
-table is_worse(a: Anchor, b: Anchor) -> Bool {
-  :taut      | _          => true
-  :lifted(x) | :lifted(y) => x > y
-  _          | _          => false
+fn load_by_wind(mooring: Mooring, winds: Winds, tide: Level) -> List<Load> {
+  winds.speeds.map(wind => load(mooring, Condition { wind, tide }))
 }
 
-fn lift_over(conditions: [Condition], hangs: [Hang]) -> Lift? {
-  claim (result is none) == hangs.all(hang => hang.anchor is :resting)
-
-  var found: Lift? = none
-  for at, hang in hangs {
-    if hang.anchor is :resting { continue }
-    wind = conditions[at].wind
-    known = found else Lift { lightest_wind: wind, worst: hang.anchor }
-    found = Lift {
-      lightest_wind: min(known.lightest_wind, wind),
-      worst: if is_worse(hang.anchor, known.worst) { hang.anchor } else { known.worst },
-    }
-  }
-
-  found
+// Returns the radius in each wind. The boat lies downwind of the end of its line, so the circle is
+// the one that its stern draws.
+pub fn radii(mooring: Mooring, winds: Winds, tide: Level) -> List<Meters> {
+  lanes.reaches(load_by_wind(mooring, winds, tide)).map(it => it.length + mooring.boat.length)
 }
 
-// `radii` has the radius of the swing circle in each condition.
-pub type Swing {
-  pub readonly mooring: Mooring,
-  pub readonly radii: List<Meters>,
-  pub readonly widest: Meters,
-  pub readonly lift: Lift?,
-}
-  claim every radius in @radii { radius <= @widest }
+// `centimeters` is the radius in the strongest wind at low tide, and `excess` is how much rounding
+// adds to that in any lighter wind. `is_lifted` says whether any condition lifts the anchor.
+pub type Swing { centimeters: i32, excess: u8, pub readonly is_lifted: Bool }
 
-fn Swing.new(take mooring: Mooring, conditions: [Condition], hangs: [Hang]) -> Swing {
-  radii = hangs.map(hang => radius(mooring.boat, hang))
-  widest = radii.max() else panic("there's always a condition")
-  Swing { mooring, radii, widest, lift: lift_over(conditions, hangs) }
-}
+pub fn Swing.unsolved() -> Swing { Swing { centimeters: 0, excess: 0, is_lifted: false } }
 
-pub fn Swing.widest_disc(self) -> Disc { Disc { center: @mooring.anchor, radius: @widest } }
+pub fn Swing.radius(self) -> Meters { Meters.units(@centimeters) }
+pub fn Swing.widest(self) -> Meters { Meters.units(Int(@centimeters) + @excess) }
 
-pub fn Swing.narrowest(self) -> Meters { @radii.min() else panic("there's always a condition") }
-
-// Enough loads to fill the lanes many times over, and few enough to stay in the cache.
-const loads_per_batch = 512
-
-fn solve_batch(moorings: [Mooring], conditions: [Condition]) -> List<Swing> {
-  claim every swing in result { swing.radii.size == conditions.size }
-
-  var loads = List<Load>()
-  loads.reserve(moorings.size * conditions.size)
-  for mooring in moorings {
-    for condition in conditions { loads.push(load(mooring, mooring.boat, condition)) }
-  }
-
-  hangs = lanes.solve(loads)
+pub fn solve(moorings: [Mooring], weather: Weather) -> List<Swing> {
+  (winds, widest, most_lifting) = (weather.winds, weather.widest(), weather.most_lifting())
+  reaches = lanes.reaches(moorings.map(mooring => load(mooring, widest)))
   List.filled_by(moorings.size, at => {
-    Swing(moorings[at], conditions, hangs[at * conditions.size..(at + 1) * conditions.size])
+    mooring = moorings[at]
+    radius = reaches[at].length + mooring.boat.length
+    greatest = if reaches[at].is_sure {
+      radius
+    } else {
+      radii(mooring, winds, widest.tide).max() else panic("there's always a wind")
+    }
+
+    Swing {
+      centimeters: i32(radius.units),
+      excess: u8((greatest - radius).units),
+      is_lifted: lifting.surely_lifts(load(mooring, most_lifting))
+        else load_by_wind(mooring, winds, most_lifting.tide).any(it => lifting.lifts(it)),
+    }
   })
 }
 
-pub fn solve_one(take mooring: Mooring, conditions: [Condition]) -> Swing {
-  claim identical(result.mooring, old mooring) and result.radii.size == conditions.size
-
-  hangs = lanes.solve(conditions.map(condition => load(mooring, mooring.boat, condition)))
-  Swing(mooring, conditions, hangs)
+pub fn least_radii(moorings: [Mooring], weather: Weather) -> List<Meters> {
+  narrowest = weather.narrowest()
+  reaches = lanes.reaches(moorings.map(mooring => load(mooring, narrowest)))
+  List.filled_by(moorings.size, at => {
+    if reaches[at].is_sure { return reaches[at].length + moorings[at].boat.length }
+    radii(moorings[at], weather.winds, narrowest.tide).min() else panic("there's always a wind")
+  })
 }
 
-// Solves every mooring in every condition, on all cores.
-pub fn solve(moorings: [Mooring], conditions: [Condition]) -> List<Swing> {
-  claim every swing in result { swing.radii.size == conditions.size }
+// Sums up the conditions that lift an anchor. `lightest_wind` is a position among the winds.
+pub data Lift { lightest_wind: Size, worst: Anchor }
 
-  batches = moorings.chunks(loads_per_batch.ceil_div(conditions.size)).list()
-  var swings = List<Swing>()
-  for solved in parallel.map(batches, batch => solve_batch(batch, conditions)) {
-    swings.append(solved)
-  }
+table severity(anchor: Anchor) -> Int {
+  :resting         => 0
+  :lifted(newtons) => newtons
+  :taut            => Int.max_value()
+}
 
-  swings
+fn worst_anchor(mooring: Mooring, winds: Winds, tide: Level) -> Anchor {
+  anchors = lanes.holds(load_by_wind(mooring, winds, tide)).map(it => it.anchor)
+  anchors.max_by(anchor => severity(anchor)) else panic("there's always a wind")
+}
+
+fn lightest_lifting_wind(mooring: Mooring, winds: Winds, tide: Level) -> Size {
+  safe = winds.speeds.partition_point(wind => {
+    lifting.surely_lifts(load(mooring, Condition { wind, tide })) == false
+  })
+
+  rest = winds.speeds[safe..].find_where(wind => {
+    lifting.lifts(load(mooring, Condition { wind, tide }))
+  })
+
+  safe + (rest else panic("some wind lifts the anchor"))
+}
+
+// Each of these moorings has to be one whose swing is lifted.
+pub fn lifts(moorings: [Mooring], weather: Weather) -> List<Lift> {
+  (winds, most_lifting) = (weather.winds, weather.most_lifting())
+  holds = lanes.holds(moorings.map(mooring => load(mooring, most_lifting)))
+  List.filled_by(moorings.size, at => {
+    (mooring, hold, tide) = (moorings[at], holds[at], most_lifting.tide)
+    Lift {
+      lightest_wind: lightest_lifting_wind(mooring, winds, tide),
+      worst: if hold.is_sure { hold.anchor } else { worst_anchor(mooring, winds, tide) },
+    }
+  })
 }

@@ -74,6 +74,11 @@ pub fn Weather.widest(self) -> Condition {
   Condition { wind: @winds.strongest(), tide: @tides.low() }
 }
 
+// Every boat swings least in the lightest wind at high tide.
+pub fn Weather.narrowest(self) -> Condition {
+  Condition { wind: @winds.speeds[0], tide: @tides.high() }
+}
+
 // Every anchor is nearest to lifting in the strongest wind at high tide.
 pub fn Weather.most_lifting(self) -> Condition {
   Condition { wind: @winds.strongest(), tide: @tides.high() }

@@ -1,0 +1,20 @@
+import random
+import ./fixtures { usual_load, wild_load }
+import ./harbor { Line }
+
+test "the formula agrees with the plain solver" (seed: u32) {
+  var rng = random.new(seed)
+  for load in [usual_load(edit rng), wild_load(edit rng), wild_load(edit rng)] {
+    expect lifts(load) == (catenary.solve(load).anchor is not :resting)
+  }
+}
+
+test "the pull that just lifts the whole chain is left to the plain solver" {
+  line = Line { chain: 30, chain_weight: 5.0, rope: 0, rope_weight: 0.0 }
+  limit = 5.0 * 9.80665 * (30.0 * 30.0 - 6.0 * 6.0) / (2.0 * 6.0)
+  expect surely_lifts(Load { line, water: 6, pull: limit - 0.001 }) == false
+  expect surely_lifts(Load { line, water: 6, pull: limit + 0.001 }) == true
+  load = Load { line, water: 6, pull: limit + F64(each(-5..6)) * 1e-12 }
+  expect surely_lifts(load) is none
+  expect lifts(load) == (catenary.solve(load).anchor is not :resting)
+}
