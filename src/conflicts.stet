@@ -1,7 +1,8 @@
 // Finds the boats that could touch: those whose swing circles meet in some condition. Boats that
 // touch at any tide do at the lowest, so that's the only one that's solved here.
-import ./discs { Disc }
-import ./harbor { Harbor, Meters, Mooring }
+import parallel
+import ./discs { Disc, Grid }
+import ./harbor { Harbor, Meters, Mooring, block_size }
 import ./lanes
 import ./swing { Swing }
 import ./weather { Condition, Weather }
@@ -33,8 +34,41 @@ pub fn touch_in_some_wind(a: Mooring, b: Mooring, weather: Weather) -> Bool {
   overlaps(a, b, weather).any(it => it >= 0)
 }
 
-// Returns each pair of boats that could touch, in the order of the input.
-pub fn find(harbor: Harbor, swings: [Swing], weather: Weather) -> List<Conflict> {
+// Returns a grid of the moorings' widest circles, in which no two boats are out of range even if
+// they change places.
+pub fn grid_of(harbor: Harbor, swings: [Swing]) -> Grid {
+  Grid(harbor.size, harbor.longest_swing() * 2, at => {
+    Disc { center: harbor.mooring(at).anchor, radius: swings[at].widest() }
+  })
+}
+
+// Returns the conflicts whose first mooring is in one block.
+simd fn find_from(
+  start: Size,
+  harbor: Harbor,
+  swings: [Swing],
+  grid: Grid,
+  weather: Weather,
+) -> List<Conflict> {
+  var found = List<Conflict>()
+  for at in start..min(start + block_size, harbor.size) {
+    known = found.size
+    circle = Disc { center: harbor.mooring(at).anchor, radius: swings[at].widest() }
+    grid.each_meeting(circle, (other, _, apart) => {
+      if other <= at { return }
+      is_conflict = surely_touch(swings[at], swings[other], apart)
+        else touch_in_some_wind(harbor.mooring(at), harbor.mooring(other), weather)
+      if is_conflict { found.push(Conflict(at, other, apart)) }
+    })
+
+    if found.size > known + 1 { found[known..].sort_by(it => it.second) }
+  }
+
+  found
+}
+
+// Returns each pair of boats that could touch, in the order of the input. `grid` is `grid_of` them.
+pub fn find(harbor: Harbor, swings: [Swing], grid: Grid, weather: Weather) -> List<Conflict> {
   require swings.size == harbor.size
 
   tested claim every it in result {
@@ -55,20 +89,11 @@ pub fn find(harbor: Harbor, swings: [Swing], weather: Weather) -> List<Conflict>
     }
   }
 
-  circles = List.filled_by(swings.size, at => {
-    Disc { center: harbor.mooring(at).anchor, radius: swings[at].widest() }
-  })
-
-  var found = List<Conflict>()
-  for pair in discs.meeting_pairs(circles) {
-    (a, b) = (harbor.mooring(pair.first), harbor.mooring(pair.second))
-    apart = discs.distance(a.anchor, b.anchor)
-    is_conflict = surely_touch(swings[pair.first], swings[pair.second], apart)
-      else touch_in_some_wind(a, b, weather)
-    if is_conflict { found.push(Conflict(pair.first, pair.second, apart)) }
-  }
-
-  found
+  parallel
+    .filled_by(harbor.size.ceil_div(block_size), block => {
+      find_from(block * block_size, harbor, swings, grid, weather)
+    })
+    .flatten()
 }
 
 // Returns how far two circles reach into each other in the worst condition.

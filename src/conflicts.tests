@@ -3,7 +3,8 @@ import ./fixtures { crowded_harbor, harbor_of, some_weather, weather_of }
 import ./model
 
 fn conflicts_in(harbor: Harbor, weather: Weather) -> List<Conflict> {
-  find(harbor, swing.solve(harbor.moorings(), weather), weather)
+  swings = swing.solve(harbor.moorings(), weather)
+  find(harbor, swings, grid_of(harbor, swings), weather)
 }
 
 test "the conflicts are a plain solver's, each named once" (seed: u32) {

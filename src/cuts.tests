@@ -2,7 +2,7 @@ import ./fixtures { harbor_of, weather_of }
 
 fn lines_after(rows: [Str], winds: Str) -> List<(Meters, Meters)> {
   var plan = Plan(harbor_of(rows), weather_of(winds, "0,3"))
-  pairs = conflicts.find(plan.harbor, plan.before, plan.weather)
+  pairs = plan.find_conflicts()
   Cuts(plan, List.filled(rows.size, true)).propose(edit plan, pairs)
   lines = List.filled_by(rows.size, at => plan.mooring(at, :after).line)
   lines.map(line => (Meters(line.chain), Meters(line.rope)))

@@ -1,4 +1,5 @@
 // Finds which of many discs meet, in exact arithmetic.
+import masks
 import ./harbor { Meters, Point }
 
 // In square centimeters.
@@ -19,142 +20,110 @@ pub fn distance(a: Point, b: Point) -> Meters {
   Meters.units(if root * root == squared { root } else { root + 1 })
 }
 
-pub proof fn distance_is_symmetric(a: Point, b: Point) { claim distance(a, b) == distance(b, a) }
-
 pub data Disc { center: Point, radius: Meters }
 
-pub spec fn overlap(a: Disc, b: Disc) -> Bool {
-  distance(a.center, b.center) <= a.radius + b.radius
+// The discs that are tested at once.
+const width = 16
+
+// Discs, sorted into square cells by their centers. The cells are numbered by rows, with a spare
+// one on every side, and those numbers wrap around the buckets. So a harbor that's mostly empty
+// sea takes no more room than a full one.
+pub type Grid {
+  west: Meters,
+  south: Meters,
+  cell_size: Meters,
+  stride: Int,
+  buckets: Size,
+  starts: List<u32> = [],  // Where each bucket begins in the lists below, which end in padding.
+  numbers: List<u32> = [],
+  xs: List<i32> = [],
+  ys: List<i32> = [],
+  radii: List<i32> = [],
 }
 
-pub fn Disc.meets(self, other: Disc) -> Bool {
-  claim result == overlap(self, other)
-
-  // Nearly all pairs fail the first two tests, which save a square root.
-  reach = @radius + other.radius
-  (@center.x - other.center.x).abs() <= reach
-    and (@center.y - other.center.y).abs() <= reach
-    and distance(@center, other.center) <= reach
+inline fn Grid.bucket(self, point: Point) -> Size {
+  column = u32((point.x - @west).units) / u32(@cell_size.units)
+  row = u32((point.y - @south).units) / u32(@cell_size.units)
+  ((Int(row) + 1) * @stride + Int(column) + 1) & (@buckets - 1)
 }
 
-// Two positions in a list.
-pub data Pair { first: Size, second: Size } where first < second
+// A search finds only the discs whose centers are within `range` of its own.
+pub fn Grid.new(count: Size, range: Meters, disc: fn(Size) -> Disc) -> Grid {
+  require count > 0, range > 0
 
-pub Pair is Ordered
-
-// The stretch of the sweep's axis that a disc covers.
-type Span { start: Meters, end: Meters, disc: Disc, at: Size }
-
-fn extent(values: [Meters]) -> Meters { (values.max() else 0) - (values.min() else 0) }
-
-// Whether a sweep over these spans will see every meeting, and see it once.
-spec fn can_sweep(spans: [Span]) -> Bool {
-  every j in 0..spans.size {
-    every i in 0..j {
-      spans[i].at != spans[j].at
-        and spans[i].start <= spans[j].start
-        and (spans[j].start <= spans[i].end or not overlap(spans[i].disc, spans[j].disc))
-    }
-  }
-}
-
-fn span_of(disc: Disc, at: Size, is_wide: Bool) -> Span {
-  middle = if is_wide { disc.center.x } else { disc.center.y }
-  Span { start: middle - disc.radius, end: middle + disc.radius, disc, at }
-}
-
-// Lays the discs out along the harbor's longer side, where fewest of their spans overlap.
-fn sorted_spans(discs: [Disc]) -> List<Span> {
-  claim can_sweep(result)
-  claim every span in result { span.at < discs.size and span.disc == discs[span.at] }
-  claim every at in 0..discs.size {
-    any span in result { span.at == at }
+  first = disc(0).center
+  var west: Meters = first.x
+  var east: Meters = first.x
+  var south: Meters = first.y
+  var north: Meters = first.y
+  for at in 1..count {
+    Point { x, y } = disc(at).center
+    (west, east, south, north) = (min(west, x), max(east, x), min(south, y), max(north, y))
   }
 
-  is_wide = extent(discs.map(disc => disc.center.x)) >= extent(discs.map(disc => disc.center.y))
-  var spans = List.filled_by(discs.size, at => span_of(discs[at], at, is_wide))
-  spans.sort_by_int(span => span.start.units)
-  spans
+  (columns, rows) = ((east - west).units / range.units + 3, (north - south).units / range.units + 3)
+  var buckets = 32
+  while buckets < min(count, columns * rows) { buckets *= 2 }
+
+  // If the rows have to share buckets, the golden ratio spreads them evenly, and keeps each one's
+  // well apart from the two before it.
+  stride = if columns * rows <= buckets { columns } else { (buckets * 618 / 1000) | 1 }
+  var grid = Grid { west, south, cell_size: range, stride, buckets }
+  grid.starts = List.filled(buckets + 1, 0)
+  for at in 0..count { grid.starts[grid.bucket(disc(at).center)] += 1 }
+  for bucket in 0..buckets { grid.starts[bucket + 1] += grid.starts[bucket] }
+
+  size = count + width
+  (grid.numbers, grid.radii) = (List.filled(size, 0), List.filled(size, 0))
+  (grid.xs, grid.ys) = (List.filled(size, 0), List.filled(size, 0))
+  for at in reverse 0..count {
+    Disc { center, radius } = disc(at)
+    bucket = grid.bucket(center)
+    grid.starts[bucket] -= 1
+    place = grid.starts[bucket]
+    (grid.numbers[place], grid.radii[place]) = (u32(at), i32(radius.units))
+    (grid.xs[place], grid.ys[place]) = (i32(center.x.units), i32(center.y.units))
+  }
+
+  grid
 }
 
-fn pair_of(a: Span, b: Span) -> Pair { Pair { first: min(a.at, b.at), second: max(a.at, b.at) } }
-
-spec fn has_no_repeats(pairs: [Pair]) -> Bool {
-  every j in 0..pairs.size {
-    every i in 0..j { pairs[i] != pairs[j] }
-  }
+// Returns a bit for each of the next discs that may meet this one. The margin is far more than an
+// F32 loses. The differences can't wrap, since Coordinate's whole range fits in an i32.
+inline fn Grid.near_mask(self, from: Size, disc: Disc) -> u64 {
+  (xs, ys, radii) = (@xs[from..from + width], @ys[from..from + width], @radii[from..from + width])
+  (x, y) = (i32(disc.center.x.units), i32(disc.center.y.units))
+  radius = F32(disc.radius.units)
+  masks.bitmask_x16(k => {
+    (east, north, reach) = (F32(xs[k] -% x), F32(ys[k] -% y), F32(radii[k]) + radius)
+    east * east + north * north <= reach * reach * 1.0001
+  })
 }
 
-// Compares each disc only with those that start before it ends. The pairs that it returns are
-// positions in `spans`.
-fn sweep(spans: [Span]) -> List<Pair> {
-  proved require can_sweep(spans)
-  claim every pair in result {
-    pair.second < spans.size and overlap(spans[pair.first].disc, spans[pair.second].disc)
-  }
-
-  claim every j in 0..spans.size {
-    every i in 0..j {
-      if overlap(spans[i].disc, spans[j].disc) { result.has(Pair { first: i, second: j }) }
-    }
-  }
-
-  claim has_no_repeats(result)
-
-  var pairs = List<Pair>()
-  for first, span in spans {
-    for second in first + 1..spans.size {
-      invariant every pair in pairs {
-        (pair.first < first or (pair.first == first and pair.second < second))
-          and pair.second < spans.size
-          and overlap(spans[pair.first].disc, spans[pair.second].disc)
-      }
-
-      invariant every i in 0..first {
-        every j in i + 1..spans.size {
-          if overlap(spans[i].disc, spans[j].disc) { pairs.has(Pair { first: i, second: j }) }
+// Calls `visit` once for each disc in range that meets this one, with its number, its radius and
+// the distance between their centers. This one has to have the center of one of the grid's.
+pub inline fn Grid.each_meeting(self, disc: Disc, visit: fn(Size, Meters, Meters)) {
+  middle = @bucket(disc.center)
+  for row in -1..2 {
+    var bucket = (middle + row * @stride - 1) & (@buckets - 1), left = 3
+    while left > 0 {
+      run = min(left, @buckets - bucket)
+      var from: Size = @starts[bucket]
+      end: Size = @starts[bucket + run]
+      while from < end {
+        var near = @near_mask(from, disc) & ((u64(1) << min(end - from, width)) - 1)
+        while near != 0 {
+          place = from + masks.first_set_bit(near)
+          near = masks.clear_first_set_bit(near)
+          center = Point { x: Meters.units(@xs[place]), y: Meters.units(@ys[place]) }
+          (radius, apart) = (Meters.units(@radii[place]), distance(disc.center, center))
+          if apart <= disc.radius + radius { visit(@numbers[place], radius, apart) }
         }
+
+        from += width
       }
 
-      if spans[second].start > span.end { break }
-      if span.disc.meets(spans[second].disc) { pairs.push(Pair { first, second }) }
+      (bucket, left) = (0, left - run)
     }
   }
-
-  pairs
-}
-
-// Returns the pairs that meet, in order.
-pub fn meeting_pairs(discs: [Disc]) -> List<Pair> {
-  claim every pair in result {
-    pair.second < discs.size and overlap(discs[pair.first], discs[pair.second])
-  }
-
-  claim every j in 0..discs.size {
-    every i in 0..j {
-      if overlap(discs[i], discs[j]) { result.has(Pair { first: i, second: j }) }
-    }
-  }
-
-  claim every j in 0..result.size {
-    every i in 0..j { result[i] != result[j] }
-  }
-
-  spans = sorted_spans(discs)
-  ranks = sweep(spans)
-  pairs = ranks.map(pair => pair_of(spans[pair.first], spans[pair.second]))
-  prove every span in spans {
-    every other in spans {
-      overlap(span.disc, other.disc) == overlap(other.disc, span.disc)
-    }
-  }
-
-  prove has_no_repeats(pairs)
-  prove every j in 0..spans.size {
-    every i in 0..j {
-      if overlap(spans[i].disc, spans[j].disc) { pairs.has(pair_of(spans[i], spans[j])) }
-    }
-  }
-
-  pairs.sorted()
 }

@@ -1,25 +1,64 @@
+import random
+
 type Small = Int where 0 <= it <= 12
 
-test "the sweep finds what comparing every pair does" (sizes: List<(Small, Small, Small)>) {
-  // On so small a grid, discs often share a center or just touch.
-  discs = sizes.map(((x, y, radius)) => {
-    Disc {
-      center: Point { x: Meters.units(2 * x), y: Meters.units(2 * y) },
-      radius: Meters.units(radius),
-    }
-  })
+// Returns the pairs that the grid says meet, both ways around and with each disc itself.
+fn meetings(discs: [Disc], range: Meters) -> List<(Int, Int)> {
+  var found = List<(Int, Int)>()
+  if discs.is_empty() { return found }
+  grid = Grid(discs.size, range, at => discs[at])
+  for at, disc in discs {
+    grid.each_meeting(disc, (other, radius, apart) => {
+      expect (radius, apart) == (discs[other].radius, distance(disc.center, discs[other].center))
+      found.push((at, other))
+    })
+  }
 
-  var expected = List<Pair>()
-  for first, (x, y, radius) in sizes {
-    for second in first + 1..sizes.size {
-      (other_x, other_y, other_radius) = sizes[second]
-      if 4 * (x - other_x).pow(2) + 4 * (y - other_y).pow(2) <= (radius + other_radius).pow(2) {
-        expected.push(Pair { first, second })
-      }
+  found.sorted()
+}
+
+fn plain_meetings(discs: [Disc]) -> List<(Int, Int)> {
+  var found = List<(Int, Int)>()
+  for i, a in discs {
+    for j, b in discs {
+      squared = (a.center.x - b.center.x).units.pow(2) + (a.center.y - b.center.y).units.pow(2)
+      if squared <= (a.radius + b.radius).units.pow(2) { found.push((i, j)) }
     }
   }
 
-  expect meeting_pairs(discs) == expected
+  found
+}
+
+fn disc_at(x: Int, y: Int, radius: Int) -> Disc {
+  Disc { center: Point { x: Meters.units(x), y: Meters.units(y) }, radius: Meters.units(radius) }
+}
+
+test "the grid finds what comparing every pair does" (sizes: List<(Small, Small, Small)>) {
+  // On so small a grid, discs often share a center or just touch.
+  discs = sizes.map(((x, y, radius)) => disc_at(2 * x, 2 * y, radius))
+  expect meetings(discs, 0.24) == plain_meetings(discs)
+}
+
+test "so it does if the discs are spread out, or far apart in clusters" (seed: u32) {
+  var rng = random.new(seed)
+  (across, down, largest) = (1 + rng.below(200), 1 + rng.below(200), 1 + rng.below(12))
+  (corners, far) = (1 + rng.below(2), 1_000_000_000)
+  discs = List.filled_by(rng.below(80), _ => {
+    x = rng.below(corners) * (2 * far - 200) - far + rng.below(across)
+    y = rng.below(corners) * (2 * far - 200) - far + rng.below(down)
+    disc_at(x, y, 1 + rng.below(largest))
+  })
+
+  expect meetings(discs, Meters.units(2 * largest)) == plain_meetings(discs)
+}
+
+test "neighbors in any direction meet once, even where rows share buckets" {
+  var discs: List<Disc> = [
+    disc_at(25, 25, 5),
+    disc_at(25 + 6 * each(-1..2), 25 + 6 * each(-1..2), 5),
+  ]
+  for at in 0..each(2, 40, 100) { discs.push(disc_at(1000 * at, 1000 * at, 1)) }
+  expect meetings(discs, 0.1) == plain_meetings(discs)
 }
 
 test "a distance is rounded up, and fits between the farthest corners" {

@@ -107,13 +107,27 @@ pub const block_size = 256
 pub data Block { moorings: List<Packed> = [], names: Names = Names() }
 
 // Moorings are numbered in the order of the input. Every block but the last is full.
-pub type Harbor { blocks: List<Block> = [], pub readonly size: Size = 0 }
+pub type Harbor {
+  blocks: List<Block> = [],
+  pub readonly size: Size = 0,
+  longest_line: Meters = 0,
+  pub readonly longest_boat: Meters = 0,
+}
 
 pub fn Harbor.new() -> Harbor { Harbor {} }
+
+inline fn Harbor.measure(edit self, mooring: Mooring) {
+  @longest_line = max(@longest_line, mooring.line.length())
+  @longest_boat = max(@longest_boat, mooring.boat.length)
+}
+
+// None of the boats could swing farther than this on any of the moorings.
+pub fn Harbor.longest_swing(self) -> Meters { @longest_line + @longest_boat }
 
 pub fn Harbor.add_block(edit self, take block: Block) {
   require @size % block_size == 0, 0 < block.moorings.size <= block_size
 
+  for packed in block.moorings { @measure(packed.unpacked()) }
   @size += block.moorings.size
   @blocks.push(block)
 }
@@ -123,6 +137,7 @@ pub fn Harbor.push(edit self, mooring: Mooring, name: Name, boat_name: Name) {
   edit block = @blocks[@size / block_size]
   block.moorings.push(mooring.packed())
   block.names.push(name, boat_name)
+  @measure(mooring)
   @size += 1
 }
 

@@ -4,7 +4,7 @@ import ./conflicts { Conflict, surely_touch, touch_in_some_wind }
 import ./harbor { Harbor, Meters, Mooring, PackedLength, block_size }
 import ./swing { Swing }
 import ./weather { Weather }
-import ./discs
+import ./discs { Disc, Grid }
 
 // A mooring with its change made. `partner` is the one that it swaps boats with, which is itself
 // if it keeps its boat, and `cut` is the centimeters that come off its line.
@@ -16,6 +16,7 @@ pub type Plan {
   pub readonly weather: Weather,
   pub readonly before: List<Swing>,
   pub readonly after: List<Outcome>,
+  pub readonly grid: Grid,
 }
   tested claim @before.size == @harbor.size and @after.size == @before.size
   tested claim every at, it in @after {
@@ -40,7 +41,12 @@ pub fn Plan.new(take harbor: Harbor, take weather: Weather) -> Plan {
   })
 
   after = List.filled_by(before.size, at => Outcome { swing: before[at], partner: u32(at) })
-  Plan { harbor, weather, before, after }
+  grid = conflicts.grid_of(harbor, before)
+  Plan { harbor, weather, before, after, grid }
+}
+
+pub fn Plan.find_conflicts(self) -> List<Conflict> {
+  conflicts.find(@harbor, @before, @grid, @weather)
 }
 
 pub type Stage = before | after
@@ -90,18 +96,19 @@ pub inline fn is_deep_enough(from: Mooring, to: Mooring, low_tide: Meters) -> Bo
 
 // Whether a mooring with this swing is clear of every other but a and b, whether or not that one's
 // change is made.
-fn Plan.is_clear_of_others(self, proposed: Mooring, swing: Swing, a: Size, b: Size) -> Bool {
-  for other in 0..@before.size {
-    if other == a or other == b { continue }
-    apart = discs.distance(proposed.anchor, @harbor.mooring(other).anchor)
+simd fn Plan.is_clear_of_others(self, proposed: Mooring, swing: Swing, a: Size, b: Size) -> Bool {
+  var is_clear = true
+  around = Disc { center: proposed.anchor, radius: swing.widest() + @harbor.longest_swing() }
+  @grid.each_meeting(around, (other, _, apart) => {
+    if other == a or other == b { return }
     for stage in Stage.all {
       could_touch = surely_touch(swing, @swing(other, stage), apart)
         else touch_in_some_wind(proposed, @mooring(other, stage), @weather)
-      if could_touch { return false }
+      if could_touch { is_clear = false }
     }
-  }
+  })
 
-  true
+  is_clear
 }
 
 // Has two boats trade moorings, if both then float, touch nobody, and leave their anchors at rest.

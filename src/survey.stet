@@ -29,7 +29,7 @@ fn least_radii(harbor: Harbor, weather: Weather) -> List<i32> {
 
 pub fn Survey.new(take harbor: Harbor, weather: Weather) -> Survey {
   var plan = Plan(harbor, weather), is_in_conflict = List.filled(plan.before.size, false)
-  pairs = conflicts.find(plan.harbor, plan.before, weather)
+  pairs = plan.find_conflicts()
   for pair in pairs {
     (is_in_conflict[pair.first], is_in_conflict[pair.second]) = (true, true)
   }

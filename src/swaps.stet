@@ -32,7 +32,7 @@ fn measure_berths(plan: Plan) -> List<Berth> {
   sleekest = boats.min_by(boat => swing.windage(boat)) else return []
   longest = boats.map(boat => boat.length).max() else return []
 
-  // No boat could swing beyond these on any mooring, so only the ones that meet are neighbors.
+  // No boat could swing beyond these on any mooring, so only the circles that meet them count.
   limits = moorings.map(it => Disc { center: it.anchor, radius: it.line.length() + longest })
   reaches = lanes.reaches(moorings.map(it => swing.load(Mooring { ..it, boat: sleekest }, widest)))
   var berths = List.filled_by(swings.size, at => {
@@ -40,11 +40,10 @@ fn measure_berths(plan: Plan) -> List<Berth> {
     Berth { least_reach: reaches[at].length, space: ample, tightest: none, next_space: ample }
   })
 
-  for pair in discs.meeting_pairs(limits) {
-    (a, b) = (pair.first, pair.second)
-    apart = discs.distance(moorings[a].anchor, moorings[b].anchor)
-    berths[a].add_neighbor(b, apart - swings[b].widest())
-    berths[b].add_neighbor(a, apart - swings[a].widest())
+  for at, edit berth in berths {
+    plan.grid.each_meeting(limits[at], (other, radius, apart) => {
+      if other != at { berth.add_neighbor(other, apart - radius) }
+    })
   }
 
   berths

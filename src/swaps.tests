@@ -5,7 +5,7 @@ import ./plan { Change }
 fn swaps_for(rows: [Str]) -> List<Change> {
   weather = weather_of("0,25", "0,3")
   var plan = Plan(harbor_of(rows), weather)
-  propose(edit plan, conflicts.find(plan.harbor, plan.before, weather))
+  propose(edit plan, plan.find_conflicts())
   plan.changes()
 }
 
@@ -28,7 +28,7 @@ test "the shortcuts miss no swap that the plan would accept" (seed: u32) {
   var rng = random.new(seed)
   weather = some_weather(edit rng)
   fresh = Plan(crowded_harbor(edit rng), weather)
-  pairs = conflicts.find(fresh.harbor, fresh.before, weather)
+  pairs = fresh.find_conflicts()
   var plan = copy fresh
   propose(edit plan, pairs)
   for pair in pairs {

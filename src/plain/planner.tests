@@ -1,7 +1,7 @@
 // The plain planner. It solves every line in every condition by bisection, compares every pair of
 // moorings, and tries every cut and every partner. The real one has to give just its answers.
 import /src/catenary { Anchor, Hang, Load }
-import /src/discs { Pair }
+import /src/discs
 import /src/harbor { Line, Meters }
 import /src/weather { Condition, Knots, Weather }
 import ./register { Boat, Mooring }
@@ -66,6 +66,8 @@ pub fn overlap(a: Swing, b: Swing) -> Meters {
 }
 
 fn could_touch(a: Swing, b: Swing) -> Bool { first_touch(a, b) is not none }
+
+pub data Pair { first: Size, second: Size }
 
 pub type Change = shorten(at: Size) | swap(first: Size, second: Size)
 pub type Remedy = one(Change) | either(Change, Change) | both(Change, Change)
