@@ -17,6 +17,10 @@ pub fn Conflict.new(first: Size, second: Size, apart: Meters) -> Conflict {
 
 pub fn Conflict.apart(self) -> Meters { Meters.units(@centimeters) }
 
+pub fn Conflict.other_than(self, at: u32) -> u32 {
+  if at == @first { @second } else { @first }
+}
+
 // Returns none in the rare case that it turns on how a lighter wind's circles are rounded.
 pub inline fn surely_touch(a: Swing, b: Swing, apart: Meters) -> Bool? {
   if apart <= a.radius() + b.radius() { return true }

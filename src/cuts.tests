@@ -30,3 +30,10 @@ test "a mooring that's always dry keeps some line" {
   rows: List<Str> = ["A,0,0,-4,1,8,0,0,Auk,9,3,1.5,1.4", "B,18.21,0,-4,1,8,0,0,Brant,9,3,1.5,1.4"]
   expect lines_after(rows, "30") == [(0.1, 0), (0.1, 0)]
 }
+
+test "in a row of equal moorings, each waits for the one before it" {
+  // In a calm, each radius is 35 m, and can come down to 12.1 m.
+  rows = List.filled_by(6, at => "M{at},{60 * at},0,4,30,8,0,0,Auk,9,3,1.5,1.4")
+  chains = lines_after(rows.map(row => row[..]), "0").map(line => line.0)
+  expect chains == [30, 19.9, 30, 19.9, 30, 19.9]
+}

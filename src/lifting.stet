@@ -24,3 +24,22 @@ pub fn lifts(load: Load) -> Bool {
 
   surely_lifts(load) else (catenary.solve(load).anchor is not :resting)
 }
+
+// Estimates the meters that could come off a line, rope first, before its resting anchor lifts.
+pub inline fn spare_length(load: Load) -> F64 {
+  (chain, rope) = (F64(load.line.chain), F64(load.line.rope))
+  (water, pull) = (max(F64(load.water), 0.0), load.pull)
+  if water == 0.0 or pull == 0.0 { return chain + rope - water }
+  chain_weight = load.line.chain_weight * gravity
+  shackle = chain_weight * chain
+  shackle_tension = (pull * pull + shackle * shackle).sqrt()
+  climb = water - chain * shackle / (pull + shackle_tension)
+  if climb <= 0.0 {
+    return chain + rope - (water * (water + 2.0 * pull / chain_weight)).sqrt()
+  }
+
+  // The tension grows by the weight of a rope that's as long as the height that's climbed.
+  column = load.line.rope_weight * gravity * climb
+  tensions = 2.0 * shackle_tension + column
+  rope - climb * tensions / (shackle + (shackle * shackle + column * tensions).sqrt())
+}

@@ -18,3 +18,12 @@ test "the pull that just lifts the whole chain is left to the plain solver" {
   expect surely_lifts(load) is none
   expect lifts(load) == (catenary.solve(load).anchor is not :resting)
 }
+
+test "the spare length is right to a centimeter" (seed: u32) {
+  var rng = random.new(seed)
+  load = usual_load(edit rng)
+  if lifts(load) { return }
+  spare = harbor.Meters.from_float(spare_length(load), :half_even) else panic("out of range")
+  expect not lifts(Load { ..load, line: load.line.shortened(max(spare - 0.01, 0)) })
+  expect lifts(Load { ..load, line: load.line.shortened(spare + 0.01) })
+}
