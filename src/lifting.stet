@@ -43,3 +43,13 @@ pub inline fn spare_length(load: Load) -> F64 {
   tensions = 2.0 * shackle_tension + column
   rope - climb * tensions / (shackle + (shackle * shackle + column * tensions).sqrt())
 }
+
+// Any stronger pull than this lifts the anchor. It's the formula above with each tension taken to
+// be just the pull, and a margin that's far more than an F32 loses.
+pub inline fn pull_limit(load: Load) -> F64 {
+  if load.water <= 0 { return F64.infinity() }
+  (chain, rope) = (F64(load.line.chain), F64(load.line.rope))
+  shackle = load.line.chain_weight * gravity * chain
+  top = shackle + load.line.rope_weight * gravity * rope
+  1.001 * (chain * shackle + rope * (shackle + top)) / (2.0 * F64(load.water))
+}

@@ -27,3 +27,10 @@ test "the spare length is right to a centimeter" (seed: u32) {
   expect not lifts(Load { ..load, line: load.line.shortened(max(spare - 0.01, 0)) })
   expect lifts(Load { ..load, line: load.line.shortened(spare + 0.01) })
 }
+
+test "an anchor that rests is pulled by less than its limit" (seed: u32) {
+  var rng = random.new(seed)
+  for load in [usual_load(edit rng), wild_load(edit rng), wild_load(edit rng)] {
+    expect lifts(load) or F32(load.pull) <= F32(pull_limit(load))
+  }
+}

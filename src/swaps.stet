@@ -1,125 +1,121 @@
 // Proposes that two boats trade moorings, for the conflicts that shorter lines can't clear.
+import parallel
+import sorted/numbers
+import ./berths { Berths, Candidate, number_of }
 import ./conflicts { Conflict }
-import ./lifting
-import ./discs { Disc }
-import ./harbor { Meters, Mooring }
+import ./harbor { Harbor, Mooring }
 import ./lanes
-import ./plan { Plan }
+import ./lifting
+import ./plan { Plan, is_deep_enough }
 import ./swing
-import ./weather { Weather }
+import ./catenary
 
-// What a mooring can offer another boat. A boat has to be shorter than `space` to fit. That's the
-// gap to the nearest circle, which is `tightest`'s, less the least that the line can reach.
-// `next_space` goes by the next nearest, for when it's `tightest`'s own boat that is moving.
-type Berth { least_reach: Meters, space: Meters, tightest: Size?, next_space: Meters }
+// The first batch fills the lanes once, and each after it is twice as large.
+const first_batch_size = 8
 
-fn Berth.add_neighbor(edit self, neighbor: Size, gap: Meters) {
-  space = gap - @least_reach
-  if space < @space {
-    (@space, @tightest, @next_space) = (space, neighbor, @space)
-  } else {
-    @next_space = min(@next_space, space)
-  }
+// A search for one mooring's partner. The candidates are nearest first, and those before `next`
+// have been screened.
+type Search { at: Size, candidates: List<Candidate>, next: Size = 0 }
+
+fn Search.new(berths: Berths, plan: Plan, at: Size) -> Search {
+  var candidates = berths.candidates(plan, at)
+  numbers.sort_u64s(edit candidates)
+  Search { at, candidates }
 }
 
-fn Berth.space_for(self, partner: Size) -> Meters {
-  if @tightest == partner { @next_space } else { @space }
+fn Search.is_over(self) -> Bool { @next == @candidates.size }
+
+inline fn moved(harbor: Harbor, from: Size, to: Size) -> Mooring {
+  Mooring { ..harbor.mooring(to), boat: harbor.mooring(from).boat }
 }
 
-fn measure_berths(plan: Plan) -> List<Berth> {
-  (moorings, swings, widest) = (plan.harbor.moorings(), plan.before, plan.weather.widest())
-  boats = moorings.map(it => it.boat)
-  sleekest = boats.min_by(boat => swing.windage(boat)) else return []
-  longest = boats.map(boat => boat.length).max() else return []
-
-  // No boat could swing beyond these on any mooring, so only the circles that meet them count.
-  limits = moorings.map(it => Disc { center: it.anchor, radius: it.line.length() + longest })
-  reaches = lanes.reaches(moorings.map(it => swing.load(Mooring { ..it, boat: sleekest }, widest)))
-  var berths = List.filled_by(swings.size, at => {
-    ample = limits[at].radius + 1
-    Berth { least_reach: reaches[at].length, space: ample, tightest: none, next_space: ample }
-  })
-
-  for at, edit berth in berths {
-    plan.grid.each_meeting(limits[at], (other, radius, apart) => {
-      if other != at { berth.add_neighbor(other, apart - radius) }
-    })
+// Keeps the candidates for which both boats float, fit their berths and leave the anchors at rest.
+// Only the worst condition for each is solved, with a boat in each lane.
+fn screen(berths: Berths, plan: Plan, at: Size, candidates: [Candidate]) -> List<Size> {
+  (harbor, widest, most_lifting) = (plan.harbor, plan.weather.widest(), plan.weather.most_lifting())
+  var others = List<Size>(), loads = List<catenary.Load>(), kept = List<Size>()
+  for candidate in candidates {
+    other = number_of(candidate)
+    if other == at or plan.change_at(other) is not none { continue }
+    (a, b) = (harbor.mooring(at), harbor.mooring(other))
+    if not is_deep_enough(a, b, widest.tide) or not is_deep_enough(b, a, widest.tide) { continue }
+    (here, there) = (moved(harbor, other, at), moved(harbor, at, other))
+    if lifting.lifts(swing.load(there, most_lifting)) { continue }
+    if lifting.lifts(swing.load(here, most_lifting)) { continue }
+    others.push(other)
+    loads.extend([swing.load(here, widest), swing.load(there, widest)])
   }
 
-  berths
-}
-
-// One half of a swap: the boat from one mooring goes to another.
-type Move { from: Size, to: Size }
-
-type Search { weather: Weather, berths: List<Berth>, boat_lengths: List<Meters> }
-
-fn Search.may_fit(self, move: Move) -> Bool {
-  @boat_lengths[move.from] < @berths[move.to].space_for(move.from)
-}
-
-// Keeps the partners for which a move fits its berth and leaves the anchor at rest. Only the worst
-// condition for each is solved, with a partner in each lane.
-fn Search.screen(
-  self,
-  plan: Plan,
-  take partners: List<Size>,
-  move_for: fn(Size) -> Move,
-) -> List<Size> {
-  for condition in [@weather.most_lifting(), @weather.widest()] {
-    moves = partners.map(partner => move_for(partner))
-    loads = moves.map(move => {
-      boat = plan.harbor.mooring(move.from).boat
-      swing.load(Mooring { ..plan.harbor.mooring(move.to), boat }, condition)
-    })
-
-    reaches = lanes.reaches(loads)
-    var kept = List<Size>()
-    for at, move in moves {
-      berth = @berths[move.to]
-      needed = reaches[at].length - berth.least_reach + @boat_lengths[move.from]
-      if not lifting.lifts(loads[at]) and needed < berth.space_for(move.from) {
-        kept.push(partners[at])
-      }
+  reaches = lanes.reaches(loads)
+  for rank, other in others {
+    if berths.fits(other, at, harbor.mooring(other).boat.length, reaches[2 * rank].length)
+        and berths.fits(at, other, harbor.mooring(at).boat.length, reaches[2 * rank + 1].length) {
+      kept.push(other)
     }
-
-    partners = kept
   }
 
-  partners
+  kept
+}
+
+// Returns the next few partners that are worth proposing, or none if there are no more.
+fn Search.next_partners(edit self, berths: Berths, plan: Plan) -> List<Size>? {
+  while not @is_over() {
+    batch = @candidates[@next..].first_items(@next + first_batch_size)
+    partners = screen(berths, plan, @at, batch)
+    @next += batch.size
+    if not partners.is_empty() { return partners }
+  }
+
+  none
+}
+
+const shortlist_size = 16
+
+// A mooring's nearest partners in the harbor as it stands, and whether it may have more.
+data Shortlist { at: Size, partners: List<Size>, has_more: Bool }
+
+fn shortlist(berths: Berths, plan: Plan, at: Size) -> Shortlist? {
+  var search = Search(berths, plan, at)
+  partners = try search.next_partners(berths, plan)
+  has_more = partners.size > shortlist_size or not search.is_over()
+  Shortlist { at, partners: partners.first_items(shortlist_size).list(), has_more }
 }
 
 // Swaps a boat with the nearest one that will do, if there is one.
-fn Search.rehome(self, edit plan: Plan, at: Size) {
-  var partners = List<Size>()
-  for other in 0..@berths.size {
-    if @may_fit(Move { from: at, to: other })
-        and @may_fit(Move { from: other, to: at })
-        and plan.change_at(other) is none {
-      partners.push(other)
-    }
-  }
-
-  partners = @screen(plan, partners, other => Move { from: other, to: at })
-  partners = @screen(plan, partners, other => Move { from: at, to: other })
-  anchor = plan.harbor.mooring(at).anchor
-  partners.sort_by_int(other => discs.distance(anchor, plan.harbor.mooring(other).anchor).units)
-  for other in partners {
-    if plan.swap(at, other) { return }
+fn rehome(berths: Berths, edit plan: Plan, list: Shortlist) {
+  if list.partners.any(other => plan.swap(list.at, other)) or not list.has_more { return }
+  var search = Search(berths, plan, list.at)
+  while search.next_partners(berths, plan) is some(partners) {
+    if partners.any(other => plan.swap(list.at, other)) { return }
   }
 }
 
-// Tries to clear each of these conflicts by moving one of its boats.
+const movers_per_job = 64
+
+// Tries to clear each of these conflicts by moving one of its boats. A swap can only take partners
+// away from the later ones, so their shortlists are all made first, on all cores.
 pub fn propose(edit plan: Plan, pairs: [Conflict]) {
   if pairs.is_empty() { return }
-  boat_lengths = plan.harbor.moorings().map(it => Meters(it.boat.length))
-  search = Search { weather: plan.weather, berths: measure_berths(plan), boat_lengths }
-  var tried = Set<Size>()
+  berths = Berths(plan)
+  var is_mover = List.filled(plan.before.size, false), movers = List<u32>()
   for pair in pairs {
     for at in [pair.first, pair.second] {
-      if tried.has(at) or plan.clears(pair) { continue }
-      tried.add(at)
-      search.rehome(edit plan, at)
+      if not replace(edit is_mover[at], true) { movers.push(at) }
+    }
+  }
+
+  var untried = Map<Size, Shortlist>()
+  for lists in take parallel.map(movers.chunks(movers_per_job).list(), job => {
+    job.filter_map(at => shortlist(berths, plan, at))
+  }) {
+    for list in take lists { untried[list.at] = list }
+  }
+
+  for pair in pairs {
+    for at in [pair.first, pair.second] {
+      if not plan.clears(pair) and untried.swap_remove(at) is some(list) {
+        rehome(berths, edit plan, list)
+      }
     }
   }
 }

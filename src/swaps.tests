@@ -38,3 +38,27 @@ test "the shortcuts miss no swap that the plan would accept" (seed: u32) {
     }
   }
 }
+
+test "boats that all want the same partners each get the nearest that's left" {
+  var rows = List<Text>()
+  for at in 0..20 {
+    rows.push("A{at},{200 * at},0,4,25,20,0,0,Albatross,20,4,1.5,2")
+    rows.push("B{at},{200 * at + 62},0,1,23,20,0,0,Brant,9,3,1.5,1.4")
+  }
+
+  for at in 0..30 {
+    rows.push("C{at},0,{50_000 + 200 * at},4,25,20,0,0,Coot,5,2,0.5,0.3")
+  }
+
+  expect swaps_for(rows.map(row => row[..]))
+    == List.filled_by(20, at => Change.swap(2 * at, 40 + at))
+}
+
+test "a boat can go to a neighbor that only has space once it has left" {
+  rows: List<Str> = [
+    "A,0,0,4,25,20,0,0,Albatross,20,4,1.5,2",
+    "B,-60,0,1,23,20,0,0,Brant,9,3,1.5,1.4",
+    "C,74,0,4,25,20,0,0,Coot,5,2,0.5,0.3",
+  ]
+  expect swaps_for(rows) == [:swap(0, 2)]
+}
