@@ -1,8 +1,12 @@
 // Draws a survey as an SVG chart.
+import hint
 import markup
 import ./frame { Frame }
+import ./harbor { block_size }
+import ./names { Label }
+import ./pages { Page, Word, add_first, add_label, add_word }
+import ./plan { Stage }
 import ./survey { Survey }
-import ./plan
 
 const page_width = 1000.0
 const margin = 30.0
@@ -16,101 +20,234 @@ const ink = "#1d2b36"
 
 fn number(x: F64) -> Text { x.to_fixed(3).without_trailing_zeros() }
 
+// These have the text of each whole number, and of each number of thousandths after a whole one.
+// The text is in the low half, and its size in the high half.
+const max_whole = 1500
+const wholes: List<u64> = List.filled_by(max_whole + 1, n => packed("{n}"))
+const fractions: List<u64> = List.filled_by(1000, n => packed(number(F64(n) / 1000.0)[1..]))
+
+fn packed(text: Str) -> u64 { text.bytes.load_le64_padded() | (u64(u32(text.size)) << 32) }
+
+// The same as `number`, for one that's on the page.
+inline fn numeral(x: F64) -> Word {
+  scaled = x * 1000.0
+  thousandths = (scaled + 0.5).to_int_clamped(0, 1000 * max_whole)
+
+  // The product's own rounding could decide a tie.
+  if not (x > 0.0 and (scaled - F64(thousandths)).abs() < 0.499999) { return slow_numeral(x) }
+  (whole, fraction) = (wholes[thousandths / 1000], fractions[thousandths % 1000])
+  whole_size = Int((whole >> 32) & 7)
+  Word {
+    bytes: (whole & 0xffff_ffff) | ((fraction & 0xffff_ffff) <<% (8 * whole_size)),
+    size: whole_size + Int(fraction >> 32),
+  }
+}
+
+fn slow_numeral(x: F64) -> Word {
+  hint.no_inline()
+  Word(number(x))
+}
+
+// The attributes that end a shape, which are worked out once for all the shapes that share them.
+const max_style_size = 96
+
+type Style { padded: [u8; max_style_size], size: Size }
+
+fn Style.new(text: Str) -> Style {
+  var padded = [u8(0); max_style_size]
+  padded[..text.size].copy_from(text.bytes)
+  Style { padded, size: text.size }
+}
+
 // Marks and labels are sized in `unit`s, which shrink with the circles, so that a large harbor can
 // be read by zooming in.
 type Pen { unit: F64 }
 
-fn Pen.disc(self, center: (F64, F64), radius: F64, color: Str) -> Html {
-  """
-    <circle cx="{number(center.0)}" cy="{number(center.1)}" r="{number(radius)}" fill="{color}" fill-opacity="0.16" stroke="{color}" stroke-width="{number(1.2 * @unit)}"/>
-
-    """
+fn Pen.stroke(self, color: Str, width: F64) -> Text {
+  "stroke=\"{color}\" stroke-width=\"{number(width * @unit)}\"/>\n"
 }
 
-fn Pen.ring(self, center: (F64, F64), radius: F64, color: Str, width: F64) -> Html {
-  """
-    <circle cx="{number(center.0)}" cy="{number(center.1)}" r="{number(radius)}" fill="none" stroke="{color}" stroke-width="{number(width * @unit)}"/>
-
-    """
+fn Pen.disc(self, color: Str) -> Style {
+  Style("\" fill=\"{color}\" fill-opacity=\"0.16\" {@stroke(color, 1.2)}")
 }
 
-fn Pen.line(self, from: (F64, F64), to: (F64, F64), color: Str) -> Html {
-  """
-    <line x1="{number(from.0)}" y1="{number(from.1)}" x2="{number(to.0)}" y2="{number(to.1)}" stroke="{color}" stroke-width="{number(2.0 * @unit)}"/>
-
-    """
+fn Pen.ring(self, color: Str, width: F64) -> Style {
+  Style("\" fill=\"none\" {@stroke(color, width)}")
 }
 
-fn Pen.text(self, at: (F64, F64), words: Str, anchor: Str) -> Html {
-  """
-    <text x="{number(at.0)}" y="{number(at.1)}" font-size="{number(14.0 * @unit)}" text-anchor="{anchor}" fill="{ink}">{words}</text>
+fn Pen.line(self, color: Str) -> Style { Style("\" {@stroke(color, 2.0)}") }
 
-    """
+fn Pen.text(self, anchor: Str) -> Style {
+  Style("\" font-size=\"{number(14.0 * @unit)}\" text-anchor=\"{anchor}\" fill=\"{ink}\">")
+}
+
+type Spot { x: Word, y: Word }
+
+inline fn Spot.new(at: (F64, F64)) -> Spot { Spot { x: numeral(at.0), y: numeral(at.1) } }
+
+inline fn add_field(edit page: Page, before: Str, value: Word) {
+  page.extend(before)
+  add_word(edit page, value)
+}
+
+inline fn add_circle(edit page: Page, center: Spot, radius: F64, style: Style) {
+  add_field(edit page, `<circle cx="`, center.x)
+  add_field(edit page, `" cy="`, center.y)
+  add_field(edit page, `" r="`, numeral(radius))
+  add_first(edit page, style.padded, style.size)
+}
+
+inline fn add_line(edit page: Page, from: Spot, to: Spot, style: Style) {
+  add_field(edit page, `<line x1="`, from.x)
+  add_field(edit page, `" y1="`, from.y)
+  add_field(edit page, `" x2="`, to.x)
+  add_field(edit page, `" y2="`, to.y)
+  add_first(edit page, style.padded, style.size)
+}
+
+fn add_escaped(edit page: Page, words: Str) {
+  escaped: Html = "<b>{words}</b>"
+  text = escaped.text()
+  page.extend(text[3..text.size - 4])
+}
+
+inline fn add_text(edit page: Page, at: Spot, label: Label, style: Style) {
+  add_field(edit page, `<text x="`, at.x)
+  add_field(edit page, `" y="`, at.y)
+  add_first(edit page, style.padded, style.size)
+  if label is :other(words) { add_escaped(edit page, words) } else { add_label(edit page, label) }
+  page.extend("</text>\n")
 }
 
 type Mark = holding | lifted | too_short
 
-fn Pen.mark(self, at: (F64, F64), mark: Mark) -> Html {
-  corners: List<(F64, F64)> = match mark {
-    :holding => [(0.0, -4.0), (4.0, 0.0), (0.0, 4.0), (-4.0, 0.0)]
-    :lifted => [(0.0, -9.0), (8.0, 6.0), (-8.0, 6.0)]
-    :too_short => [(-6.0, -6.0), (6.0, -6.0), (6.0, 6.0), (-6.0, 6.0)]
+inline fn add_polygon(edit page: Page, corners: [Spot], color: Str) {
+  page.extend(`<polygon points="`)
+  for at, corner in corners {
+    if at > 0 { page.push(' ') }
+    add_word(edit page, corner.x)
+    add_field(edit page, ",", corner.y)
   }
 
-  color = match mark {
-    :holding => ink
-    :lifted => amber
-    :too_short => red
-  }
-
-  points = corners.map(((x, y)) => "{number(at.0 + x * @unit)},{number(at.1 + y * @unit)}")
-  "<polygon points=\"{points.join(" ")}\" fill=\"{color}\"/>\n"
+  page.extend(`" fill="`)
+  page.extend(color)
+  page.extend("\"/>\n")
 }
 
-fn harbor_shapes(survey: Survey, frame: Frame) -> List<Html> {
-  (harbor, swings) = (survey.plan.harbor, survey.plan.before)
-  pen = Pen {
-    unit: min(1.0, swings.sum(swing => frame.span(swing.widest())) / F64(swings.size) / 70.0),
-  }
-
-  centers = harbor.moorings().map(mooring => frame.place(mooring.anchor))
-  too_short = Set.of(survey.too_short)
-
-  var shapes = List<Html>()
-  for at, swing in swings {
-    color = if survey.is_in_conflict[at] { red } else { blue }
-    shapes.push(pen.disc(centers[at], frame.span(swing.widest()), color))
-    shapes.push(pen.ring(centers[at], frame.span(survey.narrowest(at)), color, 0.4))
-  }
-
-  for pair in survey.conflicts {
-    shapes.push(pen.line(centers[pair.first], centers[pair.second], red))
-  }
-
-  for at, outcome in survey.plan.after {
-    change = survey.plan.change_at(at) else continue
-    shapes.push(pen.ring(centers[at], frame.span(outcome.swing.widest()), green, 2.0))
-    if change is :swap(first, second) and first == at {
-      shapes.push(pen.line(centers[first], centers[second], green))
+// `center` is `at`'s Spot.
+inline fn Pen.add_mark(self, edit page: Page, at: (F64, F64), center: Spot, mark: Mark) {
+  ((x, y), unit) = (at, @unit)
+  match mark {
+    :holding => {
+      (left, right) = (numeral(x - 4.0 * unit), numeral(x + 4.0 * unit))
+      (top, bottom) = (numeral(y - 4.0 * unit), numeral(y + 4.0 * unit))
+      corners = [
+        Spot { ..center, y: top },
+        Spot { ..center, x: right },
+        Spot { ..center, y: bottom },
+        Spot { ..center, x: left },
+      ]
+      add_polygon(edit page, corners, ink)
+    }
+    :lifted => {
+      base = Spot((x + 8.0 * unit, y + 6.0 * unit))
+      corners = [
+        Spot { ..center, y: numeral(y - 9.0 * unit) },
+        base,
+        Spot { ..base, x: numeral(x - 8.0 * unit) },
+      ]
+      add_polygon(edit page, corners, amber)
+    }
+    :too_short => {
+      (near, far) = (Spot((x - 6.0 * unit, y - 6.0 * unit)), Spot((x + 6.0 * unit, y + 6.0 * unit)))
+      add_polygon(edit page, [near, Spot { ..near, x: far.x }, far, Spot { ..far, x: near.x }], red)
     }
   }
+}
 
-  for at, swing in swings {
-    (x, y) = centers[at]
-    mark: Mark = if too_short.has(at) {
+// Each of these draws one layer, for the moorings or the conflicts from `start` up to `end`.
+simd fn add_circles(
+  edit page: Page,
+  survey: Survey,
+  frame: Frame,
+  pen: Pen,
+  start: Size,
+  end: Size,
+) {
+  (discs, rings) = ([pen.disc(blue), pen.disc(red)], [pen.ring(blue, 0.4), pen.ring(red, 0.4)])
+  for at in start..end {
+    center = Spot(frame.place(survey.plan.harbor.mooring(at).anchor))
+    color = Int(survey.is_in_conflict[at])
+    add_circle(edit page, center, frame.span(survey.plan.before[at].widest()), discs[color])
+    add_circle(edit page, center, frame.span(survey.narrowest(at)), rings[color])
+  }
+}
+
+simd fn add_conflicts(
+  edit page: Page,
+  survey: Survey,
+  frame: Frame,
+  pen: Pen,
+  start: Size,
+  end: Size,
+) {
+  (harbor, style) = (survey.plan.harbor, pen.line(red))
+  for pair in survey.conflicts[start..end] {
+    from = Spot(frame.place(harbor.mooring(pair.first).anchor))
+    add_line(edit page, from, Spot(frame.place(harbor.mooring(pair.second).anchor)), style)
+  }
+}
+
+simd fn add_changes(
+  edit page: Page,
+  survey: Survey,
+  frame: Frame,
+  pen: Pen,
+  start: Size,
+  end: Size,
+) {
+  (plan, ring, line) = (survey.plan, pen.ring(green, 2.0), pen.line(green))
+  for at in start..end {
+    change = plan.change_at(at) else continue
+    center = Spot(frame.place(plan.harbor.mooring(at).anchor))
+    add_circle(edit page, center, frame.span(plan.swing(at, :after).widest()), ring)
+    if change is :swap(first, second) and first == at {
+      add_line(edit page, center, Spot(frame.place(plan.harbor.mooring(second).anchor)), line)
+    }
+  }
+}
+
+simd fn add_anchors(
+  edit page: Page,
+  survey: Survey,
+  frame: Frame,
+  pen: Pen,
+  start: Size,
+  end: Size,
+) {
+  (harbor, style) = (survey.plan.harbor, pen.text("middle"))
+  var next_short = survey.too_short.partition_point(at => at < start)
+  for at in start..end {
+    (x, y) = frame.place(harbor.mooring(at).anchor)
+    center = Spot((x, y))
+    mark: Mark = if survey.too_short.get(next_short) == at {
+      next_short += 1
       :too_short
-    } else if swing.is_lifted {
+    } else if survey.plan.before[at].is_lifted {
       :lifted
     } else {
       :holding
     }
 
-    shapes.push(pen.mark((x, y), mark))
-    shapes.push(pen.text((x, y - 14.0 * pen.unit), "{harbor.name(at)}", "middle"))
-    shapes.push(pen.text((x, y + 22.0 * pen.unit), "{harbor.boat_name(at)}", "middle"))
+    pen.add_mark(edit page, (x, y), center, mark)
+    add_text(edit page, Spot { ..center, y: numeral(y - 14.0 * pen.unit) }, harbor.name(at), style)
+    add_text(
+      edit page,
+      Spot { ..center, y: numeral(y + 22.0 * pen.unit) },
+      harbor.boat_name(at),
+      style,
+    )
   }
-
-  shapes
 }
 
 // Returns a round number of meters that's drawn from 40 to 100 units long.
@@ -120,51 +257,98 @@ fn scale_bar_length(frame: Frame) -> F64 {
   if most >= 5.0 * power { 5.0 * power } else if most >= 2.0 * power { 2.0 * power } else { power }
 }
 
-fn legend(survey: Survey, frame: Frame) -> List<Html> {
+fn add_legend(edit page: Page, survey: Survey, frame: Frame) {
   pen = Pen { unit: 1.0 }
   bar = scale_bar_length(frame)
   (wind, tides) = (survey.plan.weather.winds.strongest(), survey.plan.weather.tides)
-  [
-    pen.disc((10.0, 0.0), 9.0, blue),
-    pen.ring((10.0, 0.0), 5.0, blue, 0.4),
-    pen.text((28.0, 5.0), "Greatest and least swing", "start"),
-    pen.disc((260.0, 0.0), 9.0, red),
-    pen.text((278.0, 5.0), "Could touch a neighbor", "start"),
-    pen.ring((510.0, 0.0), 9.0, green, 2.0),
-    pen.text((528.0, 5.0), "Swing after a suggestion", "start"),
-    pen.line((750.0, 0.0), (770.0, 0.0), green),
-    pen.text((778.0, 5.0), "Suggested swap", "start"),
-    pen.mark((10.0, 30.0), :holding),
-    pen.text((28.0, 35.0), "Anchor at rest", "start"),
-    pen.mark((260.0, 30.0), :lifted),
-    pen.text((278.0, 35.0), "Anchor lifted", "start"),
-    pen.mark((510.0, 30.0), :too_short),
-    pen.text((528.0, 35.0), "Line too short", "start"),
-    pen.line((750.0, 30.0), (750.0 + bar * frame.scale, 30.0), ink),
-    pen.text((758.0 + bar * frame.scale, 35.0), "{number(bar)} m", "start"),
-    pen.text(
-      (0.0, 65.0),
-      "North is up. Winds to {wind} kn, and tides from {tides.low()} to {tides.high()} m.",
-      "start",
-    ),
+  add_key_circle(edit page, 10.0, 9.0, pen.disc(blue))
+  add_key_circle(edit page, 10.0, 5.0, pen.ring(blue, 0.4))
+  add_caption(edit page, (28.0, 5.0), "Greatest and least swing")
+  add_key_circle(edit page, 260.0, 9.0, pen.disc(red))
+  add_caption(edit page, (278.0, 5.0), "Could touch a neighbor")
+  add_key_circle(edit page, 510.0, 9.0, pen.ring(green, 2.0))
+  add_caption(edit page, (528.0, 5.0), "Swing after a suggestion")
+  add_line(edit page, Spot((750.0, 0.0)), Spot((770.0, 0.0)), pen.line(green))
+  add_caption(edit page, (778.0, 5.0), "Suggested swap")
+  keys: [(F64, Mark, Str); 3] = [
+    (10.0, :holding, "Anchor at rest"),
+    (260.0, :lifted, "Anchor lifted"),
+    (510.0, :too_short, "Line too short"),
   ]
+  for (x, mark, meaning) in keys {
+    pen.add_mark(edit page, (x, 30.0), Spot((x, 30.0)), mark)
+    add_caption(edit page, (x + 18.0, 35.0), meaning)
+  }
+
+  add_line(edit page, Spot((750.0, 30.0)), Spot((750.0 + bar * frame.scale, 30.0)), pen.line(ink))
+  add_caption(edit page, (758.0 + bar * frame.scale, 35.0), "{number(bar)} m")
+  add_caption(
+    edit page,
+    (0.0, 65.0),
+    "North is up. Winds to {wind} kn, and tides from {tides.low()} to {tides.high()} m.",
+  )
 }
 
-pub fn svg(survey: Survey) -> Text {
-  inner_width = page_width - 2.0 * margin
-  frame = Frame.around(survey.plan, plan.Stage.all, inner_width, 1.5 * inner_width)
-  legend_top = frame.height + 2.0 * margin + 10.0
-  height = number((legend_top + legend_height).ceil())
-  page: Html = """
+fn add_key_circle(edit page: Page, x: F64, radius: F64, style: Style) {
+  add_circle(edit page, Spot((x, 0.0)), radius, style)
+}
+
+fn add_caption(edit page: Page, at: (F64, F64), words: Str) {
+  add_text(edit page, Spot(at), :other(words), Pen { unit: 1.0 }.text("start"))
+}
+
+fn legend_top(frame: Frame) -> F64 { frame.height + 2.0 * margin + 10.0 }
+
+fn opening(frame: Frame) -> Text {
+  height = number((legend_top(frame) + legend_height).ceil())
+  """
     <svg xmlns="http://www.w3.org/2000/svg" width="{page_width}" height="{height}" viewBox="0 0 {page_width} {height}" font-family="sans-serif">
     <title>Swing circles</title>
     <rect width="{page_width}" height="{height}" fill="#f4f9fc"/>
     <g transform="translate({number((page_width - frame.width) / 2.0)} {margin})">
-    {harbor_shapes(survey, frame)}</g>
-    <g transform="translate({margin} {number(legend_top)})">
-    {legend(survey, frame)}</g>
-    </svg>
 
     """
-  page.text()
+}
+
+// From the bottom up.
+type Layer = opening | circles | conflicts | changes | anchors | legend
+
+pub type Drawing { frame: Frame, pen: Pen, parts: List<(Layer, Size, Size)> }
+
+pub fn Drawing.new(survey: Survey) -> Drawing {
+  (swings, inner_width) = (survey.plan.before, page_width - 2.0 * margin)
+  frame = Frame.around(survey.plan, Stage.all, inner_width, 1.5 * inner_width)
+  unit = min(1.0, swings.sum(swing => frame.span(swing.widest())) / F64(swings.size) / 70.0)
+  var parts = List<(Layer, Size, Size)>()
+  for layer in Layer.all {
+    count = match layer {
+      :opening | :legend => 1
+      :conflicts => survey.conflicts.size
+      :circles | :changes | :anchors => swings.size
+    }
+
+    for start in 0..count by block_size {
+      parts.push((layer, start, min(start + block_size, count)))
+    }
+  }
+
+  Drawing { frame, pen: Pen { unit }, parts }
+}
+
+pub fn Drawing.page_count(self) -> Size { @parts.size }
+
+pub fn Drawing.fill(self, survey: Survey, page_number: Size, edit page: Page) {
+  (layer, start, end) = @parts[page_number]
+  match layer {
+    :opening => page.extend(opening(@frame))
+    :circles => add_circles(edit page, survey, @frame, @pen, start, end)
+    :conflicts => add_conflicts(edit page, survey, @frame, @pen, start, end)
+    :changes => add_changes(edit page, survey, @frame, @pen, start, end)
+    :anchors => add_anchors(edit page, survey, @frame, @pen, start, end)
+    :legend => {
+      page.extend("</g>\n<g transform=\"translate({margin} {number(legend_top(@frame))})\">\n")
+      add_legend(edit page, survey, @frame)
+      page.extend("</g>\n</svg>\n")
+    }
+  }
 }

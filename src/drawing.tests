@@ -1,5 +1,26 @@
 import ./fixtures { harbor_of, weather_of }
 
+fn svg(survey: Survey) -> Text {
+  var page = Page()
+  drawing = Drawing(survey)
+  for at in 0..drawing.page_count() { drawing.fill(survey, at, edit page) }
+  page.into_text() else panic("a drawing is text")
+}
+
+test "a numeral is the library's, even at a tie or off the edge" (thousandths: u32) {
+  near = F64(Int(thousandths) % 1_450_000 - 15_000) / 1000.0
+  for x in [
+    near,
+    near + 0.0005,
+    near + 0.00049999,
+    near + 0.0003,
+    F64(thousandths % 64) / 16.0,
+    -0.0,
+  ] {
+    expect numeral(x) == Word(number(x))
+  }
+}
+
 test "circles are drawn to scale, with north at the top" {
   // In a calm, the radii are 25 m and 22 m, in a harbor that's 94 m wide.
   moorings = harbor_of(["A,0,0,4,20,8,0,0,Auk,9,3,1.5,1.4", "B,47,20,4,20,8,0,0,Brant,6,3,1.5,1.4"])

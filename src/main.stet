@@ -1,13 +1,15 @@
 // The command line, and all input and output.
 import cli
+import file_changes
 import io
 import system
 import ./chart
-import ./drawing
+import ./drawing { Drawing }
 import ./reading
 import ./report
 import ./survey { Survey }
 import ./weather { Tides, Weather, Winds }
+import ./pages
 
 // Finds which moored boats could touch and which anchors would be lifted, in every wind at every
 // tide. HARBOR is a CSV file, or - for standard input, with the columns mooring, x, y, depth,
@@ -46,6 +48,34 @@ fn would_overwrite_input(options: Options) -> Bool {
     and io.is_same_file(svg.path(), input)
 }
 
+fn save_drawing(survey: Survey, path: Path) {
+  drawing = Drawing(survey)
+
+  // Only a plain file can be written while other cores fill the next pages. Whatever else is at
+  // the path, or wrong with it, is left to `save_or_print`.
+  is_plain = (io.stat_no_follow(path).map(it => it.kind is :file) else true) catch _ { false }
+  if is_plain {
+    file_changes.save_by_writer(path, (edit out) => {
+      pages.in_turn(
+        drawing.page_count(),
+        (at, edit page) => drawing.fill(survey, at, edit page),
+        page => out.add(page),
+      )
+    })
+
+    return
+  }
+
+  io.save_or_print(path, add => {
+    var page = pages.Page()
+    for at in 0..drawing.page_count() {
+      page.clear()
+      drawing.fill(survey, at, edit page)
+      add(page)
+    }
+  })
+}
+
 fn main() -> u8 {
   options = cli.read<Options>("swing") catch e { return cli.report(e) }
   is_unsafe = would_overwrite_input(options) catch e { return complain(:bad_input, "{e}") }
@@ -63,7 +93,7 @@ fn main() -> u8 {
 
   // This comes first, so that the drawing is saved even if the report's reader goes away.
   if options.svg is some(svg) {
-    io.save_or_print(svg.path(), add => add(drawing.svg(survey))) catch e {
+    save_drawing(survey, svg.path()) catch e {
       return complain(:output_lost, "the drawing wasn't saved: {e}")
     }
   }

@@ -30,6 +30,13 @@ expect_exit 0 "$PROGRAM" harbor.csv --winds 10 --tides 0 --chart --svg harbor.sv
 expect_text out 'North is up'
 expect_text harbor.svg '>Tern</text>'
 
+# A drawing that goes through a link or down a pipe is the same one.
+ln -s linked.svg link.svg
+expect_exit 0 "$PROGRAM" harbor.csv --winds 10 --tides 0 --svg link.svg
+test -L link.svg
+cmp linked.svg harbor.svg
+"$PROGRAM" harbor.csv --winds 10 --tides 0 --svg /dev/stdout | sed -n '1,/^<.svg>/p' | cmp - harbor.svg
+
 expect_exit 1 "$PROGRAM" - --winds 10 --tides 0,33 < harbor.csv
 expect_text out 'Lines too short at high tide: 1'
 
