@@ -20,27 +20,14 @@ const ink = "#1d2b36"
 
 fn number(x: F64) -> Text { x.to_fixed(3).without_trailing_zeros() }
 
-// These have the text of each whole number, and of each number of thousandths after a whole one.
-// The text is in the low half, and its size in the high half.
-const max_whole = 1500
-const wholes: List<u64> = List.filled_by(max_whole + 1, n => packed("{n}"))
-const fractions: List<u64> = List.filled_by(1000, n => packed(number(F64(n) / 1000.0)[1..]))
-
-fn packed(text: Str) -> u64 { text.bytes.load_le64_padded() | (u64(u32(text.size)) << 32) }
-
 // The same as `number`, for one that's on the page.
 inline fn numeral(x: F64) -> Word {
   scaled = x * 1000.0
-  thousandths = (scaled + 0.5).to_int_clamped(0, 1000 * max_whole)
+  thousandths = (scaled + 0.5).to_int_clamped(0, 1000 * pages.max_whole)
 
   // The product's own rounding could decide a tie.
   if not (x > 0.0 and (scaled - F64(thousandths)).abs() < 0.499999) { return slow_numeral(x) }
-  (whole, fraction) = (wholes[thousandths / 1000], fractions[thousandths % 1000])
-  whole_size = Int((whole >> 32) & 7)
-  Word {
-    bytes: (whole & 0xffff_ffff) | ((fraction & 0xffff_ffff) <<% (8 * whole_size)),
-    size: whole_size + Int(fraction >> 32),
-  }
+  pages.thousandths(thousandths)
 }
 
 fn slow_numeral(x: F64) -> Word {

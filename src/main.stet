@@ -6,7 +6,7 @@ import system
 import ./chart
 import ./drawing { Drawing }
 import ./reading
-import ./report
+import ./report { Report }
 import ./survey { Survey }
 import ./weather { Tides, Weather, Winds }
 import ./pages
@@ -98,9 +98,14 @@ fn main() -> u8 {
     }
   }
 
+  report = Report(survey)
   io.with_stdout(add => {
     if options.chart { add("{chart.text(survey)}\n") }
-    add(report.text(survey))
+    pages.in_turn(
+      report.page_count(),
+      (at, edit page) => report.fill(survey, at, edit page),
+      page => Stdout.write(page),
+    )
   }) catch e {
     return complain(:output_lost, "the report is incomplete: {e}")
   }

@@ -1,59 +1,47 @@
 // Writes a survey as text.
-import unicode
+import parallel
 import ./catenary { Anchor }
 import ./conflicts
+import ./harbor { Harbor, Meters }
+import ./pages { Page, add_label, add_word, meters }
+import ./plan { Change }
 import ./survey { Survey }
-import ./swing
-import ./harbor { Mooring }
-import ./plan { Change, Remedy }
+import ./swing { Lift }
+import ./tables { Row, Ruler, Typist, Widths }
 
-type Column { title: Str, align: unicode.Align }
-
-fn words(title: Str) -> Column { Column { title, align: :left } }
-fn numbers(title: Str) -> Column { Column { title, align: :right } }
-
-fn counted(count: Int, noun: Str) -> Text {
-  if count == 1 { "1 {noun}" } else { "{count} {noun}s" }
+// The first two columns of a table are names. A conflict's last is words, and only its title is
+// measured.
+table Section | title: Str                     | columns: Str {
+  circles     | "Swing circles"                | "Mooring,Boat,Least radius,Greatest radius"
+  too_short   | "Lines too short at high tide" | "Mooring,Boat,Line,Water"
+  lifted      | "Anchors lifted"               | "Mooring,Boat,From wind,Greatest upward pull"
+  conflicts   | "Conflicts"                    | "Moorings,Boats,Apart,Overlap,From wind,Cleared by"
 }
 
-fn section(title: Str, columns: [Column], take rows: List<List<Text>>) -> Text {
-  if rows.is_empty() { return "{title}: none\n" }
-  heading = "{title}: {rows.size}\n"
-  rows.insert(0, columns.map(column => Text(column.title)))
-  heading + unicode.format_table(rows, columns.map(column => column.align))
+const rows_per_page = 1024
+
+// The rows of a table from `start` up to `end`, and what has to be solved for just those.
+type Rows {
+  section: Section,
+  start: Size,
+  end: Size,
+  lifts: List<Lift> = [],
+  first_winds: List<u32> = [],
+  ruler: Ruler = Ruler {},
+  cleared: Int = 0,
 }
 
-fn summary(survey: Survey) -> Text {
-  moorings = counted(survey.plan.harbor.size, "mooring")
-  conditions = counted(survey.plan.weather.conditions().size, "condition")
-  "{moorings} in {conditions}: {survey.plan.weather}\n"
-}
+type Part = text(Text) | rows(Size) | suggestions(start: Size, end: Size)
 
-fn names_of(survey: Survey, at: Size) -> List<Text> {
-  ["{survey.plan.harbor.name(at)}", "{survey.plan.harbor.boat_name(at)}"]
-}
-
-fn circles(survey: Survey) -> Text {
-  section(
-    "Swing circles",
-    [words("Mooring"), words("Boat"), numbers("Least radius"), numbers("Greatest radius")],
-    List.filled_by(survey.plan.harbor.size, at => {
-      names_of(survey, at) + ["{survey.narrowest(at)} m", "{survey.plan.before[at].widest()} m"]
-    }),
-  )
-}
-
-fn too_short(survey: Survey) -> Text {
-  high_tide = survey.plan.weather.tides.high()
-  section(
-    "Lines too short at high tide",
-    [words("Mooring"), words("Boat"), numbers("Line"), numbers("Water")],
-    survey.too_short.map(at => {
-      mooring = survey.plan.harbor.mooring(at)
-      water = mooring.depth + high_tide
-      names_of(survey, at) + ["{mooring.line.length()} m", "{water} m"]
-    }),
-  )
+// `numbers` has the number of each mooring's suggestion, and `winds` the text of each wind.
+pub type Report {
+  lifted: List<u32> = [],
+  numbers: List<u32> = [],
+  winds: List<Text>,
+  high_tide: Meters,
+  rows: List<Rows> = [],
+  widths: List<Widths> = [],
+  parts: List<Part> = [],
 }
 
 table upward_pull(anchor: Anchor) -> Text {
@@ -62,113 +50,251 @@ table upward_pull(anchor: Anchor) -> Text {
   :taut            => "line too short"
 }
 
-fn lifted(survey: Survey) -> Text {
-  var places = List<Size>()
-  for at, swing in survey.plan.before {
-    if swing.is_lifted { places.push(at) }
+inline fn add_names<R: Row>(edit row: R, edit page: Page, harbor: Harbor, at: Size) {
+  row.name(edit page, 0, harbor.name(at))
+  row.name(edit page, 1, harbor.boat_name(at))
+}
+
+// Gives each row's cells to `row`, and then calls `finish` with its position in the table.
+inline fn Report.lay_out<R: Row>(
+  self,
+  survey: Survey,
+  rows: Rows,
+  edit row: R,
+  edit page: Page,
+  finish: fn(Size, edit Page),
+) {
+  (harbor, plan) = (survey.plan.harbor, survey.plan)
+  for at in rows.start..rows.end {
+    match rows.section {
+      :circles => {
+        add_names(edit row, edit page, harbor, at)
+        row.length(edit page, 2, survey.narrowest(at))
+        row.length(edit page, 3, plan.before[at].widest())
+      }
+      :too_short => {
+        mooring = harbor.mooring(survey.too_short[at])
+        add_names(edit row, edit page, harbor, survey.too_short[at])
+        row.length(edit page, 2, mooring.line.length())
+        row.length(edit page, 3, mooring.depth + @high_tide)
+      }
+      :lifted => {
+        lift = rows.lifts[at - rows.start]
+        add_names(edit row, edit page, harbor, @lifted[at])
+        row.amount(edit page, 2, @winds[lift.lightest_wind])
+        row.amount(edit page, 3, upward_pull(lift.worst))
+      }
+      :conflicts => {
+        pair = survey.conflicts[at]
+        row.pair(edit page, 0, harbor.name(pair.first), harbor.name(pair.second))
+        row.pair(edit page, 1, harbor.boat_name(pair.first), harbor.boat_name(pair.second))
+        row.length(edit page, 2, pair.apart())
+        row.length(edit page, 3, pair.overlap(harbor, plan.before, plan.weather))
+        row.amount(edit page, 4, @winds[rows.first_winds[at - rows.start]])
+      }
+    }
+
+    finish(at, edit page)
+  }
+}
+
+fn Report.solve_rows(self, survey: Survey, section: Section, start: Size, end: Size) -> Rows {
+  (harbor, weather) = (survey.plan.harbor, survey.plan.weather)
+  var rows = Rows { section, start, end }, ruler = Ruler {}, unused = Page()
+  if section is :lifted {
+    rows.lifts = swing.lifts(@lifted[start..end].map(at => harbor.mooring(at)), weather)
+  } else if section is :conflicts {
+    pairs = survey.conflicts[start..end]
+    rows.first_winds = conflicts.first_touches(harbor, pairs, weather).map(it => u32(it))
+    rows.cleared = pairs.count(pair => survey.plan.clears(pair))
   }
 
-  lifts = swing.lifts(places.map(at => survey.plan.harbor.mooring(at)), survey.plan.weather)
-  rows = List.filled_by(places.size, at => {
-    wind = survey.plan.weather.winds.speeds[lifts[at].lightest_wind]
-    names_of(survey, places[at]) + ["{wind} kn", upward_pull(lifts[at].worst)]
+  @lay_out(survey, rows, edit ruler, edit unused, (_, edit _) => {})
+  rows.ruler = ruler
+  rows
+}
+
+fn Report.row_count(self, survey: Survey, section: Section) -> Size {
+  match section {
+    :circles => survey.plan.harbor.size
+    :too_short => survey.too_short.size
+    :lifted => @lifted.size
+    :conflicts => survey.conflicts.size
+  }
+}
+
+fn counted(count: Int, noun: Str) -> Text {
+  if count == 1 { "1 {noun}" } else { "{count} {noun}s" }
+}
+
+fn summary(survey: Survey) -> Text {
+  weather = survey.plan.weather
+  moorings = counted(survey.plan.harbor.size, "mooring")
+  conditions = counted(weather.winds.speeds.size * weather.tides.heights.size, "condition")
+  "{moorings} in {conditions}: {weather}\n"
+}
+
+fn heading(section: Section, count: Size, widths: Widths) -> Text {
+  if count == 0 { return "\n{section.title}: none\n" }
+  titles = section.columns.split(',').list()
+  cells = List.filled_by(titles.size, at => {
+    if at < 2 { titles[at].pad_end(widths[at]) } else { titles[at].pad_start(widths[at]) }
   })
 
-  section(
-    "Anchors lifted",
-    [words("Mooring"), words("Boat"), numbers("From wind"), numbers("Greatest upward pull")],
-    rows,
+  "\n{section.title}: {count}\n{cells.join("  ")}\n"
+}
+
+fn Report.add_table(edit self, survey: Survey, section: Section) {
+  var ruler = Ruler {}, parts = List<Part>()
+  for column, title in section.columns.split(',').list() { ruler.fit(column, title.size) }
+  for at, rows in @rows {
+    if rows.section != section { continue }
+    for column, width in rows.ruler.widths { ruler.fit(column, width) }
+    parts.push(:rows(at))
+  }
+
+  @widths.push(ruler.widths)
+  @parts.push(:text(heading(section, @row_count(survey, section), ruler.widths)))
+  @parts.append(parts)
+}
+
+fn Report.add_suggestions(edit self, survey: Survey) {
+  var count: u32 = 0
+  @numbers = List.filled(survey.plan.after.size, 0)
+  for at, outcome in survey.plan.after {
+    count += u32((outcome.cut != 0) | (outcome.partner > at))
+    @numbers[at] = count
+  }
+
+  if count == 0 {
+    @parts.push(:text("\nSuggestions: none\n"))
+    return
+  }
+
+  @parts.push(:text("\nSuggestions: {count}\n"))
+  for start in 0..@numbers.size by 2 * rows_per_page {
+    @parts.push(:suggestions(start, min(start + 2 * rows_per_page, @numbers.size)))
+  }
+
+  (cleared, all) = (@rows.sum(it => it.cleared), counted(survey.conflicts.size, "conflict"))
+  @parts.push(
+    :text("These clear {cleared} of {all}. Each is safe to make with or without the others.\n")
   )
 }
 
-// What each suggestion is called, in the order that they're listed.
-type Labels = Map<Change, Text>
+pub fn Report.new(survey: Survey) -> Report {
+  weather = survey.plan.weather
+  var report = Report {
+    winds: weather.winds.speeds.map(wind => "{wind} kn"),
+    high_tide: weather.tides.high(),
+    parts: [:text(summary(survey))],
+  }
 
-fn label(labels: Labels, change: Change) -> Text {
-  labels.get(change) else panic("every change is listed")
+  for at, swing in survey.plan.before {
+    if swing.is_lifted { report.lifted.push(u32(at)) }
+  }
+
+  var spans = List<(Section, Size, Size)>()
+  for section in Section.all {
+    count = report.row_count(survey, section)
+    for start in 0..count by rows_per_page {
+      spans.push((section, start, min(start + rows_per_page, count)))
+    }
+  }
+
+  rows =
+    parallel.map(spans, ((section, start, end)) => report.solve_rows(survey, section, start, end))
+  report.rows = rows
+  for section in Section.all { report.add_table(survey, section) }
+  report.add_suggestions(survey)
+  report
 }
 
-fn cleared_by(remedy: Remedy?, labels: Labels) -> Text {
+inline fn Report.add_number(self, edit page: Page, change: Change) {
+  at = match change {
+    :shorten(at) | :swap(at, _) => at
+  }
+
+  page.push('#')
+  page.extend_number(@numbers[at], 10)
+}
+
+inline fn Report.add_remedy(self, edit page: Page, remedy: plan.Remedy?) {
   match remedy {
-    none => "nothing found"
-    some(:one(change)) => label(labels, change)
-    some(:either(a, b)) => "{label(labels, a)} or {label(labels, b)}"
-    some(:both(a, b)) => "{label(labels, a)} and {label(labels, b)}"
+    none => page.extend("nothing found")
+    some(:one(change)) => @add_number(edit page, change)
+    some(:either(a, b)) | some(:both(a, b)) => {
+      @add_number(edit page, a)
+      if remedy is some(:both(_, _)) { page.extend(" and ") } else { page.extend(" or ") }
+      @add_number(edit page, b)
+    }
   }
 }
 
-fn conflicting_pairs(survey: Survey, labels: Labels) -> Text {
-  (harbor, weather) = (survey.plan.harbor, survey.plan.weather)
-  winds = conflicts.first_touches(harbor, survey.conflicts, weather)
-  section(
-    "Conflicts",
-    [
-      words("Moorings"),
-      words("Boats"),
-      numbers("Apart"),
-      numbers("Overlap"),
-      numbers("From wind"),
-      words("Cleared by"),
-    ],
-    List.filled_by(winds.size, at => {
-      pair = survey.conflicts[at]
-      [
-        "{harbor.name(pair.first)} / {harbor.name(pair.second)}",
-        "{harbor.boat_name(pair.first)} / {harbor.boat_name(pair.second)}",
-        "{pair.apart()} m",
-        "{pair.overlap(harbor, survey.plan.before, weather)} m",
-        "{weather.winds.speeds[winds[at]]} kn",
-        cleared_by(survey.plan.remedy(pair), labels),
-      ]
-    }),
-  )
+simd fn Report.add_rows(self, edit page: Page, survey: Survey, rows: Rows) {
+  var typist = Typist { widths: @widths[Int(rows.section)] }
+  @lay_out(survey, rows, edit typist, edit page, (at, edit line) => {
+    if rows.section is :conflicts {
+      line.extend("  ")
+      @add_remedy(edit line, survey.plan.remedy(survey.conflicts[at]))
+    }
+
+    line.push('\n')
+  })
 }
 
-fn shortening(before: Mooring, after: Mooring) -> Text {
-  var parts = List<Text>()
-  if after.line.rope != before.line.rope {
-    parts.push("the rope from {before.line.rope} m to {after.line.rope} m")
-  }
-
-  if after.line.chain != before.line.chain {
-    parts.push("the chain from {before.line.chain} m to {after.line.chain} m")
-  }
-
-  parts.join(" and ")
+inline fn add_shortening(edit page: Page, part: Str, from: Meters, to: Meters) {
+  page.extend(part)
+  add_word(edit page, meters(from))
+  page.extend(" m to ")
+  add_word(edit page, meters(to))
+  page.extend(" m")
 }
 
-fn instruction(survey: Survey, change: Change) -> Text {
+inline fn add_boat_on(edit page: Page, harbor: Harbor, at: Size) {
+  add_label(edit page, harbor.boat_name(at))
+  page.extend(" on ")
+  add_label(edit page, harbor.name(at))
+}
+
+simd fn Report.add_instructions(self, edit page: Page, survey: Survey, start: Size, end: Size) {
   (harbor, plan) = (survey.plan.harbor, survey.plan)
-  match change {
-    :shorten(at) => {
-      parts = shortening(plan.mooring(at, :before), plan.mooring(at, :after))
-      "On {harbor.name(at)} ({harbor.boat_name(at)}), shorten {parts}."
+  for at in start..end {
+    change = plan.change_at(at) else continue
+    if plan.after[at].partner < at { continue }
+    @add_number(edit page, change)
+    if change is :swap(first, second) {
+      page.extend("  Swap ")
+      add_boat_on(edit page, harbor, first)
+      page.extend(" with ")
+      add_boat_on(edit page, harbor, second)
+    } else {
+      page.extend("  On ")
+      add_label(edit page, harbor.name(at))
+      page.extend(" (")
+      add_label(edit page, harbor.boat_name(at))
+      page.extend("), shorten ")
+      (before, after) = (harbor.mooring(at).line, plan.mooring(at, :after).line)
+      if after.rope != before.rope {
+        add_shortening(edit page, "the rope from ", before.rope, after.rope)
+        if after.chain != before.chain { page.extend(" and ") }
+      }
+
+      if after.chain != before.chain {
+        add_shortening(edit page, "the chain from ", before.chain, after.chain)
+      }
     }
-    :swap(first, second) => {
-      "Swap {harbor.boat_name(first)} on {harbor.name(first)} with {harbor.boat_name(second)} on {harbor.name(second)}."
-    }
+
+    page.extend(".\n")
   }
 }
 
-fn suggestions(survey: Survey, labels: Labels) -> Text {
-  if labels.is_empty() { return "Suggestions: none\n" }
-  var out = "Suggestions: {labels.size}\n"
-  for change, name in labels { out.add("{name}  {instruction(survey, change)}\n") }
-  cleared = survey.conflicts.count(pair => survey.plan.remedy(pair) is not none)
-  out.add("These clear {cleared} of {counted(survey.conflicts.size, "conflict")}. ")
-  out.add("Each is safe to make with or without the others.\n")
-  out
-}
+pub fn Report.page_count(self) -> Size { @parts.size }
 
-pub fn text(survey: Survey) -> Text {
-  var labels = Labels()
-  for at, change in survey.plan.changes() { labels[change] = "#{at + 1}" }
-  [
-    summary(survey),
-    circles(survey),
-    too_short(survey),
-    lifted(survey),
-    conflicting_pairs(survey, labels),
-    suggestions(survey, labels),
-  ].join("\n")
+pub fn Report.fill(self, survey: Survey, page_number: Size, edit page: Page) {
+  match @parts[page_number] {
+    :text(text) => page.extend(text)
+    :rows(at) => @add_rows(edit page, survey, @rows[at])
+    :suggestions(start, end) => @add_instructions(edit page, survey, start, end)
+  }
 }

@@ -34,6 +34,14 @@ fn some_name(edit rng: random.Rng, at: Int) -> Text {
   if rng.below(6) == 0 { "{one_of(edit rng, rare)}{at}" } else { "N {at}" }
 }
 
+test "a harbor that runs to several pages gets the plain output" with scenarios {
+  rows = List.filled_by(270, at => {
+    "M{at},{at % 18 * 22},{at / 18 * 22},{at % 7},{4 + at % 9},1,0,0,B{at},{20 + at % 11},3,1,1"
+  })
+
+  expect_plain_output(rows, "0", "0,1")
+}
+
 test "crowded harbors get the plain output" (seed: u32) with scenarios {
   var rng = random.new(seed), rows = List<Text>()
   spacing = 35 + rng.below(25)
