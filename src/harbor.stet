@@ -104,7 +104,25 @@ inline fn Packed.unpacked(self) -> Mooring {
 // Moorings are kept in blocks, so that each can be filled by its own core and none is ever moved.
 pub const block_size = 256
 
-pub data Block { moorings: List<Packed> = [], names: Names = Names() }
+pub type Block {
+  moorings: List<Packed> = [],
+  pub names: Names = Names(),
+  longest_line: Meters = 0,
+  longest_boat: Meters = 0,
+}
+
+pub fn Block.new() -> Block {
+  var block = Block {}
+  block.moorings.reserve_exact(block_size)
+  block
+}
+
+// The mooring's names have to be pushed too.
+pub inline fn Block.push(edit self, packed: Packed) {
+  @longest_line = max(@longest_line, packed.unpacked().line.length())
+  @longest_boat = max(@longest_boat, packed.unpacked().boat.length)
+  @moorings.push(packed)
+}
 
 // Moorings are numbered in the order of the input. Every block but the last is full.
 pub type Harbor {
@@ -116,29 +134,24 @@ pub type Harbor {
 
 pub fn Harbor.new() -> Harbor { Harbor {} }
 
-inline fn Harbor.measure(edit self, mooring: Mooring) {
-  @longest_line = max(@longest_line, mooring.line.length())
-  @longest_boat = max(@longest_boat, mooring.boat.length)
-}
-
 // None of the boats could swing farther than this on any of the moorings.
 pub fn Harbor.longest_swing(self) -> Meters { @longest_line + @longest_boat }
 
 pub fn Harbor.add_block(edit self, take block: Block) {
   require @size % block_size == 0, 0 < block.moorings.size <= block_size
 
-  for packed in block.moorings { @measure(packed.unpacked()) }
+  @longest_line = max(@longest_line, block.longest_line)
+  @longest_boat = max(@longest_boat, block.longest_boat)
   @size += block.moorings.size
   @blocks.push(block)
 }
 
 pub fn Harbor.push(edit self, mooring: Mooring, name: Name, boat_name: Name) {
-  if @size % block_size == 0 { @blocks.push(Block {}) }
-  edit block = @blocks[@size / block_size]
-  block.moorings.push(mooring.packed())
+  var block = if @size % block_size == 0 { Block() } else { @blocks.remove(@size / block_size) }
+  @size -= block.moorings.size
+  block.push(mooring.packed())
   block.names.push(name, boat_name)
-  @measure(mooring)
-  @size += 1
+  @add_block(block)
 }
 
 pub inline fn Harbor.mooring(self, at: Size) -> Mooring {

@@ -5,7 +5,8 @@ import io
 import system
 import ./chart
 import ./drawing { Drawing }
-import ./reading
+import ./harbor { Harbor }
+import ./reading { Reading }
 import ./report { Report }
 import ./survey { Survey }
 import ./weather { Tides, Weather, Winds }
@@ -48,6 +49,19 @@ fn would_overwrite_input(options: Options) -> Bool {
     and io.is_same_file(svg.path(), input)
 }
 
+const piece_size = 256 * 1024
+
+fn read_harbor(path: Path?) -> Harbor {
+  var input = io.reader_or_stdin(path), reading = Reading(), wanted = piece_size
+  while not reading.is_stuck and input.fill(wanted) >= wanted {
+    used = reading.add(input.buffered())
+    input.skip(used)
+    if used == 0 { wanted *= 2 }
+  }
+
+  reading.finish(input.read_all())
+}
+
 fn save_drawing(survey: Survey, path: Path) {
   drawing = Drawing(survey)
 
@@ -83,12 +97,7 @@ fn main() -> u8 {
     return complain(:bad_input, "--svg names the harbor's own file")
   }
 
-  input = io.reader_or_stdin(options.harbor.path()).read_all() catch e {
-    return complain(:bad_input, "{e}")
-  }
-
-  text = input.utf8() else return complain(:bad_input, "the harbor isn't UTF-8 text")
-  harbor = reading.parse(text) catch e { return complain(:bad_input, "{e}") }
+  harbor = read_harbor(options.harbor.path()) catch e { return complain(:bad_input, "{e}") }
   survey = Survey(harbor, Weather { winds: options.winds, tides: options.tides })
 
   // This comes first, so that the drawing is saved even if the report's reader goes away.

@@ -35,14 +35,9 @@ pub fn Names.new() -> Names {
   Names { entries: [], simple: List.filled(max_simple_size, u8(0)), others: [] }
 }
 
-pub fn Names.push(edit self, mooring: Str, boat: Str) {
-  if not is_simple(mooring.bytes) or not is_simple(boat.bytes) {
-    @entries.push(Entry { start: u16(@others.size), mooring_size: 0, boat_size: 0 })
-    @others.push(mooring)
-    @others.push(boat)
-    return
-  }
-
+// Returns false, and adds nothing, unless both names are simple.
+pub inline fn Names.push_if_simple(edit self, mooring: [u8], boat: [u8]) -> Bool {
+  if not is_simple(mooring) or not is_simple(boat) { return false }
   start = @simple.size - max_simple_size
   @entries.push(Entry {
     start: u16(start),
@@ -53,8 +48,18 @@ pub fn Names.push(edit self, mooring: Str, boat: Str) {
   @simple.truncate(start)
   @simple.extend(mooring)
   @simple.extend(boat)
-  @simple.grow_by(max_simple_size, 0)
+  @simple.extend([u8(0); max_simple_size])
+  true
 }
+
+pub fn Names.push(edit self, mooring: Str, boat: Str) {
+  if @push_if_simple(mooring.bytes, boat.bytes) { return }
+  @entries.push(Entry { start: u16(@others.size), mooring_size: 0, boat_size: 0 })
+  @others.push(mooring)
+  @others.push(boat)
+}
+
+pub fn Names.shrink_to_fit(edit self) { @simple.shrink_to_fit() }
 
 pub inline fn Names.mooring(self, row: Size) -> Label {
   entry = @entries[row]

@@ -1,8 +1,11 @@
 // Reads a harbor from CSV.
 import csv
+import masks
+import parallel
 import ./harbor {
-  Boat, BoatSize, Coordinate, Harbor, Length, Level, Line, Mooring, Name, Point, Weight,
+  Boat, BoatSize, Coordinate, Harbor, Length, Level, Line, Mooring, Name, Point, Weight, block_size,
 }
+import ./quick_rows { Layout }
 
 data Row {
   mooring: Name,
@@ -36,27 +39,142 @@ fn Row.to_mooring(self) -> Mooring {
   }
 }
 
-pub type Invalid = no_moorings | repeated_name(name: Text, line: Int)
+pub type Invalid = not_text | no_moorings | repeated_name(name: Text, line: Int)
 
 Invalid is Shown {
   fn text(self) -> LogLine {
     match self {
+      :not_text => "the harbor isn't UTF-8 text"
       :no_moorings => "there are no moorings"
       :repeated_name(name, line) => "line {line}: there's already a mooring called {name}"
     }
   }
 }
 
-pub fn parse(text: Str) -> Harbor {
-  var reader = csv.named_reader(text, ','), found = Harbor(), names = Set<Text>()
+inline fn hash(name: [u8]) -> u64 {
+  var mixed: u64 = 0
+  for word in name.chunks(8) {
+    mixed = (mixed ^ word.load_le64_padded()) *% 0x9e37_79b9_7f4a_7c15
+    mixed ^= mixed >> 32
+  }
+
+  mixed *% 0x9e37_79b9_7f4a_7c15
+}
+
+// Returns the first mooring that has the name of an earlier one.
+fn first_repeat(found: Harbor) -> Size? {
+  // Each slot is empty, or has one more than a mooring's number.
+  bits = (2 * found.size + 1).bit_width()
+  var slots = List.filled(1 << bits, u32(0))
+  for at in 0..found.size {
+    name = found.name(at).bytes()
+    var slot = Int(hash(name) >> (64 - bits))
+    while slots[slot] != 0 {
+      if found.name(slots[slot] - 1).bytes() == name { return at }
+      slot = (slot + 1) & (slots.size - 1)
+    }
+
+    slots[slot] = u32(at + 1)
+  }
+
+  none
+}
+
+// Returns the size of up to a block of whole lines, and how many there are.
+simd fn measure_block(text: [u8]) -> (Size, Size) {
+  var at: Size = 0, lines: Size = 0
+  while at + 64 <= text.size {
+    part = text[at..at + 64]
+    count = masks.bitmask_x64(k => part[k] == '\n').count_ones()
+    if lines + count >= block_size { break }
+    (at, lines) = (at + 64, lines + count)
+  }
+
+  while lines < block_size and text[at..].find('\n') is some(end) {
+    (at, lines) = (at + end + 1, lines + 1)
+  }
+
+  (text[..at].find_last('\n').map(end => end + 1) else 0, lines)
+}
+
+// Reads a file as it arrives. Once it's stuck on a block, the rest is for `finish`.
+pub type Reading {
+  harbor: Harbor = Harbor(),
+  header: List<u8> = [],
+  layout: Layout? = none,
+  pub readonly is_stuck: Bool = false,
+}
+
+pub fn Reading.new() -> Reading { Reading {} }
+
+// Takes what it can from the start of the input that's left, and returns how many bytes that was.
+pub fn Reading.add(edit self, input: [u8], is_last: Bool = false) -> Size {
+  var used: Size = 0
+  if @layout is none and not @is_stuck {
+    header = input[..(input.find('\n') else return 0) + 1]
+    @layout = Layout.of(header)
+    @is_stuck = @layout is none
+    if not @is_stuck { (@header, used) = (copy header, header.size) }
+  }
+
+  if @is_stuck { return 0 }
+  layout = @layout else panic("the header has been read")
+  var texts = List<[u8]>(), at = used
+  loop {
+    (size, lines) = measure_block(input[at..])
+    if lines == 0 or (lines < block_size and not is_last) { break }
+    texts.push(input[at..at + size])
+    at += size
+  }
+
+  for rank, block in take parallel.map(texts, text => layout.read(text)) {
+    @harbor.add_block(block else {
+      @is_stuck = true
+      break
+    })
+
+    used += texts[rank].size
+  }
+
+  used
+}
+
+// Adds the rows that the library reads, and the line that each is on.
+fn add_rows(edit found: Harbor, edit lines: List<Int>, text: Str) {
+  var reader = csv.named_reader(text, ',')
   reader.rename_columns(name => name.trim().lower_ascii())
   while reader.next() {
     row = reader.decode<Row>(csv.RecordOptions { trim_cells: true })
-    if names.has(row.mooring) { fail Invalid.repeated_name(row.mooring, reader.line) }
-    names.add(row.mooring)
     found.push(row.to_mooring(), row.mooring, row.boat)
+    lines.push(reader.line)
+  }
+}
+
+// `lines` has the lines of the last few rows. Each row before those is on the line after the last.
+fn refuse_repeats(found: Harbor, lines: [Int]) {
+  at = first_repeat(found) else return
+  line = lines.get(at - (found.size - lines.size)) else (at + 2)
+  fail Invalid.repeated_name("{found.name(at)}", line)
+}
+
+pub fn Reading.finish(take self, input: [u8]) -> Harbor {
+  rest = input[@add(input, is_last: true)..]
+  var found = take @harbor, lines = List<Int>()
+  if not rest.is_empty() {
+    // Blank lines stand in for the rows that have been read, so that a mistake's line is right.
+    var whole = take @header
+    whole.grow_by(found.size, '\n')
+    whole.extend(rest)
+    text = whole.utf8() else fail Invalid.not_text
+    add_rows(edit found, edit lines, text) catch e {
+      refuse_repeats(found, lines)
+      fail e
+    }
   }
 
+  refuse_repeats(found, lines)
   if found.size == 0 { fail Invalid.no_moorings }
   found
 }
+
+pub fn parse(text: Str) -> Harbor { Reading().finish(text.bytes) }

@@ -1,4 +1,6 @@
+import random
 import ./fixtures { header }
+import ./plain/register
 
 const row = "A1,10,-20.5,4,15,4.5,6,0.03,Tern,9,3,1.5,1.4"
 
@@ -43,4 +45,134 @@ test "damaged input is refused or read, and never panics" (position: u16, new_by
   index = Int(position) % input.size
   if new_byte is some(byte) { input[index] = byte } else { input.truncate(index) }
   _ = complaint(input.utf8_lossy())
+}
+
+// What the plain reader makes of a file, or its complaint.
+fn plain_outcome(input: [u8]) -> Text {
+  text = input.utf8() else return "the harbor isn't UTF-8 text"
+  moorings = register.parse(text) catch e { return "{e}" }
+  rows = moorings.map(it => {
+    boat = it.boat
+    size = Boat { length: boat.length, beam: boat.beam, height: boat.height, draft: boat.draft }
+    (
+      Text(it.name),
+      Text(boat.name),
+      Mooring { anchor: it.anchor, depth: it.depth, line: it.line, boat: size },
+    )
+  })
+
+  "{rows}"
+}
+
+// The same, from a file that arrives in pieces of this size.
+fn outcome(input: [u8], piece: Int) -> Text {
+  var reading = Reading(), used = 0
+  for end in 0..input.size by piece { used += reading.add(input[used..end]) }
+  found = reading.finish(input[used..]) catch e { return "{e}" }
+  "{rows_of(found)}"
+}
+
+const odd_cells: List<Str> = [
+  "",
+  " ",
+  "0",
+  "-0",
+  "-0.00",
+  "+1",
+  "007",
+  "1.",
+  ".5",
+  "-",
+  "1.5.",
+  "1.500",
+  "1.005",
+  "1e2",
+  " 2\t",
+  "2 2",
+  "500",
+  "500.01",
+  "655.37",
+  "1000",
+  "1000.01",
+  "-1000",
+  "-1000.01",
+  "10000000",
+  "-10000000.01",
+  "42949672.97",
+  "0.1234567890123456789",
+  "0.30000000000000004",
+  "18446744073709551617",
+  "nan",
+  "\"3\"",
+  "\" 3 \"",
+  " \"3\"",
+  "\"3\" ",
+  "\"3",
+  "3\"",
+  "\"\"",
+  "\"a,b\"",
+  "\"a\"\"b\"",
+  "\"a\nb\"",
+  "a\rb",
+  "3\r",
+  "\u{a0}",
+  "\u{a0}a",
+  "\u{feff}a",
+  "M\u{e5}ke",
+  "a\u{202e}",
+  "\u{7f}",
+  "<&>",
+  "A1",
+  "1,1",
+]
+
+test "any cell in any column is read as the plain reader reads it" (column: u8, is_windows: Bool) {
+  ending = if is_windows { "\r\n" } else { "\n" }
+  for odd in odd_cells {
+    var cells = "{row.replace("A1", "A2")},x".split(',').map(it => Text(it))
+    cells[Int(column) % cells.size] = odd
+    input = ["{header.trim()},other", "{row},", cells.join(","), ""].join(ending)
+    expect outcome(input.bytes, 1000) == plain_outcome(input.bytes)
+  }
+}
+
+test "so is a header in any order, with any title" (seed: u32) {
+  var rng = random.new(seed), order = List.filled_by(14, at => at)
+  rng.shuffle(edit order)
+  odd = rng.choice(["owner", "\"a,b\"", "\"a\nb\"", "", "x", " X", "\u{feff}x"]) else panic("empty")
+  lines = ["{header.trim()},{odd}", "{row},7"].map(line => {
+    cells = line.split_n(',', 14)
+    order.map(at => Text(cells[at])).join(",")
+  })
+
+  input = "{rng.choice(["", "", "\u{feff}", "\n"]) else ""}{lines.join("\n")}\n"
+  expect outcome(input.bytes, 50) == plain_outcome(input.bytes)
+}
+
+test "so is a long file that arrives in pieces, with damage and repeats anywhere" (seed: u32) {
+  var rng = random.new(seed), input = copy header.bytes
+  for at in 0..block_size * rng.below(3) + rng.below(3) * rng.below(20) {
+    name = if rng.below(1000) == 0 { rng.below(at + 1) } else { at }
+    input.extend("M{name},{at},0,4,15,4.5,6,0,B,9,3,1,1\n")
+    if rng.below(1000) == 0 { input.push('\n') }
+  }
+
+  for _ in 0..rng.below(3) {
+    input[rng.below(input.size)] =
+      rng.choice([u8('\n'), '"', ',', ' ', '7', 0xff]) else panic("empty")
+  }
+
+  if rng.below(4) == 0 { input.pop() }
+  expect outcome(input, 1 + rng.below(20_000)) == plain_outcome(input)
+}
+
+test "ordinary rows don't need the library" {
+  rows = [
+    row,
+    "A2, 1, 2.5, -3, 4, 5, 6, 0.30000000000000004, M\u{e5}ke, 9, 3, 1, 0",
+    row.replace("A1", "\"A,3\""),
+  ]
+  input = header + rows.join(each("\n", "\r\n")) + "\n"
+  var reading = Reading()
+  expect reading.add(input.bytes, is_last: true) == input.size
 }
