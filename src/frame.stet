@@ -32,7 +32,7 @@ pub fn Frame.around(plan: Plan, stages: [Stage], max_width: F64, max_height: F64
 }
 
 // Returns how far a point is from the picture's left and top edges.
-pub fn Frame.place(self, point: Point) -> (F64, F64) {
+pub inline fn Frame.place(self, point: Point) -> (F64, F64) {
   ((F64(point.x) - @west) * @scale, (@north - F64(point.y)) * @scale)
 }
 
