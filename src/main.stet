@@ -2,7 +2,9 @@
 import cli
 import file_changes
 import io
+import parallel
 import system
+import tasks
 import ./chart
 import ./drawing { Drawing }
 import ./harbor { Harbor }
@@ -90,6 +92,28 @@ fn save_drawing(survey: Survey, path: Path) {
   })
 }
 
+// Works out all that's needed to print the chart, if there is one, and the report.
+fn prepare(survey: Survey, has_chart: Bool) -> (Text, Report) {
+  parallel.both_complete(
+    () => if has_chart { "{chart.text(survey)}\n" } else { Text("") },
+    () => Report(survey),
+  )
+}
+
+// Most of a save is spent waiting for the disk, so that's when the report is prepared.
+fn save_and_prepare(survey: Survey, svg: Path?, has_chart: Bool) -> (Text, Report) {
+  path = svg else return prepare(survey, has_chart)
+  (_, prepared) = tasks.all(
+    () => save_drawing(survey, path),
+    () => {
+      _ = tasks.sleep(1us)  // This lets the save run until it has to wait.
+      prepare(survey, has_chart)
+    },
+  )
+
+  prepared
+}
+
 fn main() -> u8 {
   options = cli.read<Options>("swing") catch e { return cli.report(e) }
   is_unsafe = would_overwrite_input(options) catch e { return complain(:bad_input, "{e}") }
@@ -100,16 +124,13 @@ fn main() -> u8 {
   harbor = read_harbor(options.harbor.path()) catch e { return complain(:bad_input, "{e}") }
   survey = Survey(harbor, Weather { winds: options.winds, tides: options.tides })
 
-  // This comes first, so that the drawing is saved even if the report's reader goes away.
-  if options.svg is some(svg) {
-    save_drawing(survey, svg.path()) catch e {
-      return complain(:output_lost, "the drawing wasn't saved: {e}")
-    }
+  // The drawing comes first, so that it's saved even if the report's reader goes away.
+  (chart_text, report) = save_and_prepare(survey, options.svg?.path(), options.chart) catch e {
+    return complain(:output_lost, "the drawing wasn't saved: {e}")
   }
 
-  report = Report(survey)
   io.with_stdout(add => {
-    if options.chart { add("{chart.text(survey)}\n") }
+    add(chart_text)
     pages.in_turn(
       report.page_count(),
       (at, edit page) => report.fill(survey, at, edit page),

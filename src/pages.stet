@@ -5,7 +5,8 @@ import ./names { Label }
 
 pub type Page = List<u8>
 
-const buffers = 8
+// This many pages are filled at once, while as many more are written.
+const batch_size = 3
 
 // Calls `write` with each page in turn.
 pub inline fn in_turn<E>(
@@ -13,15 +14,20 @@ pub inline fn in_turn<E>(
   fill: pure fn(Size, edit Page),
   write: nonblocking fn([u8]) fails E,
 ) {
-  var pages = List.filled(buffers, Page())
-  _ = pages.pipeline(
-    count,
-    (number, edit page) => {
-      page.clear()
-      fill(number, edit page)
+  var batches = List.filled(2, List.filled(batch_size, Page()))
+  _ = batches.pipeline(
+    count.ceil_div(batch_size),
+    (number, edit batch) => {
+      batch.parallel_each((rank, edit page) => {
+        page.clear()
+        if number * batch_size + rank < count { fill(number * batch_size + rank, edit page) }
+      })
+
       true
     },
-    (_, edit page) => write(page),
+    (_, edit batch) => {
+      for page in batch { write(page) }
+    },
   )
 }
 
