@@ -42,7 +42,7 @@ fn round_up(x: F64) -> Int {
 }
 
 // Returns the answer if the line has no curve to solve, because it's taut, dry or becalmed.
-pub fn without_curve(load: Load) -> Hang? {
+pub inline fn without_curve(load: Load) -> Hang? {
   length = load.line.length()
   if length <= load.water { return Hang { reach: 0, anchor: :taut } }
   if load.water <= 0 { return Hang { reach: length, anchor: :resting } }

@@ -2,10 +2,11 @@ import random
 import ./fixtures { usual_load, wild_load }
 import ./harbor { Line }
 
-fn answers_for(load: Load) -> Answers {
+// Returns the reach and then the lift.
+fn answers_for(load: Load) -> (Answers, Answers) {
   var group = Group {}
   for k in 0..width { group.put(k, load) }
-  group.settle()
+  (group.answers(:reach), group.answers(:lift))
 }
 
 fn hangs_of(loads: [Load]) -> List<Hang> {
@@ -14,10 +15,11 @@ fn hangs_of(loads: [Load]) -> List<Hang> {
 }
 
 // This looks at the lane itself, since `solve` would hide a bad one by asking the plain solver.
-fn expect_close_to_plain(load: Load, answers: Answers) {
+fn expect_close_to_plain(load: Load, answers: (Answers, Answers)) {
+  (reach, lift) = answers
   plain = catenary.balance(load)
-  expect answers.reach[0].is_near(plain.reach, answers.reach_doubt[0] / 10.0)
-  expect answers.lift[0].is_near(plain.lift, answers.lift_doubt[0] / 10.0)
+  expect reach.value[0].is_near(100.0 * plain.reach, reach.doubt[0] / 10.0)
+  expect lift.value[0].is_near(plain.lift, lift.doubt[0] / 10.0)
 }
 
 test "a usual line always settles in its lane, close to the plain answer" (seed: u32) {
@@ -25,7 +27,7 @@ test "a usual line always settles in its lane, close to the plain answer" (seed:
   for _ in 0..20 {
     load = usual_load(edit rng)
     answers = answers_for(load)
-    expect answers.reach_doubt[0] < 1e-6
+    expect answers.0.doubt[0] / 100.0 < 1e-6
     expect_close_to_plain(load, answers)
   }
 }
@@ -36,7 +38,7 @@ test "any line that settles is close to the plain answer" (seed: u32) {
     load = wild_load(edit rng)
     if catenary.without_curve(load) is not none { continue }
     answers = answers_for(load)
-    if answers.reach_doubt[0].is_finite() { expect_close_to_plain(load, answers) }
+    if answers.0.doubt[0].is_finite() { expect_close_to_plain(load, answers) }
   }
 }
 
@@ -50,7 +52,8 @@ test "a weightless rope that stands almost upright gets the plain answer" {
 test "few usual lines are handed to the plain solver" {
   var rng = random.new(1), handed_over = 0
   for _ in 0..2000 {
-    if answers_for(usual_load(edit rng)).sure_hang(0) is none { handed_over += 1 }
+    (reach, lift) = answers_for(usual_load(edit rng))
+    if reach.sure_value(0) is none or lift.sure_value(0) is none { handed_over += 1 }
   }
 
   expect handed_over <= 4
@@ -58,7 +61,7 @@ test "few usual lines are handed to the plain solver" {
 
 test "any number of mixed loads get the plain solver's answers, in order" (seed: u32) {
   var rng = random.new(seed), loads = List<Load>()
-  for _ in 0..rng.below(50) {
+  for _ in 0..rng.below(100) {
     loads.push(if rng.below(2) == 0 { usual_load(edit rng) } else { wild_load(edit rng) })
   }
 
@@ -68,7 +71,7 @@ test "any number of mixed loads get the plain solver's answers, in order" (seed:
 test "a reach that falls exactly on a centimeter is left to the plain solver" {
   line = Line { chain: 0, chain_weight: 0.0, rope: 5, rope_weight: 0.0 }
   load = Load { line, water: 3, pull: 1001.0 }
-  expect answers_for(load).sure_hang(0) is none
+  expect answers_for(load).0.sure_value(0) is none
   expect hangs_of([load]) == [catenary.solve(load)]
 }
 

@@ -21,12 +21,12 @@ const beam_shown = 0.75.sqrt()
 const length_shown = 0.5
 
 // Returns the area that a boat shows to the wind, in square meters.
-pub fn windage(boat: Boat) -> F64 {
+pub inline fn windage(boat: Boat) -> F64 {
   F64(boat.height) * (F64(boat.beam) * beam_shown + F64(boat.length) * length_shown)
 }
 
 // Returns the wind's pull in newtons, for a drag coefficient of 1.
-fn wind_pull(boat: Boat, wind: Knots) -> F64 {
+inline fn wind_pull(boat: Boat, wind: Knots) -> F64 {
   speed = wind * meters_per_second_per_knot
   0.5 * air_density * windage(boat) * speed * speed
 }
