@@ -2,9 +2,8 @@
 import hint
 import markup
 import ./frame { Frame }
-import ./harbor { block_size }
 import ./names { Label }
-import ./pages { Page, Word, add_first, add_label, add_word }
+import ./pages { Page, Word }
 import ./plan { Stage }
 import ./survey { Survey }
 
@@ -73,15 +72,15 @@ type Spot { x: Word, y: Word }
 inline fn Spot.new(at: (F64, F64)) -> Spot { Spot { x: numeral(at.0), y: numeral(at.1) } }
 
 inline fn add_field(edit page: Page, before: Str, value: Word) {
-  page.extend(before)
-  add_word(edit page, value)
+  page.add(before)
+  page.add_word(value)
 }
 
 inline fn add_circle(edit page: Page, center: Spot, radius: F64, style: Style) {
   add_field(edit page, `<circle cx="`, center.x)
   add_field(edit page, `" cy="`, center.y)
   add_field(edit page, `" r="`, numeral(radius))
-  add_first(edit page, style.padded, style.size)
+  page.add_first(style.padded, style.size)
 }
 
 inline fn add_line(edit page: Page, from: Spot, to: Spot, style: Style) {
@@ -89,36 +88,36 @@ inline fn add_line(edit page: Page, from: Spot, to: Spot, style: Style) {
   add_field(edit page, `" y1="`, from.y)
   add_field(edit page, `" x2="`, to.x)
   add_field(edit page, `" y2="`, to.y)
-  add_first(edit page, style.padded, style.size)
+  page.add_first(style.padded, style.size)
 }
 
 fn add_escaped(edit page: Page, words: Str) {
   escaped: Html = "<b>{words}</b>"
   text = escaped.text()
-  page.extend(text[3..text.size - 4])
+  page.add(text[3..text.size - 4])
 }
 
 inline fn add_text(edit page: Page, at: Spot, label: Label, style: Style) {
   add_field(edit page, `<text x="`, at.x)
   add_field(edit page, `" y="`, at.y)
-  add_first(edit page, style.padded, style.size)
-  if label is :other(words) { add_escaped(edit page, words) } else { add_label(edit page, label) }
-  page.extend("</text>\n")
+  page.add_first(style.padded, style.size)
+  if label is :other(words) { add_escaped(edit page, words) } else { page.add_label(label) }
+  page.add("</text>\n")
 }
 
 type Mark = holding | lifted | too_short
 
 inline fn add_polygon(edit page: Page, corners: [Spot], color: Str) {
-  page.extend(`<polygon points="`)
+  page.add(`<polygon points="`)
   for at, corner in corners {
-    if at > 0 { page.push(' ') }
-    add_word(edit page, corner.x)
+    if at > 0 { page.add(" ") }
+    page.add_word(corner.x)
     add_field(edit page, ",", corner.y)
   }
 
-  page.extend(`" fill="`)
-  page.extend(color)
-  page.extend("\"/>\n")
+  page.add(`" fill="`)
+  page.add(color)
+  page.add("\"/>\n")
 }
 
 // `center` is `at`'s Spot.
@@ -297,8 +296,17 @@ fn opening(frame: Frame) -> Text {
     """
 }
 
-// From the bottom up.
-type Layer = opening | circles | conflicts | changes | anchors | legend
+// From the bottom up, with the most that an item of each is likely to take.
+table Layer | likely_bytes: Size {
+  opening   | 512
+  circles   | 216
+  conflicts | 100
+  changes   | 100
+  anchors   | 320
+  legend    | 2048
+}
+
+const page_size = 64 * 1024
 
 pub type Drawing { frame: Frame, pen: Pen, parts: List<(Layer, Size, Size)> }
 
@@ -314,9 +322,8 @@ pub fn Drawing.new(survey: Survey) -> Drawing {
       :circles | :changes | :anchors => swings.size
     }
 
-    for start in 0..count by block_size {
-      parts.push((layer, start, min(start + block_size, count)))
-    }
+    per_page = page_size / layer.likely_bytes
+    for start in 0..count by per_page { parts.push((layer, start, min(start + per_page, count))) }
   }
 
   Drawing { frame, pen: Pen { unit }, parts }
@@ -324,18 +331,21 @@ pub fn Drawing.new(survey: Survey) -> Drawing {
 
 pub fn Drawing.page_count(self) -> Size { @parts.size }
 
-pub fn Drawing.fill(self, survey: Survey, page_number: Size, edit page: Page) {
+pub fn Drawing.page(self, survey: Survey, page_number: Size) -> Page {
   (layer, start, end) = @parts[page_number]
+  var page = Page((end - start) * layer.likely_bytes + 1024)
   match layer {
-    :opening => page.extend(opening(@frame))
+    :opening => page.add(opening(@frame))
     :circles => add_circles(edit page, survey, @frame, @pen, start, end)
     :conflicts => add_conflicts(edit page, survey, @frame, @pen, start, end)
     :changes => add_changes(edit page, survey, @frame, @pen, start, end)
     :anchors => add_anchors(edit page, survey, @frame, @pen, start, end)
     :legend => {
-      page.extend("</g>\n<g transform=\"translate({margin} {number(legend_top(@frame))})\">\n")
+      page.add("</g>\n<g transform=\"translate({margin} {number(legend_top(@frame))})\">\n")
       add_legend(edit page, survey, @frame)
-      page.extend("</g>\n</svg>\n")
+      page.add("</g>\n</svg>\n")
     }
   }
+
+  page
 }

@@ -1,10 +1,9 @@
 import ./fixtures { harbor_of, weather_of }
 
 fn svg(survey: Survey) -> Text {
-  var page = Page()
   drawing = Drawing(survey)
-  for at in 0..drawing.page_count() { drawing.fill(survey, at, edit page) }
-  page.into_text() else panic("a drawing is text")
+  pages = List.filled_by(drawing.page_count(), at => drawing.page(survey, at).bytes().utf8_lossy())
+  pages.join("")
 }
 
 test "a numeral is the library's, even at a tie or off the edge" (thousandths: u32) {

@@ -64,34 +64,6 @@ fn read_harbor(path: Path?) -> Harbor {
   reading.finish(input.read_all())
 }
 
-fn save_drawing(survey: Survey, path: Path) {
-  drawing = Drawing(survey)
-
-  // Only a plain file can be written while other cores fill the next pages. Whatever else is at
-  // the path, or wrong with it, is left to `save_or_print`.
-  is_plain = (io.stat_no_follow(path).map(it => it.kind is :file) else true) catch _ { false }
-  if is_plain {
-    file_changes.save_by_writer(path, (edit out) => {
-      pages.in_turn(
-        drawing.page_count(),
-        (at, edit page) => drawing.fill(survey, at, edit page),
-        page => out.add(page),
-      )
-    })
-
-    return
-  }
-
-  io.save_or_print(path, add => {
-    var page = pages.Page()
-    for at in 0..drawing.page_count() {
-      page.clear()
-      drawing.fill(survey, at, edit page)
-      add(page)
-    }
-  })
-}
-
 // Works out all that's needed to print the chart, if there is one, and the report.
 fn prepare(survey: Survey, has_chart: Bool) -> (Text, Report) {
   parallel.both_complete(
@@ -100,16 +72,38 @@ fn prepare(survey: Survey, has_chart: Bool) -> (Text, Report) {
   )
 }
 
-// Most of a save is spent waiting for the disk, so that's when the report is prepared.
-fn save_and_prepare(survey: Survey, svg: Path?, has_chart: Bool) -> (Text, Report) {
-  path = svg else return prepare(survey, has_chart)
-  (_, prepared) = tasks.all(
-    () => save_drawing(survey, path),
-    () => {
-      _ = tasks.sleep(1us)  // This lets the save run until it has to wait.
-      prepare(survey, has_chart)
-    },
-  )
+// Saves the drawing. Most of that time is spent waiting for the disk, so it returns what it has
+// prepared meanwhile.
+fn save_drawing(survey: Survey, path: Path, has_chart: Bool) -> (Text, Report)? {
+  drawing = Drawing(survey)
+
+  // Only a plain file can be written from several cores. Whatever else is at the path, or wrong
+  // with it, is left to `save_or_print`.
+  is_plain = (io.stat_no_follow(path).map(it => it.kind is :file) else true) catch _ { false }
+  if not is_plain {
+    io.save_or_print(path, add => {
+      for at in 0..drawing.page_count() { add(drawing.page(survey, at).bytes()) }
+    })
+
+    return none
+  }
+
+  var prepared: (Text, Report)? = none
+  file_changes.save_by_writer(path, (edit file) => {
+    file = pages.in_turn(
+      drawing.page_count(),
+      at => drawing.page(survey, at),
+      file.take(),
+      (edit it, page) => it.add(page),
+    )
+    prepared = tasks.all(
+      () => file.sync(),
+      () => {
+        _ = tasks.sleep(1us)  // This lets the sync begin.
+        prepare(survey, has_chart)
+      },
+    ).1
+  })
 
   prepared
 }
@@ -125,16 +119,21 @@ fn main() -> u8 {
   survey = Survey(harbor, Weather { winds: options.winds, tides: options.tides })
 
   // The drawing comes first, so that it's saved even if the report's reader goes away.
-  (chart_text, report) = save_and_prepare(survey, options.svg?.path(), options.chart) catch e {
-    return complain(:output_lost, "the drawing wasn't saved: {e}")
+  var prepared: (Text, Report)? = none
+  if options.svg is some(svg) {
+    prepared = save_drawing(survey, svg.path(), options.chart) catch e {
+      return complain(:output_lost, "the drawing wasn't saved: {e}")
+    }
   }
 
+  (chart_text, report) = take prepared else prepare(survey, options.chart)
   io.with_stdout(add => {
     add(chart_text)
     pages.in_turn(
       report.page_count(),
-      (at, edit page) => report.fill(survey, at, edit page),
-      page => Stdout.write(page),
+      at => report.page(survey, at),
+      (),
+      (edit _, page) => Stdout.write(page),
     )
   }) catch e {
     return complain(:output_lost, "the report is incomplete: {e}")

@@ -1,33 +1,50 @@
-// Long output is written a page at a time, from a few buffers that stay in the cache. Other cores
-// fill the next pages while this one writes.
+// Long output is made a page at a time, on all cores, and each page is written while it's still in
+// its core's cache.
+import cores
+import hint
 import ./harbor { Meters }
 import ./names { Label }
 
-pub type Page = List<u8>
+// The text is the first `size` bytes of `room`. Short pieces are added by copying a fixed number of
+// bytes and then keeping only some, which needs no loop or call.
+pub type Page { room: List<u8>, size: Size }
 
-// This many pages are filled at once, while as many more are written.
-const batch_size = 3
+pub fn Page.new(likely_size: Size = 0) -> Page {
+  Page { room: List.filled(likely_size, 0), size: 0 }
+}
 
-// Calls `write` with each page in turn.
-pub inline fn in_turn<E>(
+pub fn Page.bytes(self) -> [u8] { @room[..@size] }
+
+const growth = 4096
+
+fn grow(edit room: List<u8>, size: Int) {
+  hint.no_inline()
+  room.grow_to(size + growth, 0)
+}
+
+pub inline fn Page.add_first(edit self, padded: [u8], size: Size) {
+  at = @size
+  if at + padded.size > @room.size { grow(edit @room, at + padded.size) }
+  @room[at..at + padded.size].copy_from(padded)
+  @size = at + size
+}
+
+pub inline fn Page.add(edit self, text: [u8]) { @add_first(text, text.size) }
+
+// Fills each page, and passes it to `write` in order. Returns the sink.
+pub inline fn in_turn<S: Owned, E: Copy>(
   count: Size,
-  fill: pure fn(Size, edit Page),
-  write: nonblocking fn([u8]) fails E,
-) {
-  var batches = List.filled(2, List.filled(batch_size, Page()))
-  _ = batches.pipeline(
-    count.ceil_div(batch_size),
-    (number, edit batch) => {
-      batch.parallel_each((rank, edit page) => {
-        page.clear()
-        if number * batch_size + rank < count { fill(number * batch_size + rank, edit page) }
-      })
-
-      true
-    },
-    (_, edit batch) => {
-      for page in batch { write(page) }
-    },
+  fill: concurrent fn(Size) -> Page,
+  take sink: S,
+  write: concurrent fn(edit S, [u8]) fails E,
+) -> S {
+  numbers = List.filled_by(count, at => at)
+  cores.fold(
+    numbers,
+    :in_order,
+    sink,
+    at => fill(at),
+    (edit it, take page) => write(edit it, page.bytes()),
   )
 }
 
@@ -72,22 +89,20 @@ pub inline fn thousandths(count: Int) -> Word {
   joined(wholes[count / 1000], fractions[count % 1000])
 }
 
-// These copy a fixed number of bytes and take back the extra ones, which needs no loop or call.
-pub inline fn add_word(edit page: Page, word: Word) {
-  end = page.size + word.size
-  page.put_le64(word.bytes)
-  page.truncate(end)
-}
+pub inline fn Page.add_word(edit self, word: Word) { @add_first(word.bytes.le_bytes(), word.size) }
 
-pub inline fn add_first(edit page: Page, padded: [u8], size: Size) {
-  end = page.size + size
-  page.extend(padded)
-  page.truncate(end)
-}
-
-pub inline fn add_label(edit page: Page, label: Label) {
+pub inline fn Page.add_label(edit self, label: Label) {
   match label {
-    :simple(padded, size) => add_first(edit page, padded[..names.max_simple_size], size)
-    :other(name) => page.extend(name)
+    :simple(padded, size) => @add_first(padded[..names.max_simple_size], size)
+    :other(name) => @add(name)
   }
+}
+
+pub inline fn Page.add_count(edit self, count: Size) {
+  if count < 1000 { return @add_word(joined(wholes[count], 0)) }
+  if count / 1000 > max_whole { return @add("{count}") }
+
+  // The last three digits are those of a number from 1000 to 1999, without its 1.
+  rest = (wholes[1000 + count % 1000] & 0xffff_ffff) >> 8
+  @add_word(joined(wholes[count / 1000], rest | (3 << 32)))
 }

@@ -4,9 +4,25 @@ test "a length is written as the library writes it" (centimeters: u32) {
   }
 }
 
+test "so is a count" (count: u32) {
+  for it in [0, 999, 1000, 1001, Int(count) % 20_000, 5_000_999, 5_001_000, Int(count)] {
+    var page = Page()
+    page.add_count(it)
+    expect page.bytes() == "{it}".bytes
+  }
+}
+
 test "pages are written in order, however many there are" {
   count = each(0, 1, 2, 50)
-  var written = Page()
-  in_turn(count, (at, edit page) => page.extend("{at},"), page => written.extend(page))
+  written = in_turn(
+    count,
+    at => {
+      var page = Page()
+      page.add("{at},")
+      page
+    },
+    List<u8>(),
+    (edit all, page) => all.extend(page),
+  )
   expect written == List.filled_by(count, at => "{at},").join("").into_bytes()
 }

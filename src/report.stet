@@ -3,7 +3,7 @@ import parallel
 import ./catenary { Anchor }
 import ./conflicts
 import ./harbor { Harbor, Meters }
-import ./pages { Page, add_label, add_word, meters }
+import ./pages { Page, meters }
 import ./plan { Change }
 import ./survey { Survey }
 import ./swing { Lift }
@@ -215,17 +215,17 @@ inline fn Report.add_number(self, edit page: Page, change: Change) {
     :shorten(at) | :swap(at, _) => at
   }
 
-  page.push('#')
-  page.extend_number(@numbers[at], 10)
+  page.add("#")
+  page.add_count(@numbers[at])
 }
 
 inline fn Report.add_remedy(self, edit page: Page, remedy: plan.Remedy?) {
   match remedy {
-    none => page.extend("nothing found")
+    none => page.add("nothing found")
     some(:one(change)) => @add_number(edit page, change)
     some(:either(a, b)) | some(:both(a, b)) => {
       @add_number(edit page, a)
-      if remedy is some(:both(_, _)) { page.extend(" and ") } else { page.extend(" or ") }
+      if remedy is some(:both(_, _)) { page.add(" and ") } else { page.add(" or ") }
       @add_number(edit page, b)
     }
   }
@@ -235,26 +235,26 @@ simd fn Report.add_rows(self, edit page: Page, survey: Survey, rows: Rows) {
   var typist = Typist { widths: @widths[Int(rows.section)] }
   @lay_out(survey, rows, edit typist, edit page, (at, edit line) => {
     if rows.section is :conflicts {
-      line.extend("  ")
+      line.add("  ")
       @add_remedy(edit line, survey.plan.remedy(survey.conflicts[at]))
     }
 
-    line.push('\n')
+    line.add("\n")
   })
 }
 
 inline fn add_shortening(edit page: Page, part: Str, from: Meters, to: Meters) {
-  page.extend(part)
-  add_word(edit page, meters(from))
-  page.extend(" m to ")
-  add_word(edit page, meters(to))
-  page.extend(" m")
+  page.add(part)
+  page.add_word(meters(from))
+  page.add(" m to ")
+  page.add_word(meters(to))
+  page.add(" m")
 }
 
 inline fn add_boat_on(edit page: Page, harbor: Harbor, at: Size) {
-  add_label(edit page, harbor.boat_name(at))
-  page.extend(" on ")
-  add_label(edit page, harbor.name(at))
+  page.add_label(harbor.boat_name(at))
+  page.add(" on ")
+  page.add_label(harbor.name(at))
 }
 
 simd fn Report.add_instructions(self, edit page: Page, survey: Survey, start: Size, end: Size) {
@@ -264,20 +264,20 @@ simd fn Report.add_instructions(self, edit page: Page, survey: Survey, start: Si
     if plan.after[at].partner < at { continue }
     @add_number(edit page, change)
     if change is :swap(first, second) {
-      page.extend("  Swap ")
+      page.add("  Swap ")
       add_boat_on(edit page, harbor, first)
-      page.extend(" with ")
+      page.add(" with ")
       add_boat_on(edit page, harbor, second)
     } else {
-      page.extend("  On ")
-      add_label(edit page, harbor.name(at))
-      page.extend(" (")
-      add_label(edit page, harbor.boat_name(at))
-      page.extend("), shorten ")
+      page.add("  On ")
+      page.add_label(harbor.name(at))
+      page.add(" (")
+      page.add_label(harbor.boat_name(at))
+      page.add("), shorten ")
       (before, after) = (harbor.mooring(at).line, plan.mooring(at, :after).line)
       if after.rope != before.rope {
         add_shortening(edit page, "the rope from ", before.rope, after.rope)
-        if after.chain != before.chain { page.extend(" and ") }
+        if after.chain != before.chain { page.add(" and ") }
       }
 
       if after.chain != before.chain {
@@ -285,16 +285,26 @@ simd fn Report.add_instructions(self, edit page: Page, survey: Survey, start: Si
       }
     }
 
-    page.extend(".\n")
+    page.add(".\n")
   }
 }
 
 pub fn Report.page_count(self) -> Size { @parts.size }
 
-pub fn Report.fill(self, survey: Survey, page_number: Size, edit page: Page) {
+pub fn Report.page(self, survey: Survey, page_number: Size) -> Page {
+  var page = Page()
   match @parts[page_number] {
-    :text(text) => page.extend(text)
-    :rows(at) => @add_rows(edit page, survey, @rows[at])
-    :suggestions(start, end) => @add_instructions(edit page, survey, start, end)
+    :text(text) => page.add(text)
+    :rows(at) => {
+      rows = @rows[at]
+      page = Page((rows.end - rows.start + 1) * (@widths[Int(rows.section)].sum() + 20))
+      @add_rows(edit page, survey, rows)
+    }
+    :suggestions(start, end) => {
+      page = Page((end - start) * 48)
+      @add_instructions(edit page, survey, start, end)
+    }
   }
+
+  page
 }

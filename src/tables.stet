@@ -3,7 +3,7 @@
 import unicode
 import ./harbor { Meters }
 import ./names { Label }
-import ./pages { Page, add_first, add_label, add_word, meters }
+import ./pages { Page, meters }
 
 pub const max_columns = 6
 pub type Column = Int where 0 <= it < max_columns
@@ -59,7 +59,7 @@ pub data Typist { widths: Widths }
 const spaces = [u8(' '); 32]
 
 inline fn add_spaces(edit page: Page, count: Int) {
-  if count <= spaces.size { add_first(edit page, spaces, count) } else { page.grow_by(count, ' ') }
+  if count <= spaces.size { page.add_first(spaces, count) } else { page.add(" ".repeat(count)) }
 }
 
 inline fn gap_before(column: Column) -> Int {
@@ -68,28 +68,28 @@ inline fn gap_before(column: Column) -> Int {
 
 pub Typist is Row {
   inline fn name(edit self, edit page: Page, column: Column, name: Label) {
-    if column > 0 { page.extend("  ") }
-    add_label(edit page, name)
+    if column > 0 { page.add("  ") }
+    page.add_label(name)
     add_spaces(edit page, @widths[column] - width_of(name))
   }
 
   inline fn pair(edit self, edit page: Page, column: Column, first: Label, second: Label) {
-    if column > 0 { page.extend("  ") }
-    add_label(edit page, first)
-    page.extend(" / ")
-    add_label(edit page, second)
+    if column > 0 { page.add("  ") }
+    page.add_label(first)
+    page.add(" / ")
+    page.add_label(second)
     add_spaces(edit page, @widths[column] - pair_width(first, second))
   }
 
   inline fn length(edit self, edit page: Page, column: Column, length: Meters) {
     digits = meters(length)
     add_spaces(edit page, gap_before(column) + @widths[column] - digits.size - 2)
-    add_word(edit page, digits)
-    page.extend(" m")
+    page.add_word(digits)
+    page.add(" m")
   }
 
   inline fn amount(edit self, edit page: Page, column: Column, ascii: Str) {
     add_spaces(edit page, gap_before(column) + @widths[column] - ascii.size)
-    page.extend(ascii)
+    page.add(ascii)
   }
 }
