@@ -41,9 +41,12 @@ simd fn measure(edit berths: [Berth], start: Size, plan: Plan, sleekest: Boat) {
       next_space: ample,
     }
 
-    plan.grid.each_meeting(limit, (other, radius, apart) => {
-      if other != start + at { berth.add_neighbor(other, apart - radius) }
-    })
+    number = u32(start + at)
+    plan.grid.each_meeting(
+      limit,
+      other => other != number,
+      (other, radius, apart) => { berth.add_neighbor(other, apart - radius) },
+    )
 
     berths[at] = berth
   }
@@ -146,7 +149,7 @@ simd fn Berths.add_hosts(self, edit found: List<Candidate>, plan: Plan, at: Size
 
 // Returns the moorings that might trade boats with this one, in any order. One may be there twice,
 // and so may the mooring itself.
-pub fn Berths.candidates(self, plan: Plan, at: Size) -> List<Candidate> {
+pub simd fn Berths.candidates(self, plan: Plan, at: Size) -> List<Candidate> {
   (harbor, berth) = (plan.harbor, @berths[at])
   var found = List<Candidate>(), neighbors = List<Size>()
 
@@ -156,9 +159,13 @@ pub fn Berths.candidates(self, plan: Plan, at: Size) -> List<Candidate> {
   if berth.space > @shortest_boat.units {
     @add_hosts(edit found, plan, at)
     around = Disc { center: harbor.mooring(at).anchor, radius: harbor.longest_swing() * 2 }
-    plan.grid.each_meeting(around, (other, _, _) => {
-      if @berths[other].tightest == at { neighbors.push(other) }
-    })
+    plan.grid.each_meeting(
+      around,
+      _ => true,
+      (other, _, _) => {
+        if @berths[other].tightest == at { neighbors.push(other) }
+      },
+    )
   }
 
   for other in neighbors {

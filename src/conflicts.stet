@@ -58,12 +58,16 @@ simd fn find_from(
   for at in start..min(start + block_size, harbor.size) {
     known = found.size
     circle = Disc { center: harbor.mooring(at).anchor, radius: swings[at].widest() }
-    grid.each_meeting(circle, (other, _, apart) => {
-      if other <= at { return }
-      is_conflict = surely_touch(swings[at], swings[other], apart)
-        else touch_in_some_wind(harbor.mooring(at), harbor.mooring(other), weather)
-      if is_conflict { found.push(Conflict(at, other, apart)) }
-    })
+    number = u32(at)
+    grid.each_meeting(
+      circle,
+      other => other > number,
+      (other, _, apart) => {
+        is_conflict = surely_touch(swings[at], swings[other], apart)
+          else touch_in_some_wind(harbor.mooring(at), harbor.mooring(other), weather)
+        if is_conflict { found.push(Conflict(at, other, apart)) }
+      },
+    )
 
     if found.size > known + 1 { found[known..].sort_by(it => it.second) }
   }

@@ -1,6 +1,6 @@
 // Finds which of many discs meet, in exact arithmetic.
 import masks
-import ./harbor { Meters, Point }
+import ./harbor { Meters, PackedCoordinate, Point }
 
 // In square centimeters.
 spec fn squared_distance(a: Point, b: Point) -> Int {
@@ -8,7 +8,7 @@ spec fn squared_distance(a: Point, b: Point) -> Int {
 }
 
 // Rounded up, so that it's at most a given length just if the true distance is.
-pub fn distance(a: Point, b: Point) -> Meters {
+pub inline fn distance(a: Point, b: Point) -> Meters {
   claim never panics
   claim result >= 0 and result.units * result.units >= squared_distance(a, b)
   claim result == 0 or (result.units - 1) * (result.units - 1) < squared_distance(a, b)
@@ -16,6 +16,13 @@ pub fn distance(a: Point, b: Point) -> Meters {
 
   (east, north) = ((a.x - b.x).units, (a.y - b.y).units)
   squared = east * east + north * north
+
+  // This is right for anything under 600 km, and is much quicker.
+  guess = F64(squared).sqrt().ceil().to_int_clamped(0, 1 << 26)
+  if (guess * guess >= squared) & ((guess - 1) * (guess - 1) < squared) {
+    return Meters.units(guess)
+  }
+
   root = squared.isqrt()
   Meters.units(if root * root == squared { root } else { root + 1 })
 }
@@ -36,8 +43,8 @@ pub type Grid {
   buckets: Size,
   starts: List<u32> = [],  // Where each bucket begins in the lists below, which end in padding.
   numbers: List<u32> = [],
-  xs: List<i32> = [],
-  ys: List<i32> = [],
+  xs: List<PackedCoordinate> = [],
+  ys: List<PackedCoordinate> = [],
   radii: List<i32> = [],
 }
 
@@ -69,11 +76,15 @@ pub fn Grid.new(count: Size, range: Meters, disc: fn(Size) -> Disc) -> Grid {
   // well apart from the two before it.
   stride = if columns * rows <= buckets { columns } else { (buckets * 618 / 1000) | 1 }
   var grid = Grid { west, south, cell_size: range, stride, buckets }
-  grid.starts = List.filled(buckets + 1, 0)
+  grid.starts = List.filled(buckets + 3, 0)
   for at in 0..count { grid.starts[grid.bucket(disc(at).center)] += 1 }
   for bucket in 0..buckets { grid.starts[bucket + 1] += grid.starts[bucket] }
 
-  size = count + width
+  // The first two buckets are repeated at the end, so that any three in a row are all in one run.
+  repeated: Size = grid.starts[1]
+  (grid.starts[buckets + 1], grid.starts[buckets + 2]) =
+    (u32(count) + grid.starts[0], u32(count + repeated))
+  size = count + repeated + width
   (grid.numbers, grid.radii) = (List.filled(size, 0), List.filled(size, 0))
   (grid.xs, grid.ys) = (List.filled(size, 0), List.filled(size, 0))
   for at in reverse 0..count {
@@ -85,45 +96,66 @@ pub fn Grid.new(count: Size, range: Meters, disc: fn(Size) -> Disc) -> Grid {
     (grid.xs[place], grid.ys[place]) = (i32(center.x.units), i32(center.y.units))
   }
 
+  grid.numbers.copy_items(0, count, repeated)
+  grid.xs.copy_items(0, count, repeated)
+  grid.ys.copy_items(0, count, repeated)
+  grid.radii.copy_items(0, count, repeated)
   grid
 }
 
-// Returns a bit for each of the next discs that may meet this one. The margin is far more than an
-// F32 loses. The differences can't wrap, since Coordinate's whole range fits in an i32.
-inline fn Grid.near_mask(self, from: Size, disc: Disc) -> u64 {
-  (xs, ys, radii) = (@xs[from..from + width], @ys[from..from + width], @radii[from..from + width])
+// Returns a bit for each of the next discs before `end` that's wanted and may meet this one. The
+// margin is far more than an F32 loses. The differences can't wrap, since Coordinate's whole range
+// fits in an i32.
+inline fn Grid.near_mask(
+  self,
+  start: Size,
+  end: Size,
+  disc: Disc,
+  is_wanted: fn(u32) -> Bool,
+) -> u64 {
+  from = min(start, end)
+  (xs, ys) = (@xs[from..from + width], @ys[from..from + width])
+  (radii, numbers) = (@radii[from..from + width], @numbers[from..from + width])
   (x, y) = (i32(disc.center.x.units), i32(disc.center.y.units))
   radius = F32(disc.radius.units)
-  masks.bitmask_x16(k => {
+  near = masks.bitmask_x16(k => {
     (east, north, reach) = (F32(xs[k] -% x), F32(ys[k] -% y), F32(radii[k]) + radius)
-    east * east + north * north <= reach * reach * 1.0001
+    (east * east + north * north <= reach * reach * 1.0001) & is_wanted(numbers[k])
   })
+
+  u64(near) & ((u64(1) << min(end - from, width)) - 1)
 }
 
-// Calls `visit` once for each disc in range that meets this one, with its number, its radius and
-// the distance between their centers. This one has to have the center of one of the grid's.
-pub inline fn Grid.each_meeting(self, disc: Disc, visit: fn(Size, Meters, Meters)) {
+// Calls `visit` once for each wanted disc in range that meets this one, with its number, its radius
+// and the distance between their centers. This one has to have the center of one of the grid's.
+pub inline fn Grid.each_meeting(
+  self,
+  disc: Disc,
+  is_wanted: fn(u32) -> Bool,
+  visit: fn(Size, Meters, Meters),
+) {
   middle = @bucket(disc.center)
-  for row in -1..2 {
-    var bucket = (middle + row * @stride - 1) & (@buckets - 1), left = 3
-    while left > 0 {
-      run = min(left, @buckets - bucket)
-      var from: Size = @starts[bucket]
-      end: Size = @starts[bucket + run]
-      while from < end {
-        var near = @near_mask(from, disc) & ((u64(1) << min(end - from, width)) - 1)
-        while near != 0 {
-          place = from + masks.first_set_bit(near)
-          near = masks.clear_first_set_bit(near)
-          center = Point { x: Meters.units(@xs[place]), y: Meters.units(@ys[place]) }
-          (radius, apart) = (Meters.units(@radii[place]), distance(disc.center, center))
-          if apart <= disc.radius + radius { visit(@numbers[place], radius, apart) }
-        }
+  var starts = [Size(0); 3], ends = [Size(0); 3], longest = 0
+  for row in 0..3 {
+    bucket = (middle + (row - 1) * @stride - 1) & (@buckets - 1)
+    (starts[row], ends[row]) = (@starts[bucket], @starts[bucket + 3])
+    longest = max(longest, ends[row] - starts[row])
+  }
 
-        from += width
-      }
+  // The three rows share one loop over their bits, since its end is hard to predict.
+  for done in 0..longest by width {
+    var near: u64 = 0
+    for row in 0..3 {
+      near |= @near_mask(starts[row] + done, ends[row], disc, is_wanted) << (row * width)
+    }
 
-      (bucket, left) = (0, left - run)
+    while near != 0 {
+      bit = masks.first_set_bit(near)
+      near = masks.clear_first_set_bit(near)
+      place = starts[bit / width] + done + bit % width
+      center = Point { x: Meters.units(@xs[place]), y: Meters.units(@ys[place]) }
+      (radius, apart) = (Meters.units(@radii[place]), distance(disc.center, center))
+      if apart <= disc.radius + radius { visit(@numbers[place], radius, apart) }
     }
   }
 }

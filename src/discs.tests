@@ -8,10 +8,14 @@ fn meetings(discs: [Disc], range: Meters) -> List<(Int, Int)> {
   if discs.is_empty() { return found }
   grid = Grid(discs.size, range, at => discs[at])
   for at, disc in discs {
-    grid.each_meeting(disc, (other, radius, apart) => {
-      expect (radius, apart) == (discs[other].radius, distance(disc.center, discs[other].center))
-      found.push((at, other))
-    })
+    grid.each_meeting(
+      disc,
+      _ => true,
+      (other, radius, apart) => {
+        expect (radius, apart) == (discs[other].radius, distance(disc.center, discs[other].center))
+        found.push((at, other))
+      },
+    )
   }
 
   found.sorted()

@@ -1,5 +1,5 @@
 // Fits a harbor's swing circles into a picture, with north at the top.
-import ./harbor { Meters, Point }
+import ./harbor { Meters, Point, to_float }
 import ./plan { Plan, Stage }
 
 // `scale` is the picture's units to a meter, and `width` and `height` are in those units.
@@ -33,7 +33,7 @@ pub fn Frame.around(plan: Plan, stages: [Stage], max_width: F64, max_height: F64
 
 // Returns how far a point is from the picture's left and top edges.
 pub inline fn Frame.place(self, point: Point) -> (F64, F64) {
-  ((F64(point.x) - @west) * @scale, (@north - F64(point.y)) * @scale)
+  ((to_float(point.x) - @west) * @scale, (@north - to_float(point.y)) * @scale)
 }
 
-pub fn Frame.span(self, length: Meters) -> F64 { F64(length) * @scale }
+pub fn Frame.span(self, length: Meters) -> F64 { to_float(length) * @scale }

@@ -4,6 +4,9 @@ import ./names { Label, Names }
 // Lengths are whole centimeters, so that comparing them is exact.
 pub type Meters = Decimal(2)
 
+// The same as `F64(length)`, which is slower because it also handles numbers too large to be exact.
+pub inline fn to_float(length: Meters) -> F64 { F64(length.units) / 100.0 }
+
 // The ranges are far beyond any real harbor, and keep the arithmetic from overflowing. A Coordinate
 // has room for UTM's.
 pub type Coordinate = Meters

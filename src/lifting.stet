@@ -3,23 +3,24 @@
 // The anchor is about to lift when the whole chain is just off the seabed. That shape has a
 // formula, and the anchor rests if it stands at least as high as the water is deep.
 import ./catenary { Load, assumed_miss, gravity }
+import ./harbor { to_float }
 
 // Returns none if it's too close to call. An answer also holds for every lighter pull if it's
 // false, and for every stronger one if it's true.
 pub inline fn surely_lifts(load: Load) -> Bool? {
   if catenary.without_curve(load) is some(hang) { return hang.anchor is :taut }
-  (chain, rope, pull) = (F64(load.line.chain), F64(load.line.rope), load.pull)
+  (chain, rope, pull) = (to_float(load.line.chain), to_float(load.line.rope), load.pull)
   shackle = load.line.chain_weight * gravity * chain
   top = shackle + load.line.rope_weight * gravity * rope
   shackle_tension = (pull * pull + shackle * shackle).sqrt()
   top_tension = (pull * pull + top * top).sqrt()
   height = chain * shackle / (pull + shackle_tension)
     + rope * (shackle + top) / (shackle_tension + top_tension)
-  spare = height - F64(load.water)
+  spare = height - to_float(load.water)
   if spare.abs() > assumed_miss * (chain + rope) { spare < 0.0 } else { none }
 }
 
-pub fn lifts(load: Load) -> Bool {
+pub inline fn lifts(load: Load) -> Bool {
   tested claim result == (catenary.solve(load).anchor is not :resting)
 
   surely_lifts(load) else (catenary.solve(load).anchor is not :resting)
@@ -27,8 +28,8 @@ pub fn lifts(load: Load) -> Bool {
 
 // Estimates the meters that could come off a line, rope first, before its resting anchor lifts.
 pub inline fn spare_length(load: Load) -> F64 {
-  (chain, rope) = (F64(load.line.chain), F64(load.line.rope))
-  (water, pull) = (max(F64(load.water), 0.0), load.pull)
+  (chain, rope) = (to_float(load.line.chain), to_float(load.line.rope))
+  (water, pull) = (max(to_float(load.water), 0.0), load.pull)
   if water == 0.0 or pull == 0.0 { return chain + rope - water }
   chain_weight = load.line.chain_weight * gravity
   shackle = chain_weight * chain
@@ -48,8 +49,8 @@ pub inline fn spare_length(load: Load) -> F64 {
 // be just the pull, and a margin that's far more than an F32 loses.
 pub inline fn pull_limit(load: Load) -> F64 {
   if load.water <= 0 { return F64.infinity() }
-  (chain, rope) = (F64(load.line.chain), F64(load.line.rope))
+  (chain, rope) = (to_float(load.line.chain), to_float(load.line.rope))
   shackle = load.line.chain_weight * gravity * chain
   top = shackle + load.line.rope_weight * gravity * rope
-  1.001 * (chain * shackle + rope * (shackle + top)) / (2.0 * F64(load.water))
+  1.001 * (chain * shackle + rope * (shackle + top)) / (2.0 * to_float(load.water))
 }

@@ -1,5 +1,6 @@
 // The changes that are suggested for a harbor. The searches only propose them, by shortcuts that
 // needn't be trusted. A Plan solves each proposal for itself, and refuses one that could do harm.
+import parallel
 import ./conflicts { Conflict, surely_touch, touch_in_some_wind }
 import ./harbor { Harbor, Meters, Mooring, PackedLength, block_size }
 import ./swing { Swing }
@@ -17,6 +18,7 @@ pub type Plan {
   pub readonly before: List<Swing>,
   pub readonly after: List<Outcome>,
   pub readonly grid: Grid,
+  most_growth: Meters = 0,  // No circle is wider after its change by more than this.
 }
   tested claim @before.size == @harbor.size and @after.size == @before.size
   tested claim every at, it in @after {
@@ -40,8 +42,10 @@ pub fn Plan.new(take harbor: Harbor, take weather: Weather) -> Plan {
     )
   })
 
-  after = List.filled_by(before.size, at => Outcome { swing: before[at], partner: u32(at) })
-  grid = conflicts.grid_of(harbor, before)
+  (grid, after) = parallel.both_complete(
+    () => conflicts.grid_of(harbor, before),
+    () => List.filled_by(before.size, at => Outcome { swing: before[at], partner: u32(at) }),
+  )
   Plan { harbor, weather, before, after, grid }
 }
 
@@ -98,15 +102,19 @@ pub inline fn is_deep_enough(from: Mooring, to: Mooring, low_tide: Meters) -> Bo
 // change is made.
 simd fn Plan.is_clear_of_others(self, proposed: Mooring, swing: Swing, a: Size, b: Size) -> Bool {
   var is_clear = true
-  around = Disc { center: proposed.anchor, radius: swing.widest() + @harbor.longest_swing() }
-  @grid.each_meeting(around, (other, _, apart) => {
-    if other == a or other == b { return }
-    for stage in Stage.all {
-      could_touch = surely_touch(swing, @swing(other, stage), apart)
-        else touch_in_some_wind(proposed, @mooring(other, stage), @weather)
-      if could_touch { is_clear = false }
-    }
-  })
+  around = Disc { center: proposed.anchor, radius: swing.widest() + @most_growth }
+  (first, second) = (u32(a), u32(b))
+  @grid.each_meeting(
+    around,
+    other => (other != first) & (other != second),
+    (other, _, apart) => {
+      for stage in Stage.all {
+        could_touch = surely_touch(swing, @swing(other, stage), apart)
+          else touch_in_some_wind(proposed, @mooring(other, stage), @weather)
+        if could_touch { is_clear = false }
+      }
+    },
+  )
 
   is_clear
 }
@@ -146,6 +154,8 @@ pub fn Plan.swap(edit self, a: Size, b: Size) -> Bool {
 
   @after[a] = Outcome { swing: swing_a, partner: u32(b) }
   @after[b] = Outcome { swing: swing_b, partner: u32(a) }
+  growth = max(swing_a.widest() - @before[a].widest(), swing_b.widest() - @before[b].widest())
+  @most_growth = max(@most_growth, growth)
   true
 }
 

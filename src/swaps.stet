@@ -11,7 +11,7 @@ import ./swing
 import ./catenary
 
 // The first batch fills the lanes once, and each after it is twice as large.
-const first_batch_size = 8
+const first_batch_size = 16
 
 // A search for one mooring's partner. The candidates are nearest first, and those before `next`
 // have been screened.
@@ -76,7 +76,13 @@ data Shortlist { at: Size, partners: List<Size>, has_more: Bool }
 
 fn shortlist(berths: Berths, plan: Plan, at: Size) -> Shortlist? {
   var search = Search(berths, plan, at)
-  partners = try search.next_partners(berths, plan)
+  var partners = try search.next_partners(berths, plan)
+
+  // The earlier swaps often take the first few.
+  while partners.size < 4 and search.next_partners(berths, plan) is some(more) {
+    partners.append(more)
+  }
+
   has_more = partners.size > shortlist_size or not search.is_over()
   Shortlist { at, partners: partners.first_items(shortlist_size).list(), has_more }
 }

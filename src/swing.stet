@@ -8,7 +8,7 @@
 // - They can for winds, since a straight line has the same reach in all of them. So where a
 //   corner's answer is too near a rounding step to be sure of, every wind is solved at its tide.
 import ./catenary { Anchor, Load }
-import ./harbor { Boat, Level, Meters, Mooring }
+import ./harbor { Boat, Level, Meters, Mooring, to_float }
 import ./lanes
 import ./lifting
 import ./weather { Condition, Knots, Weather, Winds }
@@ -22,7 +22,7 @@ const length_shown = 0.5
 
 // Returns the area that a boat shows to the wind, in square meters.
 pub inline fn windage(boat: Boat) -> F64 {
-  F64(boat.height) * (F64(boat.beam) * beam_shown + F64(boat.length) * length_shown)
+  to_float(boat.height) * (to_float(boat.beam) * beam_shown + to_float(boat.length) * length_shown)
 }
 
 // Returns the wind's pull in newtons, for a drag coefficient of 1.
