@@ -1,8 +1,9 @@
 // What each mooring could offer another boat, and which moorings could take a given one. These are
 // quick tests that let through some boats that won't fit, but turn away none that will.
 import masks
+import sorted/numbers
 import ./discs { Disc }
-import ./harbor { Boat, Harbor, Meters, Mooring, Point, block_size }
+import ./harbor { Boat, Harbor, Meters, Mooring, PackedCoordinate, Point, block_size }
 import ./lanes
 import ./lifting
 import ./plan { Plan }
@@ -70,44 +71,67 @@ fn least_boats(harbor: Harbor) -> (Boat, Meters) {
 // The hosts that are tested at once.
 const width = 16
 
-// The moorings that have space for some boat, with the most space first. Each has its own boat's
-// length and greatest pull, and a pull that its anchor surely can't hold. Those end in padding.
+// The moorings that have space for some boat, with the most space first. Each has its place, its
+// own boat's length and greatest pull, and a pull that its anchor surely can't hold. Those end in
+// padding.
 type Hosts {
   numbers: List<u32>,
-  anchors: List<(i32, i32)> = [],
-  lengths: List<i32> = [],
-  pulls: List<F32> = [],
-  pull_limits: List<F32> = [],
+  spaces: List<i32>,
+  xs: List<PackedCoordinate>,
+  ys: List<PackedCoordinate>,
+  lengths: List<i32>,
+  pulls: List<F32>,
+  pull_limits: List<F32>,
+}
+
+fn Hosts.new(plan: Plan, berths: [Berth], shortest_boat: Meters) -> Hosts {
+  // Each key is a space above a number. Every berth is stored, and kept by counting it.
+  var keys = List<u64>(), kept = [u64(0); block_size]
+  for start in 0..berths.size by block_size {
+    var count = 0
+    for at in start..min(start + block_size, berths.size) {
+      kept[count] = (u64(u32.wrap(berths[at].space)) << 32) | u64(u32(at))
+      count += Int(berths[at].space > shortest_boat.units)
+    }
+
+    keys.extend(kept[..count])
+  }
+
+  numbers.sort_u64s(edit keys)
+  keys.reverse()
+  size = keys.size + width
+  var hosts = Hosts {
+    numbers: keys.map(key => u32.wrap(key)),
+    spaces: keys.map(key => i32(key >> 32)),
+    xs: List.filled(size, 0),
+    ys: List.filled(size, 0),
+    lengths: List.filled(size, 0),
+    pulls: List.filled(size, 0.0),
+    pull_limits: List.filled(size, 0.0),
+  }
+
+  most_lifting = plan.weather.most_lifting()
+  for rank, key in keys {
+    mooring = plan.harbor.mooring(u32.wrap(key))
+    load = swing.load(mooring, most_lifting)
+    (hosts.xs[rank], hosts.ys[rank]) = (i32(mooring.anchor.x.units), i32(mooring.anchor.y.units))
+    hosts.lengths[rank] = i32(mooring.boat.length.units)
+    (hosts.pulls[rank], hosts.pull_limits[rank]) = (F32(load.pull), F32(lifting.pull_limit(load)))
+  }
+
+  hosts
 }
 
 pub type Berths { berths: List<Berth>, hosts: Hosts, shortest_boat: Meters }
 
 pub fn Berths.new(plan: Plan) -> Berths {
   (sleekest, shortest_boat) = least_boats(plan.harbor)
-  var berths = List.filled(plan.before.size, Berth {}), hosts = Hosts { numbers: [] }
+  var berths = List.filled(plan.before.size, Berth {})
   berths.parallel_chunks(
     block_size,
     (start, edit part) => measure(edit part, start, plan, sleekest),
   )
-  for at, berth in berths {
-    if berth.space > shortest_boat.units { hosts.numbers.push(u32(at)) }
-  }
-
-  hosts.numbers.sort_by_int(at => -Int(berths[at].space))
-  most_lifting = plan.weather.most_lifting()
-  for at in hosts.numbers {
-    mooring = plan.harbor.mooring(at)
-    load = swing.load(mooring, most_lifting)
-    hosts.anchors.push((i32(mooring.anchor.x.units), i32(mooring.anchor.y.units)))
-    hosts.lengths.push(i32(mooring.boat.length.units))
-    hosts.pulls.push(F32(load.pull))
-    hosts.pull_limits.push(F32(lifting.pull_limit(load)))
-  }
-
-  hosts.lengths.grow_by(width, 0)
-  hosts.pulls.grow_by(width, 0.0)
-  hosts.pull_limits.grow_by(width, 0.0)
-  Berths { berths, hosts, shortest_boat }
+  Berths { hosts: Hosts(plan, berths, shortest_boat), berths, shortest_boat }
 }
 
 // Whether one mooring's boat is clear of the other circles on another's line, if that reaches this
@@ -124,40 +148,82 @@ fn candidate(at: Size, apart: Meters) -> Candidate { (u64(u32(apart.units)) << 3
 
 pub fn number_of(it: Candidate) -> Size { Int(it & 0xffff_ffff) }
 
-simd fn Berths.add_hosts(self, edit found: List<Candidate>, plan: Plan, at: Size) {
+// The distances that are over `beyond`, and at most `within`.
+pub data Ring { beyond: Meters, within: Meters }
+
+fn Ring.has(self, apart: Meters) -> Bool { @beyond < apart <= @within }
+
+// This covers every neighbor.
+pub fn Ring.first(plan: Plan) -> Ring {
+  Ring { beyond: -1, within: plan.harbor.longest_swing() * 16 }
+}
+
+pub fn Ring.next(self) -> Ring { Ring { beyond: @within, within: @within * 3 } }
+
+// Returns whether any may be farther out.
+simd fn Berths.add_hosts(
+  self,
+  edit found: List<Candidate>,
+  plan: Plan,
+  at: Size,
+  ring: Ring,
+) -> Bool {
   (mooring, space, hosts) = (plan.harbor.mooring(at), @berths[at].space, @hosts)
   load = swing.load(mooring, plan.weather.most_lifting())
   (pull, pull_limit) = (F32(load.pull), F32(lifting.pull_limit(load)))
-  end = hosts.numbers.partition_point(it => @berths[it].space > mooring.boat.length.units)
+  (x, y) = (i32(mooring.anchor.x.units), i32(mooring.anchor.y.units))
+
+  // The margins are far more than an F32 loses.
+  (beyond, within) = (F32(ring.beyond.units), F32(ring.within.units))
+  (least, most) = (0.999 * beyond * beyond.abs(), 1.001 * within * within)
+  var farther: u64 = 0
+  end = hosts.spaces.partition_point(it => it > mooring.boat.length.units)
   for from in 0..end by width {
+    (xs, ys) = (hosts.xs[from..from + width], hosts.ys[from..from + width])
     lengths = hosts.lengths[from..from + width]
     (pulls, pull_limits) = (hosts.pulls[from..from + width], hosts.pull_limits[from..from + width])
+    var squared = [F32(0.0); width]
+    for k in 0..width {
+      (east, north) = (F32(xs[k] -% x), F32(ys[k] -% y))
+      squared[k] = east * east + north * north
+    }
+
     suited = masks.bitmask_x16(k => {
-      (lengths[k] < space) & (pulls[k] <= pull_limit) & (pull <= pull_limits[k])
+      (lengths[k] < space)
+        & (pulls[k] <= pull_limit)
+        & (pull <= pull_limits[k])
+        & (squared[k] >= least)
     })
 
     var left = u64(suited) & ((u64(1) << min(end - from, width)) - 1)
+    is_near = u64(masks.bitmask_x16(k => squared[k] <= most))
+    (left, farther) = (left & is_near, farther | (left & ~is_near))
     while left != 0 {
       host = from + masks.first_set_bit(left)
       left = masks.clear_first_set_bit(left)
-      (x, y) = hosts.anchors[host]
-      apart = discs.distance(mooring.anchor, Point { x: Meters.units(x), y: Meters.units(y) })
-      found.push(candidate(hosts.numbers[host], apart))
+      anchor = Point { x: Meters.units(hosts.xs[host]), y: Meters.units(hosts.ys[host]) }
+      apart = discs.distance(mooring.anchor, anchor)
+      if ring.has(apart) { found.push(candidate(hosts.numbers[host], apart)) }
+      farther |= u64(apart > ring.within)
     }
   }
+
+  farther != 0
 }
 
-// Returns the moorings that might trade boats with this one, in any order. One may be there twice,
-// and so may the mooring itself.
-pub simd fn Berths.candidates(self, plan: Plan, at: Size) -> List<Candidate> {
+// Returns the moorings in a ring around this one that might trade boats with it, and whether there
+// may be more outside it. They're in any order. One may be there twice, and so may this one.
+pub simd fn Berths.candidates(self, plan: Plan, at: Size, ring: Ring) -> (List<Candidate>, Bool) {
   (harbor, berth) = (plan.harbor, @berths[at])
   var found = List<Candidate>(), neighbors = List<Size>()
+  if berth.next_space <= @shortest_boat.units { return (found, false) }
+  has_space = berth.space > @shortest_boat.units
+  has_more = has_space and @add_hosts(edit found, plan, at, ring)
+  if ring.beyond >= 0 { return (found, has_more) }
 
-  // A neighbor may have more space for this boat than for others, and this mooring for its boat.
-  if berth.next_space <= @shortest_boat.units { return found }
+  // This mooring has more space for one neighbor's boat, and some neighbors have more for its own.
   neighbors.push(berth.tightest)
-  if berth.space > @shortest_boat.units {
-    @add_hosts(edit found, plan, at)
+  if has_space {
     around = Disc { center: harbor.mooring(at).anchor, radius: harbor.longest_swing() * 2 }
     plan.grid.each_meeting(
       around,
@@ -175,5 +241,5 @@ pub simd fn Berths.candidates(self, plan: Plan, at: Size) -> List<Candidate> {
     }
   }
 
-  found
+  (found, has_more)
 }

@@ -2,11 +2,11 @@
 // touch at any tide do at the lowest, so that's the only one that's solved here.
 import parallel
 import ./discs { Disc, Grid }
-import ./harbor { Harbor, Meters, Mooring, block_size }
+import ./harbor { Harbor, Level, Meters, Mooring, block_size }
 import ./lanes
 import ./swing { Swing }
-import ./weather { Condition, Weather }
-import ./catenary
+import ./weather { Condition, Knots, Weather }
+import ./catenary { Load }
 
 // Two moorings' numbers, and the distance between their anchors.
 pub type Conflict { pub readonly first: u32, pub readonly second: u32, centimeters: i32 }
@@ -115,8 +115,23 @@ pub fn Conflict.overlap(self, harbor: Harbor, swings: [Swing], weather: Weather)
     else panic("there's always a wind")
 }
 
-// The lightest wind in which a conflict's boats touch is from `low` to `high`.
-type Search { conflict: Size, low: Size, high: Size }
+// One boat of a conflict at low tide.
+type Side { load: Load, windage: F64 }
+
+inline fn Side.new(mooring: Mooring, tide: Level) -> Side {
+  Side {
+    load: swing.load(mooring, Condition { wind: 0.0, tide }),
+    windage: swing.windage(mooring.boat),
+  }
+}
+
+inline fn Side.in_wind(self, wind: Knots) -> Load {
+  Load { ..@load, pull: swing.wind_pull(@windage, wind) }
+}
+
+// The boats touch once their lines reach `needed` between them. The lightest wind in which they do
+// is from `low` to `high`.
+type Search { first: Side, second: Side, needed: Meters, low: Size = 0, high: Size }
 
 // A calm is tried first, since it often settles the search, and takes no lane.
 fn Search.next_wind(self) -> Size {
@@ -127,40 +142,37 @@ fn Search.next_wind(self) -> Size {
 // conflicts are bisected side by side, so that they fill the lanes.
 pub fn first_touches(harbor: Harbor, conflicts: [Conflict], weather: Weather) -> List<Size> {
   (winds, tide) = (weather.winds.speeds, weather.tides.low())
-  var found = List.filled(conflicts.size, Size(0)), loads = List<catenary.Load>()
-  var searches = List.filled_by(conflicts.size, conflict => {
-    Search { conflict, low: 0, high: winds.size - 1 }
+  var open = List.filled_by(conflicts.size, at => at), loads = List<Load>()
+  var searches = conflicts.map(conflict => {
+    (a, b) = (harbor.mooring(conflict.first), harbor.mooring(conflict.second))
+    needed = conflict.apart() - a.boat.length - b.boat.length
+    Search { first: Side(a, tide), second: Side(b, tide), needed, high: winds.size - 1 }
   })
 
-  while not searches.is_empty() {
+  loop {
+    open.retain(at => searches[at].low < searches[at].high)
+    if open.is_empty() { return searches.map(search => search.high) }
     loads.clear()
-    for search in searches {
-      conflict = conflicts[search.conflict]
-      condition = Condition { wind: winds[search.next_wind()], tide }
-      loads.push(swing.load(harbor.mooring(conflict.first), condition))
-      loads.push(swing.load(harbor.mooring(conflict.second), condition))
+    for at in open {
+      search = searches[at]
+      loads.push(search.first.in_wind(winds[search.next_wind()]))
+      loads.push(search.second.in_wind(winds[search.next_wind()]))
     }
 
     reaches = lanes.reaches(loads)
-    for at, edit search in searches {
-      conflict = conflicts[search.conflict]
-      (a, b) = (harbor.mooring(conflict.first), harbor.mooring(conflict.second))
-      (first, second) = (reaches[2 * at], reaches[2 * at + 1])
-      if first.length + a.boat.length + second.length + b.boat.length >= conflict.apart() {
-        search.high = search.next_wind()
-      } else if first.is_sure and second.is_sure {
-        search.low = search.next_wind() + 1
-      } else {
-        search.low =
-          overlaps(a, b, weather).find_where(it => it >= 0) else panic("boats in conflict touch")
-        search.high = search.low
-      }
+    for rank, at in open {
+      edit search = searches[at]
+      (first, second, wind) = (reaches[2 * rank], reaches[2 * rank + 1], search.next_wind())
+      do_touch = first.length + second.length >= search.needed
+      search.high = if do_touch { wind } else { search.high }
+      search.low = if do_touch { search.low } else { wind + 1 }
+      if (first.is_sure & second.is_sure) | do_touch { continue }
 
-      found[search.conflict] = search.high
+      // They might still touch in a lighter wind.
+      (a, b) = (harbor.mooring(conflicts[at].first), harbor.mooring(conflicts[at].second))
+      search.low =
+        overlaps(a, b, weather).find_where(it => it >= 0) else panic("boats in conflict touch")
+      search.high = search.low
     }
-
-    searches.retain(search => search.low < search.high)
   }
-
-  found
 }

@@ -19,6 +19,7 @@ table Section | title: Str                     | columns: Str {
 }
 
 const rows_per_page = 1024
+const conflicts_per_batch = 256
 
 // The rows of a table from `start` up to `end`, and what has to be solved for just those.
 type Rows {
@@ -105,7 +106,10 @@ fn Report.solve_rows(self, survey: Survey, section: Section, start: Size, end: S
     rows.lifts = swing.lifts(@lifted[start..end].map(at => harbor.mooring(at)), weather)
   } else if section is :conflicts {
     pairs = survey.conflicts[start..end]
-    rows.first_winds = conflicts.first_touches(harbor, pairs, weather).map(it => u32(it))
+    for batch in pairs.chunks(conflicts_per_batch) {
+      rows.first_winds.extend(conflicts.first_touches(harbor, batch, weather).map(it => u32(it)))
+    }
+
     rows.cleared = pairs.count(pair => survey.plan.clears(pair))
   }
 

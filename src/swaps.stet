@@ -1,7 +1,7 @@
 // Proposes that two boats trade moorings, for the conflicts that shorter lines can't clear.
 import parallel
 import sorted/numbers
-import ./berths { Berths, Candidate, number_of }
+import ./berths { Berths, Candidate, Ring, number_of }
 import ./conflicts { Conflict }
 import ./harbor { Harbor, Mooring }
 import ./lanes
@@ -13,17 +13,19 @@ import ./catenary
 // The first batch fills the lanes once, and each after it is twice as large.
 const first_batch_size = 16
 
-// A search for one mooring's partner. The candidates are nearest first, and those before `next`
-// have been screened.
-type Search { at: Size, candidates: List<Candidate>, next: Size = 0 }
+// A search for one mooring's partner, which works outward a ring at a time. The present ring's
+// candidates are nearest first, and those before `next` have been screened.
+type Search { at: Size, next_ring: Ring?, candidates: List<Candidate> = [], next: Size = 0 }
 
-fn Search.new(berths: Berths, plan: Plan, at: Size) -> Search {
-  var candidates = berths.candidates(plan, at)
-  numbers.sort_u64s(edit candidates)
-  Search { at, candidates }
+fn Search.new(plan: Plan, at: Size) -> Search { Search { at, next_ring: Ring.first(plan) } }
+
+fn Search.is_over(self) -> Bool { @next == @candidates.size and @next_ring is none }
+
+fn Search.widen(edit self, berths: Berths, plan: Plan, ring: Ring) {
+  (candidates, has_more) = berths.candidates(plan, @at, ring)
+  (@candidates, @next, @next_ring) = (candidates, 0, if has_more { ring.next() } else { none })
+  numbers.sort_u64s(edit @candidates)
 }
-
-fn Search.is_over(self) -> Bool { @next == @candidates.size }
 
 inline fn moved(harbor: Harbor, from: Size, to: Size) -> Mooring {
   Mooring { ..harbor.mooring(to), boat: harbor.mooring(from).boat }
@@ -60,6 +62,11 @@ fn screen(berths: Berths, plan: Plan, at: Size, candidates: [Candidate]) -> List
 // Returns the next few partners that are worth proposing, or none if there are no more.
 fn Search.next_partners(edit self, berths: Berths, plan: Plan) -> List<Size>? {
   while not @is_over() {
+    if @next == @candidates.size and @next_ring is some(ring) {
+      @widen(berths, plan, ring)
+      continue
+    }
+
     batch = @candidates[@next..].first_items(@next + first_batch_size)
     partners = screen(berths, plan, @at, batch)
     @next += batch.size
@@ -75,7 +82,7 @@ const shortlist_size = 16
 data Shortlist { at: Size, partners: List<Size>, has_more: Bool }
 
 fn shortlist(berths: Berths, plan: Plan, at: Size) -> Shortlist? {
-  var search = Search(berths, plan, at)
+  var search = Search(plan, at)
   var partners = try search.next_partners(berths, plan)
 
   // The earlier swaps often take the first few.
@@ -90,7 +97,7 @@ fn shortlist(berths: Berths, plan: Plan, at: Size) -> Shortlist? {
 // Swaps a boat with the nearest one that will do, if there is one.
 fn rehome(berths: Berths, edit plan: Plan, list: Shortlist) {
   if list.partners.any(other => plan.swap(list.at, other)) or not list.has_more { return }
-  var search = Search(berths, plan, list.at)
+  var search = Search(plan, list.at)
   while search.next_partners(berths, plan) is some(partners) {
     if partners.any(other => plan.swap(list.at, other)) { return }
   }
@@ -98,17 +105,23 @@ fn rehome(berths: Berths, edit plan: Plan, list: Shortlist) {
 
 const movers_per_job = 64
 
+fn moorings_in(pairs: [Conflict], harbor_size: Size) -> List<u32> {
+  var is_listed = List.filled(harbor_size, false), found = List<u32>()
+  for pair in pairs {
+    for at in [pair.first, pair.second] {
+      if not replace(edit is_listed[at], true) { found.push(at) }
+    }
+  }
+
+  found
+}
+
 // Tries to clear each of these conflicts by moving one of its boats. A swap can only take partners
 // away from the later ones, so their shortlists are all made first, on all cores.
 pub fn propose(edit plan: Plan, pairs: [Conflict]) {
   if pairs.is_empty() { return }
-  berths = Berths(plan)
-  var is_mover = List.filled(plan.before.size, false), movers = List<u32>()
-  for pair in pairs {
-    for at in [pair.first, pair.second] {
-      if not replace(edit is_mover[at], true) { movers.push(at) }
-    }
-  }
+  (berths, movers) =
+    parallel.both_complete(() => Berths(plan), () => moorings_in(pairs, plan.before.size))
 
   var untried = Map<Size, Shortlist>()
   for lists in take parallel.map(movers.chunks(movers_per_job).list(), job => {

@@ -41,13 +41,14 @@ test "the shortcuts miss no swap that the plan would accept" (seed: u32) {
 
 test "boats that all want the same partners each get the nearest that's left" {
   var rows = List<Text>()
+  spread = each(0, 1, 100)
   for at in 0..20 {
     rows.push("A{at},{200 * at},0,4,25,20,0,0,Albatross,20,4,1.5,2")
     rows.push("B{at},{200 * at + 62},0,1,23,20,0,0,Brant,9,3,1.5,1.4")
   }
 
   for at in 0..30 {
-    rows.push("C{at},0,{50_000 + 200 * at},4,25,20,0,0,Coot,5,2,0.5,0.3")
+    rows.push("C{at},0,{500 + at * at * at * spread + 200 * at},4,25,20,0,0,Coot,5,2,0.5,0.3")
   }
 
   expect swaps_for(rows.map(row => row[..]))

@@ -25,15 +25,15 @@ pub inline fn windage(boat: Boat) -> F64 {
   to_float(boat.height) * (to_float(boat.beam) * beam_shown + to_float(boat.length) * length_shown)
 }
 
-// Returns the wind's pull in newtons, for a drag coefficient of 1.
-inline fn wind_pull(boat: Boat, wind: Knots) -> F64 {
+// Returns the wind's pull on this much windage in newtons, for a drag coefficient of 1.
+pub inline fn wind_pull(area: F64, wind: Knots) -> F64 {
   speed = wind * meters_per_second_per_knot
-  0.5 * air_density * windage(boat) * speed * speed
+  0.5 * air_density * area * speed * speed
 }
 
 pub inline fn load(mooring: Mooring, condition: Condition) -> Load {
   water = mooring.depth + condition.tide
-  Load { line: mooring.line, water, pull: wind_pull(mooring.boat, condition.wind) }
+  Load { line: mooring.line, water, pull: wind_pull(windage(mooring.boat), condition.wind) }
 }
 
 fn load_by_wind(mooring: Mooring, winds: Winds, tide: Level) -> List<Load> {

@@ -12,7 +12,7 @@ fn swing_of(row: Str, winds: Str, tides: Str) -> (Meters, Meters, (Knots, Anchor
 
 test "a 10 m yacht pulls about 4 kN in 40 knots" {
   yacht = Boat { length: 10, beam: 3.3, height: 2, draft: 1.5 }
-  expect wind_pull(yacht, 40.0).is_near(4076.0, 1.0)
+  expect wind_pull(windage(yacht), 40.0).is_near(4076.0, 1.0)
 }
 
 test "in a calm, the radius is the slack in the line plus the boat's length" {
