@@ -13,18 +13,25 @@ import ./catenary
 // The first batch fills the lanes once, and each after it is twice as large.
 const first_batch_size = 16
 
-// A search for one mooring's partner, which works outward a ring at a time. The present ring's
-// candidates are nearest first, and those before `next` have been screened.
-type Search { at: Size, next_ring: Ring?, candidates: List<Candidate> = [], next: Size = 0 }
+// A search for one mooring's partner, which works outward a ring at a time. The ring's candidates
+// are nearest first, and those before `next` have been screened.
+type Search {
+  at: Size,
+  ring: Ring,
+  candidates: List<Candidate>,
+  next: Size = 0,
+  is_last_ring: Bool,
+}
 
-fn Search.new(plan: Plan, at: Size) -> Search { Search { at, next_ring: Ring.first(plan) } }
+fn Search.new(berths: Berths, plan: Plan, at: Size, ring: Ring) -> Search {
+  var (candidates, has_more) = berths.candidates(plan, at, ring)
+  numbers.sort_u64s(edit candidates)
+  Search { at, ring, candidates, is_last_ring: not has_more }
+}
 
-fn Search.is_over(self) -> Bool { @next == @candidates.size and @next_ring is none }
-
-fn Search.widen(edit self, berths: Berths, plan: Plan, ring: Ring) {
-  (candidates, has_more) = berths.candidates(plan, @at, ring)
-  (@candidates, @next, @next_ring) = (candidates, 0, if has_more { ring.next() } else { none })
-  numbers.sort_u64s(edit @candidates)
+// Returns the ring where the search goes on.
+fn Search.rest(self) -> Ring? {
+  if @next < @candidates.size { @ring } else if @is_last_ring { none } else { @ring.next() }
 }
 
 inline fn moved(harbor: Harbor, from: Size, to: Size) -> Mooring {
@@ -61,9 +68,9 @@ fn screen(berths: Berths, plan: Plan, at: Size, candidates: [Candidate]) -> List
 
 // Returns the next few partners that are worth proposing, or none if there are no more.
 fn Search.next_partners(edit self, berths: Berths, plan: Plan) -> List<Size>? {
-  while not @is_over() {
-    if @next == @candidates.size and @next_ring is some(ring) {
-      @widen(berths, plan, ring)
+  loop {
+    if @next == @candidates.size {
+      self = Search(berths, plan, @at, try @rest())
       continue
     }
 
@@ -72,32 +79,31 @@ fn Search.next_partners(edit self, berths: Berths, plan: Plan) -> List<Size>? {
     @next += batch.size
     if not partners.is_empty() { return partners }
   }
-
-  none
 }
 
-const shortlist_size = 16
+// A shortlist has several partners if it can, since the earlier swaps often take the first few.
+const min_shortlist = 6
+const max_shortlist = 24
 
-// A mooring's nearest partners in the harbor as it stands, and whether it may have more.
-data Shortlist { at: Size, partners: List<Size>, has_more: Bool }
+// A mooring's nearest partners in the harbor as it stands, and the ring where any others begin.
+data Shortlist { at: Size, partners: List<u32>, rest: Ring? }
 
 fn shortlist(berths: Berths, plan: Plan, at: Size) -> Shortlist? {
-  var search = Search(plan, at)
-  var partners = try search.next_partners(berths, plan)
-
-  // The earlier swaps often take the first few.
-  while partners.size < 4 and search.next_partners(berths, plan) is some(more) {
-    partners.append(more)
+  var search = Search(berths, plan, at, Ring.first(plan)), partners = List<u32>()
+  while partners.size < min_shortlist and search.next_partners(berths, plan) is some(more) {
+    for other in more {
+      if partners.size == max_shortlist { return Shortlist { at, partners, rest: search.ring } }
+      partners.push(u32(other))
+    }
   }
 
-  has_more = partners.size > shortlist_size or not search.is_over()
-  Shortlist { at, partners: partners.first_items(shortlist_size).list(), has_more }
+  if partners.is_empty() { none } else { Shortlist { at, partners, rest: search.rest() } }
 }
 
 // Swaps a boat with the nearest one that will do, if there is one.
 fn rehome(berths: Berths, edit plan: Plan, list: Shortlist) {
-  if list.partners.any(other => plan.swap(list.at, other)) or not list.has_more { return }
-  var search = Search(plan, list.at)
+  if list.partners.any(other => plan.swap(list.at, other)) { return }
+  var search = Search(berths, plan, list.at, list.rest else return)
   while search.next_partners(berths, plan) is some(partners) {
     if partners.any(other => plan.swap(list.at, other)) { return }
   }
