@@ -306,8 +306,6 @@ table Layer | likely_bytes: Size {
   legend    | 2048
 }
 
-const page_size = 64 * 1024
-
 pub type Drawing { frame: Frame, pen: Pen, parts: List<(Layer, Size, Size)> }
 
 pub fn Drawing.new(survey: Survey) -> Drawing {
@@ -322,7 +320,7 @@ pub fn Drawing.new(survey: Survey) -> Drawing {
       :circles | :changes | :anchors => swings.size
     }
 
-    per_page = page_size / layer.likely_bytes
+    per_page = pages.page_size / layer.likely_bytes
     for start in 0..count by per_page { parts.push((layer, start, min(start + per_page, count))) }
   }
 
@@ -331,9 +329,8 @@ pub fn Drawing.new(survey: Survey) -> Drawing {
 
 pub fn Drawing.page_count(self) -> Size { @parts.size }
 
-pub fn Drawing.page(self, survey: Survey, page_number: Size) -> Page {
+pub fn Drawing.fill(self, survey: Survey, page_number: Size, edit page: Page) {
   (layer, start, end) = @parts[page_number]
-  var page = Page((end - start) * layer.likely_bytes + 1024)
   match layer {
     :opening => page.add(opening(@frame))
     :circles => add_circles(edit page, survey, @frame, @pen, start, end)
@@ -346,6 +343,4 @@ pub fn Drawing.page(self, survey: Survey, page_number: Size) -> Page {
       page.add("</g>\n</svg>\n")
     }
   }
-
-  page
 }

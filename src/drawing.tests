@@ -2,8 +2,9 @@ import ./fixtures { harbor_of, weather_of }
 
 fn svg(survey: Survey) -> Text {
   drawing = Drawing(survey)
-  pages = List.filled_by(drawing.page_count(), at => drawing.page(survey, at).bytes().utf8_lossy())
-  pages.join("")
+  var page = Page()
+  for at in 0..drawing.page_count() { drawing.fill(survey, at, edit page) }
+  page.bytes().utf8_lossy()
 }
 
 test "a numeral is the library's, even at a tie or off the edge" (thousandths: u32) {

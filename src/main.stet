@@ -82,7 +82,11 @@ fn save_drawing(survey: Survey, path: Path, has_chart: Bool) -> (Text, Report)? 
   is_plain = (io.stat_no_follow(path).map(it => it.kind is :file) else true) catch _ { false }
   if not is_plain {
     io.save_or_print(path, add => {
-      for at in 0..drawing.page_count() { add(drawing.page(survey, at).bytes()) }
+      for at in 0..drawing.page_count() {
+        var page = pages.Page()
+        drawing.fill(survey, at, edit page)
+        add(page.bytes())
+      }
     })
 
     return none
@@ -92,7 +96,7 @@ fn save_drawing(survey: Survey, path: Path, has_chart: Bool) -> (Text, Report)? 
   file_changes.save_by_writer(path, (edit file) => {
     file = pages.in_turn(
       drawing.page_count(),
-      at => drawing.page(survey, at),
+      (at, edit page) => drawing.fill(survey, at, edit page),
       file.take(),
       (edit it, page) => it.add(page),
     )
@@ -131,7 +135,7 @@ fn main() -> u8 {
     add(chart_text)
     pages.in_turn(
       report.page_count(),
-      at => report.page(survey, at),
+      (at, edit page) => report.fill(survey, at, edit page),
       (),
       (edit _, page) => Stdout.write(page),
     )

@@ -31,21 +31,46 @@ pub inline fn Page.add_first(edit self, padded: [u8], size: Size) {
 
 pub inline fn Page.add(edit self, text: [u8]) { @add_first(text, text.size) }
 
+// Pages are planned to hold about this many bytes.
+pub const page_size = 48 * 1024
+
+// The pages that have been written are used again. Otherwise each core would keep its own.
+type Pool { spare: List<Page> }
+
+fn Pool.borrow(edit self) -> Page { @spare.pop() else Page(page_size + growth) }
+fn Pool.give_back(edit self, take page: Page) { @spare.push(Page { ..page, size: 0 }) }
+
+locked port Spares = Pool { borrow, give_back }
+
+// A fold has up to four items for each core under way.
+const pages_in_use = 16
+
 // Fills each page, and passes it to `write` in order. Returns the sink.
 pub inline fn in_turn<S: Owned, E: Copy>(
   count: Size,
-  fill: concurrent fn(Size) -> Page,
+  fill: concurrent fn(Size, edit Page),
   take sink: S,
   write: concurrent fn(edit S, [u8]) fails E,
 ) -> S {
   numbers = List.filled_by(count, at => at)
-  cores.fold(
-    numbers,
-    :in_order,
-    sink,
-    at => fill(at),
-    (edit it, take page) => write(edit it, page.bytes()),
-  )
+  with Spares = Pool {
+    spare: List.filled_by(min(count, pages_in_use), _ => Page(page_size + growth)),
+  } {
+    cores.fold(
+      numbers,
+      :in_order,
+      sink,
+      at => {
+        var page = Spares.borrow()
+        fill(at, edit page)
+        page
+      },
+      (edit it, take page) => {
+        write(edit it, page.bytes())
+        Spares.give_back(page)
+      },
+    )
+  }
 }
 
 // Up to eight bytes of text, with the first one lowest.

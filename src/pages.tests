@@ -16,11 +16,7 @@ test "pages are written in order, however many there are" {
   count = each(0, 1, 2, 50)
   written = in_turn(
     count,
-    at => {
-      var page = Page()
-      page.add("{at},")
-      page
-    },
+    (at, edit page) => page.add("{at},"),
     List<u8>(),
     (edit all, page) => all.extend(page),
   )

@@ -18,7 +18,7 @@ table Section | title: Str                     | columns: Str {
   conflicts   | "Conflicts"                    | "Moorings,Boats,Apart,Overlap,From wind,Cleared by"
 }
 
-const rows_per_page = 1024
+const rows_per_page = 512
 const conflicts_per_batch = 256
 
 // The rows of a table from `start` up to `end`, and what has to be solved for just those.
@@ -295,20 +295,10 @@ simd fn Report.add_instructions(self, edit page: Page, survey: Survey, start: Si
 
 pub fn Report.page_count(self) -> Size { @parts.size }
 
-pub fn Report.page(self, survey: Survey, page_number: Size) -> Page {
-  var page = Page()
+pub fn Report.fill(self, survey: Survey, page_number: Size, edit page: Page) {
   match @parts[page_number] {
     :text(text) => page.add(text)
-    :rows(at) => {
-      rows = @rows[at]
-      page = Page((rows.end - rows.start + 1) * (@widths[Int(rows.section)].sum() + 20))
-      @add_rows(edit page, survey, rows)
-    }
-    :suggestions(start, end) => {
-      page = Page((end - start) * 48)
-      @add_instructions(edit page, survey, start, end)
-    }
+    :rows(at) => @add_rows(edit page, survey, @rows[at])
+    :suggestions(start, end) => @add_instructions(edit page, survey, start, end)
   }
-
-  page
 }
