@@ -4,11 +4,12 @@
 // A simple name is at most this long. It's printable ASCII, with nothing that markup would escape.
 pub const max_simple_size = 32
 
-pub const simple_bytes =
-  ascii_set_where(c => { c is ' '..='~' and c is not '&' | '<' | '>' | '"' | '\'' })
+pub inline fn is_simple_byte(c: u8) -> Bool {
+  (c >= ' ') & (c <= '~') & (c != '&') & (c != '<') & (c != '>') & (c != '"') & (c != '\'')
+}
 
 pub fn is_simple(name: [u8]) -> Bool {
-  0 < name.size <= max_simple_size and name.skip(0, simple_bytes) == name.size
+  0 < name.size <= max_simple_size and name.all(c => is_simple_byte(c))
 }
 
 // A simple name is the first `size` bytes of `padded`, which has `max_simple_size` of them.
@@ -35,25 +36,24 @@ pub fn Names.new() -> Names {
   Names { entries: [], simple: List.filled(max_simple_size, u8(0)), others: [] }
 }
 
-// Returns false, and adds nothing, unless both names are simple.
-pub inline fn Names.push_if_simple(edit self, mooring: [u8], boat: [u8]) -> Bool {
-  if not is_simple(mooring) or not is_simple(boat) { return false }
+// Adds two names that are known to be simple, and are the first bytes of their padded slices.
+pub inline fn Names.push_simple(edit self, mooring: ([u8], Size), boat: ([u8], Size)) {
   start = @simple.size - max_simple_size
-  @entries.push(Entry {
-    start: u16(start),
-    mooring_size: u8(mooring.size),
-    boat_size: u8(boat.size),
-  })
-
+  @entries.push(Entry { start: u16(start), mooring_size: u8(mooring.1), boat_size: u8(boat.1) })
   @simple.truncate(start)
-  @simple.extend(mooring)
-  @simple.extend(boat)
+  @simple.extend(mooring.0)
+  @simple.truncate(start + mooring.1)
+  @simple.extend(boat.0)
+  @simple.truncate(start + mooring.1 + boat.1)
   @simple.extend([u8(0); max_simple_size])
-  true
 }
 
 pub fn Names.push(edit self, mooring: Str, boat: Str) {
-  if @push_if_simple(mooring.bytes, boat.bytes) { return }
+  if is_simple(mooring.bytes) and is_simple(boat.bytes) {
+    @push_simple((mooring.bytes, mooring.size), (boat.bytes, boat.size))
+    return
+  }
+
   @entries.push(Entry { start: u16(@others.size), mooring_size: 0, boat_size: 0 })
   @others.push(mooring)
   @others.push(boat)

@@ -63,14 +63,18 @@ inline fn hash(name: [u8]) -> u64 {
 
 // Returns the first mooring that has the name of an earlier one.
 fn first_repeat(found: Harbor) -> Size? {
+  var hashes = List.filled(found.size, u32(0))
+  hashes.parallel_chunks(4 * block_size, (start, edit part) => {
+    for at, edit it in part { it = u32(hash(found.name(start + at).bytes()) >> 32) }
+  })
+
   // Each slot is empty, or has one more than a mooring's number.
-  bits = (2 * found.size + 1).bit_width()
-  var slots = List.filled(1 << bits, u32(0))
-  for at in 0..found.size {
-    name = found.name(at).bytes()
-    var slot = Int(hash(name) >> (64 - bits))
+  var slots = List.filled(1 << (2 * found.size + 1).bit_width(), u32(0))
+  for at, it in hashes {
+    var slot = Int(it) & (slots.size - 1)
     while slots[slot] != 0 {
-      if found.name(slots[slot] - 1).bytes() == name { return at }
+      other = slots[slot] - 1
+      if hashes[other] == it and found.name(other).bytes() == found.name(at).bytes() { return at }
       slot = (slot + 1) & (slots.size - 1)
     }
 

@@ -124,6 +124,19 @@ const odd_cells: List<Str> = [
   "<&>",
   "A1",
   "1,1",
+  "12345.67",
+  "123456.78",
+  "00000001",
+  "1..5",
+  "1.2.3",
+  ".25",
+  "1/2",
+  "1:2",
+  "1-2",
+  "1\u{ac}",
+  "a ",
+  "abcdefghijklmnopqrstuvwxyzabcdef",
+  "abcdefghijklmnopqrstuvwxyzabcdefg",
 ]
 
 test "any cell in any column is read as the plain reader reads it" (column: u8, is_windows: Bool) {
@@ -131,7 +144,7 @@ test "any cell in any column is read as the plain reader reads it" (column: u8, 
   for odd in odd_cells {
     var cells = "{row.replace("A1", "A2")},x".split(',').map(it => Text(it))
     cells[Int(column) % cells.size] = odd
-    input = ["{header.trim()},other", "{row},", cells.join(","), ""].join(ending)
+    input = ["{header.trim()},other", "{row},", cells.join(","), "A3{row},", ""].join(ending)
     expect outcome(input.bytes, 1000) == plain_outcome(input.bytes)
   }
 }
