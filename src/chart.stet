@@ -98,7 +98,7 @@ pub simd fn text(survey: Survey) -> Text {
     canvas.circle(center, radius)
     if not can_hold(radius, 1) { continue }
     conflict_mark = if survey.is_in_conflict[at] { "!" } else { "" }
-    lift_mark = if swing.is_lifted { "^" } else { "" }
+    lift_mark = if swing.is_lifted() { "^" } else { "" }
     canvas.label(center, radius, "{harbor.name(at)}{conflict_mark}{lift_mark}".char_list())
   }
 

@@ -79,24 +79,6 @@ simd fn find_from(
 pub fn find(harbor: Harbor, swings: [Swing], grid: Grid, weather: Weather) -> List<Conflict> {
   require swings.size == harbor.size
 
-  tested claim every it in result {
-    it.first < it.second < harbor.size
-      and touch_in_some_wind(harbor.mooring(it.first), harbor.mooring(it.second), weather)
-  }
-
-  tested claim every j in 0..harbor.size {
-    every i in 0..j {
-      result.any(it => it.first == i and it.second == j)
-        or not touch_in_some_wind(harbor.mooring(i), harbor.mooring(j), weather)
-    }
-  }
-
-  tested claim every j in 0..result.size {
-    every i in 0..j {
-      (result[i].first, result[i].second) != (result[j].first, result[j].second)
-    }
-  }
-
   parallel
     .filled_by(harbor.size.ceil_div(block_size), block => {
       find_from(block * block_size, harbor, swings, grid, weather)

@@ -22,7 +22,7 @@ fn Cut.new(steps: Size, radius: Meters) -> Cut {
 }
 
 fn uncut(present: Swing) -> Cut {
-  Cut(0, if present.is_lifted { present.widest() } else { present.radius() })
+  Cut(0, if present.is_lifted() { present.widest() } else { present.radius() })
 }
 
 // Returns the most steps that leave a resting anchor at rest.
@@ -45,7 +45,7 @@ pub fn Cuts.new(plan: Plan, is_in_conflict: [Bool]) -> Cuts {
     var places = List<Size>(), loads = List<Load>()
     for at, edit it in part {
       it = uncut(plan.before[start + at])
-      if not is_in_conflict[start + at] or plan.before[start + at].is_lifted { continue }
+      if not is_in_conflict[start + at] or plan.before[start + at].is_lifted() { continue }
       mooring = plan.harbor.mooring(start + at)
       it.steps = u16(most_steps(swing.load(mooring, most_lifting)))
       places.push(at)

@@ -219,7 +219,7 @@ simd fn add_anchors(
     mark: Mark = if survey.too_short.get(next_short) == at {
       next_short += 1
       :too_short
-    } else if survey.plan.before[at].is_lifted {
+    } else if survey.plan.before[at].is_lifted() {
       :lifted
     } else {
       :holding

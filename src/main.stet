@@ -51,7 +51,7 @@ fn would_overwrite_input(options: Options) -> Bool {
     and io.is_same_file(svg.path(), input)
 }
 
-const piece_size = 256 * 1024
+const piece_size = 512 * 1024
 
 fn read_harbor(path: Path?) -> Harbor {
   var input = io.reader_or_stdin(path), reading = Reading(), wanted = piece_size

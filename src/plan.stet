@@ -26,7 +26,7 @@ pub type Plan {
   }
   // A mooring that's changed holds its anchor down in every condition.
   tested claim every at, it in @after {
-    (it.partner == at and it.cut == 0) or not it.swing.is_lifted
+    (it.partner == at and it.cut == 0) or not it.swing.is_lifted()
   }
   // A boat that stays swings no farther than it did.
   tested claim every at, it in @after {
@@ -49,7 +49,26 @@ pub fn Plan.new(take harbor: Harbor, take weather: Weather) -> Plan {
   Plan { harbor, weather, before, after, grid }
 }
 
+// Returns each pair of boats that could touch as the harbor stands, in the order of the input.
 pub fn Plan.find_conflicts(self) -> List<Conflict> {
+  tested claim every it in result {
+    it.first < it.second < @harbor.size
+      and touch_in_some_wind(@harbor.mooring(it.first), @harbor.mooring(it.second), @weather)
+  }
+
+  tested claim every j in 0..@harbor.size {
+    every i in 0..j {
+      result.any(it => it.first == i and it.second == j)
+        or not touch_in_some_wind(@harbor.mooring(i), @harbor.mooring(j), @weather)
+    }
+  }
+
+  tested claim every j in 0..result.size {
+    every i in 0..j {
+      (result[i].first, result[i].second) != (result[j].first, result[j].second)
+    }
+  }
+
   conflicts.find(@harbor, @before, @grid, @weather)
 }
 
@@ -87,7 +106,7 @@ pub fn Plan.shorten(edit self, cuts: [PackedLength]) {
 
     for rank, proposed in swing.solve(proposals, weather) {
       edit outcome = part[places[rank]]
-      if proposed.is_lifted or proposed.widest() > outcome.swing.widest() { continue }
+      if proposed.is_lifted() or proposed.widest() > outcome.swing.widest() { continue }
       (outcome.swing, outcome.cut) = (proposed, cuts[start + places[rank]])
     }
   })
@@ -143,7 +162,7 @@ pub fn Plan.swap(edit self, a: Size, b: Size) -> Bool {
 
   (at_a, at_b) = (Mooring { ..first, boat: second.boat }, Mooring { ..second, boat: first.boat })
   [swing_a, swing_b] = swing.solve([at_a, at_b], @weather) else panic("there are two")
-  if swing_a.is_lifted or swing_b.is_lifted { return false }
+  if swing_a.is_lifted() or swing_b.is_lifted() { return false }
   could_touch = surely_touch(swing_a, swing_b, discs.distance(first.anchor, second.anchor))
     else touch_in_some_wind(at_a, at_b, @weather)
   if could_touch

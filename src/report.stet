@@ -195,7 +195,7 @@ pub fn Report.new(survey: Survey) -> Report {
   }
 
   for at, swing in survey.plan.before {
-    if swing.is_lifted { report.lifted.push(u32(at)) }
+    if swing.is_lifted() { report.lifted.push(u32(at)) }
   }
 
   var spans = List<(Section, Size, Size)>()

@@ -52,5 +52,5 @@ pub fn Survey.new(take harbor: Harbor, weather: Weather) -> Survey {
 pub fn Survey.narrowest(self, at: Size) -> Meters { Meters.units(@least_radii[at]) }
 
 pub fn Survey.has_problems(self) -> Bool {
-  not @too_short.is_empty() or not @conflicts.is_empty() or @plan.before.any(it => it.is_lifted)
+  not @too_short.is_empty() or not @conflicts.is_empty() or @plan.before.any(it => it.is_lifted())
 }

@@ -82,7 +82,7 @@ test "the lifted anchors and short lines are the plain planner's" (seed: u32) {
   for at, swing in survey.plan.before {
     mooring = survey.plan.harbor.mooring(at)
     anchors = survey.plan.weather.conditions().map(it => model.hang(mooring, it).anchor)
-    expect (not swing.is_lifted) == anchors.all(anchor => anchor is :resting)
+    expect (not swing.is_lifted()) == anchors.all(anchor => anchor is :resting)
     expect survey.too_short.has(at) == anchors.has(:taut)
   }
 }

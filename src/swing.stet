@@ -46,14 +46,25 @@ pub fn radii(mooring: Mooring, winds: Winds, tide: Level) -> List<Meters> {
   lanes.reaches(load_by_wind(mooring, winds, tide)).map(it => it.length + mooring.boat.length)
 }
 
-// `centimeters` is the radius in the strongest wind at low tide, and `excess` is how much rounding
-// adds to that in any lighter wind. `is_lifted` says whether any condition lifts the anchor.
-pub type Swing { centimeters: i32, excess: u8, pub readonly is_lifted: Bool }
+// Has the radius in centimeters, above two bits for the excess and one for whether it's lifted.
+pub type Swing { bits: u32 }
 
-pub fn Swing.unsolved() -> Swing { Swing { centimeters: 0, excess: 0, is_lifted: false } }
+fn Swing.new(radius: Meters, excess: Meters, is_lifted: Bool) -> Swing {
+  require 0 <= excess.units < 4
 
-pub fn Swing.radius(self) -> Meters { Meters.units(@centimeters) }
-pub fn Swing.widest(self) -> Meters { Meters.units(Int(@centimeters) + @excess) }
+  Swing { bits: u32(8 * radius.units + 2 * excess.units + Int(is_lifted)) }
+}
+
+pub fn Swing.unsolved() -> Swing { Swing { bits: 0 } }
+
+// The radius in the strongest wind at low tide.
+pub fn Swing.radius(self) -> Meters { Meters.units(@bits / 8) }
+
+// The greatest radius in any condition, which rounding can make a centimeter more than that.
+pub fn Swing.widest(self) -> Meters { Meters.units(@bits / 8 + @bits / 2 % 4) }
+
+// Whether any condition lifts the anchor.
+pub fn Swing.is_lifted(self) -> Bool { @bits % 2 == 1 }
 
 pub fn solve(moorings: [Mooring], weather: Weather) -> List<Swing> {
   (winds, widest, most_lifting) = (weather.winds, weather.widest(), weather.most_lifting())
@@ -67,12 +78,9 @@ pub fn solve(moorings: [Mooring], weather: Weather) -> List<Swing> {
       radii(mooring, winds, widest.tide).max() else panic("there's always a wind")
     }
 
-    Swing {
-      centimeters: i32(radius.units),
-      excess: u8((greatest - radius).units),
-      is_lifted: lifting.surely_lifts(load(mooring, most_lifting))
-        else load_by_wind(mooring, winds, most_lifting.tide).any(it => lifting.lifts(it)),
-    }
+    is_lifted = lifting.surely_lifts(load(mooring, most_lifting))
+      else load_by_wind(mooring, winds, most_lifting.tide).any(it => lifting.lifts(it))
+    Swing(radius, greatest - radius, is_lifted)
   })
 }
 

@@ -5,7 +5,7 @@ import ./fixtures { harbor_of, weather_of, wild_load }
 fn swing_of(row: Str, winds: Str, tides: Str) -> (Meters, Meters, (Knots, Anchor)?) {
   (moorings, weather) = (harbor_of([row]).moorings(), weather_of(winds, tides))
   (least, swing) = (least_radii(moorings, weather)[0], solve(moorings, weather)[0])
-  if not swing.is_lifted { return (least, swing.widest(), none) }
+  if not swing.is_lifted() { return (least, swing.widest(), none) }
   lift = lifts(moorings, weather)[0]
   (least, swing.widest(), (weather.winds.speeds[lift.lightest_wind], lift.worst))
 }
