@@ -1,10 +1,10 @@
 // Proposes shorter lines.
 import ./catenary { Load }
 import ./conflicts { Conflict }
-import ./harbor { Meters, PackedLength, block_size }
+import ./harbor { Meters, block_size }
 import ./lanes
 import ./lifting
-import ./plan { Plan }
+import ./plan { CutLength, Plan }
 import ./swing { Swing }
 import ./weather { Condition }
 
@@ -155,7 +155,7 @@ fn Queue.settle(edit self, at: u32, radius: i32, pairs: [Conflict]) {
 // first, so they're the likeliest to be left alone. That order only matters between neighbors, so
 // all of the moorings whose turns have come are searched together.
 pub fn Cuts.propose(self, edit plan: Plan, pairs: [Conflict]) {
-  var queue = @queue(plan, pairs), lengths = List.filled(plan.before.size, PackedLength(0))
+  var queue = @queue(plan, pairs), lengths = List.filled(plan.before.size, CutLength(0))
   var searches = List<Search>()
   widest = plan.weather.widest()
   while not queue.ready.is_empty() {

@@ -37,3 +37,10 @@ test "in a row of equal moorings, each waits for the one before it" {
   chains = lines_after(rows.map(row => row[..]), "0").map(line => line.0)
   expect chains == [30, 19.9, 30, 19.9, 30, 19.9]
 }
+
+test "a cut can be longer than any chain or rope" {
+  rows: List<Str> = [
+    "A,0,0,4,1000,8,1000,0,Auk,9,3,1.5,1.4", "B,100,0,4,20,8,0,0,Brant,9,3,1.5,1.4",
+  ]
+  expect lines_after(rows, "0") == [(69.9, 0), (20, 0)]
+}

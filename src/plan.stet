@@ -2,14 +2,17 @@
 // needn't be trusted. A Plan solves each proposal for itself, and refuses one that could do harm.
 import parallel
 import ./conflicts { Conflict, surely_touch, touch_in_some_wind }
-import ./harbor { Harbor, Meters, Mooring, PackedLength, block_size }
+import ./harbor { Harbor, Meters, Mooring, block_size }
 import ./swing { Swing }
 import ./weather { Weather }
 import ./discs { Disc, Grid }
 
+// In centimeters. A cut can take all of the longest rope, and go on into the longest chain.
+pub type CutLength = i32 where 0 <= it <= 200_000
+
 // A mooring with its change made. `partner` is the one that it swaps boats with, which is itself
-// if it keeps its boat, and `cut` is the centimeters that come off its line.
-pub data Outcome { swing: Swing, partner: u32, cut: PackedLength = 0 }
+// if it keeps its boat, and `cut` is what comes off its line.
+pub data Outcome { swing: Swing, partner: u32, cut: CutLength = 0 }
 
 // `before` is the harbor as it stands, and `after` is the harbor with every change made.
 pub type Plan {
@@ -90,7 +93,7 @@ pub fn Plan.mooring(self, at: Size, stage: Stage) -> Mooring {
 
 // Takes these centimeters off each mooring's line, apart from any that has another change, or whose
 // anchor would then lift. A shorter line reaches less far in every condition, as swing.stet says.
-pub fn Plan.shorten(edit self, cuts: [PackedLength]) {
+pub fn Plan.shorten(edit self, cuts: [CutLength]) {
   require cuts.size == @after.size
 
   (harbor, weather) = (@harbor, @weather)

@@ -9,7 +9,7 @@ fn plan_for(second_x: Int) -> Plan {
 
 // Asks for one line to be cut to this length, and returns whether it was.
 fn Plan.cut_to(edit self, at: Size, length: Int) -> Bool {
-  var cuts = List.filled(@before.size, PackedLength(0))
+  var cuts = List.filled(@before.size, CutLength(0))
   cuts[at] = i32(@harbor.mooring(at).line.length().units - 100 * length)
   @shorten(cuts)
   @mooring(at, :after).line.length() == Meters(length)
