@@ -150,7 +150,8 @@ pub fn first_touches(harbor: Harbor, conflicts: [Conflict], weather: Weather) ->
       search.low = if do_touch { search.low } else { wind + 1 }
       if (first.is_sure & second.is_sure) | do_touch { continue }
 
-      // They might still touch in a lighter wind.
+      // Rounding might give each line a centimeter more in a lighter wind.
+      if first.length + second.length + 0.02 < search.needed { continue }
       (a, b) = (harbor.mooring(conflicts[at].first), harbor.mooring(conflicts[at].second))
       search.low =
         overlaps(a, b, weather).find_where(it => it >= 0) else panic("boats in conflict touch")

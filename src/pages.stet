@@ -52,10 +52,20 @@ pub inline fn in_turn<S: Owned, E: Copy>(
   take sink: S,
   write: concurrent fn(edit S, [u8]) fails E,
 ) -> S {
+  // So few aren't worth starting the other cores for.
+  if count < pages_in_use {
+    var own = sink, page = Page()
+    for at in 0..count {
+      page.size = 0
+      fill(at, edit page)
+      write(edit own, page.bytes())
+    }
+
+    return own
+  }
+
   numbers = List.filled_by(count, at => at)
-  with Spares = Pool {
-    spare: List.filled_by(min(count, pages_in_use), _ => Page(page_size + growth)),
-  } {
+  with Spares = Pool { spare: List.filled_by(pages_in_use, _ => Page(page_size + growth)) } {
     cores.fold(
       numbers,
       :in_order,

@@ -28,6 +28,7 @@ type Rows {
   end: Size,
   lifts: List<Lift> = [],
   first_winds: List<u32> = [],
+  overlaps: List<i32> = [],  // in centimeters
   ruler: Ruler = Ruler {},
   cleared: Int = 0,
 }
@@ -90,7 +91,7 @@ inline fn Report.lay_out<R: Row>(
         row.pair(edit page, 0, harbor.name(pair.first), harbor.name(pair.second))
         row.pair(edit page, 1, harbor.boat_name(pair.first), harbor.boat_name(pair.second))
         row.length(edit page, 2, pair.apart())
-        row.length(edit page, 3, pair.overlap(harbor, plan.before, plan.weather))
+        row.length(edit page, 3, Meters.units(rows.overlaps[at - rows.start]))
         row.amount(edit page, 4, @winds[rows.first_winds[at - rows.start]])
       }
     }
@@ -110,6 +111,7 @@ fn Report.solve_rows(self, survey: Survey, section: Section, start: Size, end: S
       rows.first_winds.extend(conflicts.first_touches(harbor, batch, weather).map(it => u32(it)))
     }
 
+    rows.overlaps = pairs.map(pair => i32(pair.overlap(harbor, survey.plan.before, weather).units))
     rows.cleared = pairs.count(pair => survey.plan.clears(pair))
   }
 
