@@ -1,5 +1,4 @@
 // Draws a survey as an SVG chart.
-import hint
 import markup
 import ./frame { Frame }
 import ./names { Label }
@@ -29,10 +28,7 @@ inline fn numeral(x: F64) -> Word {
   pages.thousandths(thousandths)
 }
 
-fn slow_numeral(x: F64) -> Word {
-  hint.no_inline()
-  Word(number(x))
-}
+fn slow_numeral(x: F64) -> Word { Word(number(x)) }
 
 // The attributes that end a shape, which are worked out once for all the shapes that share them.
 const max_style_size = 96

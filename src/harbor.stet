@@ -113,6 +113,9 @@ pub type Block {
   longest_line: Meters = 0,
   longest_boat: Meters = 0,
 }
+  claim every it in @moorings {
+    Int(it.chain) + it.rope <= @longest_line.units and it.length <= @longest_boat.units
+  }
 
 pub fn Block.new() -> Block {
   var block = Block {}
@@ -134,6 +137,9 @@ pub type Harbor {
   longest_line: Meters = 0,
   pub readonly longest_boat: Meters = 0,
 }
+  claim every it in @blocks {
+    it.longest_line <= @longest_line and it.longest_boat <= @longest_boat
+  }
 
 pub fn Harbor.new() -> Harbor { Harbor {} }
 

@@ -418,6 +418,7 @@ pub data Reach { length: Meters, is_sure: Bool }
 pub data Hold { anchor: Anchor, is_sure: Bool }
 
 pub simd fn reaches(loads: [Load]) -> List<Reach> {
+  claim result.size == loads.size
   tested claim result.map(it => it.length) == loads.map(load => catenary.solve(load).reach)
 
   solve(
@@ -429,6 +430,7 @@ pub simd fn reaches(loads: [Load]) -> List<Reach> {
 }
 
 pub fn holds(loads: [Load]) -> List<Hold> {
+  claim result.size == loads.size
   tested claim result.map(it => it.anchor) == loads.map(load => catenary.solve(load).anchor)
 
   solve(

@@ -1,7 +1,6 @@
 // Long output is made a page at a time, on all cores, and each page is written while it's still in
 // its core's cache.
 import cores
-import hint
 import ./harbor { Meters }
 import ./names { Label }
 
@@ -17,10 +16,7 @@ pub fn Page.bytes(self) -> [u8] { @room[..@size] }
 
 const growth = 4096
 
-fn grow(edit room: List<u8>, size: Int) {
-  hint.no_inline()
-  room.grow_to(size + growth, 0)
-}
+fn grow(edit room: List<u8>, size: Int) { room.grow_to(size + growth, 0) }
 
 pub inline fn Page.add_first(edit self, padded: [u8], size: Size) {
   at = @size

@@ -22,3 +22,15 @@ test "pages are written in order, however many there are" {
   )
   expect written == List.filled_by(count, at => "{at},").join("").into_bytes()
 }
+
+test "so they are however the cores take turns" {
+  simulate(() => {
+    written = in_turn(
+      20,
+      (at, edit page) => page.add("{at},"),
+      List<u8>(),
+      (edit all, page) => all.extend(page),
+    )
+    expect written == List.filled_by(20, at => "{at},").join("").into_bytes()
+  })
+}

@@ -23,16 +23,16 @@ pub type Plan {
   pub readonly grid: Grid,
   most_growth: Meters = 0,  // No circle is wider after its change by more than this.
 }
-  tested claim @before.size == @harbor.size and @after.size == @before.size
-  tested claim every at, it in @after {
+  claim @before.size == @harbor.size and @after.size == @before.size
+  claim every at, it in @after {
     it.partner < @after.size and @after[it.partner].partner == at
   }
   // A mooring that's changed holds its anchor down in every condition.
-  tested claim every at, it in @after {
+  claim every at, it in @after {
     (it.partner == at and it.cut == 0) or not it.swing.is_lifted()
   }
   // A boat that stays swings no farther than it did.
-  tested claim every at, it in @after {
+  claim every at, it in @after {
     it.partner != at or it.swing.widest() <= @before[at].widest()
   }
 
@@ -95,6 +95,8 @@ pub fn Plan.mooring(self, at: Size, stage: Stage) -> Mooring {
 // anchor would then lift. A shorter line reaches less far in every condition, as swing.stet says.
 pub fn Plan.shorten(edit self, cuts: [CutLength]) {
   require cuts.size == @after.size
+
+  claim identical(@before, old @before)
 
   (harbor, weather) = (@harbor, @weather)
   @after.parallel_chunks(block_size, (start, edit part) => {

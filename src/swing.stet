@@ -67,6 +67,8 @@ pub fn Swing.widest(self) -> Meters { Meters.units(@bits / 8 + @bits / 2 % 4) }
 pub fn Swing.is_lifted(self) -> Bool { @bits % 2 == 1 }
 
 pub fn solve(moorings: [Mooring], weather: Weather) -> List<Swing> {
+  claim result.size == moorings.size
+
   (winds, widest, most_lifting) = (weather.winds, weather.widest(), weather.most_lifting())
   reaches = lanes.reaches(moorings.map(mooring => load(mooring, widest)))
   List.filled_by(moorings.size, at => {
