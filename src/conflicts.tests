@@ -1,6 +1,8 @@
 import random
-import ./fixtures { crowded_harbor, harbor_of, some_weather, weather_of }
+import ./fixtures { crowded_harbor, harbor_of, header, some_weather, weather_of }
 import ./model
+import ./plain/planner
+import ./plain/register
 
 fn conflicts_in(harbor: Harbor, weather: Weather) -> List<Conflict> {
   swings = swing.solve(harbor.moorings(), weather)
@@ -34,4 +36,17 @@ test "boats that are clear in a breeze can touch in a gale at low tide" {
   weather = weather_of("5,35", "0,4")
   expect first_touches(moorings, conflicts_in(moorings, weather), weather) == [1]
   expect conflicts_in(moorings, weather_of("5,35", "4")).is_empty()
+}
+
+// Each of these lines reaches just 4 m in any wind, which rounds up to 4.01 m in some of them.
+test "boats that only rounding brings together touch from the plain solver's wind" {
+  apart = each("26", "26.01", "26.02", "26.03")
+  rows = "A,0,0,3,0,0,5,0,Auk,9,3,1.5,1\nB,{apart},0,3,0,0,5,0,Brant,9,2,1,1"
+  moorings = harbor_of([rows])
+  for strongest in 1..16 {
+    weather = weather_of(List.filled_by(strongest + 1, it => "{it}").join(","), "0")
+    plain = planner.survey(register.parse(header + rows), weather)
+    expected = planner.first_touch(plain.before[0], plain.before[1])
+    expect first_touches(moorings, conflicts_in(moorings, weather), weather).first() == expected
+  }
 }
