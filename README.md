@@ -45,23 +45,30 @@ coefficient of 1. A circle's radius is the line's reach plus the boat's length. 
 gusts or currents, and **no safety margin is added**, so test a stronger wind and a wider range of
 tides than you expect.
 
-Each SIMD lane solves one boat in one condition by Newton's method, in about 50 ns, or some 80 times
-as fast as the plain solver. A lane that lands too near a rounding step is redone by the plain solver.
-On four cores, 10,000 moorings in 99 conditions take 0.1 s, and 100,000 take 5 s.
+Each SIMD lane solves one boat in one condition by Newton's method, in about 30 ns. A line reaches
+farther in more wind and less water, so only the few conditions that decide an answer are solved. If
+a lane lands too near a rounding step, the plain solver redoes it, and the other winds are solved too.
+The answers are the same as from solving every condition.
+
+On four cores, 30,000 moorings in 1,886 conditions take about 55 ms and 10 MB, with both drawings.
+Over half of that time goes to saving the 19 MB SVG. A file with blank lines between its rows, or with
+unusual cells, takes some 40 ms longer to read.
 
 ## What's proved, and what's tested
 These are proved for all inputs:
 - A line is listed as too short just if it's no longer than the water is deep at some tested tide.
-- Given the solved radii, every pair whose circles meet in some condition is listed once, and no other
-  pair is.
-- Given the solved radii, no choice among the suggestions lets two boats touch in a condition unless
-  those same boats, on the same moorings, could touch in it before.
 - No mooring that a suggestion changes is one that the solver marked as lifting its anchor afterward.
+- Given the solved radii, cutting a line never widens its boat's greatest circle.
+- The distance between two anchors is rounded up to the next centimeter, and no farther.
 
 These are only tested:
+- That every pair that could touch is listed once, and no other pair is.
+- That no choice among the suggestions makes a new conflict in any condition.
 - The radii and lifts themselves. The lanes are compared with the plain solver, and that with textbook
   formulas and with a line that's laid out link by link.
-- That the conflicts and lifted anchors match a plain planner's, on generated harbors.
+- That the conditions which aren't solved would change nothing. On generated harbors, the report and
+  both drawings are compared byte for byte with those of the plain program in src/plain, which solves
+  every condition and tries every pair, cut and partner.
 - That suggestions are found, clear the conflicts that they're listed beside, and don't ground a boat.
   The search is greedy, so it may miss a better plan.
 - Reading the file, passing it to the proved parts, and turning their answers into text and drawings.
