@@ -58,7 +58,8 @@ unusual cells, takes some 40 ms longer to read.
 These are proved for all inputs:
 - A line is listed as too short just if it's no longer than the water is deep at some tested tide.
 - No mooring that a suggestion changes is one that the solver marked as lifting its anchor afterward.
-- Given the solved radii, cutting a line never widens its boat's greatest circle.
+- Given the solved radii, cutting a line never widens its boat's greatest circle. This rule and the
+  one above are checked for every suggestion, and one that breaks either is dropped.
 - The distance between two anchors is rounded up to the next centimeter, and no farther.
 
 These are only tested:
