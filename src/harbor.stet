@@ -34,6 +34,11 @@ pub fn Line.length(self) -> Meters { @chain + @rope }
 pub fn Line.shortened(self, cut: Meters) -> Line {
   require 0 <= cut <= @length()
 
+  claim result.length() == @length() - cut
+  claim result.chain <= @chain and result.rope <= @rope
+  claim result.chain == @chain or result.rope == 0
+  claim identical((result.chain_weight, result.rope_weight), (@chain_weight, @rope_weight))
+
   from_rope = min(cut, @rope)
   Line { ..self, rope: @rope - from_rope, chain: @chain - (cut - from_rope) }
 }
@@ -140,11 +145,21 @@ pub type Harbor {
   claim every it in @blocks {
     it.longest_line <= @longest_line and it.longest_boat <= @longest_boat
   }
+  claim @blocks.size == (@size + block_size - 1) / block_size
+  claim every at, it in @blocks { it.moorings.size == min(block_size, @size - at * block_size) }
 
 pub fn Harbor.new() -> Harbor { Harbor {} }
 
 // None of the boats could swing farther than this on any of the moorings.
-pub fn Harbor.longest_swing(self) -> Meters { @longest_line + @longest_boat }
+pub fn Harbor.longest_swing(self) -> Meters {
+  claim every a in 0..@size {
+    every b in 0..@size {
+      @mooring(a).line.length() + @mooring(b).boat.length <= result
+    }
+  }
+
+  @longest_line + @longest_boat
+}
 
 pub fn Harbor.add_block(edit self, take block: Block) {
   require @size % block_size == 0, 0 < block.moorings.size <= block_size
@@ -156,6 +171,9 @@ pub fn Harbor.add_block(edit self, take block: Block) {
 }
 
 pub fn Harbor.push(edit self, mooring: Mooring, name: Name, boat_name: Name) {
+  claim @size == old @size + 1 and identical(@mooring(old @size), mooring)
+  claim every at in 0..old @size { identical(@mooring(at), (old self).mooring(at)) }
+
   var block = if @size % block_size == 0 { Block() } else { @blocks.remove(@size / block_size) }
   @size -= block.moorings.size
   block.push(mooring.packed())

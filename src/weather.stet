@@ -8,6 +8,10 @@ pub data Condition { wind: Knots, tide: Level }
 
 // Both lists are in rising order, and have no repeats.
 pub type Winds { pub readonly speeds: List<Knots> } where speeds.size > 0
+  claim every j in 0..@speeds.size {
+    every i in 0..j { @speeds[i] <= @speeds[j] }
+  }
+
 pub type Tides { pub readonly heights: List<Level> } where heights.size > 0
 
 fn read_list<T: Plain + Equal>(text: Str, read_item: fn(Str) -> T?) -> List<T>? {
@@ -67,7 +71,12 @@ pub fn Weather.conditions(self) -> List<Condition> {
   @winds.speeds.flat_map(wind => @tides.heights.map(tide => Condition { wind, tide }))
 }
 
-pub fn Winds.strongest(self) -> Knots { @speeds[@speeds.size - 1] }
+pub fn Winds.strongest(self) -> Knots {
+  claim any speed in @speeds { identical(speed, result) }
+  claim every speed in @speeds { speed <= result }
+
+  @speeds[@speeds.size - 1]
+}
 
 // Every boat swings farthest in the strongest wind at low tide.
 pub fn Weather.widest(self) -> Condition {
