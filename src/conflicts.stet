@@ -41,9 +41,11 @@ pub fn touch_in_some_wind(a: Mooring, b: Mooring, weather: Weather) -> Bool {
 // Returns a grid of the moorings' widest circles, in which no two boats are out of range even if
 // they change places.
 pub fn grid_of(harbor: Harbor, swings: [Swing]) -> Grid {
-  Grid(harbor.size, harbor.longest_swing() * 2, at => {
+  circles = List.filled_by(harbor.size, at => {
     Disc { center: harbor.mooring(at).anchor, radius: swings[at].widest() }
   })
+
+  Grid(circles, harbor.longest_swing() * 2)
 }
 
 // Returns the conflicts whose first mooring is in one block.

@@ -1,5 +1,7 @@
 // Finds which of many discs meet, in exact arithmetic.
 import masks
+import ./buckets { Buckets, width }
+import ./cells { Cells }
 import ./harbor { Meters, PackedCoordinate, Point }
 
 // In square centimeters.
@@ -29,78 +31,50 @@ pub inline fn distance(a: Point, b: Point) -> Meters {
 
 pub data Disc { center: Point, radius: Meters }
 
-// The discs that are tested at once.
-const width = 16
-
-// Discs, sorted into square cells by their centers. The cells are numbered by rows, with a spare
-// one on every side, and those numbers wrap around the buckets. So a harbor that's mostly empty
-// sea takes no more room than a full one.
+// Discs, sorted into cells by their centers. The lists are in the order of `buckets.numbers`.
 pub type Grid {
-  west: Meters,
-  south: Meters,
-  cell_size: Meters,
-  stride: Int,
-  buckets: Size,
-  starts: List<u32> = [],  // Where each bucket begins in the lists below, which end in padding.
-  numbers: List<u32> = [],
-  xs: List<PackedCoordinate> = [],
-  ys: List<PackedCoordinate> = [],
-  radii: List<i32> = [],
+  pub readonly discs: ProofOnly<List<Disc>>,
+  cells: Cells,
+  buckets: Buckets,
+  xs: List<PackedCoordinate>,
+  ys: List<PackedCoordinate>,
+  radii: List<i32>,
 }
-
-inline fn Grid.bucket(self, point: Point) -> Size {
-  column = u32((point.x - @west).units) / u32(@cell_size.units)
-  row = u32((point.y - @south).units) / u32(@cell_size.units)
-  ((Int(row) + 1) * @stride + Int(column) + 1) & (@buckets - 1)
-}
-
-// A search finds only the discs whose centers are within `range` of its own.
-pub fn Grid.new(count: Size, range: Meters, disc: fn(Size) -> Disc) -> Grid {
-  require count > 0, range > 0
-
-  first = disc(0).center
-  var west: Meters = first.x
-  var east: Meters = first.x
-  var south: Meters = first.y
-  var north: Meters = first.y
-  for at in 1..count {
-    Point { x, y } = disc(at).center
-    (west, east, south, north) = (min(west, x), max(east, x), min(south, y), max(north, y))
+  claim @buckets.size == @cells.buckets and @buckets.keys.size == @discs.size
+  claim every at, disc in @discs { @buckets.keys[at] == @cells.bucket_of(disc.center) }
+  claim @xs.size == @buckets.numbers.size and @ys.size == @xs.size and @radii.size == @xs.size
+  claim every place, at in @buckets.numbers {
+    at < @discs.size
+      and @xs[place] == @discs[at].center.x.units
+      and @ys[place] == @discs[at].center.y.units
+      and @radii[place] == @discs[at].radius.units
   }
 
-  (columns, rows) = ((east - west).units / range.units + 3, (north - south).units / range.units + 3)
-  var buckets = 32
-  while buckets < min(count, columns * rows) { buckets *= 2 }
+// A search is only sure to find the discs whose centers are within this of its own.
+pub spec fn Grid.range(self) -> Meters { @cells.size }
 
-  // If the rows have to share buckets, the golden ratio spreads them evenly, and keeps each one's
-  // well apart from the two before it.
-  stride = if columns * rows <= buckets { columns } else { (buckets * 618 / 1000) | 1 }
-  var grid = Grid { west, south, cell_size: range, stride, buckets }
-  grid.starts = List.filled(buckets + 3, 0)
-  for at in 0..count { grid.starts[grid.bucket(disc(at).center)] += 1 }
-  for bucket in 0..buckets { grid.starts[bucket + 1] += grid.starts[bucket] }
-
-  // The first two buckets are repeated at the end, so that any three in a row are all in one run.
-  repeated: Size = grid.starts[1]
-  (grid.starts[buckets + 1], grid.starts[buckets + 2]) =
-    (u32(count) + grid.starts[0], u32(count + repeated))
-  size = count + repeated + width
-  (grid.numbers, grid.radii) = (List.filled(size, 0), List.filled(size, 0))
-  (grid.xs, grid.ys) = (List.filled(size, 0), List.filled(size, 0))
-  for at in reverse 0..count {
-    Disc { center, radius } = disc(at)
-    bucket = grid.bucket(center)
-    grid.starts[bucket] -= 1
-    place = grid.starts[bucket]
-    (grid.numbers[place], grid.radii[place]) = (u32(at), i32(radius.units))
-    (grid.xs[place], grid.ys[place]) = (i32(center.x.units), i32(center.y.units))
+// Returns the southwest and northeast corners of a box around the discs' centers.
+fn bounds(discs: [Disc]) -> (Point, Point) {
+  var low = discs[0].center, high = discs[0].center
+  for disc in discs {
+    Point { x, y } = disc.center
+    (low.x, high.x, low.y, high.y) = (min(low.x, x), max(high.x, x), min(low.y, y), max(high.y, y))
   }
 
-  grid.numbers.copy_items(0, count, repeated)
-  grid.xs.copy_items(0, count, repeated)
-  grid.ys.copy_items(0, count, repeated)
-  grid.radii.copy_items(0, count, repeated)
-  grid
+  (low, high)
+}
+
+pub fn Grid.new(discs: [Disc], range: Meters) -> Grid {
+  require discs.size > 0, range > 0
+  claim result.range() == range and result.discs == discs
+
+  (south_west, north_east) = bounds(discs)
+  cells = Cells(south_west, north_east, range, discs.size)
+  buckets = Buckets(discs.map(disc => u32(cells.bucket(disc.center))), cells.buckets)
+  xs = buckets.numbers.map(at => PackedCoordinate(discs[at].center.x.units))
+  ys = buckets.numbers.map(at => PackedCoordinate(discs[at].center.y.units))
+  radii = buckets.numbers.map(at => i32(discs[at].radius.units))
+  Grid { discs: proof_only(discs), cells, buckets, xs, ys, radii }
 }
 
 // Returns a bit for each of the next discs before `end` that's wanted and may meet this one. The
@@ -115,7 +89,7 @@ inline fn Grid.near_mask(
 ) -> u64 {
   from = min(start, end)
   (xs, ys) = (@xs[from..from + width], @ys[from..from + width])
-  (radii, numbers) = (@radii[from..from + width], @numbers[from..from + width])
+  (radii, numbers) = (@radii[from..from + width], @buckets.numbers[from..from + width])
   (x, y) = (i32(disc.center.x.units), i32(disc.center.y.units))
   radius = F32(disc.radius.units)
   near = masks.bitmask_x16(k => {
@@ -134,11 +108,10 @@ pub inline fn Grid.each_meeting(
   is_wanted: fn(u32) -> Bool,
   visit: fn(Size, Meters, Meters),
 ) {
-  middle = @bucket(disc.center)
+  middle = @cells.bucket(disc.center)
   var starts = [Size(0); 3], ends = [Size(0); 3], longest = 0
   for row in 0..3 {
-    bucket = (middle + (row - 1) * @stride - 1) & (@buckets - 1)
-    (starts[row], ends[row]) = (@starts[bucket], @starts[bucket + 3])
+    (starts[row], ends[row]) = @buckets.run(@cells.first_in_row(middle, row))
     longest = max(longest, ends[row] - starts[row])
   }
 
@@ -155,7 +128,7 @@ pub inline fn Grid.each_meeting(
       place = starts[bit / width] + done + bit % width
       center = Point { x: Meters.units(@xs[place]), y: Meters.units(@ys[place]) }
       (radius, apart) = (Meters.units(@radii[place]), distance(disc.center, center))
-      if apart <= disc.radius + radius { visit(@numbers[place], radius, apart) }
+      if apart <= disc.radius + radius { visit(@buckets.numbers[place], radius, apart) }
     }
   }
 }

@@ -6,7 +6,7 @@ type Small = Int where 0 <= it <= 12
 fn meetings(discs: [Disc], range: Meters) -> List<(Int, Int)> {
   var found = List<(Int, Int)>()
   if discs.is_empty() { return found }
-  grid = Grid(discs.size, range, at => discs[at])
+  grid = Grid(discs, range)
   for at, disc in discs {
     grid.each_meeting(
       disc,
