@@ -2,7 +2,7 @@
 // quick tests that let through some boats that won't fit, but turn away none that will.
 import masks
 import sorted/numbers
-import ./discs { Disc }
+import ./discs { Disc, Meeting }
 import ./harbor { Boat, Harbor, Meters, Mooring, PackedCoordinate, Point, block_size }
 import ./lanes
 import ./lifting
@@ -30,6 +30,7 @@ simd fn measure(edit berths: [Berth], start: Size, plan: Plan, sleekest: Boat) {
     swing.load(Mooring { ..harbor.mooring(start + at), boat: sleekest }, widest)
   }))
 
+  var near = List<Meeting>()
   for at in 0..berths.size {
     // No boat could swing beyond this, so only the circles that meet it count.
     mooring = harbor.mooring(start + at)
@@ -42,12 +43,10 @@ simd fn measure(edit berths: [Berth], start: Size, plan: Plan, sleekest: Boat) {
       next_space: ample,
     }
 
-    number = u32(start + at)
-    plan.grid.each_meeting(
-      limit,
-      other => other != number,
-      (other, radius, apart) => { berth.add_neighbor(other, apart - radius) },
-    )
+    plan.grid.find_meetings(limit, 0, edit near)
+    for it in near {
+      if it.number != start + at { berth.add_neighbor(it.number, it.apart - it.radius) }
+    }
 
     berths[at] = berth
   }
@@ -225,13 +224,11 @@ pub simd fn Berths.candidates(self, plan: Plan, at: Size, ring: Ring) -> (List<C
   neighbors.push(berth.tightest)
   if has_space {
     around = Disc { center: harbor.mooring(at).anchor, radius: harbor.longest_swing() * 2 }
-    plan.grid.each_meeting(
-      around,
-      _ => true,
-      (other, _, _) => {
-        if @berths[other].tightest == at { neighbors.push(other) }
-      },
-    )
+    var near = List<Meeting>()
+    plan.grid.find_meetings(around, 0, edit near)
+    for it in near {
+      if @berths[it.number].tightest == at { neighbors.push(it.number) }
+    }
   }
 
   for other in neighbors {

@@ -1,7 +1,7 @@
 // Finds the boats that could touch: those whose swing circles meet in some condition. Boats that
 // touch at any tide do at the lowest, so that's the only one that's solved here.
 import parallel
-import ./discs { Disc, Grid }
+import ./discs { Disc, Grid, Meeting }
 import ./harbor { Harbor, Level, Meters, Mooring, block_size }
 import ./lanes
 import ./swing { Swing }
@@ -56,20 +56,16 @@ simd fn find_from(
   grid: Grid,
   weather: Weather,
 ) -> List<Conflict> {
-  var found = List<Conflict>()
+  var found = List<Conflict>(), near = List<Meeting>()
   for at in start..min(start + block_size, harbor.size) {
     known = found.size
     circle = Disc { center: harbor.mooring(at).anchor, radius: swings[at].widest() }
-    number = u32(at)
-    grid.each_meeting(
-      circle,
-      other => other > number,
-      (other, _, apart) => {
-        is_conflict = surely_touch(swings[at], swings[other], apart)
-          else touch_in_some_wind(harbor.mooring(at), harbor.mooring(other), weather)
-        if is_conflict { found.push(Conflict(at, other, apart)) }
-      },
-    )
+    grid.find_meetings(circle, u32(at + 1), edit near)
+    for it in near {
+      is_conflict = surely_touch(swings[at], swings[it.number], it.apart)
+        else touch_in_some_wind(harbor.mooring(at), harbor.mooring(it.number), weather)
+      if is_conflict { found.push(Conflict(at, it.number, it.apart)) }
+    }
 
     if found.size > known + 1 { found[known..].sort_by(it => it.second) }
   }

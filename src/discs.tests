@@ -8,14 +8,13 @@ fn meetings(discs: [Disc], range: Meters) -> List<(Int, Int)> {
   if discs.is_empty() { return found }
   grid = Grid(discs, range)
   for at, disc in discs {
-    grid.each_meeting(
-      disc,
-      _ => true,
-      (other, radius, apart) => {
-        expect (radius, apart) == (discs[other].radius, distance(disc.center, discs[other].center))
-        found.push((at, other))
-      },
-    )
+    var near = List<Meeting>()
+    grid.find_meetings(disc, 0, edit near)
+    for it in near {
+      other = discs[it.number]
+      expect (it.radius, it.apart) == (other.radius, distance(disc.center, other.center))
+      found.push((at, it.number))
+    }
   }
 
   found.sorted()

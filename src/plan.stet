@@ -5,7 +5,7 @@ import ./conflicts { Conflict, surely_touch, touch_in_some_wind }
 import ./harbor { Harbor, Meters, Mooring, block_size }
 import ./swing { Swing }
 import ./weather { Weather }
-import ./discs { Disc, Grid }
+import ./discs { Disc, Grid, Meeting }
 
 // In centimeters. A cut can take all of the longest rope, and go on into the longest chain.
 pub type CutLength = i32 where 0 <= it <= 200_000
@@ -125,22 +125,19 @@ pub inline fn is_deep_enough(from: Mooring, to: Mooring, low_tide: Meters) -> Bo
 // Whether a mooring with this swing is clear of every other but a and b, whether or not that one's
 // change is made.
 simd fn Plan.is_clear_of_others(self, proposed: Mooring, swing: Swing, a: Size, b: Size) -> Bool {
-  var is_clear = true
+  var near = List<Meeting>()
   around = Disc { center: proposed.anchor, radius: swing.widest() + @most_growth }
-  (first, second) = (u32(a), u32(b))
-  @grid.each_meeting(
-    around,
-    other => (other != first) & (other != second),
-    (other, _, apart) => {
-      for stage in Stage.all {
-        could_touch = surely_touch(swing, @swing(other, stage), apart)
-          else touch_in_some_wind(proposed, @mooring(other, stage), @weather)
-        if could_touch { is_clear = false }
-      }
-    },
-  )
+  @grid.find_meetings(around, 0, edit near)
+  for it in near {
+    if it.number == a or it.number == b { continue }
+    for stage in Stage.all {
+      could_touch = surely_touch(swing, @swing(it.number, stage), it.apart)
+        else touch_in_some_wind(proposed, @mooring(it.number, stage), @weather)
+      if could_touch { return false }
+    }
+  }
 
-  is_clear
+  true
 }
 
 // Has two boats trade moorings, if both then float, touch nobody, and leave their anchors at rest.
