@@ -9,8 +9,10 @@
 //   corner's answer is too near a rounding step to be sure of, every wind is solved at its tide.
 import ./catenary { Anchor, Load }
 import ./harbor { Boat, Level, Meters, Mooring, to_float }
-import ./lanes
+import ./lanes { Reach }
 import ./lifting
+import ./numerics
+import ./rules { could_lift, is_too_short, lifts_in, load_in, radius_in }
 import ./weather { Condition, Knots, Weather, Winds }
 
 const air_density = 1.225
@@ -32,18 +34,38 @@ pub inline fn wind_pull(area: F64, wind: Knots) -> F64 {
 }
 
 pub inline fn load(mooring: Mooring, condition: Condition) -> Load {
+  claim identical(result, load_in(mooring, condition.wind, condition.tide))
+
   water = mooring.depth + condition.tide
   Load { line: mooring.line, water, pull: wind_pull(windage(mooring.boat), condition.wind) }
 }
 
 fn load_by_wind(mooring: Mooring, winds: Winds, tide: Level) -> List<Load> {
+  claim result.size == winds.speeds.size
+  claim every at, wind in winds.speeds { identical(result[at], load_in(mooring, wind, tide)) }
+
   winds.speeds.map(wind => load(mooring, Condition { wind, tide }))
 }
 
 // Returns the radius in each wind. The boat lies downwind of the end of its line, so the circle is
 // the one that its stern draws.
 pub fn radii(mooring: Mooring, winds: Winds, tide: Level) -> List<Meters> {
-  lanes.reaches(load_by_wind(mooring, winds, tide)).map(it => it.length + mooring.boat.length)
+  claim result.size == winds.speeds.size
+  claim if numerics.hold() {
+    every at, wind in winds.speeds { result[at] == radius_in(mooring, wind, tide) }
+  }
+
+  loads = load_by_wind(mooring, winds, tide)
+  reaches = lanes.reaches(loads)
+  prove every at, wind in winds.speeds {
+    if numerics.hold() {
+      reaches[at].length + mooring.boat.length == radius_in(mooring, wind, tide)
+    }
+  } by {
+    numerics.use_lane(loads, at, 0.0)
+  }
+
+  reaches.map(it => it.length + mooring.boat.length)
 }
 
 // Has the radius in centimeters, above two bits for the excess and one for whether it's lifted.
@@ -51,6 +73,8 @@ pub type Swing { bits: u32 }
 
 fn Swing.new(radius: Meters, excess: Meters, is_lifted: Bool) -> Swing {
   require 0 <= excess.units < 4
+  claim result.radius() == radius and result.widest() == radius + excess
+  claim result.is_lifted() == is_lifted
 
   Swing { bits: u32(8 * radius.units + 2 * excess.units + Int(is_lifted)) }
 }
@@ -66,29 +90,187 @@ pub fn Swing.widest(self) -> Meters { Meters.units(@bits / 8 + @bits / 2 % 4) }
 // Whether any condition lifts the anchor.
 pub fn Swing.is_lifted(self) -> Bool { @bits % 2 == 1 }
 
-pub fn solve(moorings: [Mooring], weather: Weather) -> List<Swing> {
-  claim result.size == moorings.size
+// Whether a swing sums up what the plain solver gives for a mooring in all of the conditions.
+pub spec fn Swing.describes(self, mooring: Mooring, weather: Weather) -> Bool {
+  opaque
 
-  (winds, widest, most_lifting) = (weather.winds, weather.widest(), weather.most_lifting())
-  reaches = lanes.reaches(moorings.map(mooring => load(mooring, widest)))
-  List.filled_by(moorings.size, at => {
-    mooring = moorings[at]
-    radius = reaches[at].length + mooring.boat.length
-    greatest = if reaches[at].is_sure {
-      radius
-    } else {
-      radii(mooring, winds, widest.tide).max() else panic("there's always a wind")
+  @radius() == radius_in(mooring, weather.winds.strongest(), weather.tides.low())
+    and (every wind in weather.winds.speeds {
+      every tide in weather.tides.heights { radius_in(mooring, wind, tide) <= @widest() }
+    })
+    and (any wind in weather.winds.speeds {
+      radius_in(mooring, wind, weather.tides.low()) == @widest()
+    })
+    and @is_lifted() == could_lift(mooring, weather)
+}
+
+// `corner` is the strongest wind at high tide.
+inline fn is_ever_lifted(mooring: Mooring, weather: Weather, corner: Condition) -> Bool {
+  proved require identical(corner.wind, weather.winds.strongest()),
+    corner.tide == weather.tides.high()
+  claim if is_too_short(mooring, weather) { result }
+  claim if numerics.hold() { result == could_lift(mooring, weather) }
+
+  prove every wind in weather.winds.speeds {
+    every tide in weather.tides.heights {
+      if numerics.hold() and lifts_in(mooring, wind, tide) { lifts_in(mooring, wind, corner.tide) }
+    }
+  } by {
+    numerics.higher_tide(mooring, wind, tide, corner.tide)
+  }
+
+  if lifting.surely_lifts(load(mooring, corner)) is some(answer) {
+    proof if numerics.hold() {
+      numerics.use_formula(load_in(mooring, corner.wind, corner.tide), 0.0)
     }
 
-    is_lifted = lifting.surely_lifts(load(mooring, most_lifting))
-      else load_by_wind(mooring, winds, most_lifting.tide).any(it => lifting.lifts(it))
-    Swing(radius, greatest - radius, is_lifted)
-  })
+    prove if numerics.hold() { answer == lifts_in(mooring, corner.wind, corner.tide) }
+    prove every wind in weather.winds.speeds {
+      if numerics.hold() and not answer { not lifts_in(mooring, wind, corner.tide) }
+    } by {
+      numerics.less_wind_pulls_less(mooring, wind, corner.wind, corner.tide)
+      numerics.use_formula(
+        load_in(mooring, corner.wind, corner.tide),
+        load_in(mooring, wind, corner.tide).pull,
+      )
+    }
+
+    return answer
+  }
+
+  for wind in weather.winds.speeds {
+    if lifts_at(mooring, Condition { wind, tide: corner.tide }) { return true }
+  }
+
+  false
+}
+
+fn lifts_at(mooring: Mooring, condition: Condition) -> Bool {
+  claim if numerics.hold() { result == lifts_in(mooring, condition.wind, condition.tide) }
+
+  proof if numerics.hold() {
+    numerics.use_formula(load_in(mooring, condition.wind, condition.tide), 0.0)
+  }
+
+  lifting.lifts(load(mooring, condition))
+}
+
+// Whether a lane's reach is the plain solver's, and if it's sure, is no less than in a lighter
+// wind.
+spec fn is_reach_in(reach: Reach, mooring: Mooring, corner: Condition) -> Bool {
+  opaque
+
+  reach.length + mooring.boat.length == radius_in(mooring, corner.wind, corner.tide)
+    and every wind: Knots {
+      if reach.is_sure and wind <= corner.wind {
+        radius_in(mooring, wind, corner.tide) <= reach.length + mooring.boat.length
+      }
+    }
+}
+
+inline fn reaches_in(moorings: [Mooring], corner: Condition) -> List<Reach> {
+  claim result.size == moorings.size
+  claim every at, mooring in moorings {
+    if numerics.hold() { is_reach_in(result[at], mooring, corner) }
+  }
+
+  loads = moorings.map(mooring => load(mooring, corner))
+  reaches = lanes.reaches(loads)
+  prove every at, mooring in moorings {
+    if numerics.hold() { is_reach_in(reaches[at], mooring, corner) }
+  } by {
+    numerics.use_lane(loads, at, 0.0)
+    prove reaches[at].length + mooring.boat.length == radius_in(mooring, corner.wind, corner.tide)
+    prove every wind: Knots {
+      if reaches[at].is_sure and wind <= corner.wind {
+        radius_in(mooring, wind, corner.tide) <= reaches[at].length + mooring.boat.length
+      }
+    } by {
+      numerics.less_wind_pulls_less(mooring, wind, corner.wind, corner.tide)
+      numerics.use_lane(loads, at, load_in(mooring, wind, corner.tide).pull)
+    }
+
+    unfold is_reach_in(reaches[at], mooring, corner)
+  }
+
+  reaches
+}
+
+// Returns the greatest radius in any condition, given the reach in the strongest wind at low tide.
+inline fn greatest_radius(
+  mooring: Mooring,
+  reach: Reach,
+  weather: Weather,
+  corner: Condition,
+) -> Meters {
+  proved require identical(corner.wind, weather.winds.strongest()),
+    corner.tide == weather.tides.low()
+  proved require not numerics.hold() or is_reach_in(reach, mooring, corner)
+  claim if numerics.hold() {
+    (every wind in weather.winds.speeds {
+      every tide in weather.tides.heights { radius_in(mooring, wind, tide) <= result }
+    }) and any wind in weather.winds.speeds { radius_in(mooring, wind, corner.tide) == result }
+  }
+
+  prove every wind in weather.winds.speeds {
+    every tide in weather.tides.heights {
+      if numerics.hold() {
+        radius_in(mooring, wind, tide) <= radius_in(mooring, wind, corner.tide)
+      }
+    }
+  } by {
+    numerics.higher_tide(mooring, wind, corner.tide, tide)
+  }
+
+  proof unfold is_reach_in(reach, mooring, corner)
+  if reach.is_sure { return reach.length + mooring.boat.length }
+  radii(mooring, weather.winds, corner.tide).max() else panic("there's always a wind")
+}
+
+inline fn sum_up(
+  mooring: Mooring,
+  reach: Reach,
+  weather: Weather,
+  widest: Condition,
+  most_lifting: Condition,
+) -> Swing {
+  proved require identical(widest.wind, weather.winds.strongest()),
+    widest.tide == weather.tides.low()
+  proved require identical(most_lifting.wind, widest.wind),
+    most_lifting.tide == weather.tides.high()
+  proved require not numerics.hold() or is_reach_in(reach, mooring, widest)
+  claim if is_too_short(mooring, weather) { result.is_lifted() }
+  claim if numerics.hold() { result.describes(mooring, weather) }
+
+  radius = reach.length + mooring.boat.length
+  greatest = greatest_radius(mooring, reach, weather, widest)
+  swing = Swing(radius, greatest - radius, is_ever_lifted(mooring, weather, most_lifting))
+  proof unfold is_reach_in(reach, mooring, widest)
+  proof unfold swing.describes(mooring, weather)
+  swing
+}
+
+pub fn solve(moorings: [Mooring], weather: Weather) -> List<Swing> {
+  claim result.size == moorings.size
+  claim every at, mooring in moorings {
+    if is_too_short(mooring, weather) { result[at].is_lifted() }
+  }
+
+  claim every at, mooring in moorings {
+    if numerics.hold() { result[at].describes(mooring, weather) }
+  }
+
+  (widest, most_lifting) = (weather.widest(), weather.most_lifting())
+  reaches = reaches_in(moorings, widest)
+  List.filled_by(
+    moorings.size,
+    at => sum_up(moorings[at], reaches[at], weather, widest, most_lifting),
+  )
 }
 
 pub fn least_radii(moorings: [Mooring], weather: Weather) -> List<Meters> {
   narrowest = weather.narrowest()
-  reaches = lanes.reaches(moorings.map(mooring => load(mooring, narrowest)))
+  reaches = reaches_in(moorings, narrowest)
   List.filled_by(moorings.size, at => {
     if reaches[at].is_sure { return reaches[at].length + moorings[at].boat.length }
     radii(moorings[at], weather.winds, narrowest.tide).min() else panic("there's always a wind")
