@@ -1,9 +1,13 @@
 // Finds the boats that could touch: those whose swing circles meet in some condition. Boats that
 // touch at any tide do at the lowest, so that's the only one that's solved here.
+part proofs/conflicts
+
 import parallel
 import ./discs { Disc, Grid, Meeting }
 import ./harbor { Harbor, Level, Meters, Mooring, block_size }
 import ./lanes
+import ./numerics
+import ./rules { could_touch, radius_in, touch_in }
 import ./swing { Swing }
 import ./weather { Condition, Knots, Weather }
 import ./catenary { Load }
@@ -12,6 +16,8 @@ import ./catenary { Load }
 pub type Conflict { pub readonly first: u32, pub readonly second: u32, centimeters: i32 }
 
 pub fn Conflict.new(first: Size, second: Size, apart: Meters) -> Conflict {
+  claim result.first == first and result.second == second and result.apart() == apart
+
   Conflict { first: u32(first), second: u32(second), centimeters: i32(apart.units) }
 }
 
@@ -29,23 +35,169 @@ pub inline fn surely_touch(a: Swing, b: Swing, apart: Meters) -> Bool? {
 
 // Returns how far two boats' circles reach into each other in each wind.
 fn overlaps(a: Mooring, b: Mooring, weather: Weather) -> List<Meters> {
+  claim result.size == weather.winds.speeds.size
+  claim every at, wind in weather.winds.speeds {
+    if numerics.hold() {
+      (result[at] >= 0) == touch_in(a, b, wind, weather.tides.low())
+    }
+  }
+
   (apart, tide) = (discs.distance(a.anchor, b.anchor), weather.tides.low())
   (first, second) = (swing.radii(a, weather.winds, tide), swing.radii(b, weather.winds, tide))
   List.filled_by(first.size, wind => first[wind] + second[wind] - apart)
 }
 
 pub fn touch_in_some_wind(a: Mooring, b: Mooring, weather: Weather) -> Bool {
+  claim if numerics.hold() { result == could_touch(a, b, weather) }
+
+  proof if numerics.hold() { low_tide_decides(a, b, weather) }
   overlaps(a, b, weather).any(it => it >= 0)
 }
 
-// Returns a grid of the moorings' widest circles, in which no two boats are out of range even if
-// they change places.
+pub spec fn are_swings_of(swings: [Swing], harbor: Harbor, weather: Weather) -> Bool {
+  swings.size == harbor.size and every at, it in swings {
+    if numerics.hold() { it.describes(harbor.mooring(at), weather) }
+  }
+}
+
+// Whether a grid has the moorings' widest circles, and a range that's wide enough for any two boats
+// on any two of the lines.
+pub spec fn is_grid_of(grid: Grid, harbor: Harbor, swings: [Swing]) -> Bool {
+  swings.size == harbor.size
+    and grid.discs.size == harbor.size
+    and grid.range() == harbor.longest_swing() * 2
+    and every at, it in grid.discs {
+      it.center == harbor.mooring(at).anchor and it.radius == swings[at].widest()
+    }
+}
+
 pub fn grid_of(harbor: Harbor, swings: [Swing]) -> Grid {
+  require swings.size == harbor.size
+  claim is_grid_of(result, harbor, swings)
+
   circles = List.filled_by(harbor.size, at => {
     Disc { center: harbor.mooring(at).anchor, radius: swings[at].widest() }
   })
 
   Grid(circles, harbor.longest_swing() * 2)
+}
+
+// Whether a conflict names two of a harbor's moorings, the earlier first, and has their distance.
+pub spec fn Conflict.is_in(self, harbor: Harbor) -> Bool {
+  @first < @second < harbor.size
+    and @apart() == discs.distance(harbor.mooring(@first).anchor, harbor.mooring(@second).anchor)
+}
+
+// Whether the pairs are in the order of the input, with none there twice.
+pub spec fn is_each_once(pairs: [Conflict]) -> Bool {
+  every j in 0..pairs.size {
+    every i in 0..j {
+      pairs[i].first < pairs[j].first
+        or (pairs[i].first == pairs[j].first and pairs[i].second < pairs[j].second)
+    }
+  }
+}
+
+pub spec fn lists(pairs: [Conflict], a: Int, b: Int) -> Bool {
+  any it in pairs { it.first == a and it.second == b }
+}
+
+// Adds the conflicts between one mooring and the later ones. `near` is scratch space.
+inline fn add_conflicts_of(
+  at: Size,
+  harbor: Harbor,
+  swings: [Swing],
+  grid: Grid,
+  weather: Weather,
+  edit near: List<Meeting>,
+  edit found: List<Conflict>,
+) {
+  proved require are_swings_of(swings, harbor, weather), is_grid_of(grid, harbor, swings)
+  proved require at < harbor.size
+  claim old found.size <= found.size and found[..old found.size] == old found
+  claim are_conflicts_from(found[old found.size..], at, at + 1, harbor, weather)
+
+  circle = Disc { center: harbor.mooring(at).anchor, radius: swings[at].widest() }
+  grid.find_meetings(circle, u32(at + 1), edit near)
+  prove every other in at + 1..harbor.size {
+    if numerics.hold() and pair_touches(harbor, weather, at, other) {
+      near.any(it => it.number == other)
+    }
+  } by {
+    unfold pair_touches(harbor, weather, at, other)
+    touching_boats_are_near(
+      swings[at],
+      swings[other],
+      harbor.mooring(at),
+      harbor.mooring(other),
+      weather,
+    )
+    prove grid.is_wanted(other, circle, at + 1) and grid.is_in_range(other, circle.center)
+  }
+
+  sort_meetings(edit near)
+  spec known = found
+  spec var added: List<Conflict> = []
+  for rank, it in near {
+    invariant found == known + added and is_each_once(added)
+    invariant every pair in added { pair.first == at and is_conflict(pair, harbor, weather) }
+    invariant every pair in added {
+      every later in rank..near.size { pair.second < near[later].number }
+    }
+
+    invariant every done in 0..rank {
+      if numerics.hold() and pair_touches(harbor, weather, at, near[done].number) {
+        lists(added, at, near[done].number)
+      }
+    }
+
+    do_touch = pair_could_touch(at, it.number, it.apart, harbor, swings, weather)
+    if do_touch {
+      pair = Conflict(at, it.number, it.apart)
+      prove is_conflict(pair, harbor, weather) by { unfold is_conflict(pair, harbor, weather) }
+      found.push(pair)
+      spec added = added + [pair]
+    }
+  }
+
+  prove found[known.size..] == added
+  prove are_conflicts_from(added, at, at + 1, harbor, weather)
+}
+
+inline fn sort_meetings(edit near: List<Meeting>) {
+  proved require every j in 0..near.size {
+    every i in 0..j { near[i].number != near[j].number }
+  }
+
+  claim every j in 0..near.size {
+    every i in 0..j { near[i].number < near[j].number }
+  }
+
+  claim every it in near { (old near).has(it) }
+  claim every it in old near { near.has(it) }
+
+  if near.size > 1 { near.sort_by(it => it.number) }
+}
+
+inline fn pair_could_touch(
+  a: Size,
+  b: Size,
+  apart: Meters,
+  harbor: Harbor,
+  swings: [Swing],
+  weather: Weather,
+) -> Bool {
+  proved require are_swings_of(swings, harbor, weather), a < harbor.size, b < harbor.size
+  proved require apart == discs.distance(harbor.mooring(a).anchor, harbor.mooring(b).anchor)
+  claim if numerics.hold() { result == pair_touches(harbor, weather, a, b) }
+
+  proof if numerics.hold() {
+    swings_decide(swings[a], swings[b], harbor.mooring(a), harbor.mooring(b), weather)
+  }
+
+  proof unfold pair_touches(harbor, weather, a, b)
+  surely_touch(swings[a], swings[b], apart)
+    else touch_in_some_wind(harbor.mooring(a), harbor.mooring(b), weather)
 }
 
 // Returns the conflicts whose first mooring is in one block.
@@ -56,32 +208,46 @@ simd fn find_from(
   grid: Grid,
   weather: Weather,
 ) -> List<Conflict> {
+  proved require are_swings_of(swings, harbor, weather), is_grid_of(grid, harbor, swings)
+  proved require start <= harbor.size
+  claim are_conflicts_from(result, start, min(start + block_size, harbor.size), harbor, weather)
+
   var found = List<Conflict>(), near = List<Meeting>()
   for at in start..min(start + block_size, harbor.size) {
-    known = found.size
-    circle = Disc { center: harbor.mooring(at).anchor, radius: swings[at].widest() }
-    grid.find_meetings(circle, u32(at + 1), edit near)
-    for it in near {
-      is_conflict = surely_touch(swings[at], swings[it.number], it.apart)
-        else touch_in_some_wind(harbor.mooring(at), harbor.mooring(it.number), weather)
-      if is_conflict { found.push(Conflict(at, it.number, it.apart)) }
-    }
+    invariant are_conflicts_from(found, start, at, harbor, weather)
 
-    if found.size > known + 1 { found[known..].sort_by(it => it.second) }
+    spec known = found
+    add_conflicts_of(at, harbor, swings, grid, weather, edit near, edit found)
+    prove found == known + found[known.size..]
+    proof conflicts_join(known, found[known.size..], start, at, at + 1, harbor, weather)
   }
 
   found
 }
 
-// Returns each pair of boats that could touch, in the order of the input. `grid` is `grid_of` them.
+// Returns each pair of boats that could touch, in the order of the input.
 pub fn find(harbor: Harbor, swings: [Swing], grid: Grid, weather: Weather) -> List<Conflict> {
-  require swings.size == harbor.size
+  proved require are_swings_of(swings, harbor, weather), is_grid_of(grid, harbor, swings)
+  claim is_each_once(result)
+  claim every it in result { it.is_in(harbor) }
+  claim every b in 0..harbor.size {
+    every a in 0..b {
+      if numerics.hold() {
+        lists(result, a, b) == could_touch(harbor.mooring(a), harbor.mooring(b), weather)
+      }
+    }
+  }
 
-  parallel
-    .filled_by(harbor.size.ceil_div(block_size), block => {
-      find_from(block * block_size, harbor, swings, grid, weather)
-    })
-    .flatten()
+  blocks = parallel.filled_by(harbor.size.ceil_div(block_size), block => {
+    find_from(block * block_size, harbor, swings, grid, weather)
+  })
+
+  found = blocks.flatten()
+  proof blocks_join(blocks, blocks.size, harbor, weather)
+  prove blocks[..blocks.size] == blocks
+  prove are_conflicts_from(found, 0, harbor.size, harbor, weather)
+  proof all_are_listed(found, harbor, weather)
+  found
 }
 
 // Returns how far two circles reach into each other in the worst condition.

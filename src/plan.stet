@@ -1,8 +1,12 @@
 // The changes that are suggested for a harbor. The searches only propose them, by shortcuts that
 // needn't be trusted. A Plan solves each proposal for itself, and refuses one that could do harm.
 import parallel
-import ./conflicts { Conflict, surely_touch, touch_in_some_wind }
+import ./conflicts {
+  Conflict, are_swings_of, is_each_once, is_grid_of, lists, surely_touch, touch_in_some_wind,
+}
 import ./harbor { Harbor, Meters, Mooring, block_size }
+import ./numerics
+import ./rules { could_touch }
 import ./swing { Swing }
 import ./weather { Weather }
 import ./discs { Disc, Grid, Meeting }
@@ -24,6 +28,7 @@ pub type Plan {
   most_growth: Meters = 0,  // No circle is wider after its change by more than this.
 }
   claim @before.size == @harbor.size and @after.size == @before.size
+  claim are_swings_of(@before, @harbor, @weather) and is_grid_of(@grid, @harbor, @before)
   claim every at, it in @after {
     it.partner < @after.size and @after[it.partner].partner == at
   }
@@ -36,15 +41,28 @@ pub type Plan {
     it.partner != at or it.swing.widest() <= @before[at].widest()
   }
 
-// Returns a plan that changes nothing.
-pub fn Plan.new(take harbor: Harbor, take weather: Weather) -> Plan {
-  var before = List.filled(harbor.size, Swing.unsolved())
-  before.parallel_chunks(block_size, (start, edit part) => {
+fn solve_all(harbor: Harbor, weather: Weather) -> List<Swing> {
+  claim are_swings_of(result, harbor, weather)
+
+  var swings = List.filled(harbor.size, Swing.unsolved())
+  swings.parallel_chunks(block_size, (start, edit part) => {
+    invariant every at in 0..min(start, harbor.size) {
+      if numerics.hold() { swings[at].describes(harbor.mooring(at), weather) }
+    }
+
     part.copy_from(
       swing.solve(List.filled_by(part.size, at => harbor.mooring(start + at)), weather)
     )
   })
 
+  swings
+}
+
+// Returns a plan that changes nothing.
+pub fn Plan.new(take harbor: Harbor, take weather: Weather) -> Plan {
+  claim identical(result.harbor, harbor) and identical(result.weather, weather)
+
+  before = solve_all(harbor, weather)
   (grid, after) = parallel.both_complete(
     () => conflicts.grid_of(harbor, before),
     () => List.filled_by(before.size, at => Outcome { swing: before[at], partner: u32(at) }),
@@ -54,21 +72,13 @@ pub fn Plan.new(take harbor: Harbor, take weather: Weather) -> Plan {
 
 // Returns each pair of boats that could touch as the harbor stands, in the order of the input.
 pub fn Plan.find_conflicts(self) -> List<Conflict> {
-  tested claim every it in result {
-    it.first < it.second < @harbor.size
-      and touch_in_some_wind(@harbor.mooring(it.first), @harbor.mooring(it.second), @weather)
-  }
-
-  tested claim every j in 0..@harbor.size {
-    every i in 0..j {
-      result.any(it => it.first == i and it.second == j)
-        or not touch_in_some_wind(@harbor.mooring(i), @harbor.mooring(j), @weather)
-    }
-  }
-
-  tested claim every j in 0..result.size {
-    every i in 0..j {
-      (result[i].first, result[i].second) != (result[j].first, result[j].second)
+  claim is_each_once(result)
+  claim every it in result { it.is_in(@harbor) }
+  claim every b in 0..@harbor.size {
+    every a in 0..b {
+      if numerics.hold() {
+        lists(result, a, b) == could_touch(@harbor.mooring(a), @harbor.mooring(b), @weather)
+      }
     }
   }
 
@@ -131,9 +141,9 @@ simd fn Plan.is_clear_of_others(self, proposed: Mooring, swing: Swing, a: Size, 
   for it in near {
     if it.number == a or it.number == b { continue }
     for stage in Stage.all {
-      could_touch = surely_touch(swing, @swing(it.number, stage), it.apart)
+      do_touch = surely_touch(swing, @swing(it.number, stage), it.apart)
         else touch_in_some_wind(proposed, @mooring(it.number, stage), @weather)
-      if could_touch { return false }
+      if do_touch { return false }
     }
   }
 
@@ -165,9 +175,9 @@ pub fn Plan.swap(edit self, a: Size, b: Size) -> Bool {
   (at_a, at_b) = (Mooring { ..first, boat: second.boat }, Mooring { ..second, boat: first.boat })
   [swing_a, swing_b] = swing.solve([at_a, at_b], @weather) else panic("there are two")
   if swing_a.is_lifted() or swing_b.is_lifted() { return false }
-  could_touch = surely_touch(swing_a, swing_b, discs.distance(first.anchor, second.anchor))
+  do_touch = surely_touch(swing_a, swing_b, discs.distance(first.anchor, second.anchor))
     else touch_in_some_wind(at_a, at_b, @weather)
-  if could_touch
+  if do_touch
       or not @is_clear_of_others(at_a, swing_a, a, b)
       or not @is_clear_of_others(at_b, swing_b, a, b) {
     return false
