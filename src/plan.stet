@@ -1,12 +1,14 @@
 // The changes that are suggested for a harbor. The searches only propose them, by shortcuts that
 // needn't be trusted. A Plan solves each proposal for itself, and refuses one that could do harm.
+part proofs/plan
+
 import parallel
 import ./conflicts {
   Conflict, are_swings_of, is_each_once, is_grid_of, lists, surely_touch, touch_in_some_wind,
 }
 import ./harbor { Harbor, Meters, Mooring, block_size }
 import ./numerics
-import ./rules { could_touch }
+import ./rules { could_lift, could_touch, is_too_short, radius_in, touch_in }
 import ./swing { Swing }
 import ./weather { Weather }
 import ./discs { Disc, Grid, Meeting }
@@ -32,14 +34,54 @@ pub type Plan {
   claim every at, it in @after {
     it.partner < @after.size and @after[it.partner].partner == at
   }
-  // A mooring that's changed holds its anchor down in every condition.
-  claim every at, it in @after {
-    (it.partner == at and it.cut == 0) or not it.swing.is_lifted()
-  }
+  claim every at, it in @after { is_safe(it, at, @harbor, @weather) }
   // A boat that stays swings no farther than it did.
   claim every at, it in @after {
     it.partner != at or it.swing.widest() <= @before[at].widest()
   }
+  claim @most_growth >= 0
+  claim every at, it in @after { it.swing.widest() <= @before[at].widest() + @most_growth }
+  claim moved_boats_are_clear(@after, @harbor, @weather)
+
+// A mooring with its change made. It's only meant for an outcome that `is_safe`.
+spec fn changed(it: Outcome, at: Int, harbor: Harbor) -> Mooring {
+  opaque
+
+  require 0 <= at < harbor.size
+
+  present = harbor.mooring(at)
+  if it.partner >= harbor.size or it.cut > present.line.length().units { return present }
+  Mooring {
+    ..present,
+    line: present.line.shortened(Meters.units(it.cut)),
+    boat: harbor.mooring(it.partner).boat,
+  }
+}
+
+// A mooring has one change at most, and its swing is that of the mooring with the change made. If
+// it has one, its line is long enough and holds its anchor down.
+spec fn is_safe(it: Outcome, at: Int, harbor: Harbor, weather: Weather) -> Bool {
+  0 <= at < harbor.size
+    and it.partner < harbor.size
+    and it.cut <= harbor.mooring(at).line.length().units
+    and (it.partner == at or it.cut == 0)
+    and (not numerics.hold() or it.swing.describes(changed(it, at, harbor), weather))
+    and ((it.partner == at and it.cut == 0)
+      or (not it.swing.is_lifted() and not is_too_short(changed(it, at, harbor), weather)))
+}
+
+// A boat that moves is clear of every other, whether or not that one's change is made.
+spec fn moved_boats_are_clear(after: [Outcome], harbor: Harbor, weather: Weather) -> Bool {
+  after.size == harbor.size and every at, it in after {
+    every other in 0..after.size {
+      if numerics.hold() and it.partner != at and other != at {
+        not could_touch(changed(it, at, harbor), changed(after[other], other, harbor), weather)
+          and (other == it.partner
+            or not could_touch(changed(it, at, harbor), harbor.mooring(other), weather))
+      }
+    }
+  }
+}
 
 fn solve_all(harbor: Harbor, weather: Weather) -> List<Swing> {
   claim are_swings_of(result, harbor, weather)
@@ -67,6 +109,10 @@ pub fn Plan.new(take harbor: Harbor, take weather: Weather) -> Plan {
     () => conflicts.grid_of(harbor, before),
     () => List.filled_by(before.size, at => Outcome { swing: before[at], partner: u32(at) }),
   )
+  prove every at, it in after { identical(changed(it, at, harbor), harbor.mooring(at)) } by {
+    unfold changed(it, at, harbor)
+  }
+
   Plan { harbor, weather, before, after, grid }
 }
 
@@ -92,6 +138,13 @@ pub inline fn Plan.swing(self, at: Size, stage: Stage) -> Swing {
 }
 
 pub fn Plan.mooring(self, at: Size, stage: Stage) -> Mooring {
+  require at < @harbor.size
+  claim identical(
+    result,
+    if stage is :before { @harbor.mooring(at) } else { changed(@after[at], at, @harbor) },
+  )
+
+  proof unfold changed(@after[at], at, @harbor)
   present = @harbor.mooring(at)
   if stage is :before { return present }
   Mooring {
@@ -101,30 +154,115 @@ pub fn Plan.mooring(self, at: Size, stage: Stage) -> Mooring {
   }
 }
 
+// Whether a mooring has been left alone, or has had a safe cut as its only change.
+spec fn is_same_or_cut(
+  now: Outcome,
+  was: Outcome,
+  at: Int,
+  harbor: Harbor,
+  weather: Weather,
+) -> Bool {
+  opaque
+
+  now == was
+    or (was.partner == at
+      and was.cut == 0
+      and now.partner == at
+      and now.swing.widest() <= was.swing.widest()
+      and is_safe(now, at, harbor, weather))
+}
+
+inline fn with_cut(mooring: Mooring, cut: CutLength) -> Mooring {
+  Mooring { ..mooring, line: mooring.line.shortened(Meters.units(cut)) }
+}
+
+// `part` has the outcomes from `start` on.
+fn shorten_block(
+  edit part: [Outcome],
+  start: Size,
+  cuts: [CutLength],
+  harbor: Harbor,
+  weather: Weather,
+) {
+  proved require start + part.size <= harbor.size, cuts.size == harbor.size
+  claim every at, it in part {
+    is_same_or_cut(it, (old part)[at], start + at, harbor, weather)
+  }
+
+  var places = List<Size>()
+  for at, outcome in part {
+    invariant every it in places {
+      it < at
+        and part[it].partner == start + it
+        and part[it].cut == 0
+        and cuts[start + it] <= harbor.mooring(start + it).line.length().units
+    }
+
+    if cuts[start + at] == 0 or outcome.cut != 0 or outcome.partner != start + at { continue }
+    if cuts[start + at] <= harbor.mooring(start + at).line.length().units { places.push(at) }
+  }
+
+  proposals = places.map(at => with_cut(harbor.mooring(start + at), cuts[start + at]))
+  prove every at, it in part { is_same_or_cut(it, it, start + at, harbor, weather) } by {
+    unfold is_same_or_cut(it, it, start + at, harbor, weather)
+  }
+
+  for rank, proposed in swing.solve(proposals, weather) {
+    invariant every at, it in part {
+      is_same_or_cut(it, (old part)[at], start + at, harbor, weather)
+    }
+
+    at = places[rank]
+    if proposed.is_lifted() or proposed.widest() > part[at].swing.widest() { continue }
+    outcome = Outcome { swing: proposed, partner: u32(start + at), cut: cuts[start + at] }
+    prove identical(changed(outcome, start + at, harbor), proposals[rank]) by {
+      unfold changed(outcome, start + at, harbor)
+    }
+
+    prove is_safe(outcome, start + at, harbor, weather)
+    prove is_same_or_cut(outcome, (old part)[at], start + at, harbor, weather) by {
+      unfold is_same_or_cut(part[at], (old part)[at], start + at, harbor, weather)
+      unfold is_same_or_cut(outcome, (old part)[at], start + at, harbor, weather)
+    }
+
+    part[at] = outcome
+  }
+}
+
+fn shorten_all(edit after: [Outcome], cuts: [CutLength], harbor: Harbor, weather: Weather) {
+  proved require after.size == harbor.size, cuts.size == harbor.size
+  claim every at, it in after { is_same_or_cut(it, (old after)[at], at, harbor, weather) }
+
+  after.parallel_chunks(block_size, (start, edit part) => {
+    invariant every at in 0..min(start, after.size) {
+      is_same_or_cut(after[at], (old after)[at], at, harbor, weather)
+    }
+
+    invariant every at in start..after.size { after[at] == (old after)[at] }
+
+    shorten_block(edit part, start, cuts, harbor, weather)
+  })
+}
+
 // Takes these centimeters off each mooring's line, apart from any that has another change, or whose
-// anchor would then lift. A shorter line reaches less far in every condition, as swing.stet says.
+// anchor would then lift.
 pub fn Plan.shorten(edit self, cuts: [CutLength]) {
   require cuts.size == @after.size
 
   claim identical(@before, old @before)
+  claim identical(@harbor, old @harbor) and identical(@weather, old @weather)
 
-  (harbor, weather) = (@harbor, @weather)
-  @after.parallel_chunks(block_size, (start, edit part) => {
-    var places = List<Size>(), proposals = List<Mooring>()
-    for at, outcome in part {
-      if cuts[start + at] == 0 or outcome.cut != 0 or outcome.partner != start + at { continue }
-      (present, cut) = (harbor.mooring(start + at), Meters.units(cuts[start + at]))
-      if cut > present.line.length() { continue }
-      places.push(at)
-      proposals.push(Mooring { ..present, line: present.line.shortened(cut) })
-    }
+  spec was = @after
+  shorten_all(edit @after, cuts, @harbor, @weather)
+  prove every at, it in @after {
+    it.partner == was[at].partner
+      and it.swing.widest() <= was[at].swing.widest()
+      and is_safe(it, at, @harbor, @weather)
+  } by {
+    unfold is_same_or_cut(it, was[at], at, @harbor, @weather)
+  }
 
-    for rank, proposed in swing.solve(proposals, weather) {
-      edit outcome = part[places[rank]]
-      if proposed.is_lifted() or proposed.widest() > outcome.swing.widest() { continue }
-      (outcome.swing, outcome.cut) = (proposed, cuts[start + places[rank]])
-    }
-  })
+  proof cuts_keep_boats_clear(was, @after, @harbor, @weather)
 }
 
 // A boat may move to a mooring where it always floats, or to one that's no shallower than its own.
@@ -132,61 +270,141 @@ pub inline fn is_deep_enough(from: Mooring, to: Mooring, low_tide: Meters) -> Bo
   to.depth >= from.depth or to.depth + low_tide > from.boat.draft
 }
 
-// Whether a mooring with this swing is clear of every other but a and b, whether or not that one's
-// change is made.
+// Whether one mooring, at either stage, could touch another that has this swing.
+inline fn Plan.could_reach(
+  self,
+  at: Size,
+  stage: Stage,
+  other: Mooring,
+  swing: Swing,
+  apart: Meters,
+) -> Bool {
+  proved require at < @harbor.size,
+    apart == discs.distance(other.anchor, @harbor.mooring(at).anchor)
+  proved require not numerics.hold() or swing.describes(other, @weather)
+  claim if numerics.hold() { result == could_touch(other, @mooring(at, stage), @weather) }
+
+  proof stage_is_described(self, at, stage)
+  proof if numerics.hold() {
+    conflicts.swings_decide(swing, @swing(at, stage), other, @mooring(at, stage), @weather)
+  }
+
+  surely_touch(swing, @swing(at, stage), apart)
+    else touch_in_some_wind(other, @mooring(at, stage), @weather)
+}
+
+// Whether a mooring is clear of another, whether or not that one's change is made.
+spec fn Plan.is_clear_of(self, proposed: Mooring, other: Int) -> Bool {
+  require 0 <= other < @harbor.size
+
+  not could_touch(proposed, @harbor.mooring(other), @weather)
+    and not could_touch(proposed, changed(@after[other], other, @harbor), @weather)
+}
+
+// Whether a mooring with this swing is clear of every other but a and b.
 simd fn Plan.is_clear_of_others(self, proposed: Mooring, swing: Swing, a: Size, b: Size) -> Bool {
+  proved require not numerics.hold() or swing.describes(proposed, @weather)
+  proved require proposed.line.length() + proposed.boat.length <= @harbor.longest_swing()
+  claim if numerics.hold() {
+    result == every other in 0..@harbor.size {
+      other == a or other == b or @is_clear_of(proposed, other)
+    }
+  }
+
   var near = List<Meeting>()
   around = Disc { center: proposed.anchor, radius: swing.widest() + @most_growth }
   @grid.find_meetings(around, 0, edit near)
-  for it in near {
-    if it.number == a or it.number == b { continue }
-    for stage in Stage.all {
-      do_touch = surely_touch(swing, @swing(it.number, stage), it.apart)
-        else touch_in_some_wind(proposed, @mooring(it.number, stage), @weather)
-      if do_touch { return false }
+  prove every other in 0..@harbor.size {
+    if numerics.hold() and not @is_clear_of(proposed, other) { near.any(it => it.number == other) }
+  } by {
+    search_is_wide_enough(self, proposed, swing, other, :before)
+    search_is_wide_enough(self, proposed, swing, other, :after)
+    prove @grid.is_wanted(other, around, 0) and @grid.is_in_range(other, around.center)
+  }
+
+  for rank, it in near {
+    invariant every done in near[..rank] {
+      if numerics.hold() {
+        done.number == a or done.number == b or @is_clear_of(proposed, done.number)
+      }
     }
+
+    if it.number == a or it.number == b { continue }
+    if @could_reach(it.number, :before, proposed, swing, it.apart) { return false }
+    if @could_reach(it.number, :after, proposed, swing, it.apart) { return false }
   }
 
   true
 }
 
-// Has two boats trade moorings, if both then float, touch nobody, and leave their anchors at rest.
-pub fn Plan.swap(edit self, a: Size, b: Size) -> Bool {
-  require a < @before.size, b < @before.size
+// Returns the outcomes of a swap, if both boats then float, touch nobody, and leave their anchors
+// at rest.
+fn Plan.try_swap(self, a: Size, b: Size) -> (Outcome, Outcome)? {
+  proved require a < @harbor.size, b < @harbor.size, a != b
+  claim if result is some((at_a, at_b)) {
+    at_a.partner == b
+      and at_b.partner == a
+      and is_safe(at_a, a, @harbor, @weather)
+      and is_safe(at_b, b, @harbor, @weather)
+  }
 
-  claim identical(@before, old @before)
+  claim if numerics.hold() and result is some((at_a, at_b)) {
+    @is_clear_swap(changed(at_a, a, @harbor), changed(at_b, b, @harbor), a, b)
+  }
 
-  // A boat that moves is clear of every other, whether or not that one's change is made.
-  tested claim not result or [a, b].all(moved => {
-    every other in 0..@before.size {
-      other == moved or Stage.all.all(stage => {
-        (stage is :before and (other == a or other == b))
-          or not touch_in_some_wind(@mooring(moved, :after), @mooring(other, stage), @weather)
-      })
-    }
-  })
-
-  if a == b or @change_at(a) is not none or @change_at(b) is not none { return false }
   (first, second, low_tide) = (@harbor.mooring(a), @harbor.mooring(b), @weather.tides.low())
   if not is_deep_enough(first, second, low_tide) or not is_deep_enough(second, first, low_tide) {
-    return false
+    return none
   }
 
   (at_a, at_b) = (Mooring { ..first, boat: second.boat }, Mooring { ..second, boat: first.boat })
   [swing_a, swing_b] = swing.solve([at_a, at_b], @weather) else panic("there are two")
-  if swing_a.is_lifted() or swing_b.is_lifted() { return false }
+  if swing_a.is_lifted() or swing_b.is_lifted() { return none }
+  prove not is_too_short(at_a, @weather) and not is_too_short(at_b, @weather)
+  prove if numerics.hold() {
+    swing_a.describes(at_a, @weather) and swing_b.describes(at_b, @weather)
+  }
+
+  proof if numerics.hold() {
+    conflicts.swings_decide(swing_a, swing_b, at_a, at_b, @weather)
+  }
+
   do_touch = surely_touch(swing_a, swing_b, discs.distance(first.anchor, second.anchor))
     else touch_in_some_wind(at_a, at_b, @weather)
   if do_touch
       or not @is_clear_of_others(at_a, swing_a, a, b)
       or not @is_clear_of_others(at_b, swing_b, a, b) {
-    return false
+    return none
   }
 
-  @after[a] = Outcome { swing: swing_a, partner: u32(b) }
-  @after[b] = Outcome { swing: swing_b, partner: u32(a) }
-  growth = max(swing_a.widest() - @before[a].widest(), swing_b.widest() - @before[b].widest())
+  outcomes =
+    (Outcome { swing: swing_a, partner: u32(b) }, Outcome { swing: swing_b, partner: u32(a) })
+  prove identical(changed(outcomes.0, a, @harbor), at_a) by {
+    unfold changed(outcomes.0, a, @harbor)
+  }
+
+  prove identical(changed(outcomes.1, b, @harbor), at_b) by {
+    unfold changed(outcomes.1, b, @harbor)
+  }
+
+  outcomes
+}
+
+// Has two boats trade moorings, if neither has a change yet and the swap is safe.
+pub fn Plan.swap(edit self, a: Size, b: Size) -> Bool {
+  require a < @before.size, b < @before.size
+
+  claim identical(@before, old @before)
+  claim identical(@harbor, old @harbor) and identical(@weather, old @weather)
+  claim if result { @after[a].partner == b } else { @after == old @after }
+
+  if a == b or @change_at(a) is not none or @change_at(b) is not none { return false }
+  (at_a, at_b) = @try_swap(a, b) else return false
+  proof swap_keeps_boats_clear(self, a, b, at_a, at_b)
+  growth = max(at_a.swing.widest() - @before[a].widest(), at_b.swing.widest() - @before[b].widest())
   @most_growth = max(@most_growth, growth)
+  @after[a] = at_a
+  @after[b] = at_b
   true
 }
 
