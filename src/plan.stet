@@ -1,6 +1,6 @@
 // The changes that are suggested for a harbor. The searches only propose them, by shortcuts that
 // needn't be trusted. A Plan solves each proposal for itself, and refuses one that could do harm.
-part proofs/plan
+part advice, proofs/plan
 
 import parallel
 import ./conflicts {
@@ -8,7 +8,7 @@ import ./conflicts {
 }
 import ./harbor { Harbor, Meters, Mooring, block_size }
 import ./numerics
-import ./rules { could_lift, could_touch, is_too_short, radius_in, touch_in }
+import ./rules { could_lift, could_touch, is_too_short, may_move, radius_in, touch_in }
 import ./swing { Swing }
 import ./weather { Weather }
 import ./discs { Disc, Grid, Meeting }
@@ -59,12 +59,13 @@ spec fn changed(it: Outcome, at: Int, harbor: Harbor) -> Mooring {
 }
 
 // A mooring has one change at most, and its swing is that of the mooring with the change made. If
-// it has one, its line is long enough and holds its anchor down.
+// it has one, its line is long enough and holds its anchor down, and its water is deep enough.
 spec fn is_safe(it: Outcome, at: Int, harbor: Harbor, weather: Weather) -> Bool {
   0 <= at < harbor.size
     and it.partner < harbor.size
     and it.cut <= harbor.mooring(at).line.length().units
     and (it.partner == at or it.cut == 0)
+    and may_move(harbor.mooring(it.partner), harbor.mooring(at), weather)
     and (not numerics.hold() or it.swing.describes(changed(it, at, harbor), weather))
     and ((it.partner == at and it.cut == 0)
       or (not it.swing.is_lifted() and not is_too_short(changed(it, at, harbor), weather)))
@@ -412,36 +413,129 @@ pub type Change = shorten(at: Size) | swap(first: Size, second: Size)
 
 // Returns the change that affects a mooring.
 pub inline fn Plan.change_at(self, at: Size) -> Change? {
+  claim if result is some(change) { @suggests(change) }
+
   partner: Size = @after[at].partner
   if partner != at { return :swap(min(at, partner), max(at, partner)) }
   if @after[at].cut == 0 { none } else { :shorten(at) }
 }
 
+// Whether a change is one of the plan's.
+pub spec fn Plan.suggests(self, change: Change) -> Bool {
+  match change {
+    :shorten(at) => at < @after.size and @after[at].cut > 0
+    :swap(first, second) => first < second < @after.size and @after[first].partner == second
+  }
+}
+
+// The mooring that a change is listed under.
+pub inline fn Change.first(self) -> Size {
+  match self {
+    :shorten(at) | :swap(at, _) => at
+  }
+}
+
+// Returns the change that's listed under a mooring.
+pub inline fn Plan.suggestion_at(self, at: Size) -> Change? {
+  claim every change: Change {
+    (result == change) == (@suggests(change) and change.first() == at)
+  }
+
+  claim (result is not none) == (@after[at].cut != 0 or @after[at].partner > at)
+
+  if @after[at].partner < at { none } else { @change_at(at) }
+}
+
 // Returns each change once, in the order of the moorings.
 pub fn Plan.changes(self) -> List<Change> {
+  claim every change: Change { result.has(change) == @suggests(change) }
+  claim every j in 0..result.size {
+    every i in 0..j { result[i].first() < result[j].first() }
+  }
+
   var changes = List<Change>()
-  for at, outcome in @after {
-    if at <= outcome.partner and @change_at(at) is some(change) { changes.push(change) }
+  for at in 0..@after.size {
+    invariant every change: Change {
+      changes.has(change) == (@suggests(change) and change.first() < at)
+    }
+
+    invariant every it in changes { it.first() < at }
+    invariant every j in 0..changes.size {
+      every i in 0..j { changes[i].first() < changes[j].first() }
+    }
+
+    if @suggestion_at(at) is some(change) { changes.push(change) }
   }
 
   changes
 }
 
+// Whether a conflict's boats could touch, with each of its moorings at one of the stages.
+spec fn Plan.remains(self, conflict: Conflict, first: Stage, second: Stage) -> Bool {
+  conflict.is_in(@harbor)
+    and could_touch(@mooring(conflict.first, first), @mooring(conflict.second, second), @weather)
+}
+
 inline fn Plan.could_touch(self, conflict: Conflict, first: Stage, second: Stage) -> Bool {
+  claim if numerics.hold() and conflict.is_in(@harbor) {
+    result == @remains(conflict, first, second)
+  }
+
   (a, b) = (conflict.first, conflict.second)
+  proof if numerics.hold() and conflict.is_in(@harbor) {
+    stage_is_described(self, a, first)
+    stage_is_described(self, b, second)
+    conflicts.swings_decide(
+      @swing(a, first),
+      @swing(b, second),
+      @mooring(a, first),
+      @mooring(b, second),
+      @weather,
+    )
+  }
+
   surely_touch(@swing(a, first), @swing(b, second), conflict.apart())
     else touch_in_some_wind(@mooring(a, first), @mooring(b, second), @weather)
 }
 
 pub inline fn Plan.clears(self, conflict: Conflict) -> Bool {
+  claim if numerics.hold() and conflict.is_in(@harbor) {
+    result != @remains(conflict, :after, :after)
+  }
+
   not @could_touch(conflict, :after, :after)
 }
 
 // The changes that it takes to clear a conflict.
 pub type Remedy = one(Change) | either(Change, Change) | both(Change, Change)
 
+// Whether a change is suggested, and clears a conflict with or without any change to the other
+// boat.
+spec fn Plan.is_enough(self, change: Change, conflict: Conflict) -> Bool {
+  (first, second) = (@change_at(conflict.first), @change_at(conflict.second))
+  (first == change
+      and (second is none or second == change or not @remains(conflict, :after, :before)))
+    or (second == change and (first is none or not @remains(conflict, :before, :after)))
+}
+
+spec fn Plan.is_remedy(self, remedy: Remedy, conflict: Conflict) -> Bool {
+  match remedy {
+    :one(change) => @is_enough(change, conflict)
+    :either(a, b) => @is_enough(a, conflict) and @is_enough(b, conflict)
+    :both(a, b) => @change_at(conflict.first) == a and @change_at(conflict.second) == b
+  }
+}
+
 // Returns none if the conflict remains.
 pub fn Plan.remedy(self, conflict: Conflict) -> Remedy? {
+  claim if numerics.hold() and conflict.is_in(@harbor) {
+    (result is none) == @remains(conflict, :after, :after)
+  }
+
+  claim if numerics.hold() and conflict.is_in(@harbor) and result is some(remedy) {
+    @is_remedy(remedy, conflict)
+  }
+
   if not @clears(conflict) { return none }
   match (@change_at(conflict.first), @change_at(conflict.second)) {
     (none, none) => panic("a conflict doesn't clear by itself")

@@ -40,6 +40,12 @@ pub spec fn is_too_short(mooring: Mooring, weather: Weather) -> Bool {
   }
 }
 
+// Whether one mooring's boat would float on another at every tide, or be in no less water there.
+pub spec fn may_move(from: Mooring, to: Mooring, weather: Weather) -> Bool {
+  to.depth >= from.depth
+    or every tide in weather.tides.heights { to.depth + tide > from.boat.draft }
+}
+
 pub spec fn touch_in(a: Mooring, b: Mooring, wind: Knots, tide: Level) -> Bool {
   discs.distance(a.anchor, b.anchor) <= radius_in(a, wind, tide) + radius_in(b, wind, tide)
 }

@@ -132,3 +132,48 @@ proof fn swap_keeps_boats_clear(plan: Plan, a: Size, b: Size, at_a: Outcome, at_
     touching_is_mutual(changed(it, at, harbor), changed(at_b, b, harbor), plan.weather)
   }
 }
+
+// Whether a mooring's change is among those that are made.
+spec fn Plan.stage(self, made: [Change], at: Size) -> Stage {
+  require at < @harbor.size
+
+  if @change_at(at) is some(change) and made.has(change) { :after } else { :before }
+}
+
+proof fn no_change_is_no_change(plan: Plan, at: Size) {
+  require at < plan.harbor.size
+  claim if plan.change_at(at) is none {
+    identical(plan.mooring(at, :after), plan.mooring(at, :before))
+  }
+
+  unfold changed(plan.after[at], at, plan.harbor)
+}
+
+proof fn following_picks_stages(plan: Plan, made: [Change], at: Size) {
+  require plan.is_choice(made), at < plan.harbor.size
+  decreases made.size
+  claim identical(plan.followed(made, at), plan.mooring(at, plan.stage(made, at)))
+
+  last = made.last() else return
+  earlier = made[..made.size - 1]
+  partner = plan.after[at].partner
+  following_picks_stages(plan, earlier, at)
+  following_picks_stages(plan, earlier, partner)
+  prove plan.suggests(last) and not earlier.has(last)
+  prove is_safe(plan.after[at], at, plan.harbor, plan.weather)
+  prove made == earlier + [last]
+  unfold changed(plan.after[at], at, plan.harbor)
+  unfold plan.followed(made, at)
+  cases plan.change_at(at) == last
+}
+
+proof fn only_boats_that_stay_touch(plan: Plan, made: [Change], a: Size, b: Size) {
+  require numerics.hold(), a < plan.harbor.size, b < plan.harbor.size, a != b
+
+  spec (first, second) = (plan.stage(made, a), plan.stage(made, b))
+  claim if first is :after and plan.after[a].partner != a {
+    not could_touch(plan.mooring(a, first), plan.mooring(b, second), plan.weather)
+  }
+
+  prove if plan.after[a].partner == b { first == second }
+}

@@ -1,0 +1,142 @@
+// What's promised to a harbormaster who follows any of the suggestions, in any order. The rules'
+// numbers are those in NOTES.md.
+part of plan
+
+import ./harbor { Level }
+import ./weather { Knots }
+
+// Whether these are some of the plan's changes, with none there twice.
+pub spec fn Plan.is_choice(self, made: [Change]) -> Bool {
+  (every change in made { @suggests(change) }) and every j in 0..made.size {
+    every i in 0..j { made[i] != made[j] }
+  }
+}
+
+// A mooring once these changes have been made, one after another.
+pub spec fn Plan.followed(self, made: [Change], at: Size) -> Mooring {
+  require at < @harbor.size
+  decreases made.size
+
+  last = made.last() else return @harbor.mooring(at)
+  earlier = made[..made.size - 1]
+  present = @followed(earlier, at)
+  match last {
+    :shorten(it) if it == at => Mooring { ..present, line: @mooring(at, :after).line }
+    :swap(a, b) if a == at and b < @harbor.size => Mooring {
+      ..present,
+      boat: @followed(earlier, b).boat,
+    }
+    :swap(a, b) if b == at and a < @harbor.size => Mooring {
+      ..present,
+      boat: @followed(earlier, a).boat,
+    }
+    else => present
+  }
+}
+
+// Rule 2. Two boats can touch in a condition only if those same boats, on the same moorings, could
+// touch in it before.
+pub proof fn makes_no_new_conflict(
+  plan: Plan,
+  made: [Change],
+  a: Size,
+  b: Size,
+  wind: Knots,
+  tide: Level,
+) {
+  require numerics.hold(), plan.is_choice(made), a < plan.harbor.size, b < plan.harbor.size, a != b
+  require any it in plan.weather.winds.speeds { identical(it, wind) }
+  require plan.weather.tides.heights.has(tide)
+
+  spec (first, second) = (plan.followed(made, a), plan.followed(made, b))
+  claim if touch_in(first, second, wind, tide) {
+    touch_in(plan.harbor.mooring(a), plan.harbor.mooring(b), wind, tide)
+      and first.boat == plan.harbor.mooring(a).boat
+      and second.boat == plan.harbor.mooring(b).boat
+  }
+
+  following_picks_stages(plan, made, a)
+  following_picks_stages(plan, made, b)
+  only_boats_that_stay_touch(plan, made, a, b)
+  only_boats_that_stay_touch(plan, made, b, a)
+  touching_is_mutual(first, second, plan.weather)
+  if touch_in(first, second, wind, tide) {
+    prove could_touch(first, second, plan.weather) by {
+      unfold could_touch(first, second, plan.weather)
+    }
+
+    if plan.stage(made, a) is :after { cut_draws_in(plan.after[a], a, plan.harbor, plan.weather) }
+    if plan.stage(made, b) is :after { cut_draws_in(plan.after[b], b, plan.harbor, plan.weather) }
+  }
+}
+
+// Rule 3. A mooring is as it was, or else its line is long enough and leaves its anchor at rest.
+pub proof fn leaves_anchors_at_rest(plan: Plan, made: [Change], at: Size) {
+  require plan.is_choice(made), at < plan.harbor.size
+
+  spec (now, was) = (plan.followed(made, at), plan.harbor.mooring(at))
+  claim identical(now, was) or not is_too_short(now, plan.weather)
+  claim if numerics.hold() { identical(now, was) or not could_lift(now, plan.weather) }
+
+  following_picks_stages(plan, made, at)
+  prove is_safe(plan.after[at], at, plan.harbor, plan.weather)
+  unfold plan.after[at].swing.describes(changed(plan.after[at], at, plan.harbor), plan.weather)
+}
+
+// An anchor stays where it is, a line never grows, and a boat is never sent where it would newly
+// ground.
+pub proof fn grounds_no_boat(plan: Plan, made: [Change], at: Size) {
+  require plan.is_choice(made), at < plan.harbor.size
+
+  spec (now, was) = (plan.followed(made, at), plan.harbor.mooring(at))
+  spec home = plan.harbor.mooring(plan.after[at].partner)
+  claim now.anchor == was.anchor
+    and now.depth == was.depth
+    and now.line.length() <= was.line.length()
+  claim now.boat == was.boat or (now.boat == home.boat and may_move(home, now, plan.weather))
+
+  following_picks_stages(plan, made, at)
+  prove is_safe(plan.after[at], at, plan.harbor, plan.weather)
+  unfold changed(plan.after[at], at, plan.harbor)
+}
+
+pub spec fn Remedy.is_among(self, made: [Change]) -> Bool {
+  match self {
+    :one(change) => made.has(change)
+    :either(a, b) => made.has(a) or made.has(b)
+    :both(a, b) => made.has(a) and made.has(b)
+  }
+}
+
+// Rule 6. A conflict is gone once its remedy is made, whichever other changes are made too.
+pub proof fn remedy_clears(plan: Plan, made: [Change], conflict: Conflict) {
+  require numerics.hold(), plan.is_choice(made), conflict.is_in(plan.harbor)
+
+  spec (first, second) = (plan.followed(made, conflict.first), plan.followed(made, conflict.second))
+  claim if plan.remedy(conflict) is some(remedy) and remedy.is_among(made) {
+    not could_touch(first, second, plan.weather)
+  }
+
+  following_picks_stages(plan, made, conflict.first)
+  following_picks_stages(plan, made, conflict.second)
+  no_change_is_no_change(plan, conflict.first)
+  no_change_is_no_change(plan, conflict.second)
+}
+
+// With every change made, the conflicts that are gone are just those that are counted as cleared.
+pub proof fn cleared_conflicts_are_gone(plan: Plan, made: [Change], conflict: Conflict) {
+  require numerics.hold(), plan.is_choice(made), conflict.is_in(plan.harbor)
+  require every change: Change {
+    if plan.suggests(change) { made.has(change) }
+  }
+
+  spec (first, second) = (plan.followed(made, conflict.first), plan.followed(made, conflict.second))
+  claim if plan.clears(conflict) returns is_cleared {
+    is_cleared != could_touch(first, second, plan.weather)
+  }
+
+  following_picks_stages(plan, made, conflict.first)
+  following_picks_stages(plan, made, conflict.second)
+  no_change_is_no_change(plan, conflict.first)
+  no_change_is_no_change(plan, conflict.second)
+}
