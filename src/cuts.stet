@@ -155,6 +155,8 @@ fn Queue.settle(edit self, at: u32, radius: i32, pairs: [Conflict]) {
 // first, so they're the likeliest to be left alone. That order only matters between neighbors, so
 // all of the moorings whose turns have come are searched together.
 pub fn Cuts.propose(self, edit plan: Plan, pairs: [Conflict]) {
+  claim identical(plan.harbor, old plan.harbor) and identical(plan.weather, old plan.weather)
+
   var queue = @queue(plan, pairs), lengths = List.filled(plan.before.size, CutLength(0))
   var searches = List<Search>()
   widest = plan.weather.widest()

@@ -113,6 +113,15 @@ fn save_drawing(survey: Survey, path: Path, has_chart: Bool) -> (Text, Report)? 
 }
 
 fn main() -> u8 {
+  // The one survey is of the harbor that was read, in the winds and tides that were asked for.
+  claim Survey.new.calls.size <= 1
+  claim before Survey.new(harbor, weather) {
+    (last read_harbor returned found and identical(found, harbor))
+      and any cli.read<Options>(_, _, _, _, _) returned options {
+        identical(weather.winds, options.winds) and identical(weather.tides, options.tides)
+      }
+  }
+
   options = cli.read<Options>("swing") catch e { return cli.report(e) }
   is_unsafe = would_overwrite_input(options) catch e { return complain(:bad_input, "{e}") }
   if is_unsafe {

@@ -37,7 +37,6 @@ type Part = text(Text) | rows(Size) | suggestions(start: Size, end: Size)
 
 // `numbers` has the number of each mooring's suggestion, and `winds` the text of each wind.
 pub type Report {
-  lifted: List<u32> = [],
   numbers: List<u32> = [],
   winds: List<Text>,
   high_tide: Meters,
@@ -82,7 +81,7 @@ inline fn Report.lay_out<R: Row>(
       }
       :lifted => {
         lift = rows.lifts[at - rows.start]
-        add_names(edit row, edit page, harbor, @lifted[at])
+        add_names(edit row, edit page, harbor, survey.lifted[at])
         row.amount(edit page, 2, @winds[lift.lightest_wind])
         row.amount(edit page, 3, upward_pull(lift.worst))
       }
@@ -104,7 +103,7 @@ fn Report.solve_rows(self, survey: Survey, section: Section, start: Size, end: S
   (harbor, weather) = (survey.plan.harbor, survey.plan.weather)
   var rows = Rows { section, start, end }, ruler = Ruler {}, unused = Page()
   if section is :lifted {
-    rows.lifts = swing.lifts(@lifted[start..end].map(at => harbor.mooring(at)), weather)
+    rows.lifts = swing.lifts(survey.lifted[start..end].map(at => harbor.mooring(at)), weather)
   } else if section is :conflicts {
     pairs = survey.conflicts[start..end]
     for batch in pairs.chunks(conflicts_per_batch) {
@@ -120,11 +119,11 @@ fn Report.solve_rows(self, survey: Survey, section: Section, start: Size, end: S
   rows
 }
 
-fn Report.row_count(self, survey: Survey, section: Section) -> Size {
+fn row_count(survey: Survey, section: Section) -> Size {
   match section {
     :circles => survey.plan.harbor.size
     :too_short => survey.too_short.size
-    :lifted => @lifted.size
+    :lifted => survey.lifted.size
     :conflicts => survey.conflicts.size
   }
 }
@@ -160,7 +159,7 @@ fn Report.add_table(edit self, survey: Survey, section: Section) {
   }
 
   @widths.push(ruler.widths)
-  @parts.push(:text(heading(section, @row_count(survey, section), ruler.widths)))
+  @parts.push(:text(heading(section, row_count(survey, section), ruler.widths)))
   @parts.append(parts)
 }
 
@@ -196,13 +195,9 @@ pub fn Report.new(survey: Survey) -> Report {
     parts: [:text(summary(survey))],
   }
 
-  for at, swing in survey.plan.before {
-    if swing.is_lifted() { report.lifted.push(u32(at)) }
-  }
-
   var spans = List<(Section, Size, Size)>()
   for section in Section.all {
-    count = report.row_count(survey, section)
+    count = row_count(survey, section)
     for start in 0..count by rows_per_page {
       spans.push((section, start, min(start + rows_per_page, count)))
     }

@@ -12,6 +12,8 @@ pub fn find(harbor: Harbor, tides: Tides) -> List<Size> {
     }
   }
 
+  claim every at in result { at < harbor.size }
+
   high_tide = tides.high()
   var found = List<Size>()
   for at in 0..harbor.size {

@@ -83,6 +83,7 @@ test "the lifted anchors and short lines are the plain planner's" (seed: u32) {
     mooring = survey.plan.harbor.mooring(at)
     anchors = survey.plan.weather.conditions().map(it => model.hang(mooring, it).anchor)
     expect (not swing.is_lifted()) == anchors.all(anchor => anchor is :resting)
+    expect survey.lifted.has(u32(at)) == swing.is_lifted()
     expect survey.too_short.has(at) == anchors.has(:taut)
   }
 }

@@ -102,6 +102,8 @@ fn shortlist(berths: Berths, plan: Plan, at: Size) -> Shortlist? {
 
 // Swaps a boat with the nearest one that will do, if there is one.
 fn rehome(berths: Berths, edit plan: Plan, list: Shortlist) {
+  claim identical(plan.harbor, old plan.harbor) and identical(plan.weather, old plan.weather)
+
   if list.partners.any(other => plan.swap(list.at, other)) { return }
   var search = Search(berths, plan, list.at, list.rest else return)
   while search.next_partners(berths, plan) is some(partners) {
@@ -125,6 +127,8 @@ fn moorings_in(pairs: [Conflict], harbor_size: Size) -> List<u32> {
 // Tries to clear each of these conflicts by moving one of its boats. A swap can only take partners
 // away from the later ones, so their shortlists are all made first, on all cores.
 pub fn propose(edit plan: Plan, pairs: [Conflict]) {
+  claim identical(plan.harbor, old plan.harbor) and identical(plan.weather, old plan.weather)
+
   if pairs.is_empty() { return }
   (berths, movers) =
     parallel.both_complete(() => Berths(plan), () => moorings_in(pairs, plan.before.size))
