@@ -2,9 +2,9 @@
 import parallel
 import ./catenary { Anchor }
 import ./conflicts
-import ./harbor { Harbor, Meters }
+import ./harbor { Harbor, Line, Meters }
 import ./pages { Page, meters }
-import ./plan { Change }
+import ./plan { Change, Plan }
 import ./survey { Survey }
 import ./swing { Lift }
 import ./tables { Row, Ruler, Typist, Widths }
@@ -163,14 +163,36 @@ fn Report.add_table(edit self, survey: Survey, section: Section) {
   @parts.append(parts)
 }
 
-fn Report.add_suggestions(edit self, survey: Survey) {
-  var count: u32 = 0
-  @numbers = List.filled(survey.plan.after.size, 0)
-  for at, outcome in survey.plan.after {
-    count += u32((outcome.cut != 0) | (outcome.partner > at))
-    @numbers[at] = count
+// Returns how many suggestions are listed under each mooring and those before it.
+fn number_suggestions(plan: Plan) -> List<u32> {
+  claim result.size == plan.after.size
+
+  // No two suggestions have the same number, so a remedy can't be taken for another.
+  claim every j in 0..result.size {
+    every i in 0..j {
+      if plan.suggestion_at(j) is not none { result[i] < result[j] }
+    }
   }
 
+  // They count up from 1, so the last is the total.
+  claim every at in 0..result.size {
+    result[at] == (result.get(at - 1) else 0) + Int(plan.suggestion_at(at) is not none)
+  }
+
+  var numbers = List.filled(plan.after.size, u32(0)), count: u32 = 0
+  for at, outcome in plan.after {
+    invariant count == (numbers.get(at - 1) else 0) and every i in 0..at { numbers[i] <= count }
+
+    count += u32((outcome.cut != 0) | (outcome.partner > at))
+    numbers[at] = count
+  }
+
+  numbers
+}
+
+fn Report.add_suggestions(edit self, survey: Survey) {
+  @numbers = number_suggestions(survey.plan)
+  count = @numbers.last() else 0
   if count == 0 {
     @parts.push(:text("\nSuggestions: none\n"))
     return
@@ -212,12 +234,8 @@ pub fn Report.new(survey: Survey) -> Report {
 }
 
 inline fn Report.add_number(self, edit page: Page, change: Change) {
-  at = match change {
-    :shorten(at) | :swap(at, _) => at
-  }
-
   page.add("#")
-  page.add_count(@numbers[at])
+  page.add_count(@numbers[change.first()])
 }
 
 inline fn Report.add_remedy(self, edit page: Page, remedy: plan.Remedy?) {
@@ -258,32 +276,52 @@ inline fn add_boat_on(edit page: Page, harbor: Harbor, at: Size) {
   page.add_label(harbor.name(at))
 }
 
-simd fn Report.add_instructions(self, edit page: Page, survey: Survey, start: Size, end: Size) {
-  (harbor, plan) = (survey.plan.harbor, survey.plan)
-  for at in start..end {
-    change = plan.change_at(at) else continue
-    if plan.after[at].partner < at { continue }
-    @add_number(edit page, change)
-    if change is :swap(first, second) {
-      page.add("  Swap ")
-      add_boat_on(edit page, harbor, first)
-      page.add(" with ")
-      add_boat_on(edit page, harbor, second)
-    } else {
-      page.add("  On ")
-      page.add_label(harbor.name(at))
-      page.add(" (")
-      page.add_label(harbor.boat_name(at))
-      page.add("), shorten ")
-      (before, after) = (harbor.mooring(at).line, plan.mooring(at, :after).line)
-      if after.rope != before.rope {
-        add_shortening(edit page, "the rope from ", before.rope, after.rope)
-        if after.chain != before.chain { page.add(" and ") }
-      }
+inline fn add_swap(edit page: Page, harbor: Harbor, first: Size, second: Size) {
+  page.add("  Swap ")
+  add_boat_on(edit page, harbor, first)
+  page.add(" with ")
+  add_boat_on(edit page, harbor, second)
+}
 
-      if after.chain != before.chain {
-        add_shortening(edit page, "the chain from ", before.chain, after.chain)
-      }
+inline fn add_cut(edit page: Page, harbor: Harbor, at: Size, after: Line) {
+  page.add("  On ")
+  page.add_label(harbor.name(at))
+  page.add(" (")
+  page.add_label(harbor.boat_name(at))
+  page.add("), shorten ")
+  before = harbor.mooring(at).line
+  if after.rope != before.rope {
+    add_shortening(edit page, "the rope from ", before.rope, after.rope)
+    if after.chain != before.chain { page.add(" and ") }
+  }
+
+  if after.chain != before.chain {
+    add_shortening(edit page, "the chain from ", before.chain, after.chain)
+  }
+}
+
+simd fn Report.add_instructions(self, edit page: Page, plan: Plan, start: Size, end: Size) {
+  // Each instruction is one of the plan's changes, and a cut is to the line that the plan solved.
+  claim before add_swap(_, _, first, second) { plan.suggests(:swap(first, second)) }
+  claim before add_cut(_, _, at, line) {
+    plan.suggests(:shorten(at)) and identical(line, plan.mooring(at, :after).line)
+  }
+
+  // None of these moorings' changes is left out.
+  claim every at in start..min(end, plan.after.size) {
+    match plan.suggestion_at(at) {
+      none => true
+      some(:swap(a, b)) => add_swap(first: a, second: b) called
+      some(:shorten(it)) => add_cut(at: it) called
+    }
+  }
+
+  for at in start..end {
+    change = plan.suggestion_at(at) else continue
+    @add_number(edit page, change)
+    match change {
+      :swap(first, second) => add_swap(edit page, plan.harbor, first, second)
+      :shorten(_) => add_cut(edit page, plan.harbor, at, plan.mooring(at, :after).line)
     }
 
     page.add(".\n")
@@ -296,6 +334,6 @@ pub fn Report.fill(self, survey: Survey, page_number: Size, edit page: Page) {
   match @parts[page_number] {
     :text(text) => page.add(text)
     :rows(at) => @add_rows(edit page, survey, @rows[at])
-    :suggestions(start, end) => @add_instructions(edit page, survey, start, end)
+    :suggestions(start, end) => @add_instructions(edit page, survey.plan, start, end)
   }
 }
