@@ -123,6 +123,17 @@ pub fn crowded_harbor(edit rng: random.Rng) -> Harbor {
   moorings
 }
 
+// In a calm, M1 and M2 each have to be cut to clear a neighbor whose line is already too short.
+// Either of those cuts also clears the two of each other.
+pub fn pair_hemmed_in() -> Harbor {
+  harbor_of([
+    "M0,-40,0,4,6,8,0,0,Auk,9,3,1.5,1.4",
+    "M1,0,0,4,30,8,0,0,Brant,9,3,1.5,1.4",
+    "M2,68,0,4,30,8,0,0,Coot,9,3,1.5,1.4",
+    "M3,108,0,4,6,8,0,0,Dunlin,9,3,1.5,1.4",
+  ])
+}
+
 pub fn some_weather(edit rng: random.Rng) -> Weather {
   weather_of("{rng.below(10)},{rng.below(36)}", "-0.2,{rng.below(3)},{rng.below(4)}")
 }

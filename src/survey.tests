@@ -1,6 +1,6 @@
 // These follow a survey's suggestions, and have the plain planner judge the harbor that results.
 import random
-import ./fixtures { crowded_harbor, some_weather }
+import ./fixtures { crowded_harbor, pair_hemmed_in, some_weather, weather_of }
 import ./model
 import ./plan { Change }
 
@@ -50,9 +50,8 @@ test "no choice of suggestions makes a new conflict, or pulls up on a changed an
   }
 }
 
-test "each conflict is cleared by just what's named, and every suggestion clears one" (seed: u32) {
-  var rng = random.new(seed), named = Set<Change>()
-  survey = some_survey(edit rng)
+fn expect_exact_remedies(survey: Survey) {
+  var named = Set<Change>()
   for pair in survey.conflicts {
     remedy = survey.plan.remedy(pair)
     expect survey.still_touches(pair, survey.plan.changes()) == (remedy is none)
@@ -74,6 +73,17 @@ test "each conflict is cleared by just what's named, and every suggestion clears
   }
 
   expect named == Set.of(survey.plan.changes())
+}
+
+test "each conflict is cleared by just what's named, and every suggestion clears one" (seed: u32) {
+  var rng = random.new(seed)
+  expect_exact_remedies(some_survey(edit rng))
+}
+
+test "so is a conflict that either of two cuts would clear" {
+  survey = Survey(pair_hemmed_in(), weather_of("0", "0,3"))
+  expect survey.plan.remedy(survey.conflicts[1]) == :either(:shorten(1), :shorten(2))
+  expect_exact_remedies(survey)
 }
 
 test "the lifted anchors and short lines are the plain planner's" (seed: u32) {

@@ -1,0 +1,133 @@
+// The proofs stop short of the text. So these read the report as a harbormaster would, make the
+// changes that it asks for, and have the plain model judge the harbor that results.
+import random
+import ./fixtures { crowded_harbor, harbor_of, pair_hemmed_in, some_weather, weather_of }
+import ./harbor { Length, Mooring }
+import ./model
+import ./weather { Weather }
+
+fn text_of(harbor: Harbor, weather: Weather) -> Text {
+  survey = Survey(harbor, weather)
+  report = Report(survey)
+  var bytes = List<u8>()
+  for at in 0..report.page_count() {
+    var page = Page()
+    report.fill(survey, at, edit page)
+    bytes.extend(page.bytes())
+  }
+
+  bytes.utf8_lossy()
+}
+
+// Returns the lines under a title, apart from a table's column names and the closing summary.
+fn lines_under(text: Str, title: Str) -> List<Str> {
+  section =
+    text.split_text("\n\n").first_where(it => it.starts_with(title)) else panic("no {title}")
+  section.lines()[1..].filter(it => not it.starts_with("Mooring") and not it.starts_with("These"))
+}
+
+// Returns the positions of the moorings that a line names, which are called M0, M1 and so on.
+fn moorings_in(line: Str) -> List<Int> {
+  line.words().filter_map(word => (try word.trim_suffix(".").strip_prefix("M")).to_int())
+}
+
+fn suggestions_in(line: Str) -> List<Int> {
+  line.words().filter_map(word => (try word.strip_prefix("#")).to_int())
+}
+
+fn shortened(length: Length, instruction: Str, part: Str) -> Length {
+  rest = instruction.cut_text("the {part} from ").1 else return length
+  words = rest.words().list()
+  expect Meters.read(words[0]) == length
+  Meters.read(words[3]) else panic("no length in {instruction}")
+}
+
+fn follow(harbor: Harbor, instructions: [Str]) -> List<Mooring> {
+  var moorings = harbor.moorings()
+  for it in instructions {
+    match moorings_in(it) {
+      [a, b] => (moorings[a].boat, moorings[b].boat) = (moorings[b].boat, moorings[a].boat)
+      [at] => {
+        edit line = moorings[at].line
+        line.rope = shortened(line.rope, it, "rope")
+        line.chain = shortened(line.chain, it, "chain")
+      }
+      else => panic("no mooring in {it}")
+    }
+  }
+
+  moorings
+}
+
+// `is_made` says whether to follow the suggestion that has some number.
+fn expect_rules_hold(harbor: Harbor, weather: Weather, is_made: fn(Int) -> Bool) {
+  (text, before, conditions) = (text_of(harbor, weather), harbor.moorings(), weather.conditions())
+  rows = lines_under(text, "Conflicts")
+  pairs = rows.map(row => (moorings_in(row)[0], moorings_in(row)[1]))
+  expect pairs == model.conflicting_pairs(before, conditions)
+
+  anchors = before.map(mooring => conditions.map(it => model.hang(mooring, it).anchor))
+  everyone = List.filled_by(before.size, at => Int(at))
+  expect lines_under(text, "Lines too short").flat_map(row => moorings_in(row))
+    == everyone.filter(at => anchors[at].has(:taut))
+  expect lines_under(text, "Anchors lifted").flat_map(row => moorings_in(row))
+    == everyone.filter(at => anchors[at].any(it => it is not :resting))
+
+  instructions = lines_under(text, "Suggestions")
+  for rank, it in instructions { expect suggestions_in(it) == [rank + 1] }
+  after = follow(harbor, instructions.filter(it => is_made(suggestions_in(it)[0])))
+  (known, left) = (model.touches(before, conditions), model.touches(after, conditions))
+  expect left.all(touch => known.has(touch))
+  for at, mooring in after {
+    expect mooring == before[at] or conditions.all(it => model.hang(mooring, it).anchor is :resting)
+  }
+
+  for rank, row in rows {
+    named = suggestions_in(row)
+    is_followed = if row.contains(" and ") {
+      named.all(it => is_made(it))
+    } else {
+      named.any(it => is_made(it))
+    }
+
+    expect not is_followed or not left.any(touch => touch.moorings == pairs[rank])
+  }
+
+  cleared = rows.count(row => not row.ends_with("nothing found"))
+  expect instructions.is_empty() or text.contains("These clear {cleared} of {rows.size} conflict")
+}
+
+test "any choice of the printed suggestions keeps the rules" (seed: u32, skipped: u16) {
+  var rng = random.new(seed)
+  harbor = crowded_harbor(edit rng)
+  expect_rules_hold(harbor, some_weather(edit rng), number => (skipped >> (number % 16)) & 1 == 0)
+}
+
+// In a calm, each radius is 35 m, and can come down to 12.1 m.
+test "a conflict that needs both of two cuts says so" {
+  rows = [(0, 0), (30, 0), (0, 500), (60, 500), (120, 500)].map(
+    ((x, y)) => "{x},{y},4,30,8,0,0,Auk,9,3,1.5,1.4"
+  )
+  named = List.filled_by(rows.size, at => "M{at},{rows[at]}")
+  (harbor, weather) = (harbor_of(named.map(row => row[..])), weather_of("0", "0,3"))
+  expect text_of(harbor, weather).contains("#1 and #2")
+  skipped = each(0..4)
+  expect_rules_hold(harbor, weather, number => number != skipped)
+}
+
+test "a conflict that needs either of two cuts says so" {
+  (harbor, weather) = (pair_hemmed_in(), weather_of("0", "0,3"))
+  expect text_of(harbor, weather).contains("#1 or #2")
+  skipped = each(0..3)
+  expect_rules_hold(harbor, weather, number => number != skipped)
+}
+
+test "the rules hold across blocks of moorings and pages of the report" {
+  rows = List.filled_by(1030, at => {
+    (chain, length) = (if at % 103 == 102 { 6 } else { 30 }, 8 + at % 3)
+    "M{at},{at % 515 * 60},{at / 515 * 80},4,{chain},8,0,0,Auk,{length},3,1.5,1.4"
+  })
+
+  harbor = harbor_of(rows.map(row => row[..]))
+  expect_rules_hold(harbor, weather_of("0", "3"), number => number % 3 != 0)
+}
