@@ -61,9 +61,7 @@ pub proof fn makes_no_new_conflict(
   only_boats_that_stay_touch(plan, made, b, a)
   touching_is_mutual(first, second, plan.weather)
   if touch_in(first, second, wind, tide) {
-    prove could_touch(first, second, plan.weather) by {
-      unfold could_touch(first, second, plan.weather)
-    }
+    prove could_touch(first, second, plan.weather)
 
     if plan.stage(made, a) is :after { cut_draws_in(plan.after[a], a, plan.harbor, plan.weather) }
     if plan.stage(made, b) is :after { cut_draws_in(plan.after[b], b, plan.harbor, plan.weather) }
@@ -79,8 +77,6 @@ pub proof fn leaves_anchors_at_rest(plan: Plan, made: [Change], at: Size) {
   claim if numerics.hold() { identical(now, was) or not could_lift(now, plan.weather) }
 
   following_picks_stages(plan, made, at)
-  prove is_safe(plan.after[at], at, plan.harbor, plan.weather)
-  unfold plan.after[at].swing.describes(changed(plan.after[at], at, plan.harbor), plan.weather)
 }
 
 // An anchor stays where it is, a line never grows, and a boat is never sent where it would newly
@@ -97,7 +93,6 @@ pub proof fn grounds_no_boat(plan: Plan, made: [Change], at: Size) {
 
   following_picks_stages(plan, made, at)
   prove is_safe(plan.after[at], at, plan.harbor, plan.weather)
-  unfold changed(plan.after[at], at, plan.harbor)
 }
 
 pub spec fn Remedy.is_among(self, made: [Change]) -> Bool {
@@ -138,5 +133,4 @@ pub proof fn cleared_conflicts_are_gone(plan: Plan, made: [Change], conflict: Co
   following_picks_stages(plan, made, conflict.first)
   following_picks_stages(plan, made, conflict.second)
   no_change_is_no_change(plan, conflict.first)
-  no_change_is_no_change(plan, conflict.second)
 }

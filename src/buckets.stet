@@ -28,12 +28,10 @@ fn ends_of(keys: [u32], size: Size) -> List<u32> {
     ends[key] += 1
   }
 
-  proof counts_add_up(keys, 0)
   for bucket in 0..size {
     invariant every done in 0..bucket + 1 { ends[done] == count_below(keys, done + 1) }
     invariant every rest in bucket + 1..size + 1 { ends[rest] == count_in(keys, rest) }
 
-    proof counts_add_up(keys, bucket + 1)
     ends[bucket + 1] += ends[bucket]
   }
 
@@ -142,11 +140,6 @@ pub fn Buckets.new(keys: [u32], size: Size) -> Buckets {
   claim result.size == size and result.keys == keys
 
   var Sorted { starts, numbers, places } = sort(keys, size)
-  prove every high in 0..size + 2 {
-    every low in 0..high { count_below(keys, low) <= count_below(keys, high) }
-  } by {
-    counts_rise(keys, low, high)
-  }
 
   (count, first, repeated) = (u32(keys.size), starts[1], starts[2])
   starts.extend([count + first, count + repeated])

@@ -58,9 +58,7 @@ pub spec fn Cells.run_from(self, middle: Int, row: Int) -> Int {
 inline fn Cells.wrap(self, cell: Int) -> Size {
   claim result == cell.floor_mod(@buckets)
 
-  prove every power in 5..58 { (cell & ((1 << power) - 1)) == cell.floor_mod(1 << power) } by {
-    cases power
-  }
+  prove every power in 5..58 { (cell & ((1 << power) - 1)) == cell.floor_mod(1 << power) }
 
   cell & (@buckets - 1)
 }
@@ -70,7 +68,6 @@ pub inline fn Cells.bucket(self, point: Point) -> Size {
 
   column = u32((point.x - @west).units) / u32(@size.units)
   row = u32((point.y - @south).units) / u32(@size.units)
-  prove column == @column(point) and row == @row(point)
   @wrap((Int(row) + 1) * @stride + Int(column) + 1)
 }
 
@@ -78,11 +75,6 @@ pub inline fn Cells.first_in_row(self, middle: Size, row: Int) -> Size {
   claim result == @run_from(middle, row)
 
   @wrap(middle + (row - 1) * @stride - 1)
-}
-
-proof fn is_in_next_cell(a: Int, b: Int, size: Int) {
-  require size > 0, (a - b).abs() <= size
-  claim (a.floor_div(size) - b.floor_div(size)).abs() <= 1
 }
 
 proof fn wraps_alike(a: Int, b: Int, size: Int) {
@@ -102,26 +94,14 @@ pub proof fn runs_cover_the_range(cells: Cells, center: Point, other: Point) {
     is_in_run(cells.bucket_of(other), cells.run_from(cells.bucket_of(center), row), cells.buckets)
   }
 
-  is_in_next_cell((center.x - cells.west).units, (other.x - cells.west).units, cells.size.units)
-  is_in_next_cell((center.y - cells.south).units, (other.y - cells.south).units, cells.size.units)
   row = cells.row(other) - cells.row(center) + 1
   step = cells.column(other) - cells.column(center) + 1
   middle = (cells.row(center) + 1) * cells.stride + cells.column(center) + 1
   first = middle + (row - 1) * cells.stride - 1
   prove 0 <= row < 3 and 0 <= step < 3
-  prove (cells.row(other) + 1) * cells.stride + cells.column(other) + 1 == first + step
-  unfold cells.bucket_of(other)
-  unfold cells.bucket_of(center)
   unfold cells.run_from(cells.bucket_of(center), row)
   wraps_alike(middle, (row - 1) * cells.stride - 1, cells.buckets)
   wraps_alike(first, step, cells.buckets)
-  wraps_once(first.floor_mod(cells.buckets) + step, cells.buckets)
-  prove cells.run_from(cells.bucket_of(center), row) == first.floor_mod(cells.buckets)
-  prove is_in_run(
-    cells.bucket_of(other),
-    cells.run_from(cells.bucket_of(center), row),
-    cells.buckets,
-  )
 }
 
 // No bucket is in two of a search's runs.
@@ -133,10 +113,5 @@ pub proof fn runs_are_apart(cells: Cells, middle: Int, bucket: Int) {
   spec above = is_in_run(bucket, cells.run_from(middle, 2), cells.buckets)
   claim not (below and beside) and not (beside and above) and not (below and above)
 
-  unfold cells.run_from(middle, 0)
-  unfold cells.run_from(middle, 1)
-  unfold cells.run_from(middle, 2)
   wraps_once(middle - cells.stride - 1, cells.buckets)
-  wraps_once(middle - 1, cells.buckets)
-  wraps_once(middle + cells.stride - 1, cells.buckets)
 }

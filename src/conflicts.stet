@@ -124,7 +124,6 @@ inline fn add_conflicts_of(
       near.any(it => it.number == other)
     }
   } by {
-    unfold pair_touches(harbor, weather, at, other)
     touching_boats_are_near(
       swings[at],
       swings[other],
@@ -139,7 +138,6 @@ inline fn add_conflicts_of(
   spec known = found
   spec var added: List<Conflict> = []
   for rank, it in near {
-    invariant found == known + added and is_each_once(added)
     invariant every pair in added { pair.first == at and is_conflict(pair, harbor, weather) }
     invariant every pair in added {
       every later in rank..near.size { pair.second < near[later].number }
@@ -154,14 +152,12 @@ inline fn add_conflicts_of(
     do_touch = pair_could_touch(at, it.number, it.apart, harbor, swings, weather)
     if do_touch {
       pair = Conflict(at, it.number, it.apart)
-      prove is_conflict(pair, harbor, weather) by { unfold is_conflict(pair, harbor, weather) }
       found.push(pair)
       spec added = added + [pair]
     }
   }
 
   prove found[known.size..] == added
-  prove are_conflicts_from(added, at, at + 1, harbor, weather)
 }
 
 inline fn sort_meetings(edit near: List<Meeting>) {
@@ -195,7 +191,6 @@ inline fn pair_could_touch(
     swings_decide(swings[a], swings[b], harbor.mooring(a), harbor.mooring(b), weather)
   }
 
-  proof unfold pair_touches(harbor, weather, a, b)
   surely_touch(swings[a], swings[b], apart)
     else touch_in_some_wind(harbor.mooring(a), harbor.mooring(b), weather)
 }
@@ -214,12 +209,10 @@ simd fn find_from(
 
   var found = List<Conflict>(), near = List<Meeting>()
   for at in start..min(start + block_size, harbor.size) {
+    // It has just the conflicts of the moorings before this one.
     invariant are_conflicts_from(found, start, at, harbor, weather)
 
-    spec known = found
     add_conflicts_of(at, harbor, swings, grid, weather, edit near, edit found)
-    prove found == known + found[known.size..]
-    proof conflicts_join(known, found[known.size..], start, at, at + 1, harbor, weather)
   }
 
   found
@@ -244,8 +237,6 @@ pub fn find(harbor: Harbor, swings: [Swing], grid: Grid, weather: Weather) -> Li
 
   found = blocks.flatten()
   proof blocks_join(blocks, blocks.size, harbor, weather)
-  prove blocks[..blocks.size] == blocks
-  prove are_conflicts_from(found, 0, harbor.size, harbor, weather)
   proof all_are_listed(found, harbor, weather)
   found
 }

@@ -120,10 +120,6 @@ inline fn Grid.near_mask(self, start: Size, end: Size, disc: Disc, least: u32) -
     meeting_discs_pass(disc, @discs[numbers[k]], xs[k] -% x, ys[k] -% y, radii[k], radius)
   }
 
-  prove every k in 0..width {
-    has_bit(near, k) == (may_meet(xs[k] -% x, ys[k] -% y, radii[k], radius) and numbers[k] >= least)
-  }
-
   first_bits(near, min(end - from, width))
 }
 
@@ -256,9 +252,7 @@ inline fn Grid.add_meetings(
   }
 
   while near != 0 {
-    invariant 0 <= from <= 3 * width
     invariant every k in 0..64 { has_bit(near, k) == (k >= from and has_bit(all_near, k)) }
-    invariant @are_meetings(found, disc, least)
     invariant @has_reached(found, runs, done, from, disc, least)
 
     bit = masks.first_set_bit(near)
@@ -269,17 +263,8 @@ inline fn Grid.add_meetings(
     center = Point { x: Meters.units(@xs[place]), y: Meters.units(@ys[place]) }
     (radius, apart) = (Meters.units(@radii[place]), distance(disc.center, center))
     number = @buckets.numbers[place]
-    prove center == @discs[number].center and radius == @discs[number].radius
     prove @row_of(number, disc.center) == bit / width
       and @offset_of(number, runs, disc.center) == done + bit % width
-    prove every it in found { it.number != number }
-    prove every at in 0..@discs.size {
-      if @is_wanted(at, disc, least)
-          and @is_in_range(at, disc.center)
-          and @is_passed(at, runs, done, bit + 1, disc.center) {
-        at == number or @is_passed(at, runs, done, from, disc.center)
-      }
-    }
 
     if apart <= disc.radius + radius { found.push(Meeting { number, radius, apart }) }
     spec from = bit + 1
@@ -304,6 +289,7 @@ pub inline fn Grid.find_meetings(self, disc: Disc, least: u32, edit found: List<
   )
   var done: Size = 0
   while done < longest {
+    // It has just the meetings among the first `done` of each run.
     invariant @are_meetings(found, disc, least) and @has_reached(found, runs, done, 0, disc, least)
 
     @add_meetings(runs, done, disc, least, edit found)

@@ -89,10 +89,6 @@ fn solve_all(harbor: Harbor, weather: Weather) -> List<Swing> {
 
   var swings = List.filled(harbor.size, Swing.unsolved())
   swings.parallel_chunks(block_size, (start, edit part) => {
-    invariant every at in 0..min(start, harbor.size) {
-      if numerics.hold() { swings[at].describes(harbor.mooring(at), weather) }
-    }
-
     part.copy_from(
       swing.solve(List.filled_by(part.size, at => harbor.mooring(start + at)), weather)
     )
@@ -110,9 +106,7 @@ pub fn Plan.new(take harbor: Harbor, take weather: Weather) -> Plan {
     () => conflicts.grid_of(harbor, before),
     () => List.filled_by(before.size, at => Outcome { swing: before[at], partner: u32(at) }),
   )
-  prove every at, it in after { identical(changed(it, at, harbor), harbor.mooring(at)) } by {
-    unfold changed(it, at, harbor)
-  }
+  prove every at, it in after { identical(changed(it, at, harbor), harbor.mooring(at)) }
 
   Plan { harbor, weather, before, after, grid }
 }
@@ -145,7 +139,6 @@ pub fn Plan.mooring(self, at: Size, stage: Stage) -> Mooring {
     if stage is :before { @harbor.mooring(at) } else { changed(@after[at], at, @harbor) },
   )
 
-  proof unfold changed(@after[at], at, @harbor)
   present = @harbor.mooring(at)
   if stage is :before { return present }
   Mooring {
@@ -204,27 +197,11 @@ fn shorten_block(
   }
 
   proposals = places.map(at => with_cut(harbor.mooring(start + at), cuts[start + at]))
-  prove every at, it in part { is_same_or_cut(it, it, start + at, harbor, weather) } by {
-    unfold is_same_or_cut(it, it, start + at, harbor, weather)
-  }
 
   for rank, proposed in swing.solve(proposals, weather) {
-    invariant every at, it in part {
-      is_same_or_cut(it, (old part)[at], start + at, harbor, weather)
-    }
-
     at = places[rank]
     if proposed.is_lifted() or proposed.widest() > part[at].swing.widest() { continue }
     outcome = Outcome { swing: proposed, partner: u32(start + at), cut: cuts[start + at] }
-    prove identical(changed(outcome, start + at, harbor), proposals[rank]) by {
-      unfold changed(outcome, start + at, harbor)
-    }
-
-    prove is_safe(outcome, start + at, harbor, weather)
-    prove is_same_or_cut(outcome, (old part)[at], start + at, harbor, weather) by {
-      unfold is_same_or_cut(part[at], (old part)[at], start + at, harbor, weather)
-      unfold is_same_or_cut(outcome, (old part)[at], start + at, harbor, weather)
-    }
 
     part[at] = outcome
   }
@@ -235,10 +212,6 @@ fn shorten_all(edit after: [Outcome], cuts: [CutLength], harbor: Harbor, weather
   claim every at, it in after { is_same_or_cut(it, (old after)[at], at, harbor, weather) }
 
   after.parallel_chunks(block_size, (start, edit part) => {
-    invariant every at in 0..min(start, after.size) {
-      is_same_or_cut(after[at], (old after)[at], at, harbor, weather)
-    }
-
     invariant every at in start..after.size { after[at] == (old after)[at] }
 
     shorten_block(edit part, start, cuts, harbor, weather)
@@ -259,8 +232,6 @@ pub fn Plan.shorten(edit self, cuts: [CutLength]) {
     it.partner == was[at].partner
       and it.swing.widest() <= was[at].swing.widest()
       and is_safe(it, at, @harbor, @weather)
-  } by {
-    unfold is_same_or_cut(it, was[at], at, @harbor, @weather)
   }
 
   proof cuts_keep_boats_clear(was, @after, @harbor, @weather)
@@ -285,7 +256,6 @@ inline fn Plan.could_reach(
   proved require not numerics.hold() or swing.describes(other, @weather)
   claim if numerics.hold() { result == could_touch(other, @mooring(at, stage), @weather) }
 
-  proof stage_is_described(self, at, stage)
   proof if numerics.hold() {
     conflicts.swings_decide(swing, @swing(at, stage), other, @mooring(at, stage), @weather)
   }
@@ -320,16 +290,9 @@ simd fn Plan.is_clear_of_others(self, proposed: Mooring, swing: Swing, a: Size, 
   } by {
     search_is_wide_enough(self, proposed, swing, other, :before)
     search_is_wide_enough(self, proposed, swing, other, :after)
-    prove @grid.is_wanted(other, around, 0) and @grid.is_in_range(other, around.center)
   }
 
-  for rank, it in near {
-    invariant every done in near[..rank] {
-      if numerics.hold() {
-        done.number == a or done.number == b or @is_clear_of(proposed, done.number)
-      }
-    }
-
+  for it in near {
     if it.number == a or it.number == b { continue }
     if @could_reach(it.number, :before, proposed, swing, it.apart) { return false }
     if @could_reach(it.number, :after, proposed, swing, it.apart) { return false }
@@ -361,10 +324,6 @@ fn Plan.try_swap(self, a: Size, b: Size) -> (Outcome, Outcome)? {
   (at_a, at_b) = (Mooring { ..first, boat: second.boat }, Mooring { ..second, boat: first.boat })
   [swing_a, swing_b] = swing.solve([at_a, at_b], @weather) else panic("there are two")
   if swing_a.is_lifted() or swing_b.is_lifted() { return none }
-  prove not is_too_short(at_a, @weather) and not is_too_short(at_b, @weather)
-  prove if numerics.hold() {
-    swing_a.describes(at_a, @weather) and swing_b.describes(at_b, @weather)
-  }
 
   proof if numerics.hold() {
     conflicts.swings_decide(swing_a, swing_b, at_a, at_b, @weather)
@@ -380,13 +339,9 @@ fn Plan.try_swap(self, a: Size, b: Size) -> (Outcome, Outcome)? {
 
   outcomes =
     (Outcome { swing: swing_a, partner: u32(b) }, Outcome { swing: swing_b, partner: u32(a) })
-  prove identical(changed(outcomes.0, a, @harbor), at_a) by {
-    unfold changed(outcomes.0, a, @harbor)
-  }
+  prove identical(changed(outcomes.0, a, @harbor), at_a)
 
-  prove identical(changed(outcomes.1, b, @harbor), at_b) by {
-    unfold changed(outcomes.1, b, @harbor)
-  }
+  prove identical(changed(outcomes.1, b, @harbor), at_b)
 
   outcomes
 }
@@ -459,11 +414,6 @@ pub fn Plan.changes(self) -> List<Change> {
       changes.has(change) == (@suggests(change) and change.first() < at)
     }
 
-    invariant every it in changes { it.first() < at }
-    invariant every j in 0..changes.size {
-      every i in 0..j { changes[i].first() < changes[j].first() }
-    }
-
     if @suggestion_at(at) is some(change) { changes.push(change) }
   }
 
@@ -483,8 +433,6 @@ inline fn Plan.could_touch(self, conflict: Conflict, first: Stage, second: Stage
 
   (a, b) = (conflict.first, conflict.second)
   proof if numerics.hold() and conflict.is_in(@harbor) {
-    stage_is_described(self, a, first)
-    stage_is_described(self, b, second)
     conflicts.swings_decide(
       @swing(a, first),
       @swing(b, second),

@@ -54,13 +54,10 @@ fn find_lifted(plan: Plan) -> List<u32> {
     if numerics.hold() {
       it.is_lifted() == could_lift(plan.harbor.mooring(at), plan.weather)
     }
-  } by {
-    unfold it.describes(plan.harbor.mooring(at), plan.weather)
   }
 
   for at, swing in plan.before {
     invariant every it in found { it < at }
-    invariant every done in 0..at { found.any(it => it == done) == plan.before[done].is_lifted() }
 
     if swing.is_lifted() { found.push(u32(at)) }
   }

@@ -7,6 +7,7 @@
 //   of even the longest line by 2.5e-8 m, and the errors are some 1e-12 m.
 // - They can for winds, since a straight line has the same reach in all of them. So where a
 //   corner's answer is too near a rounding step to be sure of, every wind is solved at its tide.
+// numerics.stet states what that takes for granted, and the claims here prove the rest.
 import ./catenary { Anchor, Load }
 import ./harbor { Boat, Level, Meters, Mooring, to_float }
 import ./lanes { Reach }
@@ -57,13 +58,6 @@ pub fn radii(mooring: Mooring, winds: Winds, tide: Level) -> List<Meters> {
 
   loads = load_by_wind(mooring, winds, tide)
   reaches = lanes.reaches(loads)
-  prove every at, wind in winds.speeds {
-    if numerics.hold() {
-      reaches[at].length + mooring.boat.length == radius_in(mooring, wind, tide)
-    }
-  } by {
-    numerics.use_lane(loads, at, 0.0)
-  }
 
   reaches.map(it => it.length + mooring.boat.length)
 }
@@ -179,7 +173,6 @@ inline fn reaches_in(moorings: [Mooring], corner: Condition) -> List<Reach> {
   prove every at, mooring in moorings {
     if numerics.hold() { is_reach_in(reaches[at], mooring, corner) }
   } by {
-    numerics.use_lane(loads, at, 0.0)
     prove reaches[at].length + mooring.boat.length == radius_in(mooring, corner.wind, corner.tide)
     prove every wind: Knots {
       if reaches[at].is_sure and wind <= corner.wind {
@@ -189,8 +182,6 @@ inline fn reaches_in(moorings: [Mooring], corner: Condition) -> List<Reach> {
       numerics.less_wind_pulls_less(mooring, wind, corner.wind, corner.tide)
       numerics.use_lane(loads, at, load_in(mooring, wind, corner.tide).pull)
     }
-
-    unfold is_reach_in(reaches[at], mooring, corner)
   }
 
   reaches
@@ -222,7 +213,6 @@ inline fn greatest_radius(
     numerics.higher_tide(mooring, wind, corner.tide, tide)
   }
 
-  proof unfold is_reach_in(reach, mooring, corner)
   if reach.is_sure { return reach.length + mooring.boat.length }
   radii(mooring, weather.winds, corner.tide).max() else panic("there's always a wind")
 }
@@ -244,10 +234,7 @@ inline fn sum_up(
 
   radius = reach.length + mooring.boat.length
   greatest = greatest_radius(mooring, reach, weather, widest)
-  swing = Swing(radius, greatest - radius, is_ever_lifted(mooring, weather, most_lifting))
-  proof unfold is_reach_in(reach, mooring, widest)
-  proof unfold swing.describes(mooring, weather)
-  swing
+  Swing(radius, greatest - radius, is_ever_lifted(mooring, weather, most_lifting))
 }
 
 pub fn solve(moorings: [Mooring], weather: Weather) -> List<Swing> {

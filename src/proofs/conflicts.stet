@@ -6,7 +6,6 @@ proof fn low_tide_decides(a: Mooring, b: Mooring, weather: Weather) {
   claim could_touch(a, b, weather)
     == any wind in weather.winds.speeds { touch_in(a, b, wind, weather.tides.low()) }
 
-  unfold could_touch(a, b, weather)
   prove every wind in weather.winds.speeds {
     every tide in weather.tides.heights {
       if touch_in(a, b, wind, tide) { touch_in(a, b, wind, weather.tides.low()) }
@@ -23,20 +22,12 @@ pub proof fn swings_decide(first: Swing, second: Swing, a: Mooring, b: Mooring, 
   spec apart = discs.distance(a.anchor, b.anchor)
   claim if apart <= first.radius() + second.radius() { could_touch(a, b, weather) }
   claim if apart > first.widest() + second.widest() { not could_touch(a, b, weather) }
-
-  unfold first.describes(a, weather)
-  unfold second.describes(b, weather)
-  unfold could_touch(a, b, weather)
-  prove if apart <= first.radius() + second.radius() {
-    touch_in(a, b, weather.winds.strongest(), weather.tides.low())
-  }
 }
 
 proof fn swing_is_bounded(it: Swing, mooring: Mooring, weather: Weather) {
   require numerics.hold(), it.describes(mooring, weather)
   claim it.widest() <= mooring.line.length() + mooring.boat.length
 
-  unfold it.describes(mooring, weather)
   prove every wind in weather.winds.speeds {
     radius_in(mooring, wind, weather.tides.low()) <= mooring.line.length() + mooring.boat.length
   } by {
@@ -60,7 +51,6 @@ pub proof fn touching_boats_are_near(
   claim apart <= first.widest() + second.widest()
   claim apart <= a.line.length() + a.boat.length + b.line.length() + b.boat.length
 
-  swings_decide(first, second, a, b, weather)
   swing_is_bounded(first, a, weather)
   swing_is_bounded(second, b, weather)
 }
@@ -97,28 +87,6 @@ spec fn are_conflicts_from(
     }
 }
 
-proof fn conflicts_join(
-  low: [Conflict],
-  high: [Conflict],
-  start: Int,
-  middle: Int,
-  end: Int,
-  harbor: Harbor,
-  weather: Weather,
-) {
-  require start <= middle <= end
-  require are_conflicts_from(low, start, middle, harbor, weather)
-  require are_conflicts_from(high, middle, end, harbor, weather)
-  claim are_conflicts_from(low + high, start, end, harbor, weather)
-
-  prove is_each_once(low + high)
-  prove every a in start..end {
-    every b in a + 1..harbor.size {
-      if lists(low, a, b) or lists(high, a, b) { lists(low + high, a, b) }
-    }
-  }
-}
-
 proof fn blocks_join(blocks: [List<Conflict>], count: Int, harbor: Harbor, weather: Weather) {
   require 0 <= count <= blocks.size, blocks.size == harbor.size.ceil_div(block_size)
   require every at, it in blocks {
@@ -143,15 +111,6 @@ proof fn blocks_join(blocks: [List<Conflict>], count: Int, harbor: Harbor, weath
     blocks_join(blocks, count - 1, harbor, weather)
     earlier = blocks[..count - 1].flat_map(it => it)
     prove blocks[..count].flat_map(it => it) == earlier + blocks[count - 1]
-    conflicts_join(
-      earlier,
-      blocks[count - 1],
-      0,
-      (count - 1) * block_size,
-      min(count * block_size, harbor.size),
-      harbor,
-      weather,
-    )
   }
 }
 
@@ -164,20 +123,5 @@ proof fn all_are_listed(pairs: [Conflict], harbor: Harbor, weather: Weather) {
         lists(pairs, a, b) == could_touch(harbor.mooring(a), harbor.mooring(b), weather)
       }
     }
-  }
-
-  prove every it in pairs {
-    it.is_in(harbor) and (not numerics.hold() or pair_touches(harbor, weather, it.first, it.second))
-  } by {
-    unfold is_conflict(it, harbor, weather)
-  }
-
-  prove every b in 0..harbor.size {
-    every a in 0..b {
-      pair_touches(harbor, weather, a, b)
-        == could_touch(harbor.mooring(a), harbor.mooring(b), weather)
-    }
-  } by {
-    unfold pair_touches(harbor, weather, a, b)
   }
 }

@@ -17,7 +17,6 @@ proof fn rounding_keeps_order(low: F32, a: Int, b: Int, high: F32) {
   require 0 <= a <= b <= 8_000_000_000_000_000_000
   require F64(low) <= F64(a) * 1.00001, F64(high) >= F64(b) * 1.00001
   claim low <= high
-  prove F64(a) <= F64(b)
   prove F64(a) * 1.00001 <= F64(b) * 1.00001
   prove F64(low) <= F64(high)
 }
@@ -79,7 +78,6 @@ proof fn is_in_one_row(grid: Grid, at: Int, center: Point) {
   }
 
   cells.runs_are_apart(grid.cells, grid.cells.bucket_of(center), grid.buckets.keys[at])
-  unfold grid.row_of(at, center)
 }
 
 spec fn Grid.place_of(self, at: Int, center: Point) -> Int {

@@ -9,29 +9,16 @@ pub proof fn use_lane(loads: [Load], at: Int, pull: Pull) {
   require hold(), 0 <= at < loads.size
   claim lane_is_right(loads[at], lanes.reaches(loads)[at], pull) returns _
     and lane_is_right(loads[at], lanes.reaches(loads)[at], pull)
-
-  unfold hold()
 }
 
 pub proof fn use_formula(load: Load, pull: Pull) {
   require hold()
   claim formula_is_right(load, pull) returns _ and formula_is_right(load, pull)
-
-  unfold hold()
 }
 
 proof fn use_tide(load: Load, water: Water) {
   require hold()
   claim tide_keeps_order(load, water) returns _ and tide_keeps_order(load, water)
-
-  unfold hold()
-}
-
-proof fn use_cut(load: Load, cut: Meters) {
-  require hold()
-  claim cut_keeps_order(load, cut) returns _ and cut_keeps_order(load, cut)
-
-  unfold hold()
 }
 
 pub proof fn less_wind_pulls_less(mooring: Mooring, wind: Knots, stronger: Knots, tide: Level) {
@@ -49,14 +36,8 @@ pub proof fn higher_tide(mooring: Mooring, wind: Knots, low: Level, high: Level)
   claim radius_in(mooring, wind, high) <= radius_in(mooring, wind, low)
   claim if lifts_in(mooring, wind, low) { lifts_in(mooring, wind, high) }
 
+  // This is the fact about tides, for this mooring's load.
   use_tide(load_in(mooring, wind, low), mooring.depth + high)
-  prove identical(load_in(mooring, wind, high), Load {
-    ..load_in(mooring, wind, low),
-    water: mooring.depth + high,
-  }) by {
-    unfold load_in(mooring, wind, low)
-    unfold load_in(mooring, wind, high)
-  }
 }
 
 // A line reaches its full length where the seabed has dried, and so no more in any water.
@@ -67,8 +48,6 @@ pub proof fn radius_is_bounded(mooring: Mooring, wind: Knots, tide: Level) {
   load = load_in(mooring, wind, tide)
   dry = Load { ..load, water: min(load.water, -1) }
   use_tide(dry, load.water)
-  prove identical(Load { ..dry, water: load.water }, load)
-  prove solve(dry).reach == load.line.length()
 }
 
 pub proof fn shorter_line(mooring: Mooring, cut: Meters, wind: Knots, tide: Level) {
@@ -77,12 +56,6 @@ pub proof fn shorter_line(mooring: Mooring, cut: Meters, wind: Knots, tide: Leve
   spec shorter = Mooring { ..mooring, line: mooring.line.shortened(cut) }
   claim radius_in(shorter, wind, tide) <= radius_in(mooring, wind, tide)
 
-  use_cut(load_in(mooring, wind, tide), cut)
-  prove identical(load_in(shorter, wind, tide), Load {
-    ..load_in(mooring, wind, tide),
-    line: shorter.line,
-  }) by {
-    unfold load_in(mooring, wind, tide)
-    unfold load_in(shorter, wind, tide)
-  }
+  // This is the fact about cuts, for this mooring's load.
+  prove cut_keeps_order(load_in(mooring, wind, tide), cut)
 }

@@ -5,21 +5,6 @@ proof fn touching_is_mutual(a: Mooring, b: Mooring, weather: Weather) {
   claim could_touch(a, b, weather) == could_touch(b, a, weather)
 
   prove discs.distance(a.anchor, b.anchor) == discs.distance(b.anchor, a.anchor)
-
-  unfold could_touch(a, b, weather)
-  unfold could_touch(b, a, weather)
-}
-
-proof fn stage_is_described(plan: Plan, at: Size, stage: Stage) {
-  require at < plan.harbor.size
-
-  spec it = plan.mooring(at, stage)
-  claim it.anchor == plan.harbor.mooring(at).anchor
-  claim it.line.length() + it.boat.length <= plan.harbor.longest_swing()
-  claim if numerics.hold() { plan.swing(at, stage).describes(it, plan.weather) }
-
-  prove is_safe(plan.after[at], at, plan.harbor, plan.weather)
-  unfold changed(plan.after[at], at, plan.harbor)
 }
 
 proof fn search_is_wide_enough(
@@ -38,7 +23,6 @@ proof fn search_is_wide_enough(
       and apart <= plan.harbor.longest_swing() * 2
   }
 
-  stage_is_described(plan, other, stage)
   if could_touch(proposed, plan.mooring(other, stage), plan.weather) {
     conflicts.touching_boats_are_near(
       swing,
@@ -59,11 +43,8 @@ proof fn cut_draws_in(it: Outcome, at: Size, harbor: Harbor, weather: Weather) {
   claim every wind in weather.winds.speeds {
     every tide in weather.tides.heights { radius_in(now, wind, tide) <= radius_in(was, wind, tide) }
   } by {
-    unfold changed(it, at, harbor)
     numerics.shorter_line(was, Meters.units(it.cut), wind, tide)
   }
-
-  unfold changed(it, at, harbor)
 }
 
 proof fn cut_stays_clear(boat: Mooring, it: Outcome, at: Size, harbor: Harbor, weather: Weather) {
@@ -72,8 +53,6 @@ proof fn cut_stays_clear(boat: Mooring, it: Outcome, at: Size, harbor: Harbor, w
   claim not could_touch(boat, changed(it, at, harbor), weather)
 
   cut_draws_in(it, at, harbor, weather)
-  unfold could_touch(boat, harbor.mooring(at), weather)
-  unfold could_touch(boat, changed(it, at, harbor), weather)
 }
 
 proof fn cuts_keep_boats_clear(was: [Outcome], now: [Outcome], harbor: Harbor, weather: Weather) {
@@ -81,13 +60,6 @@ proof fn cuts_keep_boats_clear(was: [Outcome], now: [Outcome], harbor: Harbor, w
   require every at, it in was { it.partner < was.size and was[it.partner].partner == at }
   require every at, it in now { is_same_or_cut(it, was[at], at, harbor, weather) }
   claim moved_boats_are_clear(now, harbor, weather)
-
-  prove every at, it in now {
-    it == was[at]
-      or (was[at].partner == at and it.partner == at and is_safe(it, at, harbor, weather))
-  } by {
-    unfold is_same_or_cut(it, was[at], at, harbor, weather)
-  }
 
   prove every at, it in now {
     every other in 0..now.size {
@@ -145,8 +117,6 @@ proof fn no_change_is_no_change(plan: Plan, at: Size) {
   claim if plan.change_at(at) is none {
     identical(plan.mooring(at, :after), plan.mooring(at, :before))
   }
-
-  unfold changed(plan.after[at], at, plan.harbor)
 }
 
 proof fn following_picks_stages(plan: Plan, made: [Change], at: Size) {
@@ -174,6 +144,4 @@ proof fn only_boats_that_stay_touch(plan: Plan, made: [Change], a: Size, b: Size
   claim if first is :after and plan.after[a].partner != a {
     not could_touch(plan.mooring(a, first), plan.mooring(b, second), plan.weather)
   }
-
-  prove if plan.after[a].partner == b { first == second }
 }
