@@ -79,6 +79,19 @@ test "a cut never lengthens a reach" (seed: u32) {
   }
 }
 
+// The proofs take the facts for every value of these types, and not just for likely ones.
+test "the facts hold of any values at all" (
+  loads: List<Load>,
+  pull: Pull,
+  water: Water,
+  cut: Meters,
+) {
+  for at, found in lanes.reaches(loads) {
+    expect lane_is_right(loads[at], found, pull) and formula_is_right(loads[at], pull)
+    expect tide_keeps_order(loads[at], water) and cut_keeps_order(loads[at], cut)
+  }
+}
+
 test "the check on a lane refuses a reach that's a centimeter out" {
   var rng = random.new(1)
   load = usual_load(edit rng)
