@@ -14,7 +14,8 @@
    that a plain solver gives.
 2. Following a suggestion never gives me a new conflict in any tested condition, whichever of the
    other suggestions I follow or skip.
-3. A suggestion never leaves a line that it changes or reassigns pulling upward on its anchor.
+3. A suggestion never leaves a line that it changes or reassigns too short, or pulling upward on its
+   anchor.
 4. A line that's too short to reach the surface at high tide is always reported.
 5. An anchor that would be lifted in any tested condition is reported.
 6. A conflict that's said to be cleared really is gone once I've made those changes.

@@ -55,21 +55,47 @@ Over half of that time goes to saving the 19 MB SVG. A file with blank lines bet
 unusual cells, takes some 40 ms longer to read.
 
 ## What's proved, and what's tested
+"Could touch" and "would lift" are defined in src/rules.stet, by the plain solver in every tested wind
+at every tested tide. The proofs are about runs that finish, so they don't rule out a crash.
+
 These are proved for all inputs:
 - A line is listed as too short just if it's no longer than the water is deep at some tested tide.
-- No mooring that a suggestion changes is one that the solver marked as lifting its anchor afterward.
-- Given the solved radii, cutting a line never widens its boat's greatest circle. This rule and the
-  one above are checked for every suggestion, and one that breaks either is dropped.
-- The distance between two anchors is rounded up to the next centimeter, and no farther.
+- No pair is listed twice. Its distance is rounded up to the next centimeter, and no farther.
+- No suggestion leaves a line that it changes or reassigns too short. None moves a boat to a mooring
+  that's shallower than its own, unless it floats there at every tested tide.
+- The survey is of the harbor that was read, in the winds and tides that were asked for.
+- Each instruction that's written is one of the plan's changes, with the line that the plan solved. A
+  page leaves out none of its moorings' changes, and no two have the same number.
 
-These are only tested:
-- That every pair that could touch is listed once, and no other pair is.
-- That no choice among the suggestions makes a new conflict in any condition.
-- The radii and lifts themselves. The lanes are compared with the plain solver, and that with textbook
-  formulas and with a line that's laid out link by link.
-- That the conditions which aren't solved would change nothing. On generated harbors, the report and
-  both drawings are compared byte for byte with those of the plain program in src/plain, which solves
-  every condition and tries every pair, cut and partner.
-- That suggestions are found, clear the conflicts that they're listed beside, and don't ground a boat.
-  The search is greedy, so it may miss a better plan.
-- Reading the file, passing it to the proved parts, and turning their answers into text and drawings.
+These are proved too, **if the four facts below are true**:
+- Every pair that could touch is listed, and no other pair is.
+- An anchor is listed as lifted just if some condition would lift it.
+- Whichever suggestions are followed, in any order, two boats can then touch in a condition only if the
+  same two could before, on the same moorings and in that condition.
+- No suggestion leaves a line that it changes or reassigns lifting its anchor in any condition.
+- A conflict is gone once the changes that are said to clear it are made, whichever others are made
+  too. With all of them made, the conflicts that are gone are just those that are counted as cleared.
+- A harbor is found to be all clear just if no line is too short, no anchor would lift and no boats
+  could touch.
+
+The claims are in src/survey.stet and src/advice.stet, and on `main` and the report's instructions.
+The searches for cuts and swaps aren't trusted: each suggestion is solved and checked as the program
+runs, and one that fails is dropped. It's those checks that are proved to be enough.
+
+**The four facts are only tested.** They're about floating point, and are in src/numerics.stet. The
+tests try them on usual lines, extreme ones, and ones that are on the edge of a rounding step or a lift.
+1. A SIMD lane gives the plain solver's reach. If it says that it's sure, no lighter wind gives more.
+2. The quick formula for a lift agrees with the plain solver. If it says no, so do all lighter winds.
+3. In more water, the plain solver's line reaches no farther, and a lifted anchor is still lifted.
+4. A line that's been cut reaches no farther. This isn't checked for each condition as the program runs.
+
+These are only tested as well:
+- That the plain solver and the wind's pull are right. They're compared with textbook formulas, and with
+  a line that's laid out link by link.
+- The least radius, the overlap, the "From wind" and the size of an upward pull. On generated harbors,
+  the report and both drawings are compared byte for byte with those of the plain program in src/plain,
+  which solves every condition and tries every pair, cut and partner.
+- That suggestions are found, and that a cut is no deeper than it has to be. The search is greedy, so it
+  may miss a better plan.
+- Reading the file, and turning the survey into pages of text, drawings and an exit code. One test reads
+  the report as a harbormaster would, follows it, and has a plain model judge the result.
