@@ -50,7 +50,7 @@ farther in more wind and less water, so only the few conditions that decide an a
 a lane lands too near a rounding step, the plain solver redoes it, and the other winds are solved too.
 The answers are the same as from solving every condition.
 
-On four cores, 30,000 moorings in 1,886 conditions take about 55 ms and 10 MB, with both drawings.
+On four cores, 30,000 moorings in 1,886 conditions take about 55 ms and 11 MB, with both drawings.
 Over half of that time goes to saving the 19 MB SVG. A file with blank lines between its rows, or with
 unusual cells, takes some 40 ms longer to read.
 
