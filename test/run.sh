@@ -40,6 +40,11 @@ cmp linked.svg harbor.svg
 expect_exit 1 "$PROGRAM" - --winds 10 --tides 0,33 < harbor.csv
 expect_text out 'Lines too short at high tide: 1'
 
+# The drawing isn't saved over a harbor that comes by standard input.
+cp harbor.csv only-copy.csv
+expect_exit 2 "$PROGRAM" - --winds 10 --tides 0 --svg only-copy.csv < only-copy.csv
+cmp only-copy.csv harbor.csv
+
 expect_exit 2 "$PROGRAM" missing --winds 10 --tides 0
 expect_text err 'no such file or folder'
 
