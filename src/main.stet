@@ -46,9 +46,11 @@ fn complain(outcome: Outcome, message: Str) -> u8 {
 }
 
 fn would_overwrite_input(options: Options) -> Bool {
-  options.svg is some(svg)
-    and options.harbor.path() is some(input)
-    and io.is_same_file(svg.path(), input)
+  svg = options.svg else return false
+  if options.harbor.path() is some(input) { return io.is_same_file(svg.path(), input) }
+
+  // A pipe doesn't say which file it came from, but a redirection does.
+  Stdin.stat_file() is :ok(input) and io.stat(svg.path()) is some(it) and it.is_same_file(input)
 }
 
 const piece_size = 512 * 1024
