@@ -109,6 +109,19 @@ test "bad input exits with 2" with scenarios {
   })
 }
 
+test "an option that's given twice is refused, so that no wind or tide goes untested"
+    with scenarios {
+  with_tool(() => {
+    for (arguments, option) in [
+      ("-w 10 --tides 33 --tides 0", "--tides"),
+      ("--winds 80 --winds 10 -t 0,3", "--winds"),
+      ("-w 10 -t 0 --svg a.svg --svg b.svg", "--svg"),
+    ] {
+      expect run_command("cove.csv {arguments}") == refusal("{option} was given twice (see --help)")
+    }
+  })
+}
+
 test "a reader that goes away ends the tool with 141" with scenarios {
   with_tool(() => {
     process = start_command("cove.csv -w 10 -t 0")
