@@ -39,6 +39,7 @@
 - Numbers far beyond any harbor's are refused: lines, depths, tides and drafts over 1,000 m, weights
   over 1,000 kg/m, boats over 500 m, positions over 10,000 km, and winds over 200 kn or between 0 and
   0.1 kn.
+- An option that's given twice is refused. All of the winds go in one list, and so do the tides.
 - `--svg` replaces its file, unless that's the harbor file, whether it's named or redirected with `<`.
   A harbor that comes down a pipe can't be traced to its file, so that file isn't protected.
 - The terminal chart is at most 80 columns by 60 rows, and leaves out a label that doesn't fit its circle.

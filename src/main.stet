@@ -124,7 +124,7 @@ fn main() -> u8 {
       }
   }
 
-  options = cli.read<Options>("swing") catch e { return cli.report(e) }
+  options = cli.read<Options>("swing", reject_repeats: true) catch e { return cli.report(e) }
   is_unsafe = would_overwrite_input(options) catch e { return complain(:bad_input, "{e}") }
   if is_unsafe {
     return complain(:bad_input, "--svg names the harbor's own file")
