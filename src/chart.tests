@@ -1,6 +1,18 @@
 import random
 import ./fixtures { crowded_harbor, harbor_of, some_weather, weather_of }
 
+fn is_braille(c: Char) -> Bool { 0x2800 <= Int(c) <= 0x28ff }
+
+// Returns the words that stand among the dots, leaving out the key on the last line.
+fn labels_in(chart: Str) -> List<Text> {
+  var letters = ""
+  for c in chart.trim_end().cut_last('\n').0.chars {
+    letters.push_char(if is_braille(c) { ' ' } else { c })
+  }
+
+  letters.words().map(word => Text(word))
+}
+
 test "moorings are labeled with their problems, with north at the top" {
   moorings = harbor_of([
     "south,0,0,4,20,8,0,0,Auk,9,3,1.5,1.4",
@@ -8,8 +20,16 @@ test "moorings are labeled with their problems, with north at the top" {
     "east,100,20,4,4,8,0,0,Coot,20,3,1.5,1.4",
   ])
   chart = text(Survey(moorings, weather_of("0", "0")))
-  labels = chart.words().filter(word => word.is_ascii()).first_items(3).join(" ")
-  expect labels == "north! east^ south!"
+  expect labels_in(chart) == ["north!", "east^", "south!"]
+}
+
+test "two labels that are close together don't spell a third mooring's name" {
+  moorings = harbor_of([
+    "12,0,0,4,20,8,0,0,Auk,9,3,1.5,1.4",
+    "7,{each(3, 8, 12)},0,4,20,8,0,0,Brant,9,3,1.5,1.4",
+    "17,400,0,4,20,8,0,0,Coot,9,3,1.5,1.4",
+  ])
+  expect labels_in(text(Survey(moorings, weather_of("0", "0")))) == ["12!", "17"]
 }
 
 test "any harbor fits the terminal" (seed: u32) {
