@@ -32,6 +32,31 @@ test "two labels that are close together don't spell a third mooring's name" {
   expect labels_in(text(Survey(moorings, weather_of("0", "0")))) == ["12!", "17"]
 }
 
+// Up to 12 moorings in a strip, where labels often meet. Some anchors lift.
+fn strip_of_moorings(edit rng: random.Rng, name_of: fn(Int) -> Text) -> Survey {
+  length = 50 + rng.below(900)
+  rows = List.filled_by(1 + rng.below(12), at => {
+    (x, y, chain) = (rng.below(length), rng.below(40), 4 + rng.below(25))
+    "{name_of(at)},{x},{y},4,{chain},8,0,0,Auk,{5 + rng.below(15)},3,1.5,1.4"
+  })
+
+  Survey(harbor_of(rows.map(row => row[..])), weather_of("20", "0"))
+}
+
+test "each word in the chart is one mooring's whole name, with just its own marks" (seed: u32) {
+  var rng = random.new(seed)
+  survey = strip_of_moorings(edit rng, at => "{at * at * at}")
+  true_labels = List.filled_by(survey.plan.harbor.size, at => {
+    could_touch = survey.conflicts.any(pair => pair.first == at or pair.second == at)
+    marks = [if could_touch { "!" } else { "" }, if survey.lifted.has(u32(at)) { "^" } else { "" }]
+    "{survey.plan.harbor.name(at)}{marks.join("")}"
+  })
+
+  labels = labels_in(text(survey))
+  for label in labels { expect true_labels.has(label) }
+  expect Set.of(labels).size == labels.size
+}
+
 test "any harbor fits the terminal" (seed: u32) {
   var rng = random.new(seed)
   moorings = crowded_harbor(edit rng)
