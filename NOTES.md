@@ -42,4 +42,5 @@
 - An option that's given twice is refused. All of the winds go in one list, and so do the tides.
 - `--svg` replaces its file, unless that's the harbor file, whether it's named or redirected with `<`.
   A harbor that comes down a pipe can't be traced to its file, so that file isn't protected.
-- The terminal chart is at most 80 columns by 60 rows, and leaves out a label that doesn't fit its circle.
+- The terminal chart is at most 80 columns by 60 rows. It leaves out a label that doesn't fit its circle,
+  or that would run into an earlier mooring's.

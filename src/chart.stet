@@ -52,11 +52,14 @@ inline fn Canvas.circle(edit self, center: (F64, F64), radius: F64) {
 
 fn can_hold(radius: F64, letters: Size) -> Bool { F64(letters) + 1.0 <= radius }
 
-// Centers a label on a place, and leaves it out if it wouldn't fit in the circle that's around it.
+// Centers a label on a place. It's left out if it wouldn't fit in the circle that's around it, or
+// if it would run into another, since the two might then read as a third mooring's.
 fn Canvas.label(edit self, center: (F64, F64), radius: F64, letters: [Char]) {
   if not can_hold(radius, letters.size) { return }
   first = whole((center.0 - F64(letters.size)) / 2.0)
   edit row = @letters.chunk(whole(center.1) / 4, max_columns)
+  with_gaps = row[max(first - 1, 0)..min(first + letters.size + 1, max_columns)]
+  if with_gaps.any(it => it is not none) { return }
   for at, letter in letters { row[first + at] = letter }
 }
 

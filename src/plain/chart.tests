@@ -31,10 +31,14 @@ fn Canvas.circle(edit self, center: (F64, F64), radius: F64) {
   }
 }
 
-// Centers a label on a place, and leaves it out if it wouldn't fit in the circle that's around it.
+// Centers a label on a place, unless it wouldn't fit in its circle, or would run into another.
 fn Canvas.label(edit self, center: (F64, F64), radius: F64, letters: [Char]) {
   if F64(letters.size) + 1.0 > radius { return }
   first = whole((center.0 - F64(letters.size)) / 2.0)
+  for column, cell in @rows[whole(center.1) / 4] {
+    if cell is :letter(_) and first - 1 <= column <= first + letters.size { return }
+  }
+
   for at, letter in letters { @rows[whole(center.1) / 4][first + at] = :letter(letter) }
 }
 
