@@ -1,4 +1,5 @@
 import random
+import unicode
 import ./fixtures { crowded_harbor, harbor_of, some_weather, weather_of }
 
 fn is_braille(c: Char) -> Bool { 0x2800 <= Int(c) <= 0x28ff }
@@ -62,6 +63,16 @@ test "any harbor fits the terminal" (seed: u32) {
   moorings = crowded_harbor(edit rng)
   lines = text(Survey(moorings, some_weather(edit rng))).lines().map(line => line.char_count())
   expect lines.size <= 61 and lines.all(length => length <= 80)
+}
+
+test "so does one whose names are in wide characters" {
+  moorings = harbor_of([
+    "東京湾一,0,0,4,20,8,0,0,Auk,9,3,1.5,1.4",
+    "東京湾二,60,0,4,20,8,0,0,Brant,9,3,1.5,1.4",
+  ])
+  chart = text(Survey(moorings, weather_of("0", "0")))
+  expect labels_in(chart) == ["東京湾一", "東京湾二"]
+  for line in chart.lines() { expect unicode.display_width(line) <= 80 }
 }
 
 test "the smallest boats can be drawn, alone or in the farthest corners" {
