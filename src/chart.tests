@@ -75,6 +75,24 @@ test "so does one whose names are in wide characters" {
   for line in chart.lines() { expect unicode.display_width(line) <= 80 }
 }
 
+// Each of these is as wide in a terminal as the letters beside it.
+const stand_ins: List<(Str, Str)> = [
+  ("海", "JJ"),
+  ("å", "K"),
+  ("e\u{301}", "L"),
+  ("\u{2764}\u{fe0f}", "QQ"),
+  ("\u{1f469}\u{200d}\u{1f467}", "XX"),
+  ("z\u{200c}", "Z"),
+]
+
+test "a name in any script takes the place of plain letters that are as wide" (seed: u32) {
+  var rng = random.new(seed), same_rng = random.new(seed)
+  (odd, plain) = stand_ins[Int(seed) % stand_ins.size]
+  chart = text(strip_of_moorings(edit rng, at => "{odd.repeat(1 + at % 3)}{at}"))
+  plain_chart = text(strip_of_moorings(edit same_rng, at => "{plain.repeat(1 + at % 3)}{at}"))
+  expect chart.replace(odd, plain) == plain_chart
+}
+
 test "the smallest boats can be drawn, alone or in the farthest corners" {
   far = each("0,0", "0,10000000", "10000000,0", "-10000000,10000000")
   moorings = harbor_of(["A,0,0,4,0,0,0,0,Auk,0.01,1,1,0", "B,{far},4,0,0,0,0,Brant,0.01,1,1,0"])
