@@ -1,5 +1,6 @@
 // Draws a survey for a terminal, in Braille characters, each of which is 2 by 4 dots.
 import math { tau }
+import unicode
 import ./frame { Frame }
 import ./survey { Survey }
 
@@ -9,16 +10,17 @@ const max_rows = 60
 // Each dot's bit in its character, by row and then column.
 const dot_bits: [[u8; 2]; 4] = [[0x01, 0x08], [0x02, 0x10], [0x04, 0x20], [0x40, 0x80]]
 
-// Both lists go by rows, and a letter hides the dots of its cell. `outlines` keeps the points of
-// the circles that have few, by how many that is, since a large harbor's circles are all small.
-type Canvas { is_dot: List<Bool>, letters: List<Char?>, outlines: List<List<(F64, F64)>> }
+// The first two lists go by rows. A label hides the dots of its cells: the first of those has all
+// of its text, and the rest have an empty one. `outlines` keeps the points of the circles that have
+// few, by how many that is, since a large harbor's circles are all small.
+type Canvas { is_dot: List<Bool>, labels: List<Text?>, outlines: List<List<(F64, F64)>> }
 
 const kept_outlines = 128
 
 fn Canvas.new(rows: Size) -> Canvas {
   Canvas {
     is_dot: List.filled(8 * rows * max_columns, false),
-    letters: List<Char?>.filled(rows * max_columns, none),
+    labels: List<Text?>.filled(rows * max_columns, none),
     outlines: List.filled(kept_outlines, List<(F64, F64)>()),
   }
 }
@@ -50,17 +52,20 @@ inline fn Canvas.circle(edit self, center: (F64, F64), radius: F64) {
   add_dots(edit @is_dot, center, radius, @outlines[steps])
 }
 
-fn can_hold(radius: F64, letters: Size) -> Bool { F64(letters) + 1.0 <= radius }
+fn can_hold(radius: F64, columns: Int) -> Bool { F64(columns) + 1.0 <= radius }
 
 // Centers a label on a place. It's left out if it wouldn't fit in the circle that's around it, or
 // if it would run into another, since the two might then read as a third mooring's.
-fn Canvas.label(edit self, center: (F64, F64), radius: F64, letters: [Char]) {
-  if not can_hold(radius, letters.size) { return }
-  first = whole((center.0 - F64(letters.size)) / 2.0)
-  edit row = @letters.chunk(whole(center.1) / 4, max_columns)
-  with_gaps = row[max(first - 1, 0)..min(first + letters.size + 1, max_columns)]
+fn Canvas.label(edit self, center: (F64, F64), radius: F64, label: Str) {
+  width = unicode.display_width(label)
+  if width == 0 or not can_hold(radius, width) { return }
+  first = whole((center.0 - F64(width)) / 2.0)
+  edit row = @labels.chunk(whole(center.1) / 4, max_columns)
+  with_gaps = row[max(first - 1, 0)..min(first + width + 1, max_columns)]
   if with_gaps.any(it => it is not none) { return }
-  for at, letter in letters { row[first + at] = letter }
+  for at in 0..width {
+    row[first + at] = Text(if at == 0 { label } else { "" })
+  }
 }
 
 fn Canvas.dots_at(self, row: Size, column: Size) -> Char {
@@ -80,10 +85,10 @@ fn Canvas.dots_at(self, row: Size, column: Size) -> Char {
 
 fn Canvas.text(self) -> Text {
   var out = ""
-  for row in 0..@letters.size / max_columns {
+  for row in 0..@labels.size / max_columns {
     var line = ""
-    for column, letter in @letters.chunk(row, max_columns) {
-      line.push_char(letter else @dots_at(row, column))
+    for column, label in @labels.chunk(row, max_columns) {
+      if label is some(it) { line.add(it) } else { line.push_char(@dots_at(row, column)) }
     }
 
     out.add("{line.trim_end()}\n")
@@ -102,7 +107,7 @@ pub simd fn text(survey: Survey) -> Text {
     if not can_hold(radius, 1) { continue }
     conflict_mark = if survey.is_in_conflict[at] { "!" } else { "" }
     lift_mark = if swing.is_lifted() { "^" } else { "" }
-    canvas.label(center, radius, "{harbor.name(at)}{conflict_mark}{lift_mark}".char_list())
+    canvas.label(center, radius, "{harbor.name(at)}{conflict_mark}{lift_mark}")
   }
 
   meters_per_column = (2.0 / frame.scale).to_fixed(1)

@@ -1,5 +1,6 @@
 // The plain terminal chart, which works out every dot afresh.
 import math { tau }
+import unicode
 import ./frame { Frame }
 import ./planner { Survey }
 
@@ -9,7 +10,7 @@ const max_rows = 60
 // Each dot's bit in its character, by row and then column.
 const dot_bits: [[u8; 2]; 4] = [[0x01, 0x08], [0x02, 0x10], [0x04, 0x20], [0x40, 0x80]]
 
-type Cell = dots(u8) | letter(Char)
+type Cell = dots(u8) | label(Text) | rest_of_label
 
 type Canvas { rows: List<List<Cell>> }
 
@@ -32,14 +33,17 @@ fn Canvas.circle(edit self, center: (F64, F64), radius: F64) {
 }
 
 // Centers a label on a place, unless it wouldn't fit in its circle, or would run into another.
-fn Canvas.label(edit self, center: (F64, F64), radius: F64, letters: [Char]) {
-  if F64(letters.size) + 1.0 > radius { return }
-  first = whole((center.0 - F64(letters.size)) / 2.0)
-  for column, cell in @rows[whole(center.1) / 4] {
-    if cell is :letter(_) and first - 1 <= column <= first + letters.size { return }
+fn Canvas.label(edit self, center: (F64, F64), radius: F64, label: Str) {
+  width = unicode.display_width(label)
+  if width == 0 or F64(width) + 1.0 > radius { return }
+  first = whole((center.0 - F64(width)) / 2.0)
+  edit row = @rows[whole(center.1) / 4]
+  for column, cell in row {
+    if cell is not :dots(_) and first - 1 <= column <= first + width { return }
   }
 
-  for at, letter in letters { @rows[whole(center.1) / 4][first + at] = :letter(letter) }
+  row[first] = :label(label)
+  for column in first + 1..first + width { row[column] = :rest_of_label }
 }
 
 fn Canvas.text(self) -> Text {
@@ -47,11 +51,12 @@ fn Canvas.text(self) -> Text {
   for row in @rows {
     var line = ""
     for cell in row {
-      line.push_char(match cell {
-        :dots(0) => ' '
-        :dots(bits) => Char.of(0x2800 + u32(bits)) else panic("that's a Braille pattern")
-        :letter(letter) => letter
-      })
+      match cell {
+        :dots(0) => line.push(' ')
+        :dots(bits) => line.push_char(Char.of(0x2800 + u32(bits)) else panic("that's Braille"))
+        :label(label) => line.add(label)
+        :rest_of_label => {}
+      }
     }
 
     out.add("{line.trim_end()}\n")
@@ -70,7 +75,7 @@ pub fn text(survey: Survey) -> Text {
     conflict_mark = if crowded.has(at) { "!" } else { "" }
     lift_mark = if swing.lift() is none { "" } else { "^" }
     canvas.circle(center, radius)
-    canvas.label(center, radius, "{swing.mooring.name}{conflict_mark}{lift_mark}".char_list())
+    canvas.label(center, radius, "{swing.mooring.name}{conflict_mark}{lift_mark}")
   }
 
   meters_per_column = (2.0 / frame.scale).to_fixed(1)
