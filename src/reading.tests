@@ -26,6 +26,10 @@ test "a spreadsheet's mark, capitals, spaces, line endings and extra columns are
     == rows_of(parse(header + row))
 }
 
+test "two extra columns may have the same title" {
+  expect complaint("{header.trim()},Phone,{each("Phone", "phone")}\n{row},123,456\n") == "accepted"
+}
+
 test "a mistake is named with its line" {
   expect complaint(each("", header)) == "there are no moorings"
   expect complaint("{header}{row}\n{row}") == "line 3: there's already a mooring called A1"
