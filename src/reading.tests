@@ -30,6 +30,29 @@ test "two extra columns may have the same title" {
   expect complaint("{header.trim()},Phone,{each("Phone", "phone")}\n{row},123,456\n") == "accepted"
 }
 
+test "extra columns change nothing, whatever their titles and wherever they are" (seed: u32) {
+  var rng = random.new(seed)
+  second_row = [row.replace("A1", "A2"), Text(row), row.replace(",15,", ",-1,")][rng.below(3)]
+  var lines =
+    [Text(header.trim()), Text(row), second_row].map(it => it.split(',').map(c => Text(c)))
+  without = outcome(lines.map(it => it.join(",") + "\n").join("").bytes, 1000)
+  for _ in 0..1 + rng.below(5) {
+    at = rng.below(lines[0].size + 1)
+    title = ["notes", "Notes", " notes ", "\"notes\"", "other", "", " ", "\"a,b\""][rng.below(8)]
+    for number, edit cells in lines {
+      cells.insert(at, if number == 0 { title } else { "7" })
+    }
+  }
+
+  expect outcome(lines.map(it => it.join(",") + "\n").join("").bytes, 1000) == without
+}
+
+test "but a column that's needed can't be there twice" {
+  title = each("depth", "Depth", " depth")
+  expect complaint("{header.trim()},notes,{each("notes", "owner")},{title}\n{row},7,7,7\n")
+    == "two columns have the same name, on line 1"
+}
+
 test "a mistake is named with its line" {
   expect complaint(each("", header)) == "there are no moorings"
   expect complaint("{header}{row}\n{row}") == "line 3: there's already a mooring called A1"
