@@ -35,7 +35,8 @@
 - A boat is only moved to a mooring where it floats at every tested tide, or that's at least as deep as
   its own. A mooring's rated load isn't entered, so it isn't checked.
 - A mooring is in at most one suggestion. Every mooring has a boat, and a file with none is refused.
-- Columns may be in any order and either case, and others are ignored.
+- Columns may be in any order and either case, and others are ignored. One that's needed can't be there
+  twice.
 - Numbers far beyond any harbor's are refused: lines, depths, tides and drafts over 1,000 m, weights
   over 1,000 kg/m, boats over 500 m, positions over 10,000 km, and winds over 200 kn or between 0 and
   0.1 kn.

@@ -143,10 +143,31 @@ pub fn Reading.add(edit self, input: [u8], is_last: Bool = false) -> Size {
   used
 }
 
+fn column_name(title: Str) -> Text { title.trim().lower_ascii() }
+
+// The library refuses any two columns with the same title, even if neither is needed. So this gives
+// those their own titles, and returns none if there are no such columns.
+fn with_distinct_extras(text: Str) -> Text? {
+  var header = csv.reader(text, ','), seen = Set<Text>(), changes = List<csv.Change>()
+  if not header.next() { return none }
+  needed = csv.column_names<Row>()
+  for column, title in header.row {
+    name = column_name(title)
+    if not needed.has(name) and not seen.add(name) {
+      changes.push(:set(header.row_number, column, "{title} (column {column + 1})"))
+    }
+  }
+
+  if changes.is_empty() { return none }
+  csv.with_changes(text, csv.Writer.for_programs(','), changes) catch csv.MissingRow(_) {
+    panic("the header is there")
+  }
+}
+
 // Adds the rows that the library reads, and the line that each is on.
 fn add_rows(edit found: Harbor, edit lines: List<Int>, text: Str) {
   var reader = csv.named_reader(text, ',')
-  reader.rename_columns(name => name.trim().lower_ascii())
+  reader.rename_columns(title => column_name(title))
   while reader.next() {
     row = reader.decode<Row>(csv.RecordOptions { trim_cells: true })
     found.push(row.to_mooring(), row.mooring, row.boat)
@@ -170,7 +191,8 @@ pub fn Reading.finish(take self, input: [u8]) -> Harbor {
     whole.grow_by(found.size, '\n')
     whole.extend(rest)
     text = whole.utf8() else fail Invalid.not_text
-    add_rows(edit found, edit lines, text) catch e {
+    retitled = with_distinct_extras(text)
+    add_rows(edit found, edit lines, if retitled is some(it) { it } else { text }) catch e {
       refuse_repeats(found, lines)
       fail e
     }

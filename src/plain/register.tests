@@ -40,7 +40,22 @@ fn Row.to_mooring(self) -> Mooring {
   }
 }
 
-pub fn parse(text: Str) -> List<Mooring> {
+// Numbers each column that isn't needed, if an earlier one has its title.
+fn retitled(text: Str) -> Text {
+  var header = csv.reader(text, ','), result = Text(text)
+  _ = header.next()
+  names = header.row.map(title => title.trim().lower_ascii())
+  for at, name in names {
+    if csv.column_names<Row>().has(name) or not names[..at].has(name) { continue }
+    change = csv.Change.set(header.row_number, at, "{header.row[at]} (column {at + 1})")
+    result = csv.with_changes(result, csv.Writer.for_programs(','), [change])
+  }
+
+  result
+}
+
+pub fn parse(file: Str) -> List<Mooring> {
+  text = retitled(file)
   var reader = csv.named_reader(text, ','), moorings = List<Mooring>(), names = Set<Text>()
   reader.rename_columns(name => name.trim().lower_ascii())
   while reader.next() {
