@@ -36,3 +36,9 @@ test "circles in conflict are red, and a name can't inject markup" {
   expect chart.count("r=\"470\" fill=\"{red}\"") == 2
   expect chart.contains(">&lt;b&gt;&amp;</text>")
 }
+
+test "a name can't put a character in the drawing that XML forbids" {
+  name = "A{each("\u{fffe}", "\u{ffff}")}"
+  moorings = harbor_of(["{name},0,0,4,20,8,0,0,{name},9,3,1.5,1.4"])
+  expect svg(Survey(moorings, weather_of("0", "0"))).count(">A\u{fffd}</text>") == 2
+}
