@@ -89,7 +89,7 @@ inline fn add_line(edit page: Page, from: Spot, to: Spot, style: Style) {
 
 fn add_escaped(edit page: Page, words: Str) {
   escaped: Html = "<b>{words}</b>"
-  text = escaped.text()
+  text = escaped.xml()
   page.add(text[3..text.size - 4])
 }
 

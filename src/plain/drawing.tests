@@ -166,5 +166,5 @@ pub fn svg(survey: Survey) -> Text {
     </svg>
 
     """
-  page.text()
+  page.xml()
 }
