@@ -56,16 +56,17 @@ unusual cells, takes some 40 ms longer to read.
 
 ## What's proved, and what's tested
 "Could touch" and "would lift" are defined in src/rules.stet, by the plain solver in every tested wind
-at every tested tide. The proofs are about runs that finish, so they don't rule out a crash.
+at every tested tide. The proofs are about the lists and suggestions that the program works out.
+**Reading your file and options, and printing and drawing the answers, are only tested.** The proofs
+don't rule out a crash, either.
 
 These are proved for all inputs:
 - A line is listed as too short just if it's no longer than the water is deep at some tested tide.
 - No pair is listed twice. Its distance is rounded up to the next centimeter, and no farther.
 - No suggestion leaves a line that it changes or reassigns too short. None moves a boat to a mooring
   that's shallower than its own, unless it floats there at every tested tide.
-- The survey is of the harbor that was read, in the winds and tides that were asked for.
-- Each instruction that's written is one of the plan's changes, with the line that the plan solved. A
-  page leaves out none of its moorings' changes, and no two have the same number.
+- Once the harbor, the winds and the tides have been read, just those are solved.
+- The report only words suggestions that were checked, and each is given a number of its own.
 
 These are proved too, **if the four facts below are true**:
 - Every pair that could touch is listed, and no other pair is.
@@ -97,5 +98,6 @@ These are only tested as well:
   which solves every condition and tries every pair, cut and partner.
 - That suggestions are found, and that a cut is no deeper than it has to be. The search is greedy, so it
   may miss a better plan.
-- Reading the file, and turning the survey into pages of text, drawings and an exit code. One test reads
-  the report as a harbormaster would, follows it, and has a plain model judge the result.
+- Reading the file and the options, and turning the answers into text, drawings and an exit code. One
+  test reads the report as a harbormaster would, follows it, and has a plain model judge the result.
+- That `--svg` doesn't replace the harbor file.
