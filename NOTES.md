@@ -8,6 +8,15 @@
   slack and any wind would lift its anchor.
 - **What's a "new" conflict after a swap?** We take the strictest reading: any that isn't between the
   same two boats, on the same two moorings, in the same condition as before.
+- **Should a cut leave a margin?** It leaves none. Tested only in a calm, a 30 m chain is cut to 7.10 m
+  in 7 m of water. On a mooring that's dry at every tested tide, 20 m is cut to 0.20 m. The report calls
+  both safe. A least length for the depth would prevent that, but would clear fewer conflicts.
+- **Is a swap safe without the mooring's rated load?** We only check the upward pull. In
+  examples/cove.csv, a 19.5 m boat is sent to a 4.3 m boat's mooring. Checking would take a new column.
+- **Where does a boat lie if its line is too short at every tested tide?** We say over its anchor. So the
+  conflicts that a longer line would bring aren't shown, and a swap may put another boat within its reach.
+- **Should `--svg` refuse to replace a file that isn't a drawing?** It doesn't, so
+  `cat harbor.csv | swing - --svg harbor.csv` loses the harbor.
 
 ## Rules that must always hold
 1. Every pair of boats that could touch is listed, once, and no other pair is. The list is the one
