@@ -79,6 +79,17 @@ pub proof fn leaves_anchors_at_rest(plan: Plan, made: [Change], at: Size) {
   following_picks_stages(plan, made, at)
 }
 
+// Rule 7. A line is as it was, or else there's enough of it left to moor a boat on.
+pub proof fn leaves_no_stub(plan: Plan, made: [Change], at: Size) {
+  require plan.is_choice(made), at < plan.harbor.size
+
+  spec (now, was) = (plan.followed(made, at), plan.harbor.mooring(at))
+  claim identical(now.line, was.line) or not is_stub(now, plan.weather)
+
+  following_picks_stages(plan, made, at)
+  prove is_safe(plan.after[at], at, plan.harbor, plan.weather)
+}
+
 // An anchor stays where it is, a line never grows, and a boat is never sent where it would newly
 // ground.
 pub proof fn grounds_no_boat(plan: Plan, made: [Change], at: Size) {

@@ -123,6 +123,18 @@ pub fn crowded_harbor(edit rng: random.Rng) -> Harbor {
   moorings
 }
 
+// A row of moorings so close that their lines have to be cut deeply. Many are dry at every tide.
+pub fn tight_row(edit rng: random.Rng) -> Harbor {
+  rows = List.filled_by(2 + rng.below(4), at => {
+    x = meters_between(edit rng, 27.0 * F64(at), 27.0 * F64(at) + 10.0)
+    depth = meters_between(edit rng, -4.0, 4.0)
+    (chain, rope) = (meters_between(edit rng, 3.0, 16.0), meters_between(edit rng, 0.0, 3.0))
+    "M{at},{x},0,{depth},{chain},40,{rope},0.05,Boat {at},{5 + at},2,1,0.5"
+  })
+
+  harbor_of(rows.map(row => row[..]))
+}
+
 // In a calm, M1 and M2 each have to be cut to clear a neighbor whose line is already too short.
 // Either of those cuts also clears the two of each other.
 pub fn pair_hemmed_in() -> Harbor {

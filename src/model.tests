@@ -12,6 +12,12 @@ pub fn hang(mooring: Mooring, condition: Condition) -> Hang {
   catenary.solve(Load { line: mooring.line, water: mooring.depth + condition.tide, pull })
 }
 
+// Whether a cut may leave a line this long.
+pub fn has_enough_line(mooring: Mooring, conditions: [Condition]) -> Bool {
+  length = mooring.line.length()
+  length >= 5 and conditions.all(it => length >= (mooring.depth + it.tide) * 2)
+}
+
 // Two moorings' positions, the boats on them, and the position of a condition in which they touch.
 pub data Touch { moorings: (Int, Int), boats: (Boat, Boat), condition: Int }
 

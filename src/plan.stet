@@ -8,7 +8,7 @@ import ./conflicts {
 }
 import ./harbor { Harbor, Meters, Mooring, block_size }
 import ./numerics
-import ./rules { could_lift, could_touch, is_too_short, may_move, radius_in, touch_in }
+import ./rules { could_lift, could_touch, is_stub, is_too_short, may_move, radius_in, touch_in }
 import ./swing { Swing }
 import ./weather { Weather }
 import ./discs { Disc, Grid, Meeting }

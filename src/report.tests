@@ -80,6 +80,7 @@ fn expect_rules_hold(harbor: Harbor, weather: Weather, is_made: fn(Int) -> Bool)
   expect left.all(touch => known.has(touch))
   for at, mooring in after {
     expect mooring == before[at] or conditions.all(it => model.hang(mooring, it).anchor is :resting)
+    expect mooring.line == before[at].line or model.has_enough_line(mooring, conditions)
   }
 
   for rank, row in rows {

@@ -1,8 +1,9 @@
 // These follow a survey's suggestions, and have the plain planner judge the harbor that results.
 import random
-import ./fixtures { crowded_harbor, pair_hemmed_in, some_weather, weather_of }
+import ./fixtures { crowded_harbor, pair_hemmed_in, some_weather, tight_row, weather_of }
 import ./model
 import ./plan { Change }
+import ./weather { Condition }
 
 fn some_survey(edit rng: random.Rng) -> Survey {
   moorings = crowded_harbor(edit rng)
@@ -84,6 +85,45 @@ test "so is a conflict that either of two cuts would clear" {
   survey = Survey(pair_hemmed_in(), weather_of("0", "0,3"))
   expect survey.plan.remedy(survey.conflicts[1]) == :either(:shorten(1), :shorten(2))
   expect_exact_remedies(survey)
+}
+
+fn with_cut(mooring: harbor.Mooring, cut: Meters) -> harbor.Mooring {
+  harbor.Mooring { ..mooring, line: mooring.line.shortened(cut) }
+}
+
+fn with_deepest_cut(mooring: harbor.Mooring, conditions: [Condition]) -> harbor.Mooring {
+  var deepest = mooring
+  while deepest.line.length() >= 0.1 {
+    next = with_cut(deepest, 0.1)
+    if not model.has_enough_line(next, conditions) { break }
+    if conditions.any(it => model.hang(next, it).anchor is not :resting) { break }
+    deepest = next
+  }
+
+  deepest
+}
+
+test "cuts leave enough line, take no more than is needed, and clear all that they can" (
+  seed: u32,
+) {
+  var rng = random.new(seed)
+  weather = weather_of("0,{rng.below(2) * rng.below(25)}", "0,{rng.below(3)}.{rng.below(100)}")
+  (survey, conditions) = (Survey(tight_row(edit rng), weather), weather.conditions())
+  (before, after) = (survey.harbor_after([]), survey.harbor_after(survey.plan.changes()))
+  left = model.conflicting_pairs(after, conditions)
+  for (a, b) in left {
+    deepest = [a, b].map(at => with_deepest_cut(before[at], conditions))
+    expect not model.touches(deepest, conditions).is_empty()
+  }
+
+  for at, mooring in after {
+    cut = before[at].line.length() - mooring.line.length()
+    if cut == 0 { continue }
+    expect cut.units % 10 == 0 and model.has_enough_line(mooring, conditions)
+    var with_less_cut = copy after
+    with_less_cut[at] = with_cut(before[at], cut - 0.1)
+    expect model.conflicting_pairs(with_less_cut, conditions).size > left.size
+  }
 }
 
 test "the lifted anchors and short lines are the plain planner's" (seed: u32) {
