@@ -8,9 +8,6 @@
   slack and any wind would lift its anchor.
 - **What's a "new" conflict after a swap?** We take the strictest reading: any that isn't between the
   same two boats, on the same two moorings, in the same condition as before.
-- **Should a cut leave a margin?** It leaves none. Tested only in a calm, a 30 m chain is cut to 7.10 m
-  in 7 m of water. On a mooring that's dry at every tested tide, 20 m is cut to 0.20 m. The report calls
-  both safe. A least length for the depth would prevent that, but would clear fewer conflicts.
 - **Is a swap safe without the mooring's rated load?** We only check the upward pull. In
   examples/cove.csv, a 19.5 m boat is sent to a 4.3 m boat's mooring. Checking would take a new column.
 - **Where does a boat lie if its line is too short at every tested tide?** We say over its anchor. So the
@@ -28,6 +25,8 @@
 4. A line that's too short to reach the surface at high tide is always reported.
 5. An anchor that would be lifted in any tested condition is reported.
 6. A conflict that's said to be cleared really is gone once I've made those changes.
+7. No suggested cut leaves a line, chain and rope together, shorter than 5 m, or than twice the water
+   at the highest tested tide.
 
 ## Other rules that a user would notice
 - Radii and distances are rounded up to a centimeter, and upward pulls to a newton. Circles that just
@@ -37,6 +36,9 @@
 - "From wind" is the lightest tested wind that causes the problem, at any tested tide.
 - Lines are cut in steps of 10 cm, rope first, by no more than is needed, and only to clear a conflict.
   A line that already lifts its anchor isn't cut. No longer or heavier line is ever suggested.
+- A cut may leave exactly the least length of rule 7. A line that's already that short, or shorter,
+  isn't cut. Its length alone isn't a finding, and doesn't stop a swap.
+- A conflict that cuts can clear is cleared, by sharing the cut between both lines if need be.
 - A swap is only tried for a conflict that shorter lines can't clear. Lines stay with their moorings,
   and the nearest partner that works is chosen.
 - After a swap, both boats have to be clear of everybody, without help from any other suggestion. So

@@ -23,6 +23,8 @@ lines that are too short, and suggests shorter lines or swaps that clear the con
     #3  On B3 (Shearwater), shorten the rope from 9.00 m to 3.00 m.
     These clear 5 of 5 conflicts. Each is safe to make with or without the others.
 
+A cut always leaves at least 5 m of chain and rope, and twice the water at the highest tested tide.
+
 It exits with 0 if all is clear, 1 if it found a problem, 2 for bad input and 3 if output was lost.
 
 ## The harbor file
@@ -65,6 +67,7 @@ These are proved for all inputs:
 - No pair is listed twice. Its distance is rounded up to the next centimeter, and no farther.
 - No suggestion leaves a line that it changes or reassigns too short. None moves a boat to a mooring
   that's shallower than its own, unless it floats there at every tested tide.
+- No cut leaves a line shorter than 5 m, or than twice the water at any tested tide.
 - Once the harbor, the winds and the tides have been read, just those are solved.
 - The report only words suggestions that were checked, and each is given a number of its own.
 
@@ -96,8 +99,8 @@ These are only tested as well:
 - The least radius, the overlap, the "From wind" and the size of an upward pull. On generated harbors,
   the report and both drawings are compared byte for byte with those of the plain program in src/plain,
   which solves every condition and tries every pair, cut and partner.
-- That suggestions are found, and that a cut is no deeper than it has to be. The search is greedy, so it
-  may miss a better plan.
+- That suggestions are found, that every conflict that cuts can clear is cleared, and that a cut is no
+  deeper than it has to be. The search is greedy, so it may miss a better plan.
 - Reading the file and the options, and turning the answers into text, drawings and an exit code. One
   test reads the report as a harbormaster would, follows it, and has a plain model judge the result.
 - That `--svg` doesn't replace the harbor file.

@@ -4,7 +4,7 @@ import ./conflicts { Conflict }
 import ./harbor { Meters, block_size }
 import ./lanes
 import ./lifting
-import ./plan { CutLength, Plan }
+import ./plan { CutLength, Plan, cut_limit }
 import ./swing { Swing }
 import ./weather { Condition }
 
@@ -25,10 +25,9 @@ fn uncut(present: Swing) -> Cut {
   Cut(0, if present.is_lifted() { present.widest() } else { present.radius() })
 }
 
-// Returns the most steps that leave a resting anchor at rest.
-fn most_steps(load: Load) -> Size {
-  // This ends before the line does, even on a mooring that's always dry.
-  last = max(load.line.length().units.ceil_div(step.units) - 1, 0)
+// Returns the most steps that come to no more than `limit`, and leave a resting anchor at rest.
+fn most_steps(load: Load, limit: Meters) -> Size {
+  last = limit.units / step.units
   var steps = (lifting.spare_length(load) / F64(step)).to_int_clamped(0, last)
   while steps < last and not lifting.lifts(cut(load, steps + 1)) { steps += 1 }
   while steps > 0 and lifting.lifts(cut(load, steps)) { steps -= 1 }
@@ -47,7 +46,8 @@ pub fn Cuts.new(plan: Plan, is_in_conflict: [Bool]) -> Cuts {
       it = uncut(plan.before[start + at])
       if not is_in_conflict[start + at] or plan.before[start + at].is_lifted() { continue }
       mooring = plan.harbor.mooring(start + at)
-      it.steps = u16(most_steps(swing.load(mooring, most_lifting)))
+      limit = cut_limit(mooring, most_lifting.tide)
+      it.steps = u16(most_steps(swing.load(mooring, most_lifting), limit))
       places.push(at)
       loads.push(cut(swing.load(mooring, widest), it.steps))
     }

@@ -17,22 +17,27 @@ test "the line with more to spare is cut, rope first, by no more than is needed"
 }
 
 test "both lines are cut if neither is enough" {
-  rows: List<Str> = ["A,0,0,4,30,8,0,0,Auk,9,3,1.5,1.4", "B,30,0,4,20,8,0,0,Brant,9,3,1.5,1.4"]
-  expect lines_after(rows, "0") == [(7.1, 0), (12.8, 0)]
+  rows: List<Str> = ["A,0,0,4,30,8,0,0,Auk,9,3,1.5,1.4", "B,40,0,4,20,8,0,0,Brant,9,3,1.5,1.4"]
+  expect lines_after(rows, "0") == [(14, 0), (15.9, 0)]
 }
 
 test "no line is cut if that can't clear the conflict" {
-  rows: List<Str> = ["A,0,0,4,30,8,0,0,Auk,9,3,1.5,1.4", "B,30,0,4,30,8,0,0,Brant,9,3,1.5,1.4"]
+  rows: List<Str> = ["A,0,0,4,30,8,0,0,Auk,9,3,1.5,1.4", "B,40,0,4,30,8,0,0,Brant,9,3,1.5,1.4"]
   expect lines_after(rows, "0,30") == [(30, 0), (30, 0)]
 }
 
-test "a mooring that's always dry keeps some line" {
-  rows: List<Str> = ["A,0,0,-4,1,8,0,0,Auk,9,3,1.5,1.4", "B,18.21,0,-4,1,8,0,0,Brant,9,3,1.5,1.4"]
-  expect lines_after(rows, "30") == [(0.1, 0), (0.1, 0)]
+test "a mooring that's always dry keeps 5 m of line" {
+  rows: List<Str> = ["A,0,0,-4,6,8,0,0,Auk,9,3,1.5,1.4", "B,28.01,0,-4,6,8,0,0,Brant,9,3,1.5,1.4"]
+  expect lines_after(rows, "30") == [(5, 0), (5, 0)]
+}
+
+test "a line that has less than that isn't cut, and its neighbor's is cut instead" {
+  rows: List<Str> = ["A,0,0,-4,1,8,0,0,Auk,9,3,1.5,1.4", "B,24.01,0,-4,6,8,0,0,Brant,9,3,1.5,1.4"]
+  expect lines_after(rows, "30") == [(1, 0), (5, 0)]
 }
 
 test "in a row of equal moorings, each waits for the one before it" {
-  // In a calm, each radius is 35 m, and can come down to 12.1 m.
+  // In a calm, each radius is 35 m, and can come down to 19 m.
   rows = List.filled_by(6, at => "M{at},{60 * at},0,4,30,8,0,0,Auk,9,3,1.5,1.4")
   chains = lines_after(rows.map(row => row[..]), "0").map(line => line.0)
   expect chains == [30, 19.9, 30, 19.9, 30, 19.9]

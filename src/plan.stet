@@ -6,7 +6,7 @@ import parallel
 import ./conflicts {
   Conflict, are_swings_of, is_each_once, is_grid_of, lists, surely_touch, touch_in_some_wind,
 }
-import ./harbor { Harbor, Meters, Mooring, block_size }
+import ./harbor { Harbor, Level, Meters, Mooring, block_size }
 import ./numerics
 import ./rules { could_lift, could_touch, is_stub, is_too_short, may_move, radius_in, touch_in }
 import ./swing { Swing }
@@ -59,12 +59,13 @@ spec fn changed(it: Outcome, at: Int, harbor: Harbor) -> Mooring {
 }
 
 // A mooring has one change at most, and its swing is that of the mooring with the change made. If
-// it has one, its line is long enough and holds its anchor down, and its water is deep enough.
+// it has one, its line is long enough and holds its anchor down, and its water is deep enough. A
+// cut leaves more than a stub.
 spec fn is_safe(it: Outcome, at: Int, harbor: Harbor, weather: Weather) -> Bool {
   0 <= at < harbor.size
     and it.partner < harbor.size
     and it.cut <= harbor.mooring(at).line.length().units
-    and (it.partner == at or it.cut == 0)
+    and (it.cut == 0 or (it.partner == at and not is_stub(changed(it, at, harbor), weather)))
     and may_move(harbor.mooring(it.partner), harbor.mooring(at), weather)
     and (not numerics.hold() or it.swing.describes(changed(it, at, harbor), weather))
     and ((it.partner == at and it.cut == 0)
@@ -166,6 +167,12 @@ spec fn is_same_or_cut(
       and is_safe(now, at, harbor, weather))
 }
 
+// The most that may come off a line. A cut has to leave 5 m, and twice the water at high tide.
+pub inline fn cut_limit(mooring: Mooring, high_tide: Level) -> Meters {
+  least_length = max((mooring.depth + high_tide) * 2, 5)
+  max(mooring.line.length() - least_length, 0)
+}
+
 inline fn with_cut(mooring: Mooring, cut: CutLength) -> Mooring {
   Mooring { ..mooring, line: mooring.line.shortened(Meters.units(cut)) }
 }
@@ -183,17 +190,20 @@ fn shorten_block(
     is_same_or_cut(it, (old part)[at], start + at, harbor, weather)
   }
 
+  high_tide = weather.tides.high()
   var places = List<Size>()
   for at, outcome in part {
     invariant every it in places {
       it < at
         and part[it].partner == start + it
         and part[it].cut == 0
-        and cuts[start + it] <= harbor.mooring(start + it).line.length().units
+        and 0 < cuts[start + it] <= cut_limit(harbor.mooring(start + it), high_tide).units
     }
 
     if cuts[start + at] == 0 or outcome.cut != 0 or outcome.partner != start + at { continue }
-    if cuts[start + at] <= harbor.mooring(start + at).line.length().units { places.push(at) }
+    if cuts[start + at] <= cut_limit(harbor.mooring(start + at), high_tide).units {
+      places.push(at)
+    }
   }
 
   proposals = places.map(at => with_cut(harbor.mooring(start + at), cuts[start + at]))
@@ -218,8 +228,8 @@ fn shorten_all(edit after: [Outcome], cuts: [CutLength], harbor: Harbor, weather
   })
 }
 
-// Takes these centimeters off each mooring's line, apart from any that has another change, or whose
-// anchor would then lift.
+// Takes these centimeters off each mooring's line, apart from any that has another change, that
+// would be left a stub, or whose anchor would then lift.
 pub fn Plan.shorten(edit self, cuts: [CutLength]) {
   require cuts.size == @after.size
 

@@ -21,6 +21,12 @@ test "a line that's too short, or a cut that's longer than the line, is refused"
   expect plan.after == plan_for(60).after
 }
 
+test "a cut has to leave twice the water at high tide" {
+  var plan = plan_for(60)
+  expect not plan.cut_to(0, 13)
+  expect plan.cut_to(0, 14)
+}
+
 test "a line that a wind would lift is refused" {
   moorings = harbor_of(["A,0,0,4,30,8,0,0,Auk,9,3,1.5,1.4"])
   var plan = Plan(moorings, weather_of("0,30", "0,3"))
@@ -64,7 +70,7 @@ test "two swaps that are safe alone, but not together, aren't both accepted" {
 
 test "a swap that's only safe after another change is refused" {
   var plan = plan_with_yachts_far_off()
-  expect plan.cut_to(1, 8)
+  expect plan.cut_to(1, 14)
   expect not plan.swap(0, 4)
 }
 

@@ -104,9 +104,9 @@ test "any choice of the printed suggestions keeps the rules" (seed: u32, skipped
   expect_rules_hold(harbor, some_weather(edit rng), number => (skipped >> (number % 16)) & 1 == 0)
 }
 
-// In a calm, each radius is 35 m, and can come down to 12.1 m.
+// In a calm, each radius is 35 m, and can come down to 19 m.
 test "a conflict that needs both of two cuts says so" {
-  rows = [(0, 0), (30, 0), (0, 500), (60, 500), (120, 500)].map(
+  rows = [(0, 0), (40, 0), (0, 500), (60, 500), (120, 500)].map(
     ((x, y)) => "{x},{y},4,30,8,0,0,Auk,9,3,1.5,1.4"
   )
   named = List.filled_by(rows.size, at => "M{at},{rows[at]}")

@@ -1,6 +1,7 @@
 #!/bin/sh
 # Plans a coast's whole register, 30,000 moorings in 1,886 conditions. The sums are those of what
-# the program wrote when it still solved every mooring in every condition.
+# the program wrote when it still solved every mooring in every condition (commit c073ccc), with
+# the least length for a cut added to it.
 set -e
 set -u
 
@@ -36,5 +37,5 @@ expect_sum() {
 }
 
 expect_sum coast.csv '1772706829 2388582'
-expect_sum report '2325581213 4874801'
-expect_sum coast.svg '2612638100 18903339'
+expect_sum report '3406454994 4840361'
+expect_sum coast.svg '3724064703 18890016'

@@ -169,12 +169,15 @@ fn cut(mooring: Mooring, steps: Int) -> Mooring {
   Mooring { ..mooring, line: Line { ..line, rope: line.rope - from_rope, chain } }
 }
 
-// Returns a mooring's radius with no cut, and after each step that leaves its anchor at rest.
+// Returns a mooring's radius with no cut, and after each step that leaves enough line, and its
+// anchor at rest.
 fn radii_by_cut(swing: Swing, weather: Weather) -> List<Meters> {
   if swing.lift() is not none { return [swing.widest()] }
   var radii: List<Meters> = [radius(swing.mooring, weather.widest())]
   while step * radii.size < swing.mooring.line.length() {
     shorter = cut(swing.mooring, radii.size)
+    left = shorter.line.chain + shorter.line.rope
+    if left < 5 or left < (shorter.depth + weather.tides.high()) * 2 { break }
     if hang(shorter, weather.most_lifting()).anchor is not :resting { break }
     radii.push(radius(shorter, weather.widest()))
   }
