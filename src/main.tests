@@ -1,5 +1,5 @@
 // These tests run the real main on a simulated machine.
-import server/scenarios { CommandResult, read_file, run_command, start_command }
+import server/scenarios { CommandResult, read_file, run_command, start_command, write_file }
 import ./fixtures { header }
 
 const quiet_cove = header + "A1,0,0,4,30,8,6,0.03,Tern,9,3,1.5,1.4\n"
@@ -174,6 +174,49 @@ test "the drawing is saved, but never over the harbor" with scenarios {
       == refusal("--svg names the harbor's own file")
     expect read_file("cove.csv") == quiet_cove
     expect run_command("cove.csv -w 10 -t 0 --svg missing/cove.svg").exit_code == 3
+  })
+}
+
+const only_drawings = "--svg only replaces a drawing"
+
+test "the drawing isn't saved over a piped harbor, another register or a note" with scenarios {
+  with_tool(() => {
+    for (harbor, file, contents) in [
+      ("-", "cove.csv", quiet_cove),
+      ("cove.csv", "north.csv", quiet_cove),
+      ("cove.csv", "notes.svg", "Chain on A was renewed in May.\n"),
+    ] {
+      write_file(file, contents)
+      expect run_command("{harbor} -w 10 -t 0 --svg {file}", input: quiet_cove)
+        == refusal("{only_drawings}, and \"{file}\" isn't one")
+      expect read_file(file) == contents
+    }
+  })
+}
+
+test "an old drawing is replaced, and the report is the same as without it" with scenarios {
+  report = """
+    1 mooring in 1 condition: winds 10 kn, tides 0.00 m
+
+    Swing circles: 1
+    Mooring  Boat  Least radius  Greatest radius
+    A        Tern       35.58 m          35.58 m
+
+    Lines too short at high tide: none
+
+    Anchors lifted: none
+
+    Conflicts: none
+
+    Suggestions: none
+
+    """
+  with_tool(() => {
+    write_file("harbor.csv", header + "A,0,0,4,30,10,0,0,Tern,8,3,1.2,1\n")
+    write_file("old.svg", "<svg xmlns=\"http://www.w3.org/2000/svg\"></svg>\n")
+    expect run_command("harbor.csv -w 10 -t 0") == CommandResult { stdout: report }
+    expect run_command("harbor.csv -w 10 -t 0 --svg old.svg") == CommandResult { stdout: report }
+    expect read_file("old.svg") is some(svg) and svg.contains(">Tern</text>")
   })
 }
 
