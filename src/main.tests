@@ -1,5 +1,8 @@
 // These tests run the real main on a simulated machine.
-import server/scenarios { CommandResult, read_file, run_command, start_command, write_file }
+import file_details
+import server/scenarios {
+  CommandResult, main_host, read_file, read_file_bytes, run_command, start_command, write_file,
+}
 import ./fixtures { header }
 
 const quiet_cove = header + "A1,0,0,4,30,8,6,0.03,Tern,9,3,1.5,1.4\n"
@@ -191,6 +194,45 @@ test "the drawing isn't saved over a piped harbor, another register or a note" w
         == refusal("{only_drawings}, and \"{file}\" isn't one")
       expect read_file(file) == contents
     }
+  })
+}
+
+test "a file is replaced just if it's empty or begins as a drawing does" (rest: List<u8>)
+    with scenarios {
+  with_tool(() => {
+    for start in ["", "<", "<sv", "<svg", "<SVG", " <svg", "\u{feff}<svg", "<?xml?><svg", "\0"] {
+      for contents in [concat([start]), concat([start, rest])] {
+        write_file("target", contents)
+        result = run_command("cove.csv -w 10 -t 0 --svg target")
+        if contents.is_empty() or contents.starts_with("<svg") {
+          expect result.exit_code == 0
+          expect read_file("target") is some(svg) and svg.contains(">Tern</text>")
+        } else {
+          expect result == refusal("{only_drawings}, and \"target\" isn't one")
+          expect read_file_bytes("target") == contents
+        }
+      }
+    }
+  })
+}
+
+test "a file that can't be read isn't replaced, whatever it holds" with scenarios {
+  contents = each("", "<svg>", "a note")
+  with_tool(() => {
+    write_file("target", contents)
+    main_host().run_function(() => file_details.chmod("target", 0o200))
+    expect run_command("cove.csv -w 10 -t 0 --svg target")
+      == refusal("{only_drawings}, and can't read \"target\": access is denied")
+    expect read_file("target") == contents
+  })
+}
+
+test "nor is one in a folder that can't be searched" with scenarios {
+  with_tool(() => {
+    write_file("locked/target", "a note")
+    main_host().run_function(() => file_details.chmod("locked", 0o600))
+    expect run_command("cove.csv -w 10 -t 0 --svg locked/target")
+      == refusal("{only_drawings}, and can't read \"locked/target\": access is denied")
   })
 }
 

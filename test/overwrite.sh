@@ -1,6 +1,6 @@
 #!/bin/sh
-# However the harbor file is read, and whatever name --svg has for it, it's never replaced. Any
-# other file is, even one that has the same contents.
+# However the harbor file is read, and whatever name --svg has for it, it's never replaced. A
+# file that has the same contents is refused too, but not as the harbor's own.
 set -u
 
 cat > original <<END
@@ -21,7 +21,8 @@ for harbor in harbor.csv soft hard '- < harbor.csv' '- < soft' '- < hard' '/dev/
     eval "\"\$PROGRAM\" --winds 10 --tides 0 --svg $svg $harbor" > out 2> err
     code=$?
     case $svg in
-      twin | new) test $code = 0 && grep -q '^<svg' $svg ;;
+      new) test $code = 0 && grep -q '^<svg' new ;;
+      twin) test $code = 2 && grep -q 'only replaces a drawing' err && cmp -s twin original ;;
       *) test $code = 2 && grep -q "the harbor's own file" err ;;
     esac && cmp -s harbor.csv original && cmp -s hard original && continue
     echo "--svg $svg $harbor: exit code $code: $(cat err)"
