@@ -12,8 +12,6 @@
   examples/cove.csv, a 19.5 m boat is sent to a 4.3 m boat's mooring. Checking would take a new column.
 - **Where does a boat lie if its line is too short at every tested tide?** We say over its anchor. So the
   conflicts that a longer line would bring aren't shown, and a swap may put another boat within its reach.
-- **Should `--svg` refuse to replace a file that isn't a drawing?** It doesn't, so
-  `cat harbor.csv | swing - --svg harbor.csv` loses the harbor.
 
 ## Rules that must always hold
 1. Every pair of boats that could touch is listed, once, and no other pair is. The list is the one
@@ -27,6 +25,7 @@
 6. A conflict that's said to be cleared really is gone once I've made those changes.
 7. No suggested cut leaves a line, chain and rope together, shorter than 5 m, or than twice the water
    at the highest tested tide.
+8. `--svg` never replaces a file that holds anything but a drawing.
 
 ## Other rules that a user would notice
 - Radii and distances are rounded up to a centimeter, and upward pulls to a newton. Circles that just
@@ -52,7 +51,11 @@
   over 1,000 kg/m, boats over 500 m, positions over 10,000 km, and winds over 200 kn or between 0 and
   0.1 kn.
 - An option that's given twice is refused. All of the winds go in one list, and so do the tides.
-- `--svg` replaces its file, unless that's the harbor file, whether it's named or redirected with `<`.
-  A harbor that comes down a pipe can't be traced to its file, so that file isn't protected.
+- A drawing is a file whose first four bytes are `<svg`, so one that an editor has begun with `<?xml`
+  is refused. So is a file that can't be read, even an empty one, and a path that can't be looked at.
+- The harbor's own file is refused in words of its own, whether it's named or redirected with `<`. Any
+  other is judged after the harbor has been read, just before the drawing is saved.
+- A symbolic link to the file that standard output or standard error is going to counts as that stream,
+  as /dev/stdout does. The drawing is written to the stream, and nothing is replaced or refused.
 - The terminal chart is at most 80 columns by 60 rows. It leaves out a label that doesn't fit its circle,
   or that would run into an earlier mooring's.

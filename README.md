@@ -25,6 +25,9 @@ lines that are too short, and suggests shorter lines or swaps that clear the con
 
 A cut always leaves at least 5 m of chain and rope, and twice the water at the highest tested tide.
 
+`--svg` only replaces a file that's empty or begins with `<svg`. It leaves any other as it was, and
+exits with 2. It can also write a new file, a device or a pipe.
+
 It exits with 0 if all is clear, 1 if it found a problem, 2 for bad input and 3 if output was lost.
 
 ## The harbor file
@@ -69,6 +72,8 @@ These are proved for all inputs:
   that's shallower than its own, unless it floats there at every tested tide.
 - No cut leaves a line shorter than 5 m, or than twice the water at any tested tide.
 - Once the harbor, the winds and the tides have been read, just those are solved.
+- No file is changed but by saving the drawing, and only to a path that has just passed `--svg`'s check.
+  What that check lets through is only tested.
 - The report only words suggestions that were checked, and each is given a number of its own.
 
 These are proved too, **if the four facts below are true**:
@@ -103,4 +108,5 @@ These are only tested as well:
   deeper than it has to be. The search is greedy, so it may miss a better plan.
 - Reading the file and the options, and turning the answers into text, drawings and an exit code. One
   test reads the report as a harbormaster would, follows it, and has a plain model judge the result.
-- That `--svg` doesn't replace the harbor file.
+- That `--svg`'s check refuses every file that isn't a drawing. It takes no lock, so it can't protect
+  what another program writes there while the drawing is being saved.

@@ -53,6 +53,32 @@ fn would_overwrite_input(options: Options) -> Bool {
   Stdin.stat_file() is :ok(input) and io.stat(svg.path()) is some(it) and it.is_same_file(input)
 }
 
+// Whether saving to a path would replace an ordinary file. It wouldn't if the path is a link to the
+// file that a standard stream is going to, as /dev/stdout can be, since that's written as a stream.
+fn would_replace_file(path: Path) -> Bool {
+  if io.stat(path)?.kind != :file { return false }
+  if io.stat_no_follow(path)?.kind != :link { return true }
+  not io.is_same_file(path, "/dev/stdout") and not io.is_same_file(path, "/dev/stderr")
+}
+
+const drawing_start = "<svg"
+
+fn is_empty_or_drawing(path: Path) -> Bool {
+  var start = [u8(0); drawing_start.size]
+  size = io.open(path).read_at(0, edit start)
+  size == 0 or start[..size] == drawing_start.bytes
+}
+
+// Returns why the drawing mustn't be saved to a path, or none if it may be.
+fn objection_to(path: Path) -> Text? {
+  {
+    if not would_replace_file(path) or is_empty_or_drawing(path) { return none }
+    "--svg only replaces a drawing, and \"{path.display()}\" isn't one"
+  } catch e {
+    "--svg only replaces a drawing, and can't read {e}"
+  }
+}
+
 const piece_size = 512 * 1024
 
 fn read_harbor(path: Path?) -> Harbor {
@@ -124,8 +150,15 @@ fn main() -> u8 {
       }
   }
 
+  // No file is changed but by saving the drawing, once, to a path that has just passed the check.
+  claim never uses files except [files.read, save_drawing]
+  claim save_drawing.calls.size <= 1
+  claim before save_drawing(_, path, _) { last objection_to(path) returned none }
+
   options = cli.read<Options>("swing", reject_repeats: true) catch e { return cli.report(e) }
-  is_unsafe = would_overwrite_input(options) catch e { return complain(:bad_input, "{e}") }
+
+  // A path that can't be looked at is refused later, when it's read or about to be replaced.
+  is_unsafe = would_overwrite_input(options) catch _ { false }
   if is_unsafe {
     return complain(:bad_input, "--svg names the harbor's own file")
   }
@@ -136,7 +169,10 @@ fn main() -> u8 {
   // The drawing comes first, so that it's saved even if the report's reader goes away.
   var prepared: (Text, Report)? = none
   if options.svg is some(svg) {
-    prepared = save_drawing(survey, svg.path(), options.chart) catch e {
+    // This waits until now, since whatever pipes the harbor in may have been filling that file.
+    path = svg.path()
+    if objection_to(path) is some(why) { return complain(:bad_input, why) }
+    prepared = save_drawing(survey, path, options.chart) catch e {
       return complain(:output_lost, "the drawing wasn't saved: {e}")
     }
   }
