@@ -45,6 +45,11 @@ cp harbor.csv only-copy.csv
 expect_exit 2 "$PROGRAM" - --winds 10 --tides 0 --svg only-copy.csv < only-copy.csv
 cmp only-copy.csv harbor.csv
 
+# Nor is it saved over the report, which is going to the file out.
+expect_exit 2 "$PROGRAM" harbor.csv --winds 10 --tides 0 --svg out
+expect_text err 'the file that the report is going to'
+test ! -s out
+
 expect_exit 2 "$PROGRAM" missing --winds 10 --tides 0
 expect_text err 'no such file or folder'
 
