@@ -1,6 +1,9 @@
 # Notes
 
 ## Open questions about the spec
+- **Does rule 9 have to cover a report that another program saves?** In `swing … --svg out | tee out`,
+  the report goes to a pipe, which can't be traced to its file. If `out` is still empty it's replaced,
+  and tee's copy is lost. Refusing empty files would stop most of that, but they're meant to be allowed.
 - **Do neighbors lie the same way?** We assume not. Two boats "could touch" if their swing circles
   meet at the same wind speed and tide, whichever way each one points.
 - **How much upward pull lifts an anchor?** The spec enters no anchor weights, so any at all counts.
@@ -26,6 +29,7 @@
 7. No suggested cut leaves a line, chain and rope together, shorter than 5 m, or than twice the water
    at the highest tested tide.
 8. `--svg` never replaces a file that holds anything but a drawing.
+9. A run that exits with 0 or 1 hasn't lost its report to its own drawing.
 
 ## Other rules that a user would notice
 - Radii and distances are rounded up to a centimeter, and upward pulls to a newton. Circles that just

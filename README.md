@@ -26,7 +26,9 @@ lines that are too short, and suggests shorter lines or swaps that clear the con
 A cut always leaves at least 5 m of chain and rope, and twice the water at the highest tested tide.
 
 `--svg` only replaces a file that's empty or begins with `<svg`. It leaves any other as it was, and
-exits with 2. It can also write a new file, a device or a pipe.
+exits with 2. It can also write a new file, a device or a pipe. `--svg out > out` is refused too, since
+the report would be lost, but it can't see through a pipe, so don't write `--svg out | tee out`.
+`--svg /dev/stdout` prints the drawing and then the report.
 
 It exits with 0 if all is clear, 1 if it found a problem, 2 for bad input and 3 if output was lost.
 
@@ -108,5 +110,5 @@ These are only tested as well:
   deeper than it has to be. The search is greedy, so it may miss a better plan.
 - Reading the file and the options, and turning the answers into text, drawings and an exit code. One
   test reads the report as a harbormaster would, follows it, and has a plain model judge the result.
-- That `--svg`'s check refuses every file that isn't a drawing. It takes no lock, so it can't protect
-  what another program writes there while the drawing is being saved.
+- That `--svg`'s check refuses every file that isn't a drawing, and the file that the report is going to.
+  It takes no lock, so it can't protect what another program writes while the drawing is being saved.

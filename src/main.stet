@@ -72,8 +72,15 @@ fn is_empty_or_drawing(path: Path) -> Bool {
 // Returns why the drawing mustn't be saved to a path, or none if it may be.
 fn objection_to(path: Path) -> Text? {
   {
-    if not would_replace_file(path) or is_empty_or_drawing(path) { return none }
-    "--svg only replaces a drawing, and \"{path.display()}\" isn't one"
+    if not would_replace_file(path) {
+      none
+    } else if not is_empty_or_drawing(path) {
+      "--svg only replaces a drawing, and \"{path.display()}\" isn't one"
+    } else if io.is_same_file(path, "/dev/stdout") {
+      "--svg would replace the file that the report is going to"
+    } else {
+      none
+    }
   } catch e {
     "--svg only replaces a drawing, and can't read {e}"
   }
