@@ -4,17 +4,6 @@
 - **Does rule 9 have to cover a report that another program saves?** In `swing … --svg out | tee out`,
   the report goes to a pipe, which can't be traced to its file. If `out` is still empty it's replaced,
   and tee's copy is lost. Refusing empty files would stop most of that, but they're meant to be allowed.
-- **Do neighbors lie the same way?** We assume not. Two boats "could touch" if their swing circles
-  meet at the same wind speed and tide, whichever way each one points.
-- **How much upward pull lifts an anchor?** The spec enters no anchor weights, so any at all counts.
-- **Is a line that's exactly as long as the water is deep too short?** We say so, since it has no
-  slack and any wind would lift its anchor.
-- **What's a "new" conflict after a swap?** We take the strictest reading: any that isn't between the
-  same two boats, on the same two moorings, in the same condition as before.
-- **Is a swap safe without the mooring's rated load?** We only check the upward pull. In
-  examples/cove.csv, a 19.5 m boat is sent to a 4.3 m boat's mooring. Checking would take a new column.
-- **Where does a boat lie if its line is too short at every tested tide?** We say over its anchor. So the
-  conflicts that a longer line would bring aren't shown, and a swap may put another boat within its reach.
 
 ## Rules that must always hold
 1. Every pair of boats that could touch is listed, once, and no other pair is. The list is the one
@@ -32,6 +21,12 @@
 9. A run that exits with 0 or 1 hasn't lost its report to its own drawing.
 
 ## Other rules that a user would notice
+- Two boats could touch if their swing circles meet at the same wind speed and tide, whichever way each
+  one points.
+- Any upward pull lifts an anchor.
+- A line that's exactly as long as the water is deep is too short.
+- A conflict is new unless it's between the same two boats, on the same two moorings, in the same
+  condition as before.
 - Radii and distances are rounded up to a centimeter, and upward pulls to a newton. Circles that just
   meet are a conflict.
 - Where a line is too short, its boat is taken to lie over its anchor, and the anchor is also listed
@@ -47,7 +42,7 @@
 - After a swap, both boats have to be clear of everybody, without help from any other suggestion. So
   swaps are rare in a crowded harbor, and a conflict may be left as "nothing found".
 - A boat is only moved to a mooring where it floats at every tested tide, or that's at least as deep as
-  its own. A mooring's rated load isn't entered, so it isn't checked.
+  its own. A swap doesn't check a mooring's rated load.
 - A mooring is in at most one suggestion. Every mooring has a boat, and a file with none is refused.
 - Columns may be in any order and either case, and others are ignored. One that's needed can't be there
   twice.

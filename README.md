@@ -23,6 +23,12 @@ lines that are too short, and suggests shorter lines or swaps that clear the con
     #3  On B3 (Shearwater), shorten the rope from 9.00 m to 3.00 m.
     These clear 5 of 5 conflicts. Each is safe to make with or without the others.
 
+**A swap doesn't check a mooring's rated load,** so check that yourself: #2 sends a 19.5 m boat to a
+4.3 m boat's mooring.
+
+A boat whose line is too short is taken to lie over its anchor. **Run again once that line is replaced,**
+since conflicts may then appear.
+
 A cut always leaves at least 5 m of chain and rope, and twice the water at the highest tested tide.
 
 `--svg` only replaces a file that's empty or begins with `<svg`. It leaves any other as it was, and
@@ -59,7 +65,9 @@ The answers are the same as from solving every condition.
 
 On four cores, 30,000 moorings in 1,886 conditions take about 55 ms and 11 MB, with both drawings.
 Over half of that time goes to saving the 19 MB SVG. A file with blank lines between its rows, or with
-unusual cells, takes some 40 ms longer to read.
+unusual cells, takes some 40 ms longer to read. The search for swaps slows when thousands of boats want
+the same partners, and took 19 s on 30,000 moorings that were laid out to cause that. Outlines vanish
+from an SVG drawing that's hundreds of kilometers across.
 
 ## What's proved, and what's tested
 "Could touch" and "would lift" are defined in src/rules.stet, by the plain solver in every tested wind
