@@ -50,7 +50,7 @@
   over 1,000 kg/m, boats over 500 m, positions over 10,000 km, and winds over 200 kn or between 0 and
   0.1 kn.
 - An option that's given twice is refused. All of the winds go in one list, and so do the tides.
-- A drawing is a file whose first four bytes are `<svg`, so one that an editor has begun with `<?xml`
+- To `--svg`, a drawing is a file whose first four bytes are `<svg`, so one that begins with `<?xml`
   is refused. So is a file that can't be read, even an empty one, and a path that can't be looked at.
 - The harbor's own file is refused in words of its own, whether it's named or redirected with `<`. Any
   other is judged after the harbor has been read, just before the drawing is saved.

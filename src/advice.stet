@@ -87,7 +87,6 @@ pub proof fn leaves_no_stub(plan: Plan, made: [Change], at: Size) {
   claim identical(now.line, was.line) or not is_stub(now, plan.weather)
 
   following_picks_stages(plan, made, at)
-  prove is_safe(plan.after[at], at, plan.harbor, plan.weather)
 }
 
 // An anchor stays where it is, a line never grows, and a boat is never sent where it would newly
@@ -103,7 +102,6 @@ pub proof fn grounds_no_boat(plan: Plan, made: [Change], at: Size) {
   claim now.boat == was.boat or (now.boat == home.boat and may_move(home, now, plan.weather))
 
   following_picks_stages(plan, made, at)
-  prove is_safe(plan.after[at], at, plan.harbor, plan.weather)
 }
 
 pub spec fn Remedy.is_among(self, made: [Change]) -> Bool {

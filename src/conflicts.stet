@@ -138,6 +138,7 @@ inline fn add_conflicts_of(
   spec known = found
   spec var added: List<Conflict> = []
   for rank, it in near {
+    // Nothing is added but this mooring's real conflicts.
     invariant every pair in added { pair.first == at and is_conflict(pair, harbor, weather) }
     invariant every pair in added {
       every later in rank..near.size { pair.second < near[later].number }

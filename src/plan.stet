@@ -222,8 +222,6 @@ fn shorten_all(edit after: [Outcome], cuts: [CutLength], harbor: Harbor, weather
   claim every at, it in after { is_same_or_cut(it, (old after)[at], at, harbor, weather) }
 
   after.parallel_chunks(block_size, (start, edit part) => {
-    invariant every at in start..after.size { after[at] == (old after)[at] }
-
     shorten_block(edit part, start, cuts, harbor, weather)
   })
 }

@@ -94,6 +94,8 @@ proof fn swap_keeps_boats_clear(plan: Plan, a: Size, b: Size, at_a: Outcome, at_
   )
 
   touching_is_mutual(changed(at_a, a, harbor), changed(at_b, b, harbor), plan.weather)
+
+  // The two boats are clear of those that moved earlier, so those are still clear too.
   prove every at, it in plan.after {
     if numerics.hold() and at != a and at != b {
       not could_touch(changed(it, at, harbor), changed(at_a, a, harbor), plan.weather)
