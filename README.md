@@ -36,7 +36,7 @@ exits with 2. It can also write a new file, a device or a pipe. `--svg out > out
 the report would be lost, but it can't see through a pipe, so don't write `--svg out | tee out`.
 `--svg /dev/stdout` prints the drawing and then the report.
 
-It exits with 0 if all is clear, 1 if it found a problem, 2 for bad input and 3 if output was lost.
+`swing` exits with 0 if all is clear, 1 if it found a problem, 2 for bad input and 3 if output was lost.
 
 ## The harbor file
 It's CSV, with a row for each mooring, or `-` for standard input. Lengths are in meters, to at most
@@ -82,8 +82,8 @@ These are proved for all inputs:
   that's shallower than its own, unless it floats there at every tested tide.
 - No cut leaves a line shorter than 5 m, or than twice the water at any tested tide.
 - Once the harbor, the winds and the tides have been read, just those are solved.
-- No file is changed but by saving the drawing, and only to a path that has just passed `--svg`'s check.
-  What that check lets through is only tested.
+- Only the step that saves the drawing can change a file, and it's only given a path that has just passed
+  `--svg`'s check. The check and the saving themselves are only tested.
 - The report only words suggestions that were checked, and each is given a number of its own.
 
 These are proved too, **if the four facts below are true**:
