@@ -1,24 +1,26 @@
 # Notes
 
 ## Open questions about the spec
-- **Does rule 9 have to cover a report that another program saves?** In `swing … --svg out | tee out`,
-  the report goes to a pipe, which can't be traced to its file. If `out` is still empty it's replaced,
-  and tee's copy is lost. Refusing empty files would stop most of that, but they're meant to be allowed.
+- **Should the SVG drawing show refits?** With `--chains`, the drawings "still describe the harbor as it
+  stands", and their circles, conflicts and anchors do. But the SVG has always added a green ring for
+  the swing after each suggestion. Those rings follow the report, so a refit gets one too.
 
 ## Rules that must always hold
 1. Every pair of boats that could touch is listed, once, and no other pair is. The list is the one
    that a plain solver gives.
-2. Following a suggestion never gives me a new conflict in any tested condition, whichever of the
-   other suggestions I follow or skip.
+2. Following a suggestion never gives me a new conflict, or makes an overlap grow, in any tested
+   condition, whichever of the other suggestions I follow or skip. That includes refits.
 3. A suggestion never leaves a line that it changes or reassigns too short, or pulling upward on its
    anchor.
 4. A line that's too short to reach the surface at high tide is always reported.
 5. An anchor that would be lifted in any tested condition is reported.
-6. A conflict that's said to be cleared really is gone once I've made those changes.
-7. No suggested cut leaves a line, chain and rope together, shorter than 5 m, or than twice the water
-   at the highest tested tide.
+6. A conflict or a lifted anchor that's said to be cleared really is gone once I've made those changes,
+   whichever others I make.
+7. No suggested cut or refit leaves a line, chain and rope together, shorter than 5 m, or than twice the
+   water at the highest tested tide.
 8. `--svg` never replaces a file that holds anything but a drawing.
-9. A run that exits with 0 or 1 hasn't lost its report to its own drawing.
+9. A run that exits with 0 or 1 hasn't lost its report to its own drawing. That doesn't cover a report
+   that another program saves, as in `--svg out | tee out`.
 
 ## Other rules that a user would notice
 - Two boats could touch if their swing circles meet at the same wind speed and tide, whichever way each
@@ -33,7 +35,7 @@
   as lifted. Where a mooring has dried, its boat is taken to lie at the line's full length.
 - "From wind" is the lightest tested wind that causes the problem, at any tested tide.
 - Lines are cut in steps of 10 cm, rope first, by no more than is needed, and only to clear a conflict.
-  A line that already lifts its anchor isn't cut. No longer or heavier line is ever suggested.
+  A line that already lifts its anchor isn't cut. Only a refit makes a line longer or heavier.
 - A cut may leave exactly the least length of rule 7. A line that's already that short, or shorter,
   isn't cut. Its length alone isn't a finding, and doesn't stop a swap.
 - A conflict that cuts can clear is cleared, by sharing the cut between both lines if need be.
@@ -43,13 +45,32 @@
   swaps are rare in a crowded harbor, and a conflict may be left as "nothing found".
 - A boat is only moved to a mooring where it floats at every tested tide, or that's at least as deep as
   its own. A swap doesn't check a mooring's rated load.
+- `--chains` lists weights in any order, and repeats are ignored. Each is above 0 and at most 1000, to
+  two decimal places at most. Without it, no refit is tried.
+- A refit is tried for each lifted anchor, short lines included, in the file's order. It replaces the
+  whole chain, and keeps the rope and the boat.
+- It tries each listed weight that's at least the present chain's, or all of them if that has no length.
+  Each gets the shortest chain, in steps of 10 cm up to 1000 m, that keeps rules 3 and 7, which may be
+  shorter than the old one. A weight that has none is skipped.
+- Another boat is in the way of a chain if, in some tested condition, the new radius is greater than the
+  old one and the two could then touch, even if they could before. A boat with an earlier refit counts
+  both with and without it. A chain fits if nobody is in the way.
+- The refit is the lightest chain that fits and could touch no boat as the harbor stands, with no
+  suggestion made. Failing that, it's the heaviest that fits.
+- Refits are settled first. Swaps and cuts are for the conflicts that remain with the refits made, and a
+  swapped boat has to be clear of a refitted one both with and without its refit.
+- With `--chains`, a lifted anchor is "Cleared by" its mooring's refit or swap. Failing that, it's
+  "blocked by" the file's first mooring that was in the way of its heaviest chain when its turn came, or
+  "nothing found" if no weight had a chain. The closing line counts conflicts and lifted anchors, even
+  if one is 0 of 0.
 - A mooring is in at most one suggestion. Every mooring has a boat, and a file with none is refused.
 - Columns may be in any order and either case, and others are ignored. One that's needed can't be there
   twice.
 - Numbers far beyond any harbor's are refused: lines, depths, tides and drafts over 1,000 m, weights
   over 1,000 kg/m, boats over 500 m, positions over 10,000 km, and winds over 200 kn or between 0 and
   0.1 kn.
-- An option that's given twice is refused. All of the winds go in one list, and so do the tides.
+- An option that's given twice is refused. All of the winds go in one list, and so do the tides and
+  the chains.
 - To `--svg`, a drawing is a file whose first four bytes are `<svg`, so one that begins with `<?xml`
   is refused. So is a file that can't be read, even an empty one, and a path that can't be looked at.
 - The harbor's own file is refused in words of its own, whether it's named or redirected with `<`. Any
