@@ -1,6 +1,7 @@
 // Harbors and weather for the tests.
 import random
 import ./catenary { Load }
+import ./chains { Chains }
 import ./harbor { Boat, Harbor, Line, Meters, Mooring, Point }
 import ./reading
 import ./weather { Tides, Weather, Winds }
@@ -18,6 +19,8 @@ pub fn weather_of(winds: Str, tides: Str) -> Weather {
     tides: Tides.read(tides) else panic("bad tides"),
   }
 }
+
+pub fn chains_of(weights: Str) -> Chains { Chains.read(weights) else panic("bad chains") }
 
 fn between(edit rng: random.Rng, low: F64, high: F64) -> F64 { low + (high - low) * rng.float() }
 

@@ -52,6 +52,11 @@ pub data Point { x: Coordinate, y: Coordinate }
 // `depth` is below chart datum, so it's negative where the seabed dries.
 pub data Mooring { anchor: Point, depth: Level, line: Line, boat: Boat }
 
+// A cut or a refit has to leave 5 m of line, and twice the water at high tide.
+pub inline fn Mooring.least_line(self, high_tide: Level) -> Meters {
+  max((@depth + high_tide) * 2, 5)
+}
+
 // A mooring as it's kept, in 48 bytes. Lengths are in centimeters.
 pub data Packed {
   chain_weight: Weight,

@@ -167,10 +167,9 @@ spec fn is_same_or_cut(
       and is_safe(now, at, harbor, weather))
 }
 
-// The most that may come off a line. A cut has to leave 5 m, and twice the water at high tide.
+// The most that may come off a line.
 pub inline fn cut_limit(mooring: Mooring, high_tide: Level) -> Meters {
-  least_length = max((mooring.depth + high_tide) * 2, 5)
-  max(mooring.line.length() - least_length, 0)
+  max(mooring.line.length() - mooring.least_line(high_tide), 0)
 }
 
 inline fn with_cut(mooring: Mooring, cut: CutLength) -> Mooring {

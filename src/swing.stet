@@ -99,7 +99,7 @@ pub spec fn Swing.describes(self, mooring: Mooring, weather: Weather) -> Bool {
 }
 
 // `corner` is the strongest wind at high tide.
-inline fn is_ever_lifted(mooring: Mooring, weather: Weather, corner: Condition) -> Bool {
+pub inline fn is_ever_lifted(mooring: Mooring, weather: Weather, corner: Condition) -> Bool {
   proved require identical(corner.wind, weather.winds.strongest()),
     corner.tide == weather.tides.high()
   claim if is_too_short(mooring, weather) { result }

@@ -14,7 +14,7 @@ pub type Winds { pub readonly speeds: List<Knots> } where speeds.size > 0
 
 pub type Tides { pub readonly heights: List<Level> } where heights.size > 0
 
-fn read_list<T: Plain + Equal>(text: Str, read_item: fn(Str) -> T?) -> List<T>? {
+pub fn read_list<T: Plain + Equal>(text: Str, read_item: fn(Str) -> T?) -> List<T>? {
   var items = List<T>()
   for word in text.split(',') { items.push_unique(try read_item(word.trim())) }
   items
