@@ -135,7 +135,7 @@ fn counted(count: Int, noun: Str) -> Text {
 fn summary(survey: Survey) -> Text {
   weather = survey.plan.weather
   moorings = counted(survey.plan.harbor.size, "mooring")
-  conditions = counted(weather.winds.speeds.size * weather.tides.heights.size, "condition")
+  conditions = counted(weather.count(), "condition")
   "{moorings} in {conditions}: {weather}\n"
 }
 

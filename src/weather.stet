@@ -71,6 +71,16 @@ pub fn Weather.conditions(self) -> List<Condition> {
   @winds.speeds.flat_map(wind => @tides.heights.map(tide => Condition { wind, tide }))
 }
 
+pub fn Weather.count(self) -> Size { @winds.speeds.size * @tides.heights.size }
+
+// The conditions are numbered from the lowest tide to the highest.
+pub fn Weather.condition(self, at: Size) -> Condition {
+  require at < @count()
+
+  winds = @winds.speeds
+  Condition { wind: winds[at % winds.size], tide: @tides.heights[at / winds.size] }
+}
+
 pub fn Winds.strongest(self) -> Knots {
   claim any speed in @speeds { identical(speed, result) }
   claim every speed in @speeds { speed <= result }
