@@ -21,7 +21,7 @@ pub spec fn Plan.followed(self, made: [Change], at: Size) -> Mooring {
   earlier = made[..made.size - 1]
   present = @followed(earlier, at)
   match last {
-    :shorten(it) if it == at => Mooring { ..present, line: @mooring(at, :after).line }
+    :shorten(it) | :refit(it) if it == at => Mooring { ..present, line: @mooring(at, :after).line }
     :swap(a, b) if a == at and b < @harbor.size => Mooring {
       ..present,
       boat: @followed(earlier, b).boat,
@@ -89,16 +89,15 @@ pub proof fn leaves_no_stub(plan: Plan, made: [Change], at: Size) {
   following_picks_stages(plan, made, at)
 }
 
-// An anchor stays where it is, a line never grows, and a boat is never sent where it would newly
-// ground.
+// An anchor stays where it is, a line only grows by a refit, and a boat is never sent where it
+// would newly ground.
 pub proof fn grounds_no_boat(plan: Plan, made: [Change], at: Size) {
   require plan.is_choice(made), at < plan.harbor.size
 
   spec (now, was) = (plan.followed(made, at), plan.harbor.mooring(at))
   spec home = plan.harbor.mooring(plan.after[at].partner)
-  claim now.anchor == was.anchor
-    and now.depth == was.depth
-    and now.line.length() <= was.line.length()
+  claim now.anchor == was.anchor and now.depth == was.depth
+  claim now.line.length() <= was.line.length() or made.has(:refit(at))
   claim now.boat == was.boat or (now.boat == home.boat and may_move(home, now, plan.weather))
 
   following_picks_stages(plan, made, at)

@@ -65,21 +65,21 @@ pub spec fn are_swings_of(swings: [Swing], harbor: Harbor, weather: Weather) -> 
 pub spec fn is_grid_of(grid: Grid, harbor: Harbor, swings: [Swing]) -> Bool {
   swings.size == harbor.size
     and grid.discs.size == harbor.size
-    and grid.range() == harbor.longest_swing() * 2
+    and grid.range() >= harbor.longest_swing() * 2
     and every at, it in grid.discs {
       it.center == harbor.mooring(at).anchor and it.radius == swings[at].widest()
     }
 }
 
-pub fn grid_of(harbor: Harbor, swings: [Swing]) -> Grid {
-  require swings.size == harbor.size
-  claim is_grid_of(result, harbor, swings)
+pub fn grid_of(harbor: Harbor, swings: [Swing], longest_swing: Meters) -> Grid {
+  require swings.size == harbor.size, longest_swing >= harbor.longest_swing()
+  claim is_grid_of(result, harbor, swings) and result.range() == longest_swing * 2
 
   circles = List.filled_by(harbor.size, at => {
     Disc { center: harbor.mooring(at).anchor, radius: swings[at].widest() }
   })
 
-  Grid(circles, harbor.longest_swing() * 2)
+  Grid(circles, longest_swing * 2)
 }
 
 // Whether a conflict names two of a harbor's moorings, the earlier first, and has their distance.

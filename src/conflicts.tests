@@ -6,7 +6,7 @@ import ./plain/register
 
 fn conflicts_in(harbor: Harbor, weather: Weather) -> List<Conflict> {
   swings = swing.solve(harbor.moorings(), weather)
-  find(harbor, swings, grid_of(harbor, swings), weather)
+  find(harbor, swings, grid_of(harbor, swings, harbor.longest_swing()), weather)
 }
 
 test "the conflicts are a plain solver's, each named once" (seed: u32) {

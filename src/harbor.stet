@@ -52,6 +52,9 @@ pub data Point { x: Coordinate, y: Coordinate }
 // `depth` is below chart datum, so it's negative where the seabed dries.
 pub data Mooring { anchor: Point, depth: Level, line: Line, boat: Boat }
 
+// The radius if the line lay flat and straight, which no condition can exceed.
+pub inline fn Mooring.longest_swing(self) -> Meters { @line.length() + @boat.length }
+
 // A cut or a refit has to leave 5 m of line, and twice the water at high tide.
 pub inline fn Mooring.least_line(self, high_tide: Level) -> Meters {
   max((@depth + high_tide) * 2, 5)

@@ -1,11 +1,13 @@
 // The changes that are suggested for a harbor. The searches only propose them, by shortcuts that
 // needn't be trusted. A Plan solves each proposal for itself, and refuses one that could do harm.
-part advice, proofs/plan
+part advice, refitting, proofs/plan
 
 import parallel
+import ./chains { Chain }
 import ./conflicts {
   Conflict, are_swings_of, is_each_once, is_grid_of, lists, surely_touch, touch_in_some_wind,
 }
+import ./growth
 import ./harbor { Harbor, Level, Meters, Mooring, block_size }
 import ./numerics
 import ./rules { could_lift, could_touch, is_stub, is_too_short, may_move, radius_in, touch_in }
@@ -17,8 +19,8 @@ import ./discs { Disc, Grid, Meeting }
 pub type CutLength = i32 where 0 <= it <= 200_000
 
 // A mooring with its change made. `partner` is the one that it swaps boats with, which is itself
-// if it keeps its boat, and `cut` is what comes off its line.
-pub data Outcome { swing: Swing, partner: u32, cut: CutLength = 0 }
+// if it keeps its boat. `cut` is what comes off its line, and `chain` is what it's refitted with.
+pub data Outcome { swing: Swing, partner: u32, cut: CutLength = 0, chain: Chain? = none }
 
 // `before` is the harbor as it stands, and `after` is the harbor with every change made.
 pub type Plan {
@@ -28,6 +30,7 @@ pub type Plan {
   pub readonly after: List<Outcome>,
   pub readonly grid: Grid,
   most_growth: Meters = 0,  // No circle is wider after its change by more than this.
+  longest_swing: Meters,    // The grid has the range for any two circles that are this wide.
 }
   claim @before.size == @harbor.size and @after.size == @before.size
   claim are_swings_of(@before, @harbor, @weather) and is_grid_of(@grid, @harbor, @before)
@@ -35,9 +38,9 @@ pub type Plan {
     it.partner < @after.size and @after[it.partner].partner == at
   }
   claim every at, it in @after { is_safe(it, at, @harbor, @weather) }
-  // A boat that stays swings no farther than it did.
+  // A boat that stays swings no farther than it did, unless it has a new chain.
   claim every at, it in @after {
-    it.partner != at or it.swing.widest() <= @before[at].widest()
+    it.partner != at or it.chain is not none or it.swing.widest() <= @before[at].widest()
   }
   claim @most_growth >= 0
   claim every at, it in @after { it.swing.widest() <= @before[at].widest() + @most_growth }
@@ -50,6 +53,7 @@ spec fn changed(it: Outcome, at: Int, harbor: Harbor) -> Mooring {
   require 0 <= at < harbor.size
 
   present = harbor.mooring(at)
+  if it.chain is some(chain) { return chain.fitted_to(present) }
   if it.partner >= harbor.size or it.cut > present.line.length().units { return present }
   Mooring {
     ..present,
@@ -60,15 +64,17 @@ spec fn changed(it: Outcome, at: Int, harbor: Harbor) -> Mooring {
 
 // A mooring has one change at most, and its swing is that of the mooring with the change made. If
 // it has one, its line is long enough and holds its anchor down, and its water is deep enough. A
-// cut leaves more than a stub.
+// cut or a refit leaves more than a stub.
 spec fn is_safe(it: Outcome, at: Int, harbor: Harbor, weather: Weather) -> Bool {
   0 <= at < harbor.size
     and it.partner < harbor.size
     and it.cut <= harbor.mooring(at).line.length().units
-    and (it.cut == 0 or (it.partner == at and not is_stub(changed(it, at, harbor), weather)))
+    and (it.cut == 0 or it.chain is none)
+    and ((it.cut == 0 and it.chain is none)
+      or (it.partner == at and not is_stub(changed(it, at, harbor), weather)))
     and may_move(harbor.mooring(it.partner), harbor.mooring(at), weather)
     and (not numerics.hold() or it.swing.describes(changed(it, at, harbor), weather))
-    and ((it.partner == at and it.cut == 0)
+    and ((it.partner == at and it.cut == 0 and it.chain is none)
       or (not it.swing.is_lifted() and not is_too_short(changed(it, at, harbor), weather)))
 }
 
@@ -102,14 +108,14 @@ fn solve_all(harbor: Harbor, weather: Weather) -> List<Swing> {
 pub fn Plan.new(take harbor: Harbor, take weather: Weather) -> Plan {
   claim identical(result.harbor, harbor) and identical(result.weather, weather)
 
-  before = solve_all(harbor, weather)
+  (before, longest_swing) = (solve_all(harbor, weather), harbor.longest_swing())
   (grid, after) = parallel.both_complete(
-    () => conflicts.grid_of(harbor, before),
+    () => conflicts.grid_of(harbor, before, longest_swing),
     () => List.filled_by(before.size, at => Outcome { swing: before[at], partner: u32(at) }),
   )
   prove every at, it in after { identical(changed(it, at, harbor), harbor.mooring(at)) }
 
-  Plan { harbor, weather, before, after, grid }
+  Plan { harbor, weather, before, after, grid, longest_swing }
 }
 
 // Returns each pair of boats that could touch as the harbor stands, in the order of the input.
@@ -142,6 +148,7 @@ pub fn Plan.mooring(self, at: Size, stage: Stage) -> Mooring {
 
   present = @harbor.mooring(at)
   if stage is :before { return present }
+  if @after[at].chain is some(chain) { return chain.fitted_to(present) }
   Mooring {
     ..present,
     line: present.line.shortened(Meters.units(@after[at].cut)),
@@ -162,7 +169,9 @@ spec fn is_same_or_cut(
   now == was
     or (was.partner == at
       and was.cut == 0
+      and was.chain is none
       and now.partner == at
+      and now.chain is none
       and now.swing.widest() <= was.swing.widest()
       and is_safe(now, at, harbor, weather))
 }
@@ -196,10 +205,12 @@ fn shorten_block(
       it < at
         and part[it].partner == start + it
         and part[it].cut == 0
+        and part[it].chain is none
         and 0 < cuts[start + it] <= cut_limit(harbor.mooring(start + it), high_tide).units
     }
 
     if cuts[start + at] == 0 or outcome.cut != 0 or outcome.partner != start + at { continue }
+    if outcome.chain is not none { continue }
     if cuts[start + at] <= cut_limit(harbor.mooring(start + at), high_tide).units {
       places.push(at)
     }
@@ -371,7 +382,7 @@ pub fn Plan.swap(edit self, a: Size, b: Size) -> Bool {
   true
 }
 
-pub type Change = shorten(at: Size) | swap(first: Size, second: Size)
+pub type Change = shorten(at: Size) | refit(at: Size) | swap(first: Size, second: Size)
 
 // Returns the change that affects a mooring.
 pub inline fn Plan.change_at(self, at: Size) -> Change? {
@@ -379,6 +390,7 @@ pub inline fn Plan.change_at(self, at: Size) -> Change? {
 
   partner: Size = @after[at].partner
   if partner != at { return :swap(min(at, partner), max(at, partner)) }
+  if @after[at].chain is not none { return :refit(at) }
   if @after[at].cut == 0 { none } else { :shorten(at) }
 }
 
@@ -386,6 +398,7 @@ pub inline fn Plan.change_at(self, at: Size) -> Change? {
 pub spec fn Plan.suggests(self, change: Change) -> Bool {
   match change {
     :shorten(at) => at < @after.size and @after[at].cut > 0
+    :refit(at) => at < @after.size and @after[at].chain is not none
     :swap(first, second) => first < second < @after.size and @after[first].partner == second
   }
 }
@@ -393,7 +406,7 @@ pub spec fn Plan.suggests(self, change: Change) -> Bool {
 // The mooring that a change is listed under.
 pub inline fn Change.first(self) -> Size {
   match self {
-    :shorten(at) | :swap(at, _) => at
+    :shorten(at) | :refit(at) | :swap(at, _) => at
   }
 }
 
@@ -403,7 +416,8 @@ pub inline fn Plan.suggestion_at(self, at: Size) -> Change? {
     (result == change) == (@suggests(change) and change.first() == at)
   }
 
-  claim (result is not none) == (@after[at].cut != 0 or @after[at].partner > at)
+  claim (result is not none)
+    == (@after[at].cut != 0 or @after[at].chain is not none or @after[at].partner > at)
 
   if @after[at].partner < at { none } else { @change_at(at) }
 }

@@ -81,3 +81,56 @@ test "a mooring is in one change at most" {
   expect not plan.cut_to(2, 19)
   expect plan.changes() == [:swap(2, 3), :shorten(4)]
 }
+
+fn chain_of(length: Meters) -> Chain { Chain { centimeters: i32(length.units), grade: 800 } }
+
+test "a chain that would leave a stub, or lift its anchor, is refused" {
+  moorings = harbor_of(["A,0,0,4,6,8,0,0,Auk,9,3,1.5,1.4"])
+  var calm = Plan(moorings, weather_of("0", "0,3")), windy = Plan(moorings, weather_of("30", "0,3"))
+  expect calm.refit(0, chain_of(13.99)) == :unsuitable and calm.refit(0, chain_of(14)) == :fitted
+  expect windy.refit(0, chain_of(15)) == :unsuitable and windy.refit(0, chain_of(25)) == :fitted
+  expect windy.changes() == [:refit(0)]
+}
+
+// In a calm, each radius is 5 m more than its chain, which is too short.
+fn plan_with_short_lines(second_x: Int) -> Plan {
+  moorings =
+    harbor_of(["A,0,0,4,6,8,0,0,Auk,9,3,1.5,1.4", "B,{second_x},0,4,6,8,0,0,Brant,9,3,1.5,1.4"])
+  Plan(moorings, weather_of("0", "0,3"))
+}
+
+test "two refits that are safe alone, but not together, aren't both accepted" {
+  var plan = plan_with_short_lines(60)
+  expect plan.refit(0, chain_of(25)) == :fitted
+  expect plan.refit(1, chain_of(25)) == :blocked(0)
+  expect plan.refit(1, chain_of(24.99)) == :fitted
+}
+
+test "a boat is in the way though it's far beyond the reach of any present line" {
+  var near = plan_with_short_lines(1016), far = plan_with_short_lines(2010)
+  expect near.refit(0, chain_of(1000)) == :blocked(1)
+  expect near.refit(0, chain_of(995)) == :fitted and near.refit(1, chain_of(14)) == :blocked(0)
+  expect far.refit(0, chain_of(1000)) == :fitted and far.refit(1, chain_of(1000)) == :blocked(0)
+}
+
+test "a refit that's only safe after another change is refused" {
+  var plan = plan_for(71)
+  expect plan.refit(0, chain_of(14)) == :fitted
+  expect plan.refit(1, chain_of(31)) == :blocked(0)
+}
+
+test "a swapped boat has to be clear of a refit, whether or not that's made" {
+  var longer = plan_with_yachts_far_off(), shorter = copy longer, swapped = copy longer
+  expect longer.refit(1, chain_of(21)) == :fitted and not longer.swap(0, 2)
+  expect shorter.refit(1, chain_of(14)) == :fitted and not shorter.swap(0, 4)
+  expect swapped.swap(0, 2) and swapped.refit(1, chain_of(21)) == :blocked(0)
+}
+
+test "a refitted mooring has no other change" {
+  var plan = plan_with_yachts_far_off()
+  expect plan.refit(0, chain_of(19)) == :fitted
+  expect not plan.swap(0, 2) and not plan.cut_to(0, 18)
+  expect plan.swap(2, 3) and plan.cut_to(4, 19)
+  expect plan.refit(each(0, 2, 4), chain_of(18)) == :unsuitable
+  expect plan.changes() == [:refit(0), :swap(2, 3), :shorten(4)]
+}

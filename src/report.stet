@@ -1,6 +1,7 @@
 // Writes a survey as text.
 import parallel
 import ./catenary { Anchor }
+import ./chains { Chain, weight_text }
 import ./conflicts
 import ./harbor { Harbor, Line, Meters }
 import ./pages { Page, meters }
@@ -183,7 +184,7 @@ fn number_suggestions(plan: Plan) -> List<u32> {
   for at, outcome in plan.after {
     invariant count == (numbers.get(at - 1) else 0) and every i in 0..at { numbers[i] <= count }
 
-    count += u32((outcome.cut != 0) | (outcome.partner > at))
+    count += u32((outcome.cut != 0) | (outcome.chain is not none) | (outcome.partner > at))
     numbers[at] = count
   }
 
@@ -283,12 +284,22 @@ inline fn add_swap(edit page: Page, harbor: Harbor, first: Size, second: Size) {
   add_boat_on(edit page, harbor, second)
 }
 
-inline fn add_cut(edit page: Page, harbor: Harbor, at: Size, after: Line) {
+inline fn add_place(edit page: Page, harbor: Harbor, at: Size) {
   page.add("  On ")
   page.add_label(harbor.name(at))
   page.add(" (")
   page.add_label(harbor.boat_name(at))
-  page.add("), shorten ")
+  page.add("), ")
+}
+
+fn add_refit(edit page: Page, harbor: Harbor, at: Size, chain: Chain) {
+  add_place(edit page, harbor, at)
+  page.add("fit a new chain: {chain.length()} m at {weight_text(chain.grade)} kg/m")
+}
+
+inline fn add_cut(edit page: Page, harbor: Harbor, at: Size, after: Line) {
+  add_place(edit page, harbor, at)
+  page.add("shorten ")
   before = harbor.mooring(at).line
   if after.rope != before.rope {
     add_shortening(edit page, "the rope from ", before.rope, after.rope)
@@ -301,7 +312,11 @@ inline fn add_cut(edit page: Page, harbor: Harbor, at: Size, after: Line) {
 }
 
 simd fn Report.add_instructions(self, edit page: Page, plan: Plan, start: Size, end: Size) {
-  // Each instruction is one of the plan's changes, and a cut is to the line that the plan solved.
+  // Each instruction is one of the plan's changes, and leaves the line that the plan solved.
+  claim before add_refit(_, _, at, chain) {
+    plan.suggests(:refit(at)) and plan.after[at].chain == chain
+  }
+
   claim before add_swap(_, _, first, second) { plan.suggests(:swap(first, second)) }
   claim before add_cut(_, _, at, line) {
     plan.suggests(:shorten(at)) and identical(line, plan.mooring(at, :after).line)
@@ -313,6 +328,7 @@ simd fn Report.add_instructions(self, edit page: Page, plan: Plan, start: Size, 
       none => true
       some(:swap(a, b)) => add_swap(first: a, second: b) called
       some(:shorten(it)) => add_cut(at: it) called
+      some(:refit(it)) => add_refit(at: it) called
     }
   }
 
@@ -322,6 +338,10 @@ simd fn Report.add_instructions(self, edit page: Page, plan: Plan, start: Size, 
     match change {
       :swap(first, second) => add_swap(edit page, plan.harbor, first, second)
       :shorten(_) => add_cut(edit page, plan.harbor, at, plan.mooring(at, :after).line)
+      :refit(_) => {
+        chain = plan.after[at].chain else panic("a refit has a chain")
+        add_refit(edit page, plan.harbor, at, chain)
+      }
     }
 
     page.add(".\n")

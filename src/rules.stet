@@ -40,7 +40,8 @@ pub spec fn is_too_short(mooring: Mooring, weather: Weather) -> Bool {
   }
 }
 
-// Whether a line is less than a cut has to leave, which is 5 m, and twice the water at every tide.
+// Whether a line is less than a cut or a refit has to leave, which is 5 m, and twice the water at
+// every tide.
 pub spec fn is_stub(mooring: Mooring, weather: Weather) -> Bool {
   length = mooring.line.chain + mooring.line.rope
   length < 5 or any tide in weather.tides.heights { length < (mooring.depth + tide) * 2 }

@@ -14,7 +14,7 @@ fn Survey.harbor_after(self, changes: [Change]) -> List<harbor.Mooring> {
   var moorings = @plan.harbor.moorings()
   for change in changes {
     match change {
-      :shorten(at) => moorings[at].line = @plan.mooring(at, :after).line
+      :shorten(at) | :refit(at) => moorings[at].line = @plan.mooring(at, :after).line
       :swap(a, b) => (moorings[a].boat, moorings[b].boat) = (moorings[b].boat, moorings[a].boat)
     }
   }
