@@ -34,7 +34,8 @@ fn most_steps(load: Load, limit: Meters) -> Size {
   steps
 }
 
-// How far the moorings that are in conflict could be drawn in.
+// How far the moorings that are in conflict could be drawn in. One that has a refit isn't cut, and
+// counts with that made.
 pub type Cuts { deepest: List<Cut> }
 
 pub fn Cuts.new(plan: Plan, is_in_conflict: [Bool]) -> Cuts {
@@ -43,7 +44,7 @@ pub fn Cuts.new(plan: Plan, is_in_conflict: [Bool]) -> Cuts {
   deepest.parallel_chunks(block_size, (start, edit part) => {
     var places = List<Size>(), loads = List<Load>()
     for at, edit it in part {
-      it = uncut(plan.before[start + at])
+      it = uncut(plan.swing(start + at, :after))
       if not is_in_conflict[start + at] or plan.before[start + at].is_lifted() { continue }
       mooring = plan.harbor.mooring(start + at)
       limit = cut_limit(mooring, most_lifting.tide)
@@ -163,7 +164,7 @@ pub fn Cuts.propose(self, edit plan: Plan, pairs: [Conflict]) {
   while not queue.ready.is_empty() {
     searches.clear()
     while queue.ready.pop() is some(at) {
-      (room, present) = (queue.turns[at].room, uncut(plan.before[at]))
+      (room, present) = (queue.turns[at].room, uncut(plan.swing(at, :after)))
       if present.radius < room {
         queue.settle(at, present.radius, pairs)
       } else {

@@ -1,22 +1,28 @@
 // Everything that's worked out about a harbor.
+import ./chains { Chains }
 import ./conflicts { Conflict, is_each_once, lists }
 import ./cuts { Cuts }
 import ./harbor { Harbor, Meters, block_size }
 import ./numerics
 import ./plan { Plan }
+import ./refits
 import ./rules { could_lift, could_touch, is_too_short }
 import ./short_lines
 import ./swaps
 import ./swing
 import ./weather { Weather }
 
-// Moorings are named by their positions in the input. `least_radii` are in centimeters.
+// Moorings are named by their positions in the input. `chains` is none if no refits were asked for,
+// and `blockers` has the mooring that's in the way of each one that's blocked. `least_radii` are in
+// centimeters.
 pub type Survey {
   pub readonly too_short: List<Size>,
   pub readonly lifted: List<u32>,
   pub readonly conflicts: List<Conflict>,
   pub readonly is_in_conflict: List<Bool>,
   pub readonly plan: Plan,
+  pub readonly chains: Chains?,
+  pub readonly blockers: Map<Size, Size>,
   least_radii: List<i32>,
 }
   // Rule 1. Each pair of boats that could touch is listed once, and no other pair is.
@@ -75,7 +81,7 @@ fn least_radii(harbor: Harbor, weather: Weather) -> List<i32> {
   radii
 }
 
-pub fn Survey.new(take harbor: Harbor, weather: Weather) -> Survey {
+pub fn Survey.new(take harbor: Harbor, weather: Weather, chains: Chains? = none) -> Survey {
   claim identical(result.plan.harbor, harbor) and identical(result.plan.weather, weather)
 
   var plan = Plan(harbor, weather), is_in_conflict = List.filled(plan.before.size, false)
@@ -84,6 +90,10 @@ pub fn Survey.new(take harbor: Harbor, weather: Weather) -> Survey {
     (is_in_conflict[pair.first], is_in_conflict[pair.second]) = (true, true)
   }
 
+  // Refits are settled first, and the other changes are for the conflicts that they leave.
+  lifted = find_lifted(plan)
+  var blockers = Map<Size, Size>()
+  if chains is some(it) { blockers = refits.propose(edit plan, lifted, it) }
   cuts = Cuts(plan, is_in_conflict)
 
   // Moving a boat upsets more people than shortening a line, so it's only tried where that can't
@@ -92,11 +102,13 @@ pub fn Survey.new(take harbor: Harbor, weather: Weather) -> Survey {
   cuts.propose(edit plan, pairs)
   Survey {
     too_short: short_lines.find(plan.harbor, weather.tides),
-    lifted: find_lifted(plan),
+    lifted,
     least_radii: least_radii(plan.harbor, weather),
     conflicts: pairs,
     is_in_conflict,
     plan,
+    chains,
+    blockers,
   }
 }
 

@@ -89,6 +89,7 @@ const max_shortlist = 24
 data Shortlist { at: Size, partners: List<u32>, rest: Ring? }
 
 fn shortlist(berths: Berths, plan: Plan, at: Size) -> Shortlist? {
+  if plan.change_at(at) is not none { return none }
   var search = Search(berths, plan, at, Ring.first(plan)), partners = List<u32>()
   while partners.size < min_shortlist and search.next_partners(berths, plan) is some(more) {
     for other in more {
