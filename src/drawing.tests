@@ -1,4 +1,4 @@
-import ./fixtures { harbor_of, weather_of }
+import ./fixtures { chains_of, harbor_of, weather_of }
 
 fn svg(survey: Survey) -> Text {
   drawing = Drawing(survey)
@@ -28,6 +28,17 @@ test "circles are drawn to scale, with north at the top" {
   expect chart.contains(`<circle cx="250" cy="420" r="250" fill="` + blue)
   expect chart.contains(`<circle cx="720" cy="220" r="220" fill="` + blue)
   expect chart.contains(">10 m</text>")
+}
+
+test "a refit adds the ring that every suggestion has, and the rest is as the harbor stands" {
+  // B's circle spans the frame, at 4 units to a meter, and A's grows from 11 m to 19 m.
+  moorings =
+    harbor_of(["A,98,98,4,6,8,0,0,Auk,9,3,1.5,1.4", "B,0,0,4,112.5,8,0,0,Brant,9,3,1.5,1.4"])
+  plain = svg(Survey(moorings, weather_of("0", "0,3")))
+  refitted = svg(Survey(moorings, weather_of("0", "0,3"), chains_of("8")))
+  [ring] = refitted.lines().filter(line => not plain.contains(line)) else panic("one is added")
+  expect ring.contains(`r="76"`) and ring.contains(green)
+  expect refitted.replace("{ring}\n", "") == plain
 }
 
 test "circles in conflict are red, and a name can't inject markup" {

@@ -5,6 +5,7 @@ import io
 import parallel
 import system
 import tasks
+import ./chains { Chains }
 import ./chart
 import ./drawing { Drawing }
 import ./harbor { Harbor }
@@ -20,16 +21,18 @@ import ./pages
 // meters, and weights in kg per meter in water. Exits with 1 if it finds a problem.
 data Options {
   harbor: cli.FileOrDash,
-  winds: Winds,    // wind speeds in knots, as in 10,25,40
-  tides: Tides,    // heights above chart datum in meters, as in 0,1.5,3
-  chart: Bool,     // draw the swing circles in the terminal
-  svg: cli.File?,  // draw the swing circles in this file
+  winds: Winds,     // wind speeds in knots, as in 10,25,40
+  tides: Tides,     // heights above chart datum in meters, as in 0,1.5,3
+  chains: Chains?,  // suggest new chains of these weights in kg/m, as in 4.5,7,12
+  chart: Bool,      // draw the swing circles in the terminal
+  svg: cli.File?,   // draw the swing circles in this file
 }
 
 Options is cli.Cli {
   harbor as "HARBOR",
   winds as "-w --winds KNOTS",
   tides as "-t --tides METERS",
+  chains as "--chains WEIGHTS",
   chart as "-c --chart",
   svg as "--svg FILE"
 }
@@ -148,12 +151,15 @@ fn save_drawing(survey: Survey, path: Path, has_chart: Bool) -> (Text, Report)? 
 }
 
 fn main() -> u8 {
-  // The one survey is of the harbor that was read, in the winds and tides that were asked for.
+  // The one survey is of the harbor that was read, with the winds, tides and chains that were asked
+  // for.
   claim Survey.new.calls.size <= 1
-  claim before Survey.new(harbor, weather) {
+  claim before Survey.new(harbor, weather, chains) {
     (last read_harbor returned found and identical(found, harbor))
       and any cli.read<Options>(_, _, _, _, _) returned options {
-        identical(weather.winds, options.winds) and identical(weather.tides, options.tides)
+        identical(weather.winds, options.winds)
+          and identical(weather.tides, options.tides)
+          and identical(chains, options.chains)
       }
   }
 
@@ -171,7 +177,7 @@ fn main() -> u8 {
   }
 
   harbor = read_harbor(options.harbor.path()) catch e { return complain(:bad_input, "{e}") }
-  survey = Survey(harbor, Weather { winds: options.winds, tides: options.tides })
+  survey = Survey(harbor, Weather { winds: options.winds, tides: options.tides }, options.chains)
 
   // The drawing comes first, so that it's saved even if the report's reader goes away.
   var prepared: (Text, Report)? = none

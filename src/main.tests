@@ -169,6 +169,31 @@ test "a line that's shorter than a cut may leave is no finding, and can be swapp
   })
 }
 
+test "a lifted anchor that no chain suits can be cleared by a swap" with scenarios {
+  rows = """
+    A,0,0,4,25,4,0,0,Albatross,20,4,1.5,2
+    B,61,0,4,25,6,0,0,Brant,9,3,1.5,1.4
+    C,0,500,4,25,20,0,0,Coot,3,2,0.5,0.3
+    """
+  with_tool(() => {
+    report = run_command("- -w 0,32 -t 0,3 --chains {each(3, 4)}", input: header + rows).stdout
+    expect report.contains(" N  #1\n\nConflicts: 1\n")
+    expect report.contains("Coot on C.\nThese clear 1 of 1 conflict and 1 of 1 lifted anchor. ")
+  })
+}
+
+test "with chains, the closing line counts anchors though none lifts, and needs a suggestion"
+    with scenarios {
+  with_tool(() => {
+    neighbor = "B1,70,0,4,25,8,6,0.03,Skua,9,3,1.5,1.4"
+    expect run_command("- -w 0 -t 0,3 --chains 8", input: quiet_cove + neighbor).stdout
+      .contains("These clear 1 of 1 conflict and 0 of 0 lifted anchors. ")
+    expect run_command("cove.csv -w 0 -t 0,3 --chains 8") == run_command("cove.csv -w 0 -t 0,3")
+    expect run_command("cove.csv -w 80 -t 0,3 --chains 7").stdout
+      .ends_with(" N  nothing found\n\nConflicts: none\n\nSuggestions: none\n")
+  })
+}
+
 test "the drawing is saved, but never over the harbor" with scenarios {
   with_tool(() => {
     expect run_command("cove.csv -w 10 -t 0 --svg cove.svg").exit_code == 0
@@ -272,12 +297,23 @@ test "bad input exits with 2" with scenarios {
   })
 }
 
+test "a list of chains with a bad weight exits with 2" with scenarios {
+  with_tool(() => {
+    for weights in ["7,0", "-7", "1000.01", "4.125", "7,", "heavy"] {
+      result = run_command("cove.csv --winds 10,35 --tides 0,3 --chains {weights}")
+      expect result.exit_code == 2 and result.stdout == ""
+      expect result.stderr.starts_with("swing: --chains must be ")
+    }
+  })
+}
+
 test "an option that's given twice is refused, so that no wind or tide goes untested"
     with scenarios {
   with_tool(() => {
     for (arguments, option) in [
       ("-w 10 --tides 33 --tides 0", "--tides"),
       ("--winds 80 --winds 10 -t 0,3", "--winds"),
+      ("-w 10 -t 0 --chains 7 --chains 12", "--chains"),
       ("-w 10 -t 0 --svg a.svg --svg b.svg", "--svg"),
     ] {
       expect run_command("cove.csv {arguments}") == refusal("{option} was given twice (see --help)")

@@ -10,13 +10,17 @@ import ./survey { Survey }
 import ./swing { Lift }
 import ./tables { Row, Ruler, Typist, Widths }
 
-// The first two columns of a table are names. A conflict's last is words, and only its title is
+// The first two columns of a table are names. "Cleared by" may follow the last, and isn't
 // measured.
 table Section | title: Str                     | columns: Str {
   circles     | "Swing circles"                | "Mooring,Boat,Least radius,Greatest radius"
   too_short   | "Lines too short at high tide" | "Mooring,Boat,Line,Water"
   lifted      | "Anchors lifted"               | "Mooring,Boat,From wind,Greatest upward pull"
-  conflicts   | "Conflicts"                    | "Moorings,Boats,Apart,Overlap,From wind,Cleared by"
+  conflicts   | "Conflicts"                    | "Moorings,Boats,Apart,Overlap,From wind"
+}
+
+fn has_remedies(survey: Survey, section: Section) -> Bool {
+  section is :conflicts or (section is :lifted and survey.chains is not none)
 }
 
 const rows_per_page = 512
@@ -140,13 +144,15 @@ fn summary(survey: Survey) -> Text {
   "{moorings} in {conditions}: {weather}\n"
 }
 
-fn heading(section: Section, count: Size, widths: Widths) -> Text {
+fn heading(survey: Survey, section: Section, widths: Widths) -> Text {
+  count = row_count(survey, section)
   if count == 0 { return "\n{section.title}: none\n" }
   titles = section.columns.split(',').list()
-  cells = List.filled_by(titles.size, at => {
+  var cells = List.filled_by(titles.size, at => {
     if at < 2 { titles[at].pad_end(widths[at]) } else { titles[at].pad_start(widths[at]) }
   })
 
+  if has_remedies(survey, section) { cells.push("Cleared by") }
   "\n{section.title}: {count}\n{cells.join("  ")}\n"
 }
 
@@ -160,7 +166,7 @@ fn Report.add_table(edit self, survey: Survey, section: Section) {
   }
 
   @widths.push(ruler.widths)
-  @parts.push(:text(heading(section, row_count(survey, section), ruler.widths)))
+  @parts.push(:text(heading(survey, section, ruler.widths)))
   @parts.append(parts)
 }
 
@@ -204,10 +210,13 @@ fn Report.add_suggestions(edit self, survey: Survey) {
     @parts.push(:suggestions(start, min(start + 2 * rows_per_page, @numbers.size)))
   }
 
-  (cleared, all) = (@rows.sum(it => it.cleared), counted(survey.conflicts.size, "conflict"))
-  @parts.push(
-    :text("These clear {cleared} of {all}. Each is safe to make with or without the others.\n")
-  )
+  var cleared = "{@rows.sum(it => it.cleared)} of {counted(survey.conflicts.size, "conflict")}"
+  if has_remedies(survey, :lifted) {
+    settled = survey.lifted.count(at => survey.plan.change_at(at) is not none)
+    cleared.add(" and {settled} of {counted(survey.lifted.size, "lifted anchor")}")
+  }
+
+  @parts.push(:text("These clear {cleared}. Each is safe to make with or without the others.\n"))
 }
 
 pub fn Report.new(survey: Survey) -> Report {
@@ -251,12 +260,27 @@ inline fn Report.add_remedy(self, edit page: Page, remedy: plan.Remedy?) {
   }
 }
 
+// Any change to a mooring leaves its anchor at rest.
+fn Report.add_anchor_remedy(self, edit page: Page, survey: Survey, at: Size) {
+  if survey.plan.change_at(at) is some(change) {
+    @add_number(edit page, change)
+  } else if survey.blockers.get(at) is some(other) {
+    page.add("blocked by ")
+    page.add_label(survey.plan.harbor.name(other))
+  } else {
+    page.add("nothing found")
+  }
+}
+
 simd fn Report.add_rows(self, edit page: Page, survey: Survey, rows: Rows) {
   var typist = Typist { widths: @widths[Int(rows.section)] }
   @lay_out(survey, rows, edit typist, edit page, (at, edit line) => {
     if rows.section is :conflicts {
       line.add("  ")
       @add_remedy(edit line, survey.plan.remedy(survey.conflicts[at]))
+    } else if has_remedies(survey, rows.section) {
+      line.add("  ")
+      @add_anchor_remedy(edit line, survey, survey.lifted[at])
     }
 
     line.add("\n")
