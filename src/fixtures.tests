@@ -138,6 +138,26 @@ pub fn tight_row(edit rng: random.Rng) -> Harbor {
   harbor_of(rows.map(row => row[..]))
 }
 
+// Two close rows of moorings, and a few far off that have room for a swap. Over half of them have a
+// light chain or none, so their anchors lift in a gale, and some of those lines are too short.
+pub fn lifting_rows(edit rng: random.Rng) -> List<Text> {
+  spacing = between(edit rng, 42.0, 65.0)
+  List.filled_by(2 + rng.below(10), at => {
+    (east, north) = (spacing * F64(at / 2), if at % 4 == 3 { 400.0 } else { spacing * F64(at % 2) })
+    (x, y) =
+      (meters_between(edit rng, east, east + 12.0), meters_between(edit rng, north, north + 12.0))
+    depth = meters_between(edit rng, -0.5, 6.0)
+    chain = if rng.below(10) == 0 { 0 } else { meters_between(edit rng, 3.0, 26.0) }
+    weight = if rng.below(3) == 0 { 40 } else { 1 + rng.below(5) }
+    (rope, length) = (meters_between(edit rng, 0.0, 8.0), meters_between(edit rng, 3.0, 14.0))
+    "M{at},{x},{y},{depth},{chain},{weight},{rope},0.05,Boat {at},{length},3,1.4,0.5"
+  })
+}
+
+pub fn some_weights(edit rng: random.Rng) -> Text {
+  List.filled_by(1 + rng.below(4), _ => between(edit rng, 1.5, 5.5).powi(2).to_fixed(2)).join(",")
+}
+
 // In a calm, M1 and M2 each have to be cut to clear a neighbor whose line is already too short.
 // Either of those cuts also clears the two of each other.
 pub fn pair_hemmed_in() -> Harbor {

@@ -1,7 +1,7 @@
 // The program has to write just what the plain version does, byte for byte.
 import random
 import server/scenarios { read_file, run_command }
-import /src/fixtures { header, weather_of }
+import /src/fixtures { header, lifting_rows, some_weights, weather_of }
 import /src/main
 import ./chart
 import ./drawing
@@ -9,11 +9,13 @@ import ./planner
 import ./register
 import ./report
 
-fn expect_plain_output(rows: [Text], winds: Str, tides: Str) {
+fn expect_plain_output(rows: [Text], winds: Str, tides: Str, chains: Str = "") {
   input = header + rows.join("\n")
-  survey = planner.survey(register.parse(input), weather_of(winds, tides))
+  weights = chains.split(',').filter_map(word => word.to_float())
+  survey = planner.survey(register.parse(input), weather_of(winds, tides), weights)
+  option = if chains.is_empty() { Text("") } else { "--chains {chains}" }
   scenarios.run(main.main, autostart: false, () => {
-    result = run_command("- -w {winds} -t {tides} --chart --svg out.svg", input)
+    result = run_command("- -w {winds} -t {tides} --chart --svg out.svg {option}", input)
     expect result.stdout == "{chart.text(survey)}\n{report.text(survey)}"
     expect read_file("out.svg") == drawing.svg(survey)
   })
@@ -71,6 +73,12 @@ test "crowded harbors get the plain output" (seed: u32) with scenarios {
   expect_plain_output(rows, winds, "-0.2,{rng.below(3)},{rng.below(4)}")
 }
 
+test "harbors where many anchors lift get the plain refits" (seed: u32) with scenarios {
+  var rng = random.new(seed)
+  (winds, tides) = ("{rng.below(2) * 8},20,{25 + rng.below(15)}", "0,{rng.below(4)}")
+  expect_plain_output(lifting_rows(edit rng), winds, tides, some_weights(edit rng))
+}
+
 // A line that hangs straight, in the right depth, reaches a whole number of centimeters. The last
 // bit then decides how that's rounded, so a lighter wind can give the wider circle.
 test "harbors of round numbers, where every tie comes up, get the plain output" (seed: u32)
@@ -87,7 +95,9 @@ test "harbors of round numbers, where every tie comes up, get the plain output" 
   }
 
   winds = List.filled_by(1 + rng.below(7), _ => "{rng.below(25)}").join(",")
-  expect_plain_output(rows, winds, one_of(edit rng, "0 0 0,1 -1,0"))
+  tides = one_of(edit rng, "0 0 0,1 -1,0")
+  expect_plain_output(rows, winds, tides)
+  expect_plain_output(rows, winds, tides, "2,30,1000")
 }
 
 test "harbors at the limits of the input get the plain output" (seed: u32) with scenarios {
@@ -110,9 +120,8 @@ test "harbors at the limits of the input get the plain output" (seed: u32) with 
     )
   }
 
-  expect_plain_output(
-    rows,
-    one_of(edit rng, "0 0.1 200 0,0.1,200 10,10.000000000000002,10.000000000000004"),
-    one_of(edit rng, "0 0,0.01 -1000,0 0,1000"),
-  )
+  winds = one_of(edit rng, "0 0.1 200 0,0.1,200 10,10.000000000000002,10.000000000000004")
+  tides = one_of(edit rng, "0 0,0.01 -1000,0 0,1000")
+  expect_plain_output(rows, winds, tides)
+  expect_plain_output(rows, winds, tides, "0.01,8,1000")
 }

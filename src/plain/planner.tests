@@ -1,5 +1,5 @@
 // The plain planner. It solves every line in every condition by bisection, compares every pair of
-// moorings, and tries every cut and every partner. The real one has to give just its answers.
+// moorings, and tries every chain, cut and partner. The real one has to give just its answers.
 import /src/catenary { Anchor, Hang, Load }
 import /src/discs
 import /src/harbor { Line, Meters }
@@ -69,7 +69,7 @@ fn could_touch(a: Swing, b: Swing) -> Bool { first_touch(a, b) is not none }
 
 pub data Pair { first: Size, second: Size }
 
-pub type Change = shorten(at: Size) | swap(first: Size, second: Size)
+pub type Change = shorten(at: Size) | refit(at: Size) | swap(first: Size, second: Size)
 pub type Remedy = one(Change) | either(Change, Change) | both(Change, Change)
 
 pub data Survey {
@@ -79,11 +79,15 @@ pub data Survey {
   before: List<Swing>,
   after: List<Swing>,
   partners: List<Size>,
+  weights: List<F64>,  // It's empty if no refits were asked for.
+  refitted: Set<Size> = Set(),
+  blockers: Map<Size, Size> = Map(),
 }
 
 pub fn Survey.change_at(self, at: Size) -> Change? {
   partner = @partners[at]
   if partner != at { return :swap(min(at, partner), max(at, partner)) }
+  if @refitted.has(at) { return :refit(at) }
   if @after[at].mooring.line == @before[at].mooring.line { none } else { :shorten(at) }
 }
 
@@ -162,6 +166,62 @@ fn Survey.rehome(edit self, at: Size) {
 
 const step: Meters = 0.1
 
+fn has_enough_line(mooring: Mooring, weather: Weather) -> Bool {
+  length = mooring.line.chain + mooring.line.rope
+  length >= 5 and length >= (mooring.depth + weather.tides.high()) * 2
+}
+
+fn with_shortest_chain(mooring: Mooring, weight: F64, weather: Weather) -> Swing? {
+  var tried = Mooring {
+    ..mooring,
+    line: Line { ..mooring.line, chain: 1000, chain_weight: weight },
+  }
+
+  if hang(tried, weather.most_lifting()).anchor is not :resting { return none }
+  for steps in 0..=10_000 {
+    tried.line.chain = step * steps
+    if not has_enough_line(tried, weather) { continue }
+    if hang(tried, weather.most_lifting()).anchor is not :resting { continue }
+    swing = swing_of(tried, weather)
+    if swing.lift() is none { return swing }
+  }
+
+  none
+}
+
+fn is_in_way(other: Swing, was: Swing, now: Swing) -> Bool {
+  for at, it in overlaps(now, other) {
+    if it >= 0 and now.radii[at] > was.radii[at] { return true }
+  }
+
+  false
+}
+
+fn Survey.refit(edit self, at: Size) {
+  was = @before[at]
+  choices = @weights
+    .sorted_by(weight => weight)
+    .filter(weight => was.mooring.line.chain == 0 or weight >= was.mooring.line.chain_weight)
+    .filter_map(weight => with_shortest_chain(was.mooring, weight, @weather))
+  others = List.filled_by(@before.size, other => Size(other)).filter(other => other != at)
+  var fitting = List<Swing>(), blocker: Size? = none
+  for now in choices {
+    blocker = others.first_where(other => {
+      is_in_way(@before[other], was, now) or is_in_way(@after[other], was, now)
+    })
+
+    if blocker is none { fitting.push(now) }
+  }
+
+  clear = fitting.filter(now => others.all(other => not could_touch(now, @before[other])))
+  if (clear.first() else fitting.last()) is some(chosen) {
+    @after[at] = chosen
+    @refitted.add(at)
+  } else if blocker is some(other) {
+    @blockers[at] = other
+  }
+}
+
 fn cut(mooring: Mooring, steps: Int) -> Mooring {
   line = mooring.line
   from_rope = min(step * steps, line.rope)
@@ -176,8 +236,7 @@ fn radii_by_cut(swing: Swing, weather: Weather) -> List<Meters> {
   var radii: List<Meters> = [radius(swing.mooring, weather.widest())]
   while step * radii.size < swing.mooring.line.length() {
     shorter = cut(swing.mooring, radii.size)
-    left = shorter.line.chain + shorter.line.rope
-    if left < 5 or left < (shorter.depth + weather.tides.high()) * 2 { break }
+    if not has_enough_line(shorter, weather) { break }
     if hang(shorter, weather.most_lifting()).anchor is not :resting { break }
     radii.push(radius(shorter, weather.widest()))
   }
@@ -203,10 +262,10 @@ fn Survey.shorten_lines(edit self, pairs: [Pair], radii: [List<Meters>]) {
   }
 }
 
-pub fn survey(moorings: [Mooring], weather: Weather) -> Survey {
+pub fn survey(moorings: [Mooring], weather: Weather, weights: [F64] = []) -> Survey {
   swings = moorings.map(mooring => swing_of(mooring, weather))
   partners = List.filled_by(swings.size, at => Size(at))
-  var found = Survey { weather, before: swings, after: swings, partners }
+  var found = Survey { weather, before: swings, after: swings, partners, weights }
   for first, swing in swings {
     if swing.lifts.any(it => it.worst is :taut) { found.too_short.push(first) }
     for second in first + 1..swings.size {
@@ -214,8 +273,16 @@ pub fn survey(moorings: [Mooring], weather: Weather) -> Survey {
     }
   }
 
+  for at, swing in swings {
+    if swing.lift() is not none { found.refit(at) }
+  }
+
   crowded = found.moorings_in_conflict()
   radii = List.filled_by(swings.size, at => {
+    if found.refitted.has(at) {
+      return List.filled(1, radius(found.after[at].mooring, weather.widest()))
+    }
+
     if crowded.has(at) { radii_by_cut(swings[at], weather) } else { List<Meters>() }
   })
 

@@ -55,19 +55,36 @@ table upward_pull(anchor: Anchor) -> Text {
   :taut            => "line too short"
 }
 
-fn lifted(survey: Survey) -> Text {
+fn anchor_remedy(survey: Survey, at: Size, labels: Labels) -> Text {
+  if survey.change_at(at) is some(change) { return label(labels, change) }
+  other = survey.blockers.get(at) else return "nothing found"
+  "blocked by {survey.before[other].mooring.name}"
+}
+
+fn lifted(survey: Survey, labels: Labels) -> Text {
+  columns = [
+    words("Mooring"),
+    words("Boat"),
+    numbers("From wind"),
+    numbers("Greatest upward pull"),
+    words("Cleared by"),
+  ]
+  shown = if survey.weights.is_empty() { 4 } else { 5 }
   var rows = List<List<Text>>()
-  for swing in survey.before {
+  for at, swing in survey.before {
     lift = swing.lift() else continue
     mooring = swing.mooring
-    rows.push([mooring.name, mooring.boat.name, "{lift.lightest_wind} kn", upward_pull(lift.worst)])
+    cells: List<Text> = [
+      mooring.name,
+      mooring.boat.name,
+      "{lift.lightest_wind} kn",
+      upward_pull(lift.worst),
+      anchor_remedy(survey, at, labels),
+    ]
+    rows.push(cells[..shown])
   }
 
-  section(
-    "Anchors lifted",
-    [words("Mooring"), words("Boat"), numbers("From wind"), numbers("Greatest upward pull")],
-    rows,
-  )
+  section("Anchors lifted", columns[..shown], rows)
 }
 
 // What each suggestion is called, in the order that they're listed.
@@ -129,6 +146,10 @@ fn shortening(before: Mooring, after: Mooring) -> Text {
 fn instruction(survey: Survey, change: Change) -> Text {
   match change {
     :shorten(at) => shortening(survey.before[at].mooring, survey.after[at].mooring)
+    :refit(at) => {
+      Mooring { name, boat, line, .. } = survey.after[at].mooring
+      "On {name} ({boat.name}), fit a new chain: {line.chain} m at {line.chain_weight} kg/m."
+    }
     :swap(first, second) => {
       (a, b) = (survey.before[first].mooring, survey.before[second].mooring)
       "Swap {a.boat.name} on {a.name} with {b.boat.name} on {b.name}."
@@ -141,8 +162,14 @@ fn suggestions(survey: Survey, labels: Labels) -> Text {
   var out = "Suggestions: {labels.size}\n"
   for change, name in labels { out.add("{name}  {instruction(survey, change)}\n") }
   cleared = survey.conflicts.count(pair => survey.remedy(pair) is not none)
-  out.add("These clear {cleared} of {counted(survey.conflicts.size, "conflict")}. ")
-  out.add("Each is safe to make with or without the others.\n")
+  out.add("These clear {cleared} of {counted(survey.conflicts.size, "conflict")}")
+  if not survey.weights.is_empty() {
+    before = survey.before.count(it => it.lift() is not none)
+    after = survey.after.count(it => it.lift() is not none)
+    out.add(" and {before - after} of {counted(before, "lifted anchor")}")
+  }
+
+  out.add(". Each is safe to make with or without the others.\n")
   out
 }
 
@@ -153,7 +180,7 @@ pub fn text(survey: Survey) -> Text {
     summary(survey),
     circles(survey),
     too_short(survey),
-    lifted(survey),
+    lifted(survey, labels),
     conflicting_pairs(survey, labels),
     suggestions(survey, labels),
   ].join("\n")
