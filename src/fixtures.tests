@@ -138,14 +138,20 @@ pub fn tight_row(edit rng: random.Rng) -> Harbor {
   harbor_of(rows.map(row => row[..]))
 }
 
-// Two close rows of moorings, and a few far off that have room for a swap. Over half of them have a
-// light chain or none, so their anchors lift in a gale, and some of those lines are too short.
+// Two close rows of moorings, most with a light chain or none, so that their anchors lift in a
+// gale. Some lines are too short. A few yachts' lines can't be cut, and there are dinghies far off
+// to swap them with.
 pub fn lifting_rows(edit rng: random.Rng) -> List<Text> {
   spacing = between(edit rng, 42.0, 65.0)
   List.filled_by(2 + rng.below(10), at => {
     (east, north) = (spacing * F64(at / 2), if at % 4 == 3 { 400.0 } else { spacing * F64(at % 2) })
     (x, y) =
       (meters_between(edit rng, east, east + 12.0), meters_between(edit rng, north, north + 12.0))
+    if at % 4 == 3 { return "M{at},{x},{y},2,20,200,0,0,Dinghy {at},3,2,1,0.3" }
+    if rng.below(5) == 0 {
+      return "M{at},{x},{y},2,10,200,0,0,Yacht {at},{18 + at},4,2,1"
+    }
+
     depth = meters_between(edit rng, -0.5, 6.0)
     chain = if rng.below(10) == 0 { 0 } else { meters_between(edit rng, 3.0, 26.0) }
     weight = if rng.below(3) == 0 { 40 } else { 1 + rng.below(5) }

@@ -1,13 +1,17 @@
 // The proofs stop short of the text. So these read the report as a harbormaster would, make the
 // changes that it asks for, and have the plain model judge the harbor that results.
 import random
-import ./fixtures { crowded_harbor, harbor_of, pair_hemmed_in, some_weather, weather_of }
+import ./chains { Chains }
+import ./fixtures {
+  chains_of, crowded_harbor, harbor_of, lifting_rows, pair_hemmed_in, some_weather, some_weights,
+  weather_of,
+}
 import ./harbor { Length, Mooring }
 import ./model
 import ./weather { Weather }
 
-fn text_of(harbor: Harbor, weather: Weather) -> Text {
-  survey = Survey(harbor, weather)
+fn text_of(harbor: Harbor, weather: Weather, chains: Chains? = none) -> Text {
+  survey = Survey(harbor, weather, chains)
   report = Report(survey)
   var bytes = List<u8>()
   for at in 0..report.page_count() {
@@ -47,6 +51,11 @@ fn follow(harbor: Harbor, instructions: [Str]) -> List<Mooring> {
   for it in instructions {
     match moorings_in(it) {
       [a, b] => (moorings[a].boat, moorings[b].boat) = (moorings[b].boat, moorings[a].boat)
+      [at] if it.words().list() is [.., "chain:", length, "m", "at", weight, "kg/m."] => {
+        edit line = moorings[at].line
+        line.chain = Meters.read(length) else panic("no length in {it}")
+        line.chain_weight = weight.to_float() else panic("no weight in {it}")
+      }
       [at] => {
         edit line = moorings[at].line
         line.rope = shortened(line.rope, it, "rope")
@@ -60,8 +69,14 @@ fn follow(harbor: Harbor, instructions: [Str]) -> List<Mooring> {
 }
 
 // `is_made` says whether to follow the suggestion that has some number.
-fn expect_rules_hold(harbor: Harbor, weather: Weather, is_made: fn(Int) -> Bool) {
-  (text, before, conditions) = (text_of(harbor, weather), harbor.moorings(), weather.conditions())
+fn expect_rules_hold(
+  harbor: Harbor,
+  weather: Weather,
+  is_made: fn(Int) -> Bool,
+  chains: Chains? = none,
+) {
+  text = text_of(harbor, weather, chains)
+  (before, conditions) = (harbor.moorings(), weather.conditions())
   rows = lines_under(text, "Conflicts")
   pairs = rows.map(row => (moorings_in(row)[0], moorings_in(row)[1]))
   expect pairs == model.conflicting_pairs(before, conditions)
@@ -70,7 +85,8 @@ fn expect_rules_hold(harbor: Harbor, weather: Weather, is_made: fn(Int) -> Bool)
   everyone = List.filled_by(before.size, at => Int(at))
   expect lines_under(text, "Lines too short").flat_map(row => moorings_in(row))
     == everyone.filter(at => anchors[at].has(:taut))
-  expect lines_under(text, "Anchors lifted").flat_map(row => moorings_in(row))
+  expect lines_under(text, "Anchors lifted")
+      .flat_map(row => moorings_in(row.cut_text("blocked by").0))
     == everyone.filter(at => anchors[at].any(it => it is not :resting))
 
   instructions = lines_under(text, "Suggestions")
@@ -78,6 +94,16 @@ fn expect_rules_hold(harbor: Harbor, weather: Weather, is_made: fn(Int) -> Bool)
   after = follow(harbor, instructions.filter(it => is_made(suggestions_in(it)[0])))
   (known, left) = (model.touches(before, conditions), model.touches(after, conditions))
   expect left.all(touch => known.has(touch))
+  for touch in left {
+    reach = [before, after].map(moorings => {
+      [touch.moorings.0, touch.moorings.1].sum(
+        at => model.hang(moorings[at], conditions[touch.condition]).reach
+      )
+    })
+
+    expect reach[1] <= reach[0]
+  }
+
   for at, mooring in after {
     expect mooring == before[at] or conditions.all(it => model.hang(mooring, it).anchor is :resting)
     expect mooring.line == before[at].line or model.has_enough_line(mooring, conditions)
@@ -94,6 +120,11 @@ fn expect_rules_hold(harbor: Harbor, weather: Weather, is_made: fn(Int) -> Bool)
     expect not is_followed or not left.any(touch => touch.moorings == pairs[rank])
   }
 
+  for row in lines_under(text, "Anchors lifted") {
+    if not suggestions_in(row).any(it => is_made(it)) { continue }
+    expect conditions.all(it => model.hang(after[moorings_in(row)[0]], it).anchor is :resting)
+  }
+
   cleared = rows.count(row => not row.ends_with("nothing found"))
   expect instructions.is_empty() or text.contains("These clear {cleared} of {rows.size} conflict")
 }
@@ -102,6 +133,30 @@ test "any choice of the printed suggestions keeps the rules" (seed: u32, skipped
   var rng = random.new(seed)
   harbor = crowded_harbor(edit rng)
   expect_rules_hold(harbor, some_weather(edit rng), number => (skipped >> (number % 16)) & 1 == 0)
+}
+
+fn gale_case(edit rng: random.Rng) -> (Harbor, Weather, Chains) {
+  rows = lifting_rows(edit rng)
+  weather = weather_of("{rng.below(2) * 8},{25 + rng.below(15)}", "0,1,{rng.below(4)}")
+  (harbor_of(rows.map(row => row[..])), weather, chains_of(some_weights(edit rng)))
+}
+
+test "so does any choice that has refits among them" (seed: u32, skipped: u16) {
+  var rng = random.new(seed)
+  (harbor, weather, chains) = gale_case(edit rng)
+  expect_rules_hold(harbor, weather, number => (skipped >> (number % 16)) & 1 == 0, chains)
+}
+
+test "the harbors that lift give those tests plenty to check" {
+  var rng = random.new(7), text = ""
+  for _ in 0..150 {
+    (harbor, weather, chains) = gale_case(edit rng)
+    text.add(text_of(harbor, weather, chains))
+  }
+
+  for words in ["fit a new chain", "blocked by", "N  nothing found", "shorten", "Swap", " and #"] {
+    expect text.count(words) >= 10
+  }
 }
 
 // In a calm, each radius is 35 m, and can come down to 19 m.
