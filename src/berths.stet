@@ -43,9 +43,11 @@ simd fn measure(edit berths: [Berth], start: Size, plan: Plan, sleekest: Boat) {
       next_space: ample,
     }
 
-    plan.grid.find_meetings(limit, 0, edit near)
+    // A neighbor counts both with and without its refit.
+    plan.grid.find_meetings(Disc { ..limit, radius: limit.radius + plan.most_growth }, 0, edit near)
     for it in near {
-      if it.number != start + at { berth.add_neighbor(it.number, it.apart - it.radius) }
+      radius = max(it.radius, plan.swing(it.number, :after).radius())
+      if it.number != start + at { berth.add_neighbor(it.number, it.apart - radius) }
     }
 
     berths[at] = berth

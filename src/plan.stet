@@ -29,8 +29,8 @@ pub type Plan {
   pub readonly before: List<Swing>,
   pub readonly after: List<Outcome>,
   pub readonly grid: Grid,
-  most_growth: Meters = 0,  // No circle is wider after its change by more than this.
-  longest_swing: Meters,    // The grid has the range for any two circles that are this wide.
+  pub readonly most_growth: Meters = 0,  // No circle is wider after its change by more than this.
+  longest_swing: Meters,  // The grid has the range for any two circles that are this wide.
 }
   claim @before.size == @harbor.size and @after.size == @before.size
   claim are_swings_of(@before, @harbor, @weather) and is_grid_of(@grid, @harbor, @before)

@@ -39,3 +39,18 @@ expect_sum() {
 expect_sum coast.csv '1772706829 2388582'
 expect_sum report '3406454994 4840361'
 expect_sum coast.svg '3724064703 18890016'
+
+# With five weights of chain, the findings are the same, and the closing line counts what's cleared.
+code=0
+timeout 30 "$PROGRAM" coast.csv --winds "$winds" --tides "$tides" --chains 10,15,20,30,45 \
+  --chart > refitted || code=$?
+test "$code" = 1
+
+findings_in() {
+  sed -E '/^Suggestions/,$d; s/  (Cleared by|#[0-9].*|blocked by .*|nothing found)$//' "$1"
+}
+
+test "$(findings_in refitted | cksum)" = "$(findings_in report | cksum)"
+cleared=$(sed -n '/^Anchors lifted/,/^Conflicts/p' refitted | grep -c '  #[0-9]*$')
+test "$cleared" -gt 3000
+grep -q "^These clear [0-9]* of 23908 conflicts and $cleared of 4142 lifted anchors" refitted
