@@ -64,3 +64,15 @@ pub spec fn could_touch(a: Mooring, b: Mooring, weather: Weather) -> Bool {
     any tide in weather.tides.heights { touch_in(a, b, wind, tide) }
   }
 }
+
+// Whether a mooring that's changed from `was` to `now` swings farther in some condition, and could
+// touch the other in it.
+pub spec fn is_in_way(other: Mooring, was: Mooring, now: Mooring, weather: Weather) -> Bool {
+  opaque
+
+  any wind in weather.winds.speeds {
+    any tide in weather.tides.heights {
+      radius_in(now, wind, tide) > radius_in(was, wind, tide) and touch_in(now, other, wind, tide)
+    }
+  }
+}

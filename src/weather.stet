@@ -76,6 +76,8 @@ pub fn Weather.count(self) -> Size { @winds.speeds.size * @tides.heights.size }
 // The conditions are numbered from the lowest tide to the highest.
 pub fn Weather.condition(self, at: Size) -> Condition {
   require at < @count()
+  claim any wind in @winds.speeds { identical(wind, result.wind) }
+  claim @tides.heights.has(result.tide)
 
   winds = @winds.speeds
   Condition { wind: winds[at % winds.size], tide: @tides.heights[at / winds.size] }
