@@ -3,6 +3,7 @@
 part of plan
 
 import ./harbor { Level }
+import ./rules { overlap_in }
 import ./weather { Knots }
 
 // Whether these are some of the plan's changes, with none there twice.
@@ -35,7 +36,7 @@ pub spec fn Plan.followed(self, made: [Change], at: Size) -> Mooring {
 }
 
 // Rule 2. Two boats can touch in a condition only if those same boats, on the same moorings, could
-// touch in it before.
+// touch in it before, and overlapped by at least as much.
 pub proof fn makes_no_new_conflict(
   plan: Plan,
   made: [Change],
@@ -53,18 +54,16 @@ pub proof fn makes_no_new_conflict(
     touch_in(plan.harbor.mooring(a), plan.harbor.mooring(b), wind, tide)
       and first.boat == plan.harbor.mooring(a).boat
       and second.boat == plan.harbor.mooring(b).boat
+      and overlap_in(first, second, wind, tide)
+        <= overlap_in(plan.harbor.mooring(a), plan.harbor.mooring(b), wind, tide)
   }
 
   following_picks_stages(plan, made, a)
   following_picks_stages(plan, made, b)
-  only_boats_that_stay_touch(plan, made, a, b)
-  only_boats_that_stay_touch(plan, made, b, a)
-  touching_is_mutual(first, second, plan.weather)
   if touch_in(first, second, wind, tide) {
-    prove could_touch(first, second, plan.weather)
-
-    if plan.stage(made, a) is :after { cut_draws_in(plan.after[a], a, plan.harbor, plan.weather) }
-    if plan.stage(made, b) is :after { cut_draws_in(plan.after[b], b, plan.harbor, plan.weather) }
+    prove discs.distance(first.anchor, second.anchor) == discs.distance(second.anchor, first.anchor)
+    touching_boat_has_not_grown(plan, made, a, b, wind, tide)
+    touching_boat_has_not_grown(plan, made, b, a, wind, tide)
   }
 }
 
@@ -85,6 +84,27 @@ pub proof fn leaves_no_stub(plan: Plan, made: [Change], at: Size) {
 
   spec (now, was) = (plan.followed(made, at), plan.harbor.mooring(at))
   claim identical(now.line, was.line) or not is_stub(now, plan.weather)
+
+  following_picks_stages(plan, made, at)
+}
+
+// Rules 6 and 7. Once the change that's named for an anchor is made, no condition lifts it,
+// whichever other changes are made too. A refit leaves enough line, and keeps the rope and the
+// boat.
+pub proof fn change_settles_anchor(plan: Plan, made: [Change], at: Size) {
+  require plan.is_choice(made), at < plan.harbor.size
+
+  spec (now, was) = (plan.followed(made, at), plan.harbor.mooring(at))
+  claim if numerics.hold() and plan.change_at(at) is some(change) and made.has(change) {
+    not could_lift(now, plan.weather)
+  }
+
+  claim if made.has(:refit(at)) {
+    plan.change_at(at) == :refit(at)
+      and not is_stub(now, plan.weather)
+      and identical((now.line.rope, now.line.rope_weight), (was.line.rope, was.line.rope_weight))
+      and now.boat == was.boat
+  }
 
   following_picks_stages(plan, made, at)
 }

@@ -15,7 +15,11 @@ pub type Chains { pub readonly grades: List<Grade> }
 pub fn weight_text(grade: Grade) -> Text { Kilograms.units(grade).text().without_trailing_zeros() }
 
 // The division gives just the number that the same digits have in a harbor's file.
-fn weight_of(grade: Grade) -> Weight { F64(grade) / 100.0 }
+fn weight_of(grade: Grade) -> Weight {
+  claim never panics
+
+  F64(grade) / 100.0
+}
 
 pub Chains is Shown {
   fn text(self) -> Text { @grades.map(grade => weight_text(grade)).join(",") }

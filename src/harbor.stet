@@ -120,11 +120,14 @@ inline fn Packed.unpacked(self) -> Mooring {
 // Moorings are kept in blocks, so that each can be filled by its own core and none is ever moved.
 pub const block_size = 256
 
+// Any line's length, or any boat's.
+pub type Longest = Meters where 0 <= it <= 2000
+
 pub type Block {
   moorings: List<Packed> = [],
   pub names: Names = Names(),
-  longest_line: Meters = 0,
-  longest_boat: Meters = 0,
+  longest_line: Longest = 0,
+  longest_boat: Longest = 0,
 }
   claim every it in @moorings {
     Int(it.chain) + it.rope <= @longest_line.units and it.length <= @longest_boat.units
@@ -147,8 +150,8 @@ pub inline fn Block.push(edit self, packed: Packed) {
 pub type Harbor {
   blocks: List<Block> = [],
   pub readonly size: Size = 0,
-  longest_line: Meters = 0,
-  pub readonly longest_boat: Meters = 0,
+  longest_line: Longest = 0,
+  pub readonly longest_boat: Longest = 0,
 }
   claim every it in @blocks {
     it.longest_line <= @longest_line and it.longest_boat <= @longest_boat

@@ -10,7 +10,9 @@ import ./conflicts {
 import ./growth
 import ./harbor { Harbor, Level, Meters, Mooring, block_size }
 import ./numerics
-import ./rules { could_lift, could_touch, is_stub, is_too_short, may_move, radius_in, touch_in }
+import ./rules {
+  could_lift, could_touch, is_in_way, is_stub, is_too_short, may_move, radius_in, touch_in,
+}
 import ./swing { Swing }
 import ./weather { Weather }
 import ./discs { Disc, Grid, Meeting }
@@ -45,6 +47,11 @@ pub type Plan {
   claim @most_growth >= 0
   claim every at, it in @after { it.swing.widest() <= @before[at].widest() + @most_growth }
   claim moved_boats_are_clear(@after, @harbor, @weather)
+  claim refits_fit(@after, @harbor, @weather)
+  claim @longest_swing >= @harbor.longest_swing() and @grid.range() == @longest_swing * 2
+  claim every at, it in @after {
+    it.chain is none or changed(it, at, @harbor).longest_swing() <= @longest_swing
+  }
 
 // A mooring with its change made. It's only meant for an outcome that `is_safe`.
 spec fn changed(it: Outcome, at: Int, harbor: Harbor) -> Mooring {
@@ -86,6 +93,24 @@ spec fn moved_boats_are_clear(after: [Outcome], harbor: Harbor, weather: Weather
         not could_touch(changed(it, at, harbor), changed(after[other], other, harbor), weather)
           and (other == it.partner
             or not could_touch(changed(it, at, harbor), harbor.mooring(other), weather))
+      }
+    }
+  }
+}
+
+// Nobody is in the way of a refit, whether or not their own refit is made.
+spec fn refits_fit(after: [Outcome], harbor: Harbor, weather: Weather) -> Bool {
+  after.size == harbor.size and every at, it in after {
+    every other in 0..after.size {
+      if numerics.hold() and it.chain is not none and other != at {
+        not is_in_way(harbor.mooring(other), harbor.mooring(at), changed(it, at, harbor), weather)
+          and (after[other].chain is none
+            or not is_in_way(
+              changed(after[other], other, harbor),
+              harbor.mooring(at),
+              changed(it, at, harbor),
+              weather,
+            ))
       }
     }
   }

@@ -5,6 +5,10 @@ part of plan
 // Widens the grid's range, if this mooring could swing farther than it allows for. It's at least
 // doubled, so that the grid is only made again a few times.
 pub fn Plan.make_room_for(edit self, mooring: Mooring) {
+  claim mooring.longest_swing() <= @longest_swing
+  claim identical(@before, old @before) and @after == old @after
+  claim identical(@harbor, old @harbor) and identical(@weather, old @weather)
+
   if mooring.longest_swing() <= @longest_swing { return }
   @longest_swing = max(mooring.longest_swing(), @longest_swing * 2)
   @grid = conflicts.grid_of(@harbor, @before, @longest_swing)
@@ -13,13 +17,49 @@ pub fn Plan.make_room_for(edit self, mooring: Mooring) {
 // Another mooring, with or without its change.
 data Neighbor { at: Size, stage: Stage }
 
-// Returns the others whose widest circles meet that of a swing on this mooring, in the order of the
+// Returns the others whose widest circles meet that of a mooring's proposal, in the order of the
 // input.
-fn Plan.neighbors(self, at: Size, swing: Swing) -> List<Neighbor> {
+fn Plan.neighbors(self, at: Size, proposed: Mooring, swing: Swing) -> List<Neighbor> {
+  proved require not numerics.hold() or swing.describes(proposed, @weather)
+  proved require proposed.longest_swing() <= @longest_swing
+  claim every it in result { it.at < @harbor.size and it.at != at }
+  claim every other in 0..@harbor.size {
+    if numerics.hold() and other != at { @is_covered(other, result, proposed) }
+  }
+
   var near = List<Meeting>(), found = List<Neighbor>()
-  around = Disc { center: @harbor.mooring(at).anchor, radius: swing.widest() + @most_growth }
+  around = Disc { center: proposed.anchor, radius: swing.widest() + @most_growth }
   @grid.find_meetings(around, 0, edit near)
-  for it in near {
+  prove every other in 0..@harbor.size {
+    if numerics.hold() and not @is_clear_of(proposed, other) { near.any(it => it.number == other) }
+  } by {
+    search_is_wide_enough(self, proposed, swing, other, :before)
+    search_is_wide_enough(self, proposed, swing, other, :after)
+  }
+
+  for rank, it in near {
+    invariant every neighbor in found { neighbor.at < @harbor.size and neighbor.at != at }
+    invariant every done in near[..rank] {
+      if numerics.hold() and done.number != at { @is_covered(done.number, found, proposed) }
+    }
+
+    proof if numerics.hold() {
+      conflicts.swings_decide(
+        swing,
+        @swing(it.number, :before),
+        proposed,
+        @mooring(it.number, :before),
+        @weather,
+      )
+      conflicts.swings_decide(
+        swing,
+        @swing(it.number, :after),
+        proposed,
+        @mooring(it.number, :after),
+        @weather,
+      )
+    }
+
     if it.number == at { continue }
     gap = it.apart - swing.widest()
     if gap <= @before[it.number].widest() { found.push(Neighbor { at: it.number, stage: :before }) }
@@ -33,7 +73,11 @@ fn Plan.neighbors(self, at: Size, swing: Swing) -> List<Neighbor> {
 
 // Returns the first mooring that's in the way of a new chain, with or without its own change.
 fn Plan.first_in_way(self, at: Size, proposed: Mooring, swing: Swing) -> Size? {
-  neighbors = @neighbors(at, swing)
+  proved require at < @harbor.size, proposed.longest_swing() <= @longest_swing
+  proved require not numerics.hold() or swing.describes(proposed, @weather)
+  claim if numerics.hold() and result is none { @fits(at, proposed) }
+
+  neighbors = @neighbors(at, proposed, swing)
   others = neighbors.map(it => @mooring(it.at, it.stage))
   neighbors[try growth.first_in_way(others, @harbor.mooring(at), proposed, @weather)].at
 }
@@ -49,6 +93,7 @@ pub fn Plan.refit(edit self, at: Size, chain: Chain) -> Fit {
 
   claim identical(@before, old @before)
   claim identical(@harbor, old @harbor) and identical(@weather, old @weather)
+  claim if result is :fitted { @after[at].chain == chain } else { @after == old @after }
 
   proposed = chain.fitted_to(@harbor.mooring(at))
   [solved] = swing.solve([proposed], @weather) else panic("there's one")
@@ -60,7 +105,12 @@ pub fn Plan.refit(edit self, at: Size, chain: Chain) -> Fit {
 
   @make_room_for(proposed)
   if @first_in_way(at, proposed, solved) is some(other) { return :blocked(other) }
+  outcome = Outcome { swing: solved, partner: u32(at), chain }
+  prove identical(changed(outcome, at, @harbor), proposed)
+  prove is_safe(outcome, at, @harbor, @weather)
+  proof refit_keeps_boats_clear(self, at, outcome)
+  proof refit_keeps_others_fitting(self, at, outcome)
   @most_growth = max(@most_growth, solved.widest() - @before[at].widest())
-  @after[at] = Outcome { swing: solved, partner: u32(at), chain }
+  @after[at] = outcome
   :fitted
 }

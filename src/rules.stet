@@ -57,6 +57,10 @@ pub spec fn touch_in(a: Mooring, b: Mooring, wind: Knots, tide: Level) -> Bool {
   discs.distance(a.anchor, b.anchor) <= radius_in(a, wind, tide) + radius_in(b, wind, tide)
 }
 
+pub spec fn overlap_in(a: Mooring, b: Mooring, wind: Knots, tide: Level) -> Meters {
+  radius_in(a, wind, tide) + radius_in(b, wind, tide) - discs.distance(a.anchor, b.anchor)
+}
+
 pub spec fn could_touch(a: Mooring, b: Mooring, weather: Weather) -> Bool {
   opaque
 

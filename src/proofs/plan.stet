@@ -1,4 +1,4 @@
-// Why a cut or a swap keeps a Plan's claims.
+// Why a cut, a swap or a refit keeps a Plan's claims.
 part of plan
 
 proof fn touching_is_mutual(a: Mooring, b: Mooring, weather: Weather) {
@@ -15,12 +15,12 @@ proof fn search_is_wide_enough(
   stage: Stage,
 ) {
   require numerics.hold(), other < plan.harbor.size, swing.describes(proposed, plan.weather)
-  require proposed.line.length() + proposed.boat.length <= plan.harbor.longest_swing()
+  require proposed.longest_swing() <= plan.longest_swing
 
   spec apart = discs.distance(proposed.anchor, plan.harbor.mooring(other).anchor)
   claim if could_touch(proposed, plan.mooring(other, stage), plan.weather) {
     apart <= swing.widest() + plan.most_growth + plan.before[other].widest()
-      and apart <= plan.harbor.longest_swing() * 2
+      and apart <= plan.longest_swing * 2
   }
 
   if could_touch(proposed, plan.mooring(other, stage), plan.weather) {
@@ -34,9 +34,9 @@ proof fn search_is_wide_enough(
   }
 }
 
-// A boat that stays swings no farther than it did, in any condition.
+// A boat that stays on its old chain swings no farther than it did, in any condition.
 proof fn cut_draws_in(it: Outcome, at: Size, harbor: Harbor, weather: Weather) {
-  require numerics.hold(), is_safe(it, at, harbor, weather), it.partner == at
+  require numerics.hold(), is_safe(it, at, harbor, weather), it.partner == at, it.chain is none
 
   spec (now, was) = (changed(it, at, harbor), harbor.mooring(at))
   claim now.anchor == was.anchor and now.boat == was.boat
@@ -48,7 +48,7 @@ proof fn cut_draws_in(it: Outcome, at: Size, harbor: Harbor, weather: Weather) {
 }
 
 proof fn cut_stays_clear(boat: Mooring, it: Outcome, at: Size, harbor: Harbor, weather: Weather) {
-  require numerics.hold(), is_safe(it, at, harbor, weather), it.partner == at
+  require numerics.hold(), is_safe(it, at, harbor, weather), it.partner == at, it.chain is none
   require not could_touch(boat, harbor.mooring(at), weather)
   claim not could_touch(boat, changed(it, at, harbor), weather)
 
@@ -107,6 +107,77 @@ proof fn swap_keeps_boats_clear(plan: Plan, a: Size, b: Size, at_a: Outcome, at_
   }
 }
 
+// Whether a mooring is among the neighbors at each stage in which it could touch the proposal.
+spec fn Plan.is_covered(self, other: Int, neighbors: [Neighbor], proposed: Mooring) -> Bool {
+  require 0 <= other < @harbor.size
+
+  (not could_touch(proposed, @harbor.mooring(other), @weather)
+      or any it in neighbors { it.at == other and it.stage is :before })
+    and (@change_at(other) is none
+      or not could_touch(proposed, changed(@after[other], other, @harbor), @weather)
+      or any it in neighbors { it.at == other and it.stage is :after })
+}
+
+// Whether nobody is in the way of a mooring's proposal, with or without their own change.
+spec fn Plan.fits(self, at: Int, proposed: Mooring) -> Bool {
+  require 0 <= at < @harbor.size
+
+  was = @harbor.mooring(at)
+  every other in 0..@harbor.size {
+    other == at
+      or (not is_in_way(@harbor.mooring(other), was, proposed, @weather)
+        and not is_in_way(changed(@after[other], other, @harbor), was, proposed, @weather))
+  }
+}
+
+// If a boat isn't in the way of a refit, it only touches the new circle where it touched the old.
+proof fn refit_comes_no_nearer(other: Mooring, was: Mooring, now: Mooring, weather: Weather) {
+  require now.anchor == was.anchor, not is_in_way(other, was, now, weather)
+  claim every wind in weather.winds.speeds {
+    every tide in weather.tides.heights {
+      if touch_in(other, now, wind, tide) { touch_in(other, was, wind, tide) }
+    }
+  }
+
+  prove discs.distance(other.anchor, now.anchor) == discs.distance(now.anchor, other.anchor)
+}
+
+proof fn refit_keeps_boats_clear(plan: Plan, at: Size, outcome: Outcome) {
+  spec (harbor, weather) = (plan.harbor, plan.weather)
+
+  require at < harbor.size, plan.after[at].partner == at, outcome.partner == at
+  require not numerics.hold() or plan.fits(at, changed(outcome, at, harbor))
+
+  claim moved_boats_are_clear(plan.after.with_item_at(at, outcome), harbor, weather)
+
+  (was, now) = (harbor.mooring(at), changed(outcome, at, harbor))
+  prove every other, it in plan.after {
+    if numerics.hold() and it.partner != other {
+      not could_touch(changed(it, other, harbor), now, weather)
+    }
+  } by {
+    refit_comes_no_nearer(changed(it, other, harbor), was, now, weather)
+  }
+}
+
+proof fn refit_keeps_others_fitting(plan: Plan, at: Size, outcome: Outcome) {
+  spec (harbor, weather) = (plan.harbor, plan.weather)
+
+  require at < harbor.size
+  require not numerics.hold() or plan.fits(at, changed(outcome, at, harbor))
+
+  claim refits_fit(plan.after.with_item_at(at, outcome), harbor, weather)
+
+  (was, now) = (harbor.mooring(at), changed(outcome, at, harbor))
+  prove every other, it in plan.after {
+    if numerics.hold() and it.chain is not none and other != at {
+      not is_in_way(now, harbor.mooring(other), changed(it, other, harbor), weather)
+    }
+  } by {
+    refit_comes_no_nearer(changed(it, other, harbor), was, now, weather)
+  }
+}
+
 // Whether a mooring's change is among those that are made.
 spec fn Plan.stage(self, made: [Change], at: Size) -> Stage {
   require at < @harbor.size
@@ -145,5 +216,41 @@ proof fn only_boats_that_stay_touch(plan: Plan, made: [Change], a: Size, b: Size
   spec (first, second) = (plan.stage(made, a), plan.stage(made, b))
   claim if first is :after and plan.after[a].partner != a {
     not could_touch(plan.mooring(a, first), plan.mooring(b, second), plan.weather)
+  }
+}
+
+// In a condition where a boat touches another, it swings no farther than it did.
+proof fn touching_boat_has_not_grown(
+  plan: Plan,
+  made: [Change],
+  a: Size,
+  b: Size,
+  wind: Knots,
+  tide: Level,
+) {
+  require numerics.hold(), a < plan.harbor.size, b < plan.harbor.size, a != b
+  require any it in plan.weather.winds.speeds { identical(it, wind) }
+  require plan.weather.tides.heights.has(tide)
+
+  spec (now, was) = (plan.mooring(a, plan.stage(made, a)), plan.harbor.mooring(a))
+  spec other = plan.mooring(b, plan.stage(made, b))
+
+  require touch_in(now, other, wind, tide)
+
+  claim radius_in(now, wind, tide) <= radius_in(was, wind, tide)
+  claim now.anchor == was.anchor and now.boat == was.boat
+
+  only_boats_that_stay_touch(plan, made, a, b)
+  only_boats_that_stay_touch(plan, made, b, a)
+  touching_is_mutual(now, other, plan.weather)
+  prove could_touch(now, other, plan.weather)
+  if plan.stage(made, a) is :after and plan.after[a].chain is none {
+    cut_draws_in(plan.after[a], a, plan.harbor, plan.weather)
+  }
+
+  // If the other's line is cut, it touches no more than it did, so it's still not in the way.
+  if plan.stage(made, b) is :after and plan.after[b].chain is none {
+    cut_draws_in(plan.after[b], b, plan.harbor, plan.weather)
+    prove touch_in(now, plan.harbor.mooring(b), wind, tide)
   }
 }
