@@ -107,7 +107,6 @@ pub fn Plan.refit(edit self, at: Size, chain: Chain) -> Fit {
   if @first_in_way(at, proposed, solved) is some(other) { return :blocked(other) }
   outcome = Outcome { swing: solved, partner: u32(at), chain }
   prove identical(changed(outcome, at, @harbor), proposed)
-  prove is_safe(outcome, at, @harbor, @weather)
   proof refit_keeps_boats_clear(self, at, outcome)
   proof refit_keeps_others_fitting(self, at, outcome)
   @most_growth = max(@most_growth, solved.widest() - @before[at].widest())

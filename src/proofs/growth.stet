@@ -40,7 +40,6 @@ proof fn numbers_cover_the_weather(other: Mooring, was: Mooring, now: Mooring, w
     }
   } by {
     number = row * weather.winds.speeds.size + column
-    prove number < weather.count()
     prove identical(weather.condition(number), Condition { wind, tide })
   }
 }

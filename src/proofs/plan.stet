@@ -203,10 +203,6 @@ proof fn following_picks_stages(plan: Plan, made: [Change], at: Size) {
   following_picks_stages(plan, earlier, at)
   following_picks_stages(plan, earlier, partner)
   prove plan.suggests(last) and not earlier.has(last)
-  prove is_safe(plan.after[at], at, plan.harbor, plan.weather)
-  prove made == earlier + [last]
-  unfold changed(plan.after[at], at, plan.harbor)
-  unfold plan.followed(made, at)
   cases plan.change_at(at) == last
 }
 
@@ -240,10 +236,10 @@ proof fn touching_boat_has_not_grown(
   claim radius_in(now, wind, tide) <= radius_in(was, wind, tide)
   claim now.anchor == was.anchor and now.boat == was.boat
 
+  // The two could touch, so neither has been swapped.
+  prove could_touch(now, other, plan.weather)
   only_boats_that_stay_touch(plan, made, a, b)
   only_boats_that_stay_touch(plan, made, b, a)
-  touching_is_mutual(now, other, plan.weather)
-  prove could_touch(now, other, plan.weather)
   if plan.stage(made, a) is :after and plan.after[a].chain is none {
     cut_draws_in(plan.after[a], a, plan.harbor, plan.weather)
   }
