@@ -239,7 +239,10 @@ proof fn touching_boat_has_not_grown(
   // The two could touch, so neither has been swapped.
   prove could_touch(now, other, plan.weather)
   only_boats_that_stay_touch(plan, made, a, b)
+  touching_is_mutual(now, other, plan.weather)
   only_boats_that_stay_touch(plan, made, b, a)
+  prove plan.stage(made, a) is :before or plan.after[a].partner == a
+  prove plan.stage(made, b) is :before or plan.after[b].partner == b
   if plan.stage(made, a) is :after and plan.after[a].chain is none {
     cut_draws_in(plan.after[a], a, plan.harbor, plan.weather)
   }
@@ -248,5 +251,12 @@ proof fn touching_boat_has_not_grown(
   if plan.stage(made, b) is :after and plan.after[b].chain is none {
     cut_draws_in(plan.after[b], b, plan.harbor, plan.weather)
     prove touch_in(now, plan.harbor.mooring(b), wind, tide)
+  }
+
+  // Nobody is in the way of a refit.
+  if plan.stage(made, a) is :after and plan.after[a].chain is not none {
+    uncut = if plan.after[b].chain is none { plan.harbor.mooring(b) } else { other }
+    prove touch_in(now, uncut, wind, tide) and not is_in_way(uncut, was, now, plan.weather)
+    unfold is_in_way(uncut, was, now, plan.weather)
   }
 }
