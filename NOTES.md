@@ -46,7 +46,7 @@
 - A boat is only moved to a mooring where it floats at every tested tide, or that's at least as deep as
   its own. A swap doesn't check a mooring's rated load.
 - `--chains` lists weights in any order, and repeats are ignored. Each is above 0 and at most 1000, to
-  two decimal places at most. Without it, no refit is tried.
+  two decimal places at most, though zeros may follow those. Without it, no refit is tried.
 - A refit is tried for each lifted anchor, short lines included, in the file's order. It replaces the
   whole chain, and keeps the rope and the boat.
 - It tries each listed weight that's at least the present chain's, or all of them if that has no length.

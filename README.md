@@ -2,7 +2,8 @@
 
 `swing` solves the hanging shape of every mooring line in every wind at every tide that you name. It
 draws the swing circles, lists the boats that could touch, the anchors that would be lifted and the
-lines that are too short, and suggests shorter lines or swaps that clear the conflicts.
+lines that are too short, and suggests shorter lines or swaps that clear the conflicts. Given the
+chain that you can buy, it also says what to fit where an anchor lifts.
 
     stet release -o out/swing
     out/swing examples/cove.csv --winds 10,25,35 --tides 0,1.5,3 --chart --svg /tmp/cove.svg
@@ -26,10 +27,11 @@ lines that are too short, and suggests shorter lines or swaps that clear the con
 **A swap doesn't check a mooring's rated load,** so check that yourself: #2 sends a 19.5 m boat to a
 4.3 m boat's mooring.
 
-A boat whose line is too short is taken to lie over its anchor. **Run again once that line is replaced,**
-since conflicts may then appear.
+A boat whose line is too short is taken to lie over its anchor. **If you replace that line with anything
+but its suggested refit, run again,** since conflicts may then appear.
 
-A cut always leaves at least 5 m of chain and rope, and twice the water at the highest tested tide.
+A cut or a refit always leaves at least 5 m of chain and rope, and twice the water at the highest
+tested tide.
 
 `--svg` only replaces a file that's empty or begins with `<svg`. It leaves any other as it was, and
 exits with 2. It can also write a new file, a device or a pipe. `--svg out > out` is refused too, since
@@ -37,6 +39,28 @@ the report would be lost, but it can't see through a pipe, so don't write `--svg
 `--svg /dev/stdout` prints the drawing and then the report.
 
 `swing` exits with 0 if all is clear, 1 if it found a problem, 2 for bad input and 3 if output was lost.
+
+## Refits
+`--chains` lists the weights of chain that you can buy, in kg/m **in water**. Each lifted anchor or short
+line is then tried with a whole new chain. With `--chains 4.5,7,14,20`, the report above has:
+
+    Anchors lifted: 2
+    Mooring  Boat    From wind  Greatest upward pull  Cleared by
+    B1       Gannet      35 kn                 279 N  #3
+    C1       Skua        10 kn        line too short  #5
+    …
+    #3  On B1 (Gannet), fit a new chain: 18.30 m at 7 kg/m.
+    #4  On B3 (Shearwater), shorten the rope from 9.00 m to 3.00 m.
+    #5  On C1 (Skua), fit a new chain: 15.30 m at 14 kg/m.
+    These clear 5 of 5 conflicts and 2 of 2 lifted anchors. Each is safe to make with or without the others.
+
+Each weight that's at least the present chain's is tried at the shortest length that holds. A chain fits
+unless, in some condition, the boat would swing farther than it does now and could touch a neighbor.
+The lightest that fits and could touch nobody is chosen, or else the heaviest that fits.
+
+"blocked by B2" means that none fits, and B2 is in the way of the heaviest. **A blocked refit may fit once
+the other suggestions are made,** so run again then. "nothing found" means that no listed weight is
+heavy enough, or that over 1000 m of chain would be needed.
 
 ## The harbor file
 It's CSV, with a row for each mooring, or `-` for standard input. Lengths are in meters, to at most
@@ -69,6 +93,9 @@ unusual cells, takes some 40 ms longer to read. The search for swaps slows when 
 the same partners, and took 19 s on 30,000 moorings that were laid out to cause that. Outlines vanish
 from an SVG drawing that's hundreds of kilometers across.
 
+A new chain that comes within reach of a neighbor may have to be solved in every condition. With five
+weights, and a sixth of those 30,000 anchors lifted, a run takes about half a second.
+
 ## What's proved, and what's tested
 "Could touch" and "would lift" are defined in src/rules.stet, by the plain solver in every tested wind
 at every tested tide. The proofs are about the lists and suggestions that the program works out.
@@ -80,7 +107,8 @@ These are proved for all inputs:
 - No pair is listed twice. Its distance is rounded up to the next centimeter, and no farther.
 - No suggestion leaves a line that it changes or reassigns too short. None moves a boat to a mooring
   that's shallower than its own, unless it floats there at every tested tide.
-- No cut leaves a line shorter than 5 m, or than twice the water at any tested tide.
+- No cut or refit leaves a line shorter than 5 m, or than twice the water at any tested tide.
+- A refit keeps the rope and the boat, and no other suggestion makes a line longer.
 - Once the harbor, the winds and the tides have been read, just those are solved.
 - Only the step that saves the drawing can change a file, and it's only given a path that has just passed
   `--svg`'s check. The check and the saving themselves are only tested.
@@ -90,16 +118,17 @@ These are proved too, **if the four facts below are true**:
 - Every pair that could touch is listed, and no other pair is.
 - An anchor is listed as lifted just if some condition would lift it.
 - Whichever suggestions are followed, in any order, two boats can then touch in a condition only if the
-  same two could before, on the same moorings and in that condition.
-- No suggestion leaves a line that it changes or reassigns lifting its anchor in any condition.
+  same two could before, on the same moorings and in that condition. Their overlap in it is no greater.
+- No suggestion leaves a line that it changes or reassigns lifting its anchor in any condition. So a
+  lifted anchor rests once its mooring's refit or swap is made, whichever others are made too.
 - A conflict is gone once the changes that are said to clear it are made, whichever others are made
   too. With all of them made, the conflicts that are gone are just those that are counted as cleared.
 - A harbor is found to be all clear just if no line is too short, no anchor would lift and no boats
   could touch.
 
 The claims are in src/survey.stet and src/advice.stet, and on `main` and the report's instructions.
-The searches for cuts and swaps aren't trusted: each suggestion is solved and checked as the program
-runs, and one that fails is dropped. It's those checks that are proved to be enough.
+The searches for refits, cuts and swaps aren't trusted: each suggestion is solved and checked as the
+program runs, and one that fails is dropped. It's those checks that are proved to be enough.
 
 **The four facts are only tested.** They're about floating point, and are in src/numerics.stet. The
 tests try them on usual lines, extreme ones, and ones that are on the edge of a rounding step or a lift.
@@ -113,9 +142,11 @@ These are only tested as well:
   a line that's laid out link by link.
 - The least radius, the overlap, the "From wind" and the size of an upward pull. On generated harbors,
   the report and both drawings are compared byte for byte with those of the plain program in src/plain,
-  which solves every condition and tries every pair, cut and partner.
+  which solves every condition and tries every pair, chain, cut and partner.
 - That suggestions are found, that every conflict that cuts can clear is cleared, and that a cut is no
   deeper than it has to be. The search is greedy, so it may miss a better plan.
+- Which chain a refit gets: that its weight is a listed one and the right one, and its length the shortest.
+  So is the mooring that a blocked refit names.
 - Reading the file and the options, and turning the answers into text, drawings and an exit code. One
   test reads the report as a harbormaster would, follows it, and has a plain model judge the result.
 - That `--svg`'s check refuses every file that isn't a drawing, and the file that the report is going to.
