@@ -1,9 +1,11 @@
 # Notes
 
 ## Open questions about the spec
-- **Should the SVG drawing show refits?** With `--chains`, the drawings "still describe the harbor as it
-  stands", and their circles, conflicts and anchors do. But the SVG has always added a green ring for
-  the swing after each suggestion. Those rings follow the report, so a refit gets one too.
+- **What should `--whole-meters` do where there's no room to round a chain up?** The ticket rounds every
+  refit, but more chain lets a boat swing farther, which can make a new conflict or grow an overlap.
+  Rule 2 forbids that, so just those refits keep their length in steps of 10 cm, in the usual wording,
+  and that chain still has to be ground down. The alternatives are to try another weight, or to call
+  the refit blocked, which would leave its anchor lifting.
 
 ## Rules that must always hold
 1. Every pair of boats that could touch is listed, once, and no other pair is. The list is the one
@@ -21,6 +23,7 @@
 8. `--svg` never replaces a file that holds anything but a drawing.
 9. A run that exits with 0 or 1 hasn't lost its report to its own drawing. That doesn't cover a report
    that another program saves, as in `--svg out | tee out`.
+10. Rounding a new chain to whole meters never makes it shorter, and adds less than a meter to it.
 
 ## Other rules that a user would notice
 - Two boats could touch if their swing circles meet at the same wind speed and tide, whichever way each
@@ -57,6 +60,12 @@
   both with and without it. A chain fits if nobody is in the way.
 - The refit is the lightest chain that fits and could touch no boat as the harbor stands, with no
   suggestion made. Failing that, it's the heaviest that fits.
+- `--whole-meters` needs `--chains`. All of the refits are chosen as they are without it. Then, in the
+  file's order, each one's chain is rounded up to a whole meter if it still fits, counting every other
+  boat both with and without its refit, as rounded so far. The weight and the rope stay. Cuts aren't
+  rounded.
+- A chain is rounded even if it then leaves a conflict that it would have cleared. Swaps, cuts and
+  "Cleared by" go by the rounded chains.
 - Refits are settled first. Swaps and cuts are for the conflicts that remain with the refits made, and a
   swapped boat has to be clear of a refitted one both with and without its refit.
 - With `--chains`, a lifted anchor is "Cleared by" its mooring's refit or swap. Failing that, it's
@@ -77,5 +86,7 @@
   other is judged after the harbor has been read, just before the drawing is saved.
 - A symbolic link to the file that standard output or standard error is going to counts as that stream,
   as /dev/stdout does. The drawing is written to the stream, and nothing is replaced or refused.
+- The drawings show the harbor as it stands. The SVG adds a green ring for the swing after each
+  suggestion, refits included.
 - The terminal chart is at most 80 columns by 60 rows. It leaves out a label that doesn't fit its circle,
   or that would run into an earlier mooring's.
