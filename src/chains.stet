@@ -40,6 +40,18 @@ pub data Chain { centimeters: PackedLength, grade: Grade }
 
 pub fn Chain.length(self) -> Length { Meters.units(@centimeters) }
 
+const centimeters_per_meter = 100
+
+// Returns the chain as it's sold, by the whole meter.
+pub fn Chain.rounded_up(self) -> Chain {
+  // Rule 10. It's never shorter, and gains less than a meter.
+  claim @length() <= result.length() < @length() + 1
+  claim result.centimeters % 100 == 0 and result.grade == @grade
+  claim never panics
+
+  Chain { ..self, centimeters: i32(Int(@centimeters).round_up(centimeters_per_meter)) }
+}
+
 // Returns a mooring with this in place of its whole chain.
 pub fn Chain.fitted_to(self, mooring: Mooring) -> Mooring {
   line = Line { ..mooring.line, chain: @length(), chain_weight: weight_of(@grade) }

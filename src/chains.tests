@@ -39,3 +39,17 @@ test "a weight that needs over 1000 m is skipped" {
   expect choices("497.01,1,8,0,0", "8", "0").is_empty()
   expect choices("20,0,0,0,0", "0.01,1000", "60") == ["46.00 at 1000"]
 }
+
+test "a chain is rounded up to a whole meter, unless it's whole already" {
+  for (from, to) in [
+    (0, 0),
+    (10, 100),
+    (1800, 1800),
+    (1810, 1900),
+    (1890, 1900),
+    (99_910, 100_000),
+  ] {
+    expect Chain { centimeters: i32(from), grade: 700 }.rounded_up()
+      == Chain { centimeters: i32(to), grade: 700 }
+  }
+}

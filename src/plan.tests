@@ -134,3 +134,32 @@ test "a refitted mooring has no other change" {
   expect plan.refit(each(0, 2, 4), chain_of(18)) == :unsuitable
   expect plan.changes() == [:refit(0), :swap(2, 3), :shorten(4)]
 }
+
+// Gives the first moorings chains of these lengths, and returns what they're rounded to.
+fn rounded_lengths(take plan: Plan, lengths: [Meters]) -> List<Meters> {
+  for at, length in lengths { expect plan.refit(at, chain_of(length)) == :fitted }
+  plan.round_up_chains()
+  plan.after.filter_map(it => (try it.chain).length())
+}
+
+test "a chain isn't rounded up if its boat could then touch another" {
+  expect rounded_lengths(plan_with_short_lines(38), [20.1]) == [21]
+  expect rounded_lengths(plan_with_short_lines(37), [20.1]) == [20.1]
+}
+
+test "where there's room to round only one of two chains, the first that fits gets it" {
+  expect rounded_lengths(plan_with_short_lines(53), [20.1, 20.1]) == [21, 21]
+  expect rounded_lengths(plan_with_short_lines(52), [20.1, 20.1]) == [21, 20.1]
+}
+
+test "a chain is rounded up in a conflict that's already there, unless the overlap would grow" {
+  for (present, expected) in [("30", Meters(30)), ("29.99", Meters(29.5))] {
+    moorings =
+      harbor_of(["A,0,0,4,{present},8,0,0,Auk,9,3,1.5,1.4", "B,60,0,4,30,8,0,0,Brant,9,3,1.5,1.4"])
+    expect rounded_lengths(Plan(moorings, weather_of("0", "0,3")), [29.5]) == [expected]
+  }
+}
+
+test "rounding doesn't count on a neighbor's shorter chain" {
+  expect rounded_lengths(plan_for(71), [14, 30.5]) == [14, 30.5]
+}

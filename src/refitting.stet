@@ -87,19 +87,18 @@ pub type Fit =
   | blocked(by: Size)  // This is the first mooring that's in the way.
   | unsuitable         // The mooring has another change, or would be left a stub or lifting.
 
-// Replaces a mooring's whole chain, if that's safe.
-pub fn Plan.refit(edit self, at: Size, chain: Chain) -> Fit {
-  require at < @before.size
+// Gives a mooring this chain, in place of any that was planned for it, if that's safe.
+fn Plan.try_chain(edit self, at: Size, chain: Chain) -> Fit {
+  proved require at < @before.size, @after[at].partner == at
 
   claim identical(@before, old @before)
   claim identical(@harbor, old @harbor) and identical(@weather, old @weather)
   claim if result is :fitted { @after[at].chain == chain } else { @after == old @after }
+  claim every other, it in @after { other == at or it == (old @after)[other] }
 
   proposed = chain.fitted_to(@harbor.mooring(at))
   [solved] = swing.solve([proposed], @weather) else panic("there's one")
-  if @change_at(at) is not none
-      or solved.is_lifted()
-      or proposed.line.length() < proposed.least_line(@weather.tides.high()) {
+  if solved.is_lifted() or proposed.line.length() < proposed.least_line(@weather.tides.high()) {
     return :unsuitable
   }
 
@@ -112,4 +111,34 @@ pub fn Plan.refit(edit self, at: Size, chain: Chain) -> Fit {
   @most_growth = max(@most_growth, solved.widest() - @before[at].widest())
   @after[at] = outcome
   :fitted
+}
+
+// Replaces a mooring's whole chain, if it has no change yet and that's safe.
+pub fn Plan.refit(edit self, at: Size, chain: Chain) -> Fit {
+  require at < @before.size
+
+  claim identical(@before, old @before)
+  claim identical(@harbor, old @harbor) and identical(@weather, old @weather)
+  claim if result is :fitted { @after[at].chain == chain } else { @after == old @after }
+
+  if @change_at(at) is not none { return :unsuitable }
+  @try_chain(at, chain)
+}
+
+// Whether a mooring has been left alone, or has had its new chain rounded up.
+spec fn is_same_or_rounded(now: Outcome, was: Outcome) -> Bool {
+  now == was or (was.chain is some(chain) and now.chain == chain.rounded_up())
+}
+
+// Rounds each new chain up to a whole meter, in the order of the input. More chain swings farther,
+// so each is checked again, and keeps its length if a boat would then be in its way.
+pub fn Plan.round_up_chains(edit self) {
+  claim identical(@harbor, old @harbor) and identical(@weather, old @weather)
+  claim every at, it in @after { is_same_or_rounded(it, (old @after)[at]) }
+
+  for at in 0..@after.size {
+    chain = @after[at].chain else continue
+    rounded = chain.rounded_up()
+    if rounded != chain { _ = @try_chain(at, rounded) }
+  }
 }
