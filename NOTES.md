@@ -78,8 +78,8 @@
 - Numbers far beyond any harbor's are refused: lines, depths, tides and drafts over 1,000 m, weights
   over 1,000 kg/m, boats over 500 m, positions over 10,000 km, and winds over 200 kn or between 0 and
   0.1 kn.
-- An option that's given twice is refused. All of the winds go in one list, and so do the tides and
-  the chains.
+- An option that takes a value is refused if it's given twice. All of the winds go in one list, and so
+  do the tides and the chains.
 - To `--svg`, a drawing is a file whose first four bytes are `<svg`, so one that begins with `<?xml`
   is refused. So is a file that can't be read, even an empty one, and a path that can't be looked at.
 - The harbor's own file is refused in words of its own, whether it's named or redirected with `<`. Any

@@ -21,18 +21,20 @@ import ./pages
 // meters, and weights in kg per meter in water. Exits with 1 if it finds a problem.
 data Options {
   harbor: cli.FileOrDash,
-  winds: Winds,     // wind speeds in knots, as in 10,25,40
-  tides: Tides,     // heights above chart datum in meters, as in 0,1.5,3
-  chains: Chains?,  // suggest new chains of these weights in kg/m, as in 4.5,7,12
-  chart: Bool,      // draw the swing circles in the terminal
-  svg: cli.File?,   // draw the swing circles in this file
-}
+  winds: Winds,        // wind speeds in knots, as in 10,25,40
+  tides: Tides,        // heights above chart datum in meters, as in 0,1.5,3
+  chains: Chains?,     // suggest new chains of these weights in kg/m, as in 4.5,7,12
+  whole_meters: Bool,  // round each new chain up to a whole meter, where there's room
+  chart: Bool,         // draw the swing circles in the terminal
+  svg: cli.File?,      // draw the swing circles in this file
+} where chains is not none or not whole_meters, "--whole-meters needs --chains"
 
 Options is cli.Cli {
   harbor as "HARBOR",
   winds as "-w --winds KNOTS",
   tides as "-t --tides METERS",
   chains as "--chains WEIGHTS",
+  whole_meters as "--whole-meters",
   chart as "-c --chart",
   svg as "--svg FILE"
 }
@@ -151,15 +153,16 @@ fn save_drawing(survey: Survey, path: Path, has_chart: Bool) -> (Text, Report)? 
 }
 
 fn main() -> u8 {
-  // The one survey is of the harbor that was read, with the winds, tides and chains that were asked
-  // for.
+  // The one survey is of the harbor that was read, with the winds, tides, chains and rounding that
+  // were asked for.
   claim Survey.new.calls.size <= 1
-  claim before Survey.new(harbor, weather, chains) {
+  claim before Survey.new(harbor, weather, chains, whole_meters) {
     (last read_harbor returned found and identical(found, harbor))
       and any cli.read<Options>(_, _, _, _, _) returned options {
         identical(weather.winds, options.winds)
           and identical(weather.tides, options.tides)
           and identical(chains, options.chains)
+          and whole_meters == options.whole_meters
       }
   }
 
@@ -177,7 +180,8 @@ fn main() -> u8 {
   }
 
   harbor = read_harbor(options.harbor.path()) catch e { return complain(:bad_input, "{e}") }
-  survey = Survey(harbor, Weather { winds: options.winds, tides: options.tides }, options.chains)
+  weather = Weather { winds: options.winds, tides: options.tides }
+  survey = Survey(harbor, weather, options.chains, options.whole_meters)
 
   // The drawing comes first, so that it's saved even if the report's reader goes away.
   var prepared: (Text, Report)? = none

@@ -307,6 +307,17 @@ test "a list of chains with a bad weight exits with 2" with scenarios {
   })
 }
 
+test "--whole-meters needs --chains, takes no value, and is in the help" with scenarios {
+  with_tool(() => {
+    expect run_command("cove.csv --winds 10,35 --tides 0,3 --whole-meters")
+      == refusal("--whole-meters needs --chains (see --help)")
+    expect run_command("cove.csv -w 10 -t 0 --chains 7 --whole-meters=1").exit_code == 2
+    expect run_command("--whole-meters cove.csv -w 10 -t 0 --chains 7")
+      == run_command("cove.csv -w 10 -t 0")
+    expect run_command("--help").stdout.contains("--whole-meters  ")
+  })
+}
+
 test "an option that's given twice is refused, so that no wind or tide goes untested"
     with scenarios {
   with_tool(() => {
@@ -318,6 +329,14 @@ test "an option that's given twice is refused, so that no wind or tide goes unte
     ] {
       expect run_command("cove.csv {arguments}") == refusal("{option} was given twice (see --help)")
     }
+  })
+}
+
+test "a flag may be given twice, since it has no value to lose" with scenarios {
+  flag = each("--chart", "--whole-meters")
+  with_tool(() => {
+    once = "cove.csv -w 80 -t 0,3 --chains 8 {flag}"
+    expect run_command("{once} {flag}") == run_command(once)
   })
 }
 

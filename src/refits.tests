@@ -6,8 +6,8 @@ import ./survey { Survey }
 const gannet = "3.8,18,4.5,6,0.03,Gannet,10.4,3.4,1.6,1.7"
 const tern = "4,24,14,4,0.03,Tern,8,3,1.2,1"
 
-fn survey_of(rows: [Str], weights: Str = "4.5,7,12") -> Survey {
-  Survey(harbor_of(rows), weather_of("10,35", "0,3"), chains_of(weights))
+fn survey_of(rows: [Str], weights: Str = "4.5,7,12", whole_meters: Bool = false) -> Survey {
+  Survey(harbor_of(rows), weather_of("10,35", "0,3"), chains_of(weights), whole_meters)
 }
 
 fn weights_in(survey: Survey) -> List<Text> {
@@ -51,4 +51,25 @@ test "so is one swapped, if its line can't be cut, and the refitted boat stays" 
   surveys = [63, 56].map(x => survey_of(["A,0,0,{gannet}", "B,{x},0,{yacht}", dinghy], "12"))
   expect surveys.all(it => it.conflicts.size == 1)
   expect surveys.map(it => it.plan.changes()) == [[:refit(0)], [:refit(0), :swap(1, 2)]]
+}
+
+fn rounded_chains(rows: [Str]) -> List<Text> {
+  chains = survey_of(rows, whole_meters: true).plan.after.filter_map(it => it.chain)
+  chains.map(it => "{it.length()} at {weight_text(it.grade)}")
+}
+
+test "a chain that there's no room to round is suggested as it was chosen" {
+  expect rounded_chains(["A,0,0,{gannet}", "B,75.06,0,{tern}"]) == ["24.00 at 4.5"]
+  expect rounded_chains(["A,0,0,{gannet}", "B,75.05,0,{tern}"]) == ["23.60 at 4.5"]
+}
+
+test "rounding an earlier chain doesn't take the room for a later one" {
+  expect rounded_chains(["A,0,0,{gannet}", "B,79.2,0,{gannet}"]) == ["23.60 at 4.5", "23.60 at 4.5"]
+}
+
+test "a neighbor is cut for a conflict that only the unrounded chain would have cleared" {
+  rows: List<Str> = ["A,0,0,{gannet}", "B,64.5,0,{tern}"]
+  (exact, whole) = (survey_of(rows, "12"), survey_of(rows, "12", whole_meters: true))
+  expect exact.plan.remedy(exact.conflicts[0]) == :one(:refit(0))
+  expect whole.plan.remedy(whole.conflicts[0]) == :both(:refit(0), :shorten(1))
 }

@@ -81,7 +81,12 @@ fn least_radii(harbor: Harbor, weather: Weather) -> List<i32> {
   radii
 }
 
-pub fn Survey.new(take harbor: Harbor, weather: Weather, chains: Chains? = none) -> Survey {
+pub fn Survey.new(
+  take harbor: Harbor,
+  weather: Weather,
+  chains: Chains? = none,
+  whole_meters: Bool = false,
+) -> Survey {
   claim identical(result.plan.harbor, harbor) and identical(result.plan.weather, weather)
 
   var plan = Plan(harbor, weather), is_in_conflict = List.filled(plan.before.size, false)
@@ -94,6 +99,9 @@ pub fn Survey.new(take harbor: Harbor, weather: Weather, chains: Chains? = none)
   lifted = find_lifted(plan)
   var blockers = Map<Size, Size>()
   if chains is some(it) { blockers = refits.propose(edit plan, lifted, it) }
+
+  // This waits until every chain is chosen, so that it can't take the room for another refit.
+  if whole_meters { plan.round_up_chains() }
   cuts = Cuts(plan, is_in_conflict)
 
   // Moving a boat upsets more people than shortening a line, so it's only tried where that can't
