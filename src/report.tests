@@ -10,8 +10,13 @@ import ./harbor { Length, Mooring }
 import ./model
 import ./weather { Weather }
 
-fn text_of(harbor: Harbor, weather: Weather, chains: Chains? = none) -> Text {
-  survey = Survey(harbor, weather, chains)
+fn text_of(
+  harbor: Harbor,
+  weather: Weather,
+  chains: Chains? = none,
+  whole_meters: Bool = false,
+) -> Text {
+  survey = Survey(harbor, weather, chains, whole_meters)
   report = Report(survey)
   var bytes = List<u8>()
   for at in 0..report.page_count() {
@@ -74,8 +79,9 @@ fn expect_rules_hold(
   weather: Weather,
   is_made: fn(Int) -> Bool,
   chains: Chains? = none,
+  whole_meters: Bool = false,
 ) {
-  text = text_of(harbor, weather, chains)
+  text = text_of(harbor, weather, chains, whole_meters)
   (before, conditions) = (harbor.moorings(), weather.conditions())
   rows = lines_under(text, "Conflicts")
   pairs = rows.map(row => (moorings_in(row)[0], moorings_in(row)[1]))
@@ -145,6 +151,46 @@ test "so does any choice that has refits among them" (seed: u32, skipped: u16) {
   var rng = random.new(seed)
   (harbor, weather, chains) = gale_case(edit rng)
   expect_rules_hold(harbor, weather, number => (skipped >> (number % 16)) & 1 == 0, chains)
+}
+
+test "and any choice with the chains in whole meters" (seed: u32, skipped: u16) {
+  var rng = random.new(seed)
+  (harbor, weather, chains) = gale_case(edit rng)
+  expect_rules_hold(
+    harbor,
+    weather,
+    number => (skipped >> (number % 16)) & 1 == 0,
+    chains,
+    whole_meters: true,
+  )
+}
+
+// Returns the moorings with just the printed refits made.
+fn refitted(harbor: Harbor, text: Str) -> List<Mooring> {
+  follow(harbor, lines_under(text, "Suggestions").filter(it => it.contains("fit a new chain")))
+}
+
+test "whole meters give the same refits, and the rules hold where one can't be rounded" {
+  var rng = random.new(7), rounded = 0, unrounded = 0
+  for _ in 0..150 {
+    (harbor, weather, chains) = gale_case(edit rng)
+    exact = refitted(harbor, text_of(harbor, weather, chains))
+    for at, mooring in refitted(harbor, text_of(harbor, weather, chains, whole_meters: true)) {
+      (was, now) = (exact[at].line, mooring.line)
+      expect was.chain <= now.chain < was.chain + 1 and now.chain_weight == was.chain_weight
+      if was == harbor.mooring(at).line {
+        expect now == was
+      } else if now.chain.units % 100 == 0 {
+        rounded += 1
+      } else {
+        unrounded += 1
+        expect now == was
+        expect_rules_hold(harbor, weather, _ => true, chains, whole_meters: true)
+      }
+    }
+  }
+
+  expect rounded >= 100 and unrounded >= 5
 }
 
 test "the harbors that lift give those tests plenty to check" {

@@ -54,3 +54,20 @@ test "$(findings_in refitted | cksum)" = "$(findings_in report | cksum)"
 cleared=$(sed -n '/^Anchors lifted/,/^Conflicts/p' refitted | grep -c '  #[0-9]*$')
 test "$cleared" -gt 3000
 grep -q "^These clear [0-9]* of 23908 conflicts and $cleared of 4142 lifted anchors" refitted
+
+# In whole meters, the same moorings get the same weights. Each chain is rounded up or left as it was.
+code=0
+timeout 30 "$PROGRAM" coast.csv --winds "$winds" --tides "$tides" --chains 10,15,20,30,45 \
+  --whole-meters --chart > rounded || code=$?
+test "$code" = 1
+test "$(findings_in rounded | cksum)" = "$(findings_in report | cksum)"
+
+refits_in() {
+  sed -nE 's/^#[0-9]+  On (M[0-9]+) .* new chain: (.*) m at (.*) kg.m.$/\1 \2 \3/p' "$1"
+}
+
+refits_in refitted > chosen
+refits_in rounded | paste chosen - | awk '
+  $1 != $4 || $3 != $6 || ($5 != $2 && $5 != int($2 + 0.95)) { print "wrong refit: " $0; wrong++ }
+  $5 > $2 { longer++ }
+  END { exit wrong || longer < 2000 }'

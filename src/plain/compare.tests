@@ -9,13 +9,20 @@ import ./planner
 import ./register
 import ./report
 
-fn expect_plain_output(rows: [Text], winds: Str, tides: Str, chains: Str = "") {
+fn expect_plain_output(
+  rows: [Text],
+  winds: Str,
+  tides: Str,
+  chains: Str = "",
+  whole_meters: Bool = false,
+) {
   input = header + rows.join("\n")
   weights = chains.split(',').filter_map(word => word.to_float())
-  survey = planner.survey(register.parse(input), weather_of(winds, tides), weights)
+  survey = planner.survey(register.parse(input), weather_of(winds, tides), weights, whole_meters)
   option = if chains.is_empty() { Text("") } else { "--chains {chains}" }
+  flag = if whole_meters { "--whole-meters" } else { "" }
   scenarios.run(main.main, autostart: false, () => {
-    result = run_command("- -w {winds} -t {tides} --chart --svg out.svg {option}", input)
+    result = run_command("- -w {winds} -t {tides} --chart --svg out.svg {option} {flag}", input)
     expect result.stdout == "{chart.text(survey)}\n{report.text(survey)}"
     expect read_file("out.svg") == drawing.svg(survey)
   })
@@ -79,6 +86,18 @@ test "harbors where many anchors lift get the plain refits" (seed: u32) with sce
   expect_plain_output(lifting_rows(edit rng), winds, tides, some_weights(edit rng))
 }
 
+test "with --whole-meters, they get the plain rounding" (seed: u32) with scenarios {
+  var rng = random.new(seed)
+  (winds, tides) = ("{rng.below(2) * 8},20,{25 + rng.below(15)}", "0,{rng.below(4)}")
+  expect_plain_output(
+    lifting_rows(edit rng),
+    winds,
+    tides,
+    some_weights(edit rng),
+    whole_meters: true,
+  )
+}
+
 // A line that hangs straight, in the right depth, reaches a whole number of centimeters. The last
 // bit then decides how that's rounded, so a lighter wind can give the wider circle.
 test "harbors of round numbers, where every tie comes up, get the plain output" (seed: u32)
@@ -98,6 +117,7 @@ test "harbors of round numbers, where every tie comes up, get the plain output" 
   tides = one_of(edit rng, "0 0 0,1 -1,0")
   expect_plain_output(rows, winds, tides)
   expect_plain_output(rows, winds, tides, "2,30,1000")
+  expect_plain_output(rows, winds, tides, "2,30,1000", whole_meters: true)
 }
 
 test "harbors at the limits of the input get the plain output" (seed: u32) with scenarios {
@@ -124,4 +144,5 @@ test "harbors at the limits of the input get the plain output" (seed: u32) with 
   tides = one_of(edit rng, "0 0,0.01 -1000,0 0,1000")
   expect_plain_output(rows, winds, tides)
   expect_plain_output(rows, winds, tides, "0.01,8,1000")
+  expect_plain_output(rows, winds, tides, "0.01,8,1000", whole_meters: true)
 }

@@ -222,6 +222,19 @@ fn Survey.refit(edit self, at: Size) {
   }
 }
 
+fn Survey.round_up(edit self, at: Size) {
+  var mooring = copy @after[at].mooring, whole: Meters = 0
+  while whole < mooring.line.chain { whole += 1 }
+  mooring.line.chain = whole
+  (was, now) = (@before[at], swing_of(mooring, @weather))
+  for other in 0..@before.size {
+    if other == at { continue }
+    if is_in_way(@before[other], was, now) or is_in_way(@after[other], was, now) { return }
+  }
+
+  @after[at] = now
+}
+
 fn cut(mooring: Mooring, steps: Int) -> Mooring {
   line = mooring.line
   from_rope = min(step * steps, line.rope)
@@ -262,7 +275,12 @@ fn Survey.shorten_lines(edit self, pairs: [Pair], radii: [List<Meters>]) {
   }
 }
 
-pub fn survey(moorings: [Mooring], weather: Weather, weights: [F64] = []) -> Survey {
+pub fn survey(
+  moorings: [Mooring],
+  weather: Weather,
+  weights: [F64] = [],
+  whole_meters: Bool = false,
+) -> Survey {
   swings = moorings.map(mooring => swing_of(mooring, weather))
   partners = List.filled_by(swings.size, at => Size(at))
   var found = Survey { weather, before: swings, after: swings, partners, weights }
@@ -275,6 +293,10 @@ pub fn survey(moorings: [Mooring], weather: Weather, weights: [F64] = []) -> Sur
 
   for at, swing in swings {
     if swing.lift() is not none { found.refit(at) }
+  }
+
+  for at in 0..swings.size {
+    if whole_meters and found.refitted.has(at) { found.round_up(at) }
   }
 
   crowded = found.moorings_in_conflict()
