@@ -62,6 +62,19 @@ The lightest that fits and could touch nobody is chosen, or else the heaviest th
 the other suggestions are made,** so run again then. "nothing found" means that no listed weight is
 heavy enough, or that over 1000 m of chain would be needed.
 
+`--whole-meters` rounds each new chain up to a whole meter, so that you can order it from the report. It
+needs `--chains`. The refits are chosen just as above, and keep their weights and ropes. Cuts aren't
+rounded.
+
+    #3  On B1 (Gannet), fit a new chain: 19.00 m at 7 kg/m.
+    #4  On B3 (Shearwater), shorten the rope from 9.00 m to 3.00 m.
+    #5  On C1 (Skua), fit a new chain: 16.00 m at 14 kg/m.
+
+More chain lets a boat swing farther, so a chain isn't rounded if that could make a new conflict or grow
+an overlap. **If a new chain's length still isn't whole, have it cut to that length,** and don't fit the
+extra. A rounded chain may also leave a conflict that the shorter one would have cleared, so the cuts,
+the swaps and what they clear may differ.
+
 ## The harbor file
 It's CSV, with a row for each mooring, or `-` for standard input. Lengths are in meters, to at most
 two decimal places. Winds are in knots, and tides in meters above chart datum.
@@ -94,7 +107,8 @@ the same partners, and took 19 s on 30,000 moorings that were laid out to cause 
 from an SVG drawing that's hundreds of kilometers across.
 
 A new chain that comes within reach of a neighbor may have to be solved in every condition. With five
-weights, and a sixth of those 30,000 anchors lifted, a run takes about half a second.
+weights, and a sixth of those 30,000 anchors lifted, a run takes about half a second. `--whole-meters`
+checks each rounded chain again, which can nearly double that.
 
 ## What's proved, and what's tested
 "Could touch" and "would lift" are defined in src/rules.stet, by the plain solver in every tested wind
@@ -109,7 +123,9 @@ These are proved for all inputs:
   that's shallower than its own, unless it floats there at every tested tide.
 - No cut or refit leaves a line shorter than 5 m, or than twice the water at any tested tide.
 - A refit keeps the rope and the boat, and no other suggestion makes a line longer.
-- Once the harbor, the winds and the tides have been read, just those are solved.
+- Rounding never makes a chain shorter, adds less than a meter to it and keeps its weight. A chain that
+  it changes is a whole number of meters, and it changes no other kind of suggestion.
+ winds and the tides have been read, just those are solved.
 - Only the step that saves the drawing can change a file, and it's only given a path that has just passed
   `--svg`'s check. The check and the saving themselves are only tested.
 - The report only words suggestions that were checked, and each is given a number of its own.
@@ -126,7 +142,8 @@ These are proved too, **if the four facts below are true**:
 - A harbor is found to be all clear just if no line is too short, no anchor would lift and no boats
   could touch.
 
-The claims are in src/survey.stet and src/advice.stet, and on `main` and the report's instructions.
+These cover rounded refits too. The claims are in src/survey.stet and src/advice.stet, and on `main`,
+the report's instructions, `Chain.rounded_up` and `Plan.round_up_chains`.
 The searches for refits, cuts and swaps aren't trusted: each suggestion is solved and checked as the
 program runs, and one that fails is dropped. It's those checks that are proved to be enough.
 
@@ -147,6 +164,7 @@ These are only tested as well:
   deeper than it has to be. The search is greedy, so it may miss a better plan.
 - Which chain a refit gets: that its weight is a listed one and the right one, and its length the shortest.
   So is the mooring that a blocked refit names.
+- That `--whole-meters` starts from the same refits, and rounds every chain that there's room to round.
 - Reading the file and the options, and turning the answers into text, drawings and an exit code. One
   test reads the report as a harbormaster would, follows it, and has a plain model judge the result.
 - That `--svg`'s check refuses every file that isn't a drawing, and the file that the report is going to.
