@@ -111,10 +111,12 @@ weights, and a sixth of those 30,000 anchors lifted, a run takes about half a se
 checks each rounded chain again, which can nearly double that.
 
 ## What's proved, and what's tested
-"Could touch" and "would lift" are defined in src/rules.stet, by the plain solver in every tested wind
-at every tested tide. The proofs are about the lists and suggestions that the program works out.
-**Reading your file and options, and printing and drawing the answers, are only tested.** The proofs
-don't rule out a crash, either.
+The proofs are about the lists and suggestions that the program works out. **Reading your file and
+options, and printing and drawing the answers, are only tested.** The proofs don't rule out a crash, and
+only cover a suggestion that's followed exactly, so not a longer chain than it names.
+
+"Could touch" and "would lift" go by a slow, plain solver in every condition, which means each wind that
+you name at each tide that you name. A boat whose line is too short counts as lying over its anchor.
 
 These are proved for all inputs:
 - A line is listed as too short just if it's no longer than the water is deep at some tested tide.
@@ -123,12 +125,12 @@ These are proved for all inputs:
   that's shallower than its own, unless it floats there at every tested tide.
 - No cut or refit leaves a line shorter than 5 m, or than twice the water at any tested tide.
 - A refit keeps the rope and the boat, and no other suggestion makes a line longer.
-- Rounding never makes a chain shorter, adds less than a meter to it and keeps its weight. A chain that
-  it changes is a whole number of meters, and it changes no other kind of suggestion.
- winds and the tides have been read, just those are solved.
+- Rounding either leaves a new chain as it is, or lengthens it by less than a meter to a whole number of
+  meters. Its weight stays the same.
+- The harbor, the winds and the tides that are solved are just those that were read.
 - Only the step that saves the drawing can change a file, and it's only given a path that has just passed
   `--svg`'s check. The check and the saving themselves are only tested.
-- The report only words suggestions that were checked, and each is given a number of its own.
+- Only suggestions that passed the safety checks are sent to be printed, and no two have the same number.
 
 These are proved too, **if the four facts below are true**:
 - Every pair that could touch is listed, and no other pair is.
@@ -142,10 +144,13 @@ These are proved too, **if the four facts below are true**:
 - A harbor is found to be all clear just if no line is too short, no anchor would lift and no boats
   could touch.
 
-These cover rounded refits too. The claims are in src/survey.stet and src/advice.stet, and on `main`,
-the report's instructions, `Chain.rounded_up` and `Plan.round_up_chains`.
-The searches for refits, cuts and swaps aren't trusted: each suggestion is solved and checked as the
-program runs, and one that fails is dropped. It's those checks that are proved to be enough.
+Both lists hold with `--whole-meters` too, though it may lead to different cuts and swaps.
+
+The searches for refits, cuts and swaps aren't proved. Each suggestion is solved and checked for safety
+on every run, and one that fails is never offered. It's those checks that are proved to be enough.
+
+The claims are in src/survey.stet and src/advice.stet, and on `main`, the report's instructions,
+`Chain.rounded_up` and `Plan.round_up_chains`. Their terms are defined in src/rules.stet.
 
 **The four facts are only tested.** They're about floating point, and are in src/numerics.stet. The
 tests try them on usual lines, extreme ones, and ones that are on the edge of a rounding step or a lift.
