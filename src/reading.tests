@@ -216,3 +216,38 @@ test "ordinary rows don't need the library" {
   var reading = Reading()
   expect reading.add(input.bytes, is_last: true) == input.size
 }
+
+// Extra columns are usually at either end.
+fn places_for_notes(edit rng: random.Rng) -> List<Int> {
+  List.filled_by(1 + rng.below(4), at => [0, 13 + at, rng.below(14 + at)][rng.below(3)])
+}
+
+// This goes by what was typed, and not by the rules of CSV.
+test "wherever quote marks stray among the notes, each row is read or the file is refused" (
+  seed: u32,
+) {
+  var rng = random.new(seed)
+  places = places_for_notes(edit rng)
+  names = List.filled_by(2 + rng.below(2), at => "M{at}")
+  lines = [Text(header.trim())] + names.map(name => row.replace("A1", name))
+  mark = ["\"", "\"\"\""][rng.below(2)]
+  ending = ["\n", "\r\n"][rng.below(2)]
+
+  // Each bit of `marked` is one of the notes on two of the lines.
+  first = rng.below(lines.size - 1)
+  for marked in 0..1 << (2 * places.size) {
+    var input = ""
+    for number, line in lines {
+      var cells = line.split(',').map(it => Text(it))
+      for rank, at in places {
+        is_marked = first <= number < first + 2 and (marked >> (2 * rank + number - first)) & 1 == 1
+        cells.insert(at, if is_marked { mark } else { "note {rank}" })
+      }
+
+      input.add(cells.join(",") + ending)
+    }
+
+    found = parse(input) catch _ { continue }
+    expect rows_of(found).map(it => it.0) == names
+  }
+}
