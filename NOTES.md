@@ -24,6 +24,7 @@
 9. A run that exits with 0 or 1 hasn't lost its report to its own drawing. That doesn't cover a report
    that another program saves, as in `--svg out | tee out`.
 10. Rounding a new chain to whole meters never makes it shorter, and adds less than a meter to it.
+11. Every mooring's row in my file is either in the report, or the file is refused.
 
 ## Other rules that a user would notice
 - Two boats could touch if their swing circles meet at the same wind speed and tide, whichever way each
@@ -75,6 +76,8 @@
 - A mooring is in at most one suggestion. Every mooring has a boat, and a file with none is refused.
 - Columns may be in any order and either case, and others are ignored. One that's needed can't be there
   twice.
+- A quoted cell that may hide a row is named before any other mistake, if the file is good CSV up to the
+  end of its row. A carriage return by itself counts as a line break there.
 - Numbers far beyond any harbor's are refused: lines, depths, tides and drafts over 1,000 m, weights
   over 1,000 kg/m, boats over 500 m, positions over 10,000 km, and winds over 200 kn or between 0 and
   0.1 kn.

@@ -89,6 +89,10 @@ two decimal places. Winds are in knots, and tides in meters above chart datum.
 | `length`, `beam`, `draft` | The boat's size. |
 | `height` | The average height of its hull and cabin above the water. |
 
+Other columns, such as notes, are ignored. But **a file is refused if any quoted cell holds both a line
+break and 12 or more commas,** even in the header. That's how a row looks when it's caught between two
+ditto marks (`"`), which would hide its mooring. The message names the line where that cell's row begins.
+
 ## The model
 A line doesn't stretch, and lies on a flat seabed. A steady wind blows 30° off the bow, with a drag
 coefficient of 1. A circle's radius is the line's reach plus the boat's length. There are no waves,

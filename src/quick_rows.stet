@@ -31,6 +31,7 @@ pub type Layout { fields: List<Field> }
 
 pub fn Layout.of(header: [u8]) -> Layout? {
   reader = csv.named_reader(try header.utf8(), ',') catch _ { return none }
+  if reader.names.any(name => name.has('\r')) { return none }
   titles = reader.names.map(name => name.trim().lower_ascii())
   if Set.of(titles).size != titles.size { return none }
   fields = titles.map(title => Field.from_name(title) else :other)

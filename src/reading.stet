@@ -39,7 +39,11 @@ fn Row.to_mooring(self) -> Mooring {
   }
 }
 
-pub type Invalid = not_text | no_moorings | repeated_name(name: Text, line: Int)
+pub type Invalid =
+  | not_text
+  | no_moorings
+  | repeated_name(name: Text, line: Int)
+  | hidden_row(line: Int)
 
 Invalid is Shown {
   fn text(self) -> LogLine {
@@ -47,6 +51,7 @@ Invalid is Shown {
       :not_text => "the harbor isn't UTF-8 text"
       :no_moorings => "there are no moorings"
       :repeated_name(name, line) => "line {line}: there's already a mooring called {name}"
+      :hidden_row(line) => "line {line}: a quoted cell may hide a row"
     }
   }
 }
@@ -164,11 +169,39 @@ fn with_distinct_extras(text: Str) -> Text? {
   }
 }
 
+const line_breaks = ascii_set("\r\n")
+
+// The fewest that a mooring's row can have.
+const commas_in_row = 12
+
+// By CSV's rules, all that's between two ditto marks is one cell, even if they're in different
+// rows.
+fn refuse_hidden_row(cells: [Text], line: Int) {
+  for cell in cells {
+    if cell.size > commas_in_row
+        and cell.find_in(line_breaks) is not none
+        and cell.count(",") >= commas_in_row {
+      fail Invalid.hidden_row(line)
+    }
+  }
+}
+
+// This reads rows of any length, as far as the text is CSV.
+fn refuse_hidden_rows(text: Str) {
+  var reader = csv.reader(text, ',')
+  while reader.next() catch csv.ParseError(_) { false } {
+    refuse_hidden_row(reader.row, reader.line)
+  }
+}
+
 // Adds the rows that the library reads, and the line that each is on.
 fn add_rows(edit found: Harbor, edit lines: List<Int>, text: Str) {
-  var reader = csv.named_reader(text, ',')
+  retitled = with_distinct_extras(text)
+  var reader = csv.named_reader(if retitled is some(it) { it } else { text }, ',')
+  refuse_hidden_row(reader.names, reader.line)
   reader.rename_columns(title => column_name(title))
   while reader.next() {
+    refuse_hidden_row(reader.row, reader.line)
     row = reader.decode<Row>(csv.RecordOptions { trim_cells: true })
     found.push(row.to_mooring(), row.mooring, row.boat)
     lines.push(reader.line)
@@ -191,8 +224,9 @@ pub fn Reading.finish(take self, input: [u8]) -> Harbor {
     whole.grow_by(found.size, '\n')
     whole.extend(rest)
     text = whole.utf8() else fail Invalid.not_text
-    retitled = with_distinct_extras(text)
-    add_rows(edit found, edit lines, if retitled is some(it) { it } else { text }) catch e {
+    add_rows(edit found, edit lines, text) catch e {
+      // This is named before any other mistake, since it may be the cause.
+      refuse_hidden_rows(text)
       refuse_repeats(found, lines)
       fail e
     }

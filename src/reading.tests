@@ -140,6 +140,10 @@ const odd_cells: List<Str> = [
   "\"a,b\"",
   "\"a\"\"b\"",
   "\"a\nb\"",
+  "\",,,,,,\n,,,,,\"",
+  "\",,,,,,\n,,,,,,\"",
+  "\",,,,,,\r,,,,,,\"",
+  "\",,,,,,,,,,,,\"",
   "a\rb",
   "3\r",
   "\u{a0}",
@@ -215,6 +219,34 @@ test "ordinary rows don't need the library" {
   input = header + rows.join(each("\n", "\r\n")) + "\n"
   var reading = Reading()
   expect reading.add(input.bytes, is_last: true) == input.size
+}
+
+fn hiding(line: Int) -> Text { "line {line}: a quoted cell may hide a row" }
+
+test "a cell with a line break and 12 commas is refused in any column, and in the header" {
+  cell = "\"{each("a\"\"", "")},,,,,,{each("\n", "\r\n", "\r")},,,,,,\""
+  number = each(0..3)
+  for column in 0..14 {
+    var lines =
+      ["{header.trim()},notes", "{row},", "B{row},"].map(it => it.split(',').map(c => Text(c)))
+    lines[number][column] = cell
+    expect complaint(lines.map(it => it.join(",") + "\n").join("")) == hiding(number + 1)
+  }
+}
+
+test "it's named by the line where its row begins, whatever else is wrong" {
+  (titles, cell) = ("{header.trim()},notes,{each("notes", "owner")}\n", "\"\n,,,,,,,,,,,,\"")
+  rows = List.filled_by(300, at => "M{at}{row},,\n").join("")
+  expect complaint("\n{header.trim()},{cell}\n{row},\n") == hiding(2)
+  expect complaint("{titles}{rows}\n{row},\"a\nb\",{cell}\n") == hiding(303)
+  expect complaint("{titles}{row},{cell}{each("", ",,,")}\n") == hiding(2)
+  expect complaint("{titles}{row},,\n{each(Text(row), "-1{row}0000")},,\nB{row},,{cell}")
+    == hiding(4)
+}
+
+test "the commas and the line break have to be in the same cell" {
+  commas = ",".repeat(each(0..30))
+  expect complaint("{header.trim()},notes,owner\n{row},\"a,b\nc\",\"{commas}\"\n") == "accepted"
 }
 
 // Extra columns are usually at either end.

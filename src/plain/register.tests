@@ -54,7 +54,21 @@ fn retitled(text: Str) -> Text {
   result
 }
 
+fn refuse_hidden_rows(text: Str) {
+  var reader = csv.reader(text, ',')
+  loop {
+    has_row = reader.next() catch _ { false }
+    if not has_row { return }
+    for cell in reader.row {
+      if (cell.has('\n') or cell.has('\r')) and cell.split(',').count() > 12 {
+        fail Invalid.hidden_row(reader.line)
+      }
+    }
+  }
+}
+
 pub fn parse(file: Str) -> List<Mooring> {
+  refuse_hidden_rows(file)
   text = retitled(file)
   var reader = csv.named_reader(text, ','), moorings = List<Mooring>(), names = Set<Text>()
   reader.rename_columns(name => name.trim().lower_ascii())
