@@ -1,6 +1,11 @@
 # Notes
 
 ## Open questions about the spec
+- **Is it right to refuse a row that hides outside the limit on quoted cells?** With four ditto marks in
+  four columns of notes, a row's commas can land in one cell, and the line break before it in another.
+  The ticket reads such notes as before, but rule 11 forbids losing the row. So that file is refused too,
+  in the same words, if the line has a cell for each column and reads as a mooring. If it doesn't, it's
+  taken for a note.
 - **What should `--whole-meters` do where there's no room to round a chain up?** The ticket rounds every
   refit, but more chain lets a boat swing farther, which can make a new conflict or grow an overlap.
   Rule 2 forbids that, so just those refits keep their length in steps of 10 cm, in the usual wording,

@@ -92,6 +92,7 @@ two decimal places. Winds are in knots, and tides in meters above chart datum.
 Other columns, such as notes, are ignored. But **a file is refused if any quoted cell holds both a line
 break and 12 or more commas,** even in the header. That's how a row looks when it's caught between two
 ditto marks (`"`), which would hide its mooring. The message names the line where that cell's row begins.
+A file is also refused if several ditto marks join two whole rows into one in some other way.
 
 ## The model
 A line doesn't stretch, and lies on a flat seabed. A steady wind blows 30° off the bow, with a drag

@@ -174,23 +174,39 @@ const line_breaks = ascii_set("\r\n")
 // The fewest that a mooring's row can have.
 const commas_in_row = 12
 
+inline fn commas_in(text: Str) -> Int { text.bytes.count(it => it == ',') }
+
+fn is_mooring(titles: [Text], line: Str) -> Bool {
+  needed = csv.column_names<Row>()
+  names =
+    titles.map(title => column_name(title)).map(it => if needed.has(it) { it } else { Text("") })
+  text = "{names.join(",")}\n{line.replace("\"", "")}"
+  rows = csv.decode<Row>(text, ',', csv.RecordOptions { trim_cells: true }) catch _ { return false }
+  not rows.is_empty()
+}
+
+// Whether a row would be two without its quotes, and the second a mooring's.
+fn is_two_rows(titles: [Text], cells: [Text]) -> Bool {
+  unquoted = cells.join(",")
+  lines = unquoted.split_in(line_breaks).filter(it => commas_in(it) + 1 == titles.size)
+  lines.size > 1 and lines[1..].any(it => is_mooring(titles, it))
+}
+
 // By CSV's rules, all that's between two ditto marks is one cell, even if they're in different
-// rows.
-fn refuse_hidden_row(cells: [Text], line: Int) {
-  for cell in cells {
-    if cell.size > commas_in_row
-        and cell.find_in(line_breaks) is not none
-        and cell.count(",") >= commas_in_row {
-      fail Invalid.hidden_row(line)
-    }
+// rows. With more marks than two, the line break and the commas can end up in different cells.
+fn refuse_hidden_row(titles: [Text], cells: [Text], line: Int) {
+  if cells.sum(it => commas_in(it)) < commas_in_row { return }
+  if cells.any(it => it.find_in(line_breaks) is not none and commas_in(it) >= commas_in_row)
+      or is_two_rows(titles, cells) {
+    fail Invalid.hidden_row(line)
   }
 }
 
-// This reads rows of any length, as far as the text is CSV.
+// This reads rows of any length, with no titles, as far as the text is CSV.
 fn refuse_hidden_rows(text: Str) {
   var reader = csv.reader(text, ',')
   while reader.next() catch csv.ParseError(_) { false } {
-    refuse_hidden_row(reader.row, reader.line)
+    refuse_hidden_row(reader.names, reader.row, reader.line)
   }
 }
 
@@ -198,10 +214,10 @@ fn refuse_hidden_rows(text: Str) {
 fn add_rows(edit found: Harbor, edit lines: List<Int>, text: Str) {
   retitled = with_distinct_extras(text)
   var reader = csv.named_reader(if retitled is some(it) { it } else { text }, ',')
-  refuse_hidden_row(reader.names, reader.line)
+  refuse_hidden_row(reader.names, reader.names, reader.line)
   reader.rename_columns(title => column_name(title))
   while reader.next() {
-    refuse_hidden_row(reader.row, reader.line)
+    refuse_hidden_row(reader.names, reader.row, reader.line)
     row = reader.decode<Row>(csv.RecordOptions { trim_cells: true })
     found.push(row.to_mooring(), row.mooring, row.boat)
     lines.push(reader.line)

@@ -244,7 +244,16 @@ test "it's named by the line where its row begins, whatever else is wrong" {
     == hiding(4)
 }
 
-test "the commas and the line break have to be in the same cell" {
+test "several ditto marks can't hide a row by leaving its commas in another cell" {
+  input = """
+    owner,club,{header.trim()},phone,notes
+    Ann,RYC,{row},",new
+    ",",B{row},123,"
+    """
+  expect complaint(input) == hiding(2)
+}
+
+test "but notes may have a line break in one cell, and any number of commas in another" {
   commas = ",".repeat(each(0..30))
   expect complaint("{header.trim()},notes,owner\n{row},\"a,b\nc\",\"{commas}\"\n") == "accepted"
 }
