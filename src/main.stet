@@ -76,6 +76,12 @@ fn is_empty_or_drawing(path: Path) -> Bool {
 
 // Returns why the drawing mustn't be saved to a path, or none if it may be.
 fn objection_to(path: Path) -> Text? {
+  // Rule 8. An ordinary file never passes on account of its name, but only for what it holds.
+  claim if result is none {
+    is_empty_or_drawing(path) returned true
+      or any io.stat(given) returned found { identical(given, path) and found?.kind != :file }
+  }
+
   {
     if not would_replace_file(path) {
       none

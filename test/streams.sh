@@ -1,21 +1,50 @@
 #!/bin/sh
-# A link to a register doesn't get it replaced, though a standard stream has it open for reading.
+# However the standard streams have a register open, and whatever name --svg has for it, it's never
+# replaced. It's left as it was, unless a stream that the shell opened for writing adds to it.
 set -u
 
 cat > harbor.csv <<END
 mooring,x,y,depth,chain,chain_weight,rope,rope_weight,boat,length,beam,height,draft
 A1,0,0,4,30,8,6,0.03,Tern,9,3,1.5,1.4
 END
+swing() { "$PROGRAM" harbor.csv --winds 10 --tides 0 "$@"; }
+swing --svg drawing > report || exit 1
+
+cp harbor.csv north.csv
+ln north.csv hard
 ln -s north.csv link
+ln -s link far
+ln -s hard link-to-hard
+ln -s . here
+
+begins_with() { cat "$@" > wanted; head -c "$(($(wc -c < wanted)))" north.csv | cmp -s - wanted; }
+
+is_right() {
+  test north.csv -ef hard && begins_with harbor.csv || return 1
+  case "$svg $output $error" in
+    north.csv* | hard*) test $code = 2 ;;
+    *' 1>>north.csv '*) test $code = 0 && cat harbor.csv drawing report | cmp -s - north.csv ;;
+    *' 1>out 2>>north.csv') test $code = 0 && cat harbor.csv drawing | cmp -s - north.csv ;;
+    *' 2>>north.csv') test $code = 3 && begins_with harbor.csv drawing ;;
+    *'<north.csv'*) test $code = 3 && cmp -s north.csv harbor.csv ;;
+    *) test $code = 2 && cmp -s north.csv harbor.csv ;;
+  esac
+}
 
 failures=0
-for stream in 1 2; do
-  cp harbor.csv north.csv
-  eval "\"\$PROGRAM\" harbor.csv -w 10 -t 0 --svg link > out 2> err $stream< north.csv"
-  code=$?
-  test $code = 3 && cmp -s north.csv harbor.csv && continue
-  echo "--svg link $stream< north.csv: exit code $code, and it holds $(head -c 7 north.csv)"
-  failures=$((failures + 1))
+for svg in north.csv hard link far link-to-hard here/link /dev/fd/3; do
+  for output in '1>out' '1<north.csv' '1>>north.csv' '1>&-'; do
+    for error in '2>err' '2<north.csv' '2>>north.csv' '2>&-'; do
+      rm north.csv hard
+      cp harbor.csv north.csv
+      ln north.csv hard
+      eval "swing --svg $svg $output $error 0<north.csv 3<north.csv"
+      code=$?
+      is_right && continue
+      echo "--svg $svg $output $error: exit code $code, and it holds $(head -c 7 north.csv)"
+      failures=$((failures + 1))
+    done
+  done
 done
 
 test $failures = 0 || { echo "$failures ways went wrong"; exit 1; }
