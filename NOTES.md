@@ -25,7 +25,7 @@
    whichever others I make.
 7. No suggested cut or refit leaves a line, chain and rope together, shorter than 5 m, or than twice the
    water at the highest tested tide.
-8. `--svg` never replaces a file that holds anything but a drawing.
+8. `--svg` never replaces a file that holds anything but a drawing, however it's reached.
 9. A run that exits with 0 or 1 hasn't lost its report to its own drawing. That doesn't cover a report
    that another program saves, as in `--svg out | tee out`.
 10. Rounding a new chain to whole meters never makes it shorter, and adds less than a meter to it.
@@ -93,7 +93,9 @@
 - The harbor's own file is refused in words of its own, whether it's named or redirected with `<`. Any
   other is judged after the harbor has been read, just before the drawing is saved.
 - A symbolic link to the file that standard output or standard error is going to counts as that stream,
-  as /dev/stdout does. The drawing is written to the stream, and nothing is replaced or refused.
+  as /dev/stdout does. The drawing is written to the stream, and nothing is replaced or refused. If the
+  stream is only open for reading, a file that mustn't be replaced is left as it was, and the run exits
+  with 3.
 - The drawings show the harbor as it stands. The SVG adds a green ring for the swing after each
   suggestion, refits included.
 - The terminal chart is at most 80 columns by 60 rows. It leaves out a label that doesn't fit its circle,

@@ -133,8 +133,9 @@ These are proved for all inputs:
 - Rounding either leaves a new chain as it is, or lengthens it by less than a meter to a whole number of
   meters. Its weight stays the same.
 - The harbor, the winds and the tides that are solved are just those that were read.
-- Only the step that saves the drawing can change a file, and it's only given a path that has just passed
-  `--svg`'s check. The check and the saving themselves are only tested.
+- Apart from printing to the standard streams, only the step that saves the drawing can change a file, and
+  it's only given a path that has just passed `--svg`'s check. No ordinary file passes without a look at
+  how it begins. That look and the saving themselves are only tested.
 - Only suggestions that passed the safety checks are sent to be printed, and no two have the same number.
 
 These are proved too, **if the four facts below are true**:

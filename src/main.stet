@@ -5,6 +5,7 @@ import io
 import parallel
 import system
 import tasks
+import unix { Stderr }
 import ./chains { Chains }
 import ./chart
 import ./drawing { Drawing }
@@ -58,14 +59,6 @@ fn would_overwrite_input(options: Options) -> Bool {
   Stdin.stat_file() is :ok(input) and io.stat(svg.path()) is some(it) and it.is_same_file(input)
 }
 
-// Whether saving to a path would replace an ordinary file. It wouldn't if the path is a link to the
-// file that a standard stream is going to, as /dev/stdout can be, since that's written as a stream.
-fn would_replace_file(path: Path) -> Bool {
-  if io.stat(path)?.kind != :file { return false }
-  if io.stat_no_follow(path)?.kind != :link { return true }
-  not io.is_same_file(path, "/dev/stdout") and not io.is_same_file(path, "/dev/stderr")
-}
-
 const drawing_start = "<svg"
 
 fn is_empty_or_drawing(path: Path) -> Bool {
@@ -83,7 +76,7 @@ fn objection_to(path: Path) -> Text? {
   }
 
   {
-    if not would_replace_file(path) {
+    if io.stat(path)?.kind != :file {
       none
     } else if not is_empty_or_drawing(path) {
       "--svg only replaces a drawing, and \"{path.display()}\" isn't one"
@@ -118,6 +111,37 @@ fn prepare(survey: Survey, has_chart: Bool) -> (Text, Report) {
   )
 }
 
+fn add_pages(drawing: Drawing, survey: Survey, add: fn([u8]) fails io.Error) {
+  for at in 0..drawing.page_count() {
+    var page = pages.Page()
+    drawing.fill(survey, at, edit page)
+    add(page.bytes())
+  }
+}
+
+// Whether a path is a link to the file that a standard stream has open, as /dev/stdout can be.
+fn is_link_to(stream: Path, path: Path) -> Bool {
+  (io.stat_no_follow(path)?.kind == :link and io.is_same_file(path, stream)) catch _ { false }
+}
+
+// Writes the drawing to the standard stream that a path is a link to. This isn't left to
+// `save_or_print`, which replaces the file if the stream is only open for reading.
+fn print_drawing(survey: Survey, path: Path) {
+  drawing = Drawing(survey)
+  if is_link_to("/dev/stdout", path) {
+    {
+      io.with_stdout(add => add_pages(drawing, survey, add))
+      return
+    } catch e {
+      if not is_link_to("/dev/stderr", path) { fail e }
+    }
+  }
+
+  add_pages(drawing, survey, page => {
+    if Stderr.write(page) is :failed(reason) { fail io.error(path, reason) }
+  })
+}
+
 // Saves the drawing. Most of that time is spent waiting for the disk, so it returns what it has
 // prepared meanwhile.
 fn save_drawing(survey: Survey, path: Path, has_chart: Bool) -> (Text, Report)? {
@@ -127,14 +151,7 @@ fn save_drawing(survey: Survey, path: Path, has_chart: Bool) -> (Text, Report)? 
   // with it, is left to `save_or_print`.
   is_plain = (io.stat_no_follow(path).map(it => it.kind is :file) else true) catch _ { false }
   if not is_plain {
-    io.save_or_print(path, add => {
-      for at in 0..drawing.page_count() {
-        var page = pages.Page()
-        drawing.fill(survey, at, edit page)
-        add(page.bytes())
-      }
-    })
-
+    io.save_or_print(path, add => add_pages(drawing, survey, add))
     return none
   }
 
@@ -194,8 +211,15 @@ fn main() -> u8 {
   if options.svg is some(svg) {
     // This waits until now, since whatever pipes the harbor in may have been filling that file.
     path = svg.path()
-    if objection_to(path) is some(why) { return complain(:bad_input, why) }
-    prepared = save_drawing(survey, path, options.chart) catch e {
+    {
+      match objection_to(path) {
+        none => prepared = save_drawing(survey, path, options.chart)
+        some(_) if is_link_to("/dev/stdout", path) or is_link_to("/dev/stderr", path) => {
+          print_drawing(survey, path)
+        }
+        some(why) => return complain(:bad_input, why)
+      }
+    } catch e {
       return complain(:output_lost, "the drawing wasn't saved: {e}")
     }
   }
