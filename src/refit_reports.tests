@@ -521,3 +521,75 @@ test "cuts aren't rounded" with scenarios {
       """,
   )
 }
+
+test "a chain that there's no room to round comes with a warning" with scenarios {
+  rows = """
+    A,0,0,3.8,18,4.5,6,0.03,Gannet,10.4,3.4,1.6,1.7
+    B,69.5,0,4,24,14,4,0.03,Tern,8,3,1.2,1
+    C,0,500,3.8,18,4.5,6,0.03,Fulmar,10.4,3.4,1.6,1.7
+    """
+  expect_report(
+    rows,
+    "--winds 10,35 --tides 0,3 --chains 7 --whole-meters",
+    """
+      3 moorings in 4 conditions: winds 10,35 kn, tides 0.00,3.00 m
+
+      Swing circles: 3
+      Mooring  Boat    Least radius  Greatest radius
+      A        Gannet       31.70 m          33.99 m
+      B        Tern         31.00 m          35.06 m
+      C        Fulmar       31.70 m          33.99 m
+
+      Lines too short at high tide: none
+
+      Anchors lifted: 2
+      Mooring  Boat    From wind  Greatest upward pull  Cleared by
+      A        Gannet      35 kn                 279 N  #1
+      C        Fulmar      35 kn                 279 N  #2
+
+      Conflicts: none
+
+      Suggestions: 2
+      #1  On A (Gannet), fit a new chain: 18.30 m at 7 kg/m. Cut it to length: there's no room for 19.00 m.
+      #2  On C (Fulmar), fit a new chain: 19.00 m at 7 kg/m.
+      These clear 0 of 0 conflicts and 2 of 2 lifted anchors. Each is safe to make with or without the others.
+
+      """,
+  )
+}
+
+test "without --whole-meters, it doesn't" with scenarios {
+  rows = """
+    A,0,0,3.8,18,4.5,6,0.03,Gannet,10.4,3.4,1.6,1.7
+    B,69.5,0,4,24,14,4,0.03,Tern,8,3,1.2,1
+    C,0,500,3.8,18,4.5,6,0.03,Fulmar,10.4,3.4,1.6,1.7
+    """
+  expect_report(
+    rows,
+    "--winds 10,35 --tides 0,3 --chains 7",
+    """
+      3 moorings in 4 conditions: winds 10,35 kn, tides 0.00,3.00 m
+
+      Swing circles: 3
+      Mooring  Boat    Least radius  Greatest radius
+      A        Gannet       31.70 m          33.99 m
+      B        Tern         31.00 m          35.06 m
+      C        Fulmar       31.70 m          33.99 m
+
+      Lines too short at high tide: none
+
+      Anchors lifted: 2
+      Mooring  Boat    From wind  Greatest upward pull  Cleared by
+      A        Gannet      35 kn                 279 N  #1
+      C        Fulmar      35 kn                 279 N  #2
+
+      Conflicts: none
+
+      Suggestions: 2
+      #1  On A (Gannet), fit a new chain: 18.30 m at 7 kg/m.
+      #2  On C (Fulmar), fit a new chain: 18.30 m at 7 kg/m.
+      These clear 0 of 0 conflicts and 2 of 2 lifted anchors. Each is safe to make with or without the others.
+
+      """,
+  )
+}
