@@ -51,14 +51,19 @@ fn shortened(length: Length, instruction: Str, part: Str) -> Length {
   Meters.read(words[3]) else panic("no length in {instruction}")
 }
 
-fn follow(harbor: Harbor, instructions: [Str]) -> List<Mooring> {
+// Someone who buys chain by the meter fits all that they paid for, unless they're warned not to.
+fn follow(harbor: Harbor, instructions: [Str], whole_meters: Bool = false) -> List<Mooring> {
   var moorings = harbor.moorings()
-  for it in instructions {
+  for instruction in instructions {
+    (it, warning) = instruction.cut_text(" Cut it to length: ")
     match moorings_in(it) {
       [a, b] => (moorings[a].boat, moorings[b].boat) = (moorings[b].boat, moorings[a].boat)
       [at] if it.words().list() is [.., "chain:", length, "m", "at", weight, "kg/m."] => {
         edit line = moorings[at].line
-        line.chain = Meters.read(length) else panic("no length in {it}")
+        needed = Meters.read(length) else panic("no length in {it}")
+        bought = if whole_meters { Meters.units(needed.units.round_up(100)) } else { needed }
+        expect warning is none or (bought > needed and warning == "there's no room for {bought} m.")
+        line.chain = if warning is none { bought } else { needed }
         line.chain_weight = weight.to_float() else panic("no weight in {it}")
       }
       [at] => {
@@ -97,7 +102,7 @@ fn expect_rules_hold(
 
   instructions = lines_under(text, "Suggestions")
   for rank, it in instructions { expect suggestions_in(it) == [rank + 1] }
-  after = follow(harbor, instructions.filter(it => is_made(suggestions_in(it)[0])))
+  after = follow(harbor, instructions.filter(it => is_made(suggestions_in(it)[0])), whole_meters)
   (known, left) = (model.touches(before, conditions), model.touches(after, conditions))
   expect left.all(touch => known.has(touch))
   for touch in left {
