@@ -6,11 +6,6 @@
   The ticket reads such notes as before, but rule 11 forbids losing the row. So that file is refused too,
   in the same words, if the line has a cell for each column and reads as a mooring. If it doesn't, it's
   taken for a note.
-- **What should `--whole-meters` do where there's no room to round a chain up?** The ticket rounds every
-  refit, but more chain lets a boat swing farther, which can make a new conflict or grow an overlap.
-  Rule 2 forbids that, so just those refits keep their length in steps of 10 cm, in the usual wording,
-  and that chain still has to be ground down. The alternatives are to try another weight, or to call
-  the refit blocked, which would leave its anchor lifting.
 
 ## Rules that must always hold
 1. Every pair of boats that could touch is listed, once, and no other pair is. The list is the one
@@ -69,7 +64,8 @@
 - `--whole-meters` needs `--chains`. All of the refits are chosen as they are without it. Then, in the
   file's order, each one's chain is rounded up to a whole meter if it still fits, counting every other
   boat both with and without its refit, as rounded so far. The weight and the rope stay. Cuts aren't
-  rounded.
+  rounded. A chain that no longer fits keeps its length and weight, and its refit ends with a warning that
+  names the next whole meter.
 - A chain is rounded even if it then leaves a conflict that it would have cleared. Swaps, cuts and
   "Cleared by" go by the rounded chains.
 - Refits are settled first. Swaps and cuts are for the conflicts that remain with the refits made, and a

@@ -71,9 +71,12 @@ rounded.
     #5  On C1 (Skua), fit a new chain: 16.00 m at 14 kg/m.
 
 More chain lets a boat swing farther, so a chain isn't rounded if that could make a new conflict or grow
-an overlap. **If a new chain's length still isn't whole, have it cut to that length,** and don't fit the
-extra. A rounded chain may also leave a conflict that the shorter one would have cleared, so the cuts,
-the swaps and what they clear may differ.
+an overlap. **The report then warns you to have it cut,** so don't fit the extra:
+
+    #1  On A (Gannet), fit a new chain: 18.30 m at 7 kg/m. Cut it to length: there's no room for 19.00 m.
+
+A rounded chain may also leave a conflict that the shorter one would have cleared, so the cuts, the swaps
+and what they clear may differ.
 
 ## The harbor file
 It's CSV, with a row for each mooring, or `-` for standard input. Lengths are in meters, to at most
@@ -175,7 +178,8 @@ These are only tested as well:
   deeper than it has to be. The search is greedy, so it may miss a better plan.
 - Which chain a refit gets: that its weight is a listed one and the right one, and its length the shortest.
   So is the mooring that a blocked refit names.
-- That `--whole-meters` starts from the same refits, and rounds every chain that there's room to round.
+- That `--whole-meters` starts from the same refits, rounds every chain that there's room to round, and
+  warns of every other.
 - Reading the file and the options, and turning the answers into text, drawings and an exit code. One
   test reads the report as a harbormaster would, follows it, and has a plain model judge the result.
 - That `--svg`'s check refuses every file that isn't a drawing, and the file that the report is going to.

@@ -316,9 +316,13 @@ inline fn add_place(edit page: Page, harbor: Harbor, at: Size) {
   page.add("), ")
 }
 
-fn add_refit(edit page: Page, harbor: Harbor, at: Size, chain: Chain) {
+fn add_refit(edit page: Page, harbor: Harbor, at: Size, chain: Chain, whole_meters: Bool) {
   add_place(edit page, harbor, at)
   page.add("fit a new chain: {chain.length()} m at {weight_text(chain.grade)} kg/m")
+  bought = chain.rounded_up()
+  if whole_meters and bought != chain {
+    page.add(". Cut it to length: there's no room for {bought.length()} m")
+  }
 }
 
 inline fn add_cut(edit page: Page, harbor: Harbor, at: Size, after: Line) {
@@ -335,9 +339,16 @@ inline fn add_cut(edit page: Page, harbor: Harbor, at: Size, after: Line) {
   }
 }
 
-simd fn Report.add_instructions(self, edit page: Page, plan: Plan, start: Size, end: Size) {
+simd fn Report.add_instructions(
+  self,
+  edit page: Page,
+  plan: Plan,
+  whole_meters: Bool,
+  start: Size,
+  end: Size,
+) {
   // Each instruction is one of the plan's changes, and leaves the line that the plan solved.
-  claim before add_refit(_, _, at, chain) {
+  claim before add_refit(_, _, at, chain, _) {
     plan.suggests(:refit(at)) and plan.after[at].chain == chain
   }
 
@@ -364,7 +375,7 @@ simd fn Report.add_instructions(self, edit page: Page, plan: Plan, start: Size, 
       :shorten(_) => add_cut(edit page, plan.harbor, at, plan.mooring(at, :after).line)
       :refit(_) => {
         chain = plan.after[at].chain else panic("a refit has a chain")
-        add_refit(edit page, plan.harbor, at, chain)
+        add_refit(edit page, plan.harbor, at, chain, whole_meters)
       }
     }
 
@@ -378,6 +389,7 @@ pub fn Report.fill(self, survey: Survey, page_number: Size, edit page: Page) {
   match @parts[page_number] {
     :text(text) => page.add(text)
     :rows(at) => @add_rows(edit page, survey, @rows[at])
-    :suggestions(start, end) => @add_instructions(edit page, survey.plan, start, end)
+    :suggestions(start, end) =>
+      @add_instructions(edit page, survey.plan, survey.whole_meters, start, end)
   }
 }

@@ -171,16 +171,18 @@ test "and any choice with the chains in whole meters" (seed: u32, skipped: u16) 
 }
 
 // Returns the moorings with just the printed refits made.
-fn refitted(harbor: Harbor, text: Str) -> List<Mooring> {
-  follow(harbor, lines_under(text, "Suggestions").filter(it => it.contains("fit a new chain")))
+fn refitted(harbor: Harbor, weather: Weather, chains: Chains, whole_meters: Bool) -> List<Mooring> {
+  text = text_of(harbor, weather, chains, whole_meters)
+  refits = lines_under(text, "Suggestions").filter(it => it.contains("fit a new chain"))
+  follow(harbor, refits, whole_meters)
 }
 
 test "whole meters give the same refits, and the rules hold where one can't be rounded" {
   var rng = random.new(7), rounded = 0, unrounded = 0
   for _ in 0..150 {
     (harbor, weather, chains) = gale_case(edit rng)
-    exact = refitted(harbor, text_of(harbor, weather, chains))
-    for at, mooring in refitted(harbor, text_of(harbor, weather, chains, whole_meters: true)) {
+    exact = refitted(harbor, weather, chains, whole_meters: false)
+    for at, mooring in refitted(harbor, weather, chains, whole_meters: true) {
       (was, now) = (exact[at].line, mooring.line)
       expect was.chain <= now.chain < was.chain + 1 and now.chain_weight == was.chain_weight
       if was == harbor.mooring(at).line {

@@ -22,6 +22,7 @@ pub type Survey {
   pub readonly is_in_conflict: List<Bool>,
   pub readonly plan: Plan,
   pub readonly chains: Chains?,
+  pub readonly whole_meters: Bool,
   pub readonly blockers: Map<Size, Size>,
   least_radii: List<i32>,
 }
@@ -116,6 +117,7 @@ pub fn Survey.new(
     is_in_conflict,
     plan,
     chains,
+    whole_meters,
     blockers,
   }
 }

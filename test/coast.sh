@@ -55,7 +55,8 @@ cleared=$(sed -n '/^Anchors lifted/,/^Conflicts/p' refitted | grep -c '  #[0-9]*
 test "$cleared" -gt 3000
 grep -q "^These clear [0-9]* of 23908 conflicts and $cleared of 4142 lifted anchors" refitted
 
-# In whole meters, the same moorings get the same weights. Each chain is rounded up or left as it was.
+# In whole meters, the same moorings get the same weights. Each chain is rounded up, or left as it was
+# with a warning.
 code=0
 timeout 30 "$PROGRAM" coast.csv --winds "$winds" --tides "$tides" --chains 10,15,20,30,45 \
   --whole-meters --chart > rounded || code=$?
@@ -63,11 +64,14 @@ test "$code" = 1
 test "$(findings_in rounded | cksum)" = "$(findings_in report | cksum)"
 
 refits_in() {
-  sed -nE 's/^#[0-9]+  On (M[0-9]+) .* new chain: (.*) m at (.*) kg.m.$/\1 \2 \3/p' "$1"
+  refit='^#[0-9]+  On (M[0-9]+) .* new chain: (.*) m at (.*) kg.m.'
+  warning=" Cut it to length: there's no room for (.*) m."
+  sed -nE "s/$refit($warning)?\$/\1 \2 \3 \5/p" "$1"
 }
 
 refits_in refitted > chosen
 refits_in rounded | paste chosen - | awk '
   $1 != $4 || $3 != $6 || ($5 != $2 && $5 != int($2 + 0.95)) { print "wrong refit: " $0; wrong++ }
+  $7 != ($5 == int($5) ? "" : int($5) + 1 ".00") { print "wrong warning: " $0; wrong++ }
   $5 > $2 { longer++ }
   END { exit wrong || longer < 2000 }'

@@ -80,6 +80,7 @@ pub data Survey {
   after: List<Swing>,
   partners: List<Size>,
   weights: List<F64>,  // It's empty if no refits were asked for.
+  whole_meters: Bool,
   refitted: Set<Size> = Set(),
   blockers: Map<Size, Size> = Map(),
 }
@@ -283,7 +284,7 @@ pub fn survey(
 ) -> Survey {
   swings = moorings.map(mooring => swing_of(mooring, weather))
   partners = List.filled_by(swings.size, at => Size(at))
-  var found = Survey { weather, before: swings, after: swings, partners, weights }
+  var found = Survey { weather, before: swings, after: swings, partners, weights, whole_meters }
   for first, swing in swings {
     if swing.lifts.any(it => it.worst is :taut) { found.too_short.push(first) }
     for second in first + 1..swings.size {

@@ -148,7 +148,10 @@ fn instruction(survey: Survey, change: Change) -> Text {
     :shorten(at) => shortening(survey.before[at].mooring, survey.after[at].mooring)
     :refit(at) => {
       Mooring { name, boat, line, .. } = survey.after[at].mooring
-      "On {name} ({boat.name}), fit a new chain: {line.chain} m at {line.chain_weight} kg/m."
+      refit =
+        "On {name} ({boat.name}), fit a new chain: {line.chain} m at {line.chain_weight} kg/m."
+      if not survey.whole_meters or line.chain.units % 100 == 0 { return refit }
+      "{refit} Cut it to length: there's no room for {line.chain.units / 100 + 1}.00 m."
     }
     :swap(first, second) => {
       (a, b) = (survey.before[first].mooring, survey.before[second].mooring)
