@@ -3,7 +3,7 @@ import server/scenarios { CommandResult, run_command }
 import ./fixtures { header }
 import ./main
 
-fn expect_report(rows: Str, options: Str, report: Str) {
+pub fn expect_report(rows: Str, options: Str, report: Str) {
   scenarios.run(main.main, autostart: false, files: [("harbor.csv", header + rows)], () => {
     expect run_command("harbor.csv {options}") == CommandResult { exit_code: 1, stdout: report }
   })
