@@ -4,10 +4,16 @@ import ./fixtures { crowded_harbor, harbor_of, some_weather, weather_of }
 
 fn is_braille(c: Char) -> Bool { 0x2800 <= Int(c) <= 0x28ff }
 
-// Returns the words that stand among the dots, leaving out the key on the last line.
+// Returns what's above the legend, and the lines under it.
+fn around_legend(chart: Str) -> (Str, List<Str>) {
+  (picture, some(rest)) = chart.cut_text("! could touch a neighbor") else panic("there's no legend")
+  (picture, copy rest.lines()[1..])
+}
+
+// Returns the words that stand among the dots.
 fn labels_in(chart: Str) -> List<Text> {
   var letters = ""
-  for c in chart.trim_end().cut_last('\n').0.chars {
+  for c in around_legend(chart).0.chars {
     letters.push_char(if is_braille(c) { ' ' } else { c })
   }
 
@@ -56,6 +62,27 @@ test "each word in the chart is one mooring's whole name, with just its own mark
   labels = labels_in(text(survey))
   for label in labels { expect true_labels.has(label) }
   expect Set.of(labels).size == labels.size
+}
+
+test "each mooring with a problem is marked in the picture, or counted under it" (seed: u32) {
+  var rng = random.new(seed)
+  survey = strip_of_moorings(edit rng, at => "M{at.pow(at % 4)}x{at}")
+  var troubled = Set.of(survey.lifted)
+  for pair in survey.conflicts { troubled.extend([pair.first, pair.second]) }
+  chart = text(survey)
+  missing = troubled.size - labels_in(chart).count(it => it.has('!') or it.has('^'))
+  note = "No room to mark {missing} of {troubled.size.with_noun("mooring")} with ! or ^."
+  expect around_legend(chart).1.join("\n")
+    == if missing == 0 { Text("") } else { "{note} The report lists them all." }
+}
+
+test "a lone mooring that can't be marked is counted in the singular" {
+  moorings = harbor_of([
+    "A,0,0,4,4,8,0,0,Auk,9,3,1.5,1.4",
+    "B,{each(500, 50_000)},0,4,20,8,0,0,Brant,9,3,1.5,1.4",
+  ])
+  expect around_legend(text(Survey(moorings, weather_of("0", "0")))).1
+    == ["No room to mark 1 of 1 mooring with ! or ^. The report lists them all."]
 }
 
 test "any harbor fits the terminal" (seed: u32) {
