@@ -95,4 +95,5 @@
 - The drawings show the harbor as it stands. The SVG adds a green ring for the swing after each
   suggestion, refits included.
 - The terminal chart is at most 80 columns by 60 rows. It leaves out a label that doesn't fit its circle,
-  or that would run into an earlier mooring's.
+  or that would run into an earlier mooring's. If any of those has a `!` or a `^`, a line under the legend
+  counts them, each mooring once.

@@ -24,6 +24,11 @@ chain that you can buy, it also says what to fit where an anchor lifts.
     #3  On B3 (Shearwater), shorten the rope from 9.00 m to 3.00 m.
     These clear 5 of 5 conflicts. Each is safe to make with or without the others.
 
+The chart puts `!` after a mooring that could touch a neighbor, and `^` after one whose anchor lifts. If
+there's no room for some of those labels, it says so under its legend:
+
+    No room to mark 7 of 9 moorings with ! or ^. The report lists them all.
+
 **A swap doesn't check a mooring's rated load,** so check that yourself: #2 sends a 19.5 m boat to a
 4.3 m boat's mooring.
 

@@ -55,17 +55,20 @@ inline fn Canvas.circle(edit self, center: (F64, F64), radius: F64) {
 fn can_hold(radius: F64, columns: Int) -> Bool { F64(columns) + 1.0 <= radius }
 
 // Centers a label on a place. It's left out if it wouldn't fit in the circle that's around it, or
-// if it would run into another, since the two might then read as a third mooring's.
-fn Canvas.label(edit self, center: (F64, F64), radius: F64, label: Str) {
+// if it would run into another, since the two might then read as a third mooring's. Returns
+// whether it's shown.
+fn Canvas.label(edit self, center: (F64, F64), radius: F64, label: Str) -> Bool {
   width = unicode.display_width(label)
-  if width == 0 or not can_hold(radius, width) { return }
+  if width == 0 or not can_hold(radius, width) { return false }
   first = whole((center.0 - F64(width)) / 2.0)
   edit row = @labels.chunk(whole(center.1) / 4, max_columns)
   with_gaps = row[max(first - 1, 0)..min(first + width + 1, max_columns)]
-  if with_gaps.any(it => it is not none) { return }
+  if with_gaps.any(it => it is not none) { return false }
   for at in 0..width {
     row[first + at] = Text(if at == 0 { label } else { "" })
   }
+
+  true
 }
 
 fn Canvas.dots_at(self, row: Size, column: Size) -> Char {
@@ -97,19 +100,31 @@ fn Canvas.text(self) -> Text {
   out
 }
 
+// `troubled` moorings should have a mark, and `marked` of those do.
+fn missing_marks(marked: Int, troubled: Int) -> Text {
+  if marked == troubled { return "" }
+  noun = if troubled == 1 { "mooring" } else { "moorings" }
+  "No room to mark {troubled - marked} of {troubled} {noun} with ! or ^. The report lists them all.\n"
+}
+
 pub simd fn text(survey: Survey) -> Text {
   frame = Frame.around(survey.plan, [:before], F64(2 * max_columns - 1), F64(4 * max_rows - 1))
-  var canvas = Canvas(whole(frame.height + 0.01) / 4 + 1)
+  var canvas = Canvas(whole(frame.height + 0.01) / 4 + 1), troubled = 0, marked = 0
   harbor = survey.plan.harbor
   for at, swing in survey.plan.before {
     (center, radius) = (frame.place(harbor.mooring(at).anchor), frame.span(swing.widest()))
     canvas.circle(center, radius)
+    has_mark = survey.is_in_conflict[at] | swing.is_lifted()
+    troubled += Int(has_mark)
     if not can_hold(radius, 1) { continue }
     conflict_mark = if survey.is_in_conflict[at] { "!" } else { "" }
     lift_mark = if swing.is_lifted() { "^" } else { "" }
-    canvas.label(center, radius, "{harbor.name(at)}{conflict_mark}{lift_mark}")
+    is_shown = canvas.label(center, radius, "{harbor.name(at)}{conflict_mark}{lift_mark}")
+    marked += Int(has_mark and is_shown)
   }
 
   meters_per_column = (2.0 / frame.scale).to_fixed(1)
-  "{canvas.text()}! could touch a neighbor, ^ anchor lifted. North is up, and a column is {meters_per_column} m.\n"
+  legend =
+    "! could touch a neighbor, ^ anchor lifted. North is up, and a column is {meters_per_column} m."
+  "{canvas.text()}{legend}\n{missing_marks(marked, troubled)}"
 }

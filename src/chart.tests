@@ -88,8 +88,9 @@ test "a lone mooring that can't be marked is counted in the singular" {
 test "any harbor fits the terminal" (seed: u32) {
   var rng = random.new(seed)
   moorings = crowded_harbor(edit rng)
-  lines = text(Survey(moorings, some_weather(edit rng))).lines().map(line => line.char_count())
-  expect lines.size <= 61 and lines.all(length => length <= 80)
+  chart = text(Survey(moorings, some_weather(edit rng)))
+  expect around_legend(chart).0.lines().size <= 60
+  expect chart.lines().all(line => line.char_count() <= 80)
 }
 
 test "so does one whose names are in wide characters" {
@@ -123,5 +124,5 @@ test "a name in any script takes the place of plain letters that are as wide" (s
 test "the smallest boats can be drawn, alone or in the farthest corners" {
   far = each("0,0", "0,10000000", "10000000,0", "-10000000,10000000")
   moorings = harbor_of(["A,0,0,4,0,0,0,0,Auk,0.01,1,1,0", "B,{far},4,0,0,0,0,Brant,0.01,1,1,0"])
-  expect text(Survey(moorings, weather_of("0", "0"))).lines().size <= 61
+  expect around_legend(text(Survey(moorings, weather_of("0", "0")))).0.lines().size <= 60
 }

@@ -37,8 +37,14 @@ expect_sum() {
 }
 
 expect_sum coast.csv '1772706829 2388582'
-expect_sum report '3406454994 4840361'
+grep -v '^No room to mark' report > without-note
+expect_sum without-note '3406454994 4840361'
 expect_sum coast.svg '3724064703 18890016'
+
+# No label fits on so large a chart.
+troubled=$(awk '/^Anchors lifted/, /^Suggestions/ { print $1; if ($2 == "/") print $3 }' report |
+  grep '^M[0-9]' | sort -u | grep -c .)
+grep -q "^No room to mark $troubled of $troubled moorings with" report
 
 # With five weights of chain, the findings are the same, and the closing line counts what's cleared.
 code=0

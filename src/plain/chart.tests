@@ -69,15 +69,22 @@ pub fn text(survey: Survey) -> Text {
   frame = Frame.around(survey.before, F64(2 * max_columns - 1), F64(4 * max_rows - 1))
   blank_row = List.filled(max_columns, Cell.dots(0))
   var canvas = Canvas { rows: List.filled(whole(frame.height + 0.01) / 4 + 1, blank_row) }
+  var troubled = List<Text>()
   crowded = survey.moorings_in_conflict()
   for at, swing in survey.before {
     (center, radius) = (frame.place(swing.mooring.anchor), frame.span(swing.widest()))
     conflict_mark = if crowded.has(at) { "!" } else { "" }
     lift_mark = if swing.lift() is none { "" } else { "^" }
     canvas.circle(center, radius)
-    canvas.label(center, radius, "{swing.mooring.name}{conflict_mark}{lift_mark}")
+    label = "{swing.mooring.name}{conflict_mark}{lift_mark}"
+    canvas.label(center, radius, label)
+    if label != swing.mooring.name { troubled.push(label) }
   }
 
   meters_per_column = (2.0 / frame.scale).to_fixed(1)
-  "{canvas.text()}! could touch a neighbor, ^ anchor lifted. North is up, and a column is {meters_per_column} m.\n"
+  chart = "{canvas.text()}! could touch a neighbor, ^ anchor lifted. North is up, and a column is {meters_per_column} m.\n"
+  missing = troubled.count(label => not canvas.rows.any(row => row.has(:label(label))))
+  if missing == 0 { return chart }
+  noun = if troubled.size == 1 { "mooring" } else { "moorings" }
+  "{chart}No room to mark {missing} of {troubled.size} {noun} with ! or ^. The report lists them all.\n"
 }
