@@ -97,6 +97,20 @@ pub fn balance(load: Load) -> Balance {
 }
 
 pub fn solve(load: Load) -> Hang {
+  // Any wind pulls a weightless line straight. Its reach is then Pythagoras's, rounded up to the
+  // next centimeter and no farther.
+  spec line = load.line
+  spec water = load.water.units
+  spec length = (line.chain + line.rope).units
+  claim if (line.chain == 0 or line.chain_weight == 0.0)
+      and (line.rope == 0 or line.rope_weight == 0.0)
+      and 0 < water < length
+      and load.pull > 0.0 {
+    result.reach > 0
+      and (result.reach.units - 1) * (result.reach.units - 1) < length * length - water * water
+      and length * length - water * water <= result.reach.units * result.reach.units
+  }
+
   if without_curve(load) is some(hang) { return hang }
   Balance { reach, lift } = balance(load)
   Hang.rounded(reach, lift)

@@ -75,6 +75,33 @@ test "a reach that falls exactly on a centimeter is left to the plain solver" {
   expect hangs_of([load]) == [catenary.solve(load)]
 }
 
+// A reach that isn't sure is solved again in every wind, which is slow.
+test "a weightless line's reach is sure in every wind, and exact if it's whole" (seed: u32) {
+  var rng = random.new(seed)
+
+  // These are the sides of a right triangle.
+  (a, b) = (1 + rng.below(200), 1 + rng.below(100))
+  (m, n) = (a + b, a)
+  (legs, length) = ([m * m - n * n, 2 * m * n], m * m + n * n)
+  chain = [0, length, rng.below(length + 1)][rng.below(3)].clamp(max(length - 100_000, 0), 100_000)
+  line = Line {
+    chain: Meters.units(chain),
+    chain_weight: if chain == 0 { 14.0 } else { 0.0 },
+    rope: Meters.units(length - chain),
+    rope_weight: if chain == length { 3.0 } else { 0.0 },
+  }
+
+  side = each(0, 1)
+  loads = [1e-7, 1.0, 1001.0, 1.0 + 1e4 * rng.float(), 3e9].map(pull => {
+    Load { line, water: Meters.units(legs[side]), pull }
+  })
+
+  for at, found in reaches(loads) {
+    expect found == Reach { length: Meters.units(legs[1 - side]), is_sure: true }
+    expect catenary.solve(loads[at]).reach == found.length
+  }
+}
+
 test "the vector logarithm matches the library's" {
   expect log_ratio(0.0) == 1.0
   for step in -400..400 {
