@@ -35,6 +35,8 @@
   condition as before.
 - Radii and distances are rounded up to a centimeter, and upward pulls to a newton. Circles that just
   meet are a conflict.
+- A line whose parts all have no weight or no length reaches equally far in every wind above 0 at a given
+  tide, and an exact centimeter isn't rounded up. Any weight at all, however small, is solved as a curve.
 - Where a line is too short, its boat is taken to lie over its anchor, and the anchor is also listed
   as lifted. Where a mooring has dried, its boat is taken to lie at the line's full length.
 - "From wind" is the lightest tested wind that causes the problem, at any tested tide.

@@ -111,7 +111,8 @@ tides than you expect.
 Each SIMD lane solves one boat in one condition by Newton's method, in about 30 ns. A line reaches
 farther in more wind and less water, so only the few conditions that decide an answer are solved. If
 a lane lands too near a rounding step, the plain solver redoes it, and the other winds are solved too.
-The answers are the same as from solving every condition.
+The answers are the same as from solving every condition. A weightless line is straight, so its reach is
+worked out exactly, and takes no lane.
 
 On four cores, 30,000 moorings in 1,886 conditions take about 55 ms and 11 MB, with both drawings.
 Over half of that time goes to saving the 19 MB SVG. A file with blank lines between its rows, or with
@@ -133,6 +134,8 @@ you name at each tide that you name. A boat whose line is too short counts as ly
 
 These are proved for all inputs:
 - A line is listed as too short just if it's no longer than the water is deep at some tested tide.
+- In any wind that pulls on it, the plain solver gives a slack, weightless line in water the reach of a
+  straight one, rounded up to the next centimeter and no farther.
 - No pair is listed twice. Its distance is rounded up to the next centimeter, and no farther.
 - No suggestion leaves a line that it changes or reassigns too short. None moves a boat to a mooring
   that's shallower than its own, unless it floats there at every tested tide.
@@ -163,8 +166,8 @@ Both lists hold with `--whole-meters` too, though it may lead to different cuts 
 The searches for refits, cuts and swaps aren't proved. Each suggestion is solved and checked for safety
 on every run, and one that fails is never offered. It's those checks that are proved to be enough.
 
-The claims are in src/survey.stet and src/advice.stet, and on `main`, the report's instructions,
-`Chain.rounded_up` and `Plan.round_up_chains`. Their terms are defined in src/rules.stet.
+The claims are in src/survey.stet and src/advice.stet, and on `main`, `objection_to`, the report's
+instructions, `catenary.solve`, `Chain.rounded_up` and `Plan.round_up_chains`. Their terms are defined in src/rules.stet.
 
 **The four facts are only tested.** They're about floating point, and are in src/numerics.stet. The
 tests try them on usual lines, extreme ones, and ones that are on the edge of a rounding step or a lift.

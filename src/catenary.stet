@@ -50,6 +50,17 @@ pub inline fn without_curve(load: Load) -> Hang? {
   none
 }
 
+// Returns the reach if the line is weightless, and so straight in any wind. That's often an exact
+// centimeter, which a float's last bit could round up, so it's worked out in whole numbers. It's
+// only for a load that `without_curve` has no answer for.
+pub inline fn straight_reach(load: Load) -> Meters? {
+  line = load.line
+  if line.chain > 0 and line.chain_weight > 0.0 { return none }
+  if line.rope > 0 and line.rope_weight > 0.0 { return none }
+  (length, water) = (line.length().units, load.water.units)
+  Meters.units((length * length - water * water - 1).isqrt() + 1)
+}
+
 type Extent { across: F64, up: F64 }
 
 // Measures a stretch of chain or rope that carries `top` newtons at its upper end. `weight` is in
@@ -113,5 +124,6 @@ pub fn solve(load: Load) -> Hang {
 
   if without_curve(load) is some(hang) { return hang }
   Balance { reach, lift } = balance(load)
-  Hang.rounded(reach, lift)
+  rounded = Hang.rounded(reach, lift)
+  Hang { ..rounded, reach: straight_reach(load) else rounded.reach }
 }

@@ -38,10 +38,12 @@ test "boats that are clear in a breeze can touch in a gale at low tide" {
   expect conflicts_in(moorings, weather_of("5,35", "4")).is_empty()
 }
 
-// Each of these lines reaches just 4 m in any wind, which rounds up to 4.01 m in some of them.
+// Each of these lines reaches 4 m in any wind. If it has a trace of weight, that rounds up to 4.01
+// m in some of them.
 test "boats that only rounding brings together touch from the plain solver's wind" {
   apart = each("26", "26.01", "26.02", "26.03")
-  rows = "A,0,0,3,0,0,5,0,Auk,9,3,1.5,1\nB,{apart},0,3,0,0,5,0,Brant,9,2,1,1"
+  weight = each("0", "1e-30")
+  rows = "A,0,0,3,0,0,5,{weight},Auk,9,3,1.5,1\nB,{apart},0,3,0,0,5,{weight},Brant,9,2,1,1"
   moorings = harbor_of([rows])
   for strongest in 1..16 {
     weather = weather_of(List.filled_by(strongest + 1, it => "{it}").join(","), "0")

@@ -372,7 +372,7 @@ inline fn Answers.sure_value(self, k: Lane) -> Int? {
   if (@value[k] - @doubt[k]).ceil() == most { most.to_int() } else { none }
 }
 
-// Returns an item for each load. It's made by `of_value` if a lane's answer is sure, and otherwise
+// Returns an item for each load. It's made by `of_value` if its value is sure, and otherwise
 // by `of_hang`, which is told whether that hang is.
 inline fn solve<T: Plain>(
   loads: [Load],
@@ -387,6 +387,8 @@ inline fn solve<T: Plain>(
     while at < loads.size and count < width {
       if catenary.without_curve(loads[at]) is some(hang) {
         found[at] = of_hang(hang, true)
+      } else if wanted is :reach and catenary.straight_reach(loads[at]) is some(reach) {
+        found[at] = of_value(reach.units)
       } else {
         group.put(count, loads[at])
         positions[count] = at

@@ -68,8 +68,8 @@ test "any number of mixed loads get the plain solver's answers, in order" (seed:
   expect hangs_of(loads) == loads.map(load => catenary.solve(load))
 }
 
-test "a reach that falls exactly on a centimeter is left to the plain solver" {
-  line = Line { chain: 0, chain_weight: 0.0, rope: 5, rope_weight: 0.0 }
+test "a lane whose reach falls exactly on a centimeter isn't trusted" {
+  line = Line { chain: 0, chain_weight: 0.0, rope: 5, rope_weight: each(0.0, 1e-30) }
   load = Load { line, water: 3, pull: 1001.0 }
   expect answers_for(load).0.sure_value(0) is none
   expect hangs_of([load]) == [catenary.solve(load)]

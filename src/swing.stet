@@ -5,8 +5,9 @@
 // of the conditions, if the plain solver's rounding errors don't upset that order.
 // - They can't for tides or lengths. Those differ by a centimeter at least, which moves the reach
 //   of even the longest line by 2.5e-8 m, and the errors are some 1e-12 m.
-// - They can for winds, since a straight line has the same reach in all of them. So where a
-//   corner's answer is too near a rounding step to be sure of, every wind is solved at its tide.
+// - They can for winds, since a line that's all but straight has much the same reach in each. So
+//   where a corner's answer is too near a rounding step to be sure of, every wind is solved at its
+//   tide.
 // numerics.stet states what that takes for granted, and the claims here prove the rest.
 import ./catenary { Anchor, Load }
 import ./harbor { Boat, Level, Meters, Mooring, to_float }

@@ -43,8 +43,8 @@ test "each mooring gets its own answers, across batches" {
   }
 }
 
-test "rounding can give a straight line its widest circle in a lighter wind" {
-  moorings = harbor_of(["A,0,0,3,0,0,5,0,Tern,9,3,1.5,1.4"]).moorings()
+test "rounding can give an all but weightless line its widest circle in a lighter wind" {
+  moorings = harbor_of(["A,0,0,3,0,0,5,1e-30,Tern,9,3,1.5,1.4"]).moorings()
   var wider = 0
   for strongest in 1..20 {
     weather = weather_of(List.filled_by(strongest, it => "{it + 1}").join(","), "0")

@@ -98,8 +98,9 @@ test "with --whole-meters, they get the plain rounding" (seed: u32) with scenari
   )
 }
 
-// A line that hangs straight, in the right depth, reaches a whole number of centimeters. The last
-// bit then decides how that's rounded, so a lighter wind can give the wider circle.
+// A line that hangs straight, in the right depth, reaches a whole number of centimeters. If it has
+// a trace of weight, the last bit decides how that's rounded, so a lighter wind can give the wider
+// circle.
 test "harbors of round numbers, where every tie comes up, get the plain output" (seed: u32)
     with scenarios {
   var rng = random.new(seed), rows = List<Text>()
@@ -107,7 +108,8 @@ test "harbors of round numbers, where every tie comes up, get the plain output" 
     x = "{at / 2 * 20 + rng.below(3)}.0{rng.below(3)}"
     line = one_of(
       edit rng,
-      "3,0,0,5,0 3,2,0,3,0 4,5,0,0,0 6,0,0,10,0 3,5,1e-9,0,0 3,8,30,1,0 3,9,50,0,0 -2,6,9,0,0",
+      "3,0,0,5,0 3,2,0,3,0 4,5,0,0,0 6,0,0,10,0 3,5,1e-9,0,0 3,8,30,1,0 3,9,50,0,0 -2,6,9,0,0"
+        + " 3,0,0,5,1e-30 3,2,1e-30,3,0 4,5,1e-30,0,0 6,0,0,10,1e-30",
     )
     boat = "{one_of(edit rng, "2 5 6 6 7")},2,1,{rng.below(4)}"
     rows.push("M{at},{x},{at % 2 * 60},{line},B{at},{boat}")
