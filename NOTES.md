@@ -92,8 +92,8 @@
   other is judged after the harbor has been read, just before the drawing is saved.
 - A symbolic link to the file that standard output or standard error is going to counts as that stream,
   as /dev/stdout does. The drawing is written to the stream, and nothing is replaced or refused. If the
-  stream is only open for reading, a file that mustn't be replaced is left as it was, and the run exits
-  with 3.
+  stream only has the file open for reading, and it holds anything but a drawing, it's left as it was and
+  the run exits with 3.
 - The drawings show the harbor as it stands. The SVG adds a green ring for the swing after each
   suggestion, refits included.
 - The terminal chart is at most 80 columns by 60 rows. It leaves out a label that doesn't fit its circle,

@@ -167,7 +167,8 @@ The searches for refits, cuts and swaps aren't proved. Each suggestion is solved
 on every run, and one that fails is never offered. It's those checks that are proved to be enough.
 
 The claims are in src/survey.stet and src/advice.stet, and on `main`, `objection_to`, the report's
-instructions, `catenary.solve`, `Chain.rounded_up` and `Plan.round_up_chains`. Their terms are defined in src/rules.stet.
+instructions, `catenary.solve`, `Chain.rounded_up` and `Plan.round_up_chains`. Their terms are defined in
+src/rules.stet.
 
 **The four facts are only tested.** They're about floating point, and are in src/numerics.stet. The
 tests try them on usual lines, extreme ones, and ones that are on the edge of a rounding step or a lift.
@@ -190,5 +191,7 @@ These are only tested as well:
   warns of every other.
 - Reading the file and the options, and turning the answers into text, drawings and an exit code. One
   test reads the report as a harbormaster would, follows it, and has a plain model judge the result.
+- That no row goes missing, which is tried with stray quote marks among the notes, and that the chart
+  counts every mark that it leaves out.
 - That `--svg`'s check refuses every file that isn't a drawing, and the file that the report is going to.
   It takes no lock, so it can't protect what another program writes while the drawing is being saved.
