@@ -1,12 +1,5 @@
 # Notes
 
-## Open questions about the spec
-- **Is it right to refuse a row that hides outside the limit on quoted cells?** With four ditto marks in
-  four columns of notes, a row's commas can land in one cell, and the line break before it in another.
-  The ticket reads such notes as before, but rule 11 forbids losing the row. So that file is refused too,
-  in the same words, if the line has a cell for each column and reads as a mooring. If it doesn't, it's
-  taken for a note.
-
 ## Rules that must always hold
 1. Every pair of boats that could touch is listed, once, and no other pair is. The list is the one
    that a plain solver gives.
@@ -24,7 +17,9 @@
 9. A run that exits with 0 or 1 hasn't lost its report to its own drawing. That doesn't cover a report
    that another program saves, as in `--svg out | tee out`.
 10. Rounding a new chain to whole meters never makes it shorter, and adds less than a meter to it.
-11. Every mooring's row in my file is either in the report, or the file is refused.
+11. Every mooring's row in my file is either in the report, or the file is refused. That has one limit.
+    Where several ditto marks put a row's commas and its line break in different cells, the file is only
+    refused if that row has a cell for each column and reads as a mooring. Otherwise it's taken for a note.
 
 ## Other rules that a user would notice
 - Two boats could touch if their swing circles meet at the same wind speed and tide, whichever way each
