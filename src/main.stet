@@ -1,20 +1,18 @@
 // The command line, and all input and output.
 import cli
-import file_changes
 import io
 import parallel
 import system
-import tasks
-import unix { Stderr }
 import ./chains { Chains }
 import ./chart
-import ./drawing { Drawing }
 import ./harbor { Harbor }
+import ./pages
 import ./reading { Reading }
 import ./report { Report }
 import ./survey { Survey }
+import ./svg_output
+import ./svg_target { Refusal }
 import ./weather { Tides, Weather, Winds }
-import ./pages
 
 // Finds which moored boats could touch and which anchors would be lifted, in every wind at every
 // tide. HARBOR is a CSV file, or - for standard input, with the columns mooring, x, y, depth,
@@ -51,45 +49,6 @@ fn complain(outcome: Outcome, message: Str) -> u8 {
   io.report(outcome.exit_code, "swing: {system.unquoted_line(message)}")
 }
 
-fn would_overwrite_input(options: Options) -> Bool {
-  svg = options.svg else return false
-  if options.harbor.path() is some(input) { return io.is_same_file(svg.path(), input) }
-
-  // A pipe doesn't say which file it came from, but a redirection does.
-  Stdin.stat_file() is :ok(input) and io.stat(svg.path()) is some(it) and it.is_same_file(input)
-}
-
-const drawing_start = "<svg"
-
-fn is_empty_or_drawing(path: Path) -> Bool {
-  var start = [u8(0); drawing_start.size]
-  size = io.open(path).read_at(0, edit start)
-  size == 0 or start[..size] == drawing_start.bytes
-}
-
-// Returns why the drawing mustn't be saved to a path, or none if it may be.
-fn objection_to(path: Path) -> Text? {
-  // Rule 8. An ordinary file never passes on account of its name, but only for what it holds.
-  claim if result is none {
-    is_empty_or_drawing(path) returned true
-      or any io.stat(given) returned found { identical(given, path) and found?.kind != :file }
-  }
-
-  {
-    if io.stat(path)?.kind != :file {
-      none
-    } else if not is_empty_or_drawing(path) {
-      "--svg only replaces a drawing, and \"{path.display()}\" isn't one"
-    } else if io.is_same_file(path, "/dev/stdout") {
-      "--svg would replace the file that the report is going to"
-    } else {
-      none
-    }
-  } catch e {
-    "--svg only replaces a drawing, and can't read {e}"
-  }
-}
-
 const piece_size = 512 * 1024
 
 fn read_harbor(path: Path?) -> Harbor {
@@ -111,70 +70,6 @@ fn prepare(survey: Survey, has_chart: Bool) -> (Text, Report) {
   )
 }
 
-fn add_pages(drawing: Drawing, survey: Survey, add: fn([u8]) fails io.Error) {
-  for at in 0..drawing.page_count() {
-    var page = pages.Page()
-    drawing.fill(survey, at, edit page)
-    add(page.bytes())
-  }
-}
-
-// Whether a path is a link to the file that a standard stream has open, as /dev/stdout can be.
-fn is_link_to(stream: Path, path: Path) -> Bool {
-  (io.stat_no_follow(path)?.kind == :link and io.is_same_file(path, stream)) catch _ { false }
-}
-
-// Writes the drawing to the standard stream that a path is a link to. This isn't left to
-// `save_or_print`, which replaces the file if the stream is only open for reading.
-fn print_drawing(survey: Survey, path: Path) {
-  drawing = Drawing(survey)
-  if is_link_to("/dev/stdout", path) {
-    {
-      io.with_stdout(add => add_pages(drawing, survey, add))
-      return
-    } catch e {
-      if not is_link_to("/dev/stderr", path) { fail e }
-    }
-  }
-
-  add_pages(drawing, survey, page => {
-    if Stderr.write(page) is :failed(reason) { fail io.error(path, reason) }
-  })
-}
-
-// Saves the drawing. Most of that time is spent waiting for the disk, so it returns what it has
-// prepared meanwhile.
-fn save_drawing(survey: Survey, path: Path, has_chart: Bool) -> (Text, Report)? {
-  drawing = Drawing(survey)
-
-  // Only a plain file can be written from several cores. Whatever else is at the path, or wrong
-  // with it, is left to `save_or_print`.
-  is_plain = (io.stat_no_follow(path).map(it => it.kind is :file) else true) catch _ { false }
-  if not is_plain {
-    io.save_or_print(path, add => add_pages(drawing, survey, add))
-    return none
-  }
-
-  var prepared: (Text, Report)? = none
-  file_changes.save_by_writer(path, (edit file) => {
-    file = pages.in_turn(
-      drawing.page_count(),
-      (at, edit page) => drawing.fill(survey, at, edit page),
-      file.take(),
-      (edit it, page) => it.add(page),
-    )
-    prepared = tasks.all(
-      () => file.sync(),
-      () => {
-        _ = tasks.sleep(1us)  // This lets the sync begin.
-        prepare(survey, has_chart)
-      },
-    ).1
-  })
-
-  prepared
-}
-
 fn main() -> u8 {
   // The one survey is of the harbor that was read, with the winds, tides, chains and rounding that
   // were asked for.
@@ -190,16 +85,14 @@ fn main() -> u8 {
   }
 
   // No file is changed but by saving the drawing, once, to a path that has just passed the check.
-  claim never uses files except [files.read, save_drawing]
-  claim save_drawing.calls.size <= 1
-  claim before save_drawing(_, path, _) { last objection_to(path) returned none }
+  claim never uses files except [files.read, svg_output.save]
+  claim svg_output.save.calls.size <= 1
+  claim before svg_output.save(_, path, _, _) { last svg_target.choose(path) returned :save(_) }
 
   options = cli.read<Options>("swing", reject_repeats: true) catch e { return cli.report(e) }
 
-  // A path that can't be looked at is refused later, when it's read or about to be replaced.
-  is_unsafe = would_overwrite_input(options) catch _ { false }
-  if is_unsafe {
-    return complain(:bad_input, "--svg names the harbor's own file")
+  if options.svg is some(svg) and svg_target.is_harbor_file(svg.path(), options.harbor.path()) {
+    return complain(:bad_input, "{Refusal.harbor_file}")
   }
 
   harbor = read_harbor(options.harbor.path()) catch e { return complain(:bad_input, "{e}") }
@@ -207,24 +100,18 @@ fn main() -> u8 {
   survey = Survey(harbor, weather, options.chains, options.whole_meters)
 
   // The drawing comes first, so that it's saved even if the report's reader goes away.
-  var prepared: (Text, Report)? = none
-  if options.svg is some(svg) {
-    // This waits until now, since whatever pipes the harbor in may have been filling that file.
-    path = svg.path()
-    {
-      match objection_to(path) {
-        none => prepared = save_drawing(survey, path, options.chart)
-        some(_) if is_link_to("/dev/stdout", path) or is_link_to("/dev/stderr", path) => {
-          print_drawing(survey, path)
-        }
-        some(why) => return complain(:bad_input, why)
-      }
-    } catch e {
-      return complain(:output_lost, "the drawing wasn't saved: {e}")
+  (chart_text, report) = {
+    match options.svg {
+      some(svg) => svg_output.write(survey, svg.path(), () => prepare(survey, options.chart))
+      none => prepare(survey, options.chart)
+    }
+  } catch e {
+    return match e {
+      Refusal(why) => complain(:bad_input, "{why}")
+      io.Error(why) => complain(:output_lost, "the drawing wasn't saved: {why}")
     }
   }
 
-  (chart_text, report) = take prepared else prepare(survey, options.chart)
   io.with_stdout(add => {
     add(chart_text)
     pages.in_turn(
