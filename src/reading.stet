@@ -2,42 +2,9 @@
 import csv
 import masks
 import parallel
-import ./harbor {
-  Boat, BoatSize, Coordinate, Harbor, Length, Level, Line, Mooring, Name, Point, Weight, block_size,
-}
-import ./quick_rows { Layout }
-
-data Row {
-  mooring: Name,
-  x: Coordinate,
-  y: Coordinate,
-  depth: Level,
-  chain: Length,
-  chain_weight: Weight,
-  rope: Length,
-  rope_weight: Weight,
-  boat: Name,
-  length: BoatSize,
-  beam: BoatSize,
-  height: BoatSize,
-  draft: Length,
-}
-
-Row is csv.Csv
-
-fn Row.to_mooring(self) -> Mooring {
-  Mooring {
-    anchor: Point { x: @x, y: @y },
-    depth: @depth,
-    line: Line {
-      chain: @chain,
-      chain_weight: @chain_weight,
-      rope: @rope,
-      rope_weight: @rope_weight,
-    },
-    boat: Boat { length: @length, beam: @beam, height: @height, draft: @draft },
-  }
-}
+import ./harbor { Harbor, block_size }
+import ./reading/columns { Row, column_name, is_needed }
+import ./reading/quick_rows { Layout }
 
 pub type Invalid =
   | not_text
@@ -148,17 +115,14 @@ pub fn Reading.add(edit self, input: [u8], is_last: Bool = false) -> Size {
   used
 }
 
-fn column_name(title: Str) -> Text { title.trim().lower_ascii() }
-
 // The library refuses any two columns with the same title, even if neither is needed. So this gives
 // those their own titles, and returns none if there are no such columns.
 fn with_distinct_extras(text: Str) -> Text? {
   var header = csv.reader(text, ','), seen = Set<Text>(), changes = List<csv.Change>()
   if not header.next() { return none }
-  needed = csv.column_names<Row>()
   for column, title in header.row {
     name = column_name(title)
-    if not needed.has(name) and not seen.add(name) {
+    if not is_needed(name) and not seen.add(name) {
       changes.push(:set(header.row_number, column, "{title} (column {column + 1})"))
     }
   }
@@ -177,9 +141,8 @@ const commas_in_row = 12
 inline fn commas_in(text: Str) -> Int { text.bytes.count(it => it == ',') }
 
 fn is_mooring(titles: [Text], line: Str) -> Bool {
-  needed = csv.column_names<Row>()
   names =
-    titles.map(title => column_name(title)).map(it => if needed.has(it) { it } else { Text("") })
+    titles.map(title => column_name(title)).map(it => if is_needed(it) { it } else { Text("") })
   text = "{names.join(",")}\n{line.replace("\"", "")}"
   rows = csv.decode<Row>(text, ',', csv.RecordOptions { trim_cells: true }) catch _ { return false }
   not rows.is_empty()

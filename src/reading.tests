@@ -1,5 +1,6 @@
 import random
 import ./fixtures { header }
+import ./harbor { Boat, Line, Mooring, Point }
 import ./plain/register
 
 const row = "A1,10,-20.5,4,15,4.5,6,0.03,Tern,9,3,1.5,1.4"

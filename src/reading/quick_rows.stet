@@ -2,10 +2,11 @@
 // on any mistake, and leaves those to the CSV library.
 import csv
 import masks
-import ./harbor {
+import ../harbor {
   Block, Name, Packed, PackedCoordinate, PackedLength, PackedLevel, PackedSize, Weight,
 }
-import ./names { is_simple_byte, max_simple_size }
+import ../names { is_simple_byte, max_simple_size }
+import ./columns { column_name }
 
 type Kind = words | length | weight
 
@@ -31,10 +32,13 @@ pub type Layout { fields: List<Field> }
 
 pub fn Layout.of(header: [u8]) -> Layout? {
   reader = csv.named_reader(try header.utf8(), ',') catch _ { return none }
-  if reader.names.any(name => name.has('\r')) { return none }
-  titles = reader.names.map(name => name.trim().lower_ascii())
-  if Set.of(titles).size != titles.size { return none }
-  fields = titles.map(title => Field.from_name(title) else :other)
+
+  // A title with a line break may hide a row, which only the slower reader checks for. The header
+  // ends at its first line feed, so a carriage return is the only break that a title can have.
+  if reader.names.any(title => title.has('\r')) { return none }
+  column_names = reader.names.map(title => column_name(title))
+  if Set.of(column_names).size != column_names.size { return none }
+  fields = column_names.map(name => Field.from_name(name) else :other)
   if Field.all.all(it => it is :other or fields.has(it)) { Layout { fields } } else { none }
 }
 
