@@ -3,6 +3,8 @@
 import csv
 import /src/harbor { BoatSize, Coordinate, Length, Level, Line, Name, Point, Weight }
 import /src/reading { Invalid }
+import /src/reading/hidden_rows { HiddenRow }
+import /src/reading/repeated_names { RepeatedName }
 
 pub data Boat { name: Name, length: BoatSize, beam: BoatSize, height: BoatSize, draft: Length }
 pub data Mooring { name: Name, anchor: Point, depth: Level, line: Line, boat: Boat }
@@ -61,7 +63,7 @@ fn refuse_hidden_rows(text: Str) {
     if not has_row { return }
     for cell in reader.row {
       if (cell.has('\n') or cell.has('\r')) and cell.split(',').count() > 12 {
-        fail Invalid.hidden_row(reader.line)
+        fail HiddenRow { line: reader.line }
       }
     }
   }
@@ -74,7 +76,7 @@ pub fn parse(file: Str) -> List<Mooring> {
   reader.rename_columns(name => name.trim().lower_ascii())
   while reader.next() {
     row = reader.decode<Row>(csv.RecordOptions { trim_cells: true })
-    if names.has(row.mooring) { fail Invalid.repeated_name(row.mooring, reader.line) }
+    if names.has(row.mooring) { fail RepeatedName { name: row.mooring, line: reader.line } }
     names.add(row.mooring)
     moorings.push(row.to_mooring())
   }

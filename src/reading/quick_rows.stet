@@ -2,10 +2,10 @@
 // on any mistake, and leaves those to the CSV library.
 import csv
 import masks
-import ../harbor {
+import /src/harbor {
   Block, Name, Packed, PackedCoordinate, PackedLength, PackedLevel, PackedSize, Weight,
 }
-import ../names { is_simple_byte, max_simple_size }
+import /src/names { is_simple_byte, max_simple_size }
 import ./columns { column_name }
 
 type Kind = words | length | weight
