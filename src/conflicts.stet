@@ -27,12 +27,6 @@ pub fn Conflict.other_than(self, at: u32) -> u32 {
   if at == @first { @second } else { @first }
 }
 
-// Returns none in the rare case that it turns on how a lighter wind's circles are rounded.
-pub inline fn surely_touch(a: Swing, b: Swing, apart: Meters) -> Bool? {
-  if apart <= a.radius() + b.radius() { return true }
-  if apart > a.widest() + b.widest() { false } else { none }
-}
-
 // Returns how far two boats' circles reach into each other in each wind.
 fn overlaps(a: Mooring, b: Mooring, weather: Weather) -> List<Meters> {
   claim result.size == weather.winds.speeds.size
@@ -47,11 +41,34 @@ fn overlaps(a: Mooring, b: Mooring, weather: Weather) -> List<Meters> {
   List.filled_by(first.size, wind => first[wind] + second[wind] - apart)
 }
 
-pub fn touch_in_some_wind(a: Mooring, b: Mooring, weather: Weather) -> Bool {
+fn touch_in_some_wind(a: Mooring, b: Mooring, weather: Weather) -> Bool {
   claim if numerics.hold() { result == could_touch(a, b, weather) }
 
   proof if numerics.hold() { low_tide_decides(a, b, weather) }
   overlaps(a, b, weather).any(it => it >= 0)
+}
+
+// Whether two boats with these swings could touch. The swings settle that unless it turns on how a
+// lighter wind's circles are rounded. That's rare, so their moorings are only fetched then.
+pub inline fn swings_touch(
+  first: Swing,
+  second: Swing,
+  apart: Meters,
+  weather: Weather,
+  moorings: fn() -> (Mooring, Mooring),
+) -> Bool {
+  claim if numerics.hold() and moorings() returns (a, b) {
+    if first.describes(a, weather)
+        and second.describes(b, weather)
+        and apart == discs.distance(a.anchor, b.anchor) {
+      result == could_touch(a, b, weather)
+    }
+  }
+
+  if apart <= first.radius() + second.radius() { return true }
+  if apart > first.widest() + second.widest() { return false }
+  (a, b) = moorings()
+  touch_in_some_wind(a, b, weather)
 }
 
 pub spec fn are_swings_of(swings: [Swing], harbor: Harbor, weather: Weather) -> Bool {
@@ -188,12 +205,7 @@ inline fn pair_could_touch(
   proved require apart == discs.distance(harbor.mooring(a).anchor, harbor.mooring(b).anchor)
   claim if numerics.hold() { result == pair_touches(harbor, weather, a, b) }
 
-  proof if numerics.hold() {
-    swings_decide(swings[a], swings[b], harbor.mooring(a), harbor.mooring(b), weather)
-  }
-
-  surely_touch(swings[a], swings[b], apart)
-    else touch_in_some_wind(harbor.mooring(a), harbor.mooring(b), weather)
+  swings_touch(swings[a], swings[b], apart, weather, () => (harbor.mooring(a), harbor.mooring(b)))
 }
 
 // Returns the conflicts whose first mooring is in one block.

@@ -4,9 +4,7 @@ part advice, refitting, proofs/plan
 
 import parallel
 import ./chains { Chain }
-import ./conflicts {
-  Conflict, are_swings_of, is_each_once, is_grid_of, lists, surely_touch, touch_in_some_wind,
-}
+import ./conflicts { Conflict, are_swings_of, is_each_once, is_grid_of, lists, swings_touch }
 import ./growth
 import ./harbor { Harbor, Level, Meters, Mooring, block_size }
 import ./numerics
@@ -299,12 +297,7 @@ inline fn Plan.could_reach(
   proved require not numerics.hold() or swing.describes(other, @weather)
   claim if numerics.hold() { result == could_touch(other, @mooring(at, stage), @weather) }
 
-  proof if numerics.hold() {
-    conflicts.swings_decide(swing, @swing(at, stage), other, @mooring(at, stage), @weather)
-  }
-
-  surely_touch(swing, @swing(at, stage), apart)
-    else touch_in_some_wind(other, @mooring(at, stage), @weather)
+  swings_touch(swing, @swing(at, stage), apart, @weather, () => (other, @mooring(at, stage)))
 }
 
 // Whether a mooring is clear of another, whether or not that one's change is made.
@@ -368,13 +361,8 @@ fn Plan.try_swap(self, a: Size, b: Size) -> (Outcome, Outcome)? {
   [swing_a, swing_b] = swing.solve([at_a, at_b], @weather) else panic("there are two")
   if swing_a.is_lifted() or swing_b.is_lifted() { return none }
 
-  proof if numerics.hold() {
-    conflicts.swings_decide(swing_a, swing_b, at_a, at_b, @weather)
-  }
-
-  do_touch = surely_touch(swing_a, swing_b, discs.distance(first.anchor, second.anchor))
-    else touch_in_some_wind(at_a, at_b, @weather)
-  if do_touch
+  apart = discs.distance(first.anchor, second.anchor)
+  if swings_touch(swing_a, swing_b, apart, @weather, () => (at_a, at_b))
       or not @is_clear_of_others(at_a, swing_a, a, b)
       or not @is_clear_of_others(at_b, swing_b, a, b) {
     return none
@@ -478,18 +466,9 @@ inline fn Plan.could_touch(self, conflict: Conflict, first: Stage, second: Stage
   }
 
   (a, b) = (conflict.first, conflict.second)
-  proof if numerics.hold() and conflict.is_in(@harbor) {
-    conflicts.swings_decide(
-      @swing(a, first),
-      @swing(b, second),
-      @mooring(a, first),
-      @mooring(b, second),
-      @weather,
-    )
-  }
-
-  surely_touch(@swing(a, first), @swing(b, second), conflict.apart())
-    else touch_in_some_wind(@mooring(a, first), @mooring(b, second), @weather)
+  swings_touch(@swing(a, first), @swing(b, second), conflict.apart(), @weather, () => {
+    (@mooring(a, first), @mooring(b, second))
+  })
 }
 
 pub inline fn Plan.clears(self, conflict: Conflict) -> Bool {

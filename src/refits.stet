@@ -1,6 +1,6 @@
 // Proposes a new chain for each anchor that's lifted.
 import ./chains { Chains }
-import ./conflicts { surely_touch, touch_in_some_wind }
+import ./conflicts { swings_touch }
 import ./discs { Disc, Meeting }
 import ./harbor { Mooring }
 import ./plan { Plan }
@@ -12,9 +12,9 @@ fn could_touch_anybody(plan: Plan, at: Size, proposed: Mooring, swing: Swing) ->
   var near = List<Meeting>()
   plan.grid.find_meetings(Disc { center: proposed.anchor, radius: swing.widest() }, 0, edit near)
   near.any(it => {
-    it.number != at
-      and (surely_touch(swing, plan.before[it.number], it.apart)
-        else touch_in_some_wind(proposed, plan.harbor.mooring(it.number), plan.weather))
+    it.number != at and swings_touch(swing, plan.before[it.number], it.apart, plan.weather, () => {
+      (proposed, plan.harbor.mooring(it.number))
+    })
   })
 }
 
