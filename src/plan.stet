@@ -308,6 +308,31 @@ spec fn Plan.is_clear_of(self, proposed: Mooring, other: Int) -> Bool {
     and not could_touch(proposed, changed(@after[other], other, @harbor), @weather)
 }
 
+// Returns every mooring that a proposal could touch, with or without that one's change, and perhaps
+// some others.
+inline fn Plan.circles_near(self, proposed: Mooring, swing: Swing) -> List<Meeting> {
+  proved require not numerics.hold() or swing.describes(proposed, @weather)
+  proved require proposed.longest_swing() <= @longest_swing
+  claim every it in result {
+    it.number < @harbor.size
+      and it.apart == discs.distance(proposed.anchor, @harbor.mooring(it.number).anchor)
+  }
+
+  claim every other in 0..@harbor.size {
+    if numerics.hold() and not @is_clear_of(proposed, other) {
+      result.any(it => it.number == other)
+    }
+  } by {
+    search_is_wide_enough(self, proposed, swing, other, :before)
+    search_is_wide_enough(self, proposed, swing, other, :after)
+  }
+
+  var near = List<Meeting>()
+  around = Disc { center: proposed.anchor, radius: swing.widest() + @most_growth }
+  @grid.find_meetings(around, 0, edit near)
+  near
+}
+
 // Whether a mooring with this swing is clear of every other but a and b.
 simd fn Plan.is_clear_of_others(self, proposed: Mooring, swing: Swing, a: Size, b: Size) -> Bool {
   proved require not numerics.hold() or swing.describes(proposed, @weather)
@@ -318,17 +343,7 @@ simd fn Plan.is_clear_of_others(self, proposed: Mooring, swing: Swing, a: Size, 
     }
   }
 
-  var near = List<Meeting>()
-  around = Disc { center: proposed.anchor, radius: swing.widest() + @most_growth }
-  @grid.find_meetings(around, 0, edit near)
-  prove every other in 0..@harbor.size {
-    if numerics.hold() and not @is_clear_of(proposed, other) { near.any(it => it.number == other) }
-  } by {
-    search_is_wide_enough(self, proposed, swing, other, :before)
-    search_is_wide_enough(self, proposed, swing, other, :after)
-  }
-
-  for it in near {
+  for it in @circles_near(proposed, swing) {
     if it.number == a or it.number == b { continue }
     if @could_reach(it.number, :before, proposed, swing, it.apart) { return false }
     if @could_reach(it.number, :after, proposed, swing, it.apart) { return false }

@@ -27,16 +27,8 @@ fn Plan.neighbors(self, at: Size, proposed: Mooring, swing: Swing) -> List<Neigh
     if numerics.hold() and other != at { @is_covered(other, result, proposed) }
   }
 
-  var near = List<Meeting>(), found = List<Neighbor>()
-  around = Disc { center: proposed.anchor, radius: swing.widest() + @most_growth }
-  @grid.find_meetings(around, 0, edit near)
-  prove every other in 0..@harbor.size {
-    if numerics.hold() and not @is_clear_of(proposed, other) { near.any(it => it.number == other) }
-  } by {
-    search_is_wide_enough(self, proposed, swing, other, :before)
-    search_is_wide_enough(self, proposed, swing, other, :after)
-  }
-
+  near = @circles_near(proposed, swing)
+  var found = List<Neighbor>()
   for rank, it in near {
     invariant every neighbor in found { neighbor.at < @harbor.size and neighbor.at != at }
     invariant every done in near[..rank] {
