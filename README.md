@@ -166,7 +166,7 @@ Both lists hold with `--whole-meters` too, though it may lead to different cuts 
 The searches for refits, cuts and swaps aren't proved. Each suggestion is solved and checked for safety
 on every run, and one that fails is never offered. It's those checks that are proved to be enough.
 
-The claims are in src/survey.stet and src/advice.stet, and on `main`, `svg_target.choose`, the report's
+The claims are in src/survey.stet and src/promises.stet, and on `main`, `svg_target.choose`, the report's
 instructions, `catenary.solve`, `Chain.rounded_up` and `Plan.round_up_chains`. Their terms are defined in
 src/rules.stet.
 

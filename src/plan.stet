@@ -1,6 +1,6 @@
 // The changes that are suggested for a harbor. The searches only propose them, by shortcuts that
 // needn't be trusted. A Plan solves each proposal for itself, and refuses one that could do harm.
-part advice, refitting, proofs/plan
+part promises, refitting, proofs/plan
 
 import parallel
 import ./chains { Chain }

@@ -1,14 +1,14 @@
 // Everything that's worked out about a harbor.
 import ./chains { Chains }
 import ./conflicts { Conflict, is_each_once, lists }
-import ./cuts { Cuts }
 import ./harbor { Harbor, Meters, block_size }
 import ./numerics
 import ./plan { Plan }
-import ./refits
 import ./rules { could_lift, could_touch, is_too_short }
+import ./searches/cuts { Cuts }
+import ./searches/refits
+import ./searches/swaps
 import ./short_lines
-import ./swaps
 import ./swing
 import ./weather { Weather }
 

@@ -1,10 +1,10 @@
 // Proposes a new chain for each anchor that's lifted.
-import ./chains { Chains }
-import ./conflicts { swings_touch }
-import ./discs { Disc, Meeting }
-import ./harbor { Mooring }
-import ./plan { Plan }
-import ./swing { Swing }
+import /src/chains { Chains }
+import /src/conflicts { swings_touch }
+import /src/discs { Disc, Meeting }
+import /src/harbor { Mooring }
+import /src/plan { Plan }
+import /src/swing { Swing }
 
 // Whether a mooring's proposal could touch any other boat, as the harbor stands. The plan has to
 // have made room for it.

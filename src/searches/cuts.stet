@@ -1,12 +1,12 @@
 // Proposes shorter lines.
-import ./catenary { Load }
-import ./conflicts { Conflict }
-import ./harbor { Meters, block_size }
-import ./lanes
-import ./lifting
-import ./plan { CutLength, Plan, cut_limit }
-import ./swing { Swing }
-import ./weather { Condition }
+import /src/catenary { Load }
+import /src/conflicts { Conflict }
+import /src/harbor { Meters, block_size }
+import /src/lanes
+import /src/lifting
+import /src/plan { CutLength, Plan, cut_limit }
+import /src/swing { Swing }
+import /src/weather { Condition }
 
 const step: Meters = 0.1
 

@@ -1,6 +1,6 @@
-import ./chains { weight_text }
-import ./fixtures { chains_of, harbor_of, weather_of }
-import ./survey { Survey }
+import /src/chains { weight_text }
+import /src/fixtures { chains_of, harbor_of, weather_of }
+import /src/survey { Survey }
 
 // Gannet lifts its anchor. It needs 23.60 m at 4.5 kg/m, 18.30 m at 7, or 13.30 m at 12.
 const gannet = "3.8,18,4.5,6,0.03,Gannet,10.4,3.4,1.6,1.7"

@@ -2,12 +2,12 @@
 // quick tests that let through some boats that won't fit, but turn away none that will.
 import masks
 import sorted/numbers
-import ./discs { Disc, Meeting }
-import ./harbor { Boat, Harbor, Meters, Mooring, PackedCoordinate, Point, block_size }
-import ./lanes
-import ./lifting
-import ./plan { Plan }
-import ./swing
+import /src/discs { Disc, Meeting }
+import /src/harbor { Boat, Harbor, Meters, Mooring, PackedCoordinate, Point, block_size }
+import /src/lanes
+import /src/lifting
+import /src/plan { Plan }
+import /src/swing
 
 // A boat has to be shorter than `space` to fit. That's the gap to the nearest circle, which is
 // `tightest`'s, less the least that the line can reach. `next_space` goes by the next nearest, for

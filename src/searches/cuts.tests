@@ -1,4 +1,4 @@
-import ./fixtures { harbor_of, weather_of }
+import /src/fixtures { harbor_of, weather_of }
 
 fn lines_after(rows: [Str], winds: Str) -> List<(Meters, Meters)> {
   var plan = Plan(harbor_of(rows), weather_of(winds, "0,3"))

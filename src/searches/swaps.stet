@@ -1,14 +1,14 @@
 // Proposes that two boats trade moorings, for the conflicts that shorter lines can't clear.
 import parallel
 import sorted/numbers
+import /src/catenary
+import /src/conflicts { Conflict }
+import /src/harbor { Harbor, Mooring }
+import /src/lanes
+import /src/lifting
+import /src/plan { Plan, is_deep_enough }
+import /src/swing
 import ./berths { Berths, Candidate, Ring, number_of }
-import ./conflicts { Conflict }
-import ./harbor { Harbor, Mooring }
-import ./lanes
-import ./lifting
-import ./plan { Plan, is_deep_enough }
-import ./swing
-import ./catenary
 
 // The first batch fills the lanes once, and each after it is twice as large.
 const first_batch_size = 16

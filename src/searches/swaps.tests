@@ -1,6 +1,6 @@
 import random
-import ./fixtures { crowded_harbor, harbor_of, some_weather, weather_of }
-import ./plan { Change }
+import /src/fixtures { crowded_harbor, harbor_of, some_weather, weather_of }
+import /src/plan { Change }
 
 fn swaps_for(rows: [Str]) -> List<Change> {
   weather = weather_of("0,25", "0,3")
