@@ -1,10 +1,12 @@
-// The changes that are suggested for a harbor. The searches only propose them, by shortcuts that
-// needn't be trusted. A Plan solves each proposal for itself, and refuses one that could do harm.
-part promises, refitting, proofs/plan
+// The changes that are suggested for a harbor. The code in searches/ only proposes them, by
+// shortcuts that needn't be trusted. A Plan solves each proposal for itself, in safety/, and
+// refuses one that could do harm.
+part promises, safety/cuts, safety/refits, safety/swaps, proofs/plan
 
 import parallel
 import ./chains { Chain }
 import ./conflicts { Conflict, are_swings_of, is_each_once, is_grid_of, lists, swings_touch }
+import ./discs { Disc, Grid, Meeting }
 import ./growth
 import ./harbor { Harbor, Level, Meters, Mooring, block_size }
 import ./numerics
@@ -13,7 +15,6 @@ import ./rules {
 }
 import ./swing { Swing }
 import ./weather { Weather }
-import ./discs { Disc, Grid, Meeting }
 
 // In centimeters. A cut can take all of the longest rope, and go on into the longest chain.
 pub type CutLength = i32 where 0 <= it <= 200_000
@@ -179,127 +180,6 @@ pub fn Plan.mooring(self, at: Size, stage: Stage) -> Mooring {
   }
 }
 
-// Whether a mooring has been left alone, or has had a safe cut as its only change.
-spec fn is_same_or_cut(
-  now: Outcome,
-  was: Outcome,
-  at: Int,
-  harbor: Harbor,
-  weather: Weather,
-) -> Bool {
-  opaque
-
-  now == was
-    or (was.partner == at
-      and was.cut == 0
-      and was.chain is none
-      and now.partner == at
-      and now.chain is none
-      and now.swing.widest() <= was.swing.widest()
-      and is_safe(now, at, harbor, weather))
-}
-
-// The most that may come off a line.
-pub inline fn cut_limit(mooring: Mooring, high_tide: Level) -> Meters {
-  max(mooring.line.length() - mooring.least_line(high_tide), 0)
-}
-
-inline fn with_cut(mooring: Mooring, cut: CutLength) -> Mooring {
-  Mooring { ..mooring, line: mooring.line.shortened(Meters.units(cut)) }
-}
-
-// `part` has the outcomes from `start` on.
-fn shorten_block(
-  edit part: [Outcome],
-  start: Size,
-  cuts: [CutLength],
-  harbor: Harbor,
-  weather: Weather,
-) {
-  proved require start + part.size <= harbor.size, cuts.size == harbor.size
-  claim every at, it in part {
-    is_same_or_cut(it, (old part)[at], start + at, harbor, weather)
-  }
-
-  high_tide = weather.tides.high()
-  var places = List<Size>()
-  for at, outcome in part {
-    invariant every it in places {
-      it < at
-        and part[it].partner == start + it
-        and part[it].cut == 0
-        and part[it].chain is none
-        and 0 < cuts[start + it] <= cut_limit(harbor.mooring(start + it), high_tide).units
-    }
-
-    if cuts[start + at] == 0 or outcome.cut != 0 or outcome.partner != start + at { continue }
-    if outcome.chain is not none { continue }
-    if cuts[start + at] <= cut_limit(harbor.mooring(start + at), high_tide).units {
-      places.push(at)
-    }
-  }
-
-  proposals = places.map(at => with_cut(harbor.mooring(start + at), cuts[start + at]))
-
-  for rank, proposed in swing.solve(proposals, weather) {
-    at = places[rank]
-    if proposed.is_lifted() or proposed.widest() > part[at].swing.widest() { continue }
-    outcome = Outcome { swing: proposed, partner: u32(start + at), cut: cuts[start + at] }
-
-    part[at] = outcome
-  }
-}
-
-fn shorten_all(edit after: [Outcome], cuts: [CutLength], harbor: Harbor, weather: Weather) {
-  proved require after.size == harbor.size, cuts.size == harbor.size
-  claim every at, it in after { is_same_or_cut(it, (old after)[at], at, harbor, weather) }
-
-  after.parallel_chunks(block_size, (start, edit part) => {
-    shorten_block(edit part, start, cuts, harbor, weather)
-  })
-}
-
-// Takes these centimeters off each mooring's line, apart from any that has another change, that
-// would be left a stub, or whose anchor would then lift.
-pub fn Plan.shorten(edit self, cuts: [CutLength]) {
-  require cuts.size == @after.size
-
-  claim identical(@before, old @before)
-  claim identical(@harbor, old @harbor) and identical(@weather, old @weather)
-
-  spec was = @after
-  shorten_all(edit @after, cuts, @harbor, @weather)
-  prove every at, it in @after {
-    it.partner == was[at].partner
-      and it.swing.widest() <= was[at].swing.widest()
-      and is_safe(it, at, @harbor, @weather)
-  }
-
-  proof cuts_keep_boats_clear(was, @after, @harbor, @weather)
-}
-
-// A boat may move to a mooring where it always floats, or to one that's no shallower than its own.
-pub inline fn is_deep_enough(from: Mooring, to: Mooring, low_tide: Meters) -> Bool {
-  to.depth >= from.depth or to.depth + low_tide > from.boat.draft
-}
-
-// Whether one mooring, at either stage, could touch another that has this swing.
-inline fn Plan.could_reach(
-  self,
-  at: Size,
-  stage: Stage,
-  other: Mooring,
-  swing: Swing,
-  apart: Meters,
-) -> Bool {
-  proved require at < @harbor.size,
-    apart == discs.distance(other.anchor, @harbor.mooring(at).anchor)
-  proved require not numerics.hold() or swing.describes(other, @weather)
-  claim if numerics.hold() { result == could_touch(other, @mooring(at, stage), @weather) }
-
-  swings_touch(swing, @swing(at, stage), apart, @weather, () => (other, @mooring(at, stage)))
-}
-
 // Whether a mooring is clear of another, whether or not that one's change is made.
 spec fn Plan.is_clear_of(self, proposed: Mooring, other: Int) -> Bool {
   require 0 <= other < @harbor.size
@@ -331,83 +211,6 @@ inline fn Plan.circles_near(self, proposed: Mooring, swing: Swing) -> List<Meeti
   around = Disc { center: proposed.anchor, radius: swing.widest() + @most_growth }
   @grid.find_meetings(around, 0, edit near)
   near
-}
-
-// Whether a mooring with this swing is clear of every other but a and b.
-simd fn Plan.is_clear_of_others(self, proposed: Mooring, swing: Swing, a: Size, b: Size) -> Bool {
-  proved require not numerics.hold() or swing.describes(proposed, @weather)
-  proved require proposed.line.length() + proposed.boat.length <= @harbor.longest_swing()
-  claim if numerics.hold() {
-    result == every other in 0..@harbor.size {
-      other == a or other == b or @is_clear_of(proposed, other)
-    }
-  }
-
-  for it in @circles_near(proposed, swing) {
-    if it.number == a or it.number == b { continue }
-    if @could_reach(it.number, :before, proposed, swing, it.apart) { return false }
-    if @could_reach(it.number, :after, proposed, swing, it.apart) { return false }
-  }
-
-  true
-}
-
-// Returns the outcomes of a swap, if both boats then float, touch nobody, and leave their anchors
-// at rest.
-fn Plan.try_swap(self, a: Size, b: Size) -> (Outcome, Outcome)? {
-  proved require a < @harbor.size, b < @harbor.size, a != b
-  claim if result is some((at_a, at_b)) {
-    at_a.partner == b
-      and at_b.partner == a
-      and is_safe(at_a, a, @harbor, @weather)
-      and is_safe(at_b, b, @harbor, @weather)
-  }
-
-  claim if numerics.hold() and result is some((at_a, at_b)) {
-    @is_clear_swap(changed(at_a, a, @harbor), changed(at_b, b, @harbor), a, b)
-  }
-
-  (first, second, low_tide) = (@harbor.mooring(a), @harbor.mooring(b), @weather.tides.low())
-  if not is_deep_enough(first, second, low_tide) or not is_deep_enough(second, first, low_tide) {
-    return none
-  }
-
-  (at_a, at_b) = (Mooring { ..first, boat: second.boat }, Mooring { ..second, boat: first.boat })
-  [swing_a, swing_b] = swing.solve([at_a, at_b], @weather) else panic("there are two")
-  if swing_a.is_lifted() or swing_b.is_lifted() { return none }
-
-  apart = discs.distance(first.anchor, second.anchor)
-  if swings_touch(swing_a, swing_b, apart, @weather, () => (at_a, at_b))
-      or not @is_clear_of_others(at_a, swing_a, a, b)
-      or not @is_clear_of_others(at_b, swing_b, a, b) {
-    return none
-  }
-
-  outcomes =
-    (Outcome { swing: swing_a, partner: u32(b) }, Outcome { swing: swing_b, partner: u32(a) })
-  prove identical(changed(outcomes.0, a, @harbor), at_a)
-
-  prove identical(changed(outcomes.1, b, @harbor), at_b)
-
-  outcomes
-}
-
-// Has two boats trade moorings, if neither has a change yet and the swap is safe.
-pub fn Plan.swap(edit self, a: Size, b: Size) -> Bool {
-  require a < @before.size, b < @before.size
-
-  claim identical(@before, old @before)
-  claim identical(@harbor, old @harbor) and identical(@weather, old @weather)
-  claim if result { @after[a].partner == b } else { @after == old @after }
-
-  if a == b or @change_at(a) is not none or @change_at(b) is not none { return false }
-  (at_a, at_b) = @try_swap(a, b) else return false
-  proof swap_keeps_boats_clear(self, a, b, at_a, at_b)
-  growth = max(at_a.swing.widest() - @before[a].widest(), at_b.swing.widest() - @before[b].widest())
-  @most_growth = max(@most_growth, growth)
-  @after[a] = at_a
-  @after[b] = at_b
-  true
 }
 
 pub type Change = shorten(at: Size) | refit(at: Size) | swap(first: Size, second: Size)
