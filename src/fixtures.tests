@@ -1,16 +1,19 @@
-// Harbors and weather for the tests.
+// Harbors and weather for the tests, and ways to list what the program only takes one at a time.
 import random
 import ./catenary { Load }
 import ./chains { Chains }
 import ./harbor { Boat, Harbor, Line, Meters, Mooring, Point }
-import ./reading
-import ./weather { Tides, Weather, Winds }
+import ./plan { Change, Plan }
+import ./reading { Reading }
+import ./weather { Condition, Tides, Weather, Winds }
 
 pub const header =
   "mooring,x,y,depth,chain,chain_weight,rope,rope_weight,boat,length,beam,height,draft\n"
 
+pub fn parse(text: Str) -> Harbor { Reading().finish(text.bytes) }
+
 pub fn harbor_of(rows: [Str]) -> Harbor {
-  reading.parse(header + rows.join("\n")) catch e { panic("{e}") }
+  parse(header + rows.join("\n")) catch e { panic("{e}") }
 }
 
 pub fn weather_of(winds: Str, tides: Str) -> Weather {
@@ -21,6 +24,21 @@ pub fn weather_of(winds: Str, tides: Str) -> Weather {
 }
 
 pub fn chains_of(weights: Str) -> Chains { Chains.read(weights) else panic("bad chains") }
+
+pub fn moorings_of(harbor: Harbor) -> List<Mooring> {
+  List.filled_by(harbor.size, at => harbor.mooring(at))
+}
+
+// Pairs every wind with every tide, from the lightest wind to the strongest, so that the first with
+// a problem gives its "From wind". These positions aren't `Weather.condition`'s, which go by tide.
+pub fn conditions_by_wind(weather: Weather) -> List<Condition> {
+  weather.winds.speeds.flat_map(wind => weather.tides.heights.map(tide => Condition { wind, tide }))
+}
+
+// Returns each change once, in the order of the moorings.
+pub fn changes_in(plan: Plan) -> List<Change> {
+  List.filled_by(plan.after.size, at => at).filter_map(at => plan.suggestion_at(at))
+}
 
 fn between(edit rng: random.Rng, low: F64, high: F64) -> F64 { low + (high - low) * rng.float() }
 

@@ -1,6 +1,6 @@
 import random
 import ./chains { Chain }
-import ./fixtures { harbor_of, tight_row, weather_of }
+import ./fixtures { conditions_by_wind, harbor_of, moorings_of, tight_row, weather_of }
 import ./model
 
 // At low tide in a calm, its radius is 5 m more than its chain.
@@ -34,14 +34,14 @@ test "the last of many conditions counts, if it's the only one in which the circ
 
 test "the first boat in the way is the plain model's" (seed: u32) {
   var rng = random.new(seed)
-  moorings = tight_row(edit rng).moorings()
+  moorings = moorings_of(tight_row(edit rng))
   (was, others) = (moorings[0], moorings[1..].reversed())
   chain = Chain { centimeters: i32(rng.below(4000)), grade: i32(1 + rng.below(20_000)) }
   now = chain.fitted_to(was)
   winds = List.filled_by(1 + rng.below(16), _ => "{rng.below(60)}").join(",")
   weather = weather_of(winds, "-1,0,0.5,1,2,3,5")
   expect first_in_way(others, was, now, weather) == others.find_where(other => {
-    weather.conditions().any(it => {
+    conditions_by_wind(weather).any(it => {
       model.hang(now, it).reach > model.hang(was, it).reach
         and not model.touches([now, other], [it]).is_empty()
     })

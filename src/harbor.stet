@@ -196,8 +196,6 @@ pub inline fn Harbor.mooring(self, at: Size) -> Mooring {
   @blocks[at / block_size].moorings[at % block_size].unpacked()
 }
 
-pub fn Harbor.moorings(self) -> List<Mooring> { List.filled_by(@size, at => @mooring(at)) }
-
 pub inline fn Harbor.name(self, at: Size) -> Label {
   @blocks[at / block_size].names.mooring(at % block_size)
 }

@@ -253,25 +253,6 @@ pub inline fn Plan.suggestion_at(self, at: Size) -> Change? {
   if @after[at].partner < at { none } else { @change_at(at) }
 }
 
-// Returns each change once, in the order of the moorings.
-pub fn Plan.changes(self) -> List<Change> {
-  claim every change: Change { result.has(change) == @suggests(change) }
-  claim every j in 0..result.size {
-    every i in 0..j { result[i].first() < result[j].first() }
-  }
-
-  var changes = List<Change>()
-  for at in 0..@after.size {
-    invariant every change: Change {
-      changes.has(change) == (@suggests(change) and change.first() < at)
-    }
-
-    if @suggestion_at(at) is some(change) { changes.push(change) }
-  }
-
-  changes
-}
-
 // Whether a conflict's boats could touch, with each of its moorings at one of the stages.
 spec fn Plan.remains(self, conflict: Conflict, first: Stage, second: Stage) -> Bool {
   conflict.is_in(@harbor)

@@ -1,4 +1,4 @@
-import ./fixtures { harbor_of, weather_of }
+import ./fixtures { changes_in, harbor_of, weather_of }
 
 // In a calm, each radius is 35 m.
 fn plan_for(second_x: Int) -> Plan {
@@ -32,7 +32,7 @@ test "a line that a wind would lift is refused" {
   var plan = Plan(moorings, weather_of("0,30", "0,3"))
   expect not plan.cut_to(0, 15)
   expect plan.cut_to(0, 25)
-  expect plan.changes() == [:shorten(0)]
+  expect changes_in(plan) == [:shorten(0)]
 }
 
 fn remedy_with(first_length: Int, second_length: Int) -> Remedy? {
@@ -79,7 +79,7 @@ test "a mooring is in one change at most" {
   expect plan.swap(2, 3) and plan.cut_to(4, 19)
   expect not plan.swap(0, 0) and not plan.swap(0, 2) and not plan.swap(3, 0)
   expect not plan.cut_to(2, 19)
-  expect plan.changes() == [:swap(2, 3), :shorten(4)]
+  expect changes_in(plan) == [:swap(2, 3), :shorten(4)]
 }
 
 fn chain_of(length: Meters) -> Chain { Chain { centimeters: i32(length.units), grade: 800 } }
@@ -89,7 +89,7 @@ test "a chain that would leave a stub, or lift its anchor, is refused" {
   var calm = Plan(moorings, weather_of("0", "0,3")), windy = Plan(moorings, weather_of("30", "0,3"))
   expect calm.refit(0, chain_of(13.99)) == :unsuitable and calm.refit(0, chain_of(14)) == :fitted
   expect windy.refit(0, chain_of(15)) == :unsuitable and windy.refit(0, chain_of(25)) == :fitted
-  expect windy.changes() == [:refit(0)]
+  expect changes_in(windy) == [:refit(0)]
 }
 
 // In a calm, each radius is 5 m more than its chain, which is too short.
@@ -132,7 +132,7 @@ test "a refitted mooring has no other change" {
   expect not plan.swap(0, 2) and not plan.cut_to(0, 18)
   expect plan.swap(2, 3) and plan.cut_to(4, 19)
   expect plan.refit(each(0, 2, 4), chain_of(18)) == :unsuitable
-  expect plan.changes() == [:refit(0), :swap(2, 3), :shorten(4)]
+  expect changes_in(plan) == [:refit(0), :swap(2, 3), :shorten(4)]
 }
 
 // Gives the first moorings chains of these lengths, and returns what they're rounded to.

@@ -6,6 +6,14 @@ import ./harbor { Level }
 import ./rules { overlap_in }
 import ./weather { Knots }
 
+// Going through the moorings in order gives each of the plan's changes once, and no other.
+pub proof fn lists_each_change_once(plan: Plan, change: Change) {
+  claim plan.suggests(change) == any at in 0..plan.after.size { plan.suggestion_at(at) == change }
+  claim every at in 0..plan.after.size {
+    if plan.suggestion_at(at) == change { at == change.first() }
+  }
+}
+
 // Whether these are some of the plan's changes, with none there twice.
 pub spec fn Plan.is_choice(self, made: [Change]) -> Bool {
   (every change in made { @suggests(change) }) and every j in 0..made.size {

@@ -99,5 +99,3 @@ pub fn Reading.finish(take self, input: [u8]) -> Harbor {
   if found.size == 0 { fail Invalid.no_moorings }
   found
 }
-
-pub fn parse(text: Str) -> Harbor { Reading().finish(text.bytes) }

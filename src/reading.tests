@@ -1,5 +1,5 @@
 import random
-import ./fixtures { header }
+import ./fixtures { header, parse }
 import ./harbor { Boat, Line, Mooring, Point }
 import ./plain/register
 

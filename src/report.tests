@@ -3,8 +3,8 @@
 import random
 import ./chains { Chains }
 import ./fixtures {
-  chains_of, crowded_harbor, harbor_of, lifting_rows, pair_hemmed_in, some_weather, some_weights,
-  weather_of,
+  chains_of, conditions_by_wind, crowded_harbor, harbor_of, lifting_rows, moorings_of,
+  pair_hemmed_in, some_weather, some_weights, weather_of,
 }
 import ./harbor { Length, Mooring }
 import ./model
@@ -53,7 +53,7 @@ fn shortened(length: Length, instruction: Str, part: Str) -> Length {
 
 // Someone who buys chain by the meter fits all that they paid for, unless they're warned not to.
 fn follow(harbor: Harbor, instructions: [Str], whole_meters: Bool = false) -> List<Mooring> {
-  var moorings = harbor.moorings()
+  var moorings = moorings_of(harbor)
   for instruction in instructions {
     (it, warning) = instruction.cut_text(" Cut it to length: ")
     match moorings_in(it) {
@@ -87,7 +87,7 @@ fn expect_rules_hold(
   whole_meters: Bool = false,
 ) {
   text = text_of(harbor, weather, chains, whole_meters)
-  (before, conditions) = (harbor.moorings(), weather.conditions())
+  (before, conditions) = (moorings_of(harbor), conditions_by_wind(weather))
   rows = lines_under(text, "Conflicts")
   pairs = rows.map(row => (moorings_in(row)[0], moorings_in(row)[1]))
   expect pairs == model.conflicting_pairs(before, conditions)

@@ -1,6 +1,9 @@
 // These follow a survey's suggestions, and have the plain planner judge the harbor that results.
 import random
-import ./fixtures { crowded_harbor, pair_hemmed_in, some_weather, tight_row, weather_of }
+import ./fixtures {
+  changes_in, conditions_by_wind, crowded_harbor, moorings_of, pair_hemmed_in, some_weather,
+  tight_row, weather_of,
+}
 import ./model
 import ./plan { Change }
 import ./weather { Condition }
@@ -11,7 +14,7 @@ fn some_survey(edit rng: random.Rng) -> Survey {
 }
 
 fn Survey.harbor_after(self, changes: [Change]) -> List<harbor.Mooring> {
-  var moorings = @plan.harbor.moorings()
+  var moorings = moorings_of(@plan.harbor)
   for change in changes {
     match change {
       :shorten(at) | :refit(at) => moorings[at].line = @plan.mooring(at, :after).line
@@ -25,16 +28,16 @@ fn Survey.harbor_after(self, changes: [Change]) -> List<harbor.Mooring> {
 fn Survey.still_touches(self, pair: Conflict, changes: [Change]) -> Bool {
   moorings = @harbor_after(changes)
   two = [moorings[pair.first], moorings[pair.second]]
-  not model.touches(two, @plan.weather.conditions()).is_empty()
+  not model.touches(two, conditions_by_wind(@plan.weather)).is_empty()
 }
 
 test "no choice of suggestions makes a new conflict, or pulls up on a changed anchor" (seed: u32) {
   var rng = random.new(seed)
   survey = some_survey(edit rng)
-  conditions = survey.plan.weather.conditions()
+  conditions = conditions_by_wind(survey.plan.weather)
   before = survey.harbor_after([])
   known = model.touches(before, conditions)
-  all = survey.plan.changes()
+  all = changes_in(survey.plan)
   var some_of_them = List<Change>()
   for change in all {
     if rng.below(2) == 0 { some_of_them.push(change) }
@@ -55,7 +58,7 @@ fn expect_exact_remedies(survey: Survey) {
   var named = Set<Change>()
   for pair in survey.conflicts {
     remedy = survey.plan.remedy(pair)
-    expect survey.still_touches(pair, survey.plan.changes()) == (remedy is none)
+    expect survey.still_touches(pair, changes_in(survey.plan)) == (remedy is none)
     match remedy {
       none => {}
       some(:one(change)) => {
@@ -73,7 +76,7 @@ fn expect_exact_remedies(survey: Survey) {
     }
   }
 
-  expect named == Set.of(survey.plan.changes())
+  expect named == Set.of(changes_in(survey.plan))
 }
 
 test "each conflict is cleared by just what's named, and every suggestion clears one" (seed: u32) {
@@ -108,8 +111,8 @@ test "cuts leave enough line, take no more than is needed, and clear all that th
 ) {
   var rng = random.new(seed)
   weather = weather_of("0,{rng.below(2) * rng.below(25)}", "0,{rng.below(3)}.{rng.below(100)}")
-  (survey, conditions) = (Survey(tight_row(edit rng), weather), weather.conditions())
-  (before, after) = (survey.harbor_after([]), survey.harbor_after(survey.plan.changes()))
+  (survey, conditions) = (Survey(tight_row(edit rng), weather), conditions_by_wind(weather))
+  (before, after) = (survey.harbor_after([]), survey.harbor_after(changes_in(survey.plan)))
   left = model.conflicting_pairs(after, conditions)
   for (a, b) in left {
     deepest = [a, b].map(at => with_deepest_cut(before[at], conditions))
@@ -131,7 +134,7 @@ test "the lifted anchors and short lines are the plain planner's" (seed: u32) {
   survey = some_survey(edit rng)
   for at, swing in survey.plan.before {
     mooring = survey.plan.harbor.mooring(at)
-    anchors = survey.plan.weather.conditions().map(it => model.hang(mooring, it).anchor)
+    anchors = conditions_by_wind(survey.plan.weather).map(it => model.hang(mooring, it).anchor)
     expect (not swing.is_lifted()) == anchors.all(anchor => anchor is :resting)
     expect survey.lifted.has(u32(at)) == swing.is_lifted()
     expect survey.too_short.has(at) == anchors.has(:taut)
@@ -142,8 +145,8 @@ test "the generated harbors give those tests plenty to check" {
   var rng = random.new(7), shortened = 0, swapped = 0, remaining = 0, too_short = 0
   for _ in 0..200 {
     survey = some_survey(edit rng)
-    shortened += survey.plan.changes().count(change => change is :shorten(_))
-    swapped += survey.plan.changes().count(change => change is :swap(_, _))
+    shortened += changes_in(survey.plan).count(change => change is :shorten(_))
+    swapped += changes_in(survey.plan).count(change => change is :swap(_, _))
     remaining += survey.conflicts.count(pair => survey.plan.remedy(pair) is none)
     too_short += survey.too_short.size
   }

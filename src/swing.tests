@@ -1,9 +1,9 @@
 import random
-import ./fixtures { harbor_of, weather_of, wild_load }
+import ./fixtures { conditions_by_wind, harbor_of, moorings_of, weather_of, wild_load }
 
 // The least radius, the greatest, and the lightest wind that lifts the anchor with the worst pull.
 fn swing_of(row: Str, winds: Str, tides: Str) -> (Meters, Meters, (Knots, Anchor)?) {
-  (moorings, weather) = (harbor_of([row]).moorings(), weather_of(winds, tides))
+  (moorings, weather) = (moorings_of(harbor_of([row])), weather_of(winds, tides))
   (least, swing) = (least_radii(moorings, weather)[0], solve(moorings, weather)[0])
   if not swing.is_lifted() { return (least, swing.widest(), none) }
   lift = lifts(moorings, weather)[0]
@@ -34,22 +34,22 @@ test "a line that's too short lifts its anchor even in a calm" {
 
 test "each mooring gets its own answers, across batches" {
   rows = List.filled_by(100, at => "M{at},0,0,4,{20 + at},8,6,0.03,Tern,9,3,1.5,1.4")
-  moorings = harbor_of(rows.map(row => row[..])).moorings()
+  moorings = moorings_of(harbor_of(rows.map(row => row[..])))
   weather = weather_of("0,10,20,30,40", "0,1,3")
   (swings, least) = (solve(moorings, weather), least_radii(moorings, weather))
   for at, mooring in moorings {
-    plain = weather.conditions().map(it => catenary.solve(load(mooring, it)).reach + 9)
+    plain = conditions_by_wind(weather).map(it => catenary.solve(load(mooring, it)).reach + 9)
     expect (plain.min(), plain.max()) == (least[at], swings[at].widest())
   }
 }
 
 test "rounding can give an all but weightless line its widest circle in a lighter wind" {
-  moorings = harbor_of(["A,0,0,3,0,0,5,1e-30,Tern,9,3,1.5,1.4"]).moorings()
+  moorings = moorings_of(harbor_of(["A,0,0,3,0,0,5,1e-30,Tern,9,3,1.5,1.4"]))
   var wider = 0
   for strongest in 1..20 {
     weather = weather_of(List.filled_by(strongest, it => "{it + 1}").join(","), "0")
     swing = solve(moorings, weather)[0]
-    plain = weather.conditions().map(it => catenary.solve(load(moorings[0], it)).reach + 9)
+    plain = conditions_by_wind(weather).map(it => catenary.solve(load(moorings[0], it)).reach + 9)
     expect (plain.last(), plain.max()) == (swing.radius(), swing.widest())
     expect plain.min() == least_radii(moorings, weather)[0]
     if swing.widest() > swing.radius() { wider += 1 }

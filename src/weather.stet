@@ -66,11 +66,6 @@ pub Weather is Shown {
   fn text(self) -> Text { "winds {@winds} kn, tides {@tides} m" }
 }
 
-// Pairs every wind with every tide, from the lightest wind to the strongest.
-pub fn Weather.conditions(self) -> List<Condition> {
-  @winds.speeds.flat_map(wind => @tides.heights.map(tide => Condition { wind, tide }))
-}
-
 pub fn Weather.count(self) -> Size { @winds.speeds.size * @tides.heights.size }
 
 // The conditions are numbered from the lowest tide to the highest.

@@ -2,6 +2,7 @@
 // moorings, and tries every chain, cut and partner. The real one has to give just its answers.
 import /src/catenary { Anchor, Hang, Load }
 import /src/discs
+import /src/fixtures { conditions_by_wind }
 import /src/harbor { Line, Meters }
 import /src/weather { Condition, Knots, Weather }
 import ./register { Boat, Mooring }
@@ -26,7 +27,7 @@ pub data Lift { lightest_wind: Knots, worst: Anchor }
 
 fn swing_of(mooring: Mooring, weather: Weather) -> Swing {
   var swing = Swing { mooring, radii: [], lifts: [] }
-  for condition in weather.conditions() {
+  for condition in conditions_by_wind(weather) {
     Hang { reach, anchor } = hang(mooring, condition)
     swing.radii.push(reach + mooring.boat.length)
     swing.lifts.push(Lift { lightest_wind: condition.wind, worst: anchor })

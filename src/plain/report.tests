@@ -1,6 +1,7 @@
 // The plain report, whose tables are laid out by the library.
 import unicode
 import /src/catenary { Anchor }
+import /src/fixtures { conditions_by_wind }
 import ./planner { Change, Remedy, Survey }
 import ./register { Mooring }
 
@@ -22,7 +23,7 @@ fn section(title: Str, columns: [Column], take rows: List<List<Text>>) -> Text {
 
 fn summary(survey: Survey) -> Text {
   moorings = counted(survey.before.size, "mooring")
-  conditions = counted(survey.weather.conditions().size, "condition")
+  conditions = counted(conditions_by_wind(survey.weather).size, "condition")
   "{moorings} in {conditions}: {survey.weather}\n"
 }
 
@@ -104,7 +105,7 @@ fn cleared_by(remedy: Remedy?, labels: Labels) -> Text {
 }
 
 fn conflicting_pairs(survey: Survey, labels: Labels) -> Text {
-  conditions = survey.weather.conditions()
+  conditions = conditions_by_wind(survey.weather)
   section(
     "Conflicts",
     [

@@ -1,5 +1,5 @@
 import /src/chains { weight_text }
-import /src/fixtures { chains_of, harbor_of, weather_of }
+import /src/fixtures { chains_of, changes_in, harbor_of, weather_of }
 import /src/survey { Survey }
 
 // Gannet lifts its anchor. It needs 23.60 m at 4.5 kg/m, 18.30 m at 7, or 13.30 m at 12.
@@ -33,16 +33,17 @@ test "two refits can clear a conflict together, though neither counts on the oth
 test "a blocked mooring names the first in the way of its heaviest chain, and not the nearest" {
   rows: List<Str> = ["A,0,0,{gannet}", "B,74,0,{tern}", "C,-69.10,0,{tern}", "D,0,69.06,{tern}"]
   survey = survey_of(rows, "4.5,6")
-  expect survey.blockers.get(0) == 2 and survey.plan.changes().is_empty()
+  expect survey.blockers.get(0) == 2 and changes_in(survey.plan).is_empty()
 }
 
 test "a mooring that no weight suits is neither refitted nor blocked" {
   survey = survey_of(["A,0,0,{gannet}", "B,70,0,{tern}"], "4")
-  expect survey.blockers.is_empty() and survey.plan.changes().is_empty()
+  expect survey.blockers.is_empty() and changes_in(survey.plan).is_empty()
 }
 
 test "a neighbor is only cut for what a refit leaves of their conflict" {
-  changes = [66, 60].map(x => survey_of(["A,0,0,{gannet}", "B,{x},0,{tern}"], "12").plan.changes())
+  changes =
+    [66, 60].map(x => changes_in(survey_of(["A,0,0,{gannet}", "B,{x},0,{tern}"], "12").plan))
   expect changes == [[:refit(0)], [:refit(0), :shorten(1)]]
 }
 
@@ -50,7 +51,7 @@ test "so is one swapped, if its line can't be cut, and the refitted boat stays" 
   (yacht, dinghy) = ("4,14,100,0,0,Albatross,20,4,1.5,2", "C,0,500,4,14,100,0,0,Coot,2,1,0.5,0.3")
   surveys = [63, 56].map(x => survey_of(["A,0,0,{gannet}", "B,{x},0,{yacht}", dinghy], "12"))
   expect surveys.all(it => it.conflicts.size == 1)
-  expect surveys.map(it => it.plan.changes()) == [[:refit(0)], [:refit(0), :swap(1, 2)]]
+  expect surveys.map(it => changes_in(it.plan)) == [[:refit(0)], [:refit(0), :swap(1, 2)]]
 }
 
 fn rounded_chains(rows: [Str]) -> List<Text> {

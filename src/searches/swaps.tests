@@ -1,12 +1,12 @@
 import random
-import /src/fixtures { crowded_harbor, harbor_of, some_weather, weather_of }
+import /src/fixtures { changes_in, crowded_harbor, harbor_of, some_weather, weather_of }
 import /src/plan { Change }
 
 fn swaps_for(rows: [Str]) -> List<Change> {
   weather = weather_of("0,25", "0,3")
   var plan = Plan(harbor_of(rows), weather)
   propose(edit plan, plan.find_conflicts())
-  plan.changes()
+  changes_in(plan)
 }
 
 const big = "A,0,0,4,25,20,0,0,Albatross,20,4,1.5,2"
