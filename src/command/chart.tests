@@ -1,24 +1,10 @@
-// Whole reports without `--chains`, as the owner gave them.
+// The chart that `--chart` prints above the report.
 import server/scenarios
-import ./refit_reports { expect_report }
+import ./helpers { example_rows, expect_report }
 
 test "a line under the chart's legend counts the marks that there's no room for" with scenarios {
-  rows = """
-    A1,0,0,3.2,20,11,4,0.03,Tern,8.2,2.8,1.3,1.3
-    A2,66,6,3.6,22,14,8,0.03,Petrel,9.5,3.1,1.4,1.5
-    A3,136,-2,3.9,22,14,3,0.03,Dunlin,6.7,2.4,1,0.9
-    A4,203,6,4.4,24,12,2,0.05,Albatross,19.5,4.4,1.6,2.1
-    B1,-14,72,3.8,18,4.5,6,0.03,Gannet,10.4,3.4,1.6,1.7
-    B2,58,82,4.5,24,14,4,0.03,Kittiwake,7.6,2.6,1.1,1.2
-    B3,126,70,4.8,24,14,9,0.03,Shearwater,8.8,3,1.3,1.4
-    B4,198,70,5.2,24,6,2,0.03,Puffin,7.3,2.5,1.2,1
-    C1,24,138,5.9,6,14,2.5,0.03,Skua,5.5,2.1,0.8,0.5
-    C2,110,160,5.5,26,20,4,0.05,Fulmar,11.9,3.7,1.6,1.9
-    C3,214,166,4.9,28,26,3,0.05,Sandpiper,4.3,1.8,0.6,0.3
-    D1,1500,0,4,24,14,4,0.03,Auk,8,3,1.2,1
-    """
   expect_report(
-    rows,
+    example_rows + "D1,1500,0,4,24,14,4,0.03,Auk,8,3,1.2,1",
     "--winds 10,25,35 --tides 0,1.5,3 --chart",
     """
             ⡴⠋⠉⠳⡀⢠C3⢳⡀
@@ -103,51 +89,6 @@ test "it isn't added for a missing label that has no mark" with scenarios {
       A        Gannet      35 kn                 279 N
 
       Conflicts: none
-
-      Suggestions: none
-
-      """,
-  )
-}
-
-test "a floating rope's exact centimeter isn't rounded up, in any wind" with scenarios {
-  rows = """
-    A,0,0,7,0,0,25,0,Tern,8,3,1.2,1
-    B,64.01,0,7,0,0,25,0,Auk,8,3,1.2,1
-    C,0,200,7,0,14,25,0,Skua,8,3,1.2,1
-    D,64,200,7,25,0,0,3,Petrel,8,3,1.2,1
-    E,0,400,3,0,0,5,0,Dunlin,9,3,1.5,1.4
-    F,0,600,6.99,0,0,25,0,Puffin,8,3,1.2,1
-    """
-  expect_report(
-    rows,
-    "--winds 1,2,25,35 --tides 0",
-    """
-      6 moorings in 4 conditions: winds 1,2,25,35 kn, tides 0.00 m
-
-      Swing circles: 6
-      Mooring  Boat    Least radius  Greatest radius
-      A        Tern         32.00 m          32.00 m
-      B        Auk          32.00 m          32.00 m
-      C        Skua         32.00 m          32.00 m
-      D        Petrel       32.00 m          32.00 m
-      E        Dunlin       13.00 m          13.00 m
-      F        Puffin       32.01 m          32.01 m
-
-      Lines too short at high tide: none
-
-      Anchors lifted: 6
-      Mooring  Boat    From wind  Greatest upward pull
-      A        Tern         1 kn                 459 N
-      B        Auk          1 kn                 459 N
-      C        Skua         1 kn                 459 N
-      D        Petrel       1 kn                 459 N
-      E        Dunlin       1 kn                1586 N
-      F        Puffin       1 kn                 458 N
-
-      Conflicts: 1
-      Moorings  Boats            Apart  Overlap  From wind  Cleared by
-      C / D     Skua / Petrel  64.00 m   0.00 m       1 kn  nothing found
 
       Suggestions: none
 
