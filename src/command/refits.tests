@@ -1,6 +1,7 @@
 // The refits that `--chains` suggests.
-import server/scenarios
-import ./helpers { example_rows, expect_report }
+import server/scenarios { run_command }
+import /src/fixtures { header }
+import ./helpers { example_rows, expect_report, quiet_cove, with_tool }
 
 test "a lifted anchor gets the lightest chain that's heavy enough, if there is one" with scenarios {
   rows = """
@@ -280,4 +281,29 @@ test "refits are numbered among the cuts and swaps" with scenarios {
 
       """,
   )
+}
+
+test "a lifted anchor that no chain suits can be cleared by a swap" with scenarios {
+  rows = """
+    A,0,0,4,25,4,0,0,Albatross,20,4,1.5,2
+    B,61,0,4,25,6,0,0,Brant,9,3,1.5,1.4
+    C,0,500,4,25,20,0,0,Coot,3,2,0.5,0.3
+    """
+  with_tool(() => {
+    report = run_command("- -w 0,32 -t 0,3 --chains {each(3, 4)}", input: header + rows).stdout
+    expect report.contains(" N  #1\n\nConflicts: 1\n")
+    expect report.contains("Coot on C.\nThese clear 1 of 1 conflict and 1 of 1 lifted anchor. ")
+  })
+}
+
+test "with chains, the closing line counts anchors though none lifts, and needs a suggestion"
+    with scenarios {
+  with_tool(() => {
+    neighbor = "B1,70,0,4,25,8,6,0.03,Skua,9,3,1.5,1.4"
+    expect run_command("- -w 0 -t 0,3 --chains 8", input: quiet_cove + neighbor).stdout
+      .contains("These clear 1 of 1 conflict and 0 of 0 lifted anchors. ")
+    expect run_command("cove.csv -w 0 -t 0,3 --chains 8") == run_command("cove.csv -w 0 -t 0,3")
+    expect run_command("cove.csv -w 80 -t 0,3 --chains 7").stdout
+      .ends_with(" N  nothing found\n\nConflicts: none\n\nSuggestions: none\n")
+  })
 }
