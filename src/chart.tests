@@ -93,7 +93,7 @@ test "any harbor fits the terminal" (seed: u32) {
   expect chart.lines().all(line => line.char_count() <= 80)
 }
 
-test "so does one whose names are in wide characters" {
+test "a harbor whose names are in wide characters fits the terminal" {
   moorings = harbor_of([
     "東京湾一,0,0,4,20,8,0,0,Auk,9,3,1.5,1.4",
     "東京湾二,60,0,4,20,8,0,0,Brant,9,3,1.5,1.4",

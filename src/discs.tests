@@ -42,7 +42,9 @@ test "the grid finds what comparing every pair does" (sizes: List<(Small, Small,
   expect meetings(discs, 0.24) == plain_meetings(discs)
 }
 
-test "so it does if the discs are spread out, or far apart in clusters" (seed: u32) {
+test "the grid finds every pair among discs that are spread out, or in far-off clusters" (
+  seed: u32,
+) {
   var rng = random.new(seed)
   (across, down, largest) = (1 + rng.below(200), 1 + rng.below(200), 1 + rng.below(12))
   (corners, far) = (1 + rng.below(2), 1_000_000_000)

@@ -32,7 +32,7 @@ test "the last of many conditions counts, if it's the only one in which the circ
   expect first_in_way([moored_at(10, 20)], was, now, weather_of("5", "{low_tides},16")) == 0
 }
 
-test "the first boat in the way is the plain model's" (seed: u32) {
+test "the first boat in the way is the model's" (seed: u32) {
   var rng = random.new(seed)
   moorings = moorings_of(tight_row(edit rng))
   (was, others) = (moorings[0], moorings[1..].reversed())

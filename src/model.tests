@@ -1,5 +1,6 @@
-// A plain planner, for the tests to compare with. It solves one line at a time by bisection, and
-// tries every pair in every condition.
+// A slow model of which boats touch, for the tests to judge a harbor by. It solves one line at a
+// time by bisection, and tries every pair in every condition. It suggests nothing, unlike
+// plain/planner.tests.
 import ./catenary { Hang, Load }
 import ./harbor { Boat, Mooring }
 import ./weather { Condition }

@@ -80,7 +80,7 @@ test "a cut never lengthens a reach" (seed: u32) {
 }
 
 // The proofs take the facts for every value of these types, and not just for likely ones.
-test "the facts hold of any values at all" (
+test "the four facts hold of any values at all" (
   loads: List<Load>,
   pull: Pull,
   water: Water,

@@ -4,7 +4,7 @@ test "a length is written as the library writes it" (centimeters: u32) {
   }
 }
 
-test "so is a count" (count: u32) {
+test "a count is written as the library writes it" (count: u32) {
   for it in [0, 999, 1000, 1001, Int(count) % 20_000, 5_000_999, 5_001_000, Int(count)] {
     var page = Page()
     page.add_count(it)
@@ -23,7 +23,7 @@ test "pages are written in order, however many there are" {
   expect written == List.filled_by(count, at => "{at},").join("").into_bytes()
 }
 
-test "so they are however the cores take turns" {
+test "pages are written in order, however the cores take turns" {
   simulate(() => {
     written = in_turn(
       20,

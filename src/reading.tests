@@ -48,7 +48,7 @@ test "extra columns change nothing, whatever their titles and wherever they are"
   expect outcome(lines.map(it => it.join(",") + "\n").join("").bytes, 1000) == without
 }
 
-test "but a column that's needed can't be there twice" {
+test "a column that's needed can't be there twice" {
   title = each("depth", "Depth", " depth")
   expect complaint("{header.trim()},notes,{each("notes", "owner")},{title}\n{row},7,7,7\n")
     == "two columns have the same name, on line 1"
@@ -181,7 +181,7 @@ test "any cell in any column is read as the plain reader reads it" (column: u8, 
   }
 }
 
-test "so is a header in any order, with any title" (seed: u32) {
+test "a header in any order, with any title, is read as the plain reader reads it" (seed: u32) {
   var rng = random.new(seed), order = List.filled_by(14, at => at)
   rng.shuffle(edit order)
   odd = rng.choice(["owner", "\"a,b\"", "\"a\nb\"", "", "x", " X", "\u{feff}x"]) else panic("empty")
@@ -194,7 +194,9 @@ test "so is a header in any order, with any title" (seed: u32) {
   expect outcome(input.bytes, 50) == plain_outcome(input.bytes)
 }
 
-test "so is a long file that arrives in pieces, with damage and repeats anywhere" (seed: u32) {
+test "a long, damaged file that arrives in pieces is read as the plain reader reads it" (
+  seed: u32,
+) {
   var rng = random.new(seed), input = copy header.bytes
   for at in 0..block_size * rng.below(3) + rng.below(3) * rng.below(20) {
     name = if rng.below(1000) == 0 { rng.below(at + 1) } else { at }
@@ -235,7 +237,7 @@ test "a cell with a line break and 12 commas is refused in any column, and in th
   }
 }
 
-test "it's named by the line where its row begins, whatever else is wrong" {
+test "a cell that may hide a row is named by the line where its row begins, whatever else is wrong" {
   (titles, cell) = ("{header.trim()},notes,{each("notes", "owner")}\n", "\"\n,,,,,,,,,,,,\"")
   rows = List.filled_by(300, at => "M{at}{row},,\n").join("")
   expect complaint("\n{header.trim()},{cell}\n{row},\n") == hiding(2)
@@ -254,7 +256,7 @@ test "several ditto marks can't hide a row by leaving its commas in another cell
   expect complaint(input) == hiding(2)
 }
 
-test "but notes may have a line break in one cell, and any number of commas in another" {
+test "notes may have a line break in one cell, and any number of commas in another" {
   commas = ",".repeat(each(0..30))
   expect complaint("{header.trim()},notes,owner\n{row},\"a,b\nc\",\"{commas}\"\n") == "accepted"
 }

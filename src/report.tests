@@ -1,5 +1,5 @@
 // The proofs stop short of the text. So these read the report as a harbormaster would, make the
-// changes that it asks for, and have the plain model judge the harbor that results.
+// changes that it asks for, and have the model judge the harbor that results.
 import random
 import ./chains { Chains }
 import ./fixtures {
@@ -152,13 +152,13 @@ fn gale_case(edit rng: random.Rng) -> (Harbor, Weather, Chains) {
   (harbor_of(rows.map(row => row[..])), weather, chains_of(some_weights(edit rng)))
 }
 
-test "so does any choice that has refits among them" (seed: u32, skipped: u16) {
+test "any choice of printed suggestions with refits keeps the rules" (seed: u32, skipped: u16) {
   var rng = random.new(seed)
   (harbor, weather, chains) = gale_case(edit rng)
   expect_rules_hold(harbor, weather, number => (skipped >> (number % 16)) & 1 == 0, chains)
 }
 
-test "and any choice with the chains in whole meters" (seed: u32, skipped: u16) {
+test "any choice of printed suggestions in whole meters keeps the rules" (seed: u32, skipped: u16) {
   var rng = random.new(seed)
   (harbor, weather, chains) = gale_case(edit rng)
   expect_rules_hold(
@@ -200,7 +200,7 @@ test "whole meters give the same refits, and the rules hold where one can't be r
   expect rounded >= 100 and unrounded >= 5
 }
 
-test "the harbors that lift give those tests plenty to check" {
+test "the generated harbors that lift have plenty of each kind of suggestion" {
   var rng = random.new(7), text = ""
   for _ in 0..150 {
     (harbor, weather, chains) = gale_case(edit rng)

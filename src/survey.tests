@@ -1,4 +1,4 @@
-// These follow a survey's suggestions, and have the plain planner judge the harbor that results.
+// These follow a survey's suggestions, and have the model judge the harbor that results.
 import random
 import ./fixtures {
   changes_in, conditions_by_wind, crowded_harbor, moorings_of, pair_hemmed_in, some_weather,
@@ -84,7 +84,7 @@ test "each conflict is cleared by just what's named, and every suggestion clears
   expect_exact_remedies(some_survey(edit rng))
 }
 
-test "so is a conflict that either of two cuts would clear" {
+test "a conflict that either of two cuts would clear names them both, and each clears it" {
   survey = Survey(pair_hemmed_in(), weather_of("0", "0,3"))
   expect survey.plan.remedy(survey.conflicts[1]) == :either(:shorten(1), :shorten(2))
   expect_exact_remedies(survey)
@@ -129,7 +129,7 @@ test "cuts leave enough line, take no more than is needed, and clear all that th
   }
 }
 
-test "the lifted anchors and short lines are the plain planner's" (seed: u32) {
+test "the lifted anchors and short lines are the model's" (seed: u32) {
   var rng = random.new(seed)
   survey = some_survey(edit rng)
   for at, swing in survey.plan.before {
@@ -141,7 +141,7 @@ test "the lifted anchors and short lines are the plain planner's" (seed: u32) {
   }
 }
 
-test "the generated harbors give those tests plenty to check" {
+test "the generated harbors have plenty of cuts, swaps and remaining conflicts, and a short line" {
   var rng = random.new(7), shortened = 0, swapped = 0, remaining = 0, too_short = 0
   for _ in 0..200 {
     survey = some_survey(edit rng)

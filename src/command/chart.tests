@@ -61,7 +61,7 @@ test "a line under the chart's legend counts the marks that there's no room for"
   )
 }
 
-test "it isn't added for a missing label that has no mark" with scenarios {
+test "the chart doesn't count a missing label that has no mark" with scenarios {
   rows = """
     A,0,0,3.8,18,4.5,6,0.03,Gannet,10.4,3.4,1.6,1.7
     Pontoon,1000,0,4,24,14,4,0.03,Tern,8,3,1.2,1

@@ -64,7 +64,7 @@ test "a file that can't be read isn't replaced, whatever it holds" with scenario
   })
 }
 
-test "nor is one in a folder that can't be searched" with scenarios {
+test "a file in a folder that can't be searched isn't replaced" with scenarios {
   with_tool(() => {
     write_file("locked/target", "a note")
     main_host().run_function(() => file_details.chmod("locked", 0o600))

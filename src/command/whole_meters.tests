@@ -40,7 +40,7 @@ test "--whole-meters rounds up the chain alone, unless it's whole already" with 
   )
 }
 
-test "without --whole-meters, the same chains go in steps of 10 cm" with scenarios {
+test "without --whole-meters, new chains go in steps of 10 cm" with scenarios {
   rows = """
     A,0,0,3.42,18,4.5,5.5,0.03,Gannet,10.4,3.4,1.6,1.7
     B,300,0,3.48,18,4.5,5.5,0.03,Fulmar,10.4,3.4,1.6,1.7
@@ -159,7 +159,7 @@ test "a short line's chain is rounded too, and a blocked one stays blocked" with
   )
 }
 
-test "cuts aren't rounded" with scenarios {
+test "--whole-meters doesn't round cuts" with scenarios {
   expect_report(
     example_rows,
     "--winds 10,25,35 --tides 0,1.5,3 --chains 4.5,7,14,20 --whole-meters",
@@ -245,7 +245,7 @@ test "a chain that there's no room to round comes with a warning" with scenarios
   )
 }
 
-test "without --whole-meters, it doesn't" with scenarios {
+test "without --whole-meters, a chain that there's no room to round has no warning" with scenarios {
   rows = """
     A,0,0,3.8,18,4.5,6,0.03,Gannet,10.4,3.4,1.6,1.7
     B,69.5,0,4,24,14,4,0.03,Tern,8,3,1.2,1

@@ -31,7 +31,7 @@ test "a mooring that's always dry keeps 5 m of line" {
   expect lines_after(rows, "30") == [(5, 0), (5, 0)]
 }
 
-test "a line that has less than that isn't cut, and its neighbor's is cut instead" {
+test "a line of less than 5 m isn't cut, and its neighbor's is cut instead" {
   rows: List<Str> = ["A,0,0,-4,1,8,0,0,Auk,9,3,1.5,1.4", "B,24.01,0,-4,6,8,0,0,Brant,9,3,1.5,1.4"]
   expect lines_after(rows, "30") == [(1, 0), (5, 0)]
 }

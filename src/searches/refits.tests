@@ -47,7 +47,7 @@ test "a neighbor is only cut for what a refit leaves of their conflict" {
   expect changes == [[:refit(0)], [:refit(0), :shorten(1)]]
 }
 
-test "so is one swapped, if its line can't be cut, and the refitted boat stays" {
+test "a neighbor that can't be cut is swapped for what a refit leaves, and the refitted boat stays" {
   (yacht, dinghy) = ("4,14,100,0,0,Albatross,20,4,1.5,2", "C,0,500,4,14,100,0,0,Coot,2,1,0.5,0.3")
   surveys = [63, 56].map(x => survey_of(["A,0,0,{gannet}", "B,{x},0,{yacht}", dinghy], "12"))
   expect surveys.all(it => it.conflicts.size == 1)
