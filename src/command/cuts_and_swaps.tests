@@ -1,7 +1,7 @@
 // The shorter lines and the swaps that are suggested for conflicts.
 import server/scenarios { run_command }
 import /src/fixtures { header }
-import ./helpers { quiet_cove, with_tool }
+import ./helpers { expect_report, quiet_cove, with_tool }
 
 test "a shorter line is suggested, and named beside the conflict that it clears" with scenarios {
   with_tool(() => {
@@ -107,4 +107,49 @@ test "a line that's shorter than a cut may leave is no finding, and can be swapp
     expect advice_for([tern, "B,31,0,4,10,60,0,0,Skua,10,3,1.2,1", auk], "-w 0 -t 0,3")
       .contains("Suggestions: 1\n#1  Swap Tern on A with Auk on C.\n")
   })
+}
+
+test "a conflict that either of two cuts would clear is listed with both" with scenarios {
+  rows = """
+    A,-40,0,4,6,8,0,0,Auk,9,3,1.5,1.4
+    B,0,0,4,30,8,0,0,Brant,9,3,1.5,1.4
+    C,68,0,4,30,8,0,0,Coot,9,3,1.5,1.4
+    D,108,0,4,6,8,0,0,Dunlin,9,3,1.5,1.4
+    """
+  expect_report(
+    rows,
+    "--winds 0 --tides 0,3",
+    """
+      4 moorings in 2 conditions: winds 0 kn, tides 0.00,3.00 m
+
+      Swing circles: 4
+      Mooring  Boat    Least radius  Greatest radius
+      A        Auk           9.00 m          11.00 m
+      B        Brant        32.00 m          35.00 m
+      C        Coot         32.00 m          35.00 m
+      D        Dunlin        9.00 m          11.00 m
+
+      Lines too short at high tide: 2
+      Mooring  Boat      Line   Water
+      A        Auk     6.00 m  7.00 m
+      D        Dunlin  6.00 m  7.00 m
+
+      Anchors lifted: 2
+      Mooring  Boat    From wind  Greatest upward pull
+      A        Auk          0 kn        line too short
+      D        Dunlin       0 kn        line too short
+
+      Conflicts: 3
+      Moorings  Boats            Apart  Overlap  From wind  Cleared by
+      A / B     Auk / Brant    40.00 m   6.00 m       0 kn  #1
+      B / C     Brant / Coot   68.00 m   2.00 m       0 kn  #1 or #2
+      C / D     Coot / Dunlin  40.00 m   6.00 m       0 kn  #2
+
+      Suggestions: 2
+      #1  On B (Brant), shorten the chain from 30.00 m to 23.90 m.
+      #2  On C (Coot), shorten the chain from 30.00 m to 23.90 m.
+      These clear 3 of 3 conflicts. Each is safe to make with or without the others.
+
+      """,
+  )
 }

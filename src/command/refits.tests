@@ -307,3 +307,39 @@ test "with chains, the closing line counts anchors though none lifts, and needs 
       .ends_with(" N  nothing found\n\nConflicts: none\n\nSuggestions: none\n")
   })
 }
+
+test "one swap is named for both the lifted anchor and the conflict that it clears" with scenarios {
+  rows = """
+    A,0,0,4,25,4,0,0,Albatross,20,4,1.5,2
+    B,61,0,4,25,6,0,0,Brant,9,3,1.5,1.4
+    C,0,500,4,25,20,0,0,Coot,3,2,0.5,0.3
+    """
+  expect_report(
+    rows,
+    "--winds 0,32 --tides 0,3 --chains 3",
+    """
+      3 moorings in 4 conditions: winds 0,32 kn, tides 0.00,3.00 m
+
+      Swing circles: 3
+      Mooring  Boat       Least radius  Greatest radius
+      A        Albatross       38.00 m          44.60 m
+      B        Brant           27.00 m          33.33 m
+      C        Coot            21.00 m          25.61 m
+
+      Lines too short at high tide: none
+
+      Anchors lifted: 1
+      Mooring  Boat       From wind  Greatest upward pull  Cleared by
+      A        Albatross      32 kn                 498 N  #1
+
+      Conflicts: 1
+      Moorings  Boats                Apart  Overlap  From wind  Cleared by
+      A / B     Albatross / Brant  61.00 m  16.93 m       0 kn  #1
+
+      Suggestions: 1
+      #1  Swap Albatross on A with Coot on C.
+      These clear 1 of 1 conflict and 1 of 1 lifted anchor. Each is safe to make with or without the others.
+
+      """,
+  )
+}

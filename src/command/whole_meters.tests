@@ -280,3 +280,39 @@ test "without --whole-meters, a chain that there's no room to round has no warni
       """,
   )
 }
+
+test "chains are rounded even if that leaves a conflict that they'd have cleared" with scenarios {
+  rows = """
+    A,0,0,3.8,18,4.5,6,0.03,Gannet,10.4,3.4,1.6,1.7
+    B,56.5,0,3.8,18,4.5,6,0.03,Fulmar,10.4,3.4,1.6,1.7
+    """
+  expect_report(
+    rows,
+    "--winds 10,35 --tides 0,3 --chains 14 --whole-meters",
+    """
+      2 moorings in 4 conditions: winds 10,35 kn, tides 0.00,3.00 m
+
+      Swing circles: 2
+      Mooring  Boat    Least radius  Greatest radius
+      A        Gannet       31.70 m          33.99 m
+      B        Fulmar       31.70 m          33.99 m
+
+      Lines too short at high tide: none
+
+      Anchors lifted: 2
+      Mooring  Boat    From wind  Greatest upward pull  Cleared by
+      A        Gannet      35 kn                 279 N  #1
+      B        Fulmar      35 kn                 279 N  #2
+
+      Conflicts: 1
+      Moorings  Boats              Apart  Overlap  From wind  Cleared by
+      A / B     Gannet / Fulmar  56.50 m  11.48 m      10 kn  nothing found
+
+      Suggestions: 2
+      #1  On A (Gannet), fit a new chain: 13.00 m at 14 kg/m.
+      #2  On B (Fulmar), fit a new chain: 13.00 m at 14 kg/m.
+      These clear 0 of 1 conflict and 2 of 2 lifted anchors. Each is safe to make with or without the others.
+
+      """,
+  )
+}
