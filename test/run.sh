@@ -1,28 +1,9 @@
 #!/bin/sh
 # Tests the output and exit codes of the built program, $PROGRAM. It runs in an empty folder.
 set -e
-set -u
+. "$(dirname "$0")/helpers.sh"
 
-# Runs a command, saves what it prints in the files out and err, and checks its exit code.
-expect_exit() {
-  expected_code=$1
-  shift
-  code=0
-  "$@" > out 2> err || code=$?
-  if [ "$code" != "$expected_code" ]; then
-    echo "$*: expected exit code $expected_code, but got $code: $(cat err)"
-    exit 1
-  fi
-}
-
-expect_text() {
-  grep -qF -- "$2" "$1" || { echo "expected '$2' in $1, but got: $(cat "$1")"; exit 1; }
-}
-
-cat > harbor.csv <<END
-mooring,x,y,depth,chain,chain_weight,rope,rope_weight,boat,length,beam,height,draft
-A1,0,0,4,30,8,6,0.03,Tern,9,3,1.5,1.4
-END
+small_harbor > harbor.csv
 expect_exit 0 "$PROGRAM" harbor.csv --winds 10,30 --tides 0,3
 expect_text out 'Lines too short at high tide: none'
 

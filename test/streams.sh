@@ -1,14 +1,10 @@
 #!/bin/sh
 # However the standard streams have a register open, and whatever name --svg has for it, it's never
 # replaced. It's left as it was, unless a stream that the shell opened for writing adds to it.
-set -u
+. "$(dirname "$0")/helpers.sh"
 
-cat > harbor.csv <<END
-mooring,x,y,depth,chain,chain_weight,rope,rope_weight,boat,length,beam,height,draft
-A1,0,0,4,30,8,6,0.03,Tern,9,3,1.5,1.4
-END
-swing() { "$PROGRAM" harbor.csv --winds 10 --tides 0 "$@"; }
-swing --svg drawing > report || exit 1
+small_harbor > harbor.csv
+swing harbor.csv --svg drawing > report || exit 1
 
 cp harbor.csv north.csv
 ln north.csv hard
@@ -31,20 +27,18 @@ is_right() {
   esac
 }
 
-failures=0
 for svg in north.csv hard link far link-to-hard here/link /dev/fd/3; do
   for output in '1>out' '1<north.csv' '1>>north.csv' '1>&-'; do
     for error in '2>err' '2<north.csv' '2>>north.csv' '2>&-'; do
       rm north.csv hard
       cp harbor.csv north.csv
       ln north.csv hard
-      eval "swing --svg $svg $output $error 0<north.csv 3<north.csv"
+      eval "swing harbor.csv --svg $svg $output $error 0<north.csv 3<north.csv"
       code=$?
-      is_right && continue
-      echo "--svg $svg $output $error: exit code $code, and it holds $(head -c 7 north.csv)"
-      failures=$((failures + 1))
+      is_right ||
+        failed "--svg $svg $output $error: exit code $code, and it holds $(head -c 7 north.csv)"
     done
   done
 done
 
-test $failures = 0 || { echo "$failures ways went wrong"; exit 1; }
+expect_no_failures
