@@ -29,11 +29,50 @@ expect_exit() {
   code=0
   "$@" > out 2> err || code=$?
   if [ "$code" != "$expected_code" ]; then
-    echo "$*: expected exit code $expected_code, but got $code: $(cat err)"
+    echo "$*: expected exit code $expected_code, but got $code: $(cat err)" >&2
     exit 1
   fi
 }
 
 expect_text() {
   grep -qF -- "$2" "$1" || { echo "expected '$2' in $1, but got: $(cat "$1")"; exit 1; }
+}
+
+# These come to 1,886 conditions.
+many_winds=$(awk 'BEGIN { for (at = 0; at <= 45; at++) printf "%s%d", at ? "," : "", at }')
+many_tides=$(awk 'BEGIN { for (at = 0; at <= 40; at++) printf "%s%.1f", at ? "," : "", at / 10 }')
+
+# Takes a time limit in seconds, and then the program's arguments. Prints the report for all of those
+# conditions, which has to have a problem.
+plan_within() {
+  seconds=$1
+  shift
+  expect_exit 1 timeout "$seconds" "$PROGRAM" --winds "$many_winds" --tides "$many_tides" "$@"
+  cat out
+}
+
+# Prints a harbor whose moorings are scattered about a grid, the same one each time. Each argument is
+# NAME=NUMBER or NAME=LOW:HIGH. `big_share` of the boats have a length in `big`, and the rest in `small`.
+scattered_harbor() {
+  echo "$header"
+  awk '
+    function within(range, ends) {
+      split(range, ends, ":")
+      seed = (seed * 16807) % 2147483647
+      return ends[1] + (ends[2] - ends[1]) * seed / 2147483647
+    }
+
+    END {
+      seed = 42
+      for (at = 0; at < count; at++) {
+        size = within("0:1") < big_share ? within(big) : within(small)
+        printf "M%d,%.2f,", at, at % columns * spacing + within(scatter)
+        printf "%.2f,", int(at / columns) * spacing + within(scatter)
+        printf "%.2f,", within(depth)
+        printf "%.2f,", within(chain)
+        printf "%.1f,", within(chain_weight)
+        printf "%.2f,0.05,", within(rope)
+        printf "Boat %d,%.2f,%.2f,%.2f,%.2f\n", at, size, size / 3.2, size / 7, size / 7
+      }
+    }' "$@" /dev/null
 }

@@ -3,11 +3,11 @@
 # for any of 10,000 yachts, if a refit next to it hadn't taken the room. Trying every one of those
 # swaps would take about a minute.
 set -e
-set -u
+. "$(dirname "$0")/helpers.sh"
 
-awk '
+awk -v header="$header" '
   BEGIN {
-    print "mooring,x,y,depth,chain,chain_weight,rope,rope_weight,boat,length,beam,height,draft"
+    print header
     yacht = "2,12,300,0,0,Yacht,25,4,1.5,1"
     for (at = 0; at < 5000; at++) {
       x = at % 70 * 400
@@ -21,10 +21,5 @@ awk '
     }
   }' > harbor.csv
 
-winds=$(awk 'BEGIN { for (at = 0; at <= 45; at++) printf "%s%d", at ? "," : "", at }')
-tides=$(awk 'BEGIN { for (at = 0; at <= 40; at++) printf "%s%.1f", at ? "," : "", at / 10 }')
-code=0
-timeout 15 "$PROGRAM" harbor.csv --winds "$winds" --tides "$tides" --chains 4.5,7,12,20,30 \
-  > report || code=$?
-test "$code" = 1
+plan_within 15 harbor.csv --chains 4.5,7,12,20,30 > report
 grep -q '^These clear 0 of 5000 conflicts and 5000 of 5000 lifted anchors' report
