@@ -22,69 +22,55 @@
     refused if that row has a cell for each column and reads as a mooring. Otherwise it's taken for a note.
 
 ## Other rules that a user would notice
-- Two boats could touch if their swing circles meet at the same wind speed and tide, whichever way each
-  one points.
-- Any upward pull lifts an anchor.
-- A line that's exactly as long as the water is deep is too short.
-- A conflict is new unless it's between the same two boats, on the same two moorings, in the same
-  condition as before.
-- Radii and distances are rounded up to a centimeter, and upward pulls to a newton. Circles that just
-  meet are a conflict.
-- A line whose parts all have no weight or no length reaches equally far in every wind above 0 at a given
-  tide, and an exact centimeter isn't rounded up. Any weight at all, however small, is solved as a curve.
-- Where a line is too short, its boat is taken to lie over its anchor, and the anchor is also listed
-  as lifted. Where a mooring has dried, its boat is taken to lie at the line's full length.
+### Findings
+- Two boats could touch if their swing circles overlap, or just meet, at the same wind speed and tide,
+  whichever way each one points.
+- Any upward pull lifts an anchor, and one whose line is too short is also listed as lifted.
+- Radii are rounded up to a centimeter, and upward pulls to a newton.
+- A line is weightless if each of its parts has no weight or no length. Any other is solved as a curve.
+- Where a mooring has dried, its boat is taken to lie at the line's full length.
 - "From wind" is the lightest tested wind that causes the problem, at any tested tide.
-- Lines are cut in steps of 10 cm, rope first, by no more than is needed, and only to clear a conflict.
-  A line that already lifts its anchor isn't cut. Only a refit makes a line longer or heavier.
+
+### Suggestions
+- A mooring is in at most one suggestion. Refits are settled and rounded first. Swaps and cuts are for the
+  conflicts that remain with those chains fitted, and "Cleared by" goes by them too.
+- Lines are cut in steps of 10 cm, rope first, and only to clear a conflict. The cut is shared between both
+  lines if need be. A line that already lifts its anchor isn't cut. Only a refit makes a line heavier.
 - A cut may leave exactly the least length of rule 7. A line that's already that short, or shorter,
   isn't cut. Its length alone isn't a finding, and doesn't stop a swap.
-- A conflict that cuts can clear is cleared, by sharing the cut between both lines if need be.
 - A swap is only tried for a conflict that shorter lines can't clear. Lines stay with their moorings,
-  and the nearest partner that works is chosen.
-- After a swap, both boats have to be clear of everybody, without help from any other suggestion. So
-  swaps are rare in a crowded harbor, and a conflict may be left as "nothing found".
-- A boat is only moved to a mooring where it floats at every tested tide, or that's at least as deep as
-  its own. A swap doesn't check a mooring's rated load.
-- `--chains` lists weights in any order, and repeats are ignored. Each is above 0 and at most 1000, to
-  two decimal places at most, though zeros may follow those. Without it, no refit is tried.
-- A refit is tried for each lifted anchor, short lines included, in the file's order. It replaces the
-  whole chain, and keeps the rope and the boat.
-- It tries each listed weight that's at least the present chain's, or all of them if that has no length.
-  Each gets the shortest chain, in steps of 10 cm up to 1000 m, that keeps rules 3 and 7, which may be
-  shorter than the old one. A weight that has none is skipped.
-- Another boat is in the way of a chain if, in some tested condition, the new radius is greater than the
-  old one and the two could then touch, even if they could before. A boat with an earlier refit counts
-  both with and without it. A chain fits if nobody is in the way.
-- The refit is the lightest chain that fits and could touch no boat as the harbor stands, with no
-  suggestion made. Failing that, it's the heaviest that fits.
-- `--whole-meters` needs `--chains`. All of the refits are chosen as they are without it. Then, in the
-  file's order, each one's chain is rounded up to a whole meter if it still fits, counting every other
-  boat both with and without its refit, as rounded so far. The weight and the rope stay. Cuts aren't
-  rounded. A chain that no longer fits keeps its length and weight, and its refit ends with a warning that
-  names the next whole meter.
-- A chain is rounded even if it then leaves a conflict that it would have cleared. Swaps, cuts and
-  "Cleared by" go by the rounded chains.
-- Refits are settled first. Swaps and cuts are for the conflicts that remain with the refits made, and a
-  swapped boat has to be clear of a refitted one both with and without its refit.
-- With `--chains`, a lifted anchor is "Cleared by" its mooring's refit or swap. Failing that, it's
-  "blocked by" the file's first mooring that was in the way of its heaviest chain when its turn came, or
-  "nothing found" if no weight had a chain. The closing line counts conflicts and lifted anchors, even
-  if one is 0 of 0.
-- A mooring is in at most one suggestion. Every mooring has a boat, and a file with none is refused.
-- Columns may be in any order and either case, and others are ignored. One that's needed can't be there
-  twice.
-- A quoted cell that may hide a row is named before any other mistake, if the file is good CSV up to the
-  end of its row. A carriage return by itself counts as a line break there.
+  and the nearest partner that works is chosen. Both boats then have to be clear of everybody, with and
+  without any other suggestion. So swaps are rare in a crowded harbor, and a conflict may be left as
+  "nothing found".
+- Refits are tried in the file's order. Each weight gets the shortest chain, in steps of 10 cm up to 1000 m,
+  that keeps rules 3 and 7, which may be shorter than the old one. A weight that has none is skipped. If the
+  present chain has no length, every listed weight is tried.
+- A boat can be in the way of a chain even if the two could touch before, and one with an earlier refit
+  counts both with and without it. But whether a chain could touch nobody goes by the harbor as it stands,
+  with no suggestion made.
+- Chains are rounded in the file's order. Every other boat counts both with and without its refit, as
+  rounded so far.
+- With `--chains`, a lifted anchor is "Cleared by" its mooring's refit or swap. Failing that, "blocked by"
+  names the file's first mooring that was in the way when its turn came. The closing line counts conflicts
+  and lifted anchors, even if one is 0 of 0.
+
+### The file and the options
+- Every mooring has a boat, and a file with no moorings is refused.
+- Columns may be in any order and either case. One that's needed can't be there twice.
+- A quoted cell with a line break and 12 commas is named before any other mistake, if the file is good CSV
+  up to the end of its row. A carriage return by itself counts as a line break there.
 - Numbers far beyond any harbor's are refused: lines, depths, tides and drafts over 1,000 m, weights
   over 1,000 kg/m, boats over 500 m, positions over 10,000 km, and winds over 200 kn or between 0 and
   0.1 kn.
+- `--chains` lists weights in any order, and repeats are ignored. Each is above 0, to two decimal places at
+  most, though zeros may follow those.
 - An option that takes a value is refused if it's given twice. All of the winds go in one list, and so
   do the tides and the chains.
-- To `--svg`, a drawing is a file whose first four bytes are `<svg`, so one that begins with `<?xml`
-  is refused. So is a file that can't be read, even an empty one, and a path that can't be looked at.
-- The harbor's own file is refused in words of its own, whether it's named or redirected with `<`. Any
-  other is judged after the harbor has been read, just before the drawing is saved.
+
+### Drawings
+- `--svg` refuses the harbor's own file in words of its own, whether it's named or redirected with `<`. Any
+  other is judged after the harbor has been read, just before the drawing is saved. It refuses one that
+  begins with `<?xml`, one that can't be read, even if it's empty, and a path that can't be looked at.
 - A symbolic link to the file that standard output or standard error is going to counts as that stream,
   as /dev/stdout does. The drawing is written to the stream, and nothing is replaced or refused. If the
   stream only has the file open for reading, and it holds anything but a drawing, it's left as it was and
@@ -92,5 +78,4 @@
 - The drawings show the harbor as it stands. The SVG adds a green ring for the swing after each
   suggestion, refits included.
 - The terminal chart is at most 80 columns by 60 rows. It leaves out a label that doesn't fit its circle,
-  or that would run into an earlier mooring's. If any of those has a `!` or a `^`, a line under the legend
-  counts them, each mooring once.
+  or that would run into an earlier mooring's. The line under its legend counts each mooring once.
