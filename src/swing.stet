@@ -143,6 +143,7 @@ pub inline fn is_ever_lifted(mooring: Mooring, weather: Weather, corner: Conditi
 fn lifts_at(mooring: Mooring, condition: Condition) -> Bool {
   claim if numerics.hold() { result == lifts_in(mooring, condition.wind, condition.tide) }
 
+  // This rests on the tested fact that the formula agrees with the plain solver.
   proof if numerics.hold() {
     numerics.use_formula(load_in(mooring, condition.wind, condition.tide), 0.0)
   }

@@ -101,9 +101,6 @@ proof fn swap_keeps_boats_clear(plan: Plan, a: Size, b: Size, at_a: Outcome, at_
       not could_touch(changed(it, at, harbor), changed(at_a, a, harbor), plan.weather)
         and not could_touch(changed(it, at, harbor), changed(at_b, b, harbor), plan.weather)
     }
-  } by {
-    touching_is_mutual(changed(it, at, harbor), changed(at_a, a, harbor), plan.weather)
-    touching_is_mutual(changed(it, at, harbor), changed(at_b, b, harbor), plan.weather)
   }
 }
 
@@ -203,7 +200,6 @@ proof fn following_picks_stages(plan: Plan, made: [Change], at: Size) {
   following_picks_stages(plan, earlier, at)
   following_picks_stages(plan, earlier, partner)
   prove plan.suggests(last) and not earlier.has(last)
-  cases plan.change_at(at) == last
 }
 
 proof fn only_boats_that_stay_touch(plan: Plan, made: [Change], a: Size, b: Size) {
